@@ -1,0 +1,148 @@
+// Rectangles on the building's grid, in millimeters.
+import ./units { Amount }
+
+// A coordinate, or a coordinate plus a length.
+pub type Position = Int where -20_000_000_000 <= it <= 20_000_000_000
+
+pub data Rectangle { left: Position, front: Position, right: Position, back: Position }
+  where left < right and front < back
+
+pub fn Rectangle.area(self) -> Amount {
+  claim result > 0
+
+  i128(@right - @left) * (@back - @front)
+}
+
+// Whether it covers the square millimeter whose lowest corner is (x, y).
+pub spec fn Rectangle.covers(self, x: Int, y: Int) -> Bool {
+  @left <= x < @right and @front <= y < @back
+}
+
+// Rectangles that only touch don't overlap.
+pub fn Rectangle.overlaps(self, other: Rectangle) -> Bool {
+  claim result == any x: Int, y: Int { @covers(x, y) and other.covers(x, y) }
+
+  spec x = max(@left, other.left)
+  spec y = max(@front, other.front)
+  is_shared =
+    @left < other.right and other.left < @right and @front < other.back and other.front < @back
+  prove if is_shared { @covers(x, y) and other.covers(x, y) }
+  is_shared
+}
+
+// Returns the positions of two rectangles that overlap, the earlier one first.
+pub fn find_overlap(rectangles: [Rectangle]) -> (Size, Size)? {
+  claim (result is none) == every j in 0..rectangles.size {
+    every i in 0..j { not rectangles[i].overlaps(rectangles[j]) }
+  }
+
+  for j, later in rectangles {
+    if rectangles[..j].find_where(earlier => earlier.overlaps(later)) is some(i) { return (i, j) }
+  }
+
+  none
+}
+
+fn Rectangle.shared_with(self, other: Rectangle) -> Rectangle {
+  require @overlaps(other)
+
+  Rectangle {
+    left: max(@left, other.left),
+    front: max(@front, other.front),
+    right: min(@right, other.right),
+    back: min(@back, other.back),
+  }
+}
+
+// How many of the rectangles cover a square millimeter.
+pub spec fn times_covered(rectangles: [Rectangle], x: Int, y: Int) -> Int {
+  rectangles.count(rectangle => rectangle.covers(x, y))
+}
+
+// Returns what's left around a hole, as at most four rectangles.
+fn Rectangle.around(self, hole: Rectangle) -> List<Rectangle> {
+  require @left <= hole.left
+    and hole.right <= @right
+    and @front <= hole.front
+    and hole.back <= @back
+  claim every x: Int, y: Int {
+    times_covered(result, x, y) == if @covers(x, y) and not hole.covers(x, y) { 1 } else { 0 }
+  }
+
+  var rest = List<Rectangle>()
+  if @left < hole.left { rest.push(Rectangle { ..self, right: hole.left }) }
+  if hole.right < @right { rest.push(Rectangle { ..self, left: hole.right }) }
+  if @front < hole.front {
+    rest.push(Rectangle { ..hole, front: @front, back: hole.front })
+  }
+
+  if hole.back < @back {
+    rest.push(Rectangle { ..hole, front: hole.back, back: @back })
+  }
+
+  rest
+}
+
+pub data Split { inside: List<Rectangle>, outside: List<Rectangle> }
+
+fn split_by_one(rectangles: [Rectangle], mask: Rectangle) -> Split {
+  claim every x: Int, y: Int {
+    times_covered(result.inside, x, y)
+      == if mask.covers(x, y) { times_covered(rectangles, x, y) } else { 0 }
+  }
+
+  claim every x: Int, y: Int {
+    times_covered(result.outside, x, y)
+      == if mask.covers(x, y) { 0 } else { times_covered(rectangles, x, y) }
+  }
+
+  var inside = List<Rectangle>(), outside = List<Rectangle>()
+  for rectangle in rectangles {
+    if rectangle.overlaps(mask) {
+      shared = rectangle.shared_with(mask)
+      inside.push(shared)
+      outside.append(rectangle.around(shared))
+    } else {
+      outside.push(rectangle)
+    }
+  }
+
+  Split { inside, outside }
+}
+
+// Cuts a rectangle into what the masks cover and what they don't. The masks may overlap.
+pub fn Rectangle.split(self, masks: [Rectangle]) -> Split {
+  // Nothing is lost or doubled, and each square millimeter lands on the right side.
+  claim every x: Int, y: Int {
+    times_covered(result.inside, x, y)
+      == if @covers(x, y) and times_covered(masks, x, y) > 0 { 1 } else { 0 }
+  }
+
+  claim every x: Int, y: Int {
+    times_covered(result.outside, x, y)
+      == if @covers(x, y) and times_covered(masks, x, y) == 0 { 1 } else { 0 }
+  }
+
+  var inside = List<Rectangle>(), outside: List<Rectangle> = [self]
+  for mask in masks {
+    step = split_by_one(outside, mask)
+    inside.extend(step.inside)
+    outside = step.outside
+  }
+
+  Split { inside, outside }
+}
+
+// The area of the part that no mask covers.
+pub fn Rectangle.area_outside(self, masks: [Rectangle]) -> Amount {
+  @split(masks).outside.sum(piece => piece.area())
+}
+
+// The area that the rectangles cover, with overlaps counted once.
+pub fn covered_area(rectangles: [Rectangle]) -> Amount {
+  // The floors of a tower repeat the same few rectangles.
+  distinct = Set.of(rectangles).keys()
+  var total: Amount = 0
+  for at, rectangle in distinct { total += rectangle.area_outside(distinct[..at]) }
+  total
+}
