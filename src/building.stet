@@ -1,0 +1,109 @@
+// A building: a stack of floors, each made of rectangles with a use.
+import json { Json }
+import ./input { Invalid, Name }
+import ./rectangles { Rectangle, covered_area, find_overlap }
+import ./units { Amount, Coordinate, Length }
+
+// A building as it's written. Floors go up from the ground, and basements go down from it.
+pub data Plan { floors: List<Floor>, basements: List<Floor> = [] }
+pub data Floor { height: Length, spaces: List<Space> }
+pub data Space { use: Name, x: Coordinate, y: Coordinate, width: Length, depth: Length }
+
+pub Plan is Json
+
+fn rectangle_at(x: Coordinate, y: Coordinate, width: Length, depth: Length) -> Rectangle {
+  Rectangle {
+    left: x.units,
+    front: y.units,
+    right: x.units + width.units,
+    back: y.units + depth.units,
+  }
+}
+
+// A space, or a piece of one, in its place. The ground floor is level 1, and the first basement is
+// level -1. `base` and `top` are millimeters above the ground.
+pub data Part { level: Int, base: Amount, top: Amount, use: Text, rectangle: Rectangle }
+
+pub fn Part.is_above_ground(self) -> Bool { @level > 0 }
+
+pub fn level_name(level: Int) -> Text {
+  if level > 0 { "{level}F" } else { "B{-level}" }
+}
+
+pub spec fn total_area(parts: [Part]) -> Int { parts.sum(part => part.rectangle.area()) }
+
+spec fn drawn_area(floor: Floor) -> Int {
+  floor.spaces.sum(space => space.width.units * space.depth.units)
+}
+
+// No floor is in two parts.
+spec fn are_apart(parts: [Part]) -> Bool {
+  every j in 0..parts.size {
+    every i in 0..j {
+      parts[i].level != parts[j].level or not parts[i].rectangle.overlaps(parts[j].rectangle)
+    }
+  }
+}
+
+pub type Building { pub readonly parts: List<Part> }
+  claim are_apart(@parts)
+
+fn Floor.parts(self, level: Int, base: Amount) -> List<Part> fails Invalid {
+  claim if succeeds { are_apart(result) and total_area(result) == drawn_area(self) }
+  claim if succeeds {
+    every part in result { part.level == level }
+  }
+
+  parts = @spaces.map(space => Part {
+    level,
+    base,
+    top: base + @height.units,
+    use: space.use,
+    rectangle: rectangle_at(space.x, space.y, space.width, space.depth),
+  })
+
+  if find_overlap(parts.map(part => part.rectangle)) is some((i, j)) {
+    fail Invalid { message: "spaces {i + 1} and {j + 1} of {level_name(level)} overlap" }
+  }
+
+  parts
+}
+
+pub fn Building.new(plan: Plan) -> Building fails Invalid {
+  // The parts add up to just the floor that was drawn.
+  claim if succeeds {
+    total_area(result.parts)
+      == plan.floors.sum(floor => drawn_area(floor))
+        + plan.basements.sum(floor => drawn_area(floor))
+  }
+
+  var parts = List<Part>()
+  var height: Amount = 0
+  for at, floor in plan.floors {
+    invariant are_apart(parts) and every part in parts { 1 <= part.level <= at }
+
+    parts.append(floor.parts(at + 1, height))
+    height += floor.height.units
+  }
+
+  var depth: Amount = 0
+  for at, floor in plan.basements {
+    invariant are_apart(parts) and every part in parts { part.level >= -at }
+
+    depth += floor.height.units
+    parts.append(floor.parts(-(at + 1), -depth))
+  }
+
+  Building { parts }
+}
+
+pub fn Building.read(source: [u8]) -> Building fails Invalid {
+  Building(input.decode<Plan>(source))
+}
+
+// The ground that has floor above it, overhangs included.
+pub fn footprint(parts: [Part]) -> Amount { covered_area(shadows(parts)) }
+
+fn shadows(parts: [Part]) -> List<Rectangle> {
+  parts.filter(part => part.is_above_ground()).map(part => part.rectangle)
+}
