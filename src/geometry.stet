@@ -1,0 +1,123 @@
+// Points, segments and outlines, in whole millimeters.
+import ./fraction { Fraction }
+import ./input { Invalid }
+import ./rectangles { Position }
+import ./units { Amount }
+
+pub data Point { x: Position, y: Position }
+pub data Segment { from: Point, to: Point } where from != to
+
+// An exact place, which may be between millimeters.
+pub data Spot { x: Fraction, y: Fraction }
+
+pub fn Point.spot(self) -> Spot { Spot { x: Fraction(@x), y: Fraction(@y) } }
+
+pub fn Spot.minus(self, other: Spot) -> Spot { Spot { x: @x.minus(other.x), y: @y.minus(other.y) } }
+
+pub fn Spot.dot(self, other: Spot) -> Fraction { @x.times(other.x).plus(@y.times(other.y)) }
+
+pub fn Spot.cross(self, other: Spot) -> Fraction { @x.times(other.y).minus(@y.times(other.x)) }
+
+// The distance to the nearest place between two others. It's rounded down, so it reaches a whole
+// number of millimeters just when the true distance does.
+pub fn Spot.distance_to(self, from: Spot, to: Spot) -> Amount {
+  direction = to.minus(from)
+  offset = @minus(from)
+  along = offset.dot(direction)
+  if along.sign() <= 0 { return offset.dot(offset).root() }
+  squared_length = direction.dot(direction)
+  if not along.is_below(squared_length) { return @minus(to).dot(@minus(to)).root() }
+  across = direction.cross(offset)
+  across.times(across).over(squared_length).root()
+}
+
+// A box around a shape, for skipping exact work on shapes that are far apart.
+pub data Bounds { left: Amount, front: Amount, right: Amount, back: Amount }
+
+// The shapes inside two boxes are at least this far apart. It's negative if the boxes overlap.
+pub fn Bounds.gap(self, other: Bounds) -> Amount {
+  max(max(@left - other.right, other.left - @right), max(@front - other.back, other.front - @back))
+}
+
+pub fn Segment.bounds(self) -> Bounds {
+  Bounds {
+    left: min(@from.x, @to.x),
+    front: min(@from.y, @to.y),
+    right: max(@from.x, @to.x),
+    back: max(@from.y, @to.y),
+  }
+}
+
+pub fn Segment.dot(self, other: Segment) -> i128 {
+  i128(@to.x - @from.x) * (other.to.x - other.from.x)
+    + i128(@to.y - @from.y) * (other.to.y - other.from.y)
+}
+
+pub fn Segment.cross(self, other: Segment) -> i128 {
+  i128(@to.x - @from.x) * (other.to.y - other.from.y)
+    - i128(@to.y - @from.y) * (other.to.x - other.from.x)
+}
+
+// 1 on the left of the segment's line, -1 on its right and 0 on it.
+fn Segment.side_of(self, point: Point) -> i128 {
+  if point == @from { 0 } else { @cross(Segment { from: @from, to: point }).sign() }
+}
+
+fn Segment.meets(self, other: Segment) -> Bool {
+  @bounds().gap(other.bounds()) <= 0
+    and @side_of(other.from) * @side_of(other.to) <= 0
+    and other.side_of(@from) * other.side_of(@to) <= 0
+}
+
+// Joins each point to the next, and skips a point that repeats the one before it.
+pub fn segments_through(points: [Point]) -> List<Segment> {
+  var segments = List<Segment>()
+  for at in 1..points.size {
+    if points[at - 1] != points[at] {
+      segments.push(Segment { from: points[at - 1], to: points[at] })
+    }
+  }
+
+  segments
+}
+
+// A closed shape that never crosses or touches itself. It may run either way around.
+pub type Outline { pub readonly edges: List<Segment> }
+
+// `name` says whose outline it is, for a refusal. The last corner may repeat the first.
+pub fn Outline.new(name: Str, corners: [Point]) -> Outline fails Invalid {
+  edges = segments_through(corners + corners.first_items(1))
+  if edges.size < 3 {
+    fail Invalid { message: "the outline of {name} needs three corners" }
+  }
+
+  for j, later in edges {
+    for i, earlier in edges[..j] {
+      are_neighbors = i + 1 == j or (i == 0 and j + 1 == edges.size)
+      is_tangled = if are_neighbors {
+        earlier.cross(later) == 0 and earlier.dot(later) < 0
+      } else {
+        earlier.meets(later)
+      }
+
+      if is_tangled {
+        fail Invalid { message: "edges {i + 1} and {j + 1} of {name} cross or touch" }
+      }
+    }
+  }
+
+  Outline { edges }
+}
+
+// The spot mustn't be on an edge. This counts the edges that pass on its right.
+pub fn Outline.surrounds(self, spot: Spot) -> Bool {
+  row = spot.y.floor()
+  crossings = @edges.count(edge => {
+    if (edge.from.y > row) == (edge.to.y > row) { return false }
+    from = edge.from.spot()
+    is_on_left = edge.to.spot().minus(from).cross(spot.minus(from)).sign() > 0
+    is_on_left == (edge.to.y > edge.from.y)
+  })
+
+  crossings % 2 == 1
+}
