@@ -18,6 +18,12 @@ pub fn Spot.dot(self, other: Spot) -> Fraction { @x.times(other.x).plus(@y.times
 
 pub fn Spot.cross(self, other: Spot) -> Fraction { @x.times(other.y).minus(@y.times(other.x)) }
 
+// The spot that's a share of the way to another.
+pub fn Spot.toward(self, other: Spot, share: Fraction) -> Spot {
+  step = other.minus(self)
+  Spot { x: @x.plus(step.x.times(share)), y: @y.plus(step.y.times(share)) }
+}
+
 // The distance to the nearest place between two others. It's rounded down, so it reaches a whole
 // number of millimeters just when the true distance does.
 pub fn Spot.distance_to(self, from: Spot, to: Spot) -> Amount {
@@ -37,6 +43,22 @@ pub data Bounds { left: Amount, front: Amount, right: Amount, back: Amount }
 // The shapes inside two boxes are at least this far apart. It's negative if the boxes overlap.
 pub fn Bounds.gap(self, other: Bounds) -> Amount {
   max(max(@left - other.right, other.left - @right), max(@front - other.back, other.front - @back))
+}
+
+pub fn enclose(boxes: [Bounds]) -> Bounds {
+  require not boxes.is_empty()
+
+  var all = boxes[0]
+  for box in boxes {
+    all = Bounds {
+      left: min(all.left, box.left),
+      front: min(all.front, box.front),
+      right: max(all.right, box.right),
+      back: max(all.back, box.back),
+    }
+  }
+
+  all
 }
 
 pub fn Segment.bounds(self) -> Bounds {

@@ -1,0 +1,152 @@
+// Convex patches of ground. Any outline can be cut into them, and they are easy to clip and
+// measure.
+import ./fraction { Fraction }
+import ./geometry { Bounds, Outline, Segment, Spot }
+import ./rectangles { Rectangle }
+import ./units { Amount }
+
+// The corners run counterclockwise, and enclose some area.
+pub type Patch { corners: List<Spot>, pub readonly bounds: Bounds } where corners.size >= 3
+
+fn Patch.new(take corners: List<Spot>) -> Patch {
+  require corners.size >= 3
+
+  bounds = geometry.enclose(corners.map(corner => Bounds {
+    left: corner.x.floor(),
+    front: corner.y.floor(),
+    right: corner.x.ceil(),
+    back: corner.y.ceil(),
+  }))
+
+  Patch { corners, bounds }
+}
+
+fn patch_filling(box: Bounds) -> Patch {
+  Patch(
+    [
+      (box.left, box.front),
+      (box.right, box.front),
+      (box.right, box.back),
+      (box.left, box.back),
+    ].map(((x, y)) => Spot { x: Fraction(x), y: Fraction(y) })
+  )
+}
+
+fn Patch.after(self, at: Size) -> Size { (at + 1) % @corners.size }
+
+pub fn Patch.area(self) -> Fraction {
+  var doubled = Fraction(0)
+  for at, corner in @corners { doubled = doubled.plus(corner.cross(@corners[@after(at)])) }
+  doubled.over(Fraction(2))
+}
+
+// The mean of the corners, which is never on an edge.
+fn Patch.middle(self) -> Spot {
+  count = Fraction(@corners.size)
+  Spot {
+    x: fraction.total(@corners.map(corner => corner.x)).over(count),
+    y: fraction.total(@corners.map(corner => corner.y)).over(count),
+  }
+}
+
+// `seam` has the two ends of the cut.
+data Halves { left: Patch, right: Patch, seam: List<Spot> }
+
+// Cuts along the endless line through two spots. Returns none if the line doesn't pass through.
+fn Patch.halves(self, from: Spot, to: Spot) -> Halves? {
+  direction = to.minus(from)
+  sides = @corners.map(corner => direction.cross(corner.minus(from)))
+  if sides.all(side => side.sign() >= 0) or sides.all(side => side.sign() <= 0) { return none }
+
+  var left = List<Spot>(), right = List<Spot>(), seam = List<Spot>()
+  for at, corner in @corners {
+    side = sides[at]
+    next = @after(at)
+    if side.sign() >= 0 { left.push(corner) }
+    if side.sign() <= 0 { right.push(corner) }
+    if side.sign() == 0 { seam.push(corner) }
+    if side.sign() * sides[next].sign() < 0 {
+      crossing = corner.toward(@corners[next], side.over(side.minus(sides[next])))
+      left.push(crossing)
+      right.push(crossing)
+      seam.push(crossing)
+    }
+  }
+
+  Halves { left: Patch(left), right: Patch(right), seam }
+}
+
+// Returns none unless the segment itself passes through, which keeps the number of patches down.
+fn Patch.cut_by(self, segment: Segment) -> Halves? {
+  if @bounds.gap(segment.bounds()) >= 0 { return none }
+  from = segment.from.spot()
+  to = segment.to.spot()
+  halves = try @halves(from, to)
+  direction = to.minus(from)
+  if halves.seam.all(end => direction.dot(end.minus(from)).sign() <= 0) { return none }
+  if halves.seam.all(end => direction.dot(end.minus(to)).sign() >= 0) { return none }
+  halves
+}
+
+fn cut_along(take whole: List<Patch>, outline: Outline) -> List<Patch> {
+  var pieces = whole
+  for edge in outline.edges {
+    for at in 0..pieces.size {
+      if pieces[at].cut_by(edge) is some(halves) {
+        pieces[at] = halves.left
+        pieces.push(halves.right)
+      }
+    }
+  }
+
+  pieces
+}
+
+// Cuts the ground inside `whole` into patches that no edge of `others` passes through.
+pub fn cut_up(whole: Outline, others: [Outline]) -> List<Patch> {
+  box = patch_filling(geometry.enclose(whole.edges.map(edge => edge.bounds())))
+  var pieces = cut_along([box], whole).filter(piece => piece.is_inside(whole))
+  for outline in others { pieces = cut_along(pieces, outline) }
+  pieces
+}
+
+// The patch has to come from cutting along this outline.
+pub fn Patch.is_inside(self, outline: Outline) -> Bool { outline.surrounds(@middle()) }
+
+// The part of the patch that's under a rectangle. Returns none if they only touch.
+pub fn Patch.under(self, rectangle: Rectangle) -> Patch? {
+  box = Bounds {
+    left: rectangle.left,
+    front: rectangle.front,
+    right: rectangle.right,
+    back: rectangle.back,
+  }
+
+  if @bounds.gap(box) >= 0 { return none }
+
+  var piece = patch_filling(box)
+  for at, from in @corners {
+    to = @corners[@after(at)]
+    if piece.halves(from, to) is some(halves) {
+      piece = halves.left
+    } else if to.minus(from).cross(piece.middle().minus(from)).sign() < 0 {
+      return none
+    }
+  }
+
+  piece
+}
+
+// The distance to a segment that doesn't pass through the patch, rounded down.
+pub fn Patch.distance_to(self, segment: Segment) -> Amount {
+  from = segment.from.spot()
+  to = segment.to.spot()
+  var nearest = Amount.max_value()
+  for at, corner in @corners {
+    next = @corners[@after(at)]
+    nearest = min(nearest, corner.distance_to(from, to))
+    nearest = min(nearest, min(from.distance_to(corner, next), to.distance_to(corner, next)))
+  }
+
+  nearest
+}

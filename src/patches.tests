@@ -1,0 +1,68 @@
+import ./geometry { Point }
+import ./rectangles { Position }
+
+fn outline_of(corners: [(Position, Position)]) -> Outline {
+  Outline("the lot", corners.map(((x, y)) => Point { x, y }))
+}
+
+fn area_of(pieces: [Patch]) -> Fraction { fraction.total(pieces.map(piece => piece.area())) }
+
+type Reach = Int where 1 <= it <= 9
+type Shift = Int where -9 <= it <= 9
+
+// A corner on each of eight spokes, which makes a shape that's often concave and never tangled.
+data Star { reaches: [Reach; 8], x: Shift, y: Shift, is_clockwise: Bool }
+
+const spokes = [(1, 0), (2, 1), (0, 1), (-1, 3), (-1, 0), (-1, -1), (1, -3), (2, -1)]
+
+fn Star.outline(self) -> Outline {
+  var corners = List<(Position, Position)>()
+  for at, spoke in spokes {
+    corners.push((@x + spoke.0 * @reaches[at], @y + spoke.1 * @reaches[at]))
+  }
+
+  if @is_clockwise { corners.reverse() }
+  outline_of(corners)
+}
+
+fn shoelace(outline: Outline) -> Fraction {
+  doubled = outline.edges.sum(edge => edge.from.x * edge.to.y - edge.to.x * edge.from.y)
+  Fraction(doubled.abs()).over(Fraction(2))
+}
+
+fn shared_area(whole: Outline, other: Outline) -> Fraction {
+  area_of(cut_up(whole, [other]).filter(piece => piece.is_inside(other)))
+}
+
+test "patches add up to exactly the outline's area" (lot: Star, zone: Star) {
+  expect area_of(cut_up(lot.outline(), [zone.outline()])) == shoelace(lot.outline())
+}
+
+test "two outlines share the same area, whichever is cut" (a: Star, b: Star) {
+  expect shared_area(a.outline(), b.outline()) == shared_area(b.outline(), a.outline())
+}
+
+test "clipping by a rectangle agrees with cutting along it" (
+  lot: Star,
+  x: Shift,
+  y: Shift,
+  width: Reach,
+  depth: Reach,
+) {
+  rectangle = Rectangle { left: x, front: y, right: x + width, back: y + depth }
+  outline = outline_of([(x, y), (x + width, y), (x + width, y + depth), (x, y + depth)])
+  pieces = cut_up(lot.outline(), []).filter_map(piece => piece.under(rectangle))
+  expect pieces.all(piece => piece.area().sign() > 0)
+  expect area_of(pieces) == shared_area(outline, lot.outline())
+}
+
+test "a slanted line may leave a fraction of a square millimeter" {
+  square = outline_of([(0, 0), (1, 0), (1, 1), (0, 1)])
+  expect shared_area(square, outline_of([(0, 0), (3, 0), (3, 1)])) == Fraction(1).over(Fraction(6))
+}
+
+test "a patch may be nearest to a segment at its own corner or at the segment's end" {
+  patch = patch_filling(Bounds { left: 0, front: 0, right: 10, back: 10 })
+  expect patch.distance_to(Segment { from: Point { x: 5, y: 13 }, to: Point { x: 5, y: 40 } }) == 3
+  expect patch.distance_to(Segment { from: Point { x: 0, y: 30 }, to: Point { x: 30, y: 0 } }) == 7
+}
