@@ -37,6 +37,15 @@ pub fn Spot.distance_to(self, from: Spot, to: Spot) -> Amount {
   across.times(across).over(squared_length).root()
 }
 
+pub fn Point.distance_to(self, other: Point) -> Amount {
+  step = other.spot().minus(@spot())
+  step.dot(step).root()
+}
+
+pub fn Segment.distance_to(self, point: Point) -> Amount {
+  point.spot().distance_to(@from.spot(), @to.spot())
+}
+
 // A box around a shape, for skipping exact work on shapes that are far apart.
 pub data Bounds { left: Amount, front: Amount, right: Amount, back: Amount }
 

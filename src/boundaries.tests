@@ -1,0 +1,68 @@
+import ./geometry { Point, segments_through }
+
+// These tests are drawn in decimeters.
+fn points(corners: [(Int, Int)]) -> List<Point> {
+  corners.map(((x, y)) => Point { x: x * 100, y: y * 100 })
+}
+
+fn street(name: Str, meters: Int, line: [(Int, Int)]) -> Street {
+  Street { name, width: meters * 1000, line: segments_through(points(line)) }
+}
+
+fn roles(corners: [(Int, Int)], streets: [Street]) -> Text {
+  identify(Outline("the lot", points(corners)), streets)
+    .map(boundary => if boundary.role is :front(on) { on.name } else { "{boundary.role.label()}" })
+    .join(" ")
+}
+
+const lot = [(0, 0), (100, 0), (100, 200), (0, 200)]
+const south = street("south", 8, [(-500, 0), (500, 0)])
+
+test "a lot on one street, drawn either way around" {
+  expect roles(lot, [south]) == "south side rear side"
+  expect roles(lot.reversed(), [south]) == "rear side south side"
+}
+
+test "a corner lot's rear is across from its widest street, or the first of two as wide" {
+  east = [(100, 300), (100, 0)]
+  expect roles(lot, [south, street("east", 6, east)]) == "south east rear side"
+  expect roles(lot, [south, street("east", 8, east)]) == "south east rear side"
+  expect roles(lot, [south, street("east", 12, east)]) == "south east side rear"
+}
+
+test "a lot between two streets has no rear" {
+  expect roles(lot, [south, street("north", 4, [(0, 200), (100, 200)])]) == "south side north side"
+}
+
+test "a cut corner is a front if a street's line follows it" {
+  cut = [(0, 0), (70, 0), (100, 30), (100, 200), (0, 200)]
+  bent = street("south", 8, [(-50, 0), (30, 0), (70, 0), (100, 30)])
+  east = street("east", 6, [(70, 0), (100, 30), (100, 900)])
+  expect roles(cut, [east, bent]) == "south south east rear side"
+}
+
+test "a boundary at 45 degrees is a side, and a flatter one is a rear" {
+  expect roles([(0, 0), (100, 0), (0, 100)], [south]) == "south side side"
+  expect roles([(0, 0), (100, 0), (0, 99)], [south]) == "south rear side"
+}
+
+test "a street may miss by 10 cm, and no more" {
+  expect roles(lot, [street("south", 8, [(0, -1), (100, -1)])]) == "south side rear side"
+  expect roles(lot, [street("south", 8, [(0, -2), (100, -2)])]) fails Invalid {
+    message: `the line of "south" doesn't run along any boundary of the lot`,
+  }
+}
+
+test "a street that ends partway along a boundary needs a corner there" {
+  lane = street("lane", 4, [(-500, 0), (40, 0)])
+  expect roles(lot, [lane]) fails Invalid {
+    message: `only 4 m of boundary 1 is on "lane". Add a corner to the outline where the street leaves it`,
+  }
+
+  expect roles([(0, 0), (40, 0), (100, 0), (100, 200), (0, 200)], [lane])
+    == "lane side side rear side"
+}
+
+test "a lot with no street is refused" {
+  expect roles(lot, []) fails Invalid { message: "the lot needs a street" }
+}
