@@ -1,0 +1,156 @@
+// A lot: its boundaries, and the zones and overlays on each piece of its land.
+import json { Json }
+import ./boundaries { Boundary, Street }
+import ./fraction { Fraction }
+import ./geometry { Outline, Point, segments_through }
+import ./input { Invalid, Name }
+import ./patches { Patch }
+import ./rectangles { Position }
+import ./rules { District, Rules }
+import ./units { Amount, Coordinate, Length, Unit }
+
+pub type Corner = (Coordinate, Coordinate)
+
+// A site as it's written, in the map's coordinates.
+pub data Site {
+  outline: List<Corner>,
+  streets: List<MappedStreet>,
+  zones: List<Region>,
+  overlays: List<Region> = [],
+  grid: Grid?,
+}
+
+pub data MappedStreet { name: Name, width: Length, line: List<Corner> }
+
+// With no outline, a zone has the land that no other zone has, and an overlay has the whole lot.
+pub data Region { name: Name, outline: List<Corner>? }
+
+// Where the building's grid lies on the map. Its x axis runs from `origin` through `toward`, and
+// its y axis is a quarter turn counterclockwise from that. With no grid, it's the map's own.
+pub data Grid { origin: Corner, toward: Corner }
+  where origin != toward, "needs two different points"
+
+pub Site is Json
+
+// All the land that is in just these zones and overlays.
+pub data Land { districts: List<Text>, area: Fraction, patches: List<Patch> }
+
+pub type Lot {
+  pub readonly boundaries: List<Boundary>,
+  pub readonly lands: List<Land>,
+  pub readonly districts: List<District>,  // Only those that have some of the land.
+  pub readonly widest_street: Amount,
+}
+
+fn Grid.place(self, corner: Corner) -> Point fails Invalid {
+  offset = (F64(corner.0.units - @origin.0.units), F64(corner.1.units - @origin.1.units))
+  axis = (F64(@toward.0.units - @origin.0.units), F64(@toward.1.units - @origin.1.units))
+  length = (axis.0 * axis.0 + axis.1 * axis.1).sqrt()
+  Point {
+    x: nearest((offset.0 * axis.0 + offset.1 * axis.1) / length),
+    y: nearest((offset.1 * axis.0 - offset.0 * axis.1) / length),
+  }
+}
+
+fn nearest(millimeters: F64) -> Position fails Invalid {
+  whole = millimeters.round().to_int() else panic("coordinates are finite")
+  Position.of(whole)
+    else fail Invalid { message: "a point is over 20,000 km from the grid's origin" }
+}
+
+fn Site.points(self, corners: [Corner]) -> List<Point> fails Invalid {
+  corners.map(corner => match @grid {
+    some(grid) => grid.place(corner)
+    none => Point { x: corner.0.units, y: corner.1.units }
+  })
+}
+
+data Shape { name: Text, outline: Outline? }
+
+fn Site.shapes(self, kind: Str, regions: [Region], known: [District]) -> List<Shape> fails Invalid {
+  regions.map(region => {
+    label = "the {kind} \"{region.name}\""
+    if not known.any(district => district.name == region.name) {
+      fail Invalid { message: "{label} isn't in the rule table" }
+    }
+
+    Shape {
+      name: region.name,
+      outline: region.outline.map(drawn => Outline(label, @points(drawn))),
+    }
+  })
+}
+
+fn drawn_over(shapes: [Shape], patch: Patch) -> List<Text> {
+  shapes
+    .filter(shape => shape.outline is some(drawn) and patch.is_inside(drawn))
+    .map(shape => shape.name)
+}
+
+fn undrawn(shapes: [Shape]) -> List<Text> {
+  shapes.filter(shape => shape.outline is none).map(shape => shape.name)
+}
+
+fn divide(outline: Outline, zones: [Shape], overlays: [Shape]) -> List<Land> fails Invalid {
+  if undrawn(zones).size > 1 {
+    fail Invalid { message: "only one zone may leave out its outline" }
+  }
+
+  var groups = Map<List<Text>, List<Patch>>(), unzoned = Fraction(0)
+  for patch in patches.cut_up(outline, (zones + overlays).filter_map(shape => shape.outline)) {
+    var names = drawn_over(zones, patch)
+    if names.is_empty() { names = undrawn(zones) }
+    if names.is_empty() { unzoned = unzoned.plus(patch.area()) }
+    names = names.sorted() + (drawn_over(overlays, patch) + undrawn(overlays)).sorted()
+    names.dedup()
+    groups.get_or_insert(names, []).push(patch)
+  }
+
+  if unzoned.sign() > 0 {
+    fail Invalid {
+      message: "{Unit.area.show(unzoned.ceil())} of the lot is in no zone. "
+        + "A zone that has no outline takes whatever is left",
+    }
+  }
+
+  groups
+    .map((districts, pieces) => Land {
+      districts,
+      area: fraction.total(pieces.map(piece => piece.area())),
+      patches: pieces,
+    })
+    .sorted_by(land => land.districts)
+}
+
+pub fn Lot.new(rules: Rules, site: Site) -> Lot fails Invalid {
+  input.refuse_repeats("street", site.streets.map(street => street.name))
+  outline = Outline("the lot", site.points(site.outline))
+  streets = site.streets.map(street => Street {
+    name: street.name,
+    width: street.width.units,
+    line: segments_through(site.points(street.line)),
+  })
+
+  lands = divide(
+    outline,
+    site.shapes("zone", site.zones, rules.tables.zones),
+    site.shapes("overlay", site.overlays, rules.tables.overlays),
+  )
+  Lot {
+    boundaries: boundaries.identify(outline, streets),
+    districts: rules.districts()
+      .filter(district => lands.any(land => land.districts.has(district.name))),
+    lands,
+    widest_street: boundaries.main_street(streets).width,
+  }
+}
+
+pub fn Lot.read(rules: Rules, source: [u8]) -> Lot fails Invalid {
+  Lot(rules, input.decode<Site>(source))
+}
+
+pub fn Lot.area(self) -> Fraction { fraction.total(@lands.map(land => land.area)) }
+
+pub fn Lot.area_in(self, district: Str) -> Fraction {
+  fraction.total(@lands.filter(land => land.districts.has(district)).map(land => land.area))
+}

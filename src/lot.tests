@@ -1,0 +1,63 @@
+const tables = `
+  {"uses": [],
+   "zones": [{"name": "R", "uses": {"cite": "1"}}, {"name": "C", "uses": {"cite": "2"}}],
+   "overlays": [{"name": "air"}]}
+  `
+
+// The land of a lot that's 10 m wide and 20 m deep.
+fn lands(regions: Str) -> Text {
+  site = `{"outline": [[0, 0], [10, 0], [10, 20], [0, 20]], `
+    + `"streets": [{"name": "Main", "width": 8, "line": [[0, 0], [10, 0]]}], `
+    + regions
+    + `}`
+  lot = Lot.read(Rules.read(tables), site) catch e { return e.message }
+  lot.lands
+    .map(land => "{land.districts.join("+")} {Unit.area.number(land.area.floor())}")
+    .join(", ")
+}
+
+const front_strip = `"outline": [[-99, -99], [99, -99], [99, 5], [-99, 5]]`
+const diagonal = `"outline": [[0, 0], [10, 20], [0, 20]]`
+
+test "a zone with no outline takes the rest of the lot" {
+  expect lands(`"zones": [{"name": "R"}]`) == "R 200"
+  expect lands(`"zones": [{"name": "R"}, {"name": "C", ` + front_strip + `}]`) == "C 50, R 150"
+}
+
+test "an overlay may cover all of the lot or cut across its zones" {
+  zones = `"zones": [{"name": "R"}, {"name": "C", ` + front_strip + `}], `
+  expect lands(zones + `"overlays": [{"name": "air"}]`) == "C+air 50, R+air 150"
+  expect lands(zones + `"overlays": [{"name": "air", ` + diagonal + `}]`)
+    == "C 43.75, C+air 6.25, R 56.25, R+air 93.75"
+}
+
+test "land under two zones is in both, and is counted once" {
+  drawn = `{"name": "C", ` + front_strip + `}, {"name": "R", ` + diagonal + `}`
+  expect lands(`"zones": [{"name": "R"}, ` + drawn + `]`) == "C 43.75, C+R 6.25, R 150"
+}
+
+test "a zone that only touches the lot has none of it" {
+  beside = `{"name": "C", "outline": [[10, 0], [20, 0], [20, 20], [10, 20]]}`
+  expect lands(`"zones": [{"name": "R"}, ` + beside + `]`) == "R 200"
+}
+
+test "unzoned land and unknown names are refused" {
+  expect lands(`"zones": [{"name": "C", ` + front_strip + `}]`)
+    == "150 m² of the lot is in no zone. A zone that has no outline takes whatever is left"
+  expect lands(`"zones": []`).starts_with("200 m² of the lot is in no zone")
+  expect lands(`"zones": [{"name": "air"}]`) == `the zone "air" isn't in the rule table`
+  expect lands(`"zones": [{"name": "R"}, {"name": "C"}]`)
+    == "only one zone may leave out its outline"
+}
+
+test "a grid turns a lot on a national map to face the building" {
+  site = `
+    {"outline": [[302000, 2770000], [302008, 2770006], [301996, 2770022], [301988, 2770016]],
+     "grid": {"origin": [302000, 2770000], "toward": [302008, 2770006]},
+     "streets": [{"name": "Main", "width": 8, "line": [[301920, 2769940], [302080, 2770060]]}],
+     "zones": [{"name": "R"}]}
+    `
+  lot = Lot.read(Rules.read(tables), site)
+  expect lot.boundaries.map(side => "{side.role.label()} {side.segment.to.x} {side.segment.to.y}")
+    == ["front 10000 0", "side 10000 20000", "rear 0 20000", "side 0 0"]
+}
