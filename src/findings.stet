@@ -1,0 +1,87 @@
+// What was measured, how it compares with its limit, and the verdict on the whole.
+import ./rules { Kind, Verdict }
+import ./units { Amount }
+
+// What a measurement is of. A setback has a boundary and a use rule has a use. `source` is a
+// limit's id, or the district of a use rule. Ratios are for the whole lot, so they have none.
+pub data Subject { kind: Kind, source: Text? = none, boundary: Int? = none, use: Text? = none }
+
+pub data Citation { district: Text, limit: Text?, cite: Text }
+
+// How far a special permission could go.
+pub type Leeway = nothing | up_to(Amount) | any_amount
+
+pub data Measurement {
+  subject: Subject,
+  rules: List<Citation>,
+  measured: Amount,
+  limit: Amount,
+  leeway: Leeway = :nothing,
+  levels: List<Int> = [],  // The floors that break the limit, unless it's a ratio.
+}
+
+pub spec fn breaks(kind: Kind, measured: Int, limit: Int) -> Bool {
+  if kind is :front_setback | :side_setback | :rear_setback {
+    measured < limit
+  } else {
+    measured > limit
+  }
+}
+
+// How far a measure is on the wrong side of a limit, or 0 if it meets it.
+pub fn excess(kind: Kind, measured: Amount, limit: Amount) -> Amount {
+  claim result == if breaks(kind, measured, limit) { (measured - limit).abs() } else { 0 }
+
+  max(if kind.is_minimum { limit - measured } else { measured - limit }, 0)
+}
+
+pub fn Measurement.excess(self) -> Amount { excess(@subject.kind, @measured, @limit) }
+
+pub spec fn Measurement.is_over(self) -> Bool { breaks(@subject.kind, @measured, @limit) }
+
+spec fn Measurement.can_be_permitted(self) -> Bool {
+  @leeway is :any_amount or (@leeway is :up_to(most) and not breaks(@subject.kind, @measured, most))
+}
+
+pub table Status           | text: Str {
+  within                   | "within the limit"
+  needs_special_permission | "needs special permission"
+  prohibited               | "prohibited"
+}
+
+pub type Finding { pub readonly measurement: Measurement, pub readonly status: Status }
+  claim (@status is :within) == not @measurement.is_over()
+  claim if @status is :needs_special_permission { @measurement.can_be_permitted() }
+  claim if @status is :prohibited { not @measurement.can_be_permitted() }
+
+pub fn judge(take measurement: Measurement) -> Finding {
+  claim result.measurement == old measurement
+
+  can_be_permitted = match measurement.leeway {
+    :nothing => false
+    :up_to(most) => excess(measurement.subject.kind, measurement.measured, most) == 0
+    :any_amount => true
+  }
+
+  status: Status = if measurement.excess() == 0 {
+    :within
+  } else if can_be_permitted {
+    :needs_special_permission
+  } else {
+    :prohibited
+  }
+
+  Finding { measurement, status }
+}
+
+pub fn verdict(findings: [Finding]) -> Verdict {
+  claim (result is :allowed) == every finding in findings { not finding.measurement.is_over() }
+  claim (result is :prohibited) == any finding in findings { finding.status is :prohibited }
+
+  if findings.any(finding => finding.status is :prohibited) { return :prohibited }
+  if findings.all(finding => finding.status is :within) {
+    :allowed
+  } else {
+    :needs_special_permission
+  }
+}
