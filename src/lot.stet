@@ -5,7 +5,7 @@ import ./fraction { Fraction }
 import ./geometry { Outline, Point, segments_through }
 import ./input { Invalid, Name }
 import ./patches { Patch }
-import ./rectangles { Position }
+import ./rectangles { Position, Rectangle }
 import ./rules { District, Rules }
 import ./units { Amount, Coordinate, Length, Unit }
 
@@ -34,6 +34,10 @@ pub Site is Json
 
 // All the land that is in just these zones and overlays.
 pub data Land { districts: List<Text>, area: Fraction, patches: List<Patch> }
+
+fn Land.new(take districts: List<Text>, take pieces: List<Patch>) -> Land {
+  Land { districts, area: fraction.total(pieces.map(piece => piece.area())), patches: pieces }
+}
 
 pub type Lot {
   pub readonly boundaries: List<Boundary>,
@@ -113,13 +117,7 @@ fn divide(outline: Outline, zones: [Shape], overlays: [Shape]) -> List<Land> fai
     }
   }
 
-  groups
-    .map((districts, pieces) => Land {
-      districts,
-      area: fraction.total(pieces.map(piece => piece.area())),
-      patches: pieces,
-    })
-    .sorted_by(land => land.districts)
+  groups.map((districts, pieces) => Land(districts, pieces)).sorted_by(land => land.districts)
 }
 
 pub fn Lot.new(rules: Rules, site: Site) -> Lot fails Invalid {
@@ -153,4 +151,12 @@ pub fn Lot.area(self) -> Fraction { fraction.total(@lands.map(land => land.area)
 
 pub fn Lot.area_in(self, district: Str) -> Fraction {
   fraction.total(@lands.filter(land => land.districts.has(district)).map(land => land.area))
+}
+
+// The lot's land that lies under a rectangle.
+pub fn Lot.under(self, rectangle: Rectangle) -> List<Land> {
+  @lands.filter_map(land => {
+    pieces = land.patches.filter_map(patch => patch.under(rectangle))
+    if pieces.is_empty() { none } else { Land(land.districts, pieces) }
+  })
 }

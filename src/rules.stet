@@ -97,8 +97,12 @@ fn Limit.mistake(self) -> Str? {
   if is_stricter { "is stricter with permission than without" } else { none }
 }
 
-pub fn Limit.fits_street(self, width: Amount) -> Bool {
+fn Limit.fits_street(self, width: Amount) -> Bool {
   @street_from.units <= width and not (@street_under is some(under) and width >= under.units)
+}
+
+pub fn District.rows(self, kind: Kind, street_width: Amount) -> List<Limit> {
+  @limits.filter(row => row.kind == kind and row.fits_street(street_width))
 }
 
 // Turns the row's `value` or `with_permission` into millimeters. A part of a millimeter is rounded

@@ -1,0 +1,79 @@
+// A small town for tests. Its lot is 20 m wide and 30 m deep, with an 8 m street along y = 0.
+import ./building { Building, Floor, Plan, Space, level_name }
+import ./findings { Finding }
+import ./lot { Lot }
+import ./rules { Rules }
+import ./units { Coordinate, Length }
+import ./zoning { Assessment }
+
+pub const town = `
+  {"uses": ["home", "shop", "factory", "parking", "balcony", "stairs"],
+   "zones": [
+     {"name": "R",
+      "uses": {"cite": "R 1", "with_permission": ["shop"], "prohibited": ["factory"]},
+      "limits": [
+        {"id": "R-area", "kind": "floor_area", "value": 200, "with_permission": 210, "cite": "R 2"},
+        {"id": "R-cover", "kind": "coverage", "value": 50, "cite": "R 3"},
+        {"id": "R-height", "kind": "height", "value": 15, "with_permission": 18, "cite": "R 4"},
+        {"id": "R-lane", "kind": "front_setback", "value": 5, "street_under": 8, "cite": "R 5"},
+        {"id": "R-front", "kind": "front_setback", "value": 3, "street_from": 8, "cite": "R 6"},
+        {"id": "R-side", "kind": "side_setback", "value": 1, "cite": "R 7"},
+        {"id": "R-rear", "kind": "rear_setback", "value": 4, "cite": "R 8"}]},
+     {"name": "C",
+      "uses": {"cite": "C 1", "prohibited": ["factory"]},
+      "limits": [
+        {"id": "C-area", "kind": "floor_area", "value": 500, "cite": "C 2"},
+        {"id": "C-cover", "kind": "coverage", "value": 80, "cite": "C 3"},
+        {"id": "C-height", "kind": "height", "value": 12, "per_street_width": 1.5, "cite": "C 4"},
+        {"id": "C-side", "kind": "side_setback", "value": 0.5, "cite": "C 5"}]}],
+   "overlays": [
+     {"name": "air", "limits": [{"id": "air-height", "kind": "height", "value": 16, "cite": "A 1"}]},
+     {"name": "slope", "limits": [{"id": "slope-area", "kind": "floor_area", "value": 100, "cite": "S 1"}]}]}
+  `
+
+pub const all_r = `"zones": [{"name": "R"}]`
+pub const all_c = `"zones": [{"name": "C"}]`
+
+// C has the 10 m nearest the street, and R has the rest.
+pub const c_then_r =
+  `"zones": [{"name": "C", "outline": [[-9, -9], [99, -9], [99, 10], [-9, 10]]}, {"name": "R"}]`
+
+pub fn site(regions: Str) -> Text {
+  `{"outline": [[0, 0], [20, 0], [20, 30], [0, 30]], `
+    + `"streets": [{"name": "Main", "width": 8, "line": [[-9, 0], [99, 0]]}], `
+    + regions
+    + `}`
+}
+
+pub fn space(use: Str, x: Coordinate, y: Coordinate, width: Length, depth: Length) -> Space {
+  Space { use, x, y, width, depth }
+}
+
+// A stack of 3 m floors that are all alike.
+pub fn floors(count: Size, spaces: [Space]) -> List<Floor> {
+  List.filled(count, Floor { height: 3, spaces: copy spaces })
+}
+
+pub fn assess(site_json: Str, plan: Plan) -> Assessment {
+  rules = Rules.read(town)
+  zoning.check(rules, Lot.read(rules, site_json), Building(plan))
+}
+
+fn brief(finding: Finding) -> Text {
+  found = finding.measurement
+  var words: List<Text> = [finding.status.name, found.subject.kind.name]
+  words.extend(found.rules.map(rule => rule.limit else rule.district))
+  if found.subject.boundary is some(number) { words.push("#{number}") }
+  if found.subject.use is some(use) { words.push(use) }
+  words.push("by {found.subject.kind.unit.number(found.excess())}")
+  words.extend(found.levels.map(level => level_name(level)))
+  words.join(" ")
+}
+
+// A line for each excess.
+pub fn excesses(site_json: Str, plan: Plan) -> Text {
+  assess(site_json, plan).findings
+    .filter(finding => finding.status is not :within)
+    .map(finding => brief(finding))
+    .join("; ")
+}

@@ -1,0 +1,159 @@
+// Measures what depends on where each part of a building stands: height, setbacks, uses and the lot
+// line. A district's rule reaches just the floor that's over or under that district's land.
+import ./boundaries { Boundary }
+import ./building { Part }
+import ./findings { Citation, Leeway, Measurement, Subject, excess }
+import ./fraction { Fraction }
+import ./lot { Land, Lot }
+import ./rules { District, Kind, Limit, UseRule }
+import ./units { Amount }
+
+// Parts that have the same rectangle, and the land under it. A tower has many parts and few stacks.
+data Stack { parts: List<Part>, ground: List<Land> }
+
+fn stack_up(lot: Lot, parts: [Part]) -> List<Stack> {
+  parts
+    .group_by(part => part.rectangle)
+    .map((rectangle, alike) => Stack { parts: alike, ground: lot.under(rectangle) })
+}
+
+// Keeps the land that's in a district, and the stacks that have some.
+fn standing_in(stacks: [Stack], district: District) -> List<Stack> {
+  stacks.filter_map(stack => {
+    ground = stack.ground.filter(land => land.districts.has(district.name))
+    if ground.is_empty() { none } else { Stack { parts: stack.parts, ground } }
+  })
+}
+
+fn above_ground(stacks: [Stack]) -> List<Stack> {
+  stacks.filter_map(stack => {
+    parts = stack.parts.filter(part => part.is_above_ground())
+    if parts.is_empty() { none } else { Stack { parts, ground: stack.ground } }
+  })
+}
+
+fn Stack.area(self) -> Fraction { fraction.total(@ground.map(land => land.area)) }
+
+fn levels_of(parts: [Part]) -> List<Int> { Set.of(parts.map(part => part.level)).keys().sorted() }
+
+// A row of a table, worked out in millimeters for one street.
+data Bound { row: Limit, citation: Citation, limit: Amount, leeway: Leeway }
+
+fn bounds(district: District, kind: Kind, street_width: Amount) -> List<Bound> {
+  district.rows(kind, street_width).map(row => Bound {
+    row,
+    citation: Citation { district: district.name, limit: row.id, cite: row.cite },
+    limit: row.length(row.value, street_width),
+    leeway: if row.with_permission is some(value) {
+      :up_to(row.length(value, street_width))
+    } else {
+      :nothing
+    },
+  })
+}
+
+fn Bound.measurement(self, boundary: Int?, measured: Amount, breaking: [Part]) -> Measurement {
+  Measurement {
+    subject: Subject { kind: @row.kind, source: @row.id, boundary },
+    rules: [@citation],
+    measured,
+    limit: @limit,
+    leeway: @leeway,
+    levels: levels_of(breaking),
+  }
+}
+
+fn height(stacks: [Stack], bound: Bound) -> Measurement? {
+  parts = stacks.flat_map(stack => stack.parts)
+  top = try parts.map(part => part.top).max()
+  bound.measurement(none, top, parts.filter(part => excess(:height, part.top, bound.limit) > 0))
+}
+
+fn setback(stacks: [Stack], boundary: Boundary, bound: Bound) -> Measurement? {
+  var nearest: Amount? = none
+  var breaking = List<Part>()
+  for stack in stacks {
+    var is_too_near = false
+    for land in stack.ground {
+      for patch in land.patches {
+        at_least = patch.bounds.gap(boundary.segment.bounds())
+        if nearest is some(known) and at_least >= max(known, bound.limit) { continue }
+        distance = patch.distance_to(boundary.segment)
+        nearest = min(nearest else distance, distance)
+        if distance < bound.limit { is_too_near = true }
+      }
+    }
+
+    if is_too_near { breaking.extend(stack.parts) }
+  }
+
+  bound.measurement(boundary.number, try nearest, breaking)
+}
+
+fn setback_bounds(lot: Lot, district: District, boundary: Boundary) -> List<Bound> {
+  match boundary.role {
+    :front(street) => bounds(district, :front_setback, street.width)
+    :rear if district.limits.any(row => row.kind is :rear_setback) =>
+      bounds(district, :rear_setback, lot.widest_street)
+    :side | :rear => bounds(district, :side_setback, lot.widest_street)
+  }
+}
+
+fn restricted_uses(stacks: [Stack], district: Text, rule: UseRule) -> List<Measurement> {
+  var areas = Map<Text, Fraction>(), users = Map<Text, List<Part>>()
+  for stack in stacks {
+    for part in stack.parts {
+      if rule.verdict(part.use) is :allowed { continue }
+      edit area = areas.get_or_insert(part.use, Fraction(0))
+      area = area.plus(stack.area())
+      users.get_or_insert(part.use, []).push(part)
+    }
+  }
+
+  users.map((use, parts) => Measurement {
+    subject: Subject { kind: :use, source: district, use },
+    rules: [Citation { district, limit: none, cite: rule.cite }],
+    measured: areas[use].ceil(),
+    limit: 0,
+    leeway: if rule.verdict(use) is :prohibited { :nothing } else { :any_amount },
+    levels: levels_of(parts),
+  })
+}
+
+fn beyond_lot_line(stacks: [Stack]) -> Measurement {
+  var area = Fraction(0), breaking = List<Part>()
+  for stack in stacks {
+    for part in stack.parts {
+      beyond = Fraction(part.rectangle.area()).minus(stack.area())
+      area = area.plus(beyond)
+      if beyond.sign() > 0 { breaking.push(part) }
+    }
+  }
+
+  Measurement {
+    subject: Subject { kind: :lot_line },
+    rules: [],
+    measured: area.ceil(),
+    limit: 0,
+    levels: levels_of(breaking),
+  }
+}
+
+pub fn measure(lot: Lot, parts: [Part]) -> List<Measurement> {
+  stacks = stack_up(lot, parts)
+  var found: List<Measurement> = [beyond_lot_line(stacks)]
+  for district in lot.districts {
+    standing = standing_in(stacks, district)
+    raised = above_ground(standing)
+    heights = bounds(district, :height, lot.widest_street)
+    found.append(heights.filter_map(bound => height(raised, bound)))
+    for boundary in lot.boundaries {
+      setbacks = setback_bounds(lot, district, boundary)
+      found.append(setbacks.filter_map(bound => setback(raised, boundary, bound)))
+    }
+
+    if district.uses is some(rule) { found.append(restricted_uses(standing, district.name, rule)) }
+  }
+
+  found
+}

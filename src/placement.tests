@@ -1,0 +1,73 @@
+import ./building { Floor, Plan }
+import ./fixtures { all_c, all_r, c_then_r, excesses, floors, site, space }
+import ./input { Invalid }
+
+fn over(regions: Str, take stack: List<Floor>) -> Text {
+  excesses(site(regions), Plan { floors: stack })
+}
+
+test "a building may stand exactly on its setbacks, and not a millimeter nearer" {
+  expect over(all_r, floors(5, [space("home", 1, 3, 5, 23)])) == ""
+  expect over(all_r, floors(1, [space("home", 0.999, 2.999, 5, 23.002)]))
+    == "prohibited front_setback R-front #1 by 0.001 1F; prohibited rear_setback R-rear #3 by 0.001 1F; "
+      + "prohibited side_setback R-side #4 by 0.001 1F"
+}
+
+test "each front follows the width of its own street" {
+  corner = site(all_r).replace(
+    `"streets": [`,
+    `"streets": [{"name": "Lane", "width": 4, "line": [[20, 0], [20, 30]]}, `,
+  )
+  expect excesses(corner, Plan { floors: floors(1, [space("home", 6, 3, 10, 10)]) })
+    == "prohibited front_setback R-lane #2 by 1 1F"
+}
+
+test "a district with no rear setback holds the rear to its side setback" {
+  expect over(all_c, floors(1, [space("shop", 5, 20, 5, 10)]))
+    == "prohibited side_setback C-side #3 by 0.5 1F"
+}
+
+test "height may need permission, and an overlay can only lower it" {
+  tower = floors(6, [space("home", 5, 5, 5, 5)])
+  expect over(all_r, tower) == "needs_special_permission height R-height by 3 6F"
+  expect over(all_r, tower + tower[..1]) == "prohibited height R-height by 6 6F 7F"
+  expect over(all_r + `, "overlays": [{"name": "air"}]`, tower)
+    == "needs_special_permission height R-height by 3 6F; prohibited height air-height by 2 6F"
+}
+
+test "on a split lot, each zone rules just the floor that stands in it" {
+  // C has no front setback, and allows shops and 12 m + 1.5 * 8 m.
+  expect over(c_then_r, floors(8, [space("shop", 5, 0, 5, 10)])) == ""
+  expect over(c_then_r, floors(1, [space("home", 5, 0, 5, 20)])) == ""
+  expect over(c_then_r, floors(1, [space("shop", 5, 0, 5, 12)]))
+    == "needs_special_permission use R shop by 10 1F"
+  expect over(c_then_r, floors(7, [space("home", 5, 0, 5, 10.001)]))
+    == "prohibited height R-height by 6 6F 7F"
+}
+
+test "a slanted boundary is measured square to itself" {
+  slanted = site(all_r).replace("[20, 0], [20, 30]", "[42.5, 0], [20, 30]")
+  expect excesses(slanted, Plan { floors: floors(1, [space("home", 20, 5, 10, 10)]) }) == ""
+  expect excesses(slanted, Plan { floors: floors(1, [space("home", 20, 5, 10.5, 10)]) })
+    == "prohibited side_setback R-side #2 by 0.4 1F"
+}
+
+test "a basement has no setbacks, but keeps to the lot and its uses" {
+  expect excesses(site(all_r), Plan {
+    floors: [],
+    basements: floors(1, [space("parking", 0, 0, 20, 30)]),
+  }) == ""
+
+  expect excesses(site(all_r), Plan {
+    floors: [],
+    basements: floors(1, [space("factory", 0, -1, 20, 2)]),
+  }) == "prohibited lot_line by 20 B1; prohibited use R factory by 20 B1"
+}
+
+test "a building that's wholly off the lot is prohibited" {
+  expect over(all_r, floors(1, [space("home", 50, 50, 2, 2)])) == "prohibited lot_line by 4 1F"
+}
+
+test "an unknown use is refused" {
+  expect over(all_r, floors(1, [space("factroy", 5, 5, 2, 2)])) fails Invalid { .. }
+}
