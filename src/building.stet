@@ -22,7 +22,7 @@ fn rectangle_at(x: Coordinate, y: Coordinate, width: Length, depth: Length) -> R
 
 // A space, or a piece of one, in its place. The ground floor is level 1, and the first basement is
 // level -1. `base` and `top` are millimeters above the ground.
-pub data Part { level: Int, base: Amount, top: Amount, use: Text, rectangle: Rectangle }
+pub data Part { level: Int, base: Amount, top: Amount, use: Name, rectangle: Rectangle }
 
 pub fn Part.is_above_ground(self) -> Bool { @level > 0 }
 

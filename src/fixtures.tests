@@ -28,7 +28,11 @@ pub const town = `
         {"id": "C-side", "kind": "side_setback", "value": 0.5, "cite": "C 5"}]}],
    "overlays": [
      {"name": "air", "limits": [{"id": "air-height", "kind": "height", "value": 16, "cite": "A 1"}]},
-     {"name": "slope", "limits": [{"id": "slope-area", "kind": "floor_area", "value": 100, "cite": "S 1"}]}]}
+     {"name": "slope", "limits": [{"id": "slope-area", "kind": "floor_area", "value": 100, "cite": "S 1"}]}],
+   "exemptions": [
+     {"id": "garage", "uses": ["parking"], "levels": "below_ground", "cite": "E 1"},
+     {"id": "balcony", "uses": ["balcony"], "cap": {"percent_of_floor": 10}, "cite": "E 2"},
+     {"id": "services", "uses": ["stairs", "parking"], "cap": {"percent_of_base": 5}, "cite": "E 3"}]}
   `
 
 pub const all_r = `"zones": [{"name": "R"}]`

@@ -26,7 +26,7 @@ fn reduced(take numerator: Integer, take denominator: Integer) -> Fraction {
 
 pub fn Fraction.plus(self, other: Fraction) -> Fraction {
   if @denominator == other.denominator {
-    return reduced(@numerator.add(other.numerator), @denominator)
+    return reduced(@numerator.add(other.numerator), copy @denominator)
   }
 
   reduced(

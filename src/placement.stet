@@ -4,6 +4,7 @@ import ./boundaries { Boundary }
 import ./building { Part }
 import ./findings { Citation, Leeway, Measurement, Subject, excess }
 import ./fraction { Fraction }
+import ./input { Name }
 import ./lot { Land, Lot }
 import ./rules { District, Kind, Limit, UseRule }
 import ./units { Amount }
@@ -100,7 +101,7 @@ fn setback_bounds(lot: Lot, district: District, boundary: Boundary) -> List<Boun
 }
 
 fn restricted_uses(stacks: [Stack], district: Text, rule: UseRule) -> List<Measurement> {
-  var areas = Map<Text, Fraction>(), users = Map<Text, List<Part>>()
+  var areas = Map<Name, Fraction>(), users = Map<Name, List<Part>>()
   for stack in stacks {
     for part in stack.parts {
       if rule.verdict(part.use) is :allowed { continue }

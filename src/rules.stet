@@ -41,7 +41,27 @@ pub data UseRule {
 // A zone or an overlay.
 pub data District { name: Name, limits: List<Limit> = [], uses: UseRule? }
 
-pub data Table { uses: List<Name>, zones: List<District>, overlays: List<District> = [] }
+pub type Levels = all | above_ground | below_ground
+
+// `percent_of_floor` is of the other spaces on the same floor. `percent_of_base` is for the whole
+// building, and is of the lot's floor area limit before any bonus.
+pub type ExemptionCap = percent_of_floor(Number) | percent_of_base(Number)
+
+// Floor that doesn't count toward the floor area limit.
+pub data Exemption {
+  id: Name,
+  uses: List<Name>,
+  cite: Name,
+  levels: Levels = :all,
+  cap: ExemptionCap?,
+}
+
+pub data Table {
+  uses: List<Name>,
+  zones: List<District>,
+  overlays: List<District> = [],
+  exemptions: List<Exemption> = [],
+}
 
 pub Table is Json
 
@@ -70,6 +90,9 @@ pub fn Rules.new(take tables: Table) -> Rules fails Invalid {
     rules.require_uses(listed)
   }
 
+  refuse_repeats("exemption", rules.tables.exemptions.map(exemption => exemption.id))
+  for exemption in rules.tables.exemptions { rules.require_uses(exemption.uses) }
+
   rules
 }
 
@@ -79,7 +102,7 @@ pub fn Rules.districts(self) -> List<District> { @tables.zones + @tables.overlay
 
 fn Rules.limits(self) -> List<Limit> { @districts().flat_map(district => district.limits) }
 
-pub fn Rules.require_uses(self, names: [Text]) fails Invalid {
+pub fn Rules.require_uses(self, names: [Name]) fails Invalid {
   if names.first_where(name => not @tables.uses.has(name)) is some(name) {
     fail Invalid { message: "the use \"{name}\" isn't among the rule table's uses" }
   }
@@ -119,8 +142,15 @@ pub table Verdict          | text: Str {
   prohibited               | "prohibited"
 }
 
-pub fn UseRule.verdict(self, use: Str) -> Verdict {
+pub fn UseRule.verdict(self, use: Name) -> Verdict {
   if @prohibited.has(use) { return :prohibited }
   if @with_permission.has(use) { return :needs_special_permission }
   if @allowed is some(names) and not names.has(use) { :prohibited } else { :allowed }
+}
+
+// Rounds down, so that a cap is never passed.
+pub fn percent_of(amount: Amount, percent: Number) -> Amount {
+  claim result * 100_000 <= amount * percent.units < (result + 1) * 100_000
+
+  (amount * percent.units).floor_div(100_000)
 }
