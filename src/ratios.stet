@@ -1,0 +1,69 @@
+// The limits on floor area and coverage. Each piece of land earns area at the lowest ratio that
+// covers it, and the building may spend the total anywhere on the lot.
+import ./findings { Citation, Leeway, Measurement, Subject }
+import ./fraction { Fraction }
+import ./input { Invalid }
+import ./lot { Land, Lot }
+import ./rules { Kind, Number }
+import ./units { Amount }
+
+pub data Allowance { kind: Kind, rules: List<Citation>, limit: Amount, leeway: Leeway }
+
+// A row of a table, as area allowed for each unit of land.
+data Ratio { citation: Citation, outright: Fraction, with_permission: Fraction }
+
+fn share(percent: Number) -> Fraction { Fraction(percent.units).over(Fraction(100_000)) }
+
+fn ratios(lot: Lot, kind: Kind) -> List<Ratio> {
+  lot.districts.flat_map(district => district.rows(kind, lot.widest_street).map(row => Ratio {
+    citation: Citation { district: district.name, limit: row.id, cite: row.cite },
+    outright: share(row.value),
+    with_permission: share(row.with_permission else row.value),
+  }))
+}
+
+fn strictest(all: [Ratio], land: Land, kind: Kind, value: fn(Ratio) -> Fraction) -> Ratio
+    fails Invalid {
+  covering = all.filter(ratio => land.districts.has(ratio.citation.district))
+
+  // Land with no ratio would lift the limit from the whole lot, since the total is shared.
+  var lowest = covering.first() else fail Invalid {
+    message: "the rule table has no {kind.name} limit for {land.districts.join(" + ")} on this lot's street",
+  }
+
+  for ratio in covering {
+    if value(ratio).is_below(value(lowest)) { lowest = ratio }
+  }
+
+  lowest
+}
+
+pub fn allowance(lot: Lot, kind: Kind) -> Allowance fails Invalid {
+  all = ratios(lot, kind)
+  var limit = Fraction(0), most = Fraction(0), cited = List<Citation>()
+  for land in lot.lands {
+    outright = strictest(all, land, kind, ratio => ratio.outright)
+    stretched = strictest(all, land, kind, ratio => ratio.with_permission)
+    limit = limit.plus(land.area.times(outright.outright))
+    most = most.plus(land.area.times(stretched.with_permission))
+    cited.push_unique(outright.citation)
+    cited.push_unique(stretched.citation)
+  }
+
+  Allowance {
+    kind,
+    rules: cited,
+    limit: limit.floor(),
+    leeway: if limit.is_below(most) { :up_to(most.floor()) } else { :nothing },
+  }
+}
+
+pub fn Allowance.against(self, measured: Amount) -> Measurement {
+  Measurement {
+    subject: Subject { kind: @kind },
+    rules: @rules,
+    measured,
+    limit: @limit,
+    leeway: @leeway,
+  }
+}

@@ -1,0 +1,45 @@
+import ./building { Plan }
+import ./fixtures { all_r, c_then_r, excesses, floors, site, space, town }
+import ./rules { Rules }
+import ./units { Unit }
+
+fn floor_area_of(regions: Str) -> Text {
+  found = allowance(Lot.read(Rules.read(town), site(regions)), :floor_area)
+  most = if found.leeway is :up_to(area) { " to {Unit.area.number(area)}" } else { "" }
+  "{Unit.area.number(found.limit)}{most} by {found.rules.map(rule => rule.cite).join(", ")}"
+}
+
+test "each zone of a split lot earns floor area at its own ratio" {
+  expect floor_area_of(all_r) == "1200 to 1260 by R 2"
+  expect floor_area_of(c_then_r) == "1800 to 1840 by C 2, R 2"
+}
+
+test "an overlay lowers the ratio on just its own land" {
+  slope = `, "overlays": [{"name": "slope", "outline": [[0, 20], [20, 20], [20, 30], [0, 30]]}]`
+  expect floor_area_of(c_then_r + slope) == "1600 to 1620 by C 2, R 2, S 1"
+}
+
+test "a slanted overlay that has no ratio takes nothing from the limit" {
+  air = `, "overlays": [{"name": "air", "outline": [[-1, -1], [70, 22], [-1, 50]]}]`
+  expect floor_area_of(c_then_r + air) == "1800 to 1840 by C 2, R 2"
+}
+
+test "floor area and coverage may be met exactly, and exempt floor still covers ground" {
+  home = space("home", 1, 3, 15, 20)
+  expect excesses(site(all_r), Plan { floors: floors(4, [home]) }) == ""
+  expect excesses(site(all_r), Plan { floors: floors(4, [home, space("balcony", 1, 23, 2, 1)]) })
+    == "prohibited coverage R-cover by 2"
+  expect excesses(site(all_r), Plan {
+    floors: floors(4, [home]) + floors(1, [space("home", 1, 3, 6, 10)]),
+  }) == "needs_special_permission floor_area R-area by 60"
+
+  expect excesses(site(all_r), Plan { floors: floors(5, [home]) })
+    == "prohibited floor_area R-area by 300"
+}
+
+test "land with no ratio is refused" {
+  rules = Rules.read(town.replace(`"value": 500,`, `"value": 500, "street_from": 12,`))
+  expect allowance(Lot.read(rules, site(c_then_r)), :floor_area) fails Invalid {
+    message: "the rule table has no floor_area limit for C on this lot's street",
+  }
+}
