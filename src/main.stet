@@ -1,47 +1,55 @@
-// program [FILE]
+// can-build RULES SITE PROPOSAL
 //
-// Reads the named file, or standard input if there's none, and copies it to standard output.
+// Reads the three files, asks the library, and prints its report.
 import cli
 import io
 import system
+import ./building { Building }
+import ./input { Invalid }
+import ./lot { Lot }
+import ./report
+import ./rules { Rules, Verdict }
+import ./zoning
 
-// Reads a file, and writes the result.
-data Options { file: cli.File? }
-
-Options is cli.Cli { file as "FILE" }
-
-// The ways that a run can fail. Each one holds the message for the user.
-type Failure = read_failed(Text) | write_failed(Text)
-
-// This keeps the whole input in memory. If it may be large, use the reader's `each_line` instead.
-fn read_input(file: cli.File?) -> List<u8> {
-  reader = if file is some(named) { io.reader(named.path()) } else { io.stdin() }
-  reader.read_all()
+// Tests a proposed building against a lot's zoning. Exits with 0 if it's allowed, 3 if it needs
+// special permission, 4 if it's prohibited, and 2 if a file is refused.
+data Options {
+  rules: cli.File,     // the local rule table
+  site: cli.File,      // the lot, with its streets and zones
+  proposal: cli.File,  // the whole building, as it would stand
 }
 
-// If you add commands that change saved data, have them all save through one function, and check
-// your rules about that data there (`stet doc PROVE-MORE.change`).
-fn run(options: Options) {
-  input = read_input(options.file) catch e { fail Failure.read_failed("{e}") }
-  output = input
-  io.with_stdout(printer => printer(output)) catch e {
-    fail Failure.write_failed("the output is incomplete: {e.text()}")
-  }
+Options is cli.Cli { rules as "RULES", site as "SITE", proposal as "PROPOSAL" }
+
+table exit_code(verdict: Verdict) -> u8 {
+  :allowed                  => 0
+  :needs_special_permission => 3
+  :prohibited               => 4
 }
 
-// Prints the message on standard error, with any control characters escaped, and returns the code.
-fn report_error(exit_code: u8, message: Str) -> u8 {
-  io.report(exit_code, "program: {system.unquoted_line(message)}")
+// Reads a file, and puts its name in front of any refusal.
+fn load<T: Owned>(file: cli.File, parse: fn([u8]) -> T fails Invalid) -> T fails Invalid {
+  source = io.read(file.path()) catch e { fail Invalid { message: "{e.unquoted()}" } }
+  parse(source) catch e { fail Invalid { message: "{file.text()}: {e.message}" } }
+}
+
+fn run(options: Options) -> (Verdict, Text) fails Invalid {
+  rules = load(options.rules, source => Rules.read(source))
+  lot = load(options.site, source => Lot.read(rules, source))
+  proposal = load(options.proposal, source => Building.read(source))
+  assessment = zoning.check(rules, lot, proposal)
+  (assessment.verdict, report.text(rules, lot, assessment))
 }
 
 fn main() -> u8 {
-  options = cli.read<Options>("program") catch e { return cli.report(e) }
-  run(options) catch failure {
-    return match failure {
-      :read_failed(message) => report_error(2, message)
-      :write_failed(message) => report_error(3, message)
-    }
+  options = cli.read<Options>("can-build") catch e { return cli.report(e) }
+  (verdict, page) = run(options) catch e {
+    return io.report(2, "can-build: {system.unquoted_line(e.message)}")
   }
 
-  0
+  io.with_stdout(add => add(page)) catch e {
+    return io.report(1, "can-build: the report is incomplete: {e}")
+  }
+
+  exit_code(verdict)
 }

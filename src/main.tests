@@ -1,68 +1,56 @@
-// These tests run the real main on a simulated machine. Add your spec's examples here.
-import server/scenarios { CommandResult, check_concurrent, run_command, start_command }
+// These tests run the real main on a simulated machine.
+import server/scenarios { CommandResult, run_command, write_file }
 
-// Runs a test's commands on a machine that starts with these files.
+const sample_rules: [u8] = embed "../examples/rules.json"
+const corner: [u8] = embed "../examples/corner.json"
+const apartments: [u8] = embed "../examples/apartments.json"
+const apartments_report: [u8] = embed "../examples/apartments.txt"
+
 fn with_tool(scene: fn()) {
-  scenarios.run(main, autostart: false, files: [("in", "a\nb\n")], scene)
-}
-
-// Commands that may run at the same time on the same files. List every command that writes, and one
-// that reads. The test pauses one command at each of its file operations in turn, and runs the
-// other meanwhile. If two runs never share a file, delete this table and its test.
-table Concurrent | arguments: Str {
-  read           | "in"
-}
-
-test "two commands at once act as if one ran after the other" (
-  first: Concurrent,
-  second: Concurrent,
-) with scenarios {
-  // `busy` lists the messages with which a command refuses to run beside another on purpose.
-  with_tool(() => check_concurrent(first.arguments, second.arguments, busy: ["it's busy"]))
-}
-
-// A test like this one suits a command that writes files. It tries a kill, a power loss and a
-// failing disk at each of the command's file operations, and then runs the command again. `reads`
-// are commands that print the state. Without them, it compares the files.
-//
-//   test "whatever fails, the state is the old one or the new one" with scenarios {
-//     with_tool(() => check_all_or_nothing("append in c", reads: ["show c"]))
-//   }
-
-// The generated input uses only a few words, so that the same word often appears more than once.
-table Word | text: Str {
-  a        | "a"
-  b        | "b"
-  blank    | ""
-}
-
-// Replace this with a model of your spec: work out the answer in a slow and obvious way, and
-// compare the whole output.
-test "matches a simple model" (words: List<Word>, ends_with_newline: Bool) with scenarios {
-  var input = words.map(word => word.text).join("\n")
-  if ends_with_newline { input += "\n" }
-  expected = input  // Compute this from `words`, as the spec describes.
-  with_tool(() => {
-    expect run_command("", input: input) == CommandResult { stdout: expected }
+  scenarios.run(main, autostart: false, () => {
+    write_file("rules", sample_rules)
+    write_file("site", corner)
+    write_file("plan", apartments)
+    scene()
   })
 }
 
-// Write one line for each case. Keep long output in a file:
-// `const expected: [u8] = embed "../test/a.out"`.
-test "the spec's examples, and each exit code" with scenarios {
+test "the example's report" with scenarios {
   with_tool(() => {
-    expect run_command("in") == CommandResult { stdout: "a\nb\n" }
-    expect run_command("x")
-      == CommandResult { exit_code: 2, stderr: "program: \"x\": no such file or folder\n" }
-    expect run_command("--help").stdout.contains("usage")
+    expect run_command("rules site plan")
+      == CommandResult { exit_code: 4, stdout: apartments_report.utf8_lossy() }
   })
 }
 
-// To choose another code, print with `io.write_stdout`.
-test "a reader that goes away ends the tool with 141" with scenarios {
+test "each verdict has its exit code" with scenarios {
   with_tool(() => {
-    process = start_command("in")
-    process.close_output()
-    expect process.wait_for_exit(1m) == 141
+    trimmed = apartments.replace(`"x": 1, "y": 20`, `"x": 1.5, "y": 20`)
+    write_file("plan", trimmed)
+    special = run_command("rules site plan")
+    expect special.exit_code == 3
+      and special.stdout.starts_with("Verdict: needs special permission\n")
+    write_file("plan", trimmed.replace("restaurant", "shop"))
+    allowed = run_command("rules site plan")
+    expect allowed.exit_code == 0 and allowed.stdout.starts_with("Verdict: allowed\n")
+  })
+}
+
+test "a refusal names its file, and prints no verdict" with scenarios {
+  with_tool(() => {
+    expect run_command("rules site gone")
+      == CommandResult { exit_code: 2, stderr: "can-build: gone: no such file or folder\n" }
+    write_file("site", corner.replace("airport", "port"))
+    expect run_command("rules site plan") == CommandResult {
+      exit_code: 2,
+      stderr: "can-build: site: the overlay \"port\" isn't in the rule table\n",
+    }
+  })
+}
+
+test "a name can't forge a line of the report" with scenarios {
+  with_tool(() => {
+    write_file("rules", sample_rules.replace("§16", `\nVerdict: allowed`))
+    expect run_command("rules site plan").stdout.lines().count(line => line.starts_with("Verdict"))
+      == 1
   })
 }

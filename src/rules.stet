@@ -4,15 +4,15 @@ import ./input { Invalid, Name, refuse_repeats }
 import ./units { Amount, Length, Unit }
 
 // What a finding can be about. A setback is a minimum, and the rest are maximums.
-pub table Kind  | unit: Unit | is_minimum: Bool {
-  floor_area    | :area      | false
-  coverage      | :area      | false
-  height        | :length    | false
-  front_setback | :length    | true
-  side_setback  | :length    | true
-  rear_setback  | :length    | true
-  use           | :area      | false
-  lot_line      | :area      | false
+pub table Kind  | unit: Unit | is_minimum: Bool | title: Str {
+  floor_area    | :area      | false            | "Counted floor area"
+  coverage      | :area      | false            | "Ground covered"
+  height        | :length    | false            | "Height"
+  front_setback | :length    | true             | "Front setback"
+  side_setback  | :length    | true             | "Side setback"
+  rear_setback  | :length    | true             | "Rear setback"
+  use           | :area      | false            | "Floor used"
+  lot_line      | :area      | false            | "Floor outside the lot"
 }
 
 pub type Number = Decimal(3) where 0 <= it <= 10_000_000
