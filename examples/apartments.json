@@ -9,5 +9,6 @@
   ],
   "basements": [
     {"height": 3, "spaces": [{"use": "parking", "x": 1, "y": 1, "width": 18, "depth": 25}]}
-  ]
+  ],
+  "public_spaces": [{"bonus": "plaza", "x": 0, "y": 0, "width": 20, "depth": 4}]
 }

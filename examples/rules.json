@@ -32,5 +32,9 @@
     {"id": "garage", "uses": ["parking"], "levels": "below_ground", "cite": "Sample §60"},
     {"id": "balcony", "uses": ["balcony"], "cap": {"percent_of_floor": 10}, "cite": "Sample §61"},
     {"id": "services", "uses": ["stairs"], "cap": {"percent_of_base": 10}, "cite": "Sample §62"}
+  ],
+  "bonuses": [
+    {"id": "plaza", "relaxes": "C2-area", "rate": 1.5, "cap": {"percent": 20}, "min_area": 40, "cite": "Sample §79"},
+    {"id": "garden", "relaxes": "R3-height", "rate": 0.05, "cap": {"amount": 3}, "cite": "Sample §79"}
   ]
 }

@@ -5,9 +5,15 @@ import ./rectangles { Rectangle, covered_area, find_overlap }
 import ./units { Amount, Coordinate, Length }
 
 // A building as it's written. Floors go up from the ground, and basements go down from it.
-pub data Plan { floors: List<Floor>, basements: List<Floor> = [] }
+pub data Plan {
+  floors: List<Floor>,
+  basements: List<Floor> = [],
+  public_spaces: List<PublicSpace> = [],
+}
+
 pub data Floor { height: Length, spaces: List<Space> }
 pub data Space { use: Name, x: Coordinate, y: Coordinate, width: Length, depth: Length }
+pub data PublicSpace { bonus: Name, x: Coordinate, y: Coordinate, width: Length, depth: Length }
 
 pub Plan is Json
 
@@ -19,6 +25,8 @@ fn rectangle_at(x: Coordinate, y: Coordinate, width: Length, depth: Length) -> R
     back: y.units + depth.units,
   }
 }
+
+pub fn PublicSpace.rectangle(self) -> Rectangle { rectangle_at(@x, @y, @width, @depth) }
 
 // A space, or a piece of one, in its place. The ground floor is level 1, and the first basement is
 // level -1. `base` and `top` are millimeters above the ground.
@@ -45,7 +53,7 @@ spec fn are_apart(parts: [Part]) -> Bool {
   }
 }
 
-pub type Building { pub readonly parts: List<Part> }
+pub type Building { pub readonly parts: List<Part>, pub readonly public_spaces: List<PublicSpace> }
   claim are_apart(@parts)
 
 fn Floor.parts(self, level: Int, base: Amount) -> List<Part> fails Invalid {
@@ -94,7 +102,12 @@ pub fn Building.new(plan: Plan) -> Building fails Invalid {
     parts.append(floor.parts(-(at + 1), -depth))
   }
 
-  Building { parts }
+  // The same ground mustn't earn twice.
+  if find_overlap(plan.public_spaces.map(space => space.rectangle())) is some((i, j)) {
+    fail Invalid { message: "public spaces {i + 1} and {j + 1} overlap" }
+  }
+
+  Building { parts, public_spaces: plan.public_spaces }
 }
 
 pub fn Building.read(source: [u8]) -> Building fails Invalid {
@@ -104,6 +117,6 @@ pub fn Building.read(source: [u8]) -> Building fails Invalid {
 // The ground that has floor above it, overhangs included.
 pub fn footprint(parts: [Part]) -> Amount { covered_area(shadows(parts)) }
 
-fn shadows(parts: [Part]) -> List<Rectangle> {
+pub fn shadows(parts: [Part]) -> List<Rectangle> {
   parts.filter(part => part.is_above_ground()).map(part => part.rectangle)
 }

@@ -1,4 +1,5 @@
 // What was measured, how it compares with its limit, and the verdict on the whole.
+import ./bonuses { Grant }
 import ./rules { Kind, Verdict }
 import ./units { Amount }
 
@@ -17,7 +18,8 @@ pub data Measurement {
   measured: Amount,
   limit: Amount,
   leeway: Leeway = :nothing,
-  levels: List<Int> = [],  // The floors that break the limit, unless it's a ratio.
+  grants: List<Grant> = [],  // These are already in `limit`.
+  levels: List<Int> = [],    // The floors that break the limit, unless it's a ratio.
 }
 
 pub spec fn breaks(kind: Kind, measured: Int, limit: Int) -> Bool {

@@ -32,7 +32,11 @@ pub const town = `
    "exemptions": [
      {"id": "garage", "uses": ["parking"], "levels": "below_ground", "cite": "E 1"},
      {"id": "balcony", "uses": ["balcony"], "cap": {"percent_of_floor": 10}, "cite": "E 2"},
-     {"id": "services", "uses": ["stairs", "parking"], "cap": {"percent_of_base": 5}, "cite": "E 3"}]}
+     {"id": "services", "uses": ["stairs", "parking"], "cap": {"percent_of_base": 5}, "cite": "E 3"}],
+   "bonuses": [
+     {"id": "plaza", "relaxes": "R-area", "rate": 2, "cap": {"percent": 10}, "min_area": 20, "cite": "B 1"},
+     {"id": "garden", "relaxes": "R-height", "rate": 0.1, "cap": {"amount": 6}, "cite": "B 2"},
+     {"id": "path", "relaxes": "R-rear", "rate": 0.1, "cap": {"percent": 50}, "cite": "B 3"}]}
   `
 
 pub const all_r = `"zones": [{"name": "R"}]`

@@ -1,5 +1,6 @@
 // Measures what depends on where each part of a building stands: height, setbacks, uses and the lot
 // line. A district's rule reaches just the floor that's over or under that district's land.
+import ./bonuses { Grant, Offer }
 import ./boundaries { Boundary }
 import ./building { Part }
 import ./findings { Citation, Leeway, Measurement, Subject, excess }
@@ -37,19 +38,23 @@ fn Stack.area(self) -> Fraction { fraction.total(@ground.map(land => land.area))
 
 fn levels_of(parts: [Part]) -> List<Int> { Set.of(parts.map(part => part.level)).keys().sorted() }
 
-// A row of a table, worked out in millimeters for one street.
-data Bound { row: Limit, citation: Citation, limit: Amount, leeway: Leeway }
+// A row of a table, worked out in millimeters for one street, with its bonuses.
+data Bound { row: Limit, citation: Citation, limit: Amount, leeway: Leeway, grants: List<Grant> }
 
-fn bounds(district: District, kind: Kind, street_width: Amount) -> List<Bound> {
-  district.rows(kind, street_width).map(row => Bound {
-    row,
-    citation: Citation { district: district.name, limit: row.id, cite: row.cite },
-    limit: row.length(row.value, street_width),
-    leeway: if row.with_permission is some(value) {
-      :up_to(row.length(value, street_width))
-    } else {
-      :nothing
-    },
+fn bounds(district: District, offers: [Offer], kind: Kind, street_width: Amount) -> List<Bound> {
+  district.rows(kind, street_width).map(row => {
+    base = row.length(row.value, street_width)
+    grants = bonuses.grants(offers, row, base)
+    relief = bonuses.total(grants)
+    limit = if kind.is_minimum { max(base - relief, 0) } else { base + relief }
+    most = row.length(row.with_permission else row.value, street_width)
+    Bound {
+      row,
+      citation: Citation { district: district.name, limit: row.id, cite: row.cite },
+      limit,
+      leeway: if excess(kind, most, limit) > 0 { :up_to(most) } else { :nothing },
+      grants,
+    }
   })
 }
 
@@ -60,6 +65,7 @@ fn Bound.measurement(self, boundary: Int?, measured: Amount, breaking: [Part]) -
     measured,
     limit: @limit,
     leeway: @leeway,
+    grants: @grants,
     levels: levels_of(breaking),
   }
 }
@@ -91,12 +97,17 @@ fn setback(stacks: [Stack], boundary: Boundary, bound: Bound) -> Measurement? {
   bound.measurement(boundary.number, try nearest, breaking)
 }
 
-fn setback_bounds(lot: Lot, district: District, boundary: Boundary) -> List<Bound> {
+fn setback_bounds(
+  lot: Lot,
+  district: District,
+  offers: [Offer],
+  boundary: Boundary,
+) -> List<Bound> {
   match boundary.role {
-    :front(street) => bounds(district, :front_setback, street.width)
+    :front(street) => bounds(district, offers, :front_setback, street.width)
     :rear if district.limits.any(row => row.kind is :rear_setback) =>
-      bounds(district, :rear_setback, lot.widest_street)
-    :side | :rear => bounds(district, :side_setback, lot.widest_street)
+      bounds(district, offers, :rear_setback, lot.widest_street)
+    :side | :rear => bounds(district, offers, :side_setback, lot.widest_street)
   }
 }
 
@@ -140,16 +151,16 @@ fn beyond_lot_line(stacks: [Stack]) -> Measurement {
   }
 }
 
-pub fn measure(lot: Lot, parts: [Part]) -> List<Measurement> {
+pub fn measure(lot: Lot, offers: [Offer], parts: [Part]) -> List<Measurement> {
   stacks = stack_up(lot, parts)
   var found: List<Measurement> = [beyond_lot_line(stacks)]
   for district in lot.districts {
     standing = standing_in(stacks, district)
     raised = above_ground(standing)
-    heights = bounds(district, :height, lot.widest_street)
+    heights = bounds(district, offers, :height, lot.widest_street)
     found.append(heights.filter_map(bound => height(raised, bound)))
     for boundary in lot.boundaries {
-      setbacks = setback_bounds(lot, district, boundary)
+      setbacks = setback_bounds(lot, district, offers, boundary)
       found.append(setbacks.filter_map(bound => setback(raised, boundary, bound)))
     }
 

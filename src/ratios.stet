@@ -1,25 +1,50 @@
 // The limits on floor area and coverage. Each piece of land earns area at the lowest ratio that
 // covers it, and the building may spend the total anywhere on the lot.
+import ./bonuses { Grant, Offer }
 import ./findings { Citation, Leeway, Measurement, Subject }
 import ./fraction { Fraction }
 import ./input { Invalid }
 import ./lot { Land, Lot }
-import ./rules { Kind, Number }
-import ./units { Amount }
+import ./rules { Kind, Limit }
+import ./units { Amount, Number }
 
-pub data Allowance { kind: Kind, rules: List<Citation>, limit: Amount, leeway: Leeway }
+pub data Allowance {
+  kind: Kind,
+  rules: List<Citation>,
+  limit: Amount,
+  leeway: Leeway,
+  grants: List<Grant>,
+}
 
 // A row of a table, as area allowed for each unit of land.
-data Ratio { citation: Citation, outright: Fraction, with_permission: Fraction }
+data Ratio {
+  citation: Citation,
+  outright: Fraction,
+  with_permission: Fraction,
+  grants: List<Grant>,
+}
 
 fn share(percent: Number) -> Fraction { Fraction(percent.units).over(Fraction(100_000)) }
 
-fn ratios(lot: Lot, kind: Kind) -> List<Ratio> {
-  lot.districts.flat_map(district => district.rows(kind, lot.widest_street).map(row => Ratio {
-    citation: Citation { district: district.name, limit: row.id, cite: row.cite },
-    outright: share(row.value),
-    with_permission: share(row.with_permission else row.value),
-  }))
+// A bonus is spread over the land of the row that it names. So where another row is stricter, that
+// part of the bonus is lost, and the other row still holds.
+fn ratio_of(row: Limit, district: Text, land: Fraction, offers: [Offer]) -> Ratio {
+  grants = bonuses.grants(offers, row, land.times(share(row.value)).floor())
+  outright = share(row.value).plus(Fraction(bonuses.total(grants)).over(land))
+  most = share(row.with_permission else row.value)
+  Ratio {
+    citation: Citation { district, limit: row.id, cite: row.cite },
+    outright,
+    with_permission: if outright.is_below(most) { most } else { outright },
+    grants,
+  }
+}
+
+fn ratios(lot: Lot, offers: [Offer], kind: Kind) -> List<Ratio> {
+  lot.districts.flat_map(district => {
+    land = lot.area_in(district.name)
+    district.rows(kind, lot.widest_street).map(row => ratio_of(row, district.name, land, offers))
+  })
 }
 
 fn strictest(all: [Ratio], land: Land, kind: Kind, value: fn(Ratio) -> Fraction) -> Ratio
@@ -38,8 +63,8 @@ fn strictest(all: [Ratio], land: Land, kind: Kind, value: fn(Ratio) -> Fraction)
   lowest
 }
 
-pub fn allowance(lot: Lot, kind: Kind) -> Allowance fails Invalid {
-  all = ratios(lot, kind)
+pub fn allowance(lot: Lot, offers: [Offer], kind: Kind) -> Allowance fails Invalid {
+  all = ratios(lot, offers, kind)
   var limit = Fraction(0), most = Fraction(0), cited = List<Citation>()
   for land in lot.lands {
     outright = strictest(all, land, kind, ratio => ratio.outright)
@@ -55,6 +80,7 @@ pub fn allowance(lot: Lot, kind: Kind) -> Allowance fails Invalid {
     rules: cited,
     limit: limit.floor(),
     leeway: if limit.is_below(most) { :up_to(most.floor()) } else { :nothing },
+    grants: all.flat_map(ratio => ratio.grants),
   }
 }
 
@@ -65,5 +91,6 @@ pub fn Allowance.against(self, measured: Amount) -> Measurement {
     measured,
     limit: @limit,
     leeway: @leeway,
+    grants: @grants,
   }
 }

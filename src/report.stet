@@ -1,6 +1,7 @@
 // An assessment as a page for a resident to read.
 import printf
 import unicode
+import ./bonuses { Offer }
 import ./boundaries { Boundary }
 import ./building { level_name }
 import ./findings { Citation, Finding, Measurement }
@@ -112,6 +113,24 @@ fn floor_area(rules: Rules, lines: [ledger.Line]) -> List<Text> {
   aligned(rows, [:left, :left, :right, :right])
 }
 
+fn public_space(offer: Offer, all: [Finding]) -> Text {
+  bonus = offer.bonus
+  earnings = Set.of(all.flat_map(finding => {
+    found = finding.measurement
+    found.grants
+      .filter(grant => grant.bonus.id == bonus.id)
+      .map(grant => found.subject.kind.unit.show(grant.amount))
+  })).keys()
+
+  outcome = if earnings.is_empty() {
+    "{bonus.relaxes} doesn't apply to this building"
+  } else {
+    "it relaxes {bonus.relaxes} by {earnings.join(" or ")}"
+  }
+
+  "{bonus.id}: {Unit.area.show(offer.area)} is open, and {outcome}. {bonus.cite}"
+}
+
 fn place(point: Point) -> Text {
   "({Unit.length.number(point.x)}, {Unit.length.number(point.y)})"
 }
@@ -136,6 +155,10 @@ pub fn text(rules: Rules, lot: Lot, assessment: Assessment) -> Text {
   "Verdict: {assessment.verdict.text}\n"
     + section("Excesses", excesses.flat_map(finding => explained(finding)))
     + section("Limits that are met", met_limits(assessment.findings))
+    + section(
+      "Public space",
+      assessment.offers.map(offer => public_space(offer, assessment.findings)),
+    )
     + section("Floor area in m²", floor_area(rules, assessment.ledger))
     + section("Land, {Unit.area.show(lot.area().floor())} in all", aligned(lands))
     + section("Boundaries", aligned(lot.boundaries.map(boundary => boundary_row(boundary))))

@@ -1,7 +1,7 @@
 // A local rule table: what each zone and overlay allows.
 import json { Json }
 import ./input { Invalid, Name, refuse_repeats }
-import ./units { Amount, Length, Unit }
+import ./units { Amount, Length, Number, Unit }
 
 // What a finding can be about. A setback is a minimum, and the rest are maximums.
 pub table Kind  | unit: Unit | is_minimum: Bool | title: Str {
@@ -15,7 +15,6 @@ pub table Kind  | unit: Unit | is_minimum: Bool | title: Str {
   lot_line      | :area      | false            | "Floor outside the lot"
 }
 
-pub type Number = Decimal(3) where 0 <= it <= 10_000_000
 pub type Factor = Decimal(3) where -1000 <= it <= 1000
 
 // One row of a table. `value` is in meters, or for floor area and coverage in percent of the land.
@@ -56,11 +55,25 @@ pub data Exemption {
   cap: ExemptionCap?,
 }
 
+// `percent` is of the limit before any bonus. `amount` is in meters or square meters.
+pub type BonusCap = percent(Number) | amount(Number)
+
+// Each square meter of public space relaxes one limit by `rate` meters or square meters.
+pub data Bonus {
+  id: Name,
+  relaxes: Name,
+  rate: Number,
+  cap: BonusCap,
+  cite: Name,
+  min_area: Number = 0,
+}
+
 pub data Table {
   uses: List<Name>,
   zones: List<District>,
   overlays: List<District> = [],
   exemptions: List<Exemption> = [],
+  bonuses: List<Bonus> = [],
 }
 
 pub Table is Json
@@ -92,6 +105,14 @@ pub fn Rules.new(take tables: Table) -> Rules fails Invalid {
 
   refuse_repeats("exemption", rules.tables.exemptions.map(exemption => exemption.id))
   for exemption in rules.tables.exemptions { rules.require_uses(exemption.uses) }
+
+  refuse_repeats("bonus", rules.tables.bonuses.map(bonus => bonus.id))
+  ids = rules.limits().map(limit => limit.id)
+  if rules.tables.bonuses.first_where(bonus => not ids.has(bonus.relaxes)) is some(bonus) {
+    fail Invalid {
+      message: "the bonus \"{bonus.id}\" relaxes \"{bonus.relaxes}\", which is no limit's id",
+    }
+  }
 
   rules
 }

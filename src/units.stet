@@ -4,6 +4,7 @@
 // Ten thousand kilometers holds any projected map's coordinates, such as TWD97's.
 pub type Coordinate = Decimal(3) where -10_000_000 <= it <= 10_000_000
 pub type Length = Decimal(3) where 0 < it <= 10_000_000
+pub type Number = Decimal(3) where 0 <= it <= 10_000_000
 
 // A length in millimeters or an area in square millimeters.
 pub type Amount = i128
@@ -11,6 +12,10 @@ pub type Amount = i128
 pub table Unit | symbol: Str | places: Size {
   length       | "m"         | 3
   area         | "m²"        | 6
+}
+
+pub fn Unit.amount(self, number: Number) -> Amount {
+  if self is :area { i128(number.units) * 1000 } else { number.units }
 }
 
 // Writes an amount in meters or square meters, with no rounding.

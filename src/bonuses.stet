@@ -1,0 +1,86 @@
+// What public space earns.
+import ./building { Building, shadows }
+import ./fraction
+import ./input { Invalid }
+import ./lot { Lot }
+import ./rules { Bonus, Limit, percent_of }
+import ./units { Amount, Unit }
+
+pub type Area = Amount where it >= 0
+
+// The public space that's offered for one bonus. Only what's on the lot and open to the sky counts.
+pub data Offer { bonus: Bonus, area: Area }
+
+fn open_area(lot: Lot, building: Building, bonus: Bonus) -> Area {
+  roofs = shadows(building.parts)
+  areas = building.public_spaces
+    .filter(space => space.bonus == bonus.id)
+    .flat_map(space => space.rectangle().split(roofs).outside)
+    .flat_map(piece => lot.under(piece).map(land => land.area))
+  fraction.total(areas).floor()
+}
+
+// There's one offer for each bonus that's asked for, so more plazas can't earn its cap again.
+pub fn offers(bonuses: [Bonus], lot: Lot, building: Building) -> List<Offer> fails Invalid {
+  claim if succeeds {
+    result.map(offer => offer.bonus)
+      == bonuses.filter(bonus => building.public_spaces.any(space => space.bonus == bonus.id))
+  }
+
+  for space in building.public_spaces {
+    if not bonuses.any(bonus => bonus.id == space.bonus) {
+      fail Invalid { message: "the bonus \"{space.bonus}\" isn't in the rule table" }
+    }
+  }
+
+  bonuses
+    .filter(bonus => building.public_spaces.any(space => space.bonus == bonus.id))
+    .map(bonus => Offer { bonus, area: open_area(lot, building, bonus) })
+}
+
+// A bonus's cap, in millimeters or square millimeters.
+spec fn cap(bonus: Bonus, unit: Unit, base: Int) -> Int {
+  match bonus.cap {
+    :percent(share) => base * share.units / 100_000
+    :amount(most) => if unit is :area { most.units * 1000 } else { most.units }
+  }
+}
+
+// `base` is the limit before any bonus.
+fn Offer.earned(self, unit: Unit, base: Amount) -> Amount {
+  require base >= 0
+
+  // Space that's large enough earns the whole of its rate, up to the cap.
+  spec at_rate = @area * @bonus.rate.units / if unit is :area { 1000 } else { 1_000_000 }
+  claim result
+    == if @area < @bonus.min_area.units * 1000 { 0 } else { min(at_rate, cap(@bonus, unit, base)) }
+  claim 0 <= result <= cap(@bonus, unit, base)
+
+  if @area < Unit.area.amount(@bonus.min_area) { return 0 }
+  most = match @bonus.cap {
+    :percent(share) => percent_of(base, share)
+    :amount(fixed) => unit.amount(fixed)
+  }
+
+  min(@area * unit.amount(@bonus.rate) / 1_000_000, most)
+}
+
+pub data Grant { bonus: Bonus, amount: Amount }
+
+// What each bonus that names a row of the table takes off it.
+pub fn grants(offered: [Offer], row: Limit, base: Amount) -> List<Grant> {
+  require base >= 0
+
+  // Only a bonus that names this very row relaxes it, once, and by no more than its cap.
+  claim result.map(grant => grant.bonus)
+    == offered.filter(offer => offer.bonus.relaxes == row.id).map(offer => offer.bonus)
+  claim every grant in result {
+    grant.bonus.relaxes == row.id and 0 <= grant.amount <= cap(grant.bonus, row.kind.unit, base)
+  }
+
+  offered
+    .filter(offer => offer.bonus.relaxes == row.id)
+    .map(offer => Grant { bonus: offer.bonus, amount: offer.earned(row.kind.unit, base) })
+}
+
+pub fn total(granted: [Grant]) -> Amount { granted.sum(grant => grant.amount) }

@@ -1,0 +1,80 @@
+import ./building { Plan, PublicSpace }
+import ./fixtures { all_c, all_r, assess, c_then_r, excesses, floors, site, space, town }
+import ./rules { Kind, Rules }
+import ./units { Coordinate, Length }
+
+fn strip(bonus: Str, y: Coordinate, depth: Length) -> PublicSpace {
+  PublicSpace { bonus, x: 0, y, width: 20, depth }
+}
+
+fn house(take public_spaces: List<PublicSpace>) -> Plan {
+  Plan { floors: floors(1, [space("home", 5, 10, 10, 10)]), public_spaces }
+}
+
+fn limit(regions: Str, kind: Kind, public_spaces: List<PublicSpace>) -> Text {
+  found = assess(site(regions), house(public_spaces)).findings.map(finding => finding.measurement)
+  found
+    .filter(each => each.subject.kind == kind)
+    .map(each => kind.unit.number(each.limit))
+    .join(" ")
+}
+
+test "public space earns at its rate, from its minimum up to its cap" {
+  expect limit(all_r, :floor_area, [strip("plaza", 0, 0.999)]) == "1200"
+  expect limit(all_r, :floor_area, [strip("plaza", 0, 1)]) == "1240"
+  expect limit(all_r, :floor_area, [strip("plaza", 0, 9)]) == "1320"
+  expect limit(all_r, :height, [strip("garden", 0, 1)]) == "17"
+  expect limit(all_r, :height, [strip("garden", 0, 9)]) == "21"
+  expect limit(all_r, :rear_setback, [strip("path", 0, 9)]) == "2"
+}
+
+test "two plazas share one cap, and can't share ground" {
+  expect limit(all_r, :floor_area, [strip("plaza", 0, 5), strip("plaza", 25, 5)]) == "1320"
+  expect Building(house([strip("plaza", 0, 5), strip("garden", 4, 5)])) fails Invalid {
+    message: "public spaces 1 and 2 overlap",
+  }
+}
+
+test "space that's under the building or off the lot earns nothing" {
+  expect limit(all_r, :floor_area, [strip("plaza", 10, 2)]) == "1240"
+  expect limit(all_r, :floor_area, [strip("plaza", -9, 10)]) == "1240"
+}
+
+test "a bonus changes no limit that it doesn't name" {
+  regions = each(all_r, all_c, c_then_r + `, "overlays": [{"name": "air"}]`)
+  (bonus, named) =
+    each(("plaza", Kind.floor_area), ("garden", Kind.height), ("path", Kind.rear_setback))
+  for kind in Kind.all {
+    if kind != named or regions == all_c {
+      expect limit(regions, kind, [strip(bonus, 0, 9)]) == limit(regions, kind, [])
+    }
+  }
+}
+
+test "a zone's bonus doesn't lift an overlay or another zone" {
+  air = `, "overlays": [{"name": "air"}]`
+  expect limit(all_r + air, :height, [strip("garden", 0, 9)]) == "21 16"
+  expect limit(all_r + `, "overlays": [{"name": "slope"}]`, :floor_area, [strip("plaza", 0, 9)])
+    == "600"
+  expect limit(c_then_r, :floor_area, [strip("plaza", 0, 9)]) == "1880"
+}
+
+test "a bonus raises neither a permission's ceiling nor an exemption's cap" {
+  tower = Plan {
+    floors: floors(7, [space("stairs", 5, 10, 5, 5)]),
+    public_spaces: [strip("garden", 0, 2), strip("plaza", 3, 6)],
+  }
+
+  expect excesses(site(all_r), tower) == "prohibited height R-height by 2 7F"
+  expect assess(site(all_r), tower).ledger.sum(line => line.exempt) == 60_000_000
+}
+
+test "a bonus or a limit that isn't in the table is refused" {
+  expect limit(all_r, :height, [strip("park", 0, 1)]) fails Invalid {
+    message: `the bonus "park" isn't in the rule table`,
+  }
+
+  expect Rules.read(town.replace(`"relaxes": "R-area"`, `"relaxes": "R"`)) fails Invalid {
+    message: `the bonus "plaza" relaxes "R", which is no limit's id`,
+  }
+}
