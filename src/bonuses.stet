@@ -1,7 +1,6 @@
 // What public space earns.
 import ./building { Building, shadows }
 import ./fraction
-import ./input { Invalid }
 import ./lot { Lot }
 import ./rules { Bonus, Limit, percent_of }
 import ./units { Amount, Unit }
@@ -21,17 +20,9 @@ fn open_area(lot: Lot, building: Building, bonus: Bonus) -> Area {
 }
 
 // There's one offer for each bonus that's asked for, so more plazas can't earn its cap again.
-pub fn offers(bonuses: [Bonus], lot: Lot, building: Building) -> List<Offer> fails Invalid {
-  claim if succeeds {
-    result.map(offer => offer.bonus)
-      == bonuses.filter(bonus => building.public_spaces.any(space => space.bonus == bonus.id))
-  }
-
-  for space in building.public_spaces {
-    if not bonuses.any(bonus => bonus.id == space.bonus) {
-      fail Invalid { message: "the bonus \"{space.bonus}\" isn't in the rule table" }
-    }
-  }
+pub fn offers(bonuses: [Bonus], lot: Lot, building: Building) -> List<Offer> {
+  claim result.map(offer => offer.bonus)
+    == bonuses.filter(bonus => building.public_spaces.any(space => space.bonus == bonus.id))
 
   bonuses
     .filter(bonus => building.public_spaces.any(space => space.bonus == bonus.id))

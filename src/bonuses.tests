@@ -1,5 +1,6 @@
 import ./building { Plan, PublicSpace }
 import ./fixtures { all_c, all_r, assess, c_then_r, excesses, floors, site, space, town }
+import ./input { Invalid }
 import ./rules { Kind, Rules }
 import ./units { Coordinate, Length }
 

@@ -2,6 +2,7 @@
 import json { Json }
 import ./input { Invalid, Name }
 import ./rectangles { Rectangle, covered_area, find_overlap }
+import ./rules { Rules }
 import ./units { Amount, Coordinate, Length }
 
 // A building as it's written. Floors go up from the ground, and basements go down from it.
@@ -112,6 +113,15 @@ pub fn Building.new(plan: Plan) -> Building fails Invalid {
 
 pub fn Building.read(source: [u8]) -> Building fails Invalid {
   Building(input.decode<Plan>(source))
+}
+
+pub fn Building.require_known_names(self, rules: Rules) fails Invalid {
+  rules.require_uses(@parts.map(part => part.use))
+  for space in @public_spaces {
+    if not rules.tables.bonuses.any(bonus => bonus.id == space.bonus) {
+      fail Invalid { message: "the bonus \"{space.bonus}\" isn't in the rule table" }
+    }
+  }
 }
 
 // The ground that has floor above it, overhangs included.

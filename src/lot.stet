@@ -4,6 +4,7 @@ import ./boundaries { Boundary, Street }
 import ./fraction { Fraction }
 import ./geometry { Outline, Point, segments_through }
 import ./input { Invalid, Name }
+import ./older { Older, OlderPlan }
 import ./patches { Patch }
 import ./rectangles { Position, Rectangle }
 import ./rules { District, Rules }
@@ -18,6 +19,7 @@ pub data Site {
   zones: List<Region>,
   overlays: List<Region> = [],
   grid: Grid?,
+  older: OlderPlan?,  // This is on the building's grid.
 }
 
 pub data MappedStreet { name: Name, width: Length, line: List<Corner> }
@@ -44,6 +46,7 @@ pub type Lot {
   pub readonly lands: List<Land>,
   pub readonly districts: List<District>,  // Only those that have some of the land.
   pub readonly widest_street: Amount,
+  pub readonly older: Older?,
 }
 
 fn Grid.place(self, corner: Corner) -> Point fails Invalid {
@@ -140,6 +143,9 @@ pub fn Lot.new(rules: Rules, site: Site) -> Lot fails Invalid {
       .filter(district => lands.any(land => land.districts.has(district.name))),
     lands,
     widest_street: boundaries.main_street(streets).width,
+    older: site.older.map(plan => Older(rules, plan) catch e {
+      fail Invalid { message: "older: {e.message}" }
+    }),
   }
 }
 

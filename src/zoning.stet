@@ -18,7 +18,7 @@ pub data Assessment {
 }
 
 pub fn check(rules: Rules, lot: Lot, proposal: Building) -> Assessment fails Invalid {
-  rules.require_uses(proposal.parts.map(part => part.use))
+  proposal.require_known_names(rules)
   offers = bonuses.offers(rules.tables.bonuses, lot, proposal)
 
   // No offers are passed, or a floor area bonus would raise the exemptions' caps too.

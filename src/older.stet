@@ -1,0 +1,81 @@
+// An older building on the lot, and which floor of a proposal was already there.
+import ./building { Building, Part, Plan }
+import ./input { Invalid }
+import ./rectangles { Rectangle, times_covered }
+import ./rules { Kind, Rules }
+
+// `building` has only what was built lawfully. `protected` has the kinds of limit that it may go on
+// breaking.
+pub data OlderPlan { protected: List<Kind>, building: Plan }
+
+pub type Older { pub readonly protected: List<Kind>, pub readonly building: Building }
+
+pub fn Older.new(rules: Rules, plan: OlderPlan) -> Older fails Invalid {
+  if plan.protected.has(:lot_line) {
+    fail Invalid { message: "zoning can't protect floor that's outside the lot" }
+  }
+
+  building = Building(plan.building)
+  building.require_known_names(rules)
+  Older { protected: plan.protected, building }
+}
+
+pub data Portions { kept: List<Part>, new: List<Part> }
+
+// The floor has to be at the same height. If only the volume had to match, two low floors could be
+// put where there was one, and double the floor that's in violation.
+fn holds(earlier: Part, part: Part) -> Bool {
+  earlier.base == part.base and part.top <= earlier.top
+}
+
+spec fn was_there(older: [Part], part: Part, x: Int, y: Int) -> Bool {
+  any earlier in older {
+    earlier.base == part.base and part.top <= earlier.top and earlier.rectangle.covers(x, y)
+  }
+}
+
+spec fn times_in(pieces: [Part], x: Int, y: Int) -> Int {
+  pieces.count(piece => piece.rectangle.covers(x, y))
+}
+
+fn pieces_of(part: Part, shapes: [Rectangle]) -> List<Part> {
+  claim every x: Int, y: Int { times_in(result, x, y) == times_covered(shapes, x, y) }
+  claim every piece in result { Part { ..piece, rectangle: part.rectangle } == part }
+
+  shapes.map(rectangle => Part { ..part, rectangle })
+}
+
+fn divide_part(part: Part, older: [Part]) -> Portions {
+  // Each square millimeter is either kept or new, and is kept just if older floor was there.
+  claim every x: Int, y: Int {
+    times_in(result.kept, x, y)
+      == if part.rectangle.covers(x, y) and was_there(older, part, x, y) { 1 } else { 0 }
+  }
+
+  claim every x: Int, y: Int {
+    times_in(result.new, x, y)
+      == if part.rectangle.covers(x, y) and not was_there(older, part, x, y) { 1 } else { 0 }
+  }
+
+  claim every piece in result.kept + result.new {
+    Part { ..piece, rectangle: part.rectangle } == part
+  }
+
+  masks = older.filter(earlier => holds(earlier, part)).map(earlier => earlier.rectangle)
+  split = part.rectangle.split(masks)
+  Portions { kept: pieces_of(part, split.inside), new: pieces_of(part, split.outside) }
+}
+
+// `can_become(earlier, part)` says whether older floor may take a part's use and still be kept.
+pub fn Older.divide(self, parts: [Part], can_become: fn(Part, Part) -> Bool) -> Portions {
+  floors = @building.parts.group_by(earlier => earlier.base)
+  var all = Portions { kept: [], new: [] }
+  for part in parts {
+    alike = floors.get(part.base).map(floor => floor.filter(earlier => can_become(earlier, part)))
+    portions = divide_part(part, alike else [])
+    all.kept.extend(portions.kept)
+    all.new.extend(portions.new)
+  }
+
+  all
+}
