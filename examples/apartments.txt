@@ -14,13 +14,13 @@ Limits that are met
   Counted floor area             637.6 m²  maximum 1830 m²  Sample §10 (R3-area); Sample §25 (C2-area)
   Ground covered                 254 m²    maximum 321 m²   Sample §10 (R3-coverage); Sample §25 (C2-coverage)
   Height                         10.6 m    maximum 15 m     Sample §11 (R3-height)
+  Height                         10.6 m    maximum 28.5 m   Sample §26 (C2-height)
+  Height                         10.6 m    maximum 24 m     Sample §80 (airport-height)
   Front setback from boundary 1  15 m      minimum 3 m      Sample §14 (R3-front)
   Front setback from boundary 2  4 m       minimum 1 m      Sample §14 (R3-lane)
-  Rear setback from boundary 3   6.069 m   minimum 2.5 m    Sample §15 (R3-rear)
-  Height                         10.6 m    maximum 28.5 m   Sample §26 (C2-height)
   Front setback from boundary 1  4 m       minimum 3.64 m   Sample §27 (C2-front)
   Front setback from boundary 2  4 m       minimum 3.64 m   Sample §27 (C2-front)
-  Height                         10.6 m    maximum 24 m     Sample §80 (airport-height)
+  Rear setback from boundary 3   6.069 m   minimum 2.5 m    Sample §15 (R3-rear)
 
 Public space
   plaza: 80 m² is open, and it relaxes C2-area by 120 m². Sample §79

@@ -12,8 +12,12 @@ pub data Citation { district: Text, limit: Text?, cite: Text }
 // How far a special permission could go.
 pub type Leeway = nothing | up_to(Amount) | any_amount
 
+// Which floor was measured: all of it, what an older building already had, or the rest.
+pub type Scope = whole | kept | new
+
 pub data Measurement {
   subject: Subject,
+  scope: Scope = :whole,
   rules: List<Citation>,
   measured: Amount,
   limit: Amount,
@@ -41,23 +45,57 @@ pub fn Measurement.excess(self) -> Amount { excess(@subject.kind, @measured, @li
 
 pub spec fn Measurement.is_over(self) -> Bool { breaks(@subject.kind, @measured, @limit) }
 
+spec fn Measurement.gap(self) -> Int { max(@measured - @limit, @limit - @measured) }
+
 spec fn Measurement.can_be_permitted(self) -> Bool {
   @leeway is :any_amount or (@leeway is :up_to(most) and not breaks(@subject.kind, @measured, most))
 }
 
 pub table Status           | text: Str {
   within                   | "within the limit"
+  protected                | "protected"
   needs_special_permission | "needs special permission"
   prohibited               | "prohibited"
 }
 
-pub type Finding { pub readonly measurement: Measurement, pub readonly status: Status }
+// Whether kept floor is no worse than the older building was. The limit mustn't be tighter either,
+// as it is when public space that earned a bonus is given up.
+spec fn is_kept_right(now: Measurement, before: Measurement?) -> Bool {
+  now.scope is :kept
+    and before is some(earlier)
+    and earlier.subject == now.subject
+    and not breaks(now.subject.kind, now.measured, earlier.measured)
+    and not breaks(now.subject.kind, earlier.limit, now.limit)
+}
+
+// `before` is the same measurement of the older building.
+pub type Finding {
+  pub readonly measurement: Measurement,
+  pub readonly before: Measurement?,
+  pub readonly status: Status,
+}
   claim (@status is :within) == not @measurement.is_over()
+  claim (@status is :protected) == (@measurement.is_over() and is_kept_right(@measurement, @before))
   claim if @status is :needs_special_permission { @measurement.can_be_permitted() }
   claim if @status is :prohibited { not @measurement.can_be_permitted() }
 
-pub fn judge(take measurement: Measurement) -> Finding {
-  claim result.measurement == old measurement
+  // What's protected is never a new violation, or a larger one.
+  claim if @status is :protected {
+    @before is some(earlier)
+      and earlier.subject == @measurement.subject
+      and earlier.is_over()
+      and @measurement.gap() <= earlier.gap()
+  }
+
+fn Measurement.is_protected_by(self, earlier: Measurement) -> Bool {
+  @scope is :kept
+    and @subject == earlier.subject
+    and excess(@subject.kind, @measured, earlier.measured) == 0
+    and excess(@subject.kind, earlier.limit, @limit) == 0
+}
+
+pub fn judge(take measurement: Measurement, take before: Measurement? = none) -> Finding {
+  claim result.measurement == old measurement and result.before == old before
 
   can_be_permitted = match measurement.leeway {
     :nothing => false
@@ -67,23 +105,28 @@ pub fn judge(take measurement: Measurement) -> Finding {
 
   status: Status = if measurement.excess() == 0 {
     :within
+  } else if before is some(earlier) and measurement.is_protected_by(earlier) {
+    :protected
   } else if can_be_permitted {
     :needs_special_permission
   } else {
     :prohibited
   }
 
-  Finding { measurement, status }
+  Finding { measurement, before, status }
 }
 
 pub fn verdict(findings: [Finding]) -> Verdict {
-  claim (result is :allowed) == every finding in findings { not finding.measurement.is_over() }
+  claim (result is :allowed) == every finding in findings {
+    not finding.measurement.is_over() or finding.status is :protected
+  }
+
   claim (result is :prohibited) == any finding in findings { finding.status is :prohibited }
 
   if findings.any(finding => finding.status is :prohibited) { return :prohibited }
-  if findings.all(finding => finding.status is :within) {
-    :allowed
-  } else {
+  if findings.any(finding => finding.status is :needs_special_permission) {
     :needs_special_permission
+  } else {
+    :allowed
   }
 }

@@ -15,7 +15,7 @@ fn is_for(exemption: Exemption, part: Part) -> Bool {
 }
 
 // A space has one exemption at most, so that it can't be exempted twice.
-fn exemption_for(exemptions: [Exemption], part: Part) -> Size? {
+pub fn exemption_for(exemptions: [Exemption], part: Part) -> Size? {
   exemptions.find_where(exemption => is_for(exemption, part))
 }
 

@@ -9,8 +9,8 @@ fn over(regions: Str, take stack: List<Floor>) -> Text {
 test "a building may stand exactly on its setbacks, and not a millimeter nearer" {
   expect over(all_r, floors(5, [space("home", 1, 3, 5, 23)])) == ""
   expect over(all_r, floors(1, [space("home", 0.999, 2.999, 5, 23.002)]))
-    == "prohibited front_setback R-front #1 by 0.001 1F; prohibited rear_setback R-rear #3 by 0.001 1F; "
-      + "prohibited side_setback R-side #4 by 0.001 1F"
+    == "prohibited front_setback R-front #1 by 0.001 1F; prohibited side_setback R-side #4 by 0.001 1F; "
+      + "prohibited rear_setback R-rear #3 by 0.001 1F"
 }
 
 test "each front follows the width of its own street" {
@@ -61,7 +61,7 @@ test "a basement has no setbacks, but keeps to the lot and its uses" {
   expect excesses(site(all_r), Plan {
     floors: [],
     basements: floors(1, [space("factory", 0, -1, 20, 2)]),
-  }) == "prohibited lot_line by 20 B1; prohibited use R factory by 20 B1"
+  }) == "prohibited use R factory by 20 B1; prohibited lot_line by 20 B1"
 }
 
 test "a building that's wholly off the lot is prohibited" {

@@ -14,10 +14,14 @@ import ./zoning { Assessment }
 
 fn title(measurement: Measurement) -> Text {
   subject = measurement.subject
-  words = subject.kind.title
-  if subject.boundary is some(number) { return "{words} from boundary {number}" }
-  if subject.use is some(use) { return "{words} as {use}" }
-  words
+  var words: Text = subject.kind.title
+  if subject.boundary is some(number) { words += " from boundary {number}" }
+  if subject.use is some(use) { words += " as {use}" }
+  match measurement.scope {
+    :whole => words
+    :kept => "{words} (older floor)"
+    :new => "{words} (new floor)"
+  }
 }
 
 fn cited(rule: Citation) -> Text {
@@ -59,6 +63,12 @@ fn explained(finding: Finding) -> List<Text> {
   ]
   if found.leeway is :up_to(most) {
     lines.push("  With special permission: {kind.unit.show(most)}")
+  }
+
+  if finding.before is some(earlier) and earlier.excess() > 0 and finding.status is not :protected {
+    lines.push(
+      "  The older building is {kind.unit.show(earlier.excess())} {side}, which gives no right to this"
+    )
   }
 
   if not found.levels.is_empty() { lines.push("  Floors: {level_runs(found.levels)}") }

@@ -1,13 +1,12 @@
 // The library's front door. Read a `Rules`, a `Lot` and a `Building`, and then call `check`.
 import ./bonuses { Offer }
-import ./building { Building, footprint }
+import ./building { Building, total_area }
 import ./findings { Finding }
 import ./input { Invalid }
 import ./ledger { Line }
 import ./lot { Lot }
-import ./placement
-import ./ratios
 import ./rules { Rules, Verdict }
+import ./survey { Survey }
 
 // There's a finding for every limit that was measured, whether or not it's met.
 pub data Assessment {
@@ -17,17 +16,29 @@ pub data Assessment {
   offers: List<Offer>,
 }
 
+// The lot has to have been read with the same rules.
 pub fn check(rules: Rules, lot: Lot, proposal: Building) -> Assessment fails Invalid {
-  proposal.require_known_names(rules)
-  offers = bonuses.offers(rules.tables.bonuses, lot, proposal)
+  // The ledger accounts for all of the proposal's floor, once.
+  claim if succeeds {
+    result.ledger.map(line => line.part) == proposal.parts
+      and result.ledger.sum(line => line.counted) + result.ledger.sum(line => line.exempt)
+        == total_area(proposal.parts)
+  }
 
-  // No offers are passed, or a floor area bonus would raise the exemptions' caps too.
-  base = ratios.allowance(lot, [], :floor_area).limit
-  lines = ledger.tally(rules.tables.exemptions, proposal.parts, base)
-  measurements = [
-    ratios.allowance(lot, offers, :floor_area).against(ledger.counted(lines)),
-    ratios.allowance(lot, offers, :coverage).against(footprint(proposal.parts)),
-  ] + placement.measure(lot, offers, proposal.parts)
-  found = measurements.map(measurement => findings.judge(measurement))
-  Assessment { verdict: findings.verdict(found), findings: found, ledger: lines, offers }
+  // It's allowed just if every excess is protected.
+  claim if succeeds {
+    (result.verdict is :allowed) == every finding in result.findings {
+      not finding.measurement.is_over() or finding.status is :protected
+    }
+  }
+
+  proposal.require_known_names(rules)
+  survey = Survey(rules, lot, proposal)
+  found = survey.findings(rules, lot)
+  Assessment {
+    verdict: findings.verdict(found),
+    findings: found,
+    ledger: survey.ledger,
+    offers: survey.offers,
+  }
 }
