@@ -1,9 +1,11 @@
 // Numbers as people write them, in meters and percent, and as the library counts them, in whole
 // millimeters and square millimeters.
 
+pub type Meters = Decimal(3)
+
 // Ten thousand kilometers holds any projected map's coordinates, such as TWD97's.
-pub type Coordinate = Decimal(3) where -10_000_000 <= it <= 10_000_000
-pub type Length = Decimal(3) where 0 < it <= 10_000_000
+pub type Coordinate = Meters where -10_000_000 <= it <= 10_000_000
+pub type Length = Meters where 0 < it <= 10_000_000
 pub type Number = Decimal(3) where 0 <= it <= 10_000_000
 
 // A length in millimeters or an area in square millimeters.
