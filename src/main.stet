@@ -1,4 +1,4 @@
-// can-build RULES SITE PROPOSAL
+// can-build [--json] RULES SITE PROPOSAL
 //
 // Reads the three files, asks the library, and prints its report.
 import cli
@@ -8,6 +8,7 @@ import ./building { Building }
 import ./input { Invalid }
 import ./lot { Lot }
 import ./report
+import ./report_json
 import ./rules { Rules, Verdict }
 import ./zoning
 
@@ -17,6 +18,7 @@ data Options {
   rules: cli.File,     // the local rule table
   site: cli.File,      // the lot, with its streets and zones
   proposal: cli.File,  // the whole building, as it would stand
+  json: Bool,          // print the report as JSON
 }
 
 Options is cli.Cli { rules as "RULES", site as "SITE", proposal as "PROPOSAL" }
@@ -38,7 +40,13 @@ fn run(options: Options) -> (Verdict, Text) fails Invalid {
   lot = load(options.site, source => Lot.read(rules, source))
   proposal = load(options.proposal, source => Building.read(source))
   assessment = zoning.check(rules, lot, proposal)
-  (assessment.verdict, report.text(rules, lot, assessment))
+  page = if options.json {
+    report_json.text(rules, lot, assessment)
+  } else {
+    report.text(rules, lot, assessment)
+  }
+
+  (assessment.verdict, page)
 }
 
 fn main() -> u8 {

@@ -1,4 +1,5 @@
 // These tests run the real main on a simulated machine.
+import json
 import server/scenarios { CommandResult, run_command, write_file }
 
 const sample_rules: [u8] = embed "../examples/rules.json"
@@ -19,6 +20,29 @@ test "the example's report" with scenarios {
   with_tool(() => {
     expect run_command("rules site plan")
       == CommandResult { exit_code: 4, stdout: apartments_report.utf8_lossy() }
+  })
+}
+
+test "the JSON report has the same answers" with scenarios {
+  with_tool(() => {
+    result = run_command("--json rules site plan")
+    expect result.exit_code == 4
+    page = json.parse(result.stdout)
+    expect page.at("verdict").text() == "prohibited"
+    entries = page.at("findings").items().map(finding => finding.json())
+    expect entries.filter(entry => entry.contains("prohibited")).size == 1
+    compact = entries.join("").words().list().join("")
+    expect compact.contains(
+      `{"kind":"side_setback","boundary":4,"scope":"whole","status":"prohibited","unit":"m",`
+        + `"measured":1,"limit":1.5,"excess":0.5,"floors":["3F"],`
+        + `"rules":[{"district":"住三","limit":"R3-side","cite":"Sample§16"}],"bonuses":[]}`
+    )
+    expect page.at("findings").item(0).at("bonuses").item(0).at("amount").float() == 120.0
+    expect page.at("floor_area").at("counted").float() == 637.6
+    expect page.at("floor_area").at("spaces").item(3).at("exempt").float() == 22.4
+    expect page.at("public_space").item(0).at("open_area").float() == 80.0
+    expect page.at("land").item(0).at("area").float() == 280.0
+    expect page.at("boundaries").item(1).at("street").text() == "和平路12巷"
   })
 }
 
