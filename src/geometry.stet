@@ -49,9 +49,19 @@ pub fn Segment.distance_to(self, point: Point) -> Amount {
 // A box around a shape, for skipping exact work on shapes that are far apart.
 pub data Bounds { left: Amount, front: Amount, right: Amount, back: Amount }
 
-// The shapes inside two boxes are at least this far apart. It's negative if the boxes overlap.
+// The wider of the gaps across and along. It's 0 if the boxes only touch, and negative if they
+// overlap.
 pub fn Bounds.gap(self, other: Bounds) -> Amount {
   max(max(@left - other.right, other.left - @right), max(@front - other.back, other.front - @back))
+}
+
+// The shapes inside two boxes are at least this far apart.
+pub fn Bounds.least_distance(self, other: Bounds) -> Amount {
+  across = Int(max(max(@left - other.right, other.left - @right), 0))
+  along = Int(max(max(@front - other.back, other.front - @back), 0))
+
+  // Whole decimeters keep the squares within an Int, and only make this smaller.
+  max(100 * ((across / 100).pow(2) + (along / 100).pow(2)).isqrt(), max(across, along))
 }
 
 pub fn enclose(boxes: [Bounds]) -> Bounds {

@@ -66,3 +66,12 @@ test "a patch may be nearest to a segment at its own corner or at the segment's 
   expect patch.distance_to(Segment { from: Point { x: 5, y: 13 }, to: Point { x: 5, y: 40 } }) == 3
   expect patch.distance_to(Segment { from: Point { x: 0, y: 30 }, to: Point { x: 30, y: 0 } }) == 7
 }
+
+type Far = Int where -9000 <= it <= 9000
+
+test "the distance between boxes is never more than the true one" (lot: Star, x: Far, y: Far) {
+  segment = Segment { from: Point { x: 99 + x.abs(), y }, to: Point { x: 100 + x.abs(), y: y + x } }
+  for patch in cut_up(lot.outline(), []) {
+    expect patch.bounds.least_distance(segment.bounds()) <= patch.distance_to(segment)
+  }
+}

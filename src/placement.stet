@@ -7,6 +7,7 @@ import ./findings { Citation, Leeway, Measurement, Subject, excess }
 import ./fraction { Fraction }
 import ./input { Name }
 import ./lot { Land, Lot }
+import ./patches { Patch }
 import ./rules { District, Kind, Limit, UseRule }
 import ./units { Amount }
 
@@ -76,22 +77,30 @@ fn height(stacks: [Stack], bound: Bound) -> Measurement? {
   bound.measurement(none, top, parts.filter(part => excess(:height, part.top, bound.limit) > 0))
 }
 
+// A patch under a stack, which is at least this far from a boundary.
+data Candidate { at_least: Amount, stack: Size, patch: read Patch }
+
+// Exact distances are slow, so this tries the likeliest patches first, and stops when the rest can
+// neither be the nearest nor break the limit.
 fn setback(stacks: [Stack], boundary: Boundary, bound: Bound) -> Measurement? {
-  var nearest: Amount? = none
-  var breaking = List<Part>()
-  for stack in stacks {
-    var is_too_near = false
+  box = boundary.segment.bounds()
+  var candidates = List<Candidate>()
+  for at, stack in stacks {
     for land in stack.ground {
       for patch in land.patches {
-        at_least = patch.bounds.gap(boundary.segment.bounds())
-        if nearest is some(known) and at_least >= max(known, bound.limit) { continue }
-        distance = patch.distance_to(boundary.segment)
-        nearest = min(nearest else distance, distance)
-        if distance < bound.limit { is_too_near = true }
+        candidates.push(Candidate { at_least: patch.bounds.least_distance(box), stack: at, patch })
       }
     }
+  }
 
-    if is_too_near { breaking.extend(stack.parts) }
+  candidates.sort_by(candidate => candidate.at_least)
+  var nearest: Amount? = none
+  var breaking = List<Part>()
+  for candidate in candidates {
+    if nearest is some(known) and candidate.at_least >= max(known, bound.limit) { break }
+    distance = candidate.patch.distance_to(boundary.segment)
+    nearest = min(nearest else distance, distance)
+    if distance < bound.limit { breaking.extend(stacks[candidate.stack].parts) }
   }
 
   bound.measurement(boundary.number, try nearest, breaking)

@@ -1,0 +1,73 @@
+#!/usr/bin/env python3
+"""Runs the built program on a tower much larger than a resident would draw, on a ragged, slanted
+lot, and checks its totals against sums that are worked out here."""
+import json
+import math
+import os
+import subprocess
+import time
+from decimal import Decimal
+from pathlib import Path
+
+RULES = Path(__file__).resolve().parent.parent / "examples" / "rules.json"
+FLOORS, ROOMS, LOT_CORNERS, ZONE_CORNERS = 101, 40, 200, 2000
+
+
+def ring(count, x, y, radius, ripple):
+    """A rough circle, in meters with three places."""
+    points = []
+    for i in range(count):
+        angle = 2 * math.pi * i / count
+        reach = radius + ripple * (i % 3)
+        points.append([round(x + reach * math.cos(angle), 3), round(y + reach * math.sin(angle), 3)])
+    return points
+
+
+def tower(floors):
+    """Each floor is a little smaller than the last, so that no two rooms are alike."""
+    return {"floors": [
+        {"height": 4, "spaces": [
+            {"use": "balcony" if room % 5 == 0 else "home",
+             "x": room % 8 * 10 - 40, "y": room // 8 * 10 - 25,
+             "width": round(10 - level * 0.013, 3), "depth": round(10 - level * 0.007, 3)}
+            for room in range(ROOMS)]}
+        for level in range(floors)]}
+
+
+def exact(number):
+    return Decimal(str(number))
+
+
+outline = ring(LOT_CORNERS, 0, 0, 60, 0.7)
+proposal = tower(FLOORS)
+site = {
+    "outline": outline,
+    "streets": [{"name": "Ring", "width": 20, "line": outline[:50]}],
+    "zones": [{"name": "商二", "outline": ring(ZONE_CORNERS, 300, 20, 300, 0.3)}, {"name": "住三"}],
+    "overlays": [{"name": "airport", "outline": [[-99, -90], [99, 70], [-99, 99]]}],
+    "older": {"protected": ["floor_area", "coverage", "height", "side_setback", "use"],
+              "building": tower(FLOORS - 1)},
+}
+Path("site.json").write_text(json.dumps(site))
+Path("proposal.json").write_text(json.dumps(proposal))
+
+started = time.monotonic()
+run = subprocess.run(
+    [os.environ["PROGRAM"], "--json", RULES, "site.json", "proposal.json"], capture_output=True)
+print(f"{FLOORS * ROOMS} spaces took {time.monotonic() - started:.1f} s")
+assert run.returncode == 4, run.stderr
+report = json.loads(run.stdout, parse_float=Decimal)
+
+drawn = sum(exact(space["width"]) * exact(space["depth"])
+            for floor in proposal["floors"] for space in floor["spaces"])
+assert report["floor_area"]["counted"] + report["floor_area"]["exempt"] == drawn
+
+# Each piece of land is rounded down to a square millimeter.
+shoelace = sum(exact(a[0]) * exact(b[1]) - exact(b[0]) * exact(a[1])
+               for a, b in zip(outline, outline[1:] + outline[:1])) / 2
+lost = shoelace - sum(land["area"] for land in report["land"])
+assert 0 <= lost < len(report["land"]) * Decimal("0.000001"), lost
+
+heights = {(finding["scope"], finding["status"], finding["measured"])
+           for finding in report["findings"] if finding["kind"] == "height"}
+assert heights == {("kept", "protected", 400), ("new", "prohibited", 404)}, heights
