@@ -112,11 +112,14 @@ fn setback_bounds(
   offers: [Offer],
   boundary: Boundary,
 ) -> List<Bound> {
+  sides = bounds(district, offers, :side_setback, lot.widest_street)
   match boundary.role {
     :front(street) => bounds(district, offers, :front_setback, street.width)
-    :rear if district.limits.any(row => row.kind is :rear_setback) =>
-      bounds(district, offers, :rear_setback, lot.widest_street)
-    :side | :rear => bounds(district, offers, :side_setback, lot.widest_street)
+    :side => sides
+    :rear => {
+      rears = bounds(district, offers, :rear_setback, lot.widest_street)
+      if rears.is_empty() { sides } else { rears }
+    }
   }
 }
 

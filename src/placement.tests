@@ -1,6 +1,7 @@
 import ./building { Floor, Plan }
-import ./fixtures { all_c, all_r, c_then_r, excesses, floors, site, space }
+import ./fixtures { all_c, all_r, c_then_r, excesses, floors, site, space, town }
 import ./input { Invalid }
+import ./rules { Rules }
 
 fn over(regions: Str, take stack: List<Floor>) -> Text {
   excesses(site(regions), Plan { floors: stack })
@@ -25,6 +26,13 @@ test "each front follows the width of its own street" {
 test "a district with no rear setback holds the rear to its side setback" {
   expect over(all_c, floors(1, [space("shop", 5, 20, 5, 10)]))
     == "prohibited side_setback C-side #3 by 0.5 1F"
+}
+
+test "the side setback also stands in for a rear one that's for other streets" {
+  narrowed = Rules.read(town.replace(`"cite": "R 8"`, `"cite": "R 8", "street_from": 20`))
+  plot = Lot.read(narrowed, site(all_r))
+  expect setback_bounds(plot, plot.districts[0], [], plot.boundaries[2]).map(bound => bound.row.id)
+    == ["R-side"]
 }
 
 test "height may need permission, and an overlay can only lower it" {
