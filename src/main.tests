@@ -78,3 +78,82 @@ test "a name can't forge a line of the report" with scenarios {
       == 1
   })
 }
+
+const townhouse_lot: [u8] = embed "../examples/townhouse-lot.json"
+
+// Runs the library as main does. A refusal is fine, and a panic isn't.
+fn check_files(files: [List<u8>]) {
+  {
+    tables = Rules.read(files[0])
+    plot = Lot.read(tables, files[1])
+    assessment = zoning.check(tables, plot, Building.read(files[2]))
+    expect report.text(tables, plot, assessment).starts_with("Verdict: {assessment.verdict.text}\n")
+    expect json.parse(report_json.text(tables, plot, assessment)).at("verdict").text()
+      == assessment.verdict.name
+  } catch Invalid(_) {}
+}
+
+// The places of the numbers in a file.
+fn numbers_in(file: [u8]) -> List<(Size, Size)> {
+  var found = List<(Size, Size)>()
+  for at in 1..file.size {
+    if file[at].is_digit() and file[at - 1] is ' ' | '[' {
+      found.push((at, file.skip(at, ascii_set("0123456789."))))
+    }
+  }
+
+  found
+}
+
+table Extreme | text: Str {
+  zero        | "0"
+  tiny        | "0.001"
+  negative    | "-1"
+  large       | "1000"
+  highest     | "10000000"
+  lowest      | "-10000000"
+}
+
+test "extreme numbers are answered or refused" (has_older: Bool, changes: [(u8, u8, Extreme); 3]) {
+  var files: List<List<u8>> = [
+    sample_rules,
+    if has_older { townhouse_lot } else { corner },
+    apartments,
+  ]
+  for (which, number, extreme) in changes {
+    edit file = files[Int(which) % 3]
+    places = numbers_in(file)
+    (from, to) = places[Int(number) % places.size]
+    file = concat([file[..from], extreme.text, file[to..]])
+  }
+
+  check_files(files)
+}
+
+test "the largest numbers all at once don't overflow" {
+  tables = `
+    {"uses": ["a", "b"],
+     "zones": [{"name": "Z", "uses": {"cite": "c"}, "limits": [
+       {"id": "f", "kind": "floor_area", "value": BIG, "cite": "c"},
+       {"id": "c", "kind": "coverage", "value": BIG, "cite": "c"},
+       {"id": "s", "kind": "side_setback", "value": BIG, "cite": "c"},
+       {"id": "h", "kind": "height", "value": BIG, "per_street_width": 1000, "cite": "c"}]}],
+     "exemptions": [{"id": "e", "uses": ["b"], "cap": {"percent_of_base": BIG}, "cite": "c"}],
+     "bonuses": [{"id": "p", "relaxes": "f", "rate": BIG, "cap": {"percent": BIG}, "cite": "c"}]}
+    `
+  site = `
+    {"outline": [[-BIG, -BIG], [BIG, -BIG], [BIG, BIG], [-BIG, BIG]], "zones": [{"name": "Z"}],
+     "grid": {"origin": [0, 0], "toward": [1, 1]},
+     "streets": [{"name": "S", "width": BIG, "line": [[-BIG, -BIG], [BIG, -BIG]]}]}
+    `
+  plan = `
+    {"floors": [{"height": BIG, "spaces": [
+       {"use": "a", "x": BIG, "y": BIG, "width": BIG, "depth": BIG},
+       {"use": "b", "x": -BIG, "y": -BIG, "width": BIG, "depth": BIG}]}],
+     "public_spaces": [{"bonus": "p", "x": 0, "y": 0, "width": BIG, "depth": BIG}]}
+    `
+  read = Rules.read(tables.replace("BIG", "10000000"))
+  plot = Lot.read(read, site.replace("BIG", "10000000"))
+  expect zoning.check(read, plot, Building.read(plan.replace("BIG", "10000000"))).verdict
+    == :prohibited
+}

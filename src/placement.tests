@@ -1,7 +1,8 @@
-import ./building { Floor, Plan }
-import ./fixtures { all_c, all_r, c_then_r, excesses, floors, site, space, town }
+import ./building { Floor, Plan, Space }
+import ./fixtures { all_c, all_r, assess, c_then_r, excesses, floors, site, space, town }
 import ./input { Invalid }
 import ./rules { Rules }
+import ./units { Meters }
 
 fn over(regions: Str, take stack: List<Floor>) -> Text {
   excesses(site(regions), Plan { floors: stack })
@@ -78,4 +79,30 @@ test "a building that's wholly off the lot is prohibited" {
 
 test "an unknown use is refused" {
   expect over(all_r, floors(1, [space("factroy", 5, 5, 2, 2)])) fails Invalid { .. }
+}
+
+type Inset = Int where 0 <= it <= 12_000
+type Span = Int where 1 <= it <= 15_000
+
+test "cutting a floor into more rectangles changes no finding, even across slanted lines" (
+  x: Inset,
+  y: Inset,
+  first: Span,
+  second: Span,
+  depth: Span,
+) {
+  regions = `"zones": [{"name": "R"}, {"name": "C", "outline": [[-9, -9], [37, -2], [-9, 23]]}], `
+    + `"overlays": [{"name": "air", "outline": [[3, -9], [99, 0], [14, 99]]}]`
+  slanted = site(regions).replace("[20, 30], [0, 30]", "[23.3, 27.1], [11, 19.7], [1.9, 31]")
+  whole = space(
+    "shop",
+    Meters.units(x),
+    Meters.units(y),
+    Meters.units(first + second),
+    Meters.units(depth),
+  )
+  left = Space { ..whole, width: Meters.units(first) }
+  right = Space { ..whole, x: Meters.units(x + first), width: Meters.units(second) }
+  expect assess(slanted, Plan { floors: floors(6, [whole]) }).findings
+    == assess(slanted, Plan { floors: floors(6, [right, left]) }).findings
 }

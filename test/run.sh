@@ -12,4 +12,5 @@ expect_report() {
 }
 
 expect_report 4 corner apartments
+expect_report 0 townhouse-lot extension
 "$PROGRAM" --help | grep -q usage
