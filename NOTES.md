@@ -22,3 +22,46 @@ The spec is a short brief. These are the choices most likely to need a planner's
 5. Every part of my building answers to the zone and the overlays that it stands in, however I cut
    it into rectangles.
 6. A mistake in the files, such as a misspelled name or unzoned land, is refused and never guessed at.
+
+## Other rules
+### Boundaries
+- A boundary is a front if a street's line runs along it, within 10 cm, for all but half a meter. One
+  that's only partly on a street is refused, as are a street that's on no boundary and a lot with none.
+- A boundary on two streets' lines, such as a cut corner, fronts the wider.
+- A rear faces away from the widest street, by less than 45 degrees. Of two as wide, the first listed
+  counts. Every other boundary is a side.
+- Where a district has no rear setback for the lot's street, its side setback holds at the rear.
+- A front setback follows the width of its own street. Every other limit follows the widest street.
+
+### Measuring
+- A limit may be met exactly. A setback is the shortest distance to the boundary, at any angle.
+- The ground is level, and height is to the top of the highest floor that has a space there.
+- Every space above ground, even an exempt one or an overhang, counts for setbacks and coverage.
+  Basements don't, but they count for uses and floor area.
+- Floor outside the lot is always prohibited, and is never protected.
+- Geometry is exact, except that a `grid` rounds each map point to the nearest millimeter. Reported
+  numbers are rounded to a millimeter or a square millimeter, in a way that changes no verdict.
+
+### Zones and exemptions
+- Land under two zones' outlines obeys both. A zone or an overlay that misses the lot is ignored.
+- All land needs a floor area limit and a coverage limit, or the check is refused.
+- A space takes the first exemption that fits it, and whatever is over that one's cap is counted. The
+  spaces that are listed first get the cap, with floors before basements.
+- `percent_of_floor` is of the floor's spaces that aren't under that exemption. `percent_of_base` is
+  of the lot's floor area limit before any bonus, and is shared by the whole building.
+
+### Bonuses
+- Public space counts where it's on the lot, in any zone, and has no floor above it. Two public spaces
+  can't overlap, so each square meter earns one bonus.
+- All the spaces for one bonus are added up, against one `min_area` and one cap. Different bonuses
+  that name the same limit add up, each to its own cap.
+- A bonus to a ratio is spread evenly over its district's land, and is lost where another is stricter.
+
+### Older buildings
+- Floor is kept if older floor was in the same place, at the same height, with a ceiling no lower.
+  Other floor is new. The two are judged separately for height, setbacks and uses.
+- A protected use has to stay the same use in the same place.
+- An excess of floor area is protected only if it doesn't grow, and no new floor is counted. Floor
+  that had an exemption and changes its use is new.
+- An excess of coverage is protected only if kept floor covers all of the ground that's covered.
+- Giving up public space, so that a limit gets tighter, ends the protection for that limit.
