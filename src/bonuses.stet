@@ -69,6 +69,12 @@ pub fn grants(offered: [Offer], row: Limit, base: Amount) -> List<Grant> {
     grant.bonus.relaxes == row.id and 0 <= grant.amount <= cap(grant.bonus, row.kind.unit, base)
   }
 
+  // Each gives all that its space has earned.
+  claim result.map(grant => grant.amount)
+    == offered
+      .filter(offer => offer.bonus.relaxes == row.id)
+      .map(offer => offer.earned(row.kind.unit, base))
+
   offered
     .filter(offer => offer.bonus.relaxes == row.id)
     .map(offer => Grant { bonus: offer.bonus, amount: offer.earned(row.kind.unit, base) })

@@ -7,6 +7,11 @@ import ./units { Amount }
 pub data Line { part: Part, exemption: Size?, counted: Amount, exempt: Amount }
 
 fn is_for(exemption: Exemption, part: Part) -> Bool {
+  claim result
+    == (exemption.uses.has(part.use)
+      and not (exemption.levels is :above_ground and part.level < 1)
+      and not (exemption.levels is :below_ground and part.level >= 1))
+
   exemption.uses.has(part.use) and match exemption.levels {
     :all => true
     :above_ground => part.is_above_ground()
