@@ -43,6 +43,7 @@ The spec is a short brief. These are the choices most likely to need a planner's
   numbers are rounded to a millimeter or a square millimeter, in a way that changes no verdict.
 
 ### Zones and exemptions
+- A lot is checked only against the rule table that it was read with. Any other table is refused.
 - Land under two zones' outlines obeys both. A zone or an overlay that misses the lot is ignored.
 - All land needs a floor area limit and a coverage limit, or the check is refused.
 - A space takes the first exemption that fits it, and whatever is over that one's cap is counted. The

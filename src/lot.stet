@@ -42,6 +42,7 @@ fn Land.new(take districts: List<Text>, take pieces: List<Patch>) -> Land {
 }
 
 pub type Lot {
+  pub readonly rules: Rules,  // The table that it was read with.
   pub readonly boundaries: List<Boundary>,
   pub readonly lands: List<Land>,
   pub readonly districts: List<District>,  // Only those that have some of the land.
@@ -124,6 +125,8 @@ fn divide(outline: Outline, zones: [Shape], overlays: [Shape]) -> List<Land> fai
 }
 
 pub fn Lot.new(rules: Rules, site: Site) -> Lot fails Invalid {
+  claim if succeeds { result.rules == rules }
+
   input.refuse_repeats("street", site.streets.map(street => street.name))
   outline = Outline("the lot", site.points(site.outline))
   streets = site.streets.map(street => Street {
@@ -138,6 +141,7 @@ pub fn Lot.new(rules: Rules, site: Site) -> Lot fails Invalid {
     site.shapes("overlay", site.overlays, rules.tables.overlays),
   )
   Lot {
+    rules,
     boundaries: boundaries.identify(outline, streets),
     districts: rules.districts()
       .filter(district => lands.any(land => land.districts.has(district.name))),

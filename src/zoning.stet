@@ -16,8 +16,10 @@ pub data Assessment {
   offers: List<Offer>,
 }
 
-// The lot has to have been read with the same rules.
 pub fn check(rules: Rules, lot: Lot, proposal: Building) -> Assessment fails Invalid {
+  // The lot's limits come from the table that it was read with, so no other table gets an answer.
+  claim if lot.rules != rules { fails }
+
   // The ledger accounts for all of the proposal's floor, once.
   claim if succeeds {
     result.ledger.map(line => line.part) == proposal.parts
@@ -30,6 +32,10 @@ pub fn check(rules: Rules, lot: Lot, proposal: Building) -> Assessment fails Inv
     (result.verdict is :allowed) == every finding in result.findings {
       not finding.measurement.is_over() or finding.status is :protected
     }
+  }
+
+  if lot.rules != rules {
+    fail Invalid { message: "the lot was read with a different rule table" }
   }
 
   proposal.require_known_names(rules)

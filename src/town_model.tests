@@ -1,0 +1,298 @@
+// Compares `check` with a model of the fixtures' town, which walks over square meters one by one.
+import json
+import ./building { Floor, Plan, PublicSpace, Space }
+import ./findings { Status }
+import ./fixtures { assess, site }
+import ./rules { Kind }
+import ./units { Meters }
+
+type Use = home | shop | factory | parking | balcony | stairs
+type Small = Int where 0 <= it <= 6
+type Across = Int where 0 <= it <= 20
+type Along = Int where 0 <= it <= 30
+
+// A floor is two rooms, one behind the other.
+data Storey {
+  left: Small,
+  front: Small,
+  width: Across,
+  depth: Across,
+  use: Use,
+  back_use: Use,
+  is_tall: Bool,
+}
+
+// Public space is strips along the street and along the rear.
+data Sketch {
+  lower: Storey,
+  lower_count: Small,
+  upper: Storey?,
+  basement: Storey?,
+  plaza: Small,
+  garden: Small,
+}
+
+// A proposal is mostly a small change to the older building, since that's where protection matters.
+type Change =
+  | same
+  | lower(Storey)
+  | count(Small)
+  | upper(Storey?)
+  | basement(Storey?)
+  | plaza(Small)
+  | garden(Small)
+
+// C is nearer the street than `zone_line`. The overlays are left of `air` and right of `slope`.
+data World {
+  zone_line: Along,
+  air: Across,
+  slope: Across,
+  protected: [Bool; 7],
+  older: Sketch,
+  change: Change,
+}
+
+fn World.proposal(self) -> Sketch {
+  match @change {
+    :same => @older
+    :lower(lower) => Sketch { ..@older, lower }
+    :count(lower_count) => Sketch { ..@older, lower_count }
+    :upper(upper) => Sketch { ..@older, upper }
+    :basement(basement) => Sketch { ..@older, basement }
+    :plaza(plaza) => Sketch { ..@older, plaza }
+    :garden(garden) => Sketch { ..@older, garden }
+  }
+}
+
+fn World.protects(self, kind: Kind) -> Bool { kind is not :lot_line and @protected[Int(kind)] }
+
+fn Sketch.storeys(self) -> List<Storey> {
+  var all = List.filled(@lower_count, @lower)
+  if @upper is some(upper) { all.push(upper) }
+  all
+}
+
+fn Storey.height(self) -> Int {
+  if @is_tall { 4 } else { 3 }
+}
+
+fn meters(count: Int) -> Meters { Meters.units(count * 1000) }
+
+fn Storey.floor(self) -> Floor {
+  front = Space {
+    use: @use.name,
+    x: meters(@left),
+    y: meters(@front),
+    width: meters(@width + 1),
+    depth: meters(@depth + 1),
+  }
+
+  back = Space { ..front, use: @back_use.name, y: meters(@front + @depth + 1), depth: 4 }
+  Floor { height: meters(@height()), spaces: [front, back] }
+}
+
+fn Sketch.plan(self) -> Plan {
+  strips = [("plaza", 0, @plaza), ("garden", 30 - @garden, @garden)].filter(strip => strip.2 > 0)
+  Plan {
+    floors: @storeys().map(storey => storey.floor()),
+    basements: if @basement is some(storey) { [storey.floor()] } else { [] },
+    public_spaces: strips.map(((bonus, y, depth)) => PublicSpace {
+      bonus,
+      x: 0,
+      y: meters(y),
+      width: 20,
+      depth: meters(depth),
+    }),
+  }
+}
+
+fn region(name: Str, left: Int, right: Int, back: Int) -> Text {
+  "\{\"name\": \"{name}\", \"outline\": [[{left}, -9], [{right}, -9], [{right}, {back}], [{left}, {back}]]}"
+}
+
+fn World.site(self) -> Text {
+  kinds = Kind.all.filter(kind => @protects(kind)).map(kind => "\"{kind.name}\"").join(", ")
+  site(
+    `"zones": [{"name": "R"}, `
+      + region("C", -9, 99, @zone_line)
+      + `], "overlays": [`
+      + region("air", -9, @air, 99)
+      + ", "
+      + region("slope", @slope, 99, 99)
+      + `], "older": {"protected": [`
+      + kinds
+      + `], "building": `
+      + json.encode(@older.plan())
+      + "}"
+  )
+}
+
+// The model starts here. Areas are in hundredths of a square meter, and heights in decimeters.
+data Cell { x: Int, y: Int, base: Int, top: Int, use: Use }
+
+fn Storey.cells(self, base: Int) -> List<Cell> {
+  var all = List<Cell>()
+  for x in @left..=@left + @width {
+    for y in @front..=@front + @depth + 4 {
+      use = if y <= @front + @depth { @use } else { @back_use }
+      all.push(Cell { x, y, base, top: base + 10 * @height(), use })
+    }
+  }
+
+  all
+}
+
+fn Sketch.cells(self) -> List<Cell> {
+  var all = List<Cell>(), base = 0
+  for storey in @storeys() {
+    all.append(storey.cells(base))
+    base += 10 * storey.height()
+  }
+
+  if @basement is some(storey) { all.append(storey.cells(-10 * storey.height())) }
+  all
+}
+
+fn ground(cells: [Cell]) -> Set<(Int, Int)> {
+  Set.of(cells.filter(cell => cell.base >= 0).map(cell => (cell.x, cell.y)))
+}
+
+fn open_area(cells: [Cell], from: Int, to: Int) -> Int {
+  20 * (to - from) - ground(cells).count(((x, y)) => x < 20 and from <= y < to)
+}
+
+// Adds up a figure for each square meter of the lot.
+fn World.over_land(self, figure: fn(Bool, Bool) -> Int) -> Int {
+  var total = 0
+  for x in 0..20 {
+    for y in 0..30 { total += figure(y < @zone_line, x >= @slope) }
+  }
+
+  total
+}
+
+fn World.base_area(self) -> Int {
+  @over_land((is_c, is_slope) => if is_slope { 100 } else if is_c { 500 } else { 200 })
+}
+
+// The limit on floor area and the ceiling for permission, in square millimeters.
+fn World.area_limits(self, sketch: Sketch) -> (Int, Int) {
+  in_r = 20 * (30 - @zone_line)
+  plaza = open_area(sketch.cells(), 0, sketch.plaza)
+  bonus = if plaza < 20 { 0 } else { min(200 * plaza, 20 * in_r) }
+  off_slope = @slope * (30 - @zone_line)
+  usable = if in_r == 0 { 0 } else { bonus * 10_000 * off_slope / in_r }
+  base = 10_000 * @base_area()
+  (base + usable, base + max(usable, 100_000 * off_slope))
+}
+
+fn World.counted(self, cells: [Cell], everything: [Cell]) -> Int {
+  services = cells.count(cell => cell.use is :stairs or (cell.use is :parking and cell.base >= 0))
+  var total = max(100 * services - @base_area() / 20, 0)
+  total += 100 * cells.count(cell => cell.use is :home | :shop | :factory)
+  for base, floor in cells.group_by(cell => cell.base) {
+    others = everything.count(cell => cell.base == base and cell.use is not :balcony)
+    total += max(100 * floor.count(cell => cell.use is :balcony) - 10 * others, 0)
+  }
+
+  total
+}
+
+fn Sketch.height_in_r(self) -> Int { 150 + min(open_area(@cells(), 30 - @garden, 30), 60) }
+
+fn status(is_over: Bool, is_protected: Bool, has_leeway: Bool = false) -> Status {
+  if not is_over { return :within }
+  if is_protected {
+    :protected
+  } else if has_leeway {
+    :needs_special_permission
+  } else {
+    :prohibited
+  }
+}
+
+fn worsen(edit worst: Map<Kind, Status>, kind: Kind, found: Status) {
+  if Int(found) > Int(worst.get(kind) else :within) { worst[kind] = found }
+}
+
+// The worst status of each kind of limit, and the counted floor area in square millimeters.
+fn World.model(self) -> (Map<Kind, Status>, Int) {
+  proposal = @proposal()
+  cells = proposal.cells()
+  older_cells = @older.cells()
+  older = Map.of(older_cells, cell => ((cell.x, cell.y, cell.base), cell))
+  height_in_r = proposal.height_in_r()
+  keeps_garden = height_in_r >= @older.height_in_r()
+  var worst = Map<Kind, Status>(), kept = List<Cell>(), kept_for_area = List<Cell>()
+  for cell in cells {
+    earlier = older.get((cell.x, cell.y, cell.base))
+    was: Use? = if earlier is some(there) and cell.top <= there.top { there.use } else { none }
+    is_kept = was is not none
+    if is_kept { kept.push(cell) }
+    if was == cell.use or was is some(:home | :shop | :factory) { kept_for_area.push(cell) }
+    if cell.x >= 20 or cell.y >= 30 {
+      worsen(edit worst, :lot_line, :prohibited)
+      continue
+    }
+
+    is_c = cell.y < @zone_line
+    is_bad_use = cell.use is :factory or (cell.use is :shop and not is_c)
+    worsen(
+      edit worst,
+      :use,
+      status(is_bad_use, was == cell.use and @protects(:use), cell.use is :shop),
+    )
+    if cell.base < 0 { continue }
+
+    keeps_height = is_kept and @protects(:height)
+    worsen(edit worst, :height, status(cell.x < @air and cell.top > 160, keeps_height))
+    worsen(edit worst, :height, status(is_c and cell.top > 240, keeps_height))
+    worsen(
+      edit worst,
+      :height,
+      status(not is_c and cell.top > height_in_r, keeps_height and keeps_garden, cell.top <= 180),
+    )
+    for (kind, is_near) in [
+      (Kind.front_setback, not is_c and cell.y < 3),
+      (Kind.side_setback, cell.x == 0 or cell.x == 19 or (is_c and cell.y == 29)),
+      (Kind.rear_setback, not is_c and cell.y >= 26),
+    ] {
+      worsen(edit worst, kind, status(is_near, is_kept and @protects(kind)))
+    }
+  }
+
+  covered = ground(cells).size
+  worsen(
+    edit worst,
+    :coverage,
+    status(
+      100 * covered > @over_land((is_c, _) => if is_c { 80 } else { 50 }),
+      @protects(:coverage) and ground(kept).size == covered,
+    ),
+  )
+
+  counted = @counted(cells, cells)
+  (limit, ceiling) = @area_limits(proposal)
+  keeps_area = @protects(:floor_area)
+    and counted == @counted(kept_for_area, cells)
+    and counted <= @counted(older_cells, older_cells)
+    and limit >= @area_limits(@older).0
+  worsen(
+    edit worst,
+    :floor_area,
+    status(10_000 * counted > limit, keeps_area, 10_000 * counted <= ceiling),
+  )
+  (worst, 10_000 * counted)
+}
+
+test "check agrees with a model that walks over square meters" (world: World) {
+  assessment = assess(world.site(), world.proposal().plan())
+  var worst = Map<Kind, Status>()
+  for finding in assessment.findings {
+    worsen(edit worst, finding.measurement.subject.kind, finding.status)
+  }
+
+  (expected, counted) = world.model()
+  expect worst == expected
+  expect assessment.ledger.sum(line => line.counted) == counted
+}
