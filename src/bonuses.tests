@@ -1,5 +1,5 @@
 import ./building { Plan, PublicSpace }
-import ./fixtures { all_c, all_r, assess, c_then_r, excesses, floors, site, space, town }
+import ./fixtures { all_c, all_r, assess, c_then_r, excesses, floors, site, space, town, town_with }
 import ./input { Invalid }
 import ./rules { Kind, Rules }
 import ./units { Coordinate, Length }
@@ -12,8 +12,9 @@ fn house(take public_spaces: List<PublicSpace>) -> Plan {
   Plan { floors: floors(1, [space("home", 5, 10, 10, 10)]), public_spaces }
 }
 
-fn limit(regions: Str, kind: Kind, public_spaces: List<PublicSpace>) -> Text {
-  found = assess(site(regions), house(public_spaces)).findings.map(finding => finding.measurement)
+fn limit(regions: Str, kind: Kind, public_spaces: List<PublicSpace>, tables: Str = town) -> Text {
+  found =
+    assess(site(regions), house(public_spaces), tables).findings.map(finding => finding.measurement)
   found
     .filter(each => each.subject.kind == kind)
     .map(each => kind.unit.number(each.limit))
@@ -34,6 +35,38 @@ test "two plazas share one cap, and can't share ground" {
   expect Building(house([strip("plaza", 0, 5), strip("garden", 4, 5)])) fails Invalid {
     message: "public spaces 1 and 2 overlap",
   }
+}
+
+test "two bonuses on one limit add up, each to its own cap" {
+  tables = town_with(
+    "plaza",
+    `
+      {"id": "arcade", "relaxes": "R-area", "rate": 2, "cap": {"amount": 7}, "cite": "B 4"},
+      {"id": "pond", "relaxes": "R-height", "rate": 1, "cap": {"percent": 10}, "cite": "B 5"},
+      {"id": "lawn", "relaxes": "R-rear", "rate": 1, "cap": {"amount": 0.25}, "cite": "B 6"}
+      `,
+  )
+  expect limit(all_r, :floor_area, [strip("plaza", 0, 9), strip("arcade", 21, 9)], tables) == "1327"
+  expect limit(all_r, :height, [strip("garden", 0, 9), strip("pond", 21, 9)], tables) == "22.5"
+  expect limit(all_r, :rear_setback, [strip("path", 0, 9), strip("lawn", 21, 9)], tables) == "1.75"
+}
+
+test "a bonus on coverage relaxes coverage, and leaves floor area alone" {
+  tables = town_with(
+    "plaza",
+    `{"id": "arcade", "relaxes": "R-cover", "rate": 0.5, "cap": {"percent": 10}, "cite": "B 4"}`,
+  )
+  expect limit(all_r, :coverage, [strip("arcade", 0, 1)], tables) == "310"
+  expect limit(all_r, :coverage, [strip("arcade", 0, 9)], tables) == "330"
+  expect limit(all_r, :floor_area, [strip("arcade", 0, 9)], tables) == "1200"
+}
+
+test "a part of a square millimeter doesn't bring public space up to its minimum" {
+  // The slanted corner takes half a square millimeter from a strip of just 20 m².
+  clipped = site(all_r).replace("[20, 30], [0, 30]", "[20, 29.999], [19.999, 30], [0, 30]")
+  assessment = assess(clipped, house([strip("plaza", 29, 1)]))
+  expect assessment.offers.map(offer => offer.area) == [19_999_999]
+  expect assessment.findings[0].measurement.grants.map(grant => grant.amount) == [0]
 }
 
 test "space that's under the building or off the lot earns nothing" {

@@ -62,8 +62,14 @@ pub fn floors(count: Size, spaces: [Space]) -> List<Floor> {
   List.filled(count, Floor { height: 3, spaces: copy spaces })
 }
 
-pub fn assess(site_json: Str, plan: Plan) -> Assessment {
-  rules = Rules.read(town)
+// The town's table, with more limits or bonuses in front of the one that has this id.
+pub fn town_with(id: Str, items: Str) -> Text {
+  start = `{"id": "` + id + `"`
+  town.replace(start, "{items}, {start}")
+}
+
+pub fn assess(site_json: Str, plan: Plan, tables: Str = town) -> Assessment {
+  rules = Rules.read(tables)
   zoning.check(rules, Lot.read(rules, site_json), Building(plan))
 }
 
@@ -79,8 +85,8 @@ fn brief(finding: Finding) -> Text {
 }
 
 // A line for each excess.
-pub fn excesses(site_json: Str, plan: Plan) -> Text {
-  assess(site_json, plan).findings
+pub fn excesses(site_json: Str, plan: Plan, tables: Str = town) -> Text {
+  assess(site_json, plan, tables).findings
     .filter(finding => finding.status is not :within)
     .map(finding => brief(finding))
     .join("; ")

@@ -1,5 +1,5 @@
 import ./building { Floor, Plan, Space }
-import ./fixtures { all_c, all_r, assess, c_then_r, excesses, floors, site, space, town }
+import ./fixtures { all_c, all_r, assess, c_then_r, excesses, floors, site, space, town, town_with }
 import ./input { Invalid }
 import ./rules { Rules }
 import ./units { Meters }
@@ -34,6 +34,65 @@ test "the side setback also stands in for a rear one that's for other streets" {
   plot = Lot.read(narrowed, site(all_r))
   expect setback_bounds(plot, plot.districts[0], [], plot.boundaries[2]).map(bound => bound.row.id)
     == ["R-side"]
+}
+
+test "every row that fits the street holds, and not only the first" {
+  tables = town_with(
+    "R-area",
+    `
+      {"id": "tall", "kind": "height", "value": 99, "cite": "R 9"},
+      {"id": "near", "kind": "side_setback", "value": 0.1, "cite": "R 9"}
+      `,
+  )
+  expect excesses(site(all_r), Plan { floors: floors(6, [space("home", 0.5, 5, 5, 5)]) }, tables)
+    == "needs_special_permission height R-height by 3 6F; "
+      + "prohibited side_setback R-side #4 by 0.5 1F 2F 3F 4F 5F 6F"
+}
+
+test "heights and side and rear setbacks follow the widest street" {
+  tables = town_with(
+    "R-area",
+    `
+      {"id": "h", "kind": "height", "value": 2, "street_from": 8, "cite": "R 9"},
+      {"id": "s", "kind": "side_setback", "value": 0, "per_street_width": 0.5, "street_from": 8, "cite": "R 9"},
+      {"id": "r", "kind": "rear_setback", "value": 1, "per_street_width": 1, "street_from": 8, "cite": "R 9"},
+      {"id": "lane", "kind": "side_setback", "value": 9, "street_under": 8, "cite": "R 9"}
+      `,
+  )
+  corner = site(all_r).replace(
+    `"streets": [`,
+    `"streets": [{"name": "Lane", "width": 4, "line": [[20, 0], [20, 30]]}, `,
+  )
+  expect excesses(corner, Plan { floors: floors(1, [space("home", 3, 3, 5, 20)]) }, tables)
+    == "prohibited height h by 1 1F; prohibited side_setback s #4 by 1 1F; "
+      + "prohibited rear_setback r #3 by 2 1F"
+}
+
+test "a setback can be permitted down to the table's ceiling, and no further" {
+  tables = town.replace(`"cite": "R 8"`, `"cite": "R 8", "with_permission": 2.5`)
+  expect excesses(site(all_r), Plan { floors: floors(1, [space("home", 5, 22.5, 5, 5)]) }, tables)
+    == "needs_special_permission rear_setback R-rear #3 by 1.5 1F"
+  expect excesses(site(all_r), Plan { floors: floors(1, [space("home", 5, 22.501, 5, 5)]) }, tables)
+    == "prohibited rear_setback R-rear #3 by 1.501 1F"
+}
+
+test "an overlay that has only a rule for uses still holds" {
+  tables = town.replace(
+    `"overlays": [`,
+    `"overlays": [{"name": "school", "uses": {"cite": "O 1", "prohibited": ["shop"]}}, `,
+  )
+  near_school = site(all_c + `, "overlays": [{"name": "school"}]`)
+  expect excesses(near_school, Plan { floors: floors(1, [space("shop", 5, 5, 5, 5)]) }, tables)
+    == "prohibited use school shop by 25 1F"
+}
+
+test "half a square millimeter outside the lot, or in the wrong zone, is an excess" {
+  clipped = site(all_r).replace("[20, 30], [0, 30]", "[20, 29.999], [19.999, 30], [0, 30]")
+  expect excesses(clipped, Plan { floors: [], basements: floors(1, [space("home", 15, 25, 5, 5)]) })
+    == "prohibited lot_line by 0.000001 B1"
+  tip = `"zones": [{"name": "C"}, {"name": "R", "outline": [[9.999, 10], [10, 9.999], [15, 15]]}]`
+  expect over(tip, floors(1, [space("shop", 5, 5, 5, 5)]))
+    == "needs_special_permission use R shop by 0.000001 1F"
 }
 
 test "height may need permission, and an overlay can only lower it" {

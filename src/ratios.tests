@@ -1,10 +1,10 @@
 import ./building { Plan }
-import ./fixtures { all_r, c_then_r, excesses, floors, site, space, town }
+import ./fixtures { all_r, c_then_r, excesses, floors, site, space, town, town_with }
 import ./rules { Rules }
 import ./units { Unit }
 
-fn floor_area_of(regions: Str) -> Text {
-  found = allowance(Lot.read(Rules.read(town), site(regions)), [], :floor_area)
+fn floor_area_of(regions: Str, tables: Str = town) -> Text {
+  found = allowance(Lot.read(Rules.read(tables), site(regions)), [], :floor_area)
   most = if found.leeway is :up_to(area) { " to {Unit.area.number(area)}" } else { "" }
   "{Unit.area.number(found.limit)}{most} by {found.rules.map(rule => rule.cite).join(", ")}"
 }
@@ -17,6 +17,24 @@ test "each zone of a split lot earns floor area at its own ratio" {
 test "an overlay lowers the ratio on just its own land" {
   slope = `, "overlays": [{"name": "slope", "outline": [[0, 20], [20, 20], [20, 30], [0, 30]]}]`
   expect floor_area_of(c_then_r + slope) == "1600 to 1620 by C 2, R 2, S 1"
+}
+
+test "the lowest of a zone's ratios for the widest street holds" {
+  tables = town_with(
+    "R-area",
+    `
+      {"id": "loose", "kind": "floor_area", "value": 300, "cite": "R 9"},
+      {"id": "lane", "kind": "floor_area", "value": 50, "street_under": 8, "cite": "R 10"},
+      {"id": "road", "kind": "floor_area", "value": 150, "street_from": 8, "cite": "R 11"}
+      `,
+  )
+  expect floor_area_of(all_r, tables) == "900 by R 11"
+}
+
+test "a limit and its ceiling are rounded down" {
+  // C has half a square millimeter, which earns 1.5 mm² more than R would, or 1.45 with permission.
+  speck = `"zones": [{"name": "R"}, {"name": "C", "outline": [[0, 0], [0.001, 0], [0, 0.001]]}]`
+  expect floor_area_of(speck) == "1200.000001 to 1260.000001 by C 2, R 2"
 }
 
 test "a slanted overlay that has no ratio takes nothing from the limit" {
