@@ -1,6 +1,8 @@
 import ./building { Plan }
 import ./fixtures { all_r, floors, site, space, town }
+import ./findings { Measurement, Status }
 import ./lot { Site }
+import ./model { Judged }
 import ./older { OlderPlan }
 import ./rules { Kind }
 import ./worlds { World }
@@ -63,4 +65,86 @@ test "an older building excuses no excess that it didn't have, at least as large
     )
     expect is_reported or (was_there and older.protected.has(excess.subject.kind))
   }
+}
+
+// The model doesn't say what order the findings or a ratio's rules come in.
+fn in_order(all: [Judged]) -> List<Judged> {
+  all
+    .map(each => Judged {
+      ..each,
+      measurement: with_sorted_rules(each.measurement),
+      before: each.before.map(earlier => with_sorted_rules(earlier)),
+    })
+    .sorted_by(each => {
+      subject = each.measurement.subject
+      (
+        Int(subject.kind),
+        subject.source else "",
+        subject.boundary else 0,
+        subject.use else "",
+        Int(each.measurement.scope),
+      )
+    })
+}
+
+fn with_sorted_rules(found: Measurement) -> Measurement {
+  Measurement { ..found, rules: found.rules.sorted_by(rule => rule.cite) }
+}
+
+// Returns the findings, on which the two agree.
+fn compare_with_model(seed: i128) -> List<Judged> {
+  world = World(seed)
+  some(expected) = model.answer(world) else {
+    expect findings_in(world) is none
+    return []
+  }
+
+  assessment = world.assess()
+  found = in_order(assessment.findings.map(finding => Judged {
+    measurement: finding.measurement,
+    before: finding.before,
+    status: finding.status,
+    excess: finding.measurement.excess(),
+  }))
+
+  // The seed is there for a failure to print.
+  expect (seed, found.size) == (seed, expected.findings.size)
+  for at, finding in in_order(expected.findings) { expect (seed, found[at]) == (seed, finding) }
+  expect assessment.ledger.map(line => (line.counted, line.exempt)) == expected.spaces
+  expect assessment.offers == expected.offers
+  statuses = found.map(finding => finding.status)
+  expect assessment.verdict
+    == if statuses.has(:prohibited) {
+      :prohibited
+    } else if statuses.has(:needs_special_permission) {
+      :needs_special_permission
+    } else {
+      :allowed
+    }
+
+  found
+}
+
+test "every number of every finding agrees with the model" (seed: u64) {
+  _ = compare_with_model(seed)
+}
+
+test "the model agrees on worlds that reach every status, and two bonuses, for every limit" {
+  set_time_limit(120s)
+  var statuses = Set<(Kind, Status)>(), with_two_bonuses = Set<Kind>()
+  for seed in 0..400 {
+    for finding in compare_with_model(seed) {
+      kind = finding.measurement.subject.kind
+      statuses.add((kind, finding.status))
+      if finding.measurement.grants.count(grant => grant.amount > 0) > 1 {
+        with_two_bonuses.add(kind)
+      }
+    }
+  }
+
+  // Floor outside the lot is never protected or permitted, and an allowed use has no finding.
+  expect statuses.size == Kind.all.size * Status.all.size - 3
+
+  // No bonus is for either of those.
+  expect with_two_bonuses.size == Kind.all.size - 2
 }

@@ -1,0 +1,443 @@
+// A slow, plain model of the whole check, written from NOTES.md. It cuts each square of a world's
+// lattice along both diagonals, and counts the triangles. It shares the library's data types, and
+// mustn't call any of its functions, or one slip would change both.
+import ./bonuses { Grant, Offer }
+import ./building { Floor, Plan }
+import ./findings { Citation, Leeway, Measurement, Scope, Status, Subject }
+import ./input { Name }
+import ./lot { Corner, Region }
+import ./rules { District, Exemption, Kind, Limit }
+import ./units { Amount, Meters, Number }
+import ./worlds { World }
+
+// Places are in sixths of a step, so that the middle of a tile is a whole number.
+type Place = (Int, Int)
+data Tile { x: Int, y: Int, side: Int }
+
+fn Tile.middle(self) -> Place {
+  (across, along) = [(3, 1), (5, 3), (3, 5), (1, 3)][@side]
+  (6 * @x + across, 6 * @y + along)
+}
+
+fn Tile.corners(self) -> List<Place> {
+  square = [(0, 0), (6, 0), (6, 6), (0, 6)]
+  [(3, 3), square[@side], square[(@side + 1) % 4]].map(((x, y)) => (6 * @x + x, 6 * @y + y))
+}
+
+fn tiles_in(x: Int, y: Int, width: Int, depth: Int) -> List<Tile> {
+  List.filled_by(4 * width * depth, at => Tile {
+    x: x + at / 4 % width,
+    y: y + at / 4 / width,
+    side: at % 4,
+  })
+}
+
+// `street` is the width of the street that it fronts.
+data Edge { from: Place, to: Place, street: Int? = none }
+
+fn edges_of(corners: [Corner], step: Int) -> List<Edge> {
+  places = corners.map(((x, y)) => (6 * x.units / step, 6 * y.units / step))
+  List.filled_by(places.size, at => Edge { from: places[at], to: places[(at + 1) % places.size] })
+}
+
+fn Edge.direction(self) -> Place { ((@to.0 - @from.0).sign(), (@to.1 - @from.1).sign()) }
+
+fn surrounds(edges: [Edge], tile: Tile) -> Bool {
+  (x, y) = tile.middle()
+  crossed = edges.filter(edge => (edge.from.1 < y) != (edge.to.1 < y))
+  crossed.count(
+    edge => x < edge.from.0 + (y - edge.from.1) * edge.direction().0 * edge.direction().1
+  ) % 2 == 1
+}
+
+// In millimeters, rounded down. On the lattice, the nearest places are corners of tiles.
+fn Edge.distance_to(self, tile: Tile, step: Int) -> Int {
+  (across, along) = @direction()
+  var at = @from, least = Int.max_value()
+  loop {
+    for (x, y) in tile.corners() { least = min(least, (x - at.0).pow(2) + (y - at.1).pow(2)) }
+    if at == @to { return (least * step * step / 36).isqrt() }
+    at = (at.0 + 3 * across, at.1 + 3 * along)
+  }
+}
+
+// `land` has the districts of each tile of the lot, and `main` is the edge on the widest street.
+data Town { world: World, land: Map<Tile, List<Name>>, edges: List<Edge>, main: Edge }
+
+fn drawn_over(regions: [Region], tile: Tile, step: Int) -> List<Name> {
+  regions
+    .filter(region => region.outline is some(drawn) and surrounds(edges_of(drawn, step), tile))
+    .map(region => region.name)
+}
+
+fn undrawn(regions: [Region]) -> List<Name> {
+  regions.filter(region => region.outline is none).map(region => region.name)
+}
+
+fn Town.new(world: World) -> Town {
+  (site, step) = (world.site, world.step)
+  var edges = edges_of(site.outline, step), main = Edge { from: (0, 0), to: (0, 0), street: 0 }
+  for street in site.streets {
+    at = site.outline.find(street.line[0]) else panic("a street starts at a corner")
+    edges[at].street = street.width.units
+    if street.width.units > (main.street else 0) { main = edges[at] }
+  }
+
+  land = Map.of(tiles_in(0, 0, 7, 7).filter(tile => surrounds(edges, tile)), tile => {
+    zones = drawn_over(site.zones, tile, step)
+    overlays = drawn_over(site.overlays, tile, step) + undrawn(site.overlays)
+    (tile, overlays + if zones.is_empty() { undrawn(site.zones) } else { zones })
+  })
+
+  Town { world, land, edges, main }
+}
+
+fn Town.widest(self) -> Int { @main.street else panic("the main edge is on a street") }
+
+fn Town.districts(self) -> List<District> { @world.tables.zones + @world.tables.overlays }
+
+fn Town.is_in(self, tile: Tile, district: District) -> Bool {
+  @land.get(tile) is some(names) and names.has(district.name)
+}
+
+// Four times the area of some tiles, which is a whole number of square millimeters.
+fn Town.quarters(self, count: Int) -> Amount { i128(count) * @world.step * @world.step }
+
+fn Town.tiles_of(self, x: Meters, y: Meters, width: Meters, depth: Meters) -> List<Tile> {
+  step = @world.step
+  tiles_in(x.units / step, y.units / step, width.units / step, depth.units / step)
+}
+
+// A tile of floor. `space` counts the plan's spaces, with floors before basements.
+data Cell { tile: Tile, space: Int, level: Int, base: Int, top: Int, use: Name }
+
+fn Town.cells(self, plan: Plan) -> List<Cell> {
+  var storeys = List<(Floor, Int, Int)>()
+  for at, floor in plan.floors {
+    storeys.push((floor, at + 1, plan.floors[..at].sum(lower => lower.height.units)))
+  }
+
+  for at, floor in plan.basements {
+    storeys.push((floor, -at - 1, -plan.basements[..=at].sum(upper => upper.height.units)))
+  }
+
+  var all = List<Cell>(), space = 0
+  for (floor, level, base) in storeys {
+    for drawn in floor.spaces {
+      for tile in @tiles_of(drawn.x, drawn.y, drawn.width, drawn.depth) {
+        all.push(Cell { tile, space, level, base, top: base + floor.height.units, use: drawn.use })
+      }
+
+      space += 1
+    }
+  }
+
+  all
+}
+
+fn shadow(cells: [Cell]) -> Set<Tile> {
+  Set.of(cells.filter(cell => cell.level > 0).map(cell => cell.tile))
+}
+
+fn levels(cells: [Cell]) -> List<Int> { cells.group_by(cell => cell.level).keys().sorted() }
+
+fn Town.offers(self, plan: Plan) -> List<Offer> {
+  roofed = shadow(@cells(plan))
+  @world.tables.bonuses.filter_map(bonus => {
+    tiles = plan.public_spaces
+      .filter(space => space.bonus == bonus.id)
+      .flat_map(space => @tiles_of(space.x, space.y, space.width, space.depth))
+    if tiles.is_empty() { return none }
+    Offer {
+      bonus,
+      area: @quarters(tiles.count(tile => @land.has(tile) and not roofed.has(tile))) / 4,
+    }
+  })
+}
+
+fn earned(offers: [Offer], row: Limit, base: Amount) -> List<Grant> {
+  scale = if row.kind is :floor_area | :coverage { 1000 } else { 1 }
+  offers.filter(offer => offer.bonus.relaxes == row.id).map(offer => {
+    bonus = offer.bonus
+    cap: Amount = match bonus.cap {
+      :percent(share) => base * share.units / 100_000
+      :amount(most) => most.units * scale
+    }
+
+    at_rate = offer.area * bonus.rate.units * scale / 1_000_000
+    Grant {
+      bonus,
+      amount: if offer.area < 1000 * bonus.min_area.units { 0 } else { min(at_rate, cap) },
+    }
+  })
+}
+
+fn rows(district: District, kind: Kind, street: Int) -> List<Limit> {
+  district.limits.filter(
+    row => row.kind == kind
+      and row.street_from.units <= street < (row.street_under?.units else Int.max_value())
+  )
+}
+
+fn citation(district: District, row: Limit) -> Citation {
+  Citation { district: district.name, limit: row.id, cite: row.cite }
+}
+
+// Returns none if some land has no ratio. Rates are area for each tile, in `1 / unit` mm².
+fn Town.ratio(self, kind: Kind, offers: [Offer], measured: Amount) -> Measurement? {
+  present = @districts()
+    .map(district => (district, @land.count((tile, _) => @is_in(tile, district))))
+    .filter(((_, size)) => size > 0)
+  var unit: Amount = 400_000
+  for (_, size) in present { unit *= size }
+
+  var rates = List<(District, Citation, Amount, Amount)>(), grants = List<Grant>()
+  for (district, size) in present {
+    for row in rows(district, kind, @widest()) {
+      granted = earned(offers, row, @quarters(size) * row.value.units / 400_000)
+      per_percent = @quarters(1) * unit / 400_000
+      outright = row.value.units * per_percent + granted.sum(grant => grant.amount) * unit / size
+      ceiling = max(outright, (row.with_permission else row.value).units * per_percent)
+      rates.push((district, citation(district, row), outright, ceiling))
+      grants.extend(granted)
+    }
+  }
+
+  var limit: Amount = 0
+  var most: Amount = 0
+  var cited = Set<Citation>()
+  for tile, _ in @land {
+    covering = rates.filter(rate => @is_in(tile, rate.0))
+    (_, rule, outright, _) = try covering.min_by(rate => rate.2)
+    (_, ceiling_rule, _, ceiling) = try covering.min_by(rate => rate.3)
+    limit += outright
+    most += ceiling
+    cited.extend([rule, ceiling_rule])
+  }
+
+  Measurement {
+    subject: Subject { kind },
+    rules: cited.keys(),
+    measured,
+    limit: limit / unit,
+    leeway: if most > limit { :up_to(most / unit) } else { :nothing },
+    grants,
+  }
+}
+
+fn Town.exemption(self, cell: Cell) -> Exemption? {
+  @world.tables.exemptions.first_where(
+    exemption => exemption.uses.has(cell.use)
+      and exemption.levels != if cell.level > 0 { :below_ground } else { :above_ground }
+  )
+}
+
+// The counted area of some of a building's cells, if they're the first to get the caps.
+fn Town.counted(self, cells: [Cell], building: [Cell]) -> Amount? {
+  base = (try @ratio(:floor_area, [], 0)).limit
+  var total = @quarters(cells.size) / 4
+  for exemption in @world.tables.exemptions {
+    fitting = cells.filter(cell => @exemption(cell) == exemption)
+    match exemption.cap {
+      none => total -= @quarters(fitting.size) / 4
+      some(:percent_of_base(share)) =>
+        total -= min(@quarters(fitting.size) / 4, base * share.units / 100_000)
+      some(:percent_of_floor(share)) => for level, floor in fitting.group_by(cell => cell.level) {
+        others = building.count(cell => cell.level == level and @exemption(cell) != exemption)
+        total -= min(@quarters(floor.size) / 4, @quarters(others) * share.units / 400_000)
+      }
+    }
+  }
+
+  total
+}
+
+// `sizes` has each cell's height, or its distance from the boundary.
+fn length(
+  district: District,
+  row: Limit,
+  street: Int,
+  offers: [Offer],
+  boundary: Int?,
+  sizes: [(Cell, Int)],
+) -> Measurement {
+  // A setback is a height with its sign turned over.
+  sign = if row.kind is :height { 1 } else { -1 }
+  [base, ceiling] = [row.value, row.with_permission else row.value].map(
+    value => sign
+      * (sign * max(1000 * value.units + row.per_street_width.units * street, 0)).floor_div(1000)
+  ) else panic("there are two")
+  grants = earned(offers, row, base)
+  limit = max(base + sign * grants.sum(grant => grant.amount), 0)
+  Measurement {
+    subject: Subject { kind: row.kind, source: row.id, boundary },
+    rules: [citation(district, row)],
+    measured: sign * (sizes.map(size => sign * size.1).max() else panic("there's some floor")),
+    limit,
+    leeway: if sign * ceiling > sign * limit { :up_to(ceiling) } else { :nothing },
+    grants,
+    levels: levels(sizes.filter(size => sign * size.1 > sign * limit).map(size => size.0)),
+  }
+}
+
+fn Town.lengths(self, district: District, offers: [Offer], raised: [Cell]) -> List<Measurement> {
+  if raised.is_empty() { return [] }
+  tops = raised.map(cell => (cell, cell.top))
+  var found = rows(district, :height, @widest())
+    .map(row => length(district, row, @widest(), offers, none, tops))
+  for at, edge in @edges {
+    (across, along) = edge.direction()
+    is_rear = (-across, -along) == @main.direction()
+    kind: Kind = if edge.street is not none {
+      :front_setback
+    } else if is_rear and not rows(district, :rear_setback, @widest()).is_empty() {
+      :rear_setback
+    } else {
+      :side_setback
+    }
+
+    street = edge.street else @widest()
+    for row in rows(district, kind, street) {
+      gaps = raised.map(cell => (cell, edge.distance_to(cell.tile, @world.step)))
+      found.push(length(district, row, street, offers, at + 1, gaps))
+    }
+  }
+
+  found
+}
+
+// Floor where none is allowed.
+fn Town.trespass(
+  self,
+  subject: Subject,
+  rules: List<Citation>,
+  leeway: Leeway,
+  cells: [Cell],
+) -> Measurement {
+  Measurement {
+    subject,
+    rules,
+    measured: (@quarters(cells.size) + 3) / 4,
+    limit: 0,
+    leeway,
+    levels: levels(cells),
+  }
+}
+
+fn Town.placed(self, offers: [Offer], cells: [Cell]) -> List<Measurement> {
+  outside = cells.filter(cell => not @land.has(cell.tile))
+  var found: List<Measurement> = [@trespass(Subject { kind: :lot_line }, [], :nothing, outside)]
+  for district in @districts() {
+    standing = cells.filter(cell => @is_in(cell.tile, district))
+    found.append(@lengths(district, offers, standing.filter(cell => cell.level > 0)))
+    rule = district.uses else continue
+    for use, users in standing.group_by(cell => cell.use) {
+      is_free = if rule.allowed is some(allowed) {
+        allowed.has(use)
+      } else {
+        not (rule.with_permission + rule.prohibited).has(use)
+      }
+
+      if is_free { continue }
+      found.push(
+        @trespass(
+          Subject { kind: :use, source: district.name, use },
+          [Citation { district: district.name, limit: none, cite: rule.cite }],
+          if rule.with_permission.has(use) { :any_amount } else { :nothing },
+          users,
+        )
+      )
+    }
+  }
+
+  found
+}
+
+fn Town.measure(self, plan: Plan) -> List<Measurement>? {
+  (cells, offers) = (@cells(plan), @offers(plan))
+  floor_area = try @ratio(:floor_area, offers, try @counted(cells, cells))
+  coverage = try @ratio(:coverage, offers, @quarters(shadow(cells).size) / 4)
+  [floor_area, coverage] + @placed(offers, cells)
+}
+
+// Measures a protected kind of limit, with kept floor apart from new floor.
+fn Town.protect(self, kind: Kind, whole: [Measurement], older: [Cell]) -> List<Measurement> {
+  cells = @cells(@world.proposal)
+  before = Map.of(older, cell => ((cell.tile, cell.base), cell))
+  by_age = cells.group_by(
+    cell => before.get((cell.tile, cell.base)) is some(was)
+      and cell.top <= was.top
+      and (was.use == cell.use
+        or not (kind is :use or (kind is :floor_area and @exemption(was) is not none)))
+  )
+  (kept, new) = (by_age.get(true) else [], by_age.get(false) else [])
+  adds_nothing = match kind {
+    :floor_area => @counted(kept, cells) == @counted(cells, cells)
+    :coverage => shadow(kept) == shadow(cells)
+    else => {
+      offers = @offers(@world.proposal)
+      return scoped(@placed(offers, kept), :kept) + scoped(@placed(offers, new), :new)
+    }
+  }
+
+  scoped(whole, if adds_nothing { :kept } else { :whole })
+}
+
+fn scoped(found: [Measurement], scope: Scope) -> List<Measurement> {
+  found.map(each => Measurement { ..each, scope })
+}
+
+pub data Judged { measurement: Measurement, before: Measurement?, status: Status, excess: Amount }
+
+fn judged(now: Measurement, earlier: [Measurement]) -> Judged {
+  sign = if now.subject.kind is :front_setback | :side_setback | :rear_setback { -1 } else { 1 }
+  before = earlier.first_where(each => each.subject == now.subject)
+  excess = max(sign * (now.measured - now.limit), 0)
+  is_no_worse = before is some(was)
+    and sign * now.measured <= sign * was.measured
+    and sign * now.limit >= sign * was.limit
+  status: Status = match now.leeway {
+    _ if excess == 0 => :within
+    _ if now.scope is :kept and is_no_worse => :protected
+    :any_amount => :needs_special_permission
+    :up_to(most) if sign * now.measured <= sign * most => :needs_special_permission
+    else => :prohibited
+  }
+
+  Judged { measurement: now, before, status, excess }
+}
+
+// `spaces` has the counted and the exempt area of each space.
+pub data Answer { findings: List<Judged>, spaces: List<(Amount, Amount)>, offers: List<Offer> }
+
+// Returns none if the check has to be refused.
+pub fn answer(world: World) -> Answer? {
+  town = Town(world)
+  var found = try town.measure(world.proposal), before = List<Measurement>()
+  if world.site.older is some(older) {
+    before = try town.measure(older.building)
+    found = Kind.all.flat_map(kind => {
+      measured = if older.protected.has(kind) {
+        town.protect(kind, found, town.cells(older.building))
+      } else {
+        found
+      }
+
+      measured.filter(each => each.subject.kind == kind)
+    })
+  }
+
+  cells = town.cells(world.proposal)
+  var spaces = List<(Amount, Amount)>()
+  for space, own in cells.group_by(cell => cell.space) {
+    so_far = try town.counted(cells.filter(cell => cell.space <= space), cells)
+    counted = so_far - spaces.sum(earlier => earlier.0)
+    spaces.push((counted, town.quarters(own.size) / 4 - counted))
+  }
+
+  Answer {
+    findings: found.map(each => judged(each, before)),
+    spaces,
+    offers: town.offers(world.proposal),
+  }
+}
