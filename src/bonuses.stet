@@ -37,14 +37,17 @@ spec fn cap(bonus: Bonus, unit: Unit, base: Int) -> Int {
   }
 }
 
+// Space that's large enough earns the whole of its rate, up to the cap.
+spec fn Offer.worth(self, unit: Unit, base: Int) -> Int {
+  at_rate = @area * @bonus.rate.units / if unit is :area { 1000 } else { 1_000_000 }
+  if @area < @bonus.min_area.units * 1000 { 0 } else { min(at_rate, cap(@bonus, unit, base)) }
+}
+
 // `base` is the limit before any bonus.
 fn Offer.earned(self, unit: Unit, base: Amount) -> Amount {
   require base >= 0
 
-  // Space that's large enough earns the whole of its rate, up to the cap.
-  spec at_rate = @area * @bonus.rate.units / if unit is :area { 1000 } else { 1_000_000 }
-  claim result
-    == if @area < @bonus.min_area.units * 1000 { 0 } else { min(at_rate, cap(@bonus, unit, base)) }
+  claim result == @worth(unit, base)
   claim 0 <= result <= cap(@bonus, unit, base)
 
   if @area < Unit.area.amount(@bonus.min_area) { return 0 }
@@ -54,6 +57,13 @@ fn Offer.earned(self, unit: Unit, base: Amount) -> Amount {
   }
 
   min(@area * unit.amount(@bonus.rate) / 1_000_000, most)
+}
+
+// How far the offers relax a row whose own limit is `base`.
+pub spec fn relief(offered: [Offer], row: Limit, base: Int) -> Int {
+  offered
+    .filter(offer => offer.bonus.relaxes == row.id)
+    .sum(offer => offer.worth(row.kind.unit, base))
 }
 
 pub data Grant { bonus: Bonus, amount: Amount }
@@ -73,11 +83,16 @@ pub fn grants(offered: [Offer], row: Limit, base: Amount) -> List<Grant> {
   claim result.map(grant => grant.amount)
     == offered
       .filter(offer => offer.bonus.relaxes == row.id)
-      .map(offer => offer.earned(row.kind.unit, base))
+      .map(offer => offer.worth(row.kind.unit, base))
+  claim result.sum(grant => grant.amount) == relief(offered, row, base)
 
   offered
     .filter(offer => offer.bonus.relaxes == row.id)
     .map(offer => Grant { bonus: offer.bonus, amount: offer.earned(row.kind.unit, base) })
 }
 
-pub fn total(granted: [Grant]) -> Amount { granted.sum(grant => grant.amount) }
+pub fn total(granted: [Grant]) -> Amount {
+  claim result == granted.sum(grant => grant.amount)
+
+  granted.sum(grant => grant.amount)
+}

@@ -1,6 +1,6 @@
 // What was measured, how it compares with its limit, and the verdict on the whole.
 import ./bonuses { Grant }
-import ./rules { Kind, Verdict }
+import ./rules { District, Kind, Limit, Verdict }
 import ./units { Amount }
 
 // What a measurement is of. A setback has a boundary and a use rule has a use. `source` is a
@@ -8,6 +8,10 @@ import ./units { Amount }
 pub data Subject { kind: Kind, source: Text? = none, boundary: Int? = none, use: Text? = none }
 
 pub data Citation { district: Text, limit: Text?, cite: Text }
+
+pub spec fn Citation.names(self, district: District, row: Limit) -> Bool {
+  @district == district.name and @limit == row.id and @cite == row.cite
+}
 
 // How far a special permission could go.
 pub type Leeway = nothing | up_to(Amount) | any_amount

@@ -7,6 +7,7 @@ import ./findings { Citation, Leeway, Measurement, Subject, excess }
 import ./fraction { Fraction }
 import ./input { Name }
 import ./lot { Land, Lot }
+import ./ordinance { is_by_district, is_by_row, is_by_table, is_by_use_rule, kind_for, street_for }
 import ./patches { Patch }
 import ./rules { District, Kind, Limit, UseRule }
 import ./units { Amount }
@@ -42,21 +43,52 @@ fn levels_of(parts: [Part]) -> List<Int> { Set.of(parts.map(part => part.level))
 // A row of a table, worked out in millimeters for one street, with its bonuses.
 data Bound { row: Limit, citation: Citation, limit: Amount, leeway: Leeway, grants: List<Grant> }
 
+spec fn Bound.is_for(self, district: District, street_width: Int, offers: [Offer]) -> Bool {
+  @citation.names(district, @row) and ordinance.sets(@row, street_width, offers, @limit, @leeway)
+}
+
+fn Bound.new(district: District, row: Limit, street_width: Amount, offers: [Offer]) -> Bound {
+  claim result.row == row
+  claim if row.kind.unit is :length { result.is_for(district, street_width, offers) }
+
+  base = row.length(row.value, street_width)
+  grants = bonuses.grants(offers, row, base)
+  relief = bonuses.total(grants)
+  limit = if row.kind.is_minimum { max(base - relief, 0) } else { base + relief }
+  most = row.length(row.with_permission else row.value, street_width)
+  Bound {
+    row,
+    citation: Citation { district: district.name, limit: row.id, cite: row.cite },
+    limit,
+    leeway: if excess(row.kind, most, limit) > 0 { :up_to(most) } else { :nothing },
+    grants,
+  }
+}
+
+// There's a bound for each row that applies, and for no other.
+spec fn are_bounds(
+  all: [Bound],
+  district: District,
+  offers: [Offer],
+  kind: Kind,
+  street_width: Int,
+) -> Bool {
+  all.map(bound => bound.row) == district.limits.filter(row => row.applies(kind, street_width))
+    and every bound in all { bound.is_for(district, street_width, offers) }
+}
+
 fn bounds(district: District, offers: [Offer], kind: Kind, street_width: Amount) -> List<Bound> {
-  district.rows(kind, street_width).map(row => {
-    base = row.length(row.value, street_width)
-    grants = bonuses.grants(offers, row, base)
-    relief = bonuses.total(grants)
-    limit = if kind.is_minimum { max(base - relief, 0) } else { base + relief }
-    most = row.length(row.with_permission else row.value, street_width)
-    Bound {
-      row,
-      citation: Citation { district: district.name, limit: row.id, cite: row.cite },
-      limit,
-      leeway: if excess(kind, most, limit) > 0 { :up_to(most) } else { :nothing },
-      grants,
-    }
-  })
+  claim if kind.unit is :length { are_bounds(result, district, offers, kind, street_width) }
+
+  district.rows(kind, street_width).map(row => Bound(district, row, street_width, offers))
+}
+
+spec fn Bound.judges(self, found: Measurement, boundary: Int?) -> Bool {
+  found.subject == Subject { kind: @row.kind, source: @row.id, boundary }
+    and found.scope is :whole
+    and found.rules == [@citation]
+    and found.limit == @limit
+    and found.leeway == @leeway
 }
 
 fn Bound.measurement(self, boundary: Int?, measured: Amount, breaking: [Part]) -> Measurement {
@@ -72,6 +104,8 @@ fn Bound.measurement(self, boundary: Int?, measured: Amount, breaking: [Part]) -
 }
 
 fn height(stacks: [Stack], bound: Bound) -> Measurement? {
+  claim if result is some(found) { bound.judges(found, none) }
+
   parts = stacks.flat_map(stack => stack.parts)
   top = try parts.map(part => part.top).max()
   bound.measurement(none, top, parts.filter(part => excess(:height, part.top, bound.limit) > 0))
@@ -83,6 +117,8 @@ data Candidate { at_least: Amount, stack: Size, patch: read Patch }
 // Exact distances are slow, so this tries the likeliest patches first, and stops when the rest can
 // neither be the nearest nor break the limit.
 fn setback(stacks: [Stack], boundary: Boundary, bound: Bound) -> Measurement? {
+  claim if result is some(found) { bound.judges(found, boundary.number) }
+
   box = boundary.segment.bounds()
   var candidates = List<Candidate>()
   for at, stack in stacks {
@@ -112,6 +148,14 @@ fn setback_bounds(
   offers: [Offer],
   boundary: Boundary,
 ) -> List<Bound> {
+  claim are_bounds(
+    result,
+    district,
+    offers,
+    kind_for(lot, district, boundary),
+    street_for(lot, boundary),
+  )
+
   sides = bounds(district, offers, :side_setback, lot.widest_street)
   match boundary.role {
     :front(street) => bounds(district, offers, :front_setback, street.width)
@@ -124,9 +168,17 @@ fn setback_bounds(
 }
 
 fn restricted_uses(stacks: [Stack], district: Text, rule: UseRule) -> List<Measurement> {
+  claim every found in result {
+    found.scope is :whole and is_by_use_rule(found, district, rule)
+  }
+
   var areas = Map<Name, Fraction>(), users = Map<Name, List<Part>>()
   for stack in stacks {
+    invariant every use, _ in users { rule.prohibits(use) or rule.permits(use) }
+
     for part in stack.parts {
+      invariant every use, _ in users { rule.prohibits(use) or rule.permits(use) }
+
       if rule.verdict(part.use) is :allowed { continue }
       edit area = areas.get_or_insert(part.use, Fraction(0))
       area = area.plus(stack.area())
@@ -145,6 +197,9 @@ fn restricted_uses(stacks: [Stack], district: Text, rule: UseRule) -> List<Measu
 }
 
 fn beyond_lot_line(stacks: [Stack]) -> Measurement {
+  claim result.subject.kind is :lot_line and result.scope is :whole
+  claim result.limit == 0 and result.leeway is :nothing
+
   var area = Fraction(0), breaking = List<Part>()
   for stack in stacks {
     for part in stack.parts {
@@ -163,21 +218,52 @@ fn beyond_lot_line(stacks: [Stack]) -> Measurement {
   }
 }
 
-pub fn measure(lot: Lot, offers: [Offer], parts: [Part]) -> List<Measurement> {
-  stacks = stack_up(lot, parts)
-  var found: List<Measurement> = [beyond_lot_line(stacks)]
-  for district in lot.districts {
-    standing = standing_in(stacks, district)
-    raised = above_ground(standing)
-    heights = bounds(district, offers, :height, lot.widest_street)
-    found.append(heights.filter_map(bound => height(raised, bound)))
-    for boundary in lot.boundaries {
-      setbacks = setback_bounds(lot, district, offers, boundary)
-      found.append(setbacks.filter_map(bound => setback(raised, boundary, bound)))
-    }
-
-    if district.uses is some(rule) { found.append(restricted_uses(standing, district.name, rule)) }
+fn heights(lot: Lot, district: District, offers: [Offer], raised: [Stack]) -> List<Measurement> {
+  claim every found in result {
+    found.scope is :whole
+      and any row in district.limits { is_by_row(found, lot, offers, district, row, none) }
   }
 
-  found
+  bounds(district, offers, :height, lot.widest_street).filter_map(bound => height(raised, bound))
+}
+
+fn setbacks(
+  lot: Lot,
+  district: District,
+  offers: [Offer],
+  raised: [Stack],
+  boundary: Boundary,
+) -> List<Measurement> {
+  claim every found in result {
+    found.scope is :whole
+      and any row in district.limits { is_by_row(found, lot, offers, district, row, boundary) }
+  }
+
+  setback_bounds(lot, district, offers, boundary)
+    .filter_map(bound => setback(raised, boundary, bound))
+}
+
+fn measure_in(lot: Lot, district: District, offers: [Offer], stacks: [Stack]) -> List<Measurement> {
+  claim every found in result {
+    found.scope is :whole and is_by_district(found, lot, offers, district)
+  }
+
+  standing = standing_in(stacks, district)
+  raised = above_ground(standing)
+  var all = heights(lot, district, offers, raised)
+  for boundary in lot.boundaries {
+    all.append(setbacks(lot, district, offers, raised, boundary))
+  }
+
+  if district.uses is some(rule) { all.append(restricted_uses(standing, district.name, rule)) }
+  all
+}
+
+pub fn measure(lot: Lot, offers: [Offer], parts: [Part]) -> List<Measurement> {
+  claim every found in result { found.scope is :whole and is_by_table(found, lot, offers) }
+
+  stacks = stack_up(lot, parts)
+  var all: List<Measurement> = [beyond_lot_line(stacks)]
+  for district in lot.districts { all.append(measure_in(lot, district, offers, stacks)) }
+  all
 }

@@ -141,17 +141,34 @@ fn Limit.mistake(self) -> Str? {
   if is_stricter { "is stricter with permission than without" } else { none }
 }
 
+pub spec fn Limit.applies(self, kind: Kind, street_width: Int) -> Bool {
+  @kind == kind
+    and street_width >= @street_from.units
+    and (@street_under is none or (@street_under is some(under) and street_width < under.units))
+}
+
 fn Limit.fits_street(self, width: Amount) -> Bool {
   @street_from.units <= width and not (@street_under is some(under) and width >= under.units)
 }
 
 pub fn District.rows(self, kind: Kind, street_width: Amount) -> List<Limit> {
+  claim result == @limits.filter(row => row.applies(kind, street_width))
+
   @limits.filter(row => row.kind == kind and row.fits_street(street_width))
+}
+
+// The length that the table gives, with a setback rounded up and a height rounded down.
+pub spec fn Limit.millimeters(self, value: Number, street_width: Int) -> Int {
+  exact = max(1000 * value.units + @per_street_width.units * street_width, 0)
+  exact / 1000 + if @kind is not :height and exact % 1000 > 0 { 1 } else { 0 }
 }
 
 // Turns the row's `value` or `with_permission` into millimeters. A part of a millimeter is rounded
 // to the strict side, which changes no answer, since buildings are drawn in whole ones.
 pub fn Limit.length(self, value: Number, street_width: Amount) -> Amount {
+  claim result >= 0
+  claim if @kind.unit is :length { result == @millimeters(value, street_width) }
+
   micrometers = 1000 * value.units + @per_street_width.units * street_width
   if micrometers <= 0 { return 0 }
   if @kind.is_minimum { (micrometers + 999) / 1000 } else { micrometers / 1000 }
@@ -163,7 +180,17 @@ pub table Verdict          | text: Str {
   prohibited               | "prohibited"
 }
 
+pub spec fn UseRule.prohibits(self, use: Str) -> Bool {
+  @prohibited.any(name => name == use)
+    or (@allowed is some(names) and not names.any(name => name == use) and not @permits(use))
+}
+
+pub spec fn UseRule.permits(self, use: Str) -> Bool { @with_permission.any(name => name == use) }
+
 pub fn UseRule.verdict(self, use: Name) -> Verdict {
+  claim (result is :prohibited) == @prohibits(use)
+  claim (result is :allowed) == not (@prohibits(use) or @permits(use))
+
   if @prohibited.has(use) { return :prohibited }
   if @with_permission.has(use) { return :needs_special_permission }
   if @allowed is some(names) and not names.has(use) { :prohibited } else { :allowed }

@@ -1,0 +1,96 @@
+// What a lot's rule table asks of heights, setbacks and uses, for claims to name. None of this is
+// built, and it mustn't share code with placement.stet, which it judges.
+import ./bonuses { Offer, relief }
+import ./boundaries { Boundary }
+import ./findings { Leeway, Measurement, breaks }
+import ./lot { Lot }
+import ./rules { District, Kind, Limit, UseRule }
+
+// A front follows its own street. Other boundaries follow the widest, and so does a height, which
+// has no boundary.
+pub spec fn street_for(lot: Lot, boundary: Boundary?) -> Int {
+  if boundary?.role is some(:front(street)) { street.width } else { lot.widest_street }
+}
+
+pub spec fn kind_for(lot: Lot, district: District, boundary: Boundary?) -> Kind {
+  has_rear = district.limits.any(row => row.applies(:rear_setback, lot.widest_street))
+  match boundary?.role {
+    none => :height
+    some(:front(_)) => :front_setback
+    some(:rear) if has_rear => :rear_setback
+    else => :side_setback
+  }
+}
+
+pub spec fn governs(lot: Lot, district: District, row: Limit, boundary: Boundary?) -> Bool {
+  row.applies(kind_for(lot, district, boundary), street_for(lot, boundary))
+}
+
+// The limit is the table's, relaxed by what the bonuses that name the row have earned. A permission
+// can go as far as the table says, whatever the bonuses.
+pub spec fn sets(
+  row: Limit,
+  street_width: Int,
+  offers: [Offer],
+  limit: Int,
+  leeway: Leeway,
+) -> Bool {
+  base = row.millimeters(row.value, street_width)
+  earned = relief(offers, row, base)
+  ceiling = row.millimeters(row.with_permission else row.value, street_width)
+  has_ceiling = if breaks(row.kind, ceiling, limit) {
+    leeway is :up_to(most) and most == ceiling
+  } else {
+    leeway is :nothing
+  }
+
+  has_ceiling and limit == if row.kind is :height { base + earned } else { max(base - earned, 0) }
+}
+
+pub spec fn is_by_row(
+  found: Measurement,
+  lot: Lot,
+  offers: [Offer],
+  district: District,
+  row: Limit,
+  boundary: Boundary?,
+) -> Bool {
+  governs(lot, district, row, boundary)
+    and found.subject.kind == row.kind
+    and found.subject.source == row.id
+    and found.subject.boundary == boundary?.number
+    and found.rules.size == 1
+    and found.rules[0].names(district, row)
+    and sets(row, street_for(lot, boundary), offers, found.limit, found.leeway)
+}
+
+pub spec fn is_by_use_rule(found: Measurement, district: Str, rule: UseRule) -> Bool {
+  some(use) = found.subject.use else return false
+  found.subject.kind is :use
+    and found.subject.source == district
+    and found.limit == 0
+    and if rule.prohibits(use) {
+      found.leeway is :nothing
+    } else {
+      rule.permits(use) and found.leeway is :any_amount
+    }
+}
+
+pub spec fn is_by_district(
+  found: Measurement,
+  lot: Lot,
+  offers: [Offer],
+  district: District,
+) -> Bool {
+  any row in district.limits { is_by_row(found, lot, offers, district, row, none) }
+    or any boundary in lot.boundaries {
+      any row in district.limits { is_by_row(found, lot, offers, district, row, boundary) }
+    }
+    or (district.uses is some(rule) and is_by_use_rule(found, district.name, rule))
+}
+
+// Whether a measurement has the limit and the ceiling of a rule that holds on the lot.
+pub spec fn is_by_table(found: Measurement, lot: Lot, offers: [Offer]) -> Bool {
+  if found.subject.kind is :lot_line { return found.limit == 0 and found.leeway is :nothing }
+  any district in lot.districts { is_by_district(found, lot, offers, district) }
+}
