@@ -49,6 +49,13 @@ pub type Lot {
   pub readonly widest_street: Amount,
   pub readonly older: Older?,
 }
+  claim @districts == (@rules.tables.zones + @rules.tables.overlays).filter(
+    district => has_land_in(@lands, district)
+  )
+
+pub spec fn has_land_in(lands: [Land], district: District) -> Bool {
+  lands.any(land => land.districts.has(district.name))
+}
 
 fn Grid.place(self, corner: Corner) -> Point fails Invalid {
   offset = (F64(corner.0.units - @origin.0.units), F64(corner.1.units - @origin.1.units))
@@ -126,6 +133,10 @@ fn divide(outline: Outline, zones: [Shape], overlays: [Shape]) -> List<Land> fai
 
 pub fn Lot.new(rules: Rules, site: Site) -> Lot fails Invalid {
   claim if succeeds { result.rules == rules }
+  claim if succeeds {
+    site.streets.map(street => street.width.units).max() is some(widest)
+      and result.widest_street == widest
+  }
 
   input.refuse_repeats("street", site.streets.map(street => street.name))
   outline = Outline("the lot", site.points(site.outline))
@@ -165,6 +176,10 @@ pub fn Lot.area_in(self, district: Str) -> Fraction {
 
 // The lot's land that lies under a rectangle.
 pub fn Lot.under(self, rectangle: Rectangle) -> List<Land> {
+  claim every piece in result {
+    not piece.patches.is_empty() and any land in @lands { land.districts == piece.districts }
+  }
+
   @lands.filter_map(land => {
     pieces = land.patches.filter_map(patch => patch.under(rectangle))
     if pieces.is_empty() { none } else { Land(land.districts, pieces) }

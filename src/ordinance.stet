@@ -3,7 +3,8 @@
 import ./bonuses { Offer, relief }
 import ./boundaries { Boundary }
 import ./findings { Leeway, Measurement, breaks }
-import ./lot { Lot }
+import ./lot { Lot, has_land_in }
+import ./building { Part }
 import ./rules { District, Kind, Limit, UseRule }
 
 // A front follows its own street. Other boundaries follow the widest, and so does a height, which
@@ -93,4 +94,52 @@ pub spec fn is_by_district(
 pub spec fn is_by_table(found: Measurement, lot: Lot, offers: [Offer]) -> Bool {
   if found.subject.kind is :lot_line { return found.limit == 0 and found.leeway is :nothing }
   any district in lot.districts { is_by_district(found, lot, offers, district) }
+}
+
+// One thing that a district asks of the floor that stands in it.
+pub type Duty = length(District, Limit, Boundary?) | use(District, UseRule)
+
+pub spec fn Duty.district(self) -> District {
+  match self {
+    :length(district, _, _) | :use(district, _) => district
+  }
+}
+
+pub spec fn Duty.kind(self) -> Kind {
+  if self is :length(_, row, _) { row.kind } else { :use }
+}
+
+// Whether the duty falls on a part that stands in its district. Only uses reach a basement.
+pub spec fn Duty.is_for(self, lot: Lot, part: Part) -> Bool {
+  match self {
+    :length(district, row, boundary) => part.level > 0
+      and district.limits.has(row)
+      and (boundary is none or (boundary is some(line) and lot.boundaries.has(line)))
+      and governs(lot, district, row, boundary)
+    :use(district, rule) => district.uses == rule and rule.restricts(part.use)
+  }
+}
+
+pub spec fn Duty.falls_on(self, lot: Lot, part: Part) -> Bool {
+  (lot.rules.tables.zones + lot.rules.tables.overlays).has(@district())
+    and lot.under(part.rectangle) returns _
+    and has_land_in(lot.under(part.rectangle), @district())
+    and @is_for(lot, part)
+}
+
+// A height has to reach the part's top. How far a part is from a boundary isn't claimed.
+pub spec fn Duty.is_checked_by(
+  self,
+  found: Measurement,
+  lot: Lot,
+  offers: [Offer],
+  part: Part,
+) -> Bool {
+  found.subject.kind == @kind() and match self {
+    :length(district, row, boundary) => is_by_row(found, lot, offers, district, row, boundary)
+      and (boundary is not none or found.measured >= part.top)
+    :use(district, rule) => is_by_use_rule(found, district.name, rule)
+      and found.subject.use is some(use)
+      and use == part.use
+  }
 }

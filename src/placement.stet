@@ -6,8 +6,10 @@ import ./building { Part }
 import ./findings { Citation, Leeway, Measurement, Subject, excess }
 import ./fraction { Fraction }
 import ./input { Name }
-import ./lot { Land, Lot }
-import ./ordinance { is_by_district, is_by_row, is_by_table, is_by_use_rule, kind_for, street_for }
+import ./lot { Land, Lot, has_land_in }
+import ./ordinance {
+  Duty, governs, is_by_district, is_by_row, is_by_table, is_by_use_rule, kind_for, street_for,
+}
 import ./patches { Patch }
 import ./rules { District, Kind, Limit, UseRule }
 import ./units { Amount }
@@ -15,7 +17,33 @@ import ./units { Amount }
 // Parts that have the same rectangle, and the land under it. A tower has many parts and few stacks.
 data Stack { parts: List<Part>, ground: List<Land> }
 
+spec fn has_patches(stacks: [Stack]) -> Bool {
+  every stack in stacks {
+    every land in stack.ground { not land.patches.is_empty() }
+  }
+}
+
+// Whether a part is in one of the stacks, with some land under it.
+spec fn is_among(stacks: [Stack], part: Part) -> Bool {
+  any stack in stacks { stack.parts.has(part) and not stack.ground.is_empty() }
+}
+
+spec fn stands_in(stacks: [Stack], part: Part, district: District) -> Bool {
+  any stack in stacks {
+    stack.parts.has(part) and has_land_in(stack.ground, district)
+  }
+}
+
 fn stack_up(lot: Lot, parts: [Part]) -> List<Stack> {
+  claim has_patches(result)
+  claim every part in parts {
+    any stack in result {
+      stack.parts.has(part)
+        and lot.under(part.rectangle) returns _
+        and stack.ground == lot.under(part.rectangle)
+    }
+  }
+
   parts
     .group_by(part => part.rectangle)
     .map((rectangle, alike) => Stack { parts: alike, ground: lot.under(rectangle) })
@@ -23,6 +51,11 @@ fn stack_up(lot: Lot, parts: [Part]) -> List<Stack> {
 
 // Keeps the land that's in a district, and the stacks that have some.
 fn standing_in(stacks: [Stack], district: District) -> List<Stack> {
+  claim if has_patches(stacks) { has_patches(result) }
+  claim every part: Part {
+    if stands_in(stacks, part, district) { is_among(result, part) }
+  }
+
   stacks.filter_map(stack => {
     ground = stack.ground.filter(land => land.districts.has(district.name))
     if ground.is_empty() { none } else { Stack { parts: stack.parts, ground } }
@@ -30,6 +63,11 @@ fn standing_in(stacks: [Stack], district: District) -> List<Stack> {
 }
 
 fn above_ground(stacks: [Stack]) -> List<Stack> {
+  claim if has_patches(stacks) { has_patches(result) }
+  claim every part: Part {
+    if is_among(stacks, part) and part.level > 0 { is_among(result, part) }
+  }
+
   stacks.filter_map(stack => {
     parts = stack.parts.filter(part => part.is_above_ground())
     if parts.is_empty() { none } else { Stack { parts, ground: stack.ground } }
@@ -105,6 +143,9 @@ fn Bound.measurement(self, boundary: Int?, measured: Amount, breaking: [Part]) -
 
 fn height(stacks: [Stack], bound: Bound) -> Measurement? {
   claim if result is some(found) { bound.judges(found, none) }
+  claim every part: Part {
+    if is_among(stacks, part) { result is some(found) and found.measured >= part.top }
+  }
 
   parts = stacks.flat_map(stack => stack.parts)
   top = try parts.map(part => part.top).max()
@@ -118,10 +159,17 @@ data Candidate { at_least: Amount, stack: Size, patch: read Patch }
 // neither be the nearest nor break the limit.
 fn setback(stacks: [Stack], boundary: Boundary, bound: Bound) -> Measurement? {
   claim if result is some(found) { bound.judges(found, boundary.number) }
+  claim every part: Part {
+    if has_patches(stacks) and is_among(stacks, part) { result is not none }
+  }
 
   box = boundary.segment.bounds()
   var candidates = List<Candidate>()
   for at, stack in stacks {
+    invariant if has_patches(stacks) and candidates.is_empty() {
+      every done in stacks[..at] { done.ground.is_empty() }
+    }
+
     for land in stack.ground {
       for patch in land.patches {
         candidates.push(Candidate { at_least: patch.bounds.least_distance(box), stack: at, patch })
@@ -132,7 +180,9 @@ fn setback(stacks: [Stack], boundary: Boundary, bound: Bound) -> Measurement? {
   candidates.sort_by(candidate => candidate.at_least)
   var nearest: Amount? = none
   var breaking = List<Part>()
-  for candidate in candidates {
+  for tried, candidate in candidates {
+    invariant tried == 0 or nearest is not none
+
     if nearest is some(known) and candidate.at_least >= max(known, bound.limit) { break }
     distance = candidate.patch.distance_to(boundary.segment)
     nearest = min(nearest else distance, distance)
@@ -172,12 +222,20 @@ fn restricted_uses(stacks: [Stack], district: Text, rule: UseRule) -> List<Measu
     found.scope is :whole and is_by_use_rule(found, district, rule)
   }
 
+  claim every part: Part {
+    if is_among(stacks, part) and rule.restricts(part.use) {
+      any found in result { found.subject.use is some(use) and use == part.use }
+    }
+  }
+
   var areas = Map<Name, Fraction>(), users = Map<Name, List<Part>>()
-  for stack in stacks {
-    invariant every use, _ in users { rule.prohibits(use) or rule.permits(use) }
+  for at, stack in stacks {
+    invariant every done in stacks[..at] {
+      every part in done.parts { not rule.restricts(part.use) or users.has(part.use) }
+    }
 
     for part in stack.parts {
-      invariant every use, _ in users { rule.prohibits(use) or rule.permits(use) }
+      invariant every use, _ in users { rule.restricts(use) }
 
       if rule.verdict(part.use) is :allowed { continue }
       edit area = areas.get_or_insert(part.use, Fraction(0))
@@ -224,6 +282,14 @@ fn heights(lot: Lot, district: District, offers: [Offer], raised: [Stack]) -> Li
       and any row in district.limits { is_by_row(found, lot, offers, district, row, none) }
   }
 
+  claim every part: Part, row: Limit {
+    if is_among(raised, part) and district.limits.has(row) and governs(lot, district, row, none) {
+      any found in result {
+        is_by_row(found, lot, offers, district, row, none) and found.measured >= part.top
+      }
+    }
+  }
+
   bounds(district, offers, :height, lot.widest_street).filter_map(bound => height(raised, bound))
 }
 
@@ -239,6 +305,15 @@ fn setbacks(
       and any row in district.limits { is_by_row(found, lot, offers, district, row, boundary) }
   }
 
+  claim every part: Part, row: Limit {
+    if has_patches(raised)
+        and is_among(raised, part)
+        and district.limits.has(row)
+        and governs(lot, district, row, boundary) {
+      any found in result { is_by_row(found, lot, offers, district, row, boundary) }
+    }
+  }
+
   setback_bounds(lot, district, offers, boundary)
     .filter_map(bound => setback(raised, boundary, bound))
 }
@@ -248,22 +323,62 @@ fn measure_in(lot: Lot, district: District, offers: [Offer], stacks: [Stack]) ->
     found.scope is :whole and is_by_district(found, lot, offers, district)
   }
 
-  standing = standing_in(stacks, district)
-  raised = above_ground(standing)
-  var all = heights(lot, district, offers, raised)
-  for boundary in lot.boundaries {
-    all.append(setbacks(lot, district, offers, raised, boundary))
+  claim every part: Part, duty: Duty {
+    if has_patches(stacks)
+        and stands_in(stacks, part, district)
+        and duty.district() == district
+        and duty.is_for(lot, part) {
+      any found in result { duty.is_checked_by(found, lot, offers, part) }
+    }
   }
 
-  if district.uses is some(rule) { all.append(restricted_uses(standing, district.name, rule)) }
-  all
+  standing = standing_in(stacks, district)
+  raised = above_ground(standing)
+  by_height = heights(lot, district, offers, raised)
+  by_setback =
+    lot.boundaries.flat_map(boundary => setbacks(lot, district, offers, raised, boundary))
+  by_use = district.uses.map(rule => restricted_uses(standing, district.name, rule)) else []
+  prove every part: Part, row: Limit, boundary: Boundary {
+    if has_patches(raised)
+        and is_among(raised, part)
+        and district.limits.has(row)
+        and lot.boundaries.has(boundary)
+        and governs(lot, district, row, boundary) {
+      any found in by_setback { is_by_row(found, lot, offers, district, row, boundary) }
+    }
+  }
+
+  by_height + by_setback + by_use
 }
 
 pub fn measure(lot: Lot, offers: [Offer], parts: [Part]) -> List<Measurement> {
   claim every found in result { found.scope is :whole and is_by_table(found, lot, offers) }
 
+  // No rule is skipped, in any district that a part stands in.
+  claim every part in parts {
+    every duty: Duty {
+      if duty.falls_on(lot, part) {
+        any found in result { duty.is_checked_by(found, lot, offers, part) }
+      }
+    }
+  }
+
   stacks = stack_up(lot, parts)
-  var all: List<Measurement> = [beyond_lot_line(stacks)]
-  for district in lot.districts { all.append(measure_in(lot, district, offers, stacks)) }
-  all
+  by_district = lot.districts.flat_map(district => measure_in(lot, district, offers, stacks))
+  prove every part in parts {
+    every duty: Duty {
+      if duty.falls_on(lot, part) {
+        any found in by_district { duty.is_checked_by(found, lot, offers, part) }
+      }
+    }
+  } by {
+    prove has_land_in(lot.lands, duty.district())
+    prove lot.districts.has(duty.district())
+    prove stands_in(stacks, part, duty.district())
+    prove any found in measure_in(lot, duty.district(), offers, stacks) {
+      duty.is_checked_by(found, lot, offers, part)
+    }
+  }
+
+  [beyond_lot_line(stacks)] + by_district
 }

@@ -187,9 +187,11 @@ pub spec fn UseRule.prohibits(self, use: Str) -> Bool {
 
 pub spec fn UseRule.permits(self, use: Str) -> Bool { @with_permission.any(name => name == use) }
 
+pub spec fn UseRule.restricts(self, use: Str) -> Bool { @prohibits(use) or @permits(use) }
+
 pub fn UseRule.verdict(self, use: Name) -> Verdict {
   claim (result is :prohibited) == @prohibits(use)
-  claim (result is :allowed) == not (@prohibits(use) or @permits(use))
+  claim (result is :allowed) == not @restricts(use)
 
   if @prohibited.has(use) { return :prohibited }
   if @with_permission.has(use) { return :needs_special_permission }
