@@ -66,13 +66,67 @@ fn divide_part(part: Part, older: [Part]) -> Portions {
   Portions { kept: pieces_of(part, split.inside), new: pieces_of(part, split.outside) }
 }
 
+// Whether two parts are the same floor of the same use, and the first has this square millimeter.
+pub spec fn is_at(piece: Part, like: Part, x: Int, y: Int) -> Bool {
+  Part { ..piece, rectangle: like.rectangle } == like and piece.rectangle.covers(x, y)
+}
+
+pub spec fn Older.had(
+  self,
+  part: Part,
+  x: Int,
+  y: Int,
+  can_become: fn(Part, Part) -> Bool,
+) -> Bool {
+  any earlier in @building.parts {
+    earlier.base == part.base
+      and part.top <= earlier.top
+      and earlier.rectangle.covers(x, y)
+      and can_become(earlier, part)
+  }
+}
+
+// Each square millimeter of the parts is in one piece, which is kept just if the older building had
+// it.
+pub spec fn Older.is_divided(
+  self,
+  parts: [Part],
+  can_become: fn(Part, Part) -> Bool,
+  portions: Portions,
+) -> Bool {
+  every like: Part, x: Int, y: Int {
+    portions.kept.count(piece => is_at(piece, like, x, y))
+        == parts.count(part => is_at(part, like, x, y) and @had(part, x, y, can_become))
+      and portions.new.count(piece => is_at(piece, like, x, y))
+        == parts.count(part => is_at(part, like, x, y) and not @had(part, x, y, can_become))
+  }
+}
+
 // `can_become(earlier, part)` says whether older floor may take a part's use and still be kept.
-pub fn Older.divide(self, parts: [Part], can_become: fn(Part, Part) -> Bool) -> Portions {
+pub fn Older.divide(self, parts: [Part], can_become: pure fn(Part, Part) -> Bool) -> Portions {
+  claim @is_divided(parts, can_become, result)
+
   floors = @building.parts.group_by(earlier => earlier.base)
   var all = Portions { kept: [], new: [] }
-  for part in parts {
+  for at, part in parts {
+    invariant @is_divided(parts[..at], can_become, all)
+
     alike = floors.get(part.base).map(floor => floor.filter(earlier => can_become(earlier, part)))
     portions = divide_part(part, alike else [])
+    prove every x: Int, y: Int {
+      was_there(alike else [], part, x, y) == @had(part, x, y, can_become)
+    }
+
+    prove every like: Part, x: Int, y: Int {
+      portions.kept.count(piece => is_at(piece, like, x, y))
+        == if is_at(part, like, x, y) and @had(part, x, y, can_become) { 1 } else { 0 }
+    }
+
+    prove every like: Part, x: Int, y: Int {
+      portions.new.count(piece => is_at(piece, like, x, y))
+        == if is_at(part, like, x, y) and not @had(part, x, y, can_become) { 1 } else { 0 }
+    }
+
     all.kept.extend(portions.kept)
     all.new.extend(portions.new)
   }
