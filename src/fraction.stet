@@ -4,8 +4,24 @@ import big { Integer }
 
 // It's kept in lowest terms, with a positive denominator.
 pub type Fraction { numerator: Integer, denominator: Integer }
+  claim @denominator.value() > 0
+
+pub spec fn Fraction.top(self) -> Int { @numerator.value() }
+
+pub spec fn Fraction.bottom(self) -> Int {
+  claim result > 0
+
+  @denominator.value()
+}
+
+// Whether it's `top / bottom`, which needn't be in lowest terms.
+pub spec fn Fraction.equals(self, top: Int, bottom: Int) -> Bool {
+  @top() * bottom == top * @bottom()
+}
 
 pub fn Fraction.new(whole: i128) -> Fraction {
+  claim result.top() == whole and result.bottom() == 1
+
   Fraction { numerator: Integer.from_i128(whole), denominator: Integer.from_int(1) }
 }
 
@@ -13,18 +29,33 @@ fn quotient(dividend: Integer, divisor: Integer) -> Integer {
   (dividend.div_rem_floor(divisor) else panic("nothing is divided by zero")).quotient
 }
 
+// The library's greatest common divisor isn't proved, so this tests that it divides.
+fn without_factor(number: Integer, factor: Integer) -> Integer {
+  claim factor.value() != 0 and result.value() * factor.value() == number.value()
+
+  division = number.div_rem_floor(factor) else panic("nothing is divided by zero")
+  if not division.remainder.is_zero() { panic("a common divisor leaves no remainder") }
+  division.quotient
+}
+
 fn reduced(take numerator: Integer, take denominator: Integer) -> Fraction {
   require not denominator.is_zero()
+  claim result.equals((old numerator).value(), (old denominator).value())
 
   if denominator.to_int() == 1 { return Fraction { numerator, denominator } }
   common = Integer.from_sign_and_magnitude(
     denominator.negative,
     numerator.magnitude.gcd(denominator.magnitude),
   )
-  Fraction { numerator: quotient(numerator, common), denominator: quotient(denominator, common) }
+  Fraction {
+    numerator: without_factor(numerator, common),
+    denominator: without_factor(denominator, common),
+  }
 }
 
 pub fn Fraction.plus(self, other: Fraction) -> Fraction {
+  claim result.equals(@top() * other.bottom() + other.top() * @bottom(), @bottom() * other.bottom())
+
   if @denominator == other.denominator {
     return reduced(@numerator.add(other.numerator), copy @denominator)
   }
@@ -36,20 +67,32 @@ pub fn Fraction.plus(self, other: Fraction) -> Fraction {
 }
 
 pub fn Fraction.minus(self, other: Fraction) -> Fraction {
+  claim result.equals(@top() * other.bottom() - other.top() * @bottom(), @bottom() * other.bottom())
+
   @plus(Fraction { numerator: other.numerator.neg(), denominator: other.denominator })
 }
 
 pub fn Fraction.times(self, other: Fraction) -> Fraction {
+  claim result.equals(@top() * other.top(), @bottom() * other.bottom())
+
   reduced(@numerator.mul(other.numerator), @denominator.mul(other.denominator))
 }
 
 pub fn Fraction.over(self, other: Fraction) -> Fraction {
+  claim other.top() != 0 and result.equals(@top() * other.bottom(), @bottom() * other.top())
+
   reduced(@numerator.mul(other.denominator), @denominator.mul(other.numerator))
 }
 
-pub fn Fraction.sign(self) -> Int { @numerator.sign() }
+pub fn Fraction.sign(self) -> Int {
+  claim result == @top().sign()
+
+  @numerator.sign()
+}
 
 pub fn Fraction.is_below(self, other: Fraction) -> Bool {
+  claim result == (@top() * other.bottom() < other.top() * @bottom())
+
   @numerator.mul(other.denominator).compare(other.numerator.mul(@denominator)) < 0
 }
 
@@ -57,9 +100,17 @@ fn narrowed(whole: Integer) -> i128 {
   whole.to_i128() else panic("the input's ranges keep every length and area within 128 bits")
 }
 
-pub fn Fraction.floor(self) -> i128 { narrowed(quotient(@numerator, @denominator)) }
+pub fn Fraction.floor(self) -> i128 {
+  claim result * @bottom() <= @top() < (result + 1) * @bottom()
 
-pub fn Fraction.ceil(self) -> i128 { -narrowed(quotient(@numerator.neg(), @denominator)) }
+  narrowed(quotient(@numerator, @denominator))
+}
+
+pub fn Fraction.ceil(self) -> i128 {
+  claim (result - 1) * @bottom() < @top() <= result * @bottom()
+
+  -narrowed(quotient(@numerator.neg(), @denominator))
+}
 
 // The square root, rounded down.
 pub fn Fraction.root(self) -> i128 {
