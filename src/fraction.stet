@@ -2,6 +2,8 @@
 // a limit mustn't pass or fail by a rounding error.
 import big { Integer }
 
+part proofs/fraction
+
 // It's kept in lowest terms, with a positive denominator.
 pub type Fraction { numerator: Integer, denominator: Integer }
   claim @denominator.value() > 0
@@ -17,6 +19,21 @@ pub spec fn Fraction.bottom(self) -> Int {
 // Whether it's `top / bottom`, which needn't be in lowest terms.
 pub spec fn Fraction.equals(self, top: Int, bottom: Int) -> Bool {
   @top() * bottom == top * @bottom()
+}
+
+// Proofs add fractions up by counting each in parts of `1 / scale`, for a scale that they all fit.
+// In this record, a scale isn't limited to 64 bits.
+pub spec data Scale { parts: Int }
+
+pub spec fn Fraction.parts(self, scale: Int) -> Int { @top() * scale / @bottom() }
+
+pub spec fn Fraction.fits(self, scale: Int) -> Bool { scale > 0 and @equals(@parts(scale), scale) }
+
+pub spec fn product(numbers: [Int]) -> Int {
+  claim if numbers.all(number => number > 0) { result > 0 }
+
+  last = numbers.last() else return 1
+  product(numbers[..numbers.size - 1]) * last
 }
 
 pub fn Fraction.new(whole: i128) -> Fraction {
@@ -120,7 +137,26 @@ pub fn Fraction.root(self) -> i128 {
 }
 
 pub fn total(fractions: [Fraction]) -> Fraction {
+  claim every scale: Scale {
+    if scale.parts > 0 and fractions.all(fraction => fraction.fits(scale.parts)) {
+      result.fits(scale.parts)
+        and result.parts(scale.parts) == fractions.sum(fraction => fraction.parts(scale.parts))
+    }
+  }
+
   var sum = Fraction(0)
-  for fraction in fractions { sum = sum.plus(fraction) }
+  for fraction in fractions {
+    spec before = sum
+    sum = sum.plus(fraction)
+    prove every scale: Scale {
+      if before.fits(scale.parts) and fraction.fits(scale.parts) {
+        sum.fits(scale.parts)
+          and sum.parts(scale.parts) == before.parts(scale.parts) + fraction.parts(scale.parts)
+      }
+    } by {
+      parts_add(before, fraction, scale.parts)
+    }
+  }
+
   sum
 }

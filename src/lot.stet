@@ -35,7 +35,7 @@ pub data Grid { origin: Corner, toward: Corner }
 pub Site is Json
 
 // All the land that is in just these zones and overlays.
-pub data Land { districts: List<Text>, area: Fraction, patches: List<Patch> }
+pub data Land { districts: List<Text>, area: Fraction, patches: List<Patch> } where area.sign() > 0
 
 fn Land.new(take districts: List<Text>, take pieces: List<Patch>) -> Land {
   Land { districts, area: fraction.total(pieces.map(piece => piece.area())), patches: pieces }
@@ -170,7 +170,31 @@ pub fn Lot.read(rules: Rules, source: [u8]) -> Lot fails Invalid {
 
 pub fn Lot.area(self) -> Fraction { fraction.total(@lands.map(land => land.area)) }
 
+// Slanted lines leave parts of a square millimeter. Claims count land in grains, this many to the
+// square millimeter, so that every piece is a whole number of them.
+pub spec fn Lot.grain(self) -> Int {
+  claim result > 0
+
+  fraction.product(@lands.map(land => land.area.bottom()))
+}
+
+pub spec fn Lot.grains(self, land: Land) -> Int { land.area.parts(@grain()) }
+
+pub spec fn Lot.grains_in(self, district: Str) -> Int {
+  @lands.filter(land => land.districts.has(district)).sum(land => @grains(land))
+}
+
+pub proof fn has_whole_grains(lot: Lot) {
+  claim every land in lot.lands { land.area.fits(lot.grain()) and lot.grains(land) > 0 } by {
+    fraction.divides_product(lot.lands.map(each => each.area.bottom()), land.area.bottom())
+  }
+}
+
 pub fn Lot.area_in(self, district: Str) -> Fraction {
+  claim result.fits(@grain()) and result.parts(@grain()) == @grains_in(district)
+
+  proof has_whole_grains(self)
+  prove fraction.Scale { parts: @grain() }.parts > 0
   fraction.total(@lands.filter(land => land.districts.has(district)).map(land => land.area))
 }
 
