@@ -61,6 +61,8 @@ fn Offer.earned(self, unit: Unit, base: Amount) -> Amount {
 
 // How far the offers relax a row whose own limit is `base`.
 pub spec fn relief(offered: [Offer], row: Limit, base: Int) -> Int {
+  claim if base >= 0 { result >= 0 }
+
   offered
     .filter(offer => offer.bonus.relaxes == row.id)
     .sum(offer => offer.worth(row.kind.unit, base))

@@ -21,6 +21,10 @@ pub spec fn Fraction.equals(self, top: Int, bottom: Int) -> Bool {
   @top() * bottom == top * @bottom()
 }
 
+pub spec fn Fraction.rounds_down_to(self, whole: Int) -> Bool {
+  whole * @bottom() <= @top() < (whole + 1) * @bottom()
+}
+
 // Proofs add fractions up by counting each in parts of `1 / scale`, for a scale that they all fit.
 // In this record, a scale isn't limited to 64 bits.
 pub spec data Scale { parts: Int }
@@ -109,6 +113,13 @@ pub fn Fraction.sign(self) -> Int {
 
 pub fn Fraction.is_below(self, other: Fraction) -> Bool {
   claim result == (@top() * other.bottom() < other.top() * @bottom())
+  claim every scale: Scale {
+    if @fits(scale.parts) and other.fits(scale.parts) {
+      result == (@parts(scale.parts) < other.parts(scale.parts))
+    }
+  } by {
+    parts_compare(self, other, scale.parts)
+  }
 
   @numerator.mul(other.denominator).compare(other.numerator.mul(@denominator)) < 0
 }
@@ -118,7 +129,7 @@ fn narrowed(whole: Integer) -> i128 {
 }
 
 pub fn Fraction.floor(self) -> i128 {
-  claim result * @bottom() <= @top() < (result + 1) * @bottom()
+  claim @rounds_down_to(result)
 
   narrowed(quotient(@numerator, @denominator))
 }

@@ -1,12 +1,15 @@
 // The limits on floor area and coverage. Each piece of land earns area at the lowest ratio that
 // covers it, and the building may spend the total anywhere on the lot.
-import ./bonuses { Grant, Offer }
+import ./bonuses { Grant, Offer, relief }
 import ./findings { Citation, Leeway, Measurement, Subject }
-import ./fraction { Fraction }
+import ./fraction { Fraction, Scale }
 import ./input { Invalid }
-import ./lot { Land, Lot }
-import ./rules { Kind, Limit }
+import ./lot { Land, Lot, has_whole_grains }
+import ./pooling { base_of, earned, earned_in, is_allowed, lowest, rows_for, stated }
+import ./rules { District, Kind, Limit }
 import ./units { Amount, Number }
+
+part proofs/ratios
 
 pub data Allowance {
   kind: Kind,
@@ -24,62 +27,148 @@ data Ratio {
   grants: List<Grant>,
 }
 
-fn share(percent: Number) -> Fraction { Fraction(percent.units).over(Fraction(100_000)) }
+fn share(percent: Number) -> Fraction {
+  claim result.equals(percent.units, 100_000)
+
+  Fraction(percent.units).over(Fraction(100_000))
+}
 
 // A bonus is spread over the land of the row that it names. So where another row is stricter, that
 // part of the bonus is lost, and the other row still holds.
-fn ratio_of(row: Limit, district: Text, land: Fraction, offers: [Offer]) -> Ratio {
-  grants = bonuses.grants(offers, row, land.times(share(row.value)).floor())
-  outright = share(row.value).plus(Fraction(bonuses.total(grants)).over(land))
+fn ratio_of(lot: Lot, district: District, row: Limit, offers: [Offer]) -> Ratio {
+  claim if lot.districts.has(district) { result.is_for(lot, offers, district, row) }
+  claim result.grants.sum(grant => grant.amount) == relief(offers, row, base_of(lot, district, row))
+
+  land = lot.area_in(district.name)
+  bare = share(row.value)
+  allowed = land.times(bare)
+  base = allowed.floor()
+  proof {
+    fraction.rescaled(bare, row.value.units, 100_000, row.value.units, 100_000)
+    fraction.parts_multiply(land, bare, lot.grain(), 100_000)
+    fraction.parts_round(allowed, lot.grain() * 100_000, base)
+  }
+
+  prove base == base_of(lot, district, row)
+  grants = bonuses.grants(offers, row, base)
+  bonus = bonuses.total(grants)
+  extra = Fraction(bonus).over(land)
+  outright = bare.plus(extra)
   most = share(row.with_permission else row.value)
+  proof if lot.districts.has(district) {
+    has_common_scale(lot)
+    permitted = (row.with_permission else row.value).units
+    fraction.rescaled(bare, row.value.units, 100_000, row.value.units * common(lot), scale(lot))
+    fraction.rescaled(most, permitted, 100_000, permitted * common(lot), scale(lot))
+    fraction.parts_divide(extra, bonus, land, lot.grain(), spread(lot, district), scale(lot))
+    fraction.parts_add(bare, extra, scale(lot))
+    fraction.parts_compare(outright, most, scale(lot))
+    prove bonus * spread(lot, district) >= 0
+  }
+
   Ratio {
-    citation: Citation { district, limit: row.id, cite: row.cite },
+    citation: Citation { district: district.name, limit: row.id, cite: row.cite },
     outright,
     with_permission: if outright.is_below(most) { most } else { outright },
     grants,
   }
 }
 
-fn ratios(lot: Lot, offers: [Offer], kind: Kind) -> List<Ratio> {
-  lot.districts.flat_map(district => {
-    land = lot.area_in(district.name)
-    district.rows(kind, lot.widest_street).map(row => ratio_of(row, district.name, land, offers))
-  })
+fn ratios_in(lot: Lot, district: District, offers: [Offer], kind: Kind) -> List<Ratio> {
+  claim if lot.districts.has(district) {
+    every ratio in result {
+      any row in rows_for(lot, district, kind) { ratio.is_for(lot, offers, district, row) }
+    }
+      and every row in rows_for(lot, district, kind) {
+        any ratio in result { ratio.is_for(lot, offers, district, row) }
+      }
+  }
+
+  claim granted(result) == earned_in(lot, offers, kind, district)
+
+  district.rows(kind, lot.widest_street).map(row => ratio_of(lot, district, row, offers))
 }
 
-fn strictest(all: [Ratio], land: Land, kind: Kind, value: fn(Ratio) -> Fraction) -> Ratio
-    fails Invalid {
+fn ratios(lot: Lot, offers: [Offer], kind: Kind) -> List<Ratio> {
+  claim are_ratios(result, lot, offers, kind)
+  claim granted(result) == earned(lot, offers, kind)
+
+  lot.districts.flat_map(district => ratios_in(lot, district, offers, kind))
+}
+
+fn Ratio.rate(self, is_permitted: Bool) -> read Fraction {
+  if is_permitted { @with_permission } else { @outright }
+}
+
+fn strictest(all: [Ratio], land: Land, kind: Kind, is_permitted: Bool) -> Ratio fails Invalid {
+  claim fails == not all.any(ratio => land.districts.has(ratio.citation.district))
+  claim every unit: Scale {
+    if succeeds and all.all(ratio => ratio.rate(is_permitted).fits(unit.parts)) {
+      is_strictest(result, all, land, unit.parts, is_permitted)
+    }
+  }
+
   covering = all.filter(ratio => land.districts.has(ratio.citation.district))
 
   // Land with no ratio would lift the limit from the whole lot, since the total is shared.
-  var lowest = covering.first() else fail Invalid {
+  var least = covering.first() else fail Invalid {
     message: "the rule table has no {kind.name} limit for {land.districts.join(" + ")} on this lot's street",
   }
 
-  for ratio in covering {
-    if value(ratio).is_below(value(lowest)) { lowest = ratio }
+  for at, ratio in covering {
+    invariant covering.has(least)
+    invariant every unit: Scale {
+      if all.all(each => each.rate(is_permitted).fits(unit.parts)) {
+        every each in covering[..at] {
+          least.rate(is_permitted).parts(unit.parts) <= each.rate(is_permitted).parts(unit.parts)
+        }
+      }
+    }
+
+    if ratio.rate(is_permitted).is_below(least.rate(is_permitted)) { least = ratio }
   }
 
-  lowest
+  least
 }
 
 pub fn allowance(lot: Lot, offers: [Offer], kind: Kind) -> Allowance fails Invalid {
+  claim if succeeds {
+    result.kind == kind and pooling.sets(lot, offers, kind, result.limit, result.leeway)
+  }
+
+  claim if succeeds {
+    result.grants.sum(grant => grant.amount) == earned(lot, offers, kind)
+  }
+
   all = ratios(lot, offers, kind)
+  proof has_common_scale(lot)
+  prove all.all(ratio => ratio.rate(false).fits(scale(lot)))
+  prove all.all(ratio => ratio.rate(true).fits(scale(lot)))
   var limit = Fraction(0), most = Fraction(0), cited = List<Citation>()
-  for land in lot.lands {
-    outright = strictest(all, land, kind, ratio => ratio.outright)
-    stretched = strictest(all, land, kind, ratio => ratio.with_permission)
+  for at, land in lot.lands {
+    invariant is_sum_over(limit, lot.lands[..at], lot, offers, kind, false)
+    invariant is_sum_over(most, lot.lands[..at], lot, offers, kind, true)
+
+    outright = strictest(all, land, kind, is_permitted: false)
+    stretched = strictest(all, land, kind, is_permitted: true)
+    proof adds_land(limit, outright, all, at, lot, offers, kind, false)
+    proof adds_land(most, stretched, all, at, lot, offers, kind, true)
     limit = limit.plus(land.area.times(outright.outright))
     most = most.plus(land.area.times(stretched.with_permission))
     cited.push_unique(outright.citation)
     cited.push_unique(stretched.citation)
   }
 
+  (whole, ceiling) = (limit.floor(), most.floor())
+  proof total_is_allowed(limit, whole, lot, offers, kind, false)
+  proof total_is_allowed(most, ceiling, lot, offers, kind, true)
+  proof fraction.rounding_keeps_order(limit, whole, most, ceiling)
+  proof grants_add_up(all)
   Allowance {
     kind,
     rules: cited,
-    limit: limit.floor(),
-    leeway: if limit.is_below(most) { :up_to(most.floor()) } else { :nothing },
+    limit: whole,
+    leeway: if limit.is_below(most) { :up_to(ceiling) } else { :nothing },
     grants: all.flat_map(ratio => ratio.grants),
   }
 }

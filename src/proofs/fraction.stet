@@ -56,11 +56,34 @@ pub proof fn parts_compare(a: Fraction, b: Fraction, scale: Int) {
 }
 
 pub proof fn parts_round(fraction: Fraction, scale: Int, whole: Int) {
-  require fraction.fits(scale),
-    whole * fraction.bottom() <= fraction.top() < (whole + 1) * fraction.bottom()
+  require fraction.fits(scale), fraction.rounds_down_to(whole)
   claim whole == fraction.parts(scale).floor_div(scale)
 
   prove (fraction.top() - whole * fraction.bottom()) * scale
     == (fraction.parts(scale) - whole * scale) * fraction.bottom()
   prove whole * scale <= fraction.parts(scale) < (whole + 1) * scale
+}
+
+// `each` is the parts of `1 / scale` in one divided by `divisor`.
+pub proof fn parts_divide(
+  quotient: Fraction,
+  whole: Int,
+  divisor: Fraction,
+  divisor_scale: Int,
+  each: Int,
+  scale: Int,
+) {
+  require scale > 0, divisor.fits(divisor_scale), divisor.parts(divisor_scale) > 0
+  require quotient.equals(whole * divisor.bottom(), divisor.top())
+  require each * divisor.parts(divisor_scale) == scale * divisor_scale
+  claim quotient.fits(scale) and quotient.parts(scale) == whole * each
+
+  rescaled(quotient, whole * divisor.bottom(), divisor.top(), whole * each, scale)
+}
+
+pub proof fn rounding_keeps_order(a: Fraction, a_whole: Int, b: Fraction, b_whole: Int) {
+  require a.rounds_down_to(a_whole), b.rounds_down_to(b_whole)
+  claim if a_whole < b_whole { a.top() * b.bottom() < b.top() * a.bottom() }
+
+  prove if a_whole < b_whole { a.top() < b_whole * a.bottom() }
 }

@@ -1,0 +1,90 @@
+// What a lot's rule table allows of floor area and coverage, for claims to name. None of this is
+// built, and it mustn't share code with ratios.stet, which it judges.
+import ./bonuses { Offer, relief }
+import ./findings { Leeway }
+import ./lot { Land, Lot }
+import ./rules { District, Kind, Limit }
+
+// A row's ratio in thousandths of a percent, without or with a special permission.
+pub spec fn stated(row: Limit, is_permitted: Bool) -> Int {
+  if is_permitted {
+    max(row.value.units, (row.with_permission else row.value).units)
+  } else {
+    row.value.units
+  }
+}
+
+pub spec fn rows_for(lot: Lot, district: District, kind: Kind) -> [Limit] {
+  district.limits.filter(row => row.applies(kind, lot.widest_street))
+}
+
+spec fn least(numbers: [Int]) -> Int {
+  claim every number in numbers { result <= number }
+  claim numbers.is_empty() or numbers.has(result)
+
+  last = numbers.last() else return 0
+  if numbers.size == 1 { last } else { min(least(numbers[..numbers.size - 1]), last) }
+}
+
+pub spec fn lowest(lot: Lot, land: Land, kind: Kind, is_permitted: Bool) -> Int {
+  claim every district in lot.districts {
+    every row in rows_for(lot, district, kind) {
+      if land.districts.has(district.name) { result <= stated(row, is_permitted) }
+    }
+  }
+
+  claim if any district in lot.districts {
+    land.districts.has(district.name) and rows_for(lot, district, kind).size > 0
+  } {
+    any district in lot.districts {
+      land.districts.has(district.name)
+        and any row in rows_for(lot, district, kind) { stated(row, is_permitted) == result }
+    }
+  }
+
+  covering = lot.districts.filter(district => land.districts.has(district.name))
+  rows = covering.flat_map(district => rows_for(lot, district, kind))
+  least(rows.map(row => stated(row, is_permitted)))
+}
+
+// The area that the table allows before any bonus. Each piece of land earns at the lowest ratio
+// that covers it, and the total is rounded down.
+pub spec fn pooled(lot: Lot, kind: Kind, is_permitted: Bool) -> Int {
+  lot.lands
+    .sum(land => lot.grains(land) * lowest(lot, land, kind, is_permitted))
+    .floor_div(100_000 * lot.grain())
+}
+
+// What one row allows on its district's land, which a bonus's percent is of.
+pub spec fn base_of(lot: Lot, district: District, row: Limit) -> Int {
+  (lot.grains_in(district.name) * row.value.units).floor_div(100_000 * lot.grain())
+}
+
+pub spec fn earned_in(lot: Lot, offers: [Offer], kind: Kind, district: District) -> Int {
+  rows_for(lot, district, kind).sum(row => relief(offers, row, base_of(lot, district, row)))
+}
+
+// All that's earned by the bonuses that name the lot's rows of one kind.
+pub spec fn earned(lot: Lot, offers: [Offer], kind: Kind) -> Int {
+  lot.districts.sum(district => earned_in(lot, offers, kind, district))
+}
+
+// Whether an area is what the table allows, raised by no more than the bonuses have earned.
+pub spec fn is_allowed(
+  area: Int,
+  lot: Lot,
+  offers: [Offer],
+  kind: Kind,
+  is_permitted: Bool,
+) -> Bool {
+  0 <= area - pooled(lot, kind, is_permitted) <= earned(lot, offers, kind)
+}
+
+// Where a permission gives nothing more, the limit is already as high as the table's ceiling.
+pub spec fn sets(lot: Lot, offers: [Offer], kind: Kind, limit: Int, leeway: Leeway) -> Bool {
+  is_allowed(limit, lot, offers, kind, false) and match leeway {
+    :nothing => limit >= pooled(lot, kind, true)
+    :up_to(most) => is_allowed(most, lot, offers, kind, true)
+    :any_amount => false
+  }
+}
