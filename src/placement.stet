@@ -354,6 +354,8 @@ fn measure_in(lot: Lot, district: District, offers: [Offer], stacks: [Stack]) ->
 pub fn measure(lot: Lot, offers: [Offer], parts: [Part]) -> List<Measurement> {
   claim every found in result { found.scope is :whole and is_by_table(found, lot, offers) }
 
+  claim any found in result { found.subject.kind is :lot_line }
+
   // No rule is skipped, in any district that a part stands in.
   claim every part in parts {
     every duty: Duty {

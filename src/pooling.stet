@@ -61,11 +61,15 @@ pub spec fn base_of(lot: Lot, district: District, row: Limit) -> Int {
 }
 
 pub spec fn earned_in(lot: Lot, offers: [Offer], kind: Kind, district: District) -> Int {
+  claim if offers.is_empty() { result == 0 }
+
   rows_for(lot, district, kind).sum(row => relief(offers, row, base_of(lot, district, row)))
 }
 
 // All that's earned by the bonuses that name the lot's rows of one kind.
 pub spec fn earned(lot: Lot, offers: [Offer], kind: Kind) -> Int {
+  claim if offers.is_empty() { result == 0 }
+
   lot.districts.sum(district => earned_in(lot, offers, kind, district))
 }
 

@@ -1,10 +1,11 @@
 // The library's front door. Read a `Rules`, a `Lot` and a `Building`, and then call `check`.
 import ./bonuses { Offer }
-import ./building { Building, total_area }
+import ./building { Building, footprint, total_area }
 import ./findings { Finding }
 import ./input { Invalid }
 import ./ledger { Line }
 import ./lot { Lot }
+import ./promises { has_totals, has_its_limit, has_its_total, is_ledger_of }
 import ./rules { Rules, Verdict }
 import ./survey { Survey }
 
@@ -27,6 +28,24 @@ pub fn check(rules: Rules, lot: Lot, proposal: Building) -> Assessment fails Inv
         == total_area(proposal.parts)
   }
 
+  claim if succeeds { is_ledger_of(result.ledger, lot, proposal.parts) }
+
+  // The ledger's counted total is what's judged, and so are coverage and the lot line.
+  claim if succeeds {
+    has_totals(result.findings.map(finding => finding.measurement))
+  }
+
+  claim if succeeds {
+    every finding in result.findings {
+      has_its_total(finding.measurement, result.ledger, footprint(proposal.parts))
+    }
+  }
+
+  // Each finding is judged by the table's limit and ceiling, with the bonuses that name it.
+  claim if succeeds {
+    every finding in result.findings { has_its_limit(finding.measurement, lot, result.offers) }
+  }
+
   // It's allowed just if every excess is protected.
   claim if succeeds {
     (result.verdict is :allowed) == every finding in result.findings {
@@ -39,8 +58,8 @@ pub fn check(rules: Rules, lot: Lot, proposal: Building) -> Assessment fails Inv
   }
 
   proposal.require_known_names(rules)
-  survey = Survey(rules, lot, proposal)
-  found = survey.findings(rules, lot)
+  survey = Survey(lot, proposal)
+  found = survey.findings(lot)
   Assessment {
     verdict: findings.verdict(found),
     findings: found,
