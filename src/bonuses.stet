@@ -21,8 +21,7 @@ fn open_area(lot: Lot, building: Building, bonus: Bonus) -> Area {
 
 // There's one offer for each bonus that's asked for, so more plazas can't earn its cap again.
 pub fn offers(bonuses: [Bonus], lot: Lot, building: Building) -> List<Offer> {
-  claim result.map(offer => offer.bonus)
-    == bonuses.filter(bonus => building.public_spaces.any(space => space.bonus == bonus.id))
+  claim are_offers(result, bonuses, building)
 
   bonuses
     .filter(bonus => building.public_spaces.any(space => space.bonus == bonus.id))
@@ -66,6 +65,33 @@ pub spec fn relief(offered: [Offer], row: Limit, base: Int) -> Int {
   offered
     .filter(offer => offer.bonus.relaxes == row.id)
     .sum(offer => offer.worth(row.kind.unit, base))
+}
+
+// The caps of the bonuses that name a row, added up. It's 0 for a row that none names.
+pub spec fn caps(bonuses: [Bonus], row: Limit, base: Int) -> Int {
+  bonuses.sum(bonus => if bonus.relaxes == row.id { cap(bonus, row.kind.unit, base) } else { 0 })
+}
+
+pub spec fn are_offers(offered: [Offer], bonuses: [Bonus], building: Building) -> Bool {
+  offered.map(offer => offer.bonus)
+    == bonuses.filter(bonus => building.public_spaces.any(space => space.bonus == bonus.id))
+}
+
+pub proof fn relief_is_capped(
+  offered: [Offer],
+  bonuses: [Bonus],
+  building: Building,
+  row: Limit,
+  base: Int,
+) {
+  require are_offers(offered, bonuses, building), base >= 0
+  claim relief(offered, row, base) <= caps(bonuses, row, base)
+
+  prove caps(
+    bonuses.filter(bonus => building.public_spaces.any(space => space.bonus == bonus.id)),
+    row,
+    base,
+  ) <= caps(bonuses, row, base)
 }
 
 pub data Grant { bonus: Bonus, amount: Amount }

@@ -8,7 +8,7 @@ import ./lot { Lot }
 import ./older { Older, Portions }
 import ./placement
 import ./pooling
-import ./promises { has_totals, has_its_limit, has_its_total, is_ledger_of }
+import ./promises { has_its_limit, has_its_total, has_totals, is_ledger_of }
 import ./ratios
 import ./rules { Exemption, Kind }
 import ./units { Amount }
@@ -28,6 +28,10 @@ pub spec fn Survey.are_sound(self, all: [Measurement], lot: Lot, covered: Int) -
 }
 
 pub fn Survey.new(lot: Lot, building: Building) -> Survey fails Invalid {
+  claim if succeeds {
+    bonuses.are_offers(result.offers, lot.rules.tables.bonuses, building)
+  }
+
   claim if succeeds { is_ledger_of(result.ledger, lot, building.parts) }
   claim if succeeds { has_totals(result.measurements) }
   claim if succeeds {

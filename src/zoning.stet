@@ -5,7 +5,7 @@ import ./findings { Finding }
 import ./input { Invalid }
 import ./ledger { Line }
 import ./lot { Lot }
-import ./promises { has_totals, has_its_limit, has_its_total, is_ledger_of }
+import ./promises { has_its_limit, has_its_total, has_totals, is_ledger_of, keeps_bonus_caps }
 import ./rules { Rules, Verdict }
 import ./survey { Survey }
 
@@ -46,6 +46,11 @@ pub fn check(rules: Rules, lot: Lot, proposal: Building) -> Assessment fails Inv
     every finding in result.findings { has_its_limit(finding.measurement, lot, result.offers) }
   }
 
+  // So no bonus passes its cap, or relaxes a limit that it doesn't name.
+  claim if succeeds {
+    every finding in result.findings { keeps_bonus_caps(finding.measurement, lot) }
+  }
+
   // It's allowed just if every excess is protected.
   claim if succeeds {
     (result.verdict is :allowed) == every finding in result.findings {
@@ -60,6 +65,10 @@ pub fn check(rules: Rules, lot: Lot, proposal: Building) -> Assessment fails Inv
   proposal.require_known_names(rules)
   survey = Survey(lot, proposal)
   found = survey.findings(lot)
+  prove every finding in found { keeps_bonus_caps(finding.measurement, lot) } by {
+    promises.limit_keeps_caps(finding.measurement, lot, survey.offers, proposal)
+  }
+
   Assessment {
     verdict: findings.verdict(found),
     findings: found,
