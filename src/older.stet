@@ -9,8 +9,13 @@ import ./rules { Kind, Rules }
 pub data OlderPlan { protected: List<Kind>, building: Plan }
 
 pub type Older { pub readonly protected: List<Kind>, pub readonly building: Building }
+  claim not @protected.has(:lot_line)
 
 pub fn Older.new(rules: Rules, plan: OlderPlan) -> Older fails Invalid {
+  claim if succeeds {
+    result.protected == plan.protected and result.building == Building(plan.building)
+  }
+
   if plan.protected.has(:lot_line) {
     fail Invalid { message: "zoning can't protect floor that's outside the lot" }
   }

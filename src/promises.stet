@@ -2,10 +2,12 @@
 import ./bonuses { Offer, caps }
 import ./boundaries { Boundary }
 import ./building { Building, Part }
-import ./findings { Measurement }
+import ./findings { Measurement, Scope }
 import ./ledger { Line }
 import ./lot { Lot, has_whole_grains }
+import ./older { Older, Portions, is_at }
 import ./ordinance
+import ./placement
 import ./pooling
 import ./rules { District, Kind, Limit }
 
@@ -72,4 +74,94 @@ pub spec fn has_totals(all: [Measurement]) -> Bool {
   all.any(found => found.subject.kind is :floor_area)
     and all.any(found => found.subject.kind is :coverage)
     and all.any(found => found.subject.kind is :lot_line)
+}
+
+// Whether older floor can take a part's use and still be kept, for one kind of limit.
+pub spec fn may_become(lot: Lot, kind: Kind, earlier: Part, part: Part) -> Bool {
+  match kind {
+    :use => earlier.use == part.use
+    :floor_area =>
+      earlier.use == part.use or ledger.first_fit(lot.rules.tables.exemptions, earlier) is none
+    else => true
+  }
+}
+
+pub spec fn divides(portions: Portions, lot: Lot, older: Older, kind: Kind, parts: [Part]) -> Bool {
+  older.is_divided(parts, (earlier, part) => may_become(lot, kind, earlier, part), portions)
+}
+
+// Whether the measurements that have this scope are just those of these pieces, for one kind.
+pub spec fn is_of(
+  all: [Measurement],
+  scope: Scope,
+  lot: Lot,
+  offers: [Offer],
+  kind: Kind,
+  pieces: [Part],
+) -> Bool {
+  if not (placement.measure(lot, offers, pieces) returns _) { return false }
+  measured = placement.measure(lot, offers, pieces)
+  every found in all {
+    if found.scope == scope { measured.has(Measurement { ..found, scope: :whole }) }
+  }
+    and every found in measured {
+      if found.subject.kind == kind { all.has(Measurement { ..found, scope }) }
+    }
+}
+
+// With the kept floor first in line for the exemptions' caps, none of the new floor is counted.
+pub spec fn counts_no_new_floor(lot: Lot, older: Older, parts: [Part]) -> Bool {
+  any portions: Portions, lines: List<Line> {
+    divides(portions, lot, older, :floor_area, parts)
+      and is_ledger_of(lines, lot, portions.kept + portions.new)
+      and every at, line in lines { at < portions.kept.size or line.counted == 0 }
+  }
+}
+
+// Wherever there's floor above the ground, some floor above that ground is the older building's.
+pub spec fn covers_no_new_ground(older: Older, parts: [Part]) -> Bool {
+  every part in parts {
+    every x: Int, y: Int {
+      if part.level > 0 and part.rectangle.covers(x, y) {
+        any kept in parts {
+          kept.level > 0 and kept.rectangle.covers(x, y) and older.had(kept, x, y, (_, _) => true)
+        }
+      }
+    }
+  }
+}
+
+// Whether the measurements of one kind mark floor as kept only if it's the older building's.
+pub spec fn has_true_scopes(
+  own: [Measurement],
+  lot: Lot,
+  offers: [Offer],
+  kind: Kind,
+  parts: [Part],
+) -> Bool {
+  is_whole = own.all(found => found.scope is :whole)
+  if lot.older is some(older) and older.protected.has(kind) {
+    match kind {
+      :floor_area => is_whole or counts_no_new_floor(lot, older, parts)
+      :coverage => is_whole or covers_no_new_ground(older, parts)
+      else => any portions: Portions {
+        divides(portions, lot, older, kind, parts)
+          and is_of(own, :kept, lot, offers, kind, portions.kept)
+          and is_of(own, :new, lot, offers, kind, portions.new)
+      }
+    }
+  } else {
+    is_whole and (kind is :floor_area | :coverage or is_of(own, :whole, lot, offers, kind, parts))
+  }
+}
+
+pub spec fn marks_only_older_floor(
+  all: [Measurement],
+  lot: Lot,
+  offers: [Offer],
+  parts: [Part],
+) -> Bool {
+  every kind: Kind {
+    has_true_scopes(all.filter(found => found.subject.kind == kind), lot, offers, kind, parts)
+  }
 }

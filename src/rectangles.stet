@@ -146,3 +146,32 @@ pub fn covered_area(rectangles: [Rectangle]) -> Amount {
   for at, rectangle in distinct { total += rectangle.area_outside(distinct[..at]) }
   total
 }
+
+pub fn are_covered(rectangles: [Rectangle], masks: [Rectangle]) -> Bool {
+  claim if result {
+    every rectangle in rectangles {
+      every x: Int, y: Int {
+        if rectangle.covers(x, y) {
+          any mask in masks { mask.covers(x, y) }
+        }
+      }
+    }
+  }
+
+  distinct = Set.of(masks).keys()
+  Set.of(rectangles).keys().all(rectangle => rectangle.is_covered(distinct))
+}
+
+fn Rectangle.is_covered(self, masks: [Rectangle]) -> Bool {
+  claim if result {
+    every x: Int, y: Int {
+      if @covers(x, y) {
+        any mask in masks { mask.covers(x, y) }
+      }
+    }
+  }
+
+  outside = @split(masks).outside
+
+  outside.is_empty()
+}

@@ -28,6 +28,17 @@ test "the area outside masks matches a count of cells" (shape: Small, masks: Lis
     == count_cells((x, y) => shape.has(x, y) and not masks.any(mask => mask.has(x, y)))
 }
 
+test "rectangles are covered just if each of their cells is" (
+  shapes: List<Small>,
+  masks: List<Small>,
+) {
+  bare = count_cells(
+    (x, y) => shapes.any(shape => shape.has(x, y)) and not masks.any(mask => mask.has(x, y))
+  )
+  expect are_covered(shapes.map(shape => shape.rectangle()), masks.map(mask => mask.rectangle()))
+    == (bare == 0)
+}
+
 test "rectangles that only touch don't overlap" {
   room = Rectangle { left: 0, front: 0, right: 4, back: 4 }
   next_door = Rectangle { ..room, left: 4, right: 8 }

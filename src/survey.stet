@@ -1,6 +1,6 @@
 // Measures a whole building, and weighs it against the older one on its lot.
 import ./bonuses { Offer }
-import ./building { Building, Part, footprint }
+import ./building { Building, Part, footprint, shadows }
 import ./findings { Finding, Measurement, judge }
 import ./input { Invalid }
 import ./ledger { Line }
@@ -8,9 +8,13 @@ import ./lot { Lot }
 import ./older { Older, Portions }
 import ./placement
 import ./pooling
-import ./promises { has_its_limit, has_its_total, has_totals, is_ledger_of }
+import ./promises {
+  divides, has_true_scopes, is_of, marks_only_older_floor, has_its_limit, has_its_total, has_totals,
+  is_ledger_of,
+}
 import ./ratios
-import ./rules { Exemption, Kind }
+import ./rectangles
+import ./rules { Kind }
 import ./units { Amount }
 
 // `base` is the floor area limit before any bonus.
@@ -27,7 +31,26 @@ pub spec fn Survey.are_sound(self, all: [Measurement], lot: Lot, covered: Int) -
   }
 }
 
+// Whether it measures all the floor in its ledger, with none marked as kept.
+pub spec fn Survey.is_whole(self, lot: Lot) -> Bool {
+  parts = @ledger.map(line => line.part)
+  @base == pooling.pooled(lot, :floor_area, false)
+    and @measurements.all(found => found.scope is :whole)
+    and every kind: Kind {
+      kind is :floor_area | :coverage
+        or is_of(
+          @measurements.filter(found => found.subject.kind == kind),
+          :whole,
+          lot,
+          @offers,
+          kind,
+          parts,
+        )
+    }
+}
+
 pub fn Survey.new(lot: Lot, building: Building) -> Survey fails Invalid {
+  claim if succeeds { result.is_whole(lot) }
   claim if succeeds {
     bonuses.are_offers(result.offers, lot.rules.tables.bonuses, building)
   }
@@ -55,40 +78,61 @@ pub fn Survey.new(lot: Lot, building: Building) -> Survey fails Invalid {
 fn Survey.parts(self) -> List<Part> { @ledger.map(line => line.part) }
 
 // Exempt floor that changes its use is new, or a garage could become homes under the protection.
-fn Survey.adds_counted_floor(self, exemptions: [Exemption], older: Older) -> Bool {
+fn Survey.adds_counted_floor(self, lot: Lot, older: Older) -> Bool {
+  claim if @base == pooling.pooled(lot, :floor_area, false) and not result {
+    promises.counts_no_new_floor(lot, older, @parts())
+  }
+
+  exemptions = lot.rules.tables.exemptions
   portions = older.divide(
     @parts(),
     (earlier, part) => earlier.use == part.use or ledger.exemption_for(exemptions, earlier) is none,
   )
+  prove divides(portions, lot, older, :floor_area, @parts())
   lines = ledger.tally(exemptions, portions.kept + portions.new, @base)
   ledger.counted(lines[portions.kept.size..]) > 0
 }
 
-fn Survey.covers_new_ground(self, older: Older) -> Bool {
-  footprint(@parts()) > footprint(older.divide(@parts(), (_, _) => true).kept)
+fn covers_new_ground(portions: Portions) -> Bool {
+  claim result or promises.is_under_kept_floor(portions)
+
+  not rectangles.are_covered(shadows(portions.new), shadows(portions.kept))
+}
+
+spec fn Survey.is_apart(self, all: [Measurement], lot: Lot, portions: Portions) -> Bool {
+  every kind: Kind {
+    own = all.filter(found => found.subject.kind == kind)
+    is_of(own, :kept, lot, @offers, kind, portions.kept)
+      and is_of(own, :new, lot, @offers, kind, portions.new)
+  }
 }
 
 fn Survey.measure_apart(self, lot: Lot, portions: Portions) -> List<Measurement> {
   claim every covered: Amount { @are_sound(result, lot, covered) }
+  claim @is_apart(result, lot, portions)
 
   placement.measure(lot, @offers, portions.kept).map(found => Measurement { ..found, scope: :kept })
     + placement.measure(lot, @offers, portions.new)
       .map(found => Measurement { ..found, scope: :new })
 }
 
+// The floor divided whatever its uses, and the two portions' measurements.
+data Shapes { portions: Portions, measurements: List<Measurement> }
+
 // Measures kept floor apart from new floor, if this kind of limit is protected. A ratio can't be
-// taken apart, so it counts as kept only if new floor adds nothing to it. `by_shape` has the two
-// portions' measurements, whatever their uses.
+// taken apart, so it counts as kept only if new floor adds nothing to it.
 fn Survey.with_scopes(
   self,
   lot: Lot,
   older: Older,
   kind: Kind,
-  by_shape: [Measurement],
+  shapes: Shapes,
 ) -> List<Measurement> {
+  proved require lot.older == older and older.is_divided(@parts(), (_, _) => true, shapes.portions)
+  proved require @is_apart(shapes.measurements, lot, shapes.portions)
   claim every found in result { found.subject.kind == kind }
   claim every covered: Amount {
-    if @are_sound(@measurements, lot, covered) and @are_sound(by_shape, lot, covered) {
+    if @are_sound(@measurements, lot, covered) and @are_sound(shapes.measurements, lot, covered) {
       @are_sound(result, lot, covered)
     }
   }
@@ -98,19 +142,31 @@ fn Survey.with_scopes(
     result.size > 0
   }
 
+  claim if @is_whole(lot) { has_true_scopes(result, lot, @offers, kind, @parts()) }
+
   whole = of_kind(@measurements, kind)
   if not older.protected.has(kind) { return whole }
   as_kept = whole.map(found => Measurement { ..found, scope: :kept })
   match kind {
-    :floor_area => if @adds_counted_floor(lot.rules.tables.exemptions, older) {
-      whole
-    } else {
-      as_kept
+    :floor_area => if @adds_counted_floor(lot, older) { whole } else { as_kept }
+    :coverage => {
+      proof promises.ground_was_covered(older, @parts(), shapes.portions)
+      if covers_new_ground(shapes.portions) { whole } else { as_kept }
     }
-    :coverage => if @covers_new_ground(older) { whole } else { as_kept }
-    :height | :front_setback | :side_setback | :rear_setback => of_kind(by_shape, kind)
+    :height | :front_setback | :side_setback | :rear_setback => {
+      prove divides(shapes.portions, lot, older, kind, @parts())
+      of_kind(shapes.measurements, kind)
+    }
     :use => {
       portions = older.divide(@parts(), (earlier, part) => earlier.use == part.use)
+      proof promises.divides_by(
+        (earlier, part) => earlier.use == part.use,
+        portions,
+        lot,
+        older,
+        kind,
+        @parts(),
+      )
       of_kind(@measure_apart(lot, portions), kind)
     }
     :lot_line => whole
@@ -124,9 +180,66 @@ fn Survey.to_judge(self, lot: Lot) -> List<Measurement> {
     if @are_sound(@measurements, lot, covered) { @are_sound(result, lot, covered) }
   }
 
-  some(older) = lot.older else return Kind.all.flat_map(kind => of_kind(@measurements, kind))
-  by_shape = @measure_apart(lot, older.divide(@parts(), (_, _) => true))
-  Kind.all.flat_map(kind => @with_scopes(lot, older, kind, by_shape))
+  claim if @is_whole(lot) { marks_only_older_floor(result, lot, @offers, @parts()) }
+
+  by_kind = match lot.older {
+    some(older) => {
+      portions = older.divide(@parts(), (_, _) => true)
+      shapes = Shapes { measurements: @measure_apart(lot, portions), portions }
+      Kind.all.map(kind => @with_scopes(lot, older, kind, shapes))
+    }
+    none => Kind.all.map(kind => of_kind(@measurements, kind))
+  }
+
+  prove every kind: Kind { Kind.all[Int(kind)] == kind }
+  prove every kind: Kind {
+    if @is_whole(lot) {
+      has_true_scopes(by_kind[Int(kind)], lot, @offers, kind, @parts())
+    }
+  }
+
+  prove every kind: Kind, covered: Amount {
+    if @are_sound(@measurements, lot, covered) { @are_sound(by_kind[Int(kind)], lot, covered) }
+  }
+
+  prove every kind: Kind {
+    if has_totals(@measurements) and kind is :floor_area | :coverage | :lot_line {
+      by_kind[Int(kind)].size > 0
+    }
+  }
+
+  in_order(by_kind)
+}
+
+// Joins the measurements of each kind.
+fn in_order(by_kind: [List<Measurement>]) -> List<Measurement> {
+  proved require by_kind.size == Kind.all.size and every kind: Kind {
+    every found in by_kind[Int(kind)] { found.subject.kind == kind }
+  }
+
+  claim every kind: Kind {
+    result.filter(found => found.subject.kind == kind) == by_kind[Int(kind)]
+  }
+
+  claim if every kind: Kind {
+    kind is not :floor_area | :coverage | :lot_line or by_kind[Int(kind)].size > 0
+  } {
+    has_totals(result)
+  }
+
+  claim every found in result { by_kind[Int(found.subject.kind)].has(found) }
+
+  var all = List<Measurement>()
+  for at, own in by_kind {
+    invariant every kind: Kind {
+      all.filter(found => found.subject.kind == kind)
+        == if Int(kind) < at { by_kind[Int(kind)] } else { [] }
+    }
+
+    all.extend(own)
+  }
+
+  all
 }
 
 fn of_kind(measurements: [Measurement], kind: Kind) -> List<Measurement> {

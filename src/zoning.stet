@@ -5,7 +5,9 @@ import ./findings { Finding }
 import ./input { Invalid }
 import ./ledger { Line }
 import ./lot { Lot }
-import ./promises { has_its_limit, has_its_total, has_totals, is_ledger_of, keeps_bonus_caps }
+import ./promises {
+  has_its_limit, has_its_total, has_totals, is_ledger_of, keeps_bonus_caps, marks_only_older_floor,
+}
 import ./rules { Rules, Verdict }
 import ./survey { Survey }
 
@@ -49,6 +51,16 @@ pub fn check(rules: Rules, lot: Lot, proposal: Building) -> Assessment fails Inv
   // So no bonus passes its cap, or relaxes a limit that it doesn't name.
   claim if succeeds {
     every finding in result.findings { keeps_bonus_caps(finding.measurement, lot) }
+  }
+
+  // Floor that's marked as kept, which is all that can be protected, was the older building's.
+  claim if succeeds {
+    marks_only_older_floor(
+      result.findings.map(finding => finding.measurement),
+      lot,
+      result.offers,
+      proposal.parts,
+    )
   }
 
   // It's allowed just if every excess is protected.

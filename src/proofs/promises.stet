@@ -52,3 +52,61 @@ pub proof fn limit_keeps_caps(found: Measurement, lot: Lot, offers: [Offer], bui
     )
   }
 }
+
+pub spec fn is_under_kept_floor(portions: Portions) -> Bool {
+  every piece in portions.new {
+    every x: Int, y: Int {
+      if piece.level > 0 and piece.rectangle.covers(x, y) {
+        any kept in portions.kept { kept.level > 0 and kept.rectangle.covers(x, y) }
+      }
+    }
+  }
+}
+
+pub proof fn ground_was_covered(older: Older, parts: [Part], portions: Portions) {
+  require older.is_divided(parts, (_, _) => true, portions)
+  claim if is_under_kept_floor(portions) { covers_no_new_ground(older, parts) }
+
+  prove every part in parts {
+    every x: Int, y: Int {
+      if part.rectangle.covers(x, y) and not older.had(part, x, y, (_, _) => true) {
+        any piece in portions.new { is_at(piece, part, x, y) }
+      }
+    }
+  } by {
+    prove portions.new.count(piece => is_at(piece, part, x, y)) > 0
+  }
+
+  prove every piece in portions.kept {
+    every x: Int, y: Int {
+      if piece.rectangle.covers(x, y) {
+        any part in parts {
+          is_at(part, piece, x, y) and older.had(part, x, y, (_, _) => true)
+        }
+      }
+    }
+  } by {
+    prove portions.kept.count(each => is_at(each, piece, x, y)) > 0
+  }
+}
+
+pub proof fn divides_by(
+  can_become: fn(Part, Part) -> Bool,
+  portions: Portions,
+  lot: Lot,
+  older: Older,
+  kind: Kind,
+  parts: [Part],
+) {
+  require older.is_divided(parts, can_become, portions)
+  require every earlier: Part, part: Part {
+    can_become(earlier, part) == may_become(lot, kind, earlier, part)
+  }
+
+  claim divides(portions, lot, older, kind, parts)
+
+  prove every part: Part, x: Int, y: Int {
+    older.had(part, x, y, can_become)
+      == older.had(part, x, y, (earlier, later) => may_become(lot, kind, earlier, later))
+  }
+}
