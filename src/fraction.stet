@@ -76,6 +76,9 @@ fn reduced(take numerator: Integer, take denominator: Integer) -> Fraction {
 
 pub fn Fraction.plus(self, other: Fraction) -> Fraction {
   claim result.equals(@top() * other.bottom() + other.top() * @bottom(), @bottom() * other.bottom())
+  claim if @top() >= 0 and other.top() >= 0 {
+    result.top() >= 0 and (result.top() == 0) == (@top() + other.top() == 0)
+  }
 
   if @denominator == other.denominator {
     return reduced(@numerator.add(other.numerator), copy @denominator)
@@ -153,6 +156,10 @@ pub fn total(fractions: [Fraction]) -> Fraction {
       result.fits(scale.parts)
         and result.parts(scale.parts) == fractions.sum(fraction => fraction.parts(scale.parts))
     }
+  }
+
+  claim if fractions.all(fraction => fraction.top() > 0) {
+    result.top() >= 0 and (fractions.is_empty() or result.top() > 0)
   }
 
   var sum = Fraction(0)

@@ -127,7 +127,8 @@ pub spec fn Duty.falls_on(self, lot: Lot, part: Part) -> Bool {
     and @is_for(lot, part)
 }
 
-// A height has to reach the part's top. How far a part is from a boundary isn't claimed.
+// A height has to reach the part's top, and a use has to have some area. How much area, and how far
+// a part is from a boundary, aren't claimed.
 pub spec fn Duty.is_checked_by(
   self,
   found: Measurement,
@@ -141,5 +142,6 @@ pub spec fn Duty.is_checked_by(
     :use(district, rule) => is_by_use_rule(found, district.name, rule)
       and found.subject.use is some(use)
       and use == part.use
+      and found.measured > 0
   }
 }

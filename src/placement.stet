@@ -74,7 +74,11 @@ fn above_ground(stacks: [Stack]) -> List<Stack> {
   })
 }
 
-fn Stack.area(self) -> Fraction { fraction.total(@ground.map(land => land.area)) }
+fn Stack.area(self) -> Fraction {
+  claim result.top() >= 0 and (@ground.is_empty() or result.top() > 0)
+
+  fraction.total(@ground.map(land => land.area))
+}
 
 fn levels_of(parts: [Part]) -> List<Int> { Set.of(parts.map(part => part.level)).keys().sorted() }
 
@@ -217,6 +221,10 @@ fn setback_bounds(
   }
 }
 
+spec fn has_some(areas: Map<Name, Fraction>, use: Name) -> Bool {
+  areas.get(use) is some(area) and area.top() > 0
+}
+
 fn restricted_uses(stacks: [Stack], district: Text, rule: UseRule) -> List<Measurement> {
   claim every found in result {
     found.scope is :whole and is_by_use_rule(found, district, rule)
@@ -224,18 +232,40 @@ fn restricted_uses(stacks: [Stack], district: Text, rule: UseRule) -> List<Measu
 
   claim every part: Part {
     if is_among(stacks, part) and rule.restricts(part.use) {
-      any found in result { found.subject.use is some(use) and use == part.use }
+      any found in result {
+        found.subject.use is some(use) and use == part.use and found.measured > 0
+      }
     }
   }
 
   var areas = Map<Name, Fraction>(), users = Map<Name, List<Part>>()
   for at, stack in stacks {
     invariant every done in stacks[..at] {
-      every part in done.parts { not rule.restricts(part.use) or users.has(part.use) }
+      every part in done.parts {
+        done.ground.is_empty()
+          or not rule.restricts(part.use)
+          or (users.has(part.use) and has_some(areas, part.use))
+      }
     }
 
-    for part in stack.parts {
+    invariant every _, area in areas { area.top() >= 0 }
+
+    for part_at, part in stack.parts {
       invariant every use, _ in users { rule.restricts(use) }
+      invariant every _, area in areas { area.top() >= 0 }
+      invariant every done in stacks[..at] {
+        every other in done.parts {
+          done.ground.is_empty()
+            or not rule.restricts(other.use)
+            or (users.has(other.use) and has_some(areas, other.use))
+        }
+      }
+
+      invariant every other in stack.parts[..part_at] {
+        stack.ground.is_empty()
+          or not rule.restricts(other.use)
+          or (users.has(other.use) and has_some(areas, other.use))
+      }
 
       if rule.verdict(part.use) is :allowed { continue }
       edit area = areas.get_or_insert(part.use, Fraction(0))

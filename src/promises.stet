@@ -6,7 +6,7 @@ import ./findings { Measurement, Scope }
 import ./ledger { Line }
 import ./lot { Lot, has_whole_grains }
 import ./older { Older, Portions, is_at }
-import ./ordinance
+import ./ordinance { Duty }
 import ./placement
 import ./pooling
 import ./rules { District, Kind, Limit }
@@ -163,5 +163,46 @@ pub spec fn marks_only_older_floor(
 ) -> Bool {
   every kind: Kind {
     has_true_scopes(all.filter(found => found.subject.kind == kind), lot, offers, kind, parts)
+  }
+}
+
+// Whether a square millimeter of a part is older floor that has a right against this kind of limit.
+pub spec fn has_right(lot: Lot, kind: Kind, part: Part, x: Int, y: Int) -> Bool {
+  lot.older is some(older)
+    and older.protected.has(kind)
+    and older.had(part, x, y, (earlier, later) => may_become(lot, kind, earlier, later))
+}
+
+// Whether each duty of one kind that falls on a piece has a measurement, which is marked as kept
+// just if `is_kept`.
+spec fn is_held(
+  piece: Part,
+  is_kept: Bool,
+  all: [Measurement],
+  lot: Lot,
+  offers: [Offer],
+  kind: Kind,
+) -> Bool {
+  every duty: Duty {
+    if duty.kind() == kind and duty.falls_on(lot, piece) {
+      any found in all {
+        duty.is_checked_by(found, lot, offers, piece) and (found.scope is :kept) == is_kept
+      }
+    }
+  }
+}
+
+// Each square millimeter of floor is in a piece that's held to every height, setback and use rule
+// of the districts under it. Unless it has a right, that's by a finding that can't be protected.
+pub spec fn skips_no_rule(all: [Measurement], lot: Lot, offers: [Offer], parts: [Part]) -> Bool {
+  every part in parts {
+    every kind: Kind, x: Int, y: Int {
+      if kind is not :floor_area | :coverage and part.rectangle.covers(x, y) {
+        any piece: Part {
+          is_at(piece, part, x, y)
+            and is_held(piece, has_right(lot, kind, part, x, y), all, lot, offers, kind)
+        }
+      }
+    }
   }
 }

@@ -246,8 +246,20 @@ fn of_kind(measurements: [Measurement], kind: Kind) -> List<Measurement> {
   measurements.filter(found => found.subject.kind == kind)
 }
 
+// Whether a finding is weighed against the older building's measurement of the same thing, if
+// there's one.
+pub spec fn has_its_before(finding: Finding, lot: Lot) -> Bool {
+  some(older) = lot.older else return finding.before is none
+  Survey(lot, older.building) returns was
+    and finding.before
+      == was.measurements.first_where(earlier => earlier.subject == finding.measurement.subject)
+}
+
 pub fn Survey.findings(self, lot: Lot) -> List<Finding> fails Invalid {
   claim if succeeds { result.map(finding => finding.measurement) == @to_judge(lot) }
+  claim if succeeds {
+    every finding in result { has_its_before(finding, lot) }
+  }
 
   before = lot.older.map(older => Survey(lot, older.building).measurements) else []
   @to_judge(lot)

@@ -7,9 +7,10 @@ import ./ledger { Line }
 import ./lot { Lot }
 import ./promises {
   has_its_limit, has_its_total, has_totals, is_ledger_of, keeps_bonus_caps, marks_only_older_floor,
+  skips_no_rule,
 }
 import ./rules { Rules, Verdict }
-import ./survey { Survey }
+import ./survey { Survey, has_its_before }
 
 // There's a finding for every limit that was measured, whether or not it's met.
 pub data Assessment {
@@ -63,6 +64,21 @@ pub fn check(rules: Rules, lot: Lot, proposal: Building) -> Assessment fails Inv
     )
   }
 
+  // So protection shelters no new floor, and no rule is skipped for any of the floor.
+  claim if succeeds {
+    skips_no_rule(
+      result.findings.map(finding => finding.measurement),
+      lot,
+      result.offers,
+      proposal.parts,
+    )
+  }
+
+  // What a finding is weighed against is a measurement of the older building.
+  claim if succeeds {
+    every finding in result.findings { has_its_before(finding, lot) }
+  }
+
   // It's allowed just if every excess is protected.
   claim if succeeds {
     (result.verdict is :allowed) == every finding in result.findings {
@@ -81,6 +97,12 @@ pub fn check(rules: Rules, lot: Lot, proposal: Building) -> Assessment fails Inv
     promises.limit_keeps_caps(finding.measurement, lot, survey.offers, proposal)
   }
 
+  proof promises.no_rule_is_skipped(
+    found.map(finding => finding.measurement),
+    lot,
+    survey.offers,
+    proposal.parts,
+  )
   Assessment {
     verdict: findings.verdict(found),
     findings: found,

@@ -110,3 +110,116 @@ pub proof fn divides_by(
       == older.had(part, x, y, (earlier, later) => may_become(lot, kind, earlier, later))
   }
 }
+
+proof fn pieces_are_held(
+  all: [Measurement],
+  scope: Scope,
+  lot: Lot,
+  offers: [Offer],
+  kind: Kind,
+  pieces: [Part],
+) {
+  require is_of(all.filter(found => found.subject.kind == kind), scope, lot, offers, kind, pieces)
+  claim every piece in pieces { is_held(piece, scope is :kept, all, lot, offers, kind) }
+
+  measured = placement.measure(lot, offers, pieces)
+  prove every piece in pieces {
+    every duty: Duty {
+      every found in measured {
+        if duty.kind() == kind and duty.is_checked_by(found, lot, offers, piece) {
+          all.has(Measurement { ..found, scope })
+            and duty.is_checked_by(Measurement { ..found, scope }, lot, offers, piece)
+        }
+      }
+    }
+  }
+}
+
+proof fn portions_are_held(
+  all: [Measurement],
+  lot: Lot,
+  offers: [Offer],
+  kind: Kind,
+  parts: [Part],
+  older: Older,
+  portions: Portions,
+  part: Part,
+  x: Int,
+  y: Int,
+) {
+  spec own = all.filter(found => found.subject.kind == kind)
+
+  require lot.older == older, older.protected.has(kind), divides(portions, lot, older, kind, parts)
+  require is_of(own, :kept, lot, offers, kind, portions.kept),
+    is_of(own, :new, lot, offers, kind, portions.new)
+  require parts.has(part), part.rectangle.covers(x, y)
+
+  claim any piece: Part {
+    is_at(piece, part, x, y)
+      and is_held(piece, has_right(lot, kind, part, x, y), all, lot, offers, kind)
+  }
+
+  if has_right(lot, kind, part, x, y) {
+    pieces_are_held(all, :kept, lot, offers, kind, portions.kept)
+    prove portions.kept.count(piece => is_at(piece, part, x, y)) > 0
+  } else {
+    pieces_are_held(all, :new, lot, offers, kind, portions.new)
+    prove portions.new.count(piece => is_at(piece, part, x, y)) > 0
+  }
+}
+
+proof fn place_is_held(
+  all: [Measurement],
+  lot: Lot,
+  offers: [Offer],
+  kind: Kind,
+  parts: [Part],
+  part: Part,
+  x: Int,
+  y: Int,
+) {
+  spec own = all.filter(found => found.subject.kind == kind)
+
+  require has_true_scopes(own, lot, offers, kind, parts), kind is not :floor_area | :coverage
+  require parts.has(part), part.rectangle.covers(x, y)
+
+  claim any piece: Part {
+    is_at(piece, part, x, y)
+      and is_held(piece, has_right(lot, kind, part, x, y), all, lot, offers, kind)
+  }
+
+  if lot.older is some(older) and older.protected.has(kind) {
+    prove every portions: Portions {
+      if divides(portions, lot, older, kind, parts)
+          and is_of(own, :kept, lot, offers, kind, portions.kept)
+          and is_of(own, :new, lot, offers, kind, portions.new) {
+        any piece: Part {
+          is_at(piece, part, x, y)
+            and is_held(piece, has_right(lot, kind, part, x, y), all, lot, offers, kind)
+        }
+      }
+    } by {
+      portions_are_held(all, lot, offers, kind, parts, older, portions, part, x, y)
+    }
+  } else {
+    pieces_are_held(all, :whole, lot, offers, kind, parts)
+  }
+}
+
+pub proof fn no_rule_is_skipped(all: [Measurement], lot: Lot, offers: [Offer], parts: [Part]) {
+  require marks_only_older_floor(all, lot, offers, parts)
+  claim skips_no_rule(all, lot, offers, parts)
+
+  prove every part in parts {
+    every kind: Kind, x: Int, y: Int {
+      if kind is not :floor_area | :coverage and part.rectangle.covers(x, y) {
+        any piece: Part {
+          is_at(piece, part, x, y)
+            and is_held(piece, has_right(lot, kind, part, x, y), all, lot, offers, kind)
+        }
+      }
+    }
+  } by {
+    place_is_held(all, lot, offers, kind, parts, part, x, y)
+  }
+}
