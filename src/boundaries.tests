@@ -66,3 +66,20 @@ test "a street that ends partway along a boundary needs a corner there" {
 test "a lot with no street is refused" {
   expect roles(lot, []) fails Invalid { message: "the lot needs a street" }
 }
+
+// This is drawn in millimeters. A street of this length starts `gap` in front of the edge.
+fn is_front(gap: Int, length: Int, edge_length: Int = 10_000) -> Bool {
+  line = segments_through([Point { x: 0, y: -gap }, Point { x: length, y: -gap }])
+  edge = Segment { from: Point { x: 0, y: 0 }, to: Point { x: edge_length, y: 0 } }
+  Street { name: "south", width: 8000, line }.runs_along(edge, 1)
+}
+
+test "the tolerances hold to the millimeter" {
+  expect is_front(100, 10_000) and not is_front(101, 10_000)
+  expect is_front(0, 9500) and not is_front(0, 500)
+  expect is_front(0, each(501, 9499)) fails Invalid { .. }
+}
+
+test "a very short boundary is a front only if most of it is on the street" {
+  expect is_front(0, 301, edge_length: 600) and not is_front(0, 300, edge_length: 600)
+}

@@ -61,3 +61,39 @@ test "a grid turns a lot on a national map to face the building" {
   expect lot.boundaries.map(side => "{side.role.label()} {side.segment.to.x} {side.segment.to.y}")
     == ["front 10000 0", "side 10000 20000", "rear 0 20000", "side 0 0"]
 }
+
+test "half a square millimeter of unzoned land is refused" {
+  nearly_all = `"outline": [[0.001, 0], [10, 0], [10, 20], [0, 20], [0, 0.001]]`
+  expect lands(`"zones": [{"name": "R", ` + nearly_all + `}]`)
+    .starts_with("0.000001 m² of the lot is in no zone")
+}
+
+test "a mistake in the older building says whose it is" {
+  older = `"older": {"protected": [], "building": {"floors": [], "public_spaces": [`
+    + `{"bonus": "plaza", "x": 0, "y": 0, "width": 1, "depth": 1}]}}`
+  expect lands(`"zones": [{"name": "R"}], ` + older)
+    == `older: the bonus "plaza" isn't in the rule table`
+}
+
+const two_streets = `
+  {"outline": [[0, 0], [10, 0], [10, 20], [0, 20]], "zones": [{"name": "R"}],
+   "streets": [{"name": "Lane", "width": 4, "line": [[0, 20], [10, 20]]},
+               {"name": "Main", "width": 8, "line": [[0, 0], [10, 0]]}]}
+  `
+
+test "two streets can't share a name" {
+  expect Lot.read(Rules.read(tables), two_streets).widest_street == 8000
+  expect Lot.read(Rules.read(tables), two_streets.replace("Lane", "Main")) fails Invalid {
+    message: `the street "Main" is listed twice`,
+  }
+}
+
+test "a grid rounds to the nearest millimeter, and refuses a point that's out of its reach" {
+  diagonal_grid = Grid { origin: (0, 0), toward: (1, 1) }
+  expect diagonal_grid.place((0.001, 0)) == Point { x: 1, y: -1 }
+  expect diagonal_grid.place((0.002, 0)) == Point { x: 1, y: -1 }
+  far_grid = Grid { origin: (-10_000_000, -10_000_000), toward: (0, 0) }
+  expect far_grid.place((10_000_000, 10_000_000)) fails Invalid {
+    message: "a point is over 20,000 km from the grid's origin",
+  }
+}

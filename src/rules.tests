@@ -46,3 +46,30 @@ test "mistakes in a table are refused" {
   expect refusal(`"zones": [`, `"zones": [{"name": "C"}, `)
     == `the zone "C" needs a rule for its uses`
 }
+
+test "so are a repeated use, a limit on the lot line and a setback that permission tightens" {
+  expect refusal(`"shop", "factory"]`, `"shop", "factory", "shop"]`)
+    == `the use "shop" is listed twice`
+  expect refusal(`"floor_area"`, `"lot_line"`) == `the limit "far" is of a kind that has no number`
+  expect refusal(`"value": 4,`, `"value": 4, "with_permission": 4,`) == "accepted"
+  expect refusal(`"value": 4,`, `"value": 4, "with_permission": 4.001,`)
+    == `the limit "widening" is stricter with permission than without`
+}
+
+fn refusal_of(field: Str, items: [Str]) -> Text {
+  refusal(`"zones":`, "\"{field}\": [{items.join(", ")}], \"zones\":")
+}
+
+test "a bonus that's listed twice is refused, or it could earn its cap twice" {
+  plaza = `{"id": "plaza", "relaxes": "far", "rate": 1, "cap": {"percent": 10}, "cite": "Art. 6"}`
+  expect refusal_of("bonuses", [plaza]) == "accepted"
+  expect refusal_of("bonuses", [plaza, plaza]) == `the bonus "plaza" is listed twice`
+}
+
+test "mistakes in an exemption are refused" {
+  stall = `{"id": "stall", "uses": ["shop"], "cite": "Art. 7"}`
+  expect refusal_of("exemptions", [stall]) == "accepted"
+  expect refusal_of("exemptions", [stall, stall]) == `the exemption "stall" is listed twice`
+  expect refusal_of("exemptions", [stall.replace("shop", "shpo")])
+    == `the use "shpo" isn't among the rule table's uses`
+}
