@@ -1,0 +1,57 @@
+import json
+import ./building { Plan }
+import ./fixtures { assess, c_then_r, floors, site, space, town }
+import ./worlds { World }
+
+// The lines under the heading "Excesses".
+fn excess_lines(page: Str) -> Text {
+  (_, rest) = page.cut_text("\nExcesses\n")
+  (rest else "").cut_text("\n\n").0
+}
+
+test "each excess has its size, its ceiling, its floors and every rule behind it" {
+  older = Plan { floors: floors(6, [space("home", 1, 3, 18, 17)]) }
+  proposal = Plan {
+    floors: floors(7, [space("home", 1, 3, 18, 17)]),
+    basements: floors(1, [space("parking", -1, 0, 2, 2)]),
+  }
+
+  plot =
+    site(c_then_r + `, "older": {"protected": ["height"], "building": ` + json.encode(older) + "}")
+  rules = Rules.read(town)
+  expect excess_lines(text(rules, Lot.read(rules, plot), assess(plot, proposal))).lines() == [
+    "  Counted floor area: prohibited",
+    "    342 m² over: measured 2142 m², maximum 1800 m²",
+    "    With special permission: 1840 m²",
+    "    The older building is 36 m² over, which gives no right to this",
+    "    Rule: C 2 (C-area)",
+    "    Rule: R 2 (R-area)",
+    "  Height (older floor): protected",
+    "    3 m over: measured 18 m, maximum 15 m",
+    "    With special permission: 18 m",
+    "    Floors: 6F",
+    "    Rule: R 4 (R-height)",
+    "  Height (new floor): prohibited",
+    "    6 m over: measured 21 m, maximum 15 m",
+    "    With special permission: 18 m",
+    "    The older building is 3 m over, which gives no right to this",
+    "    Floors: 7F",
+    "    Rule: R 4 (R-height)",
+    "  Floor outside the lot: prohibited",
+    "    2 m² over: measured 2 m², maximum 0 m²",
+    "    Floors: B1",
+    "    Rule: a building has to stay on its own lot",
+  ]
+}
+
+test "no excess is left out of the report" (seed: u64) {
+  world = World(seed)
+  assessment = world.assess() catch _ { return }
+  rules = Rules(world.tables)
+  lines = excess_lines(text(rules, Lot(rules, world.site), assessment)).lines()
+  sizes = lines.filter(line => line.contains(": measured ")).map(line => line.trim().cut(' ').0)
+  excesses =
+    assessment.findings.map(finding => finding.measurement).filter(found => found.excess() > 0)
+  expect sizes.join(" ")
+    == excesses.map(found => found.subject.kind.unit.number(found.excess())).join(" ")
+}

@@ -1,0 +1,86 @@
+// Reads the JSON back as a web page would, and compares each number with the assessment's.
+import ./worlds { World }
+
+type Exact = Decimal(6)
+
+data Page { verdict: Text, findings: List<Row>, public_space: List<Plaza>, floor_area: Account }
+
+data Row {
+  kind: Text,
+  boundary: Int?,
+  use: Text?,
+  scope: Text,
+  status: Text,
+  measured: Exact,
+  limit: Exact,
+  excess: Exact,
+  with_permission: Exact?,
+  floors: List<Text>,
+  rules: List<Source>,
+  bonuses: List<Earning>,
+}
+
+data Source { district: Text, limit: Text?, cite: Text }
+data Earning { bonus: Text, relaxes: Text, amount: Exact, cite: Text }
+data Plaza { bonus: Text, open_area: Exact }
+data Account { counted: Exact, exempt: Exact, spaces: List<Room> }
+data Room { floor: Text, use: Text, counted: Exact, exempt: Exact, exemption: Text? }
+
+Page is Json
+
+fn exact(unit: Unit, amount: Amount) -> Exact {
+  Exact.units(Int(amount) * if unit is :length { 1000 } else { 1 })
+}
+
+fn row_for(finding: Finding) -> Row {
+  found = finding.measurement
+  unit = found.subject.kind.unit
+  Row {
+    kind: found.subject.kind.name,
+    boundary: found.subject.boundary,
+    use: found.subject.use,
+    scope: found.scope.name,
+    status: finding.status.name,
+    measured: exact(unit, found.measured),
+    limit: exact(unit, found.limit),
+    excess: exact(unit, found.excess()),
+    with_permission: if found.leeway is :up_to(most) { exact(unit, most) } else { none },
+    floors: found.levels.map(level => level_name(level)),
+    rules: found.rules.map(rule => Source {
+      district: rule.district,
+      limit: rule.limit,
+      cite: rule.cite,
+    }),
+    bonuses: found.grants.map(grant => Earning {
+      bonus: grant.bonus.id,
+      relaxes: grant.bonus.relaxes,
+      amount: exact(unit, grant.amount),
+      cite: grant.bonus.cite,
+    }),
+  }
+}
+
+test "the JSON has every finding, offer and space of the assessment" (seed: u64) {
+  world = World(seed)
+  assessment = world.assess() catch _ { return }
+  rules = Rules(world.tables)
+  page = json.decode<Page>(text(rules, Lot(rules, world.site), assessment))
+  expect page.verdict == assessment.verdict.name
+  expect page.findings == assessment.findings.map(finding => row_for(finding))
+  expect page.public_space == assessment.offers.map(offer => Plaza {
+    bonus: offer.bonus.id,
+    open_area: exact(:area, offer.area),
+  })
+
+  expect page.floor_area == Account {
+    counted: exact(:area, assessment.ledger.sum(line => line.counted)),
+    exempt: exact(:area, assessment.ledger.sum(line => line.exempt)),
+    spaces: assessment.ledger.map(line => Room {
+      floor: level_name(line.part.level),
+      use: line.part.use,
+      counted: exact(:area, line.counted),
+      exempt: exact(:area, line.exempt),
+      exemption: line.exemption.map(at => "free-{at}"),
+    }),
+  }
+}
