@@ -1,10 +1,11 @@
-import ./building { Plan }
+import ./building { Floor, Plan, Space }
 import ./fixtures { all_r, floors, site, space, town }
 import ./findings { Measurement, Status }
 import ./lot { Site }
 import ./model { Judged }
 import ./older { OlderPlan }
 import ./rules { Kind }
+import ./units { Meters }
 import ./worlds { World }
 
 test "a lot that was read with another rule table is refused" {
@@ -67,6 +68,49 @@ test "an older building excuses no excess that it didn't have, at least as large
   }
 }
 
+// A key that no two findings share.
+fn place_of(found: Measurement) -> Text { "{found.subject} {found.scope}" }
+
+// Cuts every space in two, off the lattice.
+fn recut(plan: Plan, first: Int) -> Plan {
+  Plan {
+    ..plan,
+    floors: plan.floors.map(floor => recut_floor(floor, first)),
+    basements: plan.basements.map(floor => recut_floor(floor, first)),
+  }
+}
+
+fn recut_floor(floor: Floor, first: Int) -> Floor {
+  spaces = floor.spaces.flat_map(whole => [
+    Space {
+      ..whole,
+      x: Meters.units(whole.x.units + first),
+      width: Meters.units(whole.width.units - first),
+    },
+    Space { ..whole, width: Meters.units(first) },
+  ])
+  Floor { ..floor, spaces }
+}
+
+fn sorted_findings(world: World) -> List<Finding>? {
+  (try findings_in(world)).sorted_by(finding => place_of(finding.measurement))
+}
+
+type Sliver = Int where 1 <= it <= 1776
+
+test "recutting the proposal and the older building changes no finding" (
+  seed: u64,
+  first: Sliver,
+  second: Sliver,
+) {
+  world = World(seed)
+  older = world.site.older.map(plan => OlderPlan { ..plan, building: recut(plan.building, first) })
+  redrawn = World { ..with_older(world, older), proposal: recut(world.proposal, second) }
+
+  // Uses are listed in the order that their floor is met, which a cut may change.
+  expect sorted_findings(redrawn) == sorted_findings(world)
+}
+
 // The model doesn't say what order the findings or a ratio's rules come in.
 fn in_order(all: [Judged]) -> List<Judged> {
   all
@@ -75,16 +119,7 @@ fn in_order(all: [Judged]) -> List<Judged> {
       measurement: with_sorted_rules(each.measurement),
       before: each.before.map(earlier => with_sorted_rules(earlier)),
     })
-    .sorted_by(each => {
-      subject = each.measurement.subject
-      (
-        Int(subject.kind),
-        subject.source else "",
-        subject.boundary else 0,
-        subject.use else "",
-        Int(each.measurement.scope),
-      )
-    })
+    .sorted_by(each => place_of(each.measurement))
 }
 
 fn with_sorted_rules(found: Measurement) -> Measurement {
