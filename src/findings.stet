@@ -26,7 +26,7 @@ pub data Measurement {
   measured: Amount,
   limit: Amount,
   leeway: Leeway = :nothing,
-  grants: List<Grant> = [],  // These are already in `limit`.
+  grants: List<Grant> = [],  // These are in `limit`, except what a ratio loses to a stricter row.
   levels: List<Int> = [],    // The floors that break the limit, unless it's a ratio.
 }
 

@@ -221,8 +221,19 @@ fn setback_bounds(
   }
 }
 
-spec fn has_some(areas: Map<Name, Fraction>, use: Name) -> Bool {
-  areas.get(use) is some(area) and area.top() > 0
+// Whether each of these parts of a stack has been added up, if its use is restricted.
+spec fn are_added(
+  parts: [Part],
+  stack: Stack,
+  rule: UseRule,
+  areas: Map<Name, Fraction>,
+  users: Map<Name, List<Part>>,
+) -> Bool {
+  stack.ground.is_empty() or every part in parts {
+    if rule.restricts(part.use) {
+      users.has(part.use) and areas.get(part.use) is some(area) and area.top() > 0
+    }
+  }
 }
 
 fn restricted_uses(stacks: [Stack], district: Text, rule: UseRule) -> List<Measurement> {
@@ -240,32 +251,14 @@ fn restricted_uses(stacks: [Stack], district: Text, rule: UseRule) -> List<Measu
 
   var areas = Map<Name, Fraction>(), users = Map<Name, List<Part>>()
   for at, stack in stacks {
-    invariant every done in stacks[..at] {
-      every part in done.parts {
-        done.ground.is_empty()
-          or not rule.restricts(part.use)
-          or (users.has(part.use) and has_some(areas, part.use))
-      }
-    }
-
+    invariant every done in stacks[..at] { are_added(done.parts, done, rule, areas, users) }
     invariant every _, area in areas { area.top() >= 0 }
 
     for part_at, part in stack.parts {
-      invariant every use, _ in users { rule.restricts(use) }
+      invariant every done in stacks[..at] { are_added(done.parts, done, rule, areas, users) }
       invariant every _, area in areas { area.top() >= 0 }
-      invariant every done in stacks[..at] {
-        every other in done.parts {
-          done.ground.is_empty()
-            or not rule.restricts(other.use)
-            or (users.has(other.use) and has_some(areas, other.use))
-        }
-      }
-
-      invariant every other in stack.parts[..part_at] {
-        stack.ground.is_empty()
-          or not rule.restricts(other.use)
-          or (users.has(other.use) and has_some(areas, other.use))
-      }
+      invariant are_added(stack.parts[..part_at], stack, rule, areas, users)
+      invariant every use, _ in users { rule.restricts(use) }
 
       if rule.verdict(part.use) is :allowed { continue }
       edit area = areas.get_or_insert(part.use, Fraction(0))

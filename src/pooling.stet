@@ -26,6 +26,7 @@ spec fn least(numbers: [Int]) -> Int {
   if numbers.size == 1 { last } else { min(least(numbers[..numbers.size - 1]), last) }
 }
 
+// The lowest ratio of all the rows that cover a piece of land.
 pub spec fn lowest(lot: Lot, land: Land, kind: Kind, is_permitted: Bool) -> Int {
   claim every district in lot.districts {
     every row in rows_for(lot, district, kind) {

@@ -13,8 +13,7 @@ import ./rules { District, Kind, Limit }
 
 part proofs/promises
 
-// Each part has a line, and each exemption takes off its floor up to its cap. No bonus raises a
-// cap.
+// Each part has a line, and each exemption takes off its floor up to a cap that no bonus raises.
 pub spec fn is_ledger_of(lines: [Line], lot: Lot, parts: [Part]) -> Bool {
   exemptions = lot.rules.tables.exemptions
   lines.map(line => line.part) == parts
@@ -22,7 +21,8 @@ pub spec fn is_ledger_of(lines: [Line], lot: Lot, parts: [Part]) -> Bool {
     and ledger.keeps_caps(exemptions, parts, pooling.pooled(lot, :floor_area, false), lines)
 }
 
-// Whether the limit and the ceiling for a permission are the table's, with the offers' bonuses.
+// Whether the limit and the ceiling for a permission are the table's, with the offers' bonuses. A
+// ratio may lose some of a bonus to a stricter row, so it's only held between two bounds.
 pub spec fn has_its_limit(found: Measurement, lot: Lot, offers: [Offer]) -> Bool {
   kind = found.subject.kind
   if kind is not :floor_area | :coverage { return ordinance.is_by_table(found, lot, offers) }
@@ -70,6 +70,7 @@ pub spec fn has_its_total(found: Measurement, lines: [Line], covered: Int) -> Bo
   }
 }
 
+// Every building has these three, even one with no floor.
 pub spec fn has_totals(all: [Measurement]) -> Bool {
   all.any(found => found.subject.kind is :floor_area)
     and all.any(found => found.subject.kind is :coverage)
@@ -109,7 +110,7 @@ pub spec fn is_of(
     }
 }
 
-// With the kept floor first in line for the exemptions' caps, none of the new floor is counted.
+// The exemptions' caps can be shared out so that none of the new floor is counted.
 pub spec fn counts_no_new_floor(lot: Lot, older: Older, parts: [Part]) -> Bool {
   any portions: Portions, lines: List<Line> {
     divides(portions, lot, older, :floor_area, parts)

@@ -147,6 +147,7 @@ pub fn covered_area(rectangles: [Rectangle]) -> Amount {
   total
 }
 
+// Whether the masks, together, cover all of the rectangles.
 pub fn are_covered(rectangles: [Rectangle], masks: [Rectangle]) -> Bool {
   claim if result {
     every rectangle in rectangles {

@@ -25,6 +25,7 @@ pub data Survey {
   measurements: List<Measurement>,
 }
 
+// `covered` is the building's footprint.
 pub spec fn Survey.are_sound(self, all: [Measurement], lot: Lot, covered: Int) -> Bool {
   every found in all {
     has_its_limit(found, lot, @offers) and has_its_total(found, @ledger, covered)
@@ -93,12 +94,14 @@ fn Survey.adds_counted_floor(self, lot: Lot, older: Older) -> Bool {
   ledger.counted(lines[portions.kept.size..]) > 0
 }
 
+// Whether any new floor stands over ground that no kept floor does.
 fn covers_new_ground(portions: Portions) -> Bool {
   claim result or promises.is_under_kept_floor(portions)
 
   not rectangles.are_covered(shadows(portions.new), shadows(portions.kept))
 }
 
+// Whether these are the two portions' measurements, each marked as its own.
 spec fn Survey.is_apart(self, all: [Measurement], lot: Lot, portions: Portions) -> Bool {
   every kind: Kind {
     own = all.filter(found => found.subject.kind == kind)

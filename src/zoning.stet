@@ -1,7 +1,7 @@
 // The library's front door. Read a `Rules`, a `Lot` and a `Building`, and then call `check`.
 import ./bonuses { Offer }
 import ./building { Building, footprint, total_area }
-import ./findings { Finding }
+import ./findings { Finding, Measurement }
 import ./input { Invalid }
 import ./ledger { Line }
 import ./lot { Lot }
@@ -20,6 +20,10 @@ pub data Assessment {
   offers: List<Offer>,
 }
 
+spec fn Assessment.measurements(self) -> [Measurement] {
+  @findings.map(finding => finding.measurement)
+}
+
 pub fn check(rules: Rules, lot: Lot, proposal: Building) -> Assessment fails Invalid {
   // The lot's limits come from the table that it was read with, so no other table gets an answer.
   claim if lot.rules != rules { fails }
@@ -31,12 +35,11 @@ pub fn check(rules: Rules, lot: Lot, proposal: Building) -> Assessment fails Inv
         == total_area(proposal.parts)
   }
 
+  // No exemption passes its cap.
   claim if succeeds { is_ledger_of(result.ledger, lot, proposal.parts) }
 
   // The ledger's counted total is what's judged, and so are coverage and the lot line.
-  claim if succeeds {
-    has_totals(result.findings.map(finding => finding.measurement))
-  }
+  claim if succeeds { has_totals(result.measurements()) }
 
   claim if succeeds {
     every finding in result.findings {
@@ -56,22 +59,12 @@ pub fn check(rules: Rules, lot: Lot, proposal: Building) -> Assessment fails Inv
 
   // Floor that's marked as kept, which is all that can be protected, was the older building's.
   claim if succeeds {
-    marks_only_older_floor(
-      result.findings.map(finding => finding.measurement),
-      lot,
-      result.offers,
-      proposal.parts,
-    )
+    marks_only_older_floor(result.measurements(), lot, result.offers, proposal.parts)
   }
 
   // So protection shelters no new floor, and no rule is skipped for any of the floor.
   claim if succeeds {
-    skips_no_rule(
-      result.findings.map(finding => finding.measurement),
-      lot,
-      result.offers,
-      proposal.parts,
-    )
+    skips_no_rule(result.measurements(), lot, result.offers, proposal.parts)
   }
 
   // What a finding is weighed against is a measurement of the older building.
