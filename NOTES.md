@@ -11,7 +11,8 @@ The spec is a short brief. These are the choices most likely to need a planner's
 - **May an older building trade one violation for another of the same size?** Here it can't. Floor
   that is moved or rebuilt at another level is new, and has to meet today's rules.
 - **Do a bonus and a special permission add up?** Here they don't. The ceiling for a permission
-  stays where the table puts it.
+  stays where the table puts it. On a split lot, though, each piece of land takes the better of the
+  two, so one zone's bonus and another's permission do add up in the pooled ceiling.
 
 ## Rules that must always hold
 1. Every square meter of my floor is counted or exempted exactly once.
@@ -57,6 +58,7 @@ The spec is a short brief. These are the choices most likely to need a planner's
 - All the spaces for one bonus are added up, against one `min_area` and one cap. Different bonuses
   that name the same limit add up, each to its own cap.
 - A bonus to a ratio is spread evenly over its district's land, and is lost where another is stricter.
+  The report gives all that it earned, even if some is lost.
 
 ### Older buildings
 - Floor is kept if older floor was in the same place, at the same height, with a ceiling no lower.

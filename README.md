@@ -80,29 +80,54 @@ This is the whole building as it would stand, including whatever is kept of an o
 | `public_spaces?` | `bonus`, `x`, `y`, `width` and `depth` |
 
 ## What's proved, and what's only tested
+The proofs are about what `zoning.check` returns, and its claims are in src/zoning.stet. They take
+the lot's geometry as given: how much land is in each district, which land is under a rectangle, and
+which boundaries are fronts, sides and rears. They don't say that `check` gives an answer. That it
+does for good files, and refuses mistakes, is only tested, except that it's proved to refuse a lot
+that was read with another rule table.
+
 **Floor is counted or exempted exactly once.** It's proved that an accepted building has no spaces
-that overlap on a floor, that the ledger has one line for each space, that counted and exempt floor
-add up to the floor that was drawn, and that only an exemption for a space's use and level exempts
-any of it. The exemptions' caps, and carrying the total to the floor area finding, are only tested.
+that overlap on a floor, that the ledger has one line for each space, and that counted and exempt
+floor add up to the floor that was drawn. A space takes the first exemption for its use and level,
+and each exemption takes off all the floor that's under it, up to its cap. There's always a floor
+area finding, and it measures the ledger's counted total. Which spaces get a cap that runs out is
+only tested.
 
 **A protected violation is never new or larger.** It's proved that a finding is protected only if it's
 marked as kept floor, and the older building's measurement of the same thing broke its limit by at
-least as much. It's also proved that, given the older floor that a space may replace, each square
-millimeter of the space is kept just if that floor was there, at the same height, and is otherwise
-new. Choosing that older floor, measuring the two portions and marking them are only tested.
+least as much. It's marked as kept only for a kind of limit that the site protects, and only if:
+- for a height, a setback or a use, it measures just the square millimeters that the older building
+  had, at the same height, and for a use with the same use. All other floor is judged as new.
+- for floor area, the exemptions have room for all of the new floor.
+- for coverage, all the ground that's covered is under floor that the older building had.
 
-**A bonus stays within its cap and its limit.** It's proved that a limit is granted something only by
-the bonuses that name it, and that each grant is what the public space earns at its rate, up to the
-cap. Measuring the open space, and adding the grants to the limit, are only tested.
+**A bonus stays within its cap and its limit.** It's proved that no finding's limit is relaxed by more
+than the caps of the bonuses that name its rows, whatever public space is offered. A height or a
+setback is relaxed by just what those bonuses earn at their rates. Floor area and coverage are raised
+by no more than that, and just how much of it they get is only tested. So are measuring the open
+space, and refusing a table in which two bonuses or two limits have the same id.
+
+**No rule is skipped.** It's proved that all floor gets a finding for each height, setback and use
+that restricts it, in each district that it stands in, with that rule's limit and its ceiling for a
+permission, on the right street. A height's finding reaches the top of that floor, and a restricted
+use always has an excess. Before any bonus, the limits on floor area and coverage are what the land
+earns at its lowest ratios, rounded down, and a ceiling is never higher than the table's plus the
+bonuses. These are only tested: the distance to a boundary, the ground that's covered, the area of a
+use or of floor outside the lot, that a height isn't overstated, the floors that a finding lists, and
+the rules that a ratio or a use cites.
 
 **The verdict.** It's proved that the answer is "allowed" just if every finding is within its limit or
 protected, and that an excess is sent for special permission only within the ceiling for that.
-Whether every limit gets a finding, with the right numbers, is only tested.
 
 The geometry of lots, zones and boundaries, the reading of the files and the reports are only
-tested. One test compares the whole check with a model that walks over square meters, on generated
-split lots with overlays, bonuses and older buildings. Slanted lines are tested against exact sums.
-Overflow and indexes are checked at run time.
+tested. src/model.tests is a plain model that counts small triangles, and every number, floor and rule
+of every finding is compared with it. The comparison is on made-up rule tables, on lots with notches,
+cut corners and up to three streets, with overlays, bonuses and older buildings. Its lines are square
+or at 45 degrees, and other slants are tested against exact sums.
+
+Adding, multiplying, dividing, comparing and rounding fractions are proved exact. It's checked at run
+time that reducing one leaves no remainder and that each piece of land has some area, and so are
+overflow and indexes.
 
 The examples take a few milliseconds. A tower of 4,040 different spaces, with an older one as large,
 on a lot with 200 corners, takes about 10 seconds.
