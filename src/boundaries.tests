@@ -83,3 +83,12 @@ test "the tolerances hold to the millimeter" {
 test "a very short boundary is a front only if most of it is on the street" {
   expect is_front(0, 301, edge_length: 600) and not is_front(0, 300, edge_length: 600)
 }
+
+test "a boundary that drifts away from its street is refused, and isn't taken for a side" {
+  // Boundary 2 is 20 m long, and its far end is 20 cm from the street.
+  expect roles([(0, 0), (50, 0), (250, 2), (250, 300), (0, 300)], [south]) fails Invalid { .. }
+}
+
+test "a line that doubles back doesn't make a front of the half that it misses" {
+  expect roles(lot, [street("south", 8, [(0, 0), (50, 0), (0, 0)])]) fails Invalid { .. }
+}
