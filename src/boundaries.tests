@@ -1,3 +1,4 @@
+import random
 import ./geometry { Point, segments_through }
 
 // These tests are drawn in decimeters.
@@ -91,4 +92,69 @@ test "a boundary that drifts away from its street is refused, and isn't taken fo
 
 test "a line that doubles back doesn't make a front of the half that it misses" {
   expect roles(lot, [street("south", 8, [(0, 0), (50, 0), (0, 0)])]) fails Invalid { .. }
+}
+
+// Walks along a boundary on the x axis, and counts the millimeters that have the line within 10 cm
+// to their left or right.
+fn walked(length: Int, line: [(Int, Int)]) -> Int {
+  var count = 0
+  for x in 0..length {
+    for at in 1..line.size {
+      ((x0, y0), (x1, y1)) = (min(line[at - 1], line[at]), max(line[at - 1], line[at]))
+      if x0 <= x < x1 and (y0 * (x1 - x) + y1 * (x - x0)).abs() <= 100 * (x1 - x0) {
+        count += 1
+        break
+      }
+    }
+  }
+
+  count
+}
+
+type Reading = front | not_front | refused
+
+fn reading_of(edge: Segment, line: [Point]) -> Reading {
+  wandering = Street { name: "south", width: 8000, line: segments_through(line) }
+  is_on = wandering.runs_along(edge, 1) catch _ { return :refused }
+  if is_on { :front } else { :not_front }
+}
+
+test "a street that wanders near a boundary is judged as a walk along the boundary would be" (
+  seed: u64,
+) {
+  var rng = random.new(seed)
+
+  // Multiples of 5 mm stay whole when they're turned by a 3-4-5 triangle.
+  (cos, sin) = [(5, 0), (3, 4), (-4, 3), (0, -5)][rng.below(4)]
+  for _ in 0..10 {
+    length = 5 * rng.between(400, 1000)
+    line = List.filled_by(
+      rng.between(2, 5),
+      _ => (5 * rng.between(-400, 1400), 5 * rng.between(-40, 40)),
+    )
+    on_street = walked(length, line)
+
+    // The walk may be out by a millimeter wherever the line comes or goes.
+    if min((on_street - 500).abs(), (length - on_street - 500).abs()) <= 10 { continue }
+    turned = (line + [(length, 0)]).map(((x, y)) => Point {
+      x: (x * cos - y * sin) / 5,
+      y: (x * sin + y * cos) / 5,
+    })
+
+    edge = Segment { from: Point { x: 0, y: 0 }, to: turned[line.size] }
+    expected: Reading = if on_street < 500 {
+      :not_front
+    } else if length - on_street < 500 {
+      :front
+    } else {
+      :refused
+    }
+
+    expect (length, line, reading_of(edge, turned[..line.size])) == (length, line, expected)
+  }
+}
+
+test "a small step in the frontage is part of the front" {
+  stepped = [(0, 0), (50, 0), (50, 1), (100, 1), (100, 200), (0, 200)]
+  expect roles(stepped, [south]) == "south south south side rear side"
 }
