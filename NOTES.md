@@ -28,6 +28,7 @@ The spec is a short brief. These are the choices most likely to need a planner's
 ### Boundaries
 - A boundary is a front if a street's line runs along it, within 10 cm, for all but half a meter. One
   that's only partly on a street is refused, as are a street that's on no boundary and a lot with none.
+  So is one that leaves a street's line at under about 11 degrees, unless the line bends or ends there.
 - A boundary on two streets' lines, such as a cut corner, fronts the wider.
 - A rear faces away from the widest street, by less than 45 degrees. Of two as wide, the first listed
   counts. Every other boundary is a side.

@@ -1,5 +1,6 @@
 // Sorts a lot's boundaries into fronts, sides and rears.
-import ./geometry { Outline, Segment }
+import arrays
+import ./geometry { Outline, Point, Segment }
 import ./input { Invalid }
 import ./units { Amount, Unit }
 
@@ -18,24 +19,65 @@ const survey_tolerance = 100
 // little short. So this much of a boundary doesn't decide whether it's a front.
 const end_tolerance = 500
 
-// The length over which two segments run together.
-fn shared_length(a: Segment, b: Segment) -> Amount {
-  if a.bounds().gap(b.bounds()) > survey_tolerance { return 0 }
-  contacts = [a.from, a.to].filter(end => b.distance_to(end) <= survey_tolerance)
-    + [b.from, b.to].filter(end => a.distance_to(end) <= survey_tolerance)
-  contacts.flat_map(one => contacts.map(other => one.distance_to(other))).max() else 0
+// A point as it's seen from a boundary: how far along it, and how far to its left.
+data Offset { along: Amount, across: Amount }
+
+fn offset_from(edge: Segment, length: Amount, point: Point) -> Offset {
+  if point == edge.from { return Offset { along: 0, across: 0 } }
+  ray = Segment { from: edge.from, to: point }
+  Offset { along: edge.dot(ray) / length, across: edge.cross(ray) / length }
+}
+
+// From where to where a piece of a street's line is within the tolerance of an edge's endless line.
+fn stretch_beside(edge: Segment, length: Amount, piece: Segment) -> (Amount, Amount)? {
+  (from, to) = (offset_from(edge, length, piece.from), offset_from(edge, length, piece.to))
+  if min(from.across, to.across) > survey_tolerance { return none }
+  if max(from.across, to.across) < -survey_tolerance { return none }
+
+  // An end that's too far away slides along the piece until it's near enough.
+  ends = arrays.map([from, to], end => {
+    slide = end.across.clamp(-survey_tolerance, survey_tolerance) - end.across
+    if slide == 0 { return end.along }
+    end.along + slide * (to.along - from.along) / (to.across - from.across)
+  })
+
+  (min(ends[0], ends[1]), max(ends[0], ends[1]))
+}
+
+// How much of an edge has the street's line within the tolerance, to its left or its right.
+fn Street.length_beside(self, edge: Segment, length: Amount) -> Amount {
+  near = @line.filter(piece => edge.bounds().gap(piece.bounds()) <= survey_tolerance)
+
+  // A small step in the frontage is on the street, though it's square to the line.
+  if near.any(
+    piece => [edge.from, edge.to].all(end => piece.distance_to(end) <= survey_tolerance)
+  ) {
+    return length
+  }
+
+  var total: Amount = 0
+  var reached: Amount = 0
+  for (start, end) in near.filter_map(piece => stretch_beside(edge, length, piece)).sorted() {
+    (from, to) = (max(start, reached), min(end, length))
+    if from < to {
+      total += to - from
+      reached = to
+    }
+  }
+
+  total
 }
 
 fn Street.runs_along(self, edge: Segment, number: Int) -> Bool fails Invalid {
   length = edge.from.distance_to(edge.to)
-  along = @line.sum(piece => shared_length(edge, piece))
+  along = @length_beside(edge, length)
   if length - along <= end_tolerance { return 2 * along > length }
   if along <= end_tolerance { return false }
 
   // Either answer would drop a setback from part of this boundary.
   fail Invalid {
     message: "only {Unit.length.show(along)} of boundary {number} is on \"{@name}\". "
-      + "Add a corner to the outline where the street leaves it",
+      + "Correct the street's line, or add a corner to the outline where the street leaves it",
   }
 }
 

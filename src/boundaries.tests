@@ -57,7 +57,8 @@ test "a street may miss by 10 cm, and no more" {
 test "a street that ends partway along a boundary needs a corner there" {
   lane = street("lane", 4, [(-500, 0), (40, 0)])
   expect roles(lot, [lane]) fails Invalid {
-    message: `only 4 m of boundary 1 is on "lane". Add a corner to the outline where the street leaves it`,
+    message: `only 4 m of boundary 1 is on "lane". `
+      + "Correct the street's line, or add a corner to the outline where the street leaves it",
   }
 
   expect roles([(0, 0), (40, 0), (100, 0), (100, 200), (0, 200)], [lane])
