@@ -97,3 +97,25 @@ test "a grid rounds to the nearest millimeter, and refuses a point that's out of
     message: "a point is over 20,000 km from the grid's origin",
   }
 }
+
+// The districts of each piece of a lot whose street is slanted, with a grid along that street.
+fn districts_on_grid(zones: Str) -> Text {
+  site = `{"outline": [[0, 0], [20, 7], [20, 30], [0, 30]], `
+    + `"grid": {"origin": [0, 0], "toward": [20, 7]}, `
+    + `"streets": [{"name": "Main", "width": 8, "line": [[0, 0], [20, 7]]}], "zones": [`
+    + zones
+    + `]}`
+  lot = Lot.read(Rules.read(tables), site) catch e { return e.message }
+  lot.lands.map(land => land.districts.join("+")).join(", ")
+}
+
+test "a grid gives none of the lot to a zone that only touches it" {
+  behind = `{"name": "C", "outline": [[-50, 30], [50, 30], [50, 60], [-50, 60]]}`
+  expect districts_on_grid(`{"name": "R"}, ` + behind) == "R"
+}
+
+test "a grid leaves no land unzoned, where two zones divide the lot exactly" {
+  front = `{"name": "C", "outline": [[0, 0], [20, 7], [20, 15], [0, 15]]}`
+  back = `{"name": "R", "outline": [[0, 15], [20, 15], [20, 30], [0, 30]]}`
+  expect districts_on_grid("{front}, {back}") == "C, R"
+}
