@@ -1,3 +1,5 @@
+import ./worlds { World }
+
 const tables = `
   {"uses": [],
    "zones": [{"name": "R", "uses": {"cite": "1"}}, {"name": "C", "uses": {"cite": "2"}}],
@@ -118,4 +120,20 @@ test "a grid leaves no land unzoned, where two zones divide the lot exactly" {
   front = `{"name": "C", "outline": [[0, 0], [20, 7], [20, 15], [0, 15]]}`
   back = `{"name": "R", "outline": [[0, 15], [20, 15], [20, 30], [0, 30]]}`
   expect districts_on_grid("{front}, {back}") == "C, R"
+}
+
+type MapMillimeters = Int where 1 <= it <= 30_000
+
+test "a grid, however it's turned, puts the land in the same districts as the map does" (
+  seed: u64,
+  run: MapMillimeters,
+  rise: MapMillimeters,
+) {
+  // The second grid is slanted even if the numbers that were drawn are round.
+  toward = each((run, rise), (-run - 7001, rise + 3001))
+  grid = Grid { origin: (0, 0), toward: (Coordinate.units(toward.0), Coordinate.units(toward.1)) }
+  world = World(seed)
+  rules = Rules(world.tables)
+  expect Lot(rules, Site { ..world.site, grid }).lands.map(land => land.districts)
+    == Lot(rules, world.site).lands.map(land => land.districts)
 }
