@@ -47,6 +47,7 @@ The spec is a short brief. These are the choices most likely to need a planner's
 ### Zones and exemptions
 - A lot is checked only against the rule table that it was read with. Any other table is refused.
 - Land under two zones' outlines obeys both. A zone or an overlay that misses the lot is ignored.
+- Outlines that share a line on the map still share it on a `grid`.
 - All land needs a floor area limit and a coverage limit, or the check is refused.
 - A space takes the first exemption that fits it, and whatever is over that one's cap is counted. The
   spaces that are listed first get the cap, with floors before basements.

@@ -110,6 +110,32 @@ fn Segment.meets(self, other: Segment) -> Bool {
     and other.side_of(@from) * other.side_of(@to) <= 0
 }
 
+fn Segment.has(self, point: Point) -> Bool {
+  dot = Bounds { left: point.x, front: point.y, right: point.x, back: point.y }
+  @bounds().gap(dot) <= 0 and @side_of(point) == 0
+}
+
+// Where two segments cross, if that's at one point, and on whole millimeters.
+fn Segment.crossing(self, other: Segment) -> Point? {
+  if not @meets(other) or @cross(other) == 0 { return none }
+  way = other.to.spot().minus(other.from.spot())
+  share = other.from.spot().minus(@from.spot()).cross(way).over(Fraction(@cross(other)))
+  spot = @from.spot().toward(@to.spot(), share)
+  point = Point { x: Position(spot.x.floor()), y: Position(spot.y.floor()) }
+  if point.spot() == spot { point } else { none }
+}
+
+// The points where these segments end or cross.
+pub fn joints(segments: [Segment]) -> List<Point> {
+  var found = Set<Point>()
+  for at, segment in segments {
+    found.extend([segment.from, segment.to])
+    found.extend(segments[..at].filter_map(earlier => earlier.crossing(segment)))
+  }
+
+  found.keys()
+}
+
 // Joins each point to the next, and skips a point that repeats the one before it.
 pub fn segments_through(points: [Point]) -> List<Segment> {
   var segments = List<Segment>()
@@ -148,6 +174,16 @@ pub fn Outline.new(name: Str, corners: [Point]) -> Outline fails Invalid {
   }
 
   Outline { edges }
+}
+
+pub fn Outline.bounds(self) -> Bounds { enclose(@edges.map(edge => edge.bounds())) }
+
+// The corners, in order, with one more at each of these points that's partway along an edge.
+pub fn Outline.corners(self, extra: [Point]) -> List<Point> {
+  @edges.flat_map(edge => {
+    between = extra.filter(point => edge.has(point) and point != edge.from and point != edge.to)
+    [edge.from] + between.sorted_by(point => edge.dot(Segment { from: edge.from, to: point }))
+  })
 }
 
 // The spot mustn't be on an edge. This counts the edges that pass on its right.

@@ -57,8 +57,8 @@ pub spec fn has_land_in(lands: [Land], district: District) -> Bool {
   lands.any(land => land.districts.has(district.name))
 }
 
-fn Grid.place(self, corner: Corner) -> Point fails Invalid {
-  offset = (F64(corner.0.units - @origin.0.units), F64(corner.1.units - @origin.1.units))
+fn Grid.place(self, point: Point) -> Point fails Invalid {
+  offset = (F64(point.x - @origin.0.units), F64(point.y - @origin.1.units))
   axis = (F64(@toward.0.units - @origin.0.units), F64(@toward.1.units - @origin.1.units))
   length = (axis.0 * axis.0 + axis.1 * axis.1).sqrt()
   Point {
@@ -73,16 +73,26 @@ fn nearest(millimeters: F64) -> Position fails Invalid {
     else fail Invalid { message: "a point is over 20,000 km from the grid's origin" }
 }
 
-fn Site.points(self, corners: [Corner]) -> List<Point> fails Invalid {
-  corners.map(corner => match @grid {
-    some(grid) => grid.place(corner)
-    none => Point { x: corner.0.units, y: corner.1.units }
-  })
+fn points(corners: [Corner]) -> List<Point> {
+  corners.map(corner => Point { x: corner.0.units, y: corner.1.units })
 }
 
-data Shape { name: Text, outline: Outline? }
+// Moves a point from the map to the building's grid.
+fn Site.place(self, point: Point) -> Point fails Invalid {
+  if @grid is some(grid) { grid.place(point) } else { point }
+}
 
-fn Site.shapes(self, kind: Str, regions: [Region], known: [District]) -> List<Shape> fails Invalid {
+// Moves an outline too, with a corner at each of the joints that's on it.
+fn Site.place_outline(self, label: Str, outline: Outline, joints: [Point]) -> Outline
+    fails Invalid {
+  if @grid is none { return outline }
+  Outline(label, outline.corners(joints).map(corner => @place(corner)))
+}
+
+// `label` names it in a refusal.
+data Shape { name: Text, label: Text, outline: Outline? }
+
+fn shapes_of(kind: Str, regions: [Region], known: [District]) -> List<Shape> fails Invalid {
   regions.map(region => {
     label = "the {kind} \"{region.name}\""
     if not known.any(district => district.name == region.name) {
@@ -91,9 +101,14 @@ fn Site.shapes(self, kind: Str, regions: [Region], known: [District]) -> List<Sh
 
     Shape {
       name: region.name,
-      outline: region.outline.map(drawn => Outline(label, @points(drawn))),
+      label,
+      outline: region.outline.map(drawn => Outline(label, points(drawn))),
     }
   })
+}
+
+fn Site.place_shape(self, shape: Shape, joints: [Point]) -> Shape fails Invalid {
+  Shape { ..shape, outline: shape.outline.map(drawn => @place_outline(shape.label, drawn, joints)) }
 }
 
 fn drawn_over(shapes: [Shape], patch: Patch) -> List<Text> {
@@ -131,6 +146,24 @@ fn divide(outline: Outline, zones: [Shape], overlays: [Shape]) -> List<Land> fai
   groups.map((districts, pieces) => Land(districts, pieces)).sorted_by(land => land.districts)
 }
 
+// A grid rounds every corner, which would pull apart two outlines that share a line but not its
+// ends, and leave a sliver in the wrong zone or in none. So each first gets a corner wherever
+// another meets it. The land may then differ from the boundaries by about a millimeter.
+fn Site.lands(self, rules: Rules, mapped: Outline) -> List<Land> fails Invalid {
+  zones = shapes_of("zone", @zones, rules.tables.zones)
+  overlays = shapes_of("overlay", @overlays, rules.tables.overlays)
+  box = mapped.bounds()
+  near = (zones + overlays)
+    .filter_map(shape => shape.outline)
+    .flat_map(drawn => drawn.edges.filter(edge => edge.bounds().gap(box) <= 0))
+  joints = geometry.joints(mapped.edges + near)
+  divide(
+    @place_outline("the lot", mapped, joints),
+    zones.map(zone => @place_shape(zone, joints)),
+    overlays.map(overlay => @place_shape(overlay, joints)),
+  )
+}
+
 pub fn Lot.new(rules: Rules, site: Site) -> Lot fails Invalid {
   claim if succeeds { result.rules == rules }
   claim if succeeds {
@@ -139,18 +172,15 @@ pub fn Lot.new(rules: Rules, site: Site) -> Lot fails Invalid {
   }
 
   input.refuse_repeats("street", site.streets.map(street => street.name))
-  outline = Outline("the lot", site.points(site.outline))
+  mapped = Outline("the lot", points(site.outline))
+  outline = site.place_outline("the lot", mapped, [])
   streets = site.streets.map(street => Street {
     name: street.name,
     width: street.width.units,
-    line: segments_through(site.points(street.line)),
+    line: segments_through(points(street.line).map(point => site.place(point))),
   })
 
-  lands = divide(
-    outline,
-    site.shapes("zone", site.zones, rules.tables.zones),
-    site.shapes("overlay", site.overlays, rules.tables.overlays),
-  )
+  lands = site.lands(rules, mapped)
   Lot {
     rules,
     boundaries: boundaries.identify(outline, streets),

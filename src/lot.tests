@@ -92,10 +92,10 @@ test "two streets can't share a name" {
 
 test "a grid rounds to the nearest millimeter, and refuses a point that's out of its reach" {
   diagonal_grid = Grid { origin: (0, 0), toward: (1, 1) }
-  expect diagonal_grid.place((0.001, 0)) == Point { x: 1, y: -1 }
-  expect diagonal_grid.place((0.002, 0)) == Point { x: 1, y: -1 }
+  expect diagonal_grid.place(Point { x: 1, y: 0 }) == Point { x: 1, y: -1 }
+  expect diagonal_grid.place(Point { x: 2, y: 0 }) == Point { x: 1, y: -1 }
   far_grid = Grid { origin: (-10_000_000, -10_000_000), toward: (0, 0) }
-  expect far_grid.place((10_000_000, 10_000_000)) fails Invalid {
+  expect far_grid.place(Point { x: 10_000_000_000, y: 10_000_000_000 }) fails Invalid {
     message: "a point is over 20,000 km from the grid's origin",
   }
 }

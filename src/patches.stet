@@ -104,7 +104,7 @@ fn cut_along(take whole: List<Patch>, outline: Outline) -> List<Patch> {
 
 // Cuts the ground inside `whole` into patches that no edge of `others` passes through.
 pub fn cut_up(whole: Outline, others: [Outline]) -> List<Patch> {
-  box = patch_filling(geometry.enclose(whole.edges.map(edge => edge.bounds())))
+  box = patch_filling(whole.bounds())
   var pieces = cut_along([box], whole).filter(piece => piece.is_inside(whole))
   for outline in others { pieces = cut_along(pieces, outline) }
   pieces
