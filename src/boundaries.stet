@@ -49,11 +49,11 @@ fn Street.length_beside(self, edge: Segment, length: Amount) -> Amount {
   near = @line.filter(piece => edge.bounds().gap(piece.bounds()) <= survey_tolerance)
 
   // A small step in the frontage is on the street, though it's square to the line.
-  if near.any(
-    piece => [edge.from, edge.to].all(end => piece.distance_to(end) <= survey_tolerance)
-  ) {
-    return length
-  }
+  is_small_step = length <= end_tolerance
+    and near.any(
+      piece => [edge.from, edge.to].all(end => piece.distance_to(end) <= survey_tolerance)
+    )
+  if is_small_step { return length }
 
   var total: Amount = 0
   var reached: Amount = 0

@@ -155,6 +155,12 @@ test "a street that wanders near a boundary is judged as a walk along the bounda
   }
 }
 
+test "a line that passes 10 cm by less than a millimeter is off the boundary from there" {
+  // It's 97.4 mm from one end, and 100.8 mm from the other.
+  edge = Segment { from: Point { x: 0, y: 0 }, to: Point { x: 1683, y: 2244 } }
+  expect reading_of(edge, [Point { x: -1255, y: -1515 }, Point { x: 3702, y: 5111 }]) == :refused
+}
+
 test "a small step in the frontage is part of the front" {
   stepped = [(0, 0), (50, 0), (50, 1), (100, 1), (100, 200), (0, 200)]
   expect roles(stepped, [south]) == "south south south side rear side"
