@@ -55,3 +55,18 @@ test "no excess is left out of the report" (seed: u64) {
   expect sizes.join(" ")
     == excesses.map(found => found.subject.kind.unit.number(found.excess())).join(" ")
 }
+
+test "an exemption is cited from the table that the building was checked against" {
+  plot = site(c_then_r)
+  assessment =
+    assess(plot, Plan { floors: [], basements: floors(1, [space("parking", 5, 5, 5, 5)]) })
+  amended = Rules.read(
+    town.replace(
+      `"exemptions": [`,
+      `"exemptions": [{"id": "stall", "uses": ["shop"], "cite": "E 0"}, `,
+    )
+  )
+  page = text(amended, Lot.read(Rules.read(town), plot), assessment)
+  expect page.lines().filter(line => line.contains("parking"))
+    == ["  B1     parking        0      25  E 1 (garage)"]
+}
