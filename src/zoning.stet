@@ -13,11 +13,12 @@ import ./rules { Rules, Verdict }
 import ./survey { Survey, has_its_before }
 
 // There's a finding for every limit that was measured, whether or not it's met.
-pub data Assessment {
-  verdict: Verdict,
-  findings: List<Finding>,
-  ledger: List<Line>,
-  offers: List<Offer>,
+pub type Assessment {
+  pub readonly lot: Lot,  // The one that was checked, which has the rule table too.
+  pub readonly verdict: Verdict,
+  pub readonly findings: List<Finding>,
+  pub readonly ledger: List<Line>,
+  pub readonly offers: List<Offer>,
 }
 
 spec fn Assessment.measurements(self) -> [Measurement] {
@@ -27,6 +28,7 @@ spec fn Assessment.measurements(self) -> [Measurement] {
 pub fn check(rules: Rules, lot: Lot, proposal: Building) -> Assessment fails Invalid {
   // The lot's limits come from the table that it was read with, so no other table gets an answer.
   claim if lot.rules != rules { fails }
+  claim if succeeds { result.lot == lot and result.lot.rules == rules }
 
   // The ledger accounts for all of the proposal's floor, once.
   claim if succeeds {
@@ -97,6 +99,7 @@ pub fn check(rules: Rules, lot: Lot, proposal: Building) -> Assessment fails Inv
     proposal.parts,
   )
   Assessment {
+    lot,
     verdict: findings.verdict(found),
     findings: found,
     ledger: survey.ledger,
