@@ -40,12 +40,7 @@ fn run(options: Options) -> (Verdict, Text) fails Invalid {
   lot = load(options.site, source => Lot.read(rules, source))
   proposal = load(options.proposal, source => Building.read(source))
   assessment = zoning.check(rules, lot, proposal)
-  page = if options.json {
-    report_json.text(rules, lot, assessment)
-  } else {
-    report.text(rules, lot, assessment)
-  }
-
+  page = if options.json { report_json.text(assessment) } else { report.text(assessment) }
   (assessment.verdict, page)
 }
 

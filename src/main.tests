@@ -87,9 +87,8 @@ fn check_files(files: [List<u8>]) {
     tables = Rules.read(files[0])
     plot = Lot.read(tables, files[1])
     assessment = zoning.check(tables, plot, Building.read(files[2]))
-    expect report.text(tables, plot, assessment).starts_with("Verdict: {assessment.verdict.text}\n")
-    expect json.parse(report_json.text(tables, plot, assessment)).at("verdict").text()
-      == assessment.verdict.name
+    expect report.text(assessment).starts_with("Verdict: {assessment.verdict.text}\n")
+    expect json.parse(report_json.text(assessment)).at("verdict").text() == assessment.verdict.name
   } catch Invalid(_) {}
 }
 

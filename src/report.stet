@@ -7,7 +7,6 @@ import ./building { level_name }
 import ./findings { Citation, Finding, Measurement }
 import ./geometry { Point }
 import ./ledger
-import ./lot { Lot }
 import ./rules { Rules }
 import ./units { Unit }
 import ./zoning { Assessment }
@@ -158,7 +157,8 @@ fn boundary_row(boundary: Boundary) -> List<Text> {
   ]
 }
 
-pub fn text(rules: Rules, lot: Lot, assessment: Assessment) -> Text {
+pub fn text(assessment: Assessment) -> Text {
+  lot = assessment.lot
   excesses = assessment.findings.filter(finding => finding.status is not :within)
   lands: List<List<Text>> =
     lot.lands.map(land => [land.districts.join(" + "), Unit.area.show(land.area.floor())])
@@ -169,7 +169,7 @@ pub fn text(rules: Rules, lot: Lot, assessment: Assessment) -> Text {
       "Public space",
       assessment.offers.map(offer => public_space(offer, assessment.findings)),
     )
-    + section("Floor area in m²", floor_area(rules, assessment.ledger))
+    + section("Floor area in m²", floor_area(lot.rules, assessment.ledger))
     + section("Land, {Unit.area.show(lot.area().floor())} in all", aligned(lands))
     + section("Boundaries", aligned(lot.boundaries.map(boundary => boundary_row(boundary))))
 }

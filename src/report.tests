@@ -18,8 +18,7 @@ test "each excess has its size, its ceiling, its floors and every rule behind it
 
   plot =
     site(c_then_r + `, "older": {"protected": ["height"], "building": ` + json.encode(older) + "}")
-  rules = Rules.read(town)
-  expect excess_lines(text(rules, Lot.read(rules, plot), assess(plot, proposal))).lines() == [
+  expect excess_lines(text(assess(plot, proposal))).lines() == [
     "  Counted floor area: prohibited",
     "    342 m² over: measured 2142 m², maximum 1800 m²",
     "    With special permission: 1840 m²",
@@ -47,8 +46,7 @@ test "each excess has its size, its ceiling, its floors and every rule behind it
 test "no excess is left out of the report" (seed: u64) {
   world = World(seed)
   assessment = world.assess() catch _ { return }
-  rules = Rules(world.tables)
-  lines = excess_lines(text(rules, Lot(rules, world.site), assessment)).lines()
+  lines = excess_lines(text(assessment)).lines()
   sizes = lines.filter(line => line.contains(": measured ")).map(line => line.trim().cut(' ').0)
   excesses =
     assessment.findings.map(finding => finding.measurement).filter(found => found.excess() > 0)
@@ -57,16 +55,10 @@ test "no excess is left out of the report" (seed: u64) {
 }
 
 test "an exemption is cited from the table that the building was checked against" {
-  plot = site(c_then_r)
-  assessment =
-    assess(plot, Plan { floors: [], basements: floors(1, [space("parking", 5, 5, 5, 5)]) })
-  amended = Rules.read(
-    town.replace(
-      `"exemptions": [`,
-      `"exemptions": [{"id": "stall", "uses": ["shop"], "cite": "E 0"}, `,
-    )
-  )
-  page = text(amended, Lot.read(Rules.read(town), plot), assessment)
+  amended = town.replace(`"id": "garage"`, `"id": "cellar"`).replace("E 1", "E 9")
+  (tables, citation) = each((town, "E 1 (garage)"), (amended[..], "E 9 (cellar)"))
+  garage = Plan { floors: [], basements: floors(1, [space("parking", 5, 5, 5, 5)]) }
+  page = text(assess(site(c_then_r), garage, tables))
   expect page.lines().filter(line => line.contains("parking"))
-    == ["  B1     parking        0      25  E 1 (garage)"]
+    == ["  B1     parking        0      25  {citation}"]
 }

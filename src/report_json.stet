@@ -5,7 +5,6 @@ import ./building { level_name }
 import ./findings { Citation, Finding, Scope, Status }
 import ./geometry { Point }
 import ./ledger
-import ./lot { Lot }
 import ./rules { Kind, Rules, Verdict }
 import ./units { Amount, Unit }
 import ./zoning { Assessment }
@@ -96,7 +95,8 @@ fn floor_area(rules: Rules, lines: [ledger.Line]) -> FloorArea {
   }
 }
 
-pub fn text(rules: Rules, lot: Lot, assessment: Assessment) -> Text {
+pub fn text(assessment: Assessment) -> Text {
+  lot = assessment.lot
   document = Document {
     verdict: assessment.verdict,
     findings: assessment.findings.map(finding => finding_entry(finding)),
@@ -104,7 +104,7 @@ pub fn text(rules: Rules, lot: Lot, assessment: Assessment) -> Text {
       bonus: offer.bonus.id,
       open_area: number(:area, offer.area),
     }),
-    floor_area: floor_area(rules, assessment.ledger),
+    floor_area: floor_area(lot.rules, assessment.ledger),
     land: lot.lands.map(land => LandEntry {
       districts: land.districts,
       area: number(:area, land.area.floor()),

@@ -63,8 +63,7 @@ fn row_for(finding: Finding) -> Row {
 test "the JSON has every finding, offer and space of the assessment" (seed: u64) {
   world = World(seed)
   assessment = world.assess() catch _ { return }
-  rules = Rules(world.tables)
-  page = json.decode<Page>(text(rules, Lot(rules, world.site), assessment))
+  page = json.decode<Page>(text(assessment))
   expect page.verdict == assessment.verdict.name
   expect page.findings == assessment.findings.map(finding => row_for(finding))
   expect page.public_space == assessment.offers.map(offer => Plaza {
