@@ -45,6 +45,36 @@ spec fn drawn_area(floor: Floor) -> Int {
   floor.spaces.sum(space => space.width.units * space.depth.units)
 }
 
+spec fn total_height(floors: [Floor]) -> Int { floors.sum(floor => floor.height.units) }
+
+// Whether each space of a floor is a part, with the use, place and height that it was drawn with.
+spec fn has_floor(parts: [Part], floor: Floor, level: Int, base: Int) -> Bool {
+  every space in floor.spaces {
+    any part in parts {
+      part.level == level
+        and part.base == base
+        and part.top == base + floor.height.units
+        and part.use == space.use
+        and part.rectangle.left == space.x.units
+        and part.rectangle.front == space.y.units
+        and part.rectangle.right == space.x.units + space.width.units
+        and part.rectangle.back == space.y.units + space.depth.units
+    }
+  }
+}
+
+spec fn has_floors(parts: [Part], floors: [Floor], count: Int) -> Bool {
+  every at, floor in floors {
+    at >= count or has_floor(parts, floor, at + 1, total_height(floors[..at]))
+  }
+}
+
+spec fn has_basements(parts: [Part], floors: [Floor], count: Int) -> Bool {
+  every at, floor in floors {
+    at >= count or has_floor(parts, floor, -(at + 1), -total_height(floors[..at + 1]))
+  }
+}
+
 // No floor is in two parts.
 spec fn are_apart(parts: [Part]) -> Bool {
   every j in 0..parts.size {
@@ -59,6 +89,7 @@ pub type Building { pub readonly parts: List<Part>, pub readonly public_spaces: 
 
 fn Floor.parts(self, level: Int, base: Amount) -> List<Part> fails Invalid {
   claim if succeeds { are_apart(result) and total_area(result) == drawn_area(self) }
+  claim if succeeds { has_floor(result, self, level, base) }
   claim if succeeds {
     every part in result { part.level == level }
   }
@@ -86,10 +117,17 @@ pub fn Building.new(plan: Plan) -> Building fails Invalid {
         + plan.basements.sum(floor => drawn_area(floor))
   }
 
+  // Each floor stands on the one below, and each basement is under the one above.
+  claim if succeeds {
+    has_floors(result.parts, plan.floors, plan.floors.size)
+      and has_basements(result.parts, plan.basements, plan.basements.size)
+  }
+
   var parts = List<Part>()
   var height: Amount = 0
   for at, floor in plan.floors {
     invariant are_apart(parts) and every part in parts { 1 <= part.level <= at }
+    invariant height == total_height(plan.floors[..at]) and has_floors(parts, plan.floors, at)
 
     parts.append(floor.parts(at + 1, height))
     height += floor.height.units
@@ -98,6 +136,9 @@ pub fn Building.new(plan: Plan) -> Building fails Invalid {
   var depth: Amount = 0
   for at, floor in plan.basements {
     invariant are_apart(parts) and every part in parts { part.level >= -at }
+    invariant has_floors(parts, plan.floors, plan.floors.size)
+    invariant depth == total_height(plan.basements[..at])
+      and has_basements(parts, plan.basements, at)
 
     depth += floor.height.units
     parts.append(floor.parts(-(at + 1), -depth))

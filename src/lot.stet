@@ -1,6 +1,7 @@
 // A lot: its boundaries, and the zones and overlays on each piece of its land.
 import json { Json }
 import ./boundaries { Boundary, Street }
+import ./building { Building }
 import ./fraction { Fraction }
 import ./geometry { Outline, Point, segments_through }
 import ./input { Invalid, Name }
@@ -169,6 +170,16 @@ pub fn Lot.new(rules: Rules, site: Site) -> Lot fails Invalid {
   claim if succeeds {
     site.streets.map(street => street.width.units).max() is some(widest)
       and result.widest_street == widest
+  }
+
+  // The older building and its rights are just those that the site gives.
+  claim if succeeds {
+    match site.older {
+      some(plan) => result.older is some(older)
+        and older.protected == plan.protected
+        and older.building == Building(plan.building)
+      none => result.older is none
+    }
   }
 
   input.refuse_repeats("street", site.streets.map(street => street.name))

@@ -81,6 +81,12 @@ pub fn check(rules: Rules, lot: Lot, proposal: Building) -> Assessment fails Inv
     }
   }
 
+  // An excess that no permission covers makes the whole answer "prohibited".
+  claim if succeeds {
+    (result.verdict is :prohibited)
+      == any finding in result.findings { finding.status is :prohibited }
+  }
+
   if lot.rules != rules {
     fail Invalid { message: "the lot was read with a different rule table" }
   }
