@@ -1,5 +1,4 @@
 // Sorts a lot's boundaries into fronts, sides and rears.
-import arrays
 import ./geometry { Outline, Point, Segment }
 import ./input { Invalid }
 import ./units { Amount, Unit }
@@ -35,7 +34,7 @@ fn stretch_beside(edge: Segment, length: Amount, piece: Segment) -> (Amount, Amo
   if max(from.across, to.across) < -survey_tolerance { return none }
 
   // An end that's too far away slides along the piece until it's near enough.
-  ends = arrays.map([from, to], end => {
+  ends = [from, to].map(end => {
     slide = end.across.clamp(-survey_tolerance, survey_tolerance) - end.across
     if slide == 0 { return end.along }
     end.along + slide * (to.along - from.along) / (to.across - from.across)
