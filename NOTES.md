@@ -6,13 +6,33 @@ The spec is a short brief. These are the choices most likely to need a planner's
 - **May floor area move between the zones of a split lot?** Here it may. Each piece of land earns
   floor area and coverage at its own ratio, and the building may spend the total anywhere on the
   lot. Heights, setbacks and uses hold where each part of the building stands. A city that holds
-  each zone to its own floor area would refuse some buildings that this allows.
-- **May an overlay loosen a zone?** Here it can't. Every rule that covers a place holds there.
+  each zone to its own floor area would refuse some buildings that this allows. The same goes for
+  overlays: a house may stand wholly on land whose coverage is 0%, if the rest of the lot earns enough.
+- **May an overlay loosen a zone?** Here it can't. Every rule that covers a place holds there, except
+  that ratios are pooled.
 - **May an older building trade one violation for another of the same size?** Here it can't. Floor
-  that is moved or rebuilt at another level is new, and has to meet today's rules.
+  that is moved or rebuilt at another level is new, and has to meet today's rules. So lowering one
+  ceiling by a millimeter makes every floor above it new.
 - **Do a bonus and a special permission add up?** Here they don't. The ceiling for a permission
   stays where the table puts it. On a split lot, though, each piece of land takes the better of the
   two, so one zone's bonus and another's permission do add up in the pooled ceiling.
+- **Should a frontage that misses its street's line be refused?** Here a boundary that's wholly over
+  10 cm from the line is a side, with no front setback, so long as the street has another boundary.
+  That includes a cut corner that no line follows, and land that juts out past the line into the
+  street, where a building can be allowed. It could instead be refused, or held to the line itself.
+- **Does every lot have a rear?** Here a square lot with one street bent around two sides has none,
+  and gets no rear setback. On a corner of two equally wide streets, the order of listing picks the
+  rear, and can change the verdict. The site could instead name its rear.
+- **Should a sliver of a zone count?** Here any land does. A zone line that's drawn 1 mm too far brings
+  its height limit onto the building, and earns the whole of a bonus whose cap is an `amount`. Zones
+  could instead have a tolerance, as streets do.
+- **Should a rule that reaches nothing be refused?** Here an overlay that misses the lot is ignored,
+  even if it was drawn in the wrong coordinates, and a street whose width falls between a table's rows
+  gets no setback. The report warns of neither.
+- **Should the report give the bonus that was earned, or the part that could be used?** Here it's
+  what was earned, so it may say "relaxes by 90 m²" where a stricter overlay leaves the limit as it was.
+- **Do other programs need to import the library?** Here only modules in src/ can, and others run the
+  command with `--json`. It would have to be laid out as a package.
 
 ## Rules that must always hold
 1. Every square meter of my floor is counted or exempted exactly once.
@@ -28,11 +48,14 @@ The spec is a short brief. These are the choices most likely to need a planner's
 ### Boundaries
 - A boundary is a front if a street's line runs along it, within 10 cm, for all but half a meter. One
   that's only partly on a street is refused, as are a street that's on no boundary and a lot with none.
-  So is one that leaves a street's line at under about 11 degrees, unless the line bends or ends there.
+  A boundary that draws away from the line at under about 11 degrees, as at a very sharp tip, is
+  partly on the street, and needs a corner where it's 10 cm away.
 - A boundary on two streets' lines, such as a cut corner, fronts the wider.
 - A rear faces away from the widest street, by less than 45 degrees. Of two as wide, the first listed
-  counts. Every other boundary is a side.
+  counts. Every other boundary is a side. A frontage that bends counts as running straight between
+  its ends.
 - Where a district has no rear setback for the lot's street, its side setback holds at the rear.
+  An older building needs `side_setback` protected for that.
 - A front setback follows the width of its own street. Every other limit follows the widest street.
 
 ### Measuring
@@ -43,6 +66,8 @@ The spec is a short brief. These are the choices most likely to need a planner's
 - Floor outside the lot is always prohibited, and is never protected.
 - Geometry is exact, except that a `grid` rounds each map point to the nearest millimeter. Reported
   numbers are rounded to a millimeter or a square millimeter, in a way that changes no verdict.
+- A limit or a bonus that falls between millimeters is rounded to the strict side. So at a slanted
+  boundary, a setback of 0.9995 m isn't met by 0.9997 m.
 
 ### Zones and exemptions
 - A lot is checked only against the rule table that it was read with. Any other table is refused.
@@ -60,7 +85,6 @@ The spec is a short brief. These are the choices most likely to need a planner's
 - All the spaces for one bonus are added up, against one `min_area` and one cap. Different bonuses
   that name the same limit add up, each to its own cap.
 - A bonus to a ratio is spread evenly over its district's land, and is lost where another is stricter.
-  The report gives all that it earned, even if some is lost.
 
 ### Older buildings
 - Floor is kept if older floor was in the same place, at the same height, with a ceiling no lower.

@@ -38,6 +38,8 @@ pub fn verdict(rules_json: Str, site_json: Str, proposal_json: Str) -> Verdict {
 }
 ```
 
+`report.text` and `report_json.text` turn what `check` returns into the two reports.
+
 ## The three files
 They are JSON, and examples/ has one to copy for each. Lengths are meters, with at most three
 decimal places, and no number may be over 10,000,000. A `?` marks a field that can be left out.
@@ -82,16 +84,16 @@ This is the whole building as it would stand, including whatever is kept of an o
 ## What's proved, and what's only tested
 The proofs are about what `zoning.check` returns, and its claims are in src/zoning.stet. They take
 the lot's geometry as given: how much land is in each district, which land is under a rectangle, and
-which boundaries are fronts, sides and rears. They don't say that `check` gives an answer. That it
-does for good files, and refuses mistakes, is only tested, except that it's proved to refuse a lot
-that was read with another rule table.
+which boundaries are fronts, sides and rears, and on which street. They don't say that `check` gives
+an answer. That it does for good files, and refuses mistakes, is only tested, except that it's
+proved to refuse a lot that was read with another rule table.
 
 **Floor is counted or exempted exactly once.** It's proved that an accepted building has no spaces
-that overlap on a floor, that the ledger has one line for each space, and that counted and exempt
-floor add up to the floor that was drawn. A space takes the first exemption for its use and level,
-and each exemption takes off all the floor that's under it, up to its cap. There's always a floor
-area finding, and it measures the ledger's counted total. Which spaces get a cap that runs out is
-only tested.
+that overlap on a floor, and that each has the use, place and height that it was drawn with. The
+ledger has one line for each space, and counted and exempt floor add up to the floor that was drawn.
+A space takes the first exemption for its use and level, and each exemption takes off all the floor
+that's under it, up to its cap. There's always a floor area finding, and it measures the ledger's
+counted total. Which spaces get a cap that runs out is only tested.
 
 **A protected violation is never new or larger.** It's proved that a finding is protected only if it's
 marked as kept floor, and the older building's measurement of the same thing broke its limit by at
@@ -117,13 +119,15 @@ use or of floor outside the lot, that a height isn't overstated, the floors that
 the rules that a ratio or a use cites.
 
 **The verdict.** It's proved that the answer is "allowed" just if every finding is within its limit or
-protected, and that an excess is sent for special permission only within the ceiling for that.
+protected, and "prohibited" just if some unprotected excess is past what a special permission could
+allow.
 
 The geometry of lots, zones and boundaries, the reading of the files and the reports are only
 tested. src/model.tests is a plain model that counts small triangles, and every number, floor and rule
 of every finding is compared with it. The comparison is on made-up rule tables, on lots with notches,
 cut corners and up to three streets, with overlays, bonuses and older buildings. Its lines are square
-or at 45 degrees, and other slants are tested against exact sums.
+or at 45 degrees, and other slants are tested against exact sums. Streets that wander near a boundary
+are tested against a walk along it, and a `grid` is tested to leave the land in the same districts.
 
 Adding, multiplying, dividing, comparing and rounding fractions are proved exact. It's checked at run
 time that reducing one leaves no remainder and that each piece of land has some area, and so are

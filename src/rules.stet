@@ -164,7 +164,8 @@ pub spec fn Limit.millimeters(self, value: Number, street_width: Int) -> Int {
 }
 
 // Turns the row's `value` or `with_permission` into millimeters. A part of a millimeter is rounded
-// to the strict side, which changes no answer, since buildings are drawn in whole ones.
+// to the strict side. That matters only at a slanted boundary, since buildings are drawn in whole
+// ones.
 pub fn Limit.length(self, value: Number, street_width: Amount) -> Amount {
   claim result >= 0
   claim if @kind.unit is :length { result == @millimeters(value, street_width) }
