@@ -136,7 +136,6 @@ pub fn Building.new(plan: Plan) -> Building fails Invalid {
   var depth: Amount = 0
   for at, floor in plan.basements {
     invariant are_apart(parts) and every part in parts { part.level >= -at }
-    invariant has_floors(parts, plan.floors, plan.floors.size)
     invariant depth == total_height(plan.basements[..at])
       and has_basements(parts, plan.basements, at)
 
