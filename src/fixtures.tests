@@ -1,4 +1,5 @@
 // A small town for tests. Its lot is 20 m wide and 30 m deep, with an 8 m street along y = 0.
+import json
 import ./building { Building, Floor, Plan, Space, level_name }
 import ./findings { Finding }
 import ./lot { Lot }
@@ -51,6 +52,23 @@ pub fn site(regions: Str) -> Text {
     + `"streets": [{"name": "Main", "width": 8, "line": [[-9, 0], [99, 0]]}], `
     + regions
     + `}`
+}
+
+// The table in examples/, and the same lot with the names that go with it.
+pub const sample: Str = embed "../examples/rules.json"
+pub const all_r3 = `"zones": [{"name": "住三"}]`
+
+pub fn sample_site(regions: Str, outline: Str = "[0, 0], [20, 0], [20, 30], [0, 30]") -> Text {
+  `{"outline": [`
+    + outline
+    + `], "streets": [{"name": "路", "width": 8, "line": [[-50, 0], [50, 0]]}], `
+    + regions
+    + `}`
+}
+
+// This goes after a site's regions.
+pub fn older_with(right: Str, older: Plan) -> Text {
+  `, "older": {"protected": ["` + right + `"], "building": ` + json.encode(older) + "}"
 }
 
 pub fn space(use: Str, x: Coordinate, y: Coordinate, width: Length, depth: Length) -> Space {

@@ -1,5 +1,8 @@
 import ./building { Floor, Plan, Space }
-import ./fixtures { all_c, all_r, assess, c_then_r, excesses, floors, site, space, town, town_with }
+import ./fixtures {
+  all_c, all_r, all_r3, assess, c_then_r, excesses, floors, older_with, sample, sample_site, site,
+  space, town, town_with,
+}
 import ./input { Invalid }
 import ./rules { Rules }
 import ./units { Meters }
@@ -164,4 +167,25 @@ test "cutting a floor into more rectangles changes no finding, even across slant
   right = Space { ..whole, x: Meters.units(x + first), width: Meters.units(second) }
   expect assess(slanted, Plan { floors: floors(6, [whole]) }).findings
     == assess(slanted, Plan { floors: floors(6, [right, left]) }).findings
+}
+
+// Only the first 5 m of the frontage are on the street's line, and the rest is 20 cm behind it.
+const stepped = "[0, 0], [5, 0], [5, 0.2], [20, 0.2], [20, 20], [0, 20]"
+
+fn house_at(y: Meters, storeys: Size = 1) -> Plan {
+  Plan { floors: floors(storeys, [space("home", 9, y, 8, 10)]) }
+}
+
+test "a front setback holds from the street's line where the boundary leaves it" {
+  plot = sample_site(all_r3, stepped)
+  expect excesses(plot, house_at(1.7), sample) == "prohibited front_setback R3-front 路 by 1.3 1F"
+  expect excesses(plot, house_at(3), sample) == ""
+}
+
+test "an older house may stay near the street's line, but can't get another floor there" {
+  plot = sample_site(all_r3 + older_with("front_setback", house_at(1.7)), stepped)
+  kept = "protected front_setback R3-front 路 by 1.3 1F"
+  expect excesses(plot, house_at(1.7), sample) == kept
+  expect excesses(plot, house_at(1.7, storeys: 2), sample)
+    == "{kept}; prohibited front_setback R3-front 路 by 1.3 2F"
 }

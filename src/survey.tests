@@ -1,17 +1,7 @@
-import json
 import ./building { Floor, Plan, PublicSpace }
-import ./fixtures { all_r, assess, excesses, floors, site, space }
+import ./fixtures { all_r, assess, excesses, floors, older_with, site, space }
 
-fn site_with(older: Plan, protected: Str) -> Text {
-  site(
-    all_r
-      + `, "older": {"protected": ["`
-      + protected
-      + `"], "building": `
-      + json.encode(older)
-      + "}"
-  )
-}
+fn site_with(older: Plan, protected: Str) -> Text { site(all_r + older_with(protected, older)) }
 
 fn after(protected: Str, take older: List<Floor>, take proposal: List<Floor>) -> Text {
   excesses(site_with(Plan { floors: older }, protected), Plan { floors: proposal })
