@@ -1,5 +1,5 @@
 import ./building { Floor, Plan, Space }
-import ./fixtures { all_r, floors, site, space, town }
+import ./fixtures { all_r, assess, floors, older_with, site, space, town }
 import ./findings { Measurement, Status }
 import ./lot { Site }
 import ./model { Judged }
@@ -65,6 +65,44 @@ test "an older building excuses no excess that it didn't have, at least as large
         and finding.measurement.excess() >= excess.excess()
     )
     expect is_reported or (was_there and older.protected.has(excess.subject.kind))
+  }
+}
+
+// The frontage leaves the street's line 6 m along, and falls back by `recess` over `run`.
+type Recess = Int where 201 <= it <= 2500
+type Run = Int where 0 <= it <= 900
+type Clearance = Int where 0 <= it <= 3000
+type Fate = kept | pulled_down | new | never_built
+
+test "no new floor is allowed over 10 cm into the setback from the street, and the rest is" (
+  recess: Recess,
+  run: Run,
+  clearances: [Clearance; 3],
+  fates: [Fate; 3],
+) {
+  back = Meters.units(recess)
+  frontage = "[6, 0], [{Meters.units(6000 + run)}, {back}], [20, {back}]"
+
+  // Each wing is clear of the side setbacks, and the street's line is y = 0.
+  fronts = [clearances[0], recess + 1000 + clearances[1], recess + 1000 + clearances[2]]
+  wings = List.filled_by(
+    3,
+    at => (
+      fates[at],
+      space("home", Meters.units([1000, 8000, 14_000][at]), Meters.units(fronts[at]), 4, 5),
+    ),
+  )
+  [older, proposal] = [Fate.pulled_down, Fate.new].map(other => Plan {
+    floors: floors(1, wings.filter(wing => wing.0 == :kept or wing.0 == other).map(wing => wing.1)),
+  }) else panic("there are two")
+
+  plot = site(all_r + older_with("front_setback", older)).replace("[20, 0]", frontage)
+  nearest = wings.filter(wing => wing.0 is :new).map(wing => wing.1.y).min()
+  verdict = assess(plot, proposal).verdict
+  if nearest is some(y) and y < 3 {
+    expect y >= 2.9 or verdict is :prohibited
+  } else {
+    expect verdict == :allowed
   }
 }
 
