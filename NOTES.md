@@ -43,6 +43,8 @@ The spec is a short brief. These are the choices most likely to need a planner's
 5. Every part of my building answers to the zone and the overlays that it stands in, however I cut
    it into rectangles.
 6. A mistake in the files, such as a misspelled name or unzoned land, is refused and never guessed at.
+7. No new floor is allowed more than 10 cm into its front setback, measured from the street's line,
+   wherever the boundary lies.
 
 ## Other rules
 ### Boundaries
@@ -56,6 +58,10 @@ The spec is a short brief. These are the choices most likely to need a planner's
   its ends.
 - Where a district has no rear setback for the lot's street, its side setback holds at the rear.
   An older building needs `side_setback` protected for that.
+- Where a district's floor above ground comes over 10 cm nearer to a street's line than it comes to any
+  boundary that fronts that street, each front setback row gets one more finding, measured to the
+  line. The two distances are compared as they're reported, in whole millimeters. A street with no
+  front of its own always gets that finding.
 - A front setback follows the width of its own street. Every other limit follows the widest street.
 
 ### Measuring
@@ -89,6 +95,7 @@ The spec is a short brief. These are the choices most likely to need a planner's
 ### Older buildings
 - Floor is kept if older floor was in the same place, at the same height, with a ceiling no lower.
   Other floor is new. The two are judged separately for height, setbacks and uses.
+- Kept floor near a street's line stays protected when the part that was near the frontage is pulled down.
 - A protected use has to stay the same use in the same place.
 - An excess of floor area is protected only if it doesn't grow, and no new floor is counted. Floor
   that had an exemption and changes its use is new.

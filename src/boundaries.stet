@@ -11,8 +11,12 @@ pub type Role = front(Street) | side | rear
 // Boundaries are numbered from 1, in the outline's order.
 pub data Boundary { number: Int, segment: Segment, role: Role }
 
+pub fn Boundary.fronts(self, street: Street) -> Bool {
+  @role is :front(own) and own.name == street.name
+}
+
 // Lots and streets come from different surveys, so they may miss each other by this much.
-const survey_tolerance = 100
+pub const survey_tolerance = 100
 
 // A side boundary is within the tolerance of a street for a short way, and a line may be drawn a
 // little short. So this much of a boundary doesn't decide whether it's a front.
@@ -106,9 +110,7 @@ pub fn identify(outline: Outline, streets: [Street]) -> List<Boundary> fails Inv
   }
 
   main = main_street(streets)
-  frontage = boundaries
-    .filter(boundary => boundary.role is :front(street) and street.name == main.name)
-    .map(boundary => boundary.segment)
+  frontage = boundaries.filter(boundary => boundary.fronts(main)).map(boundary => boundary.segment)
   x = frontage.sum(edge => i128(edge.to.x - edge.from.x))
   y = frontage.sum(edge => i128(edge.to.y - edge.from.y))
   for edit boundary in boundaries {

@@ -3,9 +3,15 @@ import ./bonuses { Grant }
 import ./rules { District, Kind, Limit, Verdict }
 import ./units { Amount }
 
-// What a measurement is of. A setback has a boundary and a use rule has a use. `source` is a
-// limit's id, or the district of a use rule. Ratios are for the whole lot, so they have none.
-pub data Subject { kind: Kind, source: Text? = none, boundary: Int? = none, use: Text? = none }
+// What a measurement is of. `source` is a limit's id, or the district of a use rule. Ratios are for
+// the whole lot, so they have none.
+pub data Subject {
+  kind: Kind,
+  source: Text? = none,
+  boundary: Int? = none,  // A setback is from a boundary,
+  street: Text? = none,   // or from this street's line.
+  use: Text? = none,
+}
 
 pub data Citation { district: Text, limit: Text?, cite: Text }
 

@@ -45,6 +45,7 @@ fn Land.new(take districts: List<Text>, take pieces: List<Patch>) -> Land {
 pub type Lot {
   pub readonly rules: Rules,  // The table that it was read with.
   pub readonly boundaries: List<Boundary>,
+  pub readonly streets: List<Street>,  // One may have no front, if a wider one has its boundary.
   pub readonly lands: List<Land>,
   pub readonly districts: List<District>,  // Only those that have some of the land.
   pub readonly widest_street: Amount,
@@ -195,6 +196,7 @@ pub fn Lot.new(rules: Rules, site: Site) -> Lot fails Invalid {
   Lot {
     rules,
     boundaries: boundaries.identify(outline, streets),
+    streets,
     districts: rules.districts()
       .filter(district => lands.any(land => land.districts.has(district.name))),
     lands,

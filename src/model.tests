@@ -42,6 +42,10 @@ fn edges_of(corners: [Corner], step: Int) -> List<Edge> {
 
 fn Edge.direction(self) -> Place { ((@to.0 - @from.0).sign(), (@to.1 - @from.1).sign()) }
 
+fn Edge.points_at(self, place: Place) -> Bool {
+  (place.0 - @from.0) * @direction().1 == (place.1 - @from.1) * @direction().0
+}
+
 fn surrounds(edges: [Edge], tile: Tile) -> Bool {
   (x, y) = tile.middle()
   crossed = edges.filter(edge => (edge.from.1 < y) != (edge.to.1 < y))
@@ -61,8 +65,17 @@ fn Edge.distance_to(self, tile: Tile, step: Int) -> Int {
   }
 }
 
+// A street's line, and the boundary that fronts it.
+data Road { name: Name, width: Int, line: Edge, frontage: Edge }
+
 // `land` has the districts of each tile of the lot, and `main` is the edge on the widest street.
-data Town { world: World, land: Map<Tile, List<Name>>, edges: List<Edge>, main: Edge }
+data Town {
+  world: World,
+  land: Map<Tile, List<Name>>,
+  edges: List<Edge>,
+  main: Edge,
+  roads: List<Road>,
+}
 
 fn drawn_over(regions: [Region], tile: Tile, step: Int) -> List<Name> {
   regions
@@ -77,19 +90,23 @@ fn undrawn(regions: [Region]) -> List<Name> {
 fn Town.new(world: World) -> Town {
   (site, step) = (world.site, world.step)
   var edges = edges_of(site.outline, step), main = Edge { from: (0, 0), to: (0, 0), street: 0 }
+  var roads = List<Road>()
   for street in site.streets {
-    at = site.outline.find(street.line[0]) else panic("a street starts at a corner")
+    line = edges_of(street.line, step)[0]
+    at = edges.find_where(edge => line.points_at(edge.from) and line.points_at(edge.to))
+      else panic("a street is on an edge")
     edges[at].street = street.width.units
     if street.width.units > (main.street else 0) { main = edges[at] }
+    roads.push(Road { name: street.name, width: street.width.units, line, frontage: edges[at] })
   }
 
-  land = Map.of(tiles_in(0, 0, 7, 7).filter(tile => surrounds(edges, tile)), tile => {
+  land = Map.of(tiles_in(0, -1, 7, 8).filter(tile => surrounds(edges, tile)), tile => {
     zones = drawn_over(site.zones, tile, step)
     overlays = drawn_over(site.overlays, tile, step) + undrawn(site.overlays)
     (tile, overlays + if zones.is_empty() { undrawn(site.zones) } else { zones })
   })
 
-  Town { world, land, edges, main }
+  Town { world, land, edges, main, roads }
 }
 
 fn Town.widest(self) -> Int { @main.street else panic("the main edge is on a street") }
@@ -306,6 +323,27 @@ fn Town.lengths(self, district: District, offers: [Offer], raised: [Cell]) -> Li
   found
 }
 
+// The front setbacks from streets' lines. Unless `has_all`, that's just where the floor is over
+// 10 cm nearer to the line than to the frontage.
+fn Town.from_lines(self, offers: [Offer], cells: [Cell], has_all: Bool) -> List<Measurement> {
+  var found = List<Measurement>()
+  for district in @districts() {
+    raised = cells.filter(cell => cell.level > 0 and @is_in(cell.tile, district))
+    for road in @roads {
+      to_frontage =
+        raised.map(cell => road.frontage.distance_to(cell.tile, @world.step)).min() else continue
+      gaps = raised.map(cell => (cell, road.line.distance_to(cell.tile, @world.step)))
+      if not has_all and gaps.all(gap => to_frontage - gap.1 <= 100) { continue }
+      for row in rows(district, :front_setback, road.width) {
+        plain = length(district, row, road.width, offers, none, gaps)
+        found.push(Measurement { ..plain, subject: Subject { ..plain.subject, street: road.name } })
+      }
+    }
+  }
+
+  found
+}
+
 // Floor where none is allowed.
 fn Town.trespass(
   self,
@@ -350,7 +388,7 @@ fn Town.placed(self, offers: [Offer], cells: [Cell]) -> List<Measurement> {
     }
   }
 
-  found
+  found + @from_lines(offers, cells, has_all: false)
 }
 
 fn Town.measure(self, plan: Plan) -> List<Measurement>? {
@@ -416,6 +454,11 @@ pub fn answer(world: World) -> Answer? {
   var found = try town.measure(world.proposal), before = List<Measurement>()
   if world.site.older is some(older) {
     before = try town.measure(older.building)
+    before += town.from_lines(
+      town.offers(older.building),
+      town.cells(older.building),
+      has_all: true,
+    )
     found = Kind.all.flat_map(kind => {
       measured = if older.protected.has(kind) {
         town.protect(kind, found, town.cells(older.building))

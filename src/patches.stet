@@ -137,8 +137,9 @@ pub fn Patch.under(self, rectangle: Rectangle) -> Patch? {
   piece
 }
 
-// The distance to a segment that doesn't pass through the patch, rounded down.
+// The distance to a segment, rounded down.
 pub fn Patch.distance_to(self, segment: Segment) -> Amount {
+  if @cut_by(segment) is not none { return 0 }
   from = segment.from.spot()
   to = segment.to.spot()
   var nearest = Amount.max_value()

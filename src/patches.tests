@@ -67,6 +67,13 @@ test "a patch may be nearest to a segment at its own corner or at the segment's 
   expect patch.distance_to(Segment { from: Point { x: 0, y: 30 }, to: Point { x: 30, y: 0 } }) == 7
 }
 
+test "a segment that passes through a patch, or lies inside it, is no distance away" {
+  patch = patch_filling(Bounds { left: 0, front: 0, right: 10, back: 10 })
+  (from, to) = each((-9, 19), (4, 19), (4, 6))
+  expect patch.distance_to(Segment { from: Point { x: from, y: 5 }, to: Point { x: to, y: 5 } })
+    == 0
+}
+
 type Far = Int where -9000 <= it <= 9000
 
 test "the distance between boxes is never more than the true one" (lot: Star, x: Far, y: Far) {

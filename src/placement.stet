@@ -1,10 +1,11 @@
 // Measures what depends on where each part of a building stands: height, setbacks, uses and the lot
 // line. A district's rule reaches just the floor that's over or under that district's land.
 import ./bonuses { Grant, Offer }
-import ./boundaries { Boundary }
+import ./boundaries { Boundary, Street, survey_tolerance }
 import ./building { Part }
 import ./findings { Citation, Leeway, Measurement, Subject, excess }
 import ./fraction { Fraction }
+import ./geometry { Segment }
 import ./input { Name }
 import ./lot { Land, Lot, has_land_in }
 import ./ordinance {
@@ -125,17 +126,21 @@ fn bounds(district: District, offers: [Offer], kind: Kind, street_width: Amount)
   district.rows(kind, street_width).map(row => Bound(district, row, street_width, offers))
 }
 
-spec fn Bound.judges(self, found: Measurement, boundary: Int?) -> Bool {
-  found.subject == Subject { kind: @row.kind, source: @row.id, boundary }
+spec fn Bound.judges(self, found: Measurement, subject: Subject) -> Bool {
+  found.subject == subject
     and found.scope is :whole
     and found.rules == [@citation]
     and found.limit == @limit
     and found.leeway == @leeway
 }
 
-fn Bound.measurement(self, boundary: Int?, measured: Amount, breaking: [Part]) -> Measurement {
+fn Bound.subject(self, boundary: Int? = none, take street: Text? = none) -> Subject {
+  Subject { kind: @row.kind, source: @row.id, boundary, street }
+}
+
+fn Bound.measurement(self, subject: Subject, measured: Amount, breaking: [Part]) -> Measurement {
   Measurement {
-    subject: Subject { kind: @row.kind, source: @row.id, boundary },
+    subject,
     rules: [@citation],
     measured,
     limit: @limit,
@@ -146,28 +151,27 @@ fn Bound.measurement(self, boundary: Int?, measured: Amount, breaking: [Part]) -
 }
 
 fn height(stacks: [Stack], bound: Bound) -> Measurement? {
-  claim if result is some(found) { bound.judges(found, none) }
+  claim if result is some(found) { bound.judges(found, bound.subject()) }
   claim every part: Part {
     if is_among(stacks, part) { result is some(found) and found.measured >= part.top }
   }
 
   parts = stacks.flat_map(stack => stack.parts)
   top = try parts.map(part => part.top).max()
-  bound.measurement(none, top, parts.filter(part => excess(:height, part.top, bound.limit) > 0))
+  breaking = parts.filter(part => excess(:height, part.top, bound.limit) > 0)
+  bound.measurement(bound.subject(), top, breaking)
 }
 
-// A patch under a stack, which is at least this far from a boundary.
+// A patch under a stack, which is at least this far from a segment.
 data Candidate { at_least: Amount, stack: Size, patch: read Patch }
 
-// Exact distances are slow, so this tries the likeliest patches first, and stops when the rest can
-// neither be the nearest nor break the limit.
-fn setback(stacks: [Stack], boundary: Boundary, bound: Bound) -> Measurement? {
-  claim if result is some(found) { bound.judges(found, boundary.number) }
+// The patches under the stacks, with those that are likeliest to be near the segment first.
+fn candidates_for(stacks: [Stack], segment: Segment) -> List<Candidate> {
   claim every part: Part {
-    if has_patches(stacks) and is_among(stacks, part) { result is not none }
+    if has_patches(stacks) and is_among(stacks, part) { not result.is_empty() }
   }
 
-  box = boundary.segment.bounds()
+  box = segment.bounds()
   var candidates = List<Candidate>()
   for at, stack in stacks {
     invariant if has_patches(stacks) and candidates.is_empty() {
@@ -182,18 +186,31 @@ fn setback(stacks: [Stack], boundary: Boundary, bound: Bound) -> Measurement? {
   }
 
   candidates.sort_by(candidate => candidate.at_least)
-  var nearest: Amount? = none
-  var breaking = List<Part>()
-  for tried, candidate in candidates {
-    invariant tried == 0 or nearest is not none
+  candidates
+}
 
-    if nearest is some(known) and candidate.at_least >= max(known, bound.limit) { break }
-    distance = candidate.patch.distance_to(boundary.segment)
-    nearest = min(nearest else distance, distance)
-    if distance < bound.limit { breaking.extend(stacks[candidate.stack].parts) }
+// Exact distances are slow, so this skips the patches that can neither be the nearest nor break the
+// limit.
+fn setback(stacks: [Stack], line: [Segment], subject: Subject, bound: Bound) -> Measurement? {
+  claim if result is some(found) { bound.judges(found, subject) }
+  claim every part: Part {
+    if has_patches(stacks) and is_among(stacks, part) and line.size > 0 { result is not none }
   }
 
-  bound.measurement(boundary.number, try nearest, breaking)
+  var nearest: Amount? = none
+  var breaking = List<Part>()
+  for segment in line {
+    for tried, candidate in candidates_for(stacks, segment) {
+      invariant tried == 0 or nearest is not none
+
+      if nearest is some(known) and candidate.at_least >= max(known, bound.limit) { break }
+      distance = candidate.patch.distance_to(segment)
+      nearest = min(nearest else distance, distance)
+      if distance < bound.limit { breaking.extend(stacks[candidate.stack].parts) }
+    }
+  }
+
+  bound.measurement(subject, try nearest, breaking)
 }
 
 fn setback_bounds(
@@ -338,7 +355,38 @@ fn setbacks(
   }
 
   setback_bounds(lot, district, offers, boundary)
-    .filter_map(bound => setback(raised, boundary, bound))
+    .filter_map(bound => setback(raised, [boundary.segment], bound.subject(boundary.number), bound))
+}
+
+fn line_setbacks(
+  district: District,
+  offers: [Offer],
+  raised: [Stack],
+  street: Street,
+) -> List<Measurement> {
+  bounds(district, offers, :front_setback, street.width)
+    .filter_map(bound => setback(raised, street.line, bound.subject(street: street.name), bound))
+}
+
+// A street's line gets no findings of its own if a boundary on that street is about as near to the
+// floor, since the two are then one line that was surveyed twice.
+fn unmatched(
+  lot: Lot,
+  street: Street,
+  to_line: [Measurement],
+  to_boundaries: [Measurement],
+) -> List<Measurement> {
+  to_frontage = to_boundaries.filter(
+    found => lot.boundaries.any(
+      boundary => found.subject.boundary == boundary.number and boundary.fronts(street)
+    )
+  )
+  to_line.filter(
+    found => not to_frontage.any(
+      other => other.subject.source == found.subject.source
+        and other.measured <= found.measured + survey_tolerance
+    )
+  )
 }
 
 fn measure_in(lot: Lot, district: District, offers: [Offer], stacks: [Stack]) -> List<Measurement> {
@@ -360,6 +408,9 @@ fn measure_in(lot: Lot, district: District, offers: [Offer], stacks: [Stack]) ->
   by_height = heights(lot, district, offers, raised)
   by_setback =
     lot.boundaries.flat_map(boundary => setbacks(lot, district, offers, raised, boundary))
+  by_line = lot.streets.flat_map(
+    street => unmatched(lot, street, line_setbacks(district, offers, raised, street), by_setback)
+  )
   by_use = district.uses.map(rule => restricted_uses(standing, district.name, rule)) else []
   prove every part: Part, row: Limit, boundary: Boundary {
     if has_patches(raised)
@@ -371,7 +422,7 @@ fn measure_in(lot: Lot, district: District, offers: [Offer], stacks: [Stack]) ->
     }
   }
 
-  by_height + by_setback + by_use
+  by_height + by_setback + by_line + by_use
 }
 
 pub fn measure(lot: Lot, offers: [Offer], parts: [Part]) -> List<Measurement> {
@@ -406,4 +457,13 @@ pub fn measure(lot: Lot, offers: [Offer], parts: [Part]) -> List<Measurement> {
   }
 
   [beyond_lot_line(stacks)] + by_district
+}
+
+// The setbacks from every street's line, including those that `measure` leaves out.
+pub fn measure_to_lines(lot: Lot, offers: [Offer], parts: [Part]) -> List<Measurement> {
+  stacks = stack_up(lot, parts)
+  lot.districts.flat_map(district => {
+    raised = above_ground(standing_in(stacks, district))
+    lot.streets.flat_map(street => line_setbacks(district, offers, raised, street))
+  })
 }

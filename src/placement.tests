@@ -5,7 +5,7 @@ import ./fixtures {
 }
 import ./input { Invalid }
 import ./rules { Rules }
-import ./units { Meters }
+import ./units { Meters, Unit }
 
 fn over(regions: Str, take stack: List<Floor>) -> Text {
   excesses(site(regions), Plan { floors: stack })
@@ -188,4 +188,41 @@ test "an older house may stay near the street's line, but can't get another floo
   expect excesses(plot, house_at(1.7), sample) == kept
   expect excesses(plot, house_at(1.7, storeys: 2), sample)
     == "{kept}; prohibited front_setback R3-front 路 by 1.3 2F"
+}
+
+// What each front setback is from, and what it measures.
+fn fronts(site_json: Str, plan: Plan) -> Text {
+  assess(site_json, plan, sample).findings
+    .map(finding => finding.measurement)
+    .filter(found => found.subject.kind is :front_setback)
+    .map(found => "{found.subject.street else "boundary"} {Unit.length.number(found.measured)}")
+    .join(", ")
+}
+
+test "a line that's within 10 cm of the frontage gets no finding" {
+  plot = sample_site(all_r3).replace("[[-50, 0], [50, 0]]", "[[-50, 0.05], [50, 0.05]]")
+  house = Plan { floors: floors(1, [space("home", 2, 3, 10, 10)]) }
+  expect excesses(plot, house, sample) == ""
+  expect fronts(plot, house) == "boundary 3"
+}
+
+test "a street's line gets a finding once it's over 10 cm nearer than the frontage" {
+  // The frontage ends at (5, 0).
+  beside = Plan { floors: floors(1, [space("home", 5.9, 4, 8, 10)]) }
+  expect fronts(sample_site(all_r3, stepped), beside) == "boundary 4.1"
+  further = Plan { floors: floors(1, [space("home", 5.905, 4, 8, 10)]) }
+  expect fronts(sample_site(all_r3, stepped), further) == "boundary 4.101, 路 4"
+}
+
+test "a street whose only boundary fronts a wider one still has its setback" {
+  plot = sample_site(all_r3)
+    .replace(`"streets": [`, `"streets": [{"name": "巷", "width": 1, "line": [[0, 0], [20, 0]]}, `)
+  expect excesses(plot, house_at(3), sample) == "prohibited front_setback R3-lane 巷 by 0.5 1F"
+}
+
+test "a wing near the street's line stays protected when the wing on the frontage is pulled down" {
+  older = Plan { floors: floors(1, [space("home", 2, 1.7, 15, 10)]) }
+  plot = sample_site(all_r3 + older_with("front_setback", older), stepped)
+  expect fronts(plot, older) == "boundary 1.7"
+  expect excesses(plot, house_at(1.7), sample) == "protected front_setback R3-front 路 by 1.3 1F"
 }

@@ -15,6 +15,7 @@ fn title(measurement: Measurement) -> Text {
   subject = measurement.subject
   var words: Text = subject.kind.title
   if subject.boundary is some(number) { words += " from boundary {number}" }
+  if subject.street is some(street) { words += " from the line of {street}" }
   if subject.use is some(use) { words += " as {use}" }
   match measurement.scope {
     :whole => words

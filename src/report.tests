@@ -1,6 +1,6 @@
 import json
 import ./building { Plan }
-import ./fixtures { assess, c_then_r, floors, site, space, town }
+import ./fixtures { all_r, assess, c_then_r, floors, site, space, town }
 import ./worlds { World }
 
 // The lines under the heading "Excesses".
@@ -40,6 +40,17 @@ test "each excess has its size, its ceiling, its floors and every rule behind it
     "    2 m² over: measured 2 m², maximum 0 m²",
     "    Floors: B1",
     "    Rule: a building has to stay on its own lot",
+  ]
+}
+
+test "a setback from a street's line names the street" {
+  plot = site(all_r).replace("[20, 0]", "[5, 0], [5, 0.2], [20, 0.2]")
+  house = Plan { floors: floors(1, [space("home", 9, 1.7, 8, 10)]) }
+  expect excess_lines(text(assess(plot, house))).lines() == [
+    "  Front setback from the line of Main: prohibited",
+    "    1.3 m short: measured 1.7 m, minimum 3 m",
+    "    Floors: 1F",
+    "    Rule: R 6 (R-front)",
   ]
 }
 

@@ -21,6 +21,7 @@ data Document {
 data FindingEntry {
   kind: Kind,
   boundary: Int?,
+  street: Text?,
   use: Text?,
   scope: Scope,
   status: Status,
@@ -62,6 +63,7 @@ fn finding_entry(finding: Finding) -> FindingEntry {
   FindingEntry {
     kind: found.subject.kind,
     boundary: found.subject.boundary,
+    street: found.subject.street,
     use: found.subject.use,
     scope: found.scope,
     status: finding.status,

@@ -8,6 +8,7 @@ data Page { verdict: Text, findings: List<Row>, public_space: List<Plaza>, floor
 data Row {
   kind: Text,
   boundary: Int?,
+  street: Text?,
   use: Text?,
   scope: Text,
   status: Text,
@@ -38,6 +39,7 @@ fn row_for(finding: Finding) -> Row {
   Row {
     kind: found.subject.kind.name,
     boundary: found.subject.boundary,
+    street: found.subject.street,
     use: found.subject.use,
     scope: found.scope.name,
     status: finding.status.name,

@@ -253,9 +253,16 @@ fn of_kind(measurements: [Measurement], kind: Kind) -> List<Measurement> {
 // there's one.
 pub spec fn has_its_before(finding: Finding, lot: Lot) -> Bool {
   some(older) = lot.older else return finding.before is none
+  subject = finding.measurement.subject
   Survey(lot, older.building) returns was
-    and finding.before
-      == was.measurements.first_where(earlier => earlier.subject == finding.measurement.subject)
+    and if subject.street is none {
+      finding.before == was.measurements.first_where(earlier => earlier.subject == subject)
+    } else {
+      placement.measure_to_lines(lot, was.offers, older.building.parts) returns _
+        and finding.before
+          == placement.measure_to_lines(lot, was.offers, older.building.parts)
+            .first_where(earlier => earlier.subject == subject)
+    }
 }
 
 pub fn Survey.findings(self, lot: Lot) -> List<Finding> fails Invalid {
@@ -264,7 +271,20 @@ pub fn Survey.findings(self, lot: Lot) -> List<Finding> fails Invalid {
     every finding in result { has_its_before(finding, lot) }
   }
 
-  before = lot.older.map(older => Survey(lot, older.building).measurements) else []
-  @to_judge(lot)
-    .map(found => judge(found, before.first_where(earlier => earlier.subject == found.subject)))
+  all = @to_judge(lot)
+  some(older) = lot.older else return all.map(found => judge(found))
+  was = Survey(lot, older.building)
+
+  // Kept floor may be nearer to a street's line than to the frontage only because another wing is
+  // pulled down. So the older building is measured to the line even if it had no finding for it.
+  to_lines = if all.any(found => found.subject.street is not none) {
+    placement.measure_to_lines(lot, was.offers, older.building.parts)
+  } else {
+    []
+  }
+
+  all.map(found => {
+    before = if found.subject.street is none { was.measurements[..] } else { to_lines[..] }
+    judge(found, before.first_where(earlier => earlier.subject == found.subject))
+  })
 }

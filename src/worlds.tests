@@ -21,7 +21,7 @@ pub fn World.assess(self) -> Assessment {
 
 const uses: List<Name> = ["home", "shop", "mill", "garage"]
 
-// The lot is `width` by `depth` steps, less a cut corner and a notch.
+// The lot is `width` by `depth` steps, less a cut corner and a notch. A tab may stand out in front.
 type Dice { rng: Rng, step: Int, width: Int, depth: Int }
 
 fn Dice.pick<T: Copy + Owned>(edit self, items: [T]) -> T { items[@rng.below(items.size)] }
@@ -222,6 +222,7 @@ fn Dice.outline(edit self) -> List<Corner> {
     (0, depth),
   ]
   points.dedup()
+  if @one_in(2) { points = [(0, -1), (1, -1), (1, 0)] + points[1..] }
   if @one_in(2) { points.reverse() }
   @corners(points)
 }
@@ -234,14 +235,25 @@ fn Dice.region(edit self, name: Str) -> Region {
   Region { name, outline: @corners(points) }
 }
 
+// A street's line often runs on past a corner, unless that would take it into the lot.
+fn Dice.run_past(edit self, corner: Corner, from: Corner) -> Corner {
+  (x, y) = corner
+  is_inner = (0 < x < @steps(@width) and 0 < y < @steps(@depth)) or (x == @steps(1) and y == 0)
+  beyond = if is_inner { 0 } else { @pick([0, 1, 4, 4]) }
+  (across, along) = ((x.units - from.0.units).sign(), (y.units - from.1.units).sign())
+  (x + @steps(beyond * across), y + @steps(beyond * along))
+}
+
 fn Dice.site(edit self, take older: OlderPlan?) -> Site {
   outline = @outline()
-  streets = @rng.sample(List.filled_by(outline.size, at => at), @pick([1, 2, 2, 3]))
-    .map(at => MappedStreet {
-      name: "street-{at}",
-      width: @length([4, 6.001, 8, 8, 12]),
-      line: [outline[at], outline[(at + 1) % outline.size]],
-    })
+  edges = List.filled_by(outline.size, at => (outline[at], outline[(at + 1) % outline.size]))
+  var fronts = @rng.sample(edges, @pick([1, 2, 2, 3]))
+  for tab in edges.filter(((from, to)) => from.1 < 0 and to.1 < 0) { fronts.push_unique(tab) }
+  streets = fronts.map(((from, to)) => MappedStreet {
+    name: "street from {from.0}, {from.1}",
+    width: @length([4, 6.001, 8, 8, 12]),
+    line: [@run_past(from, to), @run_past(to, from)],
+  })
 
   drawn = @rng.sample(["A", "B", "B"], @rng.below(3)).map(name => @region(name))
   overlays = @rng.sample(["O", "P"], @rng.below(3))

@@ -4,6 +4,7 @@ import ./findings { Measurement, Status }
 import ./lot { Site }
 import ./model { Judged }
 import ./older { OlderPlan }
+import ./placement
 import ./rules { Kind }
 import ./units { Meters }
 import ./worlds { World }
@@ -53,16 +54,18 @@ test "an older building excuses no excess that it didn't have, at least as large
   found = findings_in(world) else return
   alone = with_older(world, none)
   now = findings_in(alone) else panic("the lot is the same")
-  before =
-    findings_in(World { ..alone, proposal: older.building }) else panic("the lot is the same")
+  was = World { ..alone, proposal: older.building }.assess()
+
+  // A building can be too near a street's line with no finding for it, if its frontage has one.
+  before = was.findings.map(finding => finding.measurement)
+    + placement.measure_to_lines(was.lot, was.offers, Building(older.building).parts)
   for excess in now.map(finding => finding.measurement).filter(each => each.excess() > 0) {
     is_reported = found.any(
       finding => finding.measurement.subject == excess.subject
         and finding.status is :prohibited | :needs_special_permission
     )
     was_there = before.any(
-      finding => finding.measurement.subject == excess.subject
-        and finding.measurement.excess() >= excess.excess()
+      earlier => earlier.subject == excess.subject and earlier.excess() >= excess.excess()
     )
     expect is_reported or (was_there and older.protected.has(excess.subject.kind))
   }
@@ -205,10 +208,12 @@ test "every number of every finding agrees with the model" (seed: u64) {
 test "the model agrees on worlds that reach every status, and two bonuses, for every limit" {
   set_time_limit(120s)
   var statuses = Set<(Kind, Status)>(), with_two_bonuses = Set<Kind>()
+  var from_lines = Set<Status>()
   for seed in 0..400 {
     for finding in compare_with_model(seed) {
       kind = finding.measurement.subject.kind
       statuses.add((kind, finding.status))
+      if finding.measurement.subject.street is not none { from_lines.add(finding.status) }
       if finding.measurement.grants.count(grant => grant.amount > 0) > 1 {
         with_two_bonuses.add(kind)
       }
@@ -217,6 +222,8 @@ test "the model agrees on worlds that reach every status, and two bonuses, for e
 
   // Floor outside the lot is never protected or permitted, and an allowed use has no finding.
   expect statuses.size == Kind.all.size * Status.all.size - 3
+
+  expect from_lines.size == Status.all.size
 
   // No bonus is for either of those.
   expect with_two_bonuses.size == Kind.all.size - 2
