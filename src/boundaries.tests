@@ -165,3 +165,12 @@ test "a small step in the frontage is part of the front" {
   stepped = [(0, 0), (50, 0), (50, 1), (100, 1), (100, 200), (0, 200)]
   expect roles(stepped, [south]) == "south south south side rear side"
 }
+
+const passes_inside: Text =
+  `the line of "south" passes inside the lot, over 10 cm from every boundary. `
+    + "Correct the street's line, or leave the land that's in the street out of the outline"
+
+test "a lot that juts into its street is refused" {
+  jutting = [(0, 0), (100, 0), (100, -80), (200, -80), (200, 200), (0, 200)]
+  expect (roles(jutting, [south]) catch e { e.message }) == passes_inside
+}

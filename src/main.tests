@@ -1,6 +1,8 @@
 // These tests run the real main on a simulated machine.
 import json
 import server/scenarios { CommandResult, run_command, write_file }
+import ./building { Plan }
+import ./fixtures { all_r3, floors, sample_site, space }
 
 const sample_rules: [u8] = embed "../examples/rules.json"
 const corner: [u8] = embed "../examples/corner.json"
@@ -68,6 +70,19 @@ test "a refusal names its file, and prints no verdict" with scenarios {
       exit_code: 2,
       stderr: "can-build: site: the overlay \"port\" isn't in the rule table\n",
     }
+  })
+}
+
+test "a house can't be put in the street" with scenarios {
+  with_tool(() => {
+    write_file(
+      "site",
+      sample_site(all_r3, "[0, 0], [10, 0], [10, -8], [20, -8], [20, 20], [0, 20]"),
+    )
+    write_file("plan", json.encode(Plan { floors: floors(1, [space("home", 12, -6.5, 6, 3)]) }))
+    result = run_command("rules site plan")
+    expect result.exit_code == 2 and result.stdout == ""
+    expect result.stderr.starts_with(`can-build: site: the line of "路" passes inside the lot`)
   })
 }
 
