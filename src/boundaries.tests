@@ -174,3 +174,63 @@ test "a lot that juts into its street is refused" {
   jutting = [(0, 0), (100, 0), (100, -80), (200, -80), (200, 200), (0, 200)]
   expect (roles(jutting, [south]) catch e { e.message }) == passes_inside
 }
+
+// An L, in millimeters. Its edges are too short to be refused as partly on a street.
+const small_lot = [(0, 0), (1000, 0), (1000, 500), (500, 500), (500, 1000), (0, 1000)]
+
+// How far a place is inside the L, or 0 if it's outside.
+fn depth_at(x: F64, y: F64) -> F64 {
+  to_notch = (max(500.0 - x, 0.0).powi(2) + max(500.0 - y, 0.0).powi(2)).sqrt()
+  max(min(min(min(x, y), min(1000.0 - x, 1000.0 - y)), to_notch), 0.0)
+}
+
+// Walks along a line, in steps of under a millimeter.
+fn deepest(line: [(Int, Int)]) -> F64 {
+  var most = 0.0
+  for at in 1..line.size {
+    ((x0, y0), (x1, y1)) = (line[at - 1], line[at])
+    for step in 0..=2000 {
+      x = F64(x0 * (2000 - step) + x1 * step) / 2000.0
+      y = F64(y0 * (2000 - step) + y1 * step) / 2000.0
+      most = max(most, depth_at(x, y))
+    }
+  }
+
+  most
+}
+
+test "a line is refused just if a walk along it gets over 10 cm inside the lot" (seed: u64) {
+  var rng = random.new(seed)
+  (cos, sin) = [(5, 0), (3, 4), (-4, 3), (0, -5)][rng.below(4)]
+  for _ in 0..10 {
+    // It follows the first edge, and then goes on roughly around the lot, or cuts across it.
+    var line = copy small_lot[..2], corner = 1
+    for _ in 0..rng.between(1, 4) {
+      corner = (corner + [0, 1, 1, 1, 2][rng.below(5)]) % small_lot.size
+      (x, y) = small_lot[corner]
+      line.push((x + 5 * rng.between(-30, 30), y + 5 * rng.between(-30, 30)))
+    }
+
+    depth = deepest(line)
+    if (depth - 100.0).abs() < 0.5 { continue }
+    turned = (small_lot[..] + line).map(((x, y)) => Point {
+      x: (x * cos - y * sin) / 5,
+      y: (x * sin + y * cos) / 5,
+    })
+
+    wandering = Street {
+      name: "south",
+      width: 8000,
+      line: segments_through(turned[small_lot.size..]),
+    }
+
+    refusal: Text = {
+      _ = identify(Outline("the lot", turned[..small_lot.size]), [wandering])
+      ""
+    } catch e {
+      e.message
+    }
+
+    expect (line, refusal) == (line, if depth > 100.0 { passes_inside } else { "" })
+  }
+}
