@@ -16,10 +16,6 @@ The spec is a short brief. These are the choices most likely to need a planner's
 - **Do a bonus and a special permission add up?** Here they don't. The ceiling for a permission
   stays where the table puts it. On a split lot, though, each piece of land takes the better of the
   two, so one zone's bonus and another's permission do add up in the pooled ceiling.
-- **Should a frontage that misses its street's line be refused?** Here a boundary that's wholly over
-  10 cm from the line is a side, with no front setback, so long as the street has another boundary.
-  That includes a cut corner that no line follows, and land that juts out past the line into the
-  street, where a building can be allowed. It could instead be refused, or held to the line itself.
 - **Does every lot have a rear?** Here a square lot with one street bent around two sides has none,
   and gets no rear setback. On a corner of two equally wide streets, the order of listing picks the
   rear, and can change the verdict. The site could instead name its rear.
@@ -52,6 +48,7 @@ The spec is a short brief. These are the choices most likely to need a planner's
   that's only partly on a street is refused, as are a street that's on no boundary and a lot with none.
   A boundary that draws away from the line at under about 11 degrees, as at a very sharp tip, is
   partly on the street, and needs a corner where it's 10 cm away.
+- A site is refused if a street's line passes inside the lot, over 10 cm from every boundary.
 - A boundary on two streets' lines, such as a cut corner, fronts the wider.
 - A rear faces away from the widest street, by less than 45 degrees. Of two as wide, the first listed
   counts. Every other boundary is a side. A frontage that bends counts as running straight between

@@ -1,6 +1,7 @@
 // Sorts a lot's boundaries into fronts, sides and rears.
 import ./geometry { Outline, Point, Segment }
 import ./input { Invalid }
+import ./intrusion
 import ./units { Amount, Unit }
 
 // `line` is the street's edge, or building line. It may run on past the lot.
@@ -107,6 +108,15 @@ pub fn identify(outline: Outline, streets: [Street]) -> List<Boundary> fails Inv
 
   if unused.first() is some(name) {
     fail Invalid { message: "the line of \"{name}\" doesn't run along any boundary of the lot" }
+  }
+
+  for street in streets {
+    if intrusion.passes_inside(street.line, outline, survey_tolerance) {
+      fail Invalid {
+        message: "the line of \"{street.name}\" passes inside the lot, over 10 cm from every boundary. "
+          + "Correct the street's line, or leave the land that's in the street out of the outline",
+      }
+    }
   }
 
   main = main_street(streets)
