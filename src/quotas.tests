@@ -1,0 +1,86 @@
+import ./building { Floor, Plan, PublicSpace, Space }
+import ./fixtures { assess, excesses, floors, older_with, sample, sample_site, space }
+import ./rules { Kind }
+import ./units { Meters, Unit }
+
+// A region that's as wide as the lot.
+fn band(name: Str, front: Meters, back: Meters) -> Text {
+  "\{\"name\": \"{name}\", \"outline\": [[0, {front}], [20, {front}], [20, {back}], [0, {back}]]}"
+}
+
+fn split_at(y: Meters) -> Text { `"zones": [` + band("商二", 0, y) + `, {"name": "住三"}]` }
+
+// The measure and the limit of each finding of one kind. The whole lot's come first, and then the
+// districts' in the table's order.
+fn areas(kind: Kind, regions: Str, plan: Plan, tables: Str = sample) -> Text {
+  assess(sample_site(regions), plan, tables).findings
+    .map(finding => finding.measurement)
+    .filter(found => found.subject.kind == kind)
+    .map(found => "{Unit.area.number(found.measured)} of {Unit.area.number(found.limit)}")
+    .join(", ")
+}
+
+const block = Plan { floors: floors(5, [space("home", 2, 15, 16, 12)]) }
+
+test "one zone's floor area can't be spent in another, though they share coverage" {
+  expect excesses(sample_site(split_at(15)), block, sample)
+    == "prohibited floor_area R3-area in 住三 by 285"
+  expect areas(:floor_area, split_at(15), block) == "960 of 1755, 960 of 675, 0 of 1080"
+  expect areas(:coverage, split_at(15), block) == "192 of 330"
+}
+
+fn extended(take addition: Space) -> Plan {
+  var plan = copy block
+  plan.floors[0].spaces.push(addition)
+  plan
+}
+
+test "an excess in one zone stays protected when floor is added in another, but not in that one" {
+  plot = sample_site(split_at(15) + older_with("floor_area", block))
+  kept = "protected floor_area R3-area in 住三 by 285"
+  expect excesses(plot, block, sample) == kept
+  expect excesses(plot, extended(space("home", 2, 10, 10, 5)), sample) == kept
+  expect excesses(plot, extended(space("home", 2, 27, 2, 0.5)), sample)
+    == "prohibited floor_area R3-area in 住三 by 286"
+}
+
+test "a bonus that a sliver of one zone earns can't be spent in another" {
+  tables = sample.replace(`{"percent": 20}`, `{"amount": 300}`)
+  plan = Plan {
+    floors: List.filled(6, Floor { height: 2.5, spaces: [space("home", 2, 9, 16, 16)] }),
+    public_spaces: [PublicSpace { bonus: "plaza", x: 0, y: 0, width: 20, depth: 9 }],
+  }
+
+  expect excesses(sample_site(split_at(0.001)), plan, tables)
+    == "prohibited floor_area R3-area in 住三 by 186.045"
+  expect areas(:floor_area, split_at(0.001), plan, tables)
+    == "1536 of 1620.027, 1536 of 1349.955, 0 of 270.072"
+}
+
+test "a cap that runs out is shared by the zones in proportion, however the spaces are listed" {
+  spaces = [
+    space("home", 2, 10, 10, 10),
+    space("balcony", 12, 10, 2, 5),
+    space("balcony", 12, 15, 6, 5),
+  ]
+  order = each([0, 1, 2], [0, 2, 1], [1, 0, 2], [1, 2, 0], [2, 0, 1], [2, 1, 0])
+  plan = Plan { floors: floors(1, order.map(at => spaces[at])) }
+  expect areas(:floor_area, split_at(15), plan) == "130 of 1755, 72.5 of 675, 57.5 of 1080"
+  expect excesses(sample_site(split_at(15)), plan, sample) == ""
+}
+
+const with_river = sample.replace(
+  `"overlays": [`,
+  `"overlays": [{"name": "river", "limits": [{"id": "bank", "kind": "coverage", "value": 0, "cite": "W 1"}]}, `,
+)
+
+const by_river = `"zones": [{"name": "住三"}], "overlays": [` + band("river", 15, 30) + "]"
+
+fn house_at(y: Meters) -> Plan { Plan { floors: floors(1, [space("home", 5, y, 10, 10)]) } }
+
+test "a house can't stand in an overlay whose coverage is 0%" {
+  expect excesses(sample_site(by_river), house_at(16), with_river)
+    == "prohibited coverage bank in river by 100"
+  expect areas(:coverage, by_river, house_at(16), with_river) == "100 of 135, 100 of 0"
+  expect excesses(sample_site(by_river), house_at(5), with_river) == ""
+}
