@@ -269,6 +269,50 @@ fn Town.counted(self, cells: [Cell], building: [Cell]) -> Amount? {
   total
 }
 
+// The cells that share a cap have the same key, and so do those that have no exemption.
+fn Town.cap_key(self, cell: Cell) -> (Name?, Int) {
+  exemption = @exemption(cell)
+  (exemption?.id, if exemption?.cap is some(:percent_of_floor(_)) { cell.level } else { 0 })
+}
+
+// Each cell takes an equal share of what's counted under its cap. The total is rounded up.
+fn Town.counted_in(self, district: District, cells: [Cell]) -> Amount? {
+  groups = cells.group_by(cell => @cap_key(cell)).values()
+  var unit: Amount = 1
+  for size in Set.of(groups.map(group => group.size)) { unit *= size }
+  var total: Amount = 0
+  for group in groups {
+    inside = group.count(cell => @is_in(cell.tile, district))
+    total += (try @counted(group, cells)) * inside * (unit / group.size)
+  }
+
+  (total + unit - 1) / unit
+}
+
+// A district's floor area rows, and an overlay's coverage rows, on its own land.
+fn Town.quotas(self, district: District, offers: [Offer], cells: [Cell]) -> List<Measurement>? {
+  land = @quarters(@land.count((tile, _) => @is_in(tile, district)))
+  if land == 0 { return [] }
+  counted = try @counted_in(district, cells)
+  covered = (@quarters(shadow(cells).count(tile => @is_in(tile, district))) + 3) / 4
+  var own = rows(district, :floor_area, @widest())
+  if @world.tables.overlays.has(district) { own += rows(district, :coverage, @widest()) }
+  own.map(row => {
+    base = land * row.value.units / 400_000
+    grants = earned(offers, row, base)
+    limit = base + grants.sum(grant => grant.amount)
+    ceiling = land * (row.with_permission else row.value).units / 400_000
+    Measurement {
+      subject: Subject { kind: row.kind, source: row.id },
+      rules: [citation(district, row)],
+      measured: if row.kind is :floor_area { counted } else { covered },
+      limit,
+      leeway: if ceiling > limit { :up_to(ceiling) } else { :nothing },
+      grants,
+    }
+  })
+}
+
 // `sizes` has each cell's height, or its distance from the boundary.
 fn length(
   district: District,
@@ -443,6 +487,15 @@ fn judged(now: Measurement, earlier: [Measurement]) -> Judged {
   }
 
   Judged { measurement: now, before, status, excess }
+}
+
+// How the proposal stands against each district's own ratios, even one that has the whole lot.
+pub fn own_ratios(world: World) -> List<Judged> {
+  town = Town(world)
+  (cells, offers) = (town.cells(world.proposal), town.offers(world.proposal))
+  town.districts()
+    .flat_map(district => town.quotas(district, offers, cells) else panic("all land has a ratio"))
+    .map(found => judged(found, []))
 }
 
 // `spaces` has the counted and the exempt area of each space.

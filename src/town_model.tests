@@ -175,11 +175,15 @@ fn World.base_area(self) -> Int {
   @over_land((is_c, is_slope) => if is_slope { 100 } else if is_c { 500 } else { 200 })
 }
 
+fn World.plaza_bonus(self, sketch: Sketch) -> Int {
+  plaza = open_area(sketch.cells(), 0, sketch.plaza)
+  if plaza < 20 { 0 } else { min(200 * plaza, 20 * 20 * (30 - @zone_line)) }
+}
+
 // The limit on floor area and the ceiling for permission, in square millimeters.
 fn World.area_limits(self, sketch: Sketch) -> (Int, Int) {
   in_r = 20 * (30 - @zone_line)
-  plaza = open_area(sketch.cells(), 0, sketch.plaza)
-  bonus = if plaza < 20 { 0 } else { min(200 * plaza, 20 * in_r) }
+  bonus = @plaza_bonus(sketch)
   off_slope = @slope * (30 - @zone_line)
   usable = if in_r == 0 { 0 } else { bonus * 10_000 * off_slope / in_r }
   base = 10_000 * @base_area()
@@ -196,6 +200,60 @@ fn World.counted(self, cells: [Cell], everything: [Cell]) -> Int {
   }
 
   total
+}
+
+// The districts that have a floor area ratio.
+table Region | percent: Int | with_permission: Int {
+  r          | 200          | 210
+  c          | 500          | 500
+  slope      | 100          | 100
+}
+
+fn World.has(self, region: Region, x: Int, y: Int) -> Bool {
+  x < 20 and y < 30 and match region {
+    :r => y >= @zone_line
+    :c => y < @zone_line
+    :slope => x >= @slope
+  }
+}
+
+// The cells that share a cap have the same key.
+fn Cell.cap_key(self) -> (Use, Int) {
+  match @use {
+    :balcony => (:balcony, @base)
+    :parking if @base < 0 => (:parking, 0)
+    :parking | :stairs => (:stairs, 0)
+    else => (:home, 0)
+  }
+}
+
+// In square millimeters, rounded up. Each cell takes an equal share of what its cap leaves counted.
+fn World.counted_in(self, region: Region, cells: [Cell], everything: [Cell]) -> i128 {
+  groups = everything.group_by(cell => cell.cap_key())
+  var unit: i128 = 1
+  for size in Set.of(groups.values().map(group => group.size)) { unit *= size }
+  var total: i128 = 0
+  for key, group in groups {
+    inside = cells.count(cell => cell.cap_key() == key and @has(region, cell.x, cell.y))
+    total += unit / group.size * inside * 10_000 * @counted(group, everything)
+  }
+
+  (total + unit - 1) / unit
+}
+
+fn World.status_in(self, region: Region, new: [Cell]) -> Status {
+  land = @over_land((is_c, is_slope) => if [not is_c, is_c, is_slope][Int(region)] { 1 } else { 0 })
+  if land == 600 { return :within }
+  [limit, older_limit] = [@proposal(), @older].map(
+    sketch => 10_000 * (land * region.percent + if region is :r { @plaza_bonus(sketch) } else { 0 })
+  ) else panic("there are two")
+  (cells, older) = (@proposal().cells(), @older.cells())
+  counted = @counted_in(region, cells, cells)
+  is_protected = @protects(:floor_area)
+    and @counted_in(region, new, cells) == 0
+    and counted <= @counted_in(region, older, older)
+    and limit >= older_limit
+  status(counted > limit, is_protected, counted <= 10_000 * land * region.with_permission)
 }
 
 fn Sketch.height_in_r(self) -> Int { 150 + min(open_area(@cells(), 30 - @garden, 30), 60) }
@@ -224,12 +282,18 @@ fn World.model(self) -> (Map<Kind, Status>, Int) {
   height_in_r = proposal.height_in_r()
   keeps_garden = height_in_r >= @older.height_in_r()
   var worst = Map<Kind, Status>(), kept = List<Cell>(), kept_for_area = List<Cell>()
+  var new_for_area = List<Cell>()
   for cell in cells {
     earlier = older.get((cell.x, cell.y, cell.base))
     was: Use? = if earlier is some(there) and cell.top <= there.top { there.use } else { none }
     is_kept = was is not none
     if is_kept { kept.push(cell) }
-    if was == cell.use or was is some(:home | :shop | :factory) { kept_for_area.push(cell) }
+    if was == cell.use or was is some(:home | :shop | :factory) {
+      kept_for_area.push(cell)
+    } else {
+      new_for_area.push(cell)
+    }
+
     if cell.x >= 20 or cell.y >= 30 {
       worsen(edit worst, :lot_line, :prohibited)
       continue
@@ -282,6 +346,10 @@ fn World.model(self) -> (Map<Kind, Status>, Int) {
     :floor_area,
     status(10_000 * counted > limit, keeps_area, 10_000 * counted <= ceiling),
   )
+  for region in Region.all {
+    worsen(edit worst, :floor_area, @status_in(region, new_for_area))
+  }
+
   (worst, 10_000 * counted)
 }
 

@@ -109,10 +109,21 @@ test "no new floor is allowed over 10 cm into the setback from the street, and t
   }
 }
 
+test "nothing that one district earns excuses an excess in another" (seed: u64) {
+  world = with_older(World(seed), none)
+  found = findings_in(world) else return
+  for own in model.own_ratios(world) {
+    expect found.any(
+      finding => finding.measurement.subject.kind == own.measurement.subject.kind
+        and Int(finding.status) >= Int(own.status)
+    )
+  }
+}
+
 // A key that no two findings share.
 fn place_of(found: Measurement) -> Text { "{found.subject} {found.scope}" }
 
-// Cuts every space in two, off the lattice.
+// Cuts every space in two, off the lattice, and lists them in the opposite order.
 fn recut(plan: Plan, first: Int) -> Plan {
   Plan {
     ..plan,
@@ -130,7 +141,7 @@ fn recut_floor(floor: Floor, first: Int) -> Floor {
     },
     Space { ..whole, width: Meters.units(first) },
   ])
-  Floor { ..floor, spaces }
+  Floor { ..floor, spaces: spaces.reversed() }
 }
 
 fn sorted_findings(world: World) -> List<Finding>? {
@@ -139,7 +150,7 @@ fn sorted_findings(world: World) -> List<Finding>? {
 
 type Sliver = Int where 1 <= it <= 1776
 
-test "recutting the proposal and the older building changes no finding" (
+test "recutting and reordering the proposal and the older building changes no finding" (
   seed: u64,
   first: Sliver,
   second: Sliver,
