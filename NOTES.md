@@ -3,11 +3,6 @@
 ## Open questions about the spec
 The spec is a short brief. These are the choices most likely to need a planner's word.
 
-- **May floor area move between the zones of a split lot?** Here it may. Each piece of land earns
-  floor area and coverage at its own ratio, and the building may spend the total anywhere on the
-  lot. Heights, setbacks and uses hold where each part of the building stands. A city that holds
-  each zone to its own floor area would refuse some buildings that this allows. The same goes for
-  overlays: a house may stand wholly on land whose coverage is 0%, if the rest of the lot earns enough.
 - **May an overlay loosen a zone?** Here it can't. Every rule that covers a place holds there, except
   that ratios are pooled.
 - **May an older building trade one violation for another of the same size?** Here it can't. Floor
@@ -41,6 +36,8 @@ The spec is a short brief. These are the choices most likely to need a planner's
 6. A mistake in the files, such as a misspelled name or unzoned land, is refused and never guessed at.
 7. No new floor is allowed more than 10 cm into its front setback, measured from the street's line,
    wherever the boundary lies.
+8. Floor area that one district earns, by its ratio or a bonus, never lets me exceed another's, however
+   I cut or list my spaces.
 
 ## Other rules
 ### Boundaries
@@ -77,8 +74,14 @@ The spec is a short brief. These are the choices most likely to need a planner's
 - Land under two zones' outlines obeys both. A zone or an overlay that misses the lot is ignored.
 - Outlines that share a line on the map still share it on a `grid`.
 - All land needs a floor area limit and a coverage limit, or the check is refused.
+- The whole lot's limits on floor area and coverage are what each piece of land earns at its lowest ratio.
+- A district that has only part of the lot also gets a finding for each of its floor area rows, even if
+  nothing stands in it. The limit is the row's ratio of the district's land, plus the bonuses that name
+  the row, and the row's `with_permission` sets the ceiling. An overlay's coverage rows work the same
+  way, but zones share their coverage. The measure is rounded up, and the limit down.
 - A space takes the first exemption that fits it, and whatever is over that one's cap is counted. The
-  spaces that are listed first get the cap, with floors before basements.
+  spaces that are listed first get the cap in the table of spaces, with floors before basements. In a
+  district's findings, all the floor that shares the cap counts in the same proportion.
 - `percent_of_floor` is of the floor's spaces that aren't under that exemption. `percent_of_base` is
   of the lot's floor area limit before any bonus, and is shared by the whole building.
 
@@ -87,7 +90,8 @@ The spec is a short brief. These are the choices most likely to need a planner's
   can't overlap, so each square meter earns one bonus.
 - All the spaces for one bonus are added up, against one `min_area` and one cap. Different bonuses
   that name the same limit add up, each to its own cap.
-- A bonus to a ratio is spread evenly over its district's land, and is lost where another is stricter.
+- In the whole lot's limit, a bonus to a ratio is spread evenly over its district's land, and is lost
+  where another ratio is stricter.
 
 ### Older buildings
 - Floor is kept if older floor was in the same place, at the same height, with a ceiling no lower.
@@ -97,4 +101,6 @@ The spec is a short brief. These are the choices most likely to need a planner's
 - An excess of floor area is protected only if it doesn't grow, and no new floor is counted. Floor
   that had an exemption and changes its use is new.
 - An excess of coverage is protected only if kept floor covers all of the ground that's covered.
+- For a district's own floor area or coverage, those two rules look only at that district. New floor
+  elsewhere can still make the excess grow, by using up an exemption's cap.
 - Giving up public space, so that a limit gets tighter, ends the protection for that limit.

@@ -12,6 +12,8 @@ Excesses
 
 Limits that are met
   Counted floor area             637.6 m²  maximum 1830 m²  Sample §10 (R3-area); Sample §25 (C2-area)
+  Counted floor area in 住三     175.6 m²  maximum 630 m²   Sample §10 (R3-area)
+  Counted floor area in 商二     462 m²    maximum 1200 m²  Sample §25 (C2-area)
   Ground covered                 254 m²    maximum 321 m²   Sample §10 (R3-coverage); Sample §25 (C2-coverage)
   Height                         10.6 m    maximum 15 m     Sample §11 (R3-height)
   Height                         10.6 m    maximum 28.5 m   Sample §26 (C2-height)

@@ -90,7 +90,7 @@ test "a zone's bonus doesn't lift an overlay or another zone" {
   expect limit(all_r + air, :height, [strip("garden", 0, 9)]) == "21 16"
   expect limit(all_r + `, "overlays": [{"name": "slope"}]`, :floor_area, [strip("plaza", 0, 9)])
     == "600"
-  expect limit(c_then_r, :floor_area, [strip("plaza", 0, 9)]) == "1880"
+  expect limit(c_then_r, :floor_area, [strip("plaza", 0, 9)]) == "1880 880 1000"
 }
 
 test "a bonus raises neither a permission's ceiling nor an exemption's cap" {

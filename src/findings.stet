@@ -3,13 +3,14 @@ import ./bonuses { Grant }
 import ./rules { District, Kind, Limit, Verdict }
 import ./units { Amount }
 
-// What a measurement is of. `source` is a limit's id, or the district of a use rule. Ratios are for
-// the whole lot, so they have none.
+// What a measurement is of. `source` is a limit's id, or the district of a use rule. The whole
+// lot's ratios have none.
 pub data Subject {
   kind: Kind,
   source: Text? = none,
-  boundary: Int? = none,  // A setback is from a boundary,
-  street: Text? = none,   // or from this street's line.
+  boundary: Int? = none,   // A setback is from a boundary,
+  street: Text? = none,    // or from this street's line.
+  district: Text? = none,  // A ratio is for this district's land, or else for the whole lot.
   use: Text? = none,
 }
 

@@ -97,6 +97,7 @@ fn brief(finding: Finding) -> Text {
   words.extend(found.rules.map(rule => rule.limit else rule.district))
   if found.subject.boundary is some(number) { words.push("#{number}") }
   if found.subject.street is some(street) { words.push(street) }
+  if found.subject.district is some(district) { words.push("in {district}") }
   if found.subject.use is some(use) { words.push(use) }
   words.push("by {found.subject.kind.unit.number(found.excess())}")
   words.extend(found.levels.map(level => level_name(level)))

@@ -1,5 +1,6 @@
 // Accounts for every piece of floor as either counted or exempt.
 import ./building { Part, total_area }
+import ./fraction { Fraction }
 import ./rules { Exemption, percent_of }
 import ./units { Amount }
 
@@ -167,3 +168,20 @@ pub fn tally(exemptions: [Exemption], parts: [Part], base: Amount) -> List<Line>
 pub fn counted(lines: [Line]) -> Amount { lines.sum(line => line.counted) }
 
 pub fn exempt(lines: [Line]) -> Amount { lines.sum(line => line.exempt) }
+
+// Parts that share a cap, or that have no exemption, and the proportion of their floor that's
+// counted. Unlike a line, it doesn't depend on the order of the parts.
+pub data Share { parts: List<Part>, counted: Fraction }
+
+pub fn shares(exemptions: [Exemption], lines: [Line]) -> List<Share> {
+  lines.group_by(line => pot_for(exemptions, line.part)).map((_, alike) => Share {
+    parts: alike.map(line => line.part),
+    counted: Fraction(counted(alike)).over(Fraction(counted(alike) + exempt(alike))),
+  })
+}
+
+// Those of the parts that have no exemption, or whose cap runs out in these lines.
+pub fn not_wholly_exempt(exemptions: [Exemption], lines: [Line], parts: [Part]) -> List<Part> {
+  spent = Set.of(lines.filter(line => line.counted > 0).map(line => pot_for(exemptions, line.part)))
+  parts.filter(part => spent.has(pot_for(exemptions, part)))
+}

@@ -252,3 +252,11 @@ pub fn Lot.under(self, rectangle: Rectangle) -> List<Land> {
     if pieces.is_empty() { none } else { Land(land.districts, pieces) }
   })
 }
+
+// Whether a rectangle lies over any of a district's land.
+pub fn Lot.reaches(self, rectangle: Rectangle, district: Str) -> Bool {
+  @lands.any(
+    land => land.districts.has(district)
+      and land.patches.any(patch => patch.under(rectangle) is not none)
+  )
+}

@@ -40,6 +40,7 @@ test "the JSON report has the same answers" with scenarios {
         + `"rules":[{"district":"住三","limit":"R3-side","cite":"Sample§16"}],"bonuses":[]}`
     )
     expect page.at("findings").item(0).at("bonuses").item(0).at("amount").float() == 120.0
+    expect compact.contains(`{"kind":"floor_area","district":"住三","scope":"whole",`)
     expect page.at("floor_area").at("counted").float() == 637.6
     expect page.at("floor_area").at("spaces").item(3).at("exempt").float() == 22.4
     expect page.at("public_space").item(0).at("open_area").float() == 80.0

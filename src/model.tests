@@ -303,7 +303,7 @@ fn Town.quotas(self, district: District, offers: [Offer], cells: [Cell]) -> List
     limit = base + grants.sum(grant => grant.amount)
     ceiling = land * (row.with_permission else row.value).units / 400_000
     Measurement {
-      subject: Subject { kind: row.kind, source: row.id },
+      subject: Subject { kind: row.kind, source: row.id, district: district.name },
       rules: [citation(district, row)],
       measured: if row.kind is :floor_area { counted } else { covered },
       limit,
@@ -439,7 +439,14 @@ fn Town.measure(self, plan: Plan) -> List<Measurement>? {
   (cells, offers) = (@cells(plan), @offers(plan))
   floor_area = try @ratio(:floor_area, offers, try @counted(cells, cells))
   coverage = try @ratio(:coverage, offers, @quarters(shadow(cells).size) / 4)
-  [floor_area, coverage] + @placed(offers, cells)
+  var found: List<Measurement> = [floor_area, coverage]
+  for district in @districts() {
+    if @land.any((tile, _) => not @is_in(tile, district)) {
+      found += try @quotas(district, offers, cells)
+    }
+  }
+
+  found + @placed(offers, cells)
 }
 
 // Measures a protected kind of limit, with kept floor apart from new floor.
@@ -453,16 +460,32 @@ fn Town.protect(self, kind: Kind, whole: [Measurement], older: [Cell]) -> List<M
         or not (kind is :use or (kind is :floor_area and @exemption(was) is not none)))
   )
   (kept, new) = (by_age.get(true) else [], by_age.get(false) else [])
-  adds_nothing = match kind {
-    :floor_area => @counted(kept, cells) == @counted(cells, cells)
-    :coverage => shadow(kept) == shadow(cells)
+  (adds_nothing, added) = match kind {
+    :floor_area => {
+      is_counted = Map.of(
+        cells.group_by(cell => @cap_key(cell)).entry_list(),
+        group => (group.key, @counted(group.value, cells) != 0),
+      )
+      (
+        @counted(kept, cells) == @counted(cells, cells),
+        new.filter(cell => is_counted[@cap_key(cell)]).map(cell => cell.tile),
+      )
+    }
+    :coverage => (shadow(kept) == shadow(cells), shadow(cells).difference(shadow(kept)).keys())
     else => {
       offers = @offers(@world.proposal)
       return scoped(@placed(offers, kept), :kept) + scoped(@placed(offers, new), :new)
     }
   }
 
-  scoped(whole, if adds_nothing { :kept } else { :whole })
+  whole.map(found => {
+    is_kept = match found.subject.district {
+      some(name) => not added.any(tile => @land.get(tile) is some(names) and names.has(name))
+      none => adds_nothing
+    }
+
+    Measurement { ..found, scope: if is_kept { :kept } else { :whole } }
+  })
 }
 
 fn scoped(found: [Measurement], scope: Scope) -> List<Measurement> {

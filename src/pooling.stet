@@ -56,9 +56,14 @@ pub spec fn pooled(lot: Lot, kind: Kind, is_permitted: Bool) -> Int {
     .floor_div(100_000 * lot.grain())
 }
 
+// A district's land at a ratio in thousandths of a percent, rounded down.
+pub spec fn area_at(lot: Lot, district: District, ratio: Int) -> Int {
+  (lot.grains_in(district.name) * ratio).floor_div(100_000 * lot.grain())
+}
+
 // What one row allows on its district's land, which a bonus's percent is of.
 pub spec fn base_of(lot: Lot, district: District, row: Limit) -> Int {
-  (lot.grains_in(district.name) * row.value.units).floor_div(100_000 * lot.grain())
+  area_at(lot, district, row.value.units)
 }
 
 pub spec fn earned_in(lot: Lot, offers: [Offer], kind: Kind, district: District) -> Int {

@@ -84,3 +84,46 @@ test "a house can't stand in an overlay whose coverage is 0%" {
   expect areas(:coverage, by_river, house_at(16), with_river) == "100 of 135, 100 of 0"
   expect excesses(sample_site(by_river), house_at(5), with_river) == ""
 }
+
+test "a building over an overlay's coverage may grow up or out of the overlay, but not within it" {
+  plot = sample_site(by_river + older_with("coverage", house_at(16)))
+  kept = "protected coverage bank in river by 100"
+  taller = Plan { floors: floors(2, [space("home", 5, 16, 10, 10)]) }
+  expect excesses(plot, taller, with_river) == kept
+  annex = Plan { floors: floors(1, [space("home", 5, 16, 10, 10), space("home", 5, 12, 10, 3)]) }
+  expect excesses(plot, annex, with_river) == kept
+  moved = Plan { floors: floors(1, [space("home", 5, 15.999, 5, 5)]) }
+  expect excesses(plot, moved, with_river) == "prohibited coverage bank in river by 25"
+}
+
+test "a permission reaches the row's own ceiling, and a bonus doesn't add to it" {
+  tables = sample.replace(`"value": 360,`, `"value": 100, "with_permission": 120,`)
+  plaza = PublicSpace { bonus: "plaza", x: 0, y: 0, width: 20, depth: 2 }
+  (depth, status) =
+    each((Meters.units(10_000), "needs_special_permission"), (Meters.units(10_001), "prohibited"))
+  shops = Plan { floors: floors(3, [space("shop", 2, 4, 12, depth)]), public_spaces: [plaza] }
+  over = Unit.area.number(36 * 1000 * depth.units - 330_000_000)
+  expect excesses(sample_site(split_at(15)), shops, tables.replace(`"rate": 1.5`, `"rate": 0.75`))
+    == "{status} floor_area C2-area in 商二 by {over}"
+}
+
+test "new floor in another zone can't take the exemption that kept an excess from growing" {
+  stairs = space("stairs", 2, 27, 10, 0.5)
+  older = extended(stairs)
+  plot = sample_site(split_at(15) + older_with("floor_area", older))
+  expect excesses(plot, older, sample) == "protected floor_area R3-area in 住三 by 285"
+
+  // The cap is 175.5 m², so half of each stairwell counts.
+  var plan = copy older
+  plan.basements =
+    floors(1, [space("stairs", 0, 0, 20, 15)]) + floors(1, [space("stairs", 0, 0, 10, 4.6)])
+  expect excesses(plot, plan, sample) == "prohibited floor_area R3-area in 住三 by 287.5"
+}
+
+test "a district's floor is rounded up, and its limit down" {
+  // 商二 has half a square millimeter, which earns 1.8 mm².
+  speck =
+    `"zones": [{"name": "住三"}, {"name": "商二", "outline": [[5, 16], [5.001, 16], [5, 16.001]]}]`
+  expect areas(:floor_area, speck, house_at(16))
+    == "100 of 1350, 100 of 1349.999998, 0.000001 of 0.000001"
+}

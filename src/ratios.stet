@@ -1,5 +1,5 @@
-// The limits on floor area and coverage. Each piece of land earns area at the lowest ratio that
-// covers it, and the building may spend the total anywhere on the lot.
+// The whole lot's limits on floor area and coverage. Each piece of land earns area at the lowest
+// ratio that covers it. Where the total may be spent is up to quotas.stet.
 import ./bonuses { Grant, Offer, relief }
 import ./findings { Citation, Leeway, Measurement, Subject }
 import ./fraction { Fraction, Scale }
@@ -33,6 +33,23 @@ fn share(percent: Number) -> Fraction {
   Fraction(percent.units).over(Fraction(100_000))
 }
 
+// A percent of a district's land, rounded down.
+pub fn area_at(lot: Lot, district: District, percent: Number) -> Amount {
+  claim result == pooling.area_at(lot, district, percent.units)
+
+  land = lot.area_in(district.name)
+  ratio = share(percent)
+  exact = land.times(ratio)
+  area = exact.floor()
+  proof {
+    fraction.rescaled(ratio, percent.units, 100_000, percent.units, 100_000)
+    fraction.parts_multiply(land, ratio, lot.grain(), 100_000)
+    fraction.parts_round(exact, lot.grain() * 100_000, area)
+  }
+
+  area
+}
+
 // A bonus is spread over the land of the row that it names. So where another row is stricter, that
 // part of the bonus is lost, and the other row still holds.
 fn ratio_of(lot: Lot, district: District, row: Limit, offers: [Offer]) -> Ratio {
@@ -41,14 +58,7 @@ fn ratio_of(lot: Lot, district: District, row: Limit, offers: [Offer]) -> Ratio 
 
   land = lot.area_in(district.name)
   bare = share(row.value)
-  allowed = land.times(bare)
-  base = allowed.floor()
-  proof {
-    fraction.rescaled(bare, row.value.units, 100_000, row.value.units, 100_000)
-    fraction.parts_multiply(land, bare, lot.grain(), 100_000)
-    fraction.parts_round(allowed, lot.grain() * 100_000, base)
-  }
-
+  base = area_at(lot, district, row.value)
   prove base == base_of(lot, district, row)
   grants = bonuses.grants(offers, row, base)
   bonus = bonuses.total(grants)

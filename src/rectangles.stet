@@ -133,46 +133,22 @@ pub fn Rectangle.split(self, masks: [Rectangle]) -> Split {
   Split { inside, outside }
 }
 
-// The area of the part that no mask covers.
-pub fn Rectangle.area_outside(self, masks: [Rectangle]) -> Amount {
-  @split(masks).outside.sum(piece => piece.area())
+// Pieces that cover the same ground as the rectangles, once.
+pub fn without_overlaps(rectangles: [Rectangle]) -> List<Rectangle> {
+  // The floors of a tower repeat the same few rectangles.
+  distinct = Set.of(rectangles).keys()
+  var pieces = List<Rectangle>()
+  for at, rectangle in distinct { pieces.append(rectangle.split(distinct[..at]).outside) }
+  pieces
 }
 
 // The area that the rectangles cover, with overlaps counted once.
 pub fn covered_area(rectangles: [Rectangle]) -> Amount {
-  // The floors of a tower repeat the same few rectangles.
-  distinct = Set.of(rectangles).keys()
-  var total: Amount = 0
-  for at, rectangle in distinct { total += rectangle.area_outside(distinct[..at]) }
-  total
+  without_overlaps(rectangles).sum(piece => piece.area())
 }
 
-// Whether the masks, together, cover all of the rectangles.
-pub fn are_covered(rectangles: [Rectangle], masks: [Rectangle]) -> Bool {
-  claim if result {
-    every rectangle in rectangles {
-      every x: Int, y: Int {
-        if rectangle.covers(x, y) {
-          any mask in masks { mask.covers(x, y) }
-        }
-      }
-    }
-  }
-
+// The pieces of the rectangles that no mask covers.
+pub fn uncovered(rectangles: [Rectangle], masks: [Rectangle]) -> List<Rectangle> {
   distinct = Set.of(masks).keys()
-  Set.of(rectangles).keys().all(rectangle => rectangle.is_covered(distinct))
-}
-
-fn Rectangle.is_covered(self, masks: [Rectangle]) -> Bool {
-  claim if result {
-    every x: Int, y: Int {
-      if @covers(x, y) {
-        any mask in masks { mask.covers(x, y) }
-      }
-    }
-  }
-
-  outside = @split(masks).outside
-
-  outside.is_empty()
+  Set.of(rectangles).keys().flat_map(rectangle => rectangle.split(distinct).outside)
 }

@@ -24,19 +24,20 @@ test "covered area matches a count of cells" (shapes: List<Small>) {
 }
 
 test "the area outside masks matches a count of cells" (shape: Small, masks: List<Small>) {
-  expect shape.rectangle().area_outside(masks.map(mask => mask.rectangle()))
+  expect uncovered([shape.rectangle()], masks.map(mask => mask.rectangle()))
+      .sum(piece => piece.area())
     == count_cells((x, y) => shape.has(x, y) and not masks.any(mask => mask.has(x, y)))
 }
 
-test "rectangles are covered just if each of their cells is" (
+test "what's uncovered of several rectangles matches a count of cells" (
   shapes: List<Small>,
   masks: List<Small>,
 ) {
   bare = count_cells(
     (x, y) => shapes.any(shape => shape.has(x, y)) and not masks.any(mask => mask.has(x, y))
   )
-  expect are_covered(shapes.map(shape => shape.rectangle()), masks.map(mask => mask.rectangle()))
-    == (bare == 0)
+  pieces = uncovered(shapes.map(shape => shape.rectangle()), masks.map(mask => mask.rectangle()))
+  expect covered_area(pieces) == bare
 }
 
 test "rectangles that only touch don't overlap" {

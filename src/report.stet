@@ -16,6 +16,7 @@ fn title(measurement: Measurement) -> Text {
   var words: Text = subject.kind.title
   if subject.boundary is some(number) { words += " from boundary {number}" }
   if subject.street is some(street) { words += " from the line of {street}" }
+  if subject.district is some(district) { words += " in {district}" }
   if subject.use is some(use) { words += " as {use}" }
   match measurement.scope {
     :whole => words

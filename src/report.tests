@@ -25,6 +25,11 @@ test "each excess has its size, its ceiling, its floors and every rule behind it
     "    The older building is 36 m² over, which gives no right to this",
     "    Rule: C 2 (C-area)",
     "    Rule: R 2 (R-area)",
+    "  Counted floor area in R: prohibited",
+    "    460 m² over: measured 1260 m², maximum 800 m²",
+    "    With special permission: 840 m²",
+    "    The older building is 280 m² over, which gives no right to this",
+    "    Rule: R 2 (R-area)",
     "  Height (older floor): protected",
     "    3 m over: measured 18 m, maximum 15 m",
     "    With special permission: 18 m",

@@ -22,6 +22,7 @@ data FindingEntry {
   kind: Kind,
   boundary: Int?,
   street: Text?,
+  district: Text?,
   use: Text?,
   scope: Scope,
   status: Status,
@@ -64,6 +65,7 @@ fn finding_entry(finding: Finding) -> FindingEntry {
     kind: found.subject.kind,
     boundary: found.subject.boundary,
     street: found.subject.street,
+    district: found.subject.district,
     use: found.subject.use,
     scope: found.scope,
     status: finding.status,

@@ -9,6 +9,7 @@ data Row {
   kind: Text,
   boundary: Int?,
   street: Text?,
+  district: Text?,
   use: Text?,
   scope: Text,
   status: Text,
@@ -40,6 +41,7 @@ fn row_for(finding: Finding) -> Row {
     kind: found.subject.kind.name,
     boundary: found.subject.boundary,
     street: found.subject.street,
+    district: found.subject.district,
     use: found.subject.use,
     scope: found.scope.name,
     status: finding.status.name,

@@ -12,8 +12,9 @@ import ./promises {
   divides, has_true_scopes, is_of, marks_only_older_floor, has_its_limit, has_its_total, has_totals,
   is_ledger_of,
 }
+import ./quotas
 import ./ratios
-import ./rectangles
+import ./rectangles { Rectangle }
 import ./rules { Kind }
 import ./units { Amount }
 
@@ -72,18 +73,17 @@ pub fn Survey.new(lot: Lot, building: Building) -> Survey fails Invalid {
   measurements = [
     ratios.allowance(lot, offers, :floor_area).against(ledger.counted(lines)),
     ratios.allowance(lot, offers, :coverage).against(footprint(building.parts)),
-  ] + placement.measure(lot, offers, building.parts)
+  ]
+    + quotas.measure(lot, offers, lines)
+    + placement.measure(lot, offers, building.parts)
   Survey { offers, base, ledger: lines, measurements }
 }
 
 fn Survey.parts(self) -> List<Part> { @ledger.map(line => line.part) }
 
-// Exempt floor that changes its use is new, or a garage could become homes under the protection.
-fn Survey.adds_counted_floor(self, lot: Lot, older: Older) -> Bool {
-  claim if @base == pooling.pooled(lot, :floor_area, false) and not result {
-    promises.counts_no_new_floor(lot, older, @parts())
-  }
-
+// Where the new floor that's counted stands. Exempt floor that changes its use is new, or a garage
+// could become homes under the protection.
+fn Survey.new_counted_floor(self, lot: Lot, older: Older) -> List<Rectangle> {
   exemptions = lot.rules.tables.exemptions
   portions = older.divide(
     @parts(),
@@ -91,14 +91,28 @@ fn Survey.adds_counted_floor(self, lot: Lot, older: Older) -> Bool {
   )
   prove divides(portions, lot, older, :floor_area, @parts())
   lines = ledger.tally(exemptions, portions.kept + portions.new, @base)
-  ledger.counted(lines[portions.kept.size..]) > 0
+  ledger.not_wholly_exempt(exemptions, lines, portions.new).map(part => part.rectangle)
 }
 
-// Whether any new floor stands over ground that no kept floor does.
-fn covers_new_ground(portions: Portions) -> Bool {
-  claim result or promises.is_under_kept_floor(portions)
+// The ground that new floor stands over, and no kept floor does.
+fn new_ground(portions: Portions) -> List<Rectangle> {
+  rectangles.uncovered(shadows(portions.new), shadows(portions.kept))
+}
 
-  not rectangles.are_covered(shadows(portions.new), shadows(portions.kept))
+// A ratio can't be taken apart, so it counts as kept only if nothing is added where it's measured.
+fn kept_unless_added_to(
+  lot: Lot,
+  whole: [Measurement],
+  additions: [Rectangle],
+) -> List<Measurement> {
+  whole.map(found => {
+    is_added_to = match found.subject.district {
+      some(district) => additions.any(addition => lot.reaches(addition, district))
+      none => not additions.is_empty()
+    }
+
+    if is_added_to { found } else { Measurement { ..found, scope: :kept } }
+  })
 }
 
 // Whether these are the two portions' measurements, each marked as its own.
@@ -122,8 +136,7 @@ fn Survey.measure_apart(self, lot: Lot, portions: Portions) -> List<Measurement>
 // The floor divided whatever its uses, and the two portions' measurements.
 data Shapes { portions: Portions, measurements: List<Measurement> }
 
-// Measures kept floor apart from new floor, if this kind of limit is protected. A ratio can't be
-// taken apart, so it counts as kept only if new floor adds nothing to it.
+// Measures kept floor apart from new floor, if this kind of limit is protected.
 fn Survey.with_scopes(
   self,
   lot: Lot,
@@ -149,13 +162,9 @@ fn Survey.with_scopes(
 
   whole = of_kind(@measurements, kind)
   if not older.protected.has(kind) { return whole }
-  as_kept = whole.map(found => Measurement { ..found, scope: :kept })
   match kind {
-    :floor_area => if @adds_counted_floor(lot, older) { whole } else { as_kept }
-    :coverage => {
-      proof promises.ground_was_covered(older, @parts(), shapes.portions)
-      if covers_new_ground(shapes.portions) { whole } else { as_kept }
-    }
+    :floor_area => kept_unless_added_to(lot, whole, @new_counted_floor(lot, older))
+    :coverage => kept_unless_added_to(lot, whole, new_ground(shapes.portions))
     :height | :front_setback | :side_setback | :rear_setback => {
       prove divides(shapes.portions, lot, older, kind, @parts())
       of_kind(shapes.measurements, kind)

@@ -219,12 +219,16 @@ test "every number of every finding agrees with the model" (seed: u64) {
 test "the model agrees on worlds that reach every status, and two bonuses, for every limit" {
   set_time_limit(120s)
   var statuses = Set<(Kind, Status)>(), with_two_bonuses = Set<Kind>()
-  var from_lines = Set<Status>()
+  var from_lines = Set<Status>(), in_districts = Set<(Kind, Status)>()
   for seed in 0..400 {
     for finding in compare_with_model(seed) {
       kind = finding.measurement.subject.kind
       statuses.add((kind, finding.status))
       if finding.measurement.subject.street is not none { from_lines.add(finding.status) }
+      if finding.measurement.subject.district is not none {
+        in_districts.add((kind, finding.status))
+      }
+
       if finding.measurement.grants.count(grant => grant.amount > 0) > 1 {
         with_two_bonuses.add(kind)
       }
@@ -235,6 +239,7 @@ test "the model agrees on worlds that reach every status, and two bonuses, for e
   expect statuses.size == Kind.all.size * Status.all.size - 3
 
   expect from_lines.size == Status.all.size
+  expect in_districts.size == 2 * Status.all.size
 
   // No bonus is for either of those.
   expect with_two_bonuses.size == Kind.all.size - 2

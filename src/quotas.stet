@@ -1,0 +1,80 @@
+// Holds each district that has only part of the lot to its own floor area, and each such overlay to
+// its own coverage. A district that has all of it is held by the whole lot's limits, in
+// ratios.stet.
+import ./bonuses { Offer }
+import ./building { shadows }
+import ./findings { Citation, Measurement, Subject }
+import ./fraction { Fraction }
+import ./ledger { Line }
+import ./lot { Land, Lot }
+import ./ratios
+import ./rectangles
+import ./rules { District, Kind, Limit }
+import ./units { Amount }
+
+// The land under a rectangle, and how many times its area counts.
+data Load { ground: List<Land>, weight: Fraction }
+
+fn counted_floor(lot: Lot, lines: [Line]) -> List<Load> {
+  ledger.shares(lot.rules.tables.exemptions, lines)
+    .flat_map(share => share.parts.group_by(part => part.rectangle).map((rectangle, alike) => Load {
+      ground: lot.under(rectangle),
+      weight: share.counted.times(Fraction(alike.size)),
+    }))
+}
+
+fn covered_ground(lot: Lot, lines: [Line]) -> List<Load> {
+  rectangles.without_overlaps(shadows(lines.map(line => line.part)))
+    .map(rectangle => Load { ground: lot.under(rectangle), weight: Fraction(1) })
+}
+
+fn total_in(loads: [Load], district: District) -> Amount {
+  areas = loads.flat_map(
+    load => load.ground
+      .filter(land => land.districts.has(district.name))
+      .map(land => land.area.times(load.weight))
+  )
+  fraction.total(areas).ceil()
+}
+
+fn has_quota(lot: Lot, district: District, kind: Kind) -> Bool {
+  lot.lands.any(land => not land.districts.has(district.name))
+    and (kind is :floor_area or lot.rules.tables.overlays.has(district))
+    and not district.rows(kind, lot.widest_street).is_empty()
+}
+
+fn quota(
+  lot: Lot,
+  offers: [Offer],
+  district: District,
+  row: Limit,
+  measured: Amount,
+) -> Measurement {
+  base = ratios.area_at(lot, district, row.value)
+  grants = bonuses.grants(offers, row, base)
+  limit = base + bonuses.total(grants)
+  most = ratios.area_at(lot, district, row.with_permission else row.value)
+  Measurement {
+    subject: Subject { kind: row.kind, source: row.id, district: district.name },
+    rules: [Citation { district: district.name, limit: row.id, cite: row.cite }],
+    measured,
+    limit,
+    leeway: if most > limit { :up_to(most) } else { :nothing },
+    grants,
+  }
+}
+
+fn measure_kind(lot: Lot, offers: [Offer], lines: [Line], kind: Kind) -> List<Measurement> {
+  districts = lot.districts.filter(district => has_quota(lot, district, kind))
+  if districts.is_empty() { return [] }
+  loads = if kind is :floor_area { counted_floor(lot, lines) } else { covered_ground(lot, lines) }
+  districts.flat_map(district => {
+    measured = total_in(loads, district)
+    district.rows(kind, lot.widest_street).map(row => quota(lot, offers, district, row, measured))
+  })
+}
+
+// `lines` is the building's ledger.
+pub fn measure(lot: Lot, offers: [Offer], lines: [Line]) -> List<Measurement> {
+  measure_kind(lot, offers, lines, :floor_area) + measure_kind(lot, offers, lines, :coverage)
+}
