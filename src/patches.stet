@@ -52,10 +52,14 @@ fn Patch.middle(self) -> Spot {
 // `seam` has the two ends of the cut.
 data Halves { left: Patch, right: Patch, seam: List<Spot> }
 
-// Cuts along the endless line through two spots. Returns none if the line doesn't pass through.
-fn Patch.halves(self, from: Spot, to: Spot) -> Halves? {
+// How far each corner is to the left of the endless line through two spots, all on one scale.
+fn Patch.sides(self, from: Spot, to: Spot) -> List<Fraction> {
   direction = to.minus(from)
-  sides = @corners.map(corner => direction.cross(corner.minus(from)))
+  @corners.map(corner => direction.cross(corner.minus(from)))
+}
+
+// Cuts along the line that `sides` is for. Returns none if the line doesn't pass through.
+fn Patch.halves(self, sides: [Fraction]) -> Halves? {
   if sides.all(side => side.sign() >= 0) or sides.all(side => side.sign() <= 0) { return none }
 
   var left = List<Spot>(), right = List<Spot>(), seam = List<Spot>()
@@ -81,7 +85,7 @@ fn Patch.cut_by(self, segment: Segment) -> Halves? {
   if @bounds.gap(segment.bounds()) >= 0 { return none }
   from = segment.from.spot()
   to = segment.to.spot()
-  halves = try @halves(from, to)
+  halves = try @halves(@sides(from, to))
   direction = to.minus(from)
   if halves.seam.all(end => direction.dot(end.minus(from)).sign() <= 0) { return none }
   if halves.seam.all(end => direction.dot(end.minus(to)).sign() >= 0) { return none }
@@ -126,12 +130,9 @@ pub fn Patch.under(self, rectangle: Rectangle) -> Patch? {
 
   var piece = patch_filling(box)
   for at, from in @corners {
-    to = @corners[@after(at)]
-    if piece.halves(from, to) is some(halves) {
-      piece = halves.left
-    } else if to.minus(from).cross(piece.middle().minus(from)).sign() < 0 {
-      return none
-    }
+    sides = piece.sides(from, @corners[@after(at)])
+    if sides.all(side => side.sign() <= 0) { return none }
+    if piece.halves(sides) is some(halves) { piece = halves.left }
   }
 
   piece
