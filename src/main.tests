@@ -2,7 +2,7 @@
 import json
 import server/scenarios { CommandResult, run_command, write_file }
 import ./building { Plan }
-import ./fixtures { all_r3, floors, sample_site, space }
+import ./fixtures { all_r3, floors, sample, sample_site, space }
 
 const sample_rules: [u8] = embed "../examples/rules.json"
 const corner: [u8] = embed "../examples/corner.json"
@@ -84,6 +84,23 @@ test "a house can't be put in the street" with scenarios {
     result = run_command("rules site plan")
     expect result.exit_code == 2 and result.stdout == ""
     expect result.stderr.starts_with(`can-build: site: the line of "路" passes inside the lot`)
+  })
+}
+
+test "a street that falls between a table's rows is refused, but not one beyond them"
+    with scenarios {
+  with_tool(() => {
+    write_file("site", sample_site(all_r3).replace(`"width": 8`, `"width": 7`))
+    write_file("plan", json.encode(Plan { floors: floors(1, [space("home", 2, 0, 10, 10)]) }))
+    write_file("rules", sample.replace(`"street_under": 8`, `"street_under": 6`))
+    expect run_command("rules site plan") == CommandResult {
+      exit_code: 2,
+      stderr: "can-build: the rule table has no front_setback limit for 住三 on a street 7 m wide, "
+        + "though it has them for narrower and wider streets\n",
+    }
+
+    write_file("rules", sample.lines().filter(line => not line.contains("R3-lane")).join("\n"))
+    expect run_command("rules site plan").exit_code == 0
   })
 }
 
