@@ -5,8 +5,8 @@ import ./lot { Site }
 import ./model { Judged }
 import ./older { OlderPlan }
 import ./placement
-import ./rules { Kind }
-import ./units { Meters }
+import ./rules { District, Kind, Limit, Table }
+import ./units { Meters, Number }
 import ./worlds { World }
 
 test "a lot that was read with another rule table is refused" {
@@ -117,6 +117,55 @@ test "nothing that one district earns excuses an excess in another" (seed: u64) 
       finding => finding.measurement.subject.kind == own.measurement.subject.kind
         and Int(finding.status) >= Int(own.status)
     )
+  }
+}
+
+// A street's width in meters. There may be a row for each, up to the next.
+type Width = Int where 1 <= it <= 5
+
+test "a check is refused just if a width that it follows is in a gap between rows" (
+  has_row: [Bool; 5],
+  south: Width,
+  east: Width,
+) {
+  kind = each(Kind.all.filter(kind => kind is not :use | :lot_line))
+  is_on_lot = each(true, false)
+  widths = [3, 1, 5, 2, 4].filter(width => has_row[width - 1])
+  rows = widths.map(width => Limit {
+    id: "row-{width}",
+    kind,
+    value: 1,
+    cite: "§",
+    with_permission: none,
+    street_from: Number.units(1000 * width),
+    street_under: Meters.units(1000 * width + 1000),
+  })
+
+  overlay = District { name: "O", limits: rows, uses: none }
+  rules = Rules(Table { ..Rules.read(town).tables, overlays: [overlay] })
+  corner = site(all_r + if is_on_lot { `, "overlays": [{"name": "O"}]` } else { "" })
+    .replace(`"width": 8`, "\"width\": {south}")
+    .replace(
+      `"streets": [`,
+      `"streets": [{"name": "East", "line": [[20, 0], [20, 30]], "width": ` + "{east}}, ",
+    )
+  followed: List<Int> = if kind is :front_setback { [east, south] } else { [max(east, south)] }
+  gap = followed.first_where(
+    width => not widths.has(width)
+      and widths.any(other => other < width)
+      and widths.any(other => other > width)
+  )
+  refusal: Text = {
+    _ = check(rules, Lot.read(rules, corner), Building(Plan { floors: [] }))
+    ""
+  } catch e {
+    e.message
+  }
+
+  if is_on_lot and gap is some(width) {
+    expect refusal.contains("no {kind.name} limit for O on a street {width} m wide")
+  } else {
+    expect refusal == ""
   }
 }
 
