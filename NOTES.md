@@ -73,6 +73,9 @@ The spec is a short brief. These are the choices most likely to need a planner's
 - A lot is checked only against the rule table that it was read with. Any other table is refused.
 - Land under two zones' outlines obeys both. A zone or an overlay that misses the lot is ignored.
 - Outlines that share a line on the map still share it on a `grid`.
+- The check is refused if a district on the lot has rows of one kind for both narrower and wider streets,
+  and none for a width that it follows. That holds even if nothing stands in the district, or the lot
+  has no boundary of that kind. A width that's beyond all the rows has no limit.
 - All land needs a floor area limit and a coverage limit, or the check is refused.
 - The whole lot's limits on floor area and coverage are what each piece of land earns at its lowest ratio.
 - A district that has only part of the lot also gets a finding for each of its floor area rows, even if

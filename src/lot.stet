@@ -8,7 +8,7 @@ import ./input { Invalid, Name }
 import ./older { Older, OlderPlan }
 import ./patches { Patch }
 import ./rectangles { Position, Rectangle }
-import ./rules { District, Rules }
+import ./rules { District, Kind, Rules }
 import ./units { Amount, Coordinate, Length, Unit }
 
 pub type Corner = (Coordinate, Coordinate)
@@ -209,6 +209,26 @@ pub fn Lot.new(rules: Rules, site: Site) -> Lot fails Invalid {
 
 pub fn Lot.read(rules: Rules, source: [u8]) -> Lot fails Invalid {
   Lot(rules, input.decode<Site>(source))
+}
+
+// A width that falls between a table's rows would get no limit at all.
+pub fn Lot.refuse_skipped_widths(self) fails Invalid {
+  for district in @districts {
+    for kind in Kind.all {
+      widths: List<Amount> = if kind is :front_setback {
+        @streets.map(street => street.width)
+      } else {
+        [@widest_street]
+      }
+
+      if widths.first_where(width => district.skips(kind, width)) is some(width) {
+        fail Invalid {
+          message: "the rule table has no {kind.name} limit for {district.name} on a street "
+            + "{Unit.length.show(width)} wide, though it has them for narrower and wider streets",
+        }
+      }
+    }
+  }
 }
 
 pub fn Lot.area(self) -> Fraction { fraction.total(@lands.map(land => land.area)) }

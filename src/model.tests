@@ -196,6 +196,17 @@ fn rows(district: District, kind: Kind, street: Int) -> List<Limit> {
   )
 }
 
+fn Town.has_gap(self, district: District, kind: Kind) -> Bool {
+  own = district.limits.filter(row => row.kind == kind)
+  @land.any((tile, _) => @is_in(tile, district))
+    and @roads.any(
+      road => (kind is :front_setback or road.width == @widest())
+        and rows(district, kind, road.width).is_empty()
+        and own.any(row => row.street_under is some(under) and under.units <= road.width)
+        and own.any(row => row.street_from.units > road.width)
+    )
+}
+
 fn citation(district: District, row: Limit) -> Citation {
   Citation { district: district.name, limit: row.id, cite: row.cite }
 }
@@ -527,6 +538,10 @@ pub data Answer { findings: List<Judged>, spaces: List<(Amount, Amount)>, offers
 // Returns none if the check has to be refused.
 pub fn answer(world: World) -> Answer? {
   town = Town(world)
+  if town.districts().any(district => Kind.all.any(kind => town.has_gap(district, kind))) {
+    return none
+  }
+
   var found = try town.measure(world.proposal), before = List<Measurement>()
   if world.site.older is some(older) {
     before = try town.measure(older.building)

@@ -157,6 +157,15 @@ pub fn District.rows(self, kind: Kind, street_width: Amount) -> List<Limit> {
   @limits.filter(row => row.kind == kind and row.fits_street(street_width))
 }
 
+// Whether there are rows of one kind for narrower streets and for wider ones, but none for this
+// one.
+pub fn District.skips(self, kind: Kind, street_width: Amount) -> Bool {
+  own = @limits.filter(row => row.kind == kind)
+  not own.any(row => row.fits_street(street_width))
+    and own.any(row => row.street_from.units <= street_width)
+    and own.any(row => row.street_from.units > street_width)
+}
+
 // The length that the table gives, with a setback rounded up and a height rounded down.
 pub spec fn Limit.millimeters(self, value: Number, street_width: Int) -> Int {
   exact = max(1000 * value.units + @per_street_width.units * street_width, 0)

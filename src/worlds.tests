@@ -54,6 +54,8 @@ fn Dice.limit(edit self, id: Text, kind: Kind) -> Limit {
   }
 
   stretched = if kind.is_minimum { value / @pick([1, 2, 9]) } else { value * @pick([2, 3, 4]) / 2 }
+  street_from = @number([0, 0, 0, 0, 6.001, 8])
+  unders: List<Length> = if street_from == 0 { [6.001, 6.001, 8.001, 12] } else { [8.001, 12] }
   Limit {
     id,
     kind,
@@ -61,8 +63,8 @@ fn Dice.limit(edit self, id: Text, kind: Kind) -> Limit {
     cite: "§{id}",
     with_permission: if @one_in(2) { Number.units(stretched) } else { none },
     per_street_width: if kind.unit is :area { 0 } else { @pick<Factor>([0, 0, 0, 0.333, -0.25]) },
-    street_from: @number([0, 0, 0, 0, 6.001, 8]),
-    street_under: if @one_in(4) { @length([8.001, 12]) } else { none },
+    street_from,
+    street_under: if @one_in(4) { @length(unders) } else { none },
   }
 }
 

@@ -92,6 +92,7 @@ pub fn check(rules: Rules, lot: Lot, proposal: Building) -> Assessment fails Inv
   }
 
   proposal.require_known_names(rules)
+  lot.refuse_skipped_widths()
   survey = Survey(lot, proposal)
   found = survey.findings(lot)
   prove every finding in found { keeps_bonus_caps(finding.measurement, lot) } by {

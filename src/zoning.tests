@@ -24,7 +24,7 @@ test "a lot that was read with another rule table is refused" {
   expect check(Rules.read(loose), plot, house).verdict == :allowed
 }
 
-// Returns none for the few worlds that have land with no ratio.
+// Returns none for the few worlds that have land with no ratio, or a street between two rows.
 fn findings_in(world: World) -> List<Finding>? {
   assessment = world.assess() catch Invalid(e) {
     expect e.message.starts_with("the rule table has no")
