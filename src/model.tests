@@ -532,6 +532,24 @@ pub fn own_ratios(world: World) -> List<Judged> {
     .map(found => judged(found, []))
 }
 
+// The zones and overlays that have an outline, and none of the land.
+pub fn missed(world: World) -> Set<Name> {
+  town = Town(world)
+  Set.of(
+    (world.site.zones + world.site.overlays)
+      .filter(region => region.outline is not none)
+      .map(region => region.name)
+      .filter(name => not town.land.any((_, names) => names.has(name)))
+  )
+}
+
+// What the bonuses on a ratio earned, and how far they raised the whole lot's limit.
+pub fn bonus_effect(world: World, kind: Kind) -> (Amount, Amount)? {
+  town = Town(world)
+  raised = try town.ratio(kind, town.offers(world.proposal), 0)
+  (raised.grants.sum(grant => grant.amount), raised.limit - (try town.ratio(kind, [], 0)).limit)
+}
+
 // `spaces` has the counted and the exempt area of each space.
 pub data Answer { findings: List<Judged>, spaces: List<(Amount, Amount)>, offers: List<Offer> }
 

@@ -1,8 +1,12 @@
 import json
 import ./building { Plan, PublicSpace }
 import ./fixtures { all_r3, assess, floors, sample, sample_site, space }
+import ./model
 import ./report
 import ./report_json
+import ./rules { Kind }
+import ./units { Unit }
+import ./worlds { World }
 import ./zoning { Assessment }
 
 const house = Plan { floors: floors(1, [space("home", 2, 4, 10, 10)]) }
@@ -43,4 +47,35 @@ test "with nothing to warn of, the text has no such section, and the JSON has an
   assessment = assess(sample_site(all_r3), house, sample)
   expect not report.text(assessment).contains("Warnings")
   expect listed(assessment) == []
+}
+
+// Returns the warnings, on which both reports and the model agree.
+fn compare_with_model(seed: i128) -> List<Text> {
+  world = World(seed)
+  assessment = world.assess() catch _ { return [] }
+  var expected = model.missed(world).map(name => {
+    kind = if name == "A" or name == "B" { "zone" } else { "overlay" }
+    "The {kind} \"{name}\" is drawn outside the lot, so its rules weren't applied."
+  })
+
+  for (kind, limit) in [(Kind.floor_area, "floor area"), (Kind.coverage, "coverage")] {
+    (earned, raised) = model.bonus_effect(world, kind) else panic("all land has a ratio")
+    if raised == earned { continue }
+    expected.push(
+      "Bonuses earned {Unit.area.show(earned)} and raised the {limit} limit by {Unit.area.show(raised)}."
+    )
+  }
+
+  expect (seed, listed(assessment)) == (seed, some(expected))
+  page = report.text(assessment)
+  expect expected.all(warning => page.contains("\n  {warning}\n"))
+  expected
+}
+
+test "there's one warning for each district that misses the lot, and each bonus that's cut short" {
+  set_time_limit(120s)
+  all = List.filled_by(400, seed => compare_with_model(seed)).flatten()
+  for words in ["The zone", "The overlay", "floor area limit", "coverage limit"] {
+    expect all.any(warning => warning.contains(words))
+  }
 }
