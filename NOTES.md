@@ -17,11 +17,6 @@ The spec is a short brief. These are the choices most likely to need a planner's
 - **Should a sliver of a zone count?** Here any land does. A zone line that's drawn 1 mm too far brings
   its height limit onto the building, and earns the whole of a bonus whose cap is an `amount`. Zones
   could instead have a tolerance, as streets do.
-- **Should a rule that reaches nothing be refused?** Here an overlay that misses the lot is ignored,
-  even if it was drawn in the wrong coordinates, and a street whose width falls between a table's rows
-  gets no setback. The report warns of neither.
-- **Should the report give the bonus that was earned, or the part that could be used?** Here it's
-  what was earned, so it may say "relaxes by 90 m²" where a stricter overlay leaves the limit as it was.
 - **Do other programs need to import the library?** Here only modules in src/ can, and others run the
   command with `--json`. It would have to be laid out as a package.
 
@@ -71,7 +66,8 @@ The spec is a short brief. These are the choices most likely to need a planner's
 
 ### Zones and exemptions
 - A lot is checked only against the rule table that it was read with. Any other table is refused.
-- Land under two zones' outlines obeys both. A zone or an overlay that misses the lot is ignored.
+- Land under two zones' outlines obeys both. A zone or an overlay that misses the lot is ignored,
+  with a warning.
 - Outlines that share a line on the map still share it on a `grid`.
 - The check is refused if a district on the lot has rows of one kind for both narrower and wider streets,
   and none for a width that it follows. That holds even if nothing stands in the district, or the lot
@@ -107,3 +103,9 @@ The spec is a short brief. These are the choices most likely to need a planner's
 - For a district's own floor area or coverage, those two rules look only at that district. New floor
   elsewhere can still make the excess grow, by using up an exemption's cap.
 - Giving up public space, so that a limit gets tighter, ends the protection for that limit.
+
+### Warnings
+- There's one for each zone or overlay that has an outline and none of the lot, even if it touches it.
+- There's one for floor area, and one for coverage, if bonuses raise the whole lot's limit by less than
+  they earned. Everywhere else, the reports give what a bonus earned.
+- Warnings change no verdict or exit code.

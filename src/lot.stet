@@ -48,6 +48,7 @@ pub type Lot {
   pub readonly streets: List<Street>,  // One may have no front, if a wider one has its boundary.
   pub readonly lands: List<Land>,
   pub readonly districts: List<District>,  // Only those that have some of the land.
+  pub readonly missed: List<Name>,  // The districts that have an outline, and none of the land.
   pub readonly widest_street: Amount,
   pub readonly older: Older?,
 }
@@ -193,12 +194,16 @@ pub fn Lot.new(rules: Rules, site: Site) -> Lot fails Invalid {
   })
 
   lands = site.lands(rules, mapped)
+  drawn = (site.zones + site.overlays).filter(region => region.outline is not none)
   Lot {
     rules,
     boundaries: boundaries.identify(outline, streets),
     streets,
     districts: rules.districts()
       .filter(district => lands.any(land => land.districts.has(district.name))),
+    missed: Set.of(drawn.map(region => region.name))
+      .keys()
+      .filter(name => not lands.any(land => land.districts.has(name))),
     lands,
     widest_street: boundaries.main_street(streets).width,
     older: site.older.map(plan => Older(rules, plan) catch e {

@@ -165,6 +165,7 @@ pub fn text(assessment: Assessment) -> Text {
   lands: List<List<Text>> =
     lot.lands.map(land => [land.districts.join(" + "), Unit.area.show(land.area.floor())])
   "Verdict: {assessment.verdict.text}\n"
+    + section("Warnings", assessment.warnings)
     + section("Excesses", excesses.flat_map(finding => explained(finding)))
     + section("Limits that are met", met_limits(assessment.findings))
     + section(

@@ -11,6 +11,7 @@ import ./zoning { Assessment }
 
 data Document {
   verdict: Verdict,
+  warnings: List<Text>,
   findings: List<FindingEntry>,
   public_space: List<OfferEntry>,
   floor_area: FloorArea,
@@ -103,6 +104,7 @@ pub fn text(assessment: Assessment) -> Text {
   lot = assessment.lot
   document = Document {
     verdict: assessment.verdict,
+    warnings: assessment.warnings,
     findings: assessment.findings.map(finding => finding_entry(finding)),
     public_space: assessment.offers.map(offer => OfferEntry {
       bonus: offer.bonus.id,

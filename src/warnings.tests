@@ -43,6 +43,14 @@ test "a bonus that an overlay cuts short is warned of, with both amounts" {
   expect listed(assessment) == ["Bonuses earned 90 m² and raised the floor area limit by 30 m²."]
 }
 
+test "a district that's drawn in two places gets one warning if both miss the lot, and else none" {
+  airport = `{"name": "airport", ` + far_off + "}"
+  twice = all_r3 + `, "overlays": [` + "{airport}, {airport}]"
+  expect assess(sample_site(twice), house, sample).warnings.size == 1
+  once = all_r3 + `, "overlays": [` + "{airport}, {airport.replace("100", "29")}]"
+  expect assess(sample_site(once), house, sample).warnings == []
+}
+
 test "with nothing to warn of, the text has no such section, and the JSON has an empty list" {
   assessment = assess(sample_site(all_r3), house, sample)
   expect not report.text(assessment).contains("Warnings")

@@ -11,11 +11,13 @@ import ./promises {
 }
 import ./rules { Rules, Verdict }
 import ./survey { Survey, has_its_before }
+import ./warnings
 
 // There's a finding for every limit that was measured, whether or not it's met.
 pub type Assessment {
   pub readonly lot: Lot,  // The one that was checked, which has the rule table too.
   pub readonly verdict: Verdict,
+  pub readonly warnings: List<Text>,
   pub readonly findings: List<Finding>,
   pub readonly ledger: List<Line>,
   pub readonly offers: List<Offer>,
@@ -108,6 +110,7 @@ pub fn check(rules: Rules, lot: Lot, proposal: Building) -> Assessment fails Inv
   Assessment {
     lot,
     verdict: findings.verdict(found),
+    warnings: warnings.about(lot, found),
     findings: found,
     ledger: survey.ledger,
     offers: survey.offers,
