@@ -12,9 +12,7 @@ pub type Role = front(Street) | side | rear
 // Boundaries are numbered from 1, in the outline's order.
 pub data Boundary { number: Int, segment: Segment, role: Role }
 
-pub fn Boundary.fronts(self, street: Street) -> Bool {
-  @role is :front(own) and own.name == street.name
-}
+pub fn Boundary.fronts(self, street: Str) -> Bool { @role is :front(own) and own.name == street }
 
 // Lots and streets come from different surveys, so they may miss each other by this much.
 pub const survey_tolerance = 100
@@ -120,7 +118,8 @@ pub fn identify(outline: Outline, streets: [Street]) -> List<Boundary> fails Inv
   }
 
   main = main_street(streets)
-  frontage = boundaries.filter(boundary => boundary.fronts(main)).map(boundary => boundary.segment)
+  frontage =
+    boundaries.filter(boundary => boundary.fronts(main.name)).map(boundary => boundary.segment)
   x = frontage.sum(edge => i128(edge.to.x - edge.from.x))
   y = frontage.sum(edge => i128(edge.to.y - edge.from.y))
   for edit boundary in boundaries {

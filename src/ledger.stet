@@ -180,8 +180,22 @@ pub fn shares(exemptions: [Exemption], lines: [Line]) -> List<Share> {
   })
 }
 
+// Whether nothing is counted of the floor that shares a part's cap, or like it has no exemption.
+pub spec fn has_room_for(exemptions: [Exemption], lines: [Line], part: Part) -> Bool {
+  own = first_fit(exemptions, part)
+  is_by_floor = own is some(at) and exemptions.get(at)?.cap is some(:percent_of_floor(_))
+  every line in lines {
+    if first_fit(exemptions, line.part) == own
+        and (line.part.level == part.level or not is_by_floor) {
+      line.counted <= 0
+    }
+  }
+}
+
 // Those of the parts that have no exemption, or whose cap runs out in these lines.
 pub fn not_wholly_exempt(exemptions: [Exemption], lines: [Line], parts: [Part]) -> List<Part> {
+  claim every part in parts { result.has(part) or has_room_for(exemptions, lines, part) }
+
   spent = Set.of(lines.filter(line => line.counted > 0).map(line => pot_for(exemptions, line.part)))
   parts.filter(part => spent.has(pot_for(exemptions, part)))
 }

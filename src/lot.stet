@@ -6,6 +6,7 @@ import ./fraction { Fraction }
 import ./geometry { Outline, Point, segments_through }
 import ./input { Invalid, Name }
 import ./older { Older, OlderPlan }
+import ./ordinance
 import ./patches { Patch }
 import ./rectangles { Position, Rectangle }
 import ./rules { District, Kind, Rules }
@@ -174,6 +175,12 @@ pub fn Lot.new(rules: Rules, site: Site) -> Lot fails Invalid {
       and result.widest_street == widest
   }
 
+  claim if succeeds {
+    result.streets.size == site.streets.size and every at, street in site.streets {
+      result.streets[at].name == street.name and result.streets[at].width == street.width.units
+    }
+  }
+
   // The older building and its rights are just those that the site gives.
   claim if succeeds {
     match site.older {
@@ -218,20 +225,12 @@ pub fn Lot.read(rules: Rules, source: [u8]) -> Lot fails Invalid {
 
 // A width that falls between a table's rows would get no limit at all.
 pub fn Lot.refuse_skipped_widths(self) fails Invalid {
-  for district in @districts {
-    for kind in Kind.all {
-      widths: List<Amount> = if kind is :front_setback {
-        @streets.map(street => street.width)
-      } else {
-        [@widest_street]
-      }
+  claim if succeeds { ordinance.has_no_gap(self) }
 
-      if widths.first_where(width => district.skips(kind, width)) is some(width) {
-        fail Invalid {
-          message: "the rule table has no {kind.name} limit for {district.name} on a street "
-            + "{Unit.length.show(width)} wide, though it has them for narrower and wider streets",
-        }
-      }
+  for district in @districts {
+    for street in @streets { district.refuse_skipped(:front_setback, street.width) }
+    for kind in Kind.all {
+      if kind is not :front_setback { district.refuse_skipped(kind, @widest_street) }
     }
   }
 }

@@ -1,7 +1,7 @@
 // What a lot's rule table asks of heights, setbacks and uses, for claims to name. None of this is
 // built, and it mustn't share code with placement.stet, which it judges.
 import ./bonuses { Offer, relief }
-import ./boundaries { Boundary }
+import ./boundaries { Boundary, Street }
 import ./findings { Leeway, Measurement, breaks }
 import ./lot { Lot, has_land_in }
 import ./building { Part }
@@ -60,9 +60,38 @@ pub spec fn is_by_row(
     and found.subject.kind == row.kind
     and found.subject.source == row.id
     and found.subject.boundary == boundary?.number
+    and found.subject.street is none
     and found.rules.size == 1
     and found.rules[0].names(district, row)
     and sets(row, street_for(lot, boundary), offers, found.limit, found.leeway)
+}
+
+pub spec fn is_from_line(
+  found: Measurement,
+  offers: [Offer],
+  district: District,
+  row: Limit,
+  street: Street,
+) -> Bool {
+  row.applies(:front_setback, street.width)
+    and found.subject.kind is :front_setback
+    and found.subject.source == row.id
+    and found.subject.boundary is none
+    and found.subject.street == street.name
+    and found.rules.size == 1
+    and found.rules[0].names(district, row)
+    and sets(row, street.width, offers, found.limit, found.leeway)
+}
+
+// Whether there's a measurement from each street's line, for each front setback row that's for it.
+pub spec fn has_lines(all: [Measurement], lot: Lot, offers: [Offer], district: District) -> Bool {
+  every street in lot.streets {
+    every row in district.limits {
+      if street.line.size > 0 and row.applies(:front_setback, street.width) {
+        any found in all { is_from_line(found, offers, district, row, street) }
+      }
+    }
+  }
 }
 
 pub spec fn is_by_use_rule(found: Measurement, district: Str, rule: UseRule) -> Bool {
@@ -87,6 +116,9 @@ pub spec fn is_by_district(
     or any boundary in lot.boundaries {
       any row in district.limits { is_by_row(found, lot, offers, district, row, boundary) }
     }
+    or any street in lot.streets {
+      any row in district.limits { is_from_line(found, offers, district, row, street) }
+    }
     or (district.uses is some(rule) and is_by_use_rule(found, district.name, rule))
 }
 
@@ -94,6 +126,16 @@ pub spec fn is_by_district(
 pub spec fn is_by_table(found: Measurement, lot: Lot, offers: [Offer]) -> Bool {
   if found.subject.kind is :lot_line { return found.limit == 0 and found.leeway is :nothing }
   any district in lot.districts { is_by_district(found, lot, offers, district) }
+}
+
+// No district on the lot skips a width that it has to follow.
+pub spec fn has_no_gap(lot: Lot) -> Bool {
+  every district in lot.districts {
+    every street in lot.streets { not district.skips(:front_setback, street.width) }
+      and every kind in Kind.all {
+        kind is :front_setback or not district.skips(kind, lot.widest_street)
+      }
+  }
 }
 
 // One thing that a district asks of the floor that stands in it.

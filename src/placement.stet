@@ -9,7 +9,8 @@ import ./geometry { Segment }
 import ./input { Name }
 import ./lot { Land, Lot, has_land_in }
 import ./ordinance {
-  Duty, governs, is_by_district, is_by_row, is_by_table, is_by_use_rule, kind_for, street_for,
+  Duty, governs, has_lines, is_by_district, is_by_row, is_by_table, is_by_use_rule, is_from_line,
+  kind_for, street_for,
 }
 import ./patches { Patch }
 import ./rules { District, Kind, Limit, UseRule }
@@ -364,28 +365,60 @@ fn line_setbacks(
   raised: [Stack],
   street: Street,
 ) -> List<Measurement> {
+  claim every found in result {
+    found.scope is :whole
+      and any row in district.limits { is_from_line(found, offers, district, row, street) }
+  }
+
+  claim every part: Part, row: Limit {
+    if has_patches(raised)
+        and is_among(raised, part)
+        and street.line.size > 0
+        and district.limits.has(row)
+        and row.applies(:front_setback, street.width) {
+      any found in result { is_from_line(found, offers, district, row, street) }
+    }
+  }
+
   bounds(district, offers, :front_setback, street.width)
     .filter_map(bound => setback(raised, street.line, bound.subject(street: street.name), bound))
 }
 
-// A street's line gets no findings of its own if a boundary on that street is about as near to the
+fn lines_in(lot: Lot, district: District, offers: [Offer], raised: [Stack]) -> List<Measurement> {
+  claim every found in result {
+    found.scope is :whole
+      and found.subject.kind is :front_setback
+      and is_by_district(found, lot, offers, district)
+  }
+
+  claim every part: Part {
+    if has_patches(raised) and is_among(raised, part) { has_lines(result, lot, offers, district) }
+  }
+
+  lot.streets.flat_map(street => line_setbacks(district, offers, raised, street))
+}
+
+// If the setback from a line is over 10 cm short of its limit, then so is this one by something.
+pub spec fn stands_in_for(found: Measurement, line: Measurement) -> Bool {
+  found.subject.kind == line.subject.kind
+    and found.limit == line.limit
+    and found.measured <= line.measured + 100
+}
+
+// A street's line needs no finding of its own if a boundary on that street is about as near to the
 // floor, since the two are then one line that was surveyed twice.
-fn unmatched(
-  lot: Lot,
-  street: Street,
-  to_line: [Measurement],
-  to_boundaries: [Measurement],
-) -> List<Measurement> {
-  to_frontage = to_boundaries.filter(
-    found => lot.boundaries.any(
-      boundary => found.subject.boundary == boundary.number and boundary.fronts(street)
-    )
-  )
-  to_line.filter(
-    found => not to_frontage.any(
-      other => other.subject.source == found.subject.source
-        and other.measured <= found.measured + survey_tolerance
-    )
+fn is_repeated(lot: Lot, line: Measurement, to_boundaries: [Measurement]) -> Bool {
+  claim if result {
+    any found in to_boundaries { stands_in_for(found, line) }
+  }
+
+  street = line.subject.street else return false
+  to_boundaries.any(
+    found => found.subject.kind == line.subject.kind
+      and found.limit == line.limit
+      and found.measured <= line.measured + survey_tolerance
+      and found.subject.boundary is some(number)
+      and lot.boundaries[number - 1].fronts(street)
   )
 }
 
@@ -403,14 +436,17 @@ fn measure_in(lot: Lot, district: District, offers: [Offer], stacks: [Stack]) ->
     }
   }
 
+  claim every line in lines_in(lot, district, offers, above_ground(standing_in(stacks, district))) {
+    any found in result { stands_in_for(found, line) }
+  }
+
   standing = standing_in(stacks, district)
   raised = above_ground(standing)
   by_height = heights(lot, district, offers, raised)
   by_setback =
     lot.boundaries.flat_map(boundary => setbacks(lot, district, offers, raised, boundary))
-  by_line = lot.streets.flat_map(
-    street => unmatched(lot, street, line_setbacks(district, offers, raised, street), by_setback)
-  )
+  by_line =
+    lines_in(lot, district, offers, raised).filter(line => not is_repeated(lot, line, by_setback))
   by_use = district.uses.map(rule => restricted_uses(standing, district.name, rule)) else []
   prove every part: Part, row: Limit, boundary: Boundary {
     if has_patches(raised)
@@ -439,6 +475,10 @@ pub fn measure(lot: Lot, offers: [Offer], parts: [Part]) -> List<Measurement> {
     }
   }
 
+  claim every line in measure_to_lines(lot, offers, parts) {
+    any found in result { stands_in_for(found, line) }
+  }
+
   stacks = stack_up(lot, parts)
   by_district = lot.districts.flat_map(district => measure_in(lot, district, offers, stacks))
   prove every part in parts {
@@ -456,14 +496,52 @@ pub fn measure(lot: Lot, offers: [Offer], parts: [Part]) -> List<Measurement> {
     }
   }
 
+  prove every district in lot.districts {
+    every line in lines_in(lot, district, offers, above_ground(standing_in(stacks, district))) {
+      any found in by_district { stands_in_for(found, line) }
+    }
+  } by {
+    prove any found in measure_in(lot, district, offers, stacks) { stands_in_for(found, line) }
+  }
+
   [beyond_lot_line(stacks)] + by_district
 }
 
 // The setbacks from every street's line, including those that `measure` leaves out.
 pub fn measure_to_lines(lot: Lot, offers: [Offer], parts: [Part]) -> List<Measurement> {
+  claim every line in result { line.subject.kind is :front_setback }
+  claim every line in result {
+    any district in lot.districts {
+      lines_in(lot, district, offers, above_ground(standing_in(stack_up(lot, parts), district)))
+        .has(line)
+    }
+  }
+
+  // No street or row is skipped, in any district that has floor above the ground.
+  claim every part in parts {
+    every district in lot.districts {
+      if part.level > 0 and has_land_in(lot.under(part.rectangle), district) {
+        has_lines(result, lot, offers, district)
+      }
+    }
+  }
+
   stacks = stack_up(lot, parts)
-  lot.districts.flat_map(district => {
-    raised = above_ground(standing_in(stacks, district))
-    lot.streets.flat_map(street => line_setbacks(district, offers, raised, street))
-  })
+  all = lot.districts.flat_map(
+    district => lines_in(lot, district, offers, above_ground(standing_in(stacks, district)))
+  )
+  prove every part in parts {
+    every district in lot.districts {
+      if part.level > 0 and has_land_in(lot.under(part.rectangle), district) {
+        has_lines(all, lot, offers, district)
+      }
+    }
+  } by {
+    prove stands_in(stacks, part, district)
+    spec own = lines_in(lot, district, offers, above_ground(standing_in(stacks, district)))
+    prove has_lines(own, lot, offers, district)
+    prove every line in own { all.has(line) }
+  }
+
+  all
 }

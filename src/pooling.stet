@@ -1,7 +1,7 @@
 // What a lot's rule table allows of floor area and coverage, for claims to name. None of this is
-// built, and it mustn't share code with ratios.stet, which it judges.
+// built, and it mustn't share code with ratios.stet or quotas.stet, which it judges.
 import ./bonuses { Offer, relief }
-import ./findings { Leeway }
+import ./findings { Leeway, Measurement }
 import ./lot { Land, Lot }
 import ./rules { District, Kind, Limit }
 
@@ -96,5 +96,57 @@ pub spec fn sets(lot: Lot, offers: [Offer], kind: Kind, limit: Int, leeway: Leew
     :nothing => limit >= pooled(lot, kind, true)
     :up_to(most) => is_allowed(most, lot, offers, kind, true)
     :any_amount => false
+  }
+}
+
+// Whether a row has a finding of its own, beside the whole lot's.
+pub spec fn needs_quota(lot: Lot, district: District, row: Limit) -> Bool {
+  lot.districts.has(district)
+    and not lot.lands.all(land => land.districts.has(district.name))
+    and district.limits.has(row)
+    and (row.applies(:floor_area, lot.widest_street)
+      or (row.applies(:coverage, lot.widest_street) and lot.rules.tables.overlays.has(district)))
+}
+
+pub spec fn is_about(found: Measurement, district: District, row: Limit) -> Bool {
+  found.subject.kind == row.kind
+    and found.subject.source == row.id
+    and found.subject.district == district.name
+}
+
+// The limit and the ceiling come from one row, its district's land and the bonuses that name it.
+pub spec fn is_quota(
+  found: Measurement,
+  lot: Lot,
+  offers: [Offer],
+  district: District,
+  row: Limit,
+) -> Bool {
+  base = base_of(lot, district, row)
+  ceiling = area_at(lot, district, (row.with_permission else row.value).units)
+  is_about(found, district, row)
+    and found.rules.size == 1
+    and found.rules[0].names(district, row)
+    and found.limit == base + relief(offers, row, base)
+    and if ceiling > found.limit {
+      found.leeway is :up_to(most) and most == ceiling
+    } else {
+      found.leeway is :nothing
+    }
+}
+
+pub spec fn is_a_quota(found: Measurement, lot: Lot, offers: [Offer]) -> Bool {
+  any district in lot.districts {
+    any row in district.limits {
+      needs_quota(lot, district, row) and is_quota(found, lot, offers, district, row)
+    }
+  }
+}
+
+pub spec fn has_quotas(all: [Measurement], lot: Lot) -> Bool {
+  every district: District, row: Limit {
+    if needs_quota(lot, district, row) {
+      any found in all { is_about(found, district, row) }
+    }
   }
 }

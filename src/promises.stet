@@ -1,6 +1,6 @@
 // The brief's rules, as `zoning.check` claims them of its findings. None of this is built.
 import ./bonuses { Offer, caps }
-import ./boundaries { Boundary }
+import ./boundaries { Boundary, Street }
 import ./building { Building, Part }
 import ./findings { Measurement, Scope }
 import ./ledger { Line }
@@ -9,6 +9,7 @@ import ./older { Older, Portions, is_at }
 import ./ordinance { Duty }
 import ./placement
 import ./pooling
+import ./rectangles { Rectangle }
 import ./rules { District, Kind, Limit }
 
 part proofs/promises
@@ -21,11 +22,13 @@ pub spec fn is_ledger_of(lines: [Line], lot: Lot, parts: [Part]) -> Bool {
     and ledger.keeps_caps(exemptions, parts, pooling.pooled(lot, :floor_area, false), lines)
 }
 
-// Whether the limit and the ceiling for a permission are the table's, with the offers' bonuses. A
-// ratio may lose some of a bonus to a stricter row, so it's only held between two bounds.
+// Whether the limit and the ceiling for a permission are the table's, with the offers' bonuses. The
+// whole lot's ratio may lose some of a bonus to a stricter row, so it's only held between two
+// bounds.
 pub spec fn has_its_limit(found: Measurement, lot: Lot, offers: [Offer]) -> Bool {
   kind = found.subject.kind
   if kind is not :floor_area | :coverage { return ordinance.is_by_table(found, lot, offers) }
+  if found.subject.district is not none { return pooling.is_a_quota(found, lot, offers) }
   pooling.sets(lot, offers, kind, found.limit, found.leeway)
     and found.grants.sum(grant => grant.amount) == pooling.earned(lot, offers, kind)
 }
@@ -35,12 +38,26 @@ spec fn area_caps(lot: Lot, district: District, kind: Kind) -> Int {
     .sum(row => caps(lot.rules.tables.bonuses, row, pooling.base_of(lot, district, row)))
 }
 
-spec fn is_near_row(found: Measurement, lot: Lot, row: Limit, boundary: Boundary?) -> Bool {
-  base = row.millimeters(row.value, ordinance.street_for(lot, boundary))
+spec fn is_near_length(found: Measurement, lot: Lot, row: Limit, street_width: Int) -> Bool {
+  base = row.millimeters(row.value, street_width)
   most = caps(lot.rules.tables.bonuses, row, base)
-  found.subject.source == row.id
-    and found.subject.boundary == boundary?.number
-    and base - most <= found.limit <= base + most
+  found.subject.source == row.id and base - most <= found.limit <= base + most
+}
+
+spec fn is_near_row(found: Measurement, lot: Lot, row: Limit, boundary: Boundary?) -> Bool {
+  found.subject.boundary == boundary?.number
+    and found.subject.street is none
+    and is_near_length(found, lot, row, ordinance.street_for(lot, boundary))
+}
+
+spec fn is_near_line(found: Measurement, lot: Lot, row: Limit, street: Street) -> Bool {
+  found.subject.street == street.name and is_near_length(found, lot, row, street.width)
+}
+
+spec fn is_near_quota(found: Measurement, lot: Lot, district: District, row: Limit) -> Bool {
+  base = pooling.base_of(lot, district, row)
+  pooling.is_about(found, district, row)
+    and found.limit <= base + caps(lot.rules.tables.bonuses, row, base)
 }
 
 // Whatever public space is offered, a limit is no further from the table's than the caps of the
@@ -48,6 +65,9 @@ spec fn is_near_row(found: Measurement, lot: Lot, row: Limit, boundary: Boundary
 pub spec fn keeps_bonus_caps(found: Measurement, lot: Lot) -> Bool {
   kind = found.subject.kind
   match kind {
+    :floor_area | :coverage if found.subject.district is not none => any district in lot.districts {
+      any row in district.limits { is_near_quota(found, lot, district, row) }
+    }
     :floor_area | :coverage => found.limit
       <= pooling.pooled(lot, kind, false)
         + lot.districts.sum(district => area_caps(lot, district, kind))
@@ -56,14 +76,15 @@ pub spec fn keeps_bonus_caps(found: Measurement, lot: Lot) -> Bool {
       any row in district.limits {
         is_near_row(found, lot, row, none)
           or any boundary in lot.boundaries { is_near_row(found, lot, row, boundary) }
+          or any street in lot.streets { is_near_line(found, lot, row, street) }
       }
     }
   }
 }
 
-// Floor area is the ledger's counted total, and coverage is the footprint.
+// The whole lot's floor area is the ledger's counted total, and its coverage is the footprint.
 pub spec fn has_its_total(found: Measurement, lines: [Line], covered: Int) -> Bool {
-  match found.subject.kind {
+  found.subject.district is not none or match found.subject.kind {
     :floor_area => found.measured == lines.sum(line => line.counted)
     :coverage => found.measured == covered
     else => true
@@ -72,8 +93,8 @@ pub spec fn has_its_total(found: Measurement, lines: [Line], covered: Int) -> Bo
 
 // Every building has these three, even one with no floor.
 pub spec fn has_totals(all: [Measurement]) -> Bool {
-  all.any(found => found.subject.kind is :floor_area)
-    and all.any(found => found.subject.kind is :coverage)
+  all.any(found => found.subject.kind is :floor_area and found.subject.district is none)
+    and all.any(found => found.subject.kind is :coverage and found.subject.district is none)
     and all.any(found => found.subject.kind is :lot_line)
 }
 
@@ -110,23 +131,36 @@ pub spec fn is_of(
     }
 }
 
-// The exemptions' caps can be shared out so that none of the new floor is counted.
-pub spec fn counts_no_new_floor(lot: Lot, older: Older, parts: [Part]) -> Bool {
+// Whether a rectangle is wholly off a district's land. With no district, it's the whole lot that's
+// judged, and then everything counts, even off the lot.
+pub spec fn is_clear_of(lot: Lot, rectangle: Rectangle, district: Text?) -> Bool {
+  district is some(name)
+    and lot.reaches(rectangle, name) returns _
+    and not lot.reaches(rectangle, name)
+}
+
+// Each piece of new floor that's in the district has an exemption, whose cap has room for all of
+// the floor that's under it.
+pub spec fn counts_no_new_floor(lot: Lot, older: Older, parts: [Part], district: Text?) -> Bool {
   any portions: Portions, lines: List<Line> {
     divides(portions, lot, older, :floor_area, parts)
       and is_ledger_of(lines, lot, portions.kept + portions.new)
-      and every at, line in lines { at < portions.kept.size or line.counted == 0 }
+      and every piece in portions.new {
+        is_clear_of(lot, piece.rectangle, district)
+          or ledger.has_room_for(lot.rules.tables.exemptions, lines, piece)
+      }
   }
 }
 
-// Wherever there's floor above the ground, some floor above that ground is the older building's.
-pub spec fn covers_no_new_ground(older: Older, parts: [Part]) -> Bool {
+// Wherever there's floor above the district's ground, some floor above that ground is the older
+// building's.
+pub spec fn covers_no_new_ground(lot: Lot, older: Older, parts: [Part], district: Text?) -> Bool {
   every part in parts {
     every x: Int, y: Int {
       if part.level > 0 and part.rectangle.covers(x, y) {
         any kept in parts {
           kept.level > 0 and kept.rectangle.covers(x, y) and older.had(kept, x, y, (_, _) => true)
-        }
+        } or any around: Rectangle { around.covers(x, y) and is_clear_of(lot, around, district) }
       }
     }
   }
@@ -140,11 +174,14 @@ pub spec fn has_true_scopes(
   kind: Kind,
   parts: [Part],
 ) -> Bool {
-  is_whole = own.all(found => found.scope is :whole)
   if lot.older is some(older) and older.protected.has(kind) {
     match kind {
-      :floor_area => is_whole or counts_no_new_floor(lot, older, parts)
-      :coverage => is_whole or covers_no_new_ground(older, parts)
+      :floor_area => every found in own {
+        found.scope is :whole or counts_no_new_floor(lot, older, parts, found.subject.district)
+      }
+      :coverage => every found in own {
+        found.scope is :whole or covers_no_new_ground(lot, older, parts, found.subject.district)
+      }
       else => any portions: Portions {
         divides(portions, lot, older, kind, parts)
           and is_of(own, :kept, lot, offers, kind, portions.kept)
@@ -152,7 +189,8 @@ pub spec fn has_true_scopes(
       }
     }
   } else {
-    is_whole and (kind is :floor_area | :coverage or is_of(own, :whole, lot, offers, kind, parts))
+    own.all(found => found.scope is :whole)
+      and (kind is :floor_area | :coverage or is_of(own, :whole, lot, offers, kind, parts))
   }
 }
 
@@ -205,5 +243,25 @@ pub spec fn skips_no_rule(all: [Measurement], lot: Lot, offers: [Offer], parts: 
         }
       }
     }
+  }
+}
+
+// Whether none of these pieces is over 10 cm into a front setback, measured from a street's line.
+spec fn are_clear_of_lines(lot: Lot, offers: [Offer], pieces: [Part]) -> Bool {
+  if not (placement.measure_to_lines(lot, offers, pieces) returns _) { return true }
+  every line in placement.measure_to_lines(lot, offers, pieces) {
+    line.measured >= line.limit - 100
+  }
+}
+
+// The same, for all the floor that has no older right against a front setback.
+pub spec fn keeps_off_streets(lot: Lot, offers: [Offer], parts: [Part]) -> Bool {
+  if lot.older is some(older) and older.protected.has(:front_setback) {
+    any portions: Portions {
+      divides(portions, lot, older, :front_setback, parts)
+        and are_clear_of_lines(lot, offers, portions.new)
+    }
+  } else {
+    are_clear_of_lines(lot, offers, parts)
   }
 }

@@ -7,6 +7,7 @@ import ./findings { Citation, Measurement, Subject }
 import ./fraction { Fraction }
 import ./ledger { Line }
 import ./lot { Land, Lot }
+import ./pooling { has_quotas, is_a_quota, is_about, is_quota, needs_quota }
 import ./ratios
 import ./rectangles
 import ./rules { District, Kind, Limit }
@@ -38,6 +39,14 @@ fn total_in(loads: [Load], district: District) -> Amount {
 }
 
 fn has_quota(lot: Lot, district: District, kind: Kind) -> Bool {
+  claim every row in district.limits {
+    if kind is :floor_area | :coverage
+        and lot.districts.has(district)
+        and row.applies(kind, lot.widest_street) {
+      result == needs_quota(lot, district, row)
+    }
+  }
+
   lot.lands.any(land => not land.districts.has(district.name))
     and (kind is :floor_area or lot.rules.tables.overlays.has(district))
     and not district.rows(kind, lot.widest_street).is_empty()
@@ -50,6 +59,9 @@ fn quota(
   row: Limit,
   measured: Amount,
 ) -> Measurement {
+  claim result.scope is :whole
+  claim is_quota(result, lot, offers, district, row)
+
   base = ratios.area_at(lot, district, row.value)
   grants = bonuses.grants(offers, row, base)
   limit = base + bonuses.total(grants)
@@ -64,17 +76,59 @@ fn quota(
   }
 }
 
+fn quotas_in(
+  lot: Lot,
+  offers: [Offer],
+  district: District,
+  kind: Kind,
+  loads: [Load],
+) -> List<Measurement> {
+  proved require kind is :floor_area | :coverage
+  claim if lot.districts.has(district) and has_quota(lot, district, kind) {
+    every found in result { found.scope is :whole and is_a_quota(found, lot, offers) }
+  }
+
+  claim every row in district.limits {
+    if row.applies(kind, lot.widest_street) {
+      any found in result { is_about(found, district, row) }
+    }
+  }
+
+  measured = total_in(loads, district)
+  district.rows(kind, lot.widest_street).map(row => quota(lot, offers, district, row, measured))
+}
+
 fn measure_kind(lot: Lot, offers: [Offer], lines: [Line], kind: Kind) -> List<Measurement> {
+  proved require kind is :floor_area | :coverage
+  claim every found in result { found.scope is :whole and is_a_quota(found, lot, offers) }
+  claim every district: District, row: Limit {
+    if row.kind == kind and needs_quota(lot, district, row) {
+      any found in result { is_about(found, district, row) }
+    }
+  }
+
   districts = lot.districts.filter(district => has_quota(lot, district, kind))
   if districts.is_empty() { return [] }
   loads = if kind is :floor_area { counted_floor(lot, lines) } else { covered_ground(lot, lines) }
-  districts.flat_map(district => {
-    measured = total_in(loads, district)
-    district.rows(kind, lot.widest_street).map(row => quota(lot, offers, district, row, measured))
-  })
+  all = districts.flat_map(district => quotas_in(lot, offers, district, kind, loads))
+  prove every district: District, row: Limit {
+    if row.kind == kind and needs_quota(lot, district, row) {
+      any found in all { is_about(found, district, row) }
+    }
+  } by {
+    prove districts.has(district)
+    prove any found in quotas_in(lot, offers, district, kind, loads) {
+      is_about(found, district, row)
+    }
+  }
+
+  all
 }
 
 // `lines` is the building's ledger.
 pub fn measure(lot: Lot, offers: [Offer], lines: [Line]) -> List<Measurement> {
+  claim every found in result { found.scope is :whole and is_a_quota(found, lot, offers) }
+  claim has_quotas(result, lot)
+
   measure_kind(lot, offers, lines, :floor_area) + measure_kind(lot, offers, lines, :coverage)
 }

@@ -133,12 +133,22 @@ pub fn Rectangle.split(self, masks: [Rectangle]) -> Split {
   Split { inside, outside }
 }
 
+fn Rectangle.outside(self, masks: [Rectangle]) -> List<Rectangle> {
+  claim every x: Int, y: Int {
+    if @covers(x, y) {
+      any mask in masks { mask.covers(x, y) } or any piece in result { piece.covers(x, y) }
+    }
+  }
+
+  @split(masks).outside
+}
+
 // Pieces that cover the same ground as the rectangles, once.
 pub fn without_overlaps(rectangles: [Rectangle]) -> List<Rectangle> {
   // The floors of a tower repeat the same few rectangles.
   distinct = Set.of(rectangles).keys()
   var pieces = List<Rectangle>()
-  for at, rectangle in distinct { pieces.append(rectangle.split(distinct[..at]).outside) }
+  for at, rectangle in distinct { pieces.append(rectangle.outside(distinct[..at])) }
   pieces
 }
 
@@ -149,6 +159,21 @@ pub fn covered_area(rectangles: [Rectangle]) -> Amount {
 
 // The pieces of the rectangles that no mask covers.
 pub fn uncovered(rectangles: [Rectangle], masks: [Rectangle]) -> List<Rectangle> {
+  claim every rectangle in rectangles {
+    every x: Int, y: Int {
+      if rectangle.covers(x, y) {
+        any mask in masks { mask.covers(x, y) } or any piece in result { piece.covers(x, y) }
+      }
+    }
+  }
+
   distinct = Set.of(masks).keys()
-  Set.of(rectangles).keys().flat_map(rectangle => rectangle.split(distinct).outside)
+  pieces = Set.of(rectangles).keys().flat_map(rectangle => rectangle.outside(distinct))
+  prove every rectangle in rectangles {
+    every piece in rectangle.outside(distinct) { pieces.has(piece) }
+  } by {
+    prove Set.of(rectangles).keys().has(rectangle)
+  }
+
+  pieces
 }

@@ -159,11 +159,29 @@ pub fn District.rows(self, kind: Kind, street_width: Amount) -> List<Limit> {
 
 // Whether there are rows of one kind for narrower streets and for wider ones, but none for this
 // one.
-pub fn District.skips(self, kind: Kind, street_width: Amount) -> Bool {
+pub spec fn District.skips(self, kind: Kind, width: Int) -> Bool {
+  any row in @limits {
+    row.kind == kind
+      and row.street_from.units <= width
+      and row.street_under is some(under)
+      and under.units <= width
+  }
+    and any row in @limits { row.kind == kind and row.street_from.units > width }
+    and not any row in @limits { row.applies(kind, width) }
+}
+
+pub fn District.refuse_skipped(self, kind: Kind, street_width: Amount) fails Invalid {
+  claim fails == @skips(kind, street_width)
+
   own = @limits.filter(row => row.kind == kind)
-  not own.any(row => row.fits_street(street_width))
-    and own.any(row => row.street_from.units <= street_width)
-    and own.any(row => row.street_from.units > street_width)
+  if not own.any(row => row.fits_street(street_width))
+      and own.any(row => row.street_from.units <= street_width)
+      and own.any(row => row.street_from.units > street_width) {
+    fail Invalid {
+      message: "the rule table has no {kind.name} limit for {@name} on a street "
+        + "{Unit.length.show(street_width)} wide, though it has them for narrower and wider streets",
+    }
+  }
 }
 
 // The length that the table gives, with a setback rounded up and a height rounded down.

@@ -7,10 +7,10 @@ import ./ledger { Line }
 import ./lot { Lot }
 import ./older { Older, Portions }
 import ./placement
-import ./pooling
+import ./pooling { has_quotas }
 import ./promises {
   divides, has_true_scopes, is_of, marks_only_older_floor, has_its_limit, has_its_total, has_totals,
-  is_ledger_of,
+  is_ledger_of, is_clear_of,
 }
 import ./quotas
 import ./ratios
@@ -58,7 +58,10 @@ pub fn Survey.new(lot: Lot, building: Building) -> Survey fails Invalid {
   }
 
   claim if succeeds { is_ledger_of(result.ledger, lot, building.parts) }
-  claim if succeeds { has_totals(result.measurements) }
+  claim if succeeds {
+    has_totals(result.measurements) and has_quotas(result.measurements, lot)
+  }
+
   claim if succeeds {
     result.are_sound(result.measurements, lot, footprint(building.parts))
   }
@@ -84,6 +87,13 @@ fn Survey.parts(self) -> List<Part> { @ledger.map(line => line.part) }
 // Where the new floor that's counted stands. Exempt floor that changes its use is new, or a garage
 // could become homes under the protection.
 fn Survey.new_counted_floor(self, lot: Lot, older: Older) -> List<Rectangle> {
+  claim every district: Text? {
+    if @base == pooling.pooled(lot, :floor_area, false)
+        and every addition in result { is_clear_of(lot, addition, district) } {
+      promises.counts_no_new_floor(lot, older, @parts(), district)
+    }
+  }
+
   exemptions = lot.rules.tables.exemptions
   portions = older.divide(
     @parts(),
@@ -96,6 +106,8 @@ fn Survey.new_counted_floor(self, lot: Lot, older: Older) -> List<Rectangle> {
 
 // The ground that new floor stands over, and no kept floor does.
 fn new_ground(portions: Portions) -> List<Rectangle> {
+  claim promises.has_new_ground(result, portions)
+
   rectangles.uncovered(shadows(portions.new), shadows(portions.kept))
 }
 
@@ -105,6 +117,13 @@ fn kept_unless_added_to(
   whole: [Measurement],
   additions: [Rectangle],
 ) -> List<Measurement> {
+  claim result.map(found => Measurement { ..found, scope: :whole })
+    == whole.map(found => Measurement { ..found, scope: :whole })
+  claim every found in result {
+    whole.has(found)
+      or every addition in additions { is_clear_of(lot, addition, found.subject.district) }
+  }
+
   whole.map(found => {
     is_added_to = match found.subject.district {
       some(district) => additions.any(addition => lot.reaches(addition, district))
@@ -133,6 +152,12 @@ fn Survey.measure_apart(self, lot: Lot, portions: Portions) -> List<Measurement>
       .map(found => Measurement { ..found, scope: :new })
 }
 
+spec fn has_subjects(all: [Measurement], wanted: [Measurement]) -> Bool {
+  every each in wanted {
+    any found in all { found.subject == each.subject }
+  }
+}
+
 // The floor divided whatever its uses, and the two portions' measurements.
 data Shapes { portions: Portions, measurements: List<Measurement> }
 
@@ -153,9 +178,8 @@ fn Survey.with_scopes(
     }
   }
 
-  claim if kind is :floor_area | :coverage | :lot_line
-      and @measurements.any(found => found.subject.kind == kind) {
-    result.size > 0
+  claim if kind is :floor_area | :coverage | :lot_line {
+    has_subjects(result, of_kind(@measurements, kind))
   }
 
   claim if @is_whole(lot) { has_true_scopes(result, lot, @offers, kind, @parts()) }
@@ -164,7 +188,18 @@ fn Survey.with_scopes(
   if not older.protected.has(kind) { return whole }
   match kind {
     :floor_area => kept_unless_added_to(lot, whole, @new_counted_floor(lot, older))
-    :coverage => kept_unless_added_to(lot, whole, new_ground(shapes.portions))
+    :coverage => {
+      additions = new_ground(shapes.portions)
+      prove every district: Text? {
+        if every addition in additions { is_clear_of(lot, addition, district) } {
+          promises.covers_no_new_ground(lot, older, @parts(), district)
+        }
+      } by {
+        promises.ground_was_covered(lot, older, @parts(), shapes.portions, additions, district)
+      }
+
+      kept_unless_added_to(lot, whole, additions)
+    }
     :height | :front_setback | :side_setback | :rear_setback => {
       prove divides(shapes.portions, lot, older, kind, @parts())
       of_kind(shapes.measurements, kind)
@@ -185,42 +220,66 @@ fn Survey.with_scopes(
   }
 }
 
+// The measurements to judge, in a list for each kind.
+fn Survey.by_kind(self, lot: Lot) -> List<List<Measurement>> {
+  claim result.size == Kind.all.size and every kind: Kind {
+    every found in result[Int(kind)] { found.subject.kind == kind }
+  }
+
+  claim every kind: Kind {
+    if @is_whole(lot) {
+      has_true_scopes(result[Int(kind)], lot, @offers, kind, @parts())
+    }
+  } by {
+    prove Kind.all[Int(kind)] == kind
+  }
+
+  claim every kind: Kind, covered: Amount {
+    if @are_sound(@measurements, lot, covered) { @are_sound(result[Int(kind)], lot, covered) }
+  }
+
+  claim every kind: Kind {
+    if kind is :floor_area | :coverage | :lot_line {
+      has_subjects(result[Int(kind)], of_kind(@measurements, kind))
+    }
+  }
+
+  prove every kind: Kind { Kind.all[Int(kind)] == kind }
+  some(older) = lot.older else return Kind.all.map(kind => of_kind(@measurements, kind))
+  portions = older.divide(@parts(), (_, _) => true)
+  shapes = Shapes { measurements: @measure_apart(lot, portions), portions }
+  lists = Kind.all.map(kind => @with_scopes(lot, older, kind, shapes))
+  prove every kind: Kind { lists[Int(kind)] == @with_scopes(lot, older, kind, shapes) }
+  lists
+}
+
 // The measurements to judge, in the order of their kinds.
 fn Survey.to_judge(self, lot: Lot) -> List<Measurement> {
-  claim if has_totals(@measurements) { has_totals(result) }
+  claim every each in @measurements {
+    if each.subject.kind is :floor_area | :coverage | :lot_line {
+      any found in result { found.subject == each.subject }
+    }
+  }
+
   claim every covered: Amount {
     if @are_sound(@measurements, lot, covered) { @are_sound(result, lot, covered) }
   }
 
   claim if @is_whole(lot) { marks_only_older_floor(result, lot, @offers, @parts()) }
 
-  by_kind = match lot.older {
-    some(older) => {
-      portions = older.divide(@parts(), (_, _) => true)
-      shapes = Shapes { measurements: @measure_apart(lot, portions), portions }
-      Kind.all.map(kind => @with_scopes(lot, older, kind, shapes))
+  by_kind = @by_kind(lot)
+  all = in_order(by_kind)
+  prove every each in @measurements {
+    if each.subject.kind is :floor_area | :coverage | :lot_line {
+      any found in all { found.subject == each.subject }
     }
-    none => Kind.all.map(kind => of_kind(@measurements, kind))
+  } by {
+    prove of_kind(@measurements, each.subject.kind).has(each)
+    prove has_subjects(by_kind[Int(each.subject.kind)], of_kind(@measurements, each.subject.kind))
+    prove any found in by_kind[Int(each.subject.kind)] { found.subject == each.subject }
   }
 
-  prove every kind: Kind { Kind.all[Int(kind)] == kind }
-  prove every kind: Kind {
-    if @is_whole(lot) {
-      has_true_scopes(by_kind[Int(kind)], lot, @offers, kind, @parts())
-    }
-  }
-
-  prove every kind: Kind, covered: Amount {
-    if @are_sound(@measurements, lot, covered) { @are_sound(by_kind[Int(kind)], lot, covered) }
-  }
-
-  prove every kind: Kind {
-    if has_totals(@measurements) and kind is :floor_area | :coverage | :lot_line {
-      by_kind[Int(kind)].size > 0
-    }
-  }
-
-  in_order(by_kind)
+  all
 }
 
 // Joins the measurements of each kind.
@@ -233,10 +292,8 @@ fn in_order(by_kind: [List<Measurement>]) -> List<Measurement> {
     result.filter(found => found.subject.kind == kind) == by_kind[Int(kind)]
   }
 
-  claim if every kind: Kind {
-    kind is not :floor_area | :coverage | :lot_line or by_kind[Int(kind)].size > 0
-  } {
-    has_totals(result)
+  claim every kind: Kind {
+    every found in by_kind[Int(kind)] { result.has(found) }
   }
 
   claim every found in result { by_kind[Int(found.subject.kind)].has(found) }

@@ -5,9 +5,11 @@ import ./findings { Finding, Measurement }
 import ./input { Invalid }
 import ./ledger { Line }
 import ./lot { Lot }
+import ./ordinance
+import ./pooling
 import ./promises {
-  has_its_limit, has_its_total, has_totals, is_ledger_of, keeps_bonus_caps, marks_only_older_floor,
-  skips_no_rule,
+  has_its_limit, has_its_total, has_totals, is_ledger_of, keeps_bonus_caps, keeps_off_streets,
+  marks_only_older_floor, skips_no_rule,
 }
 import ./rules { Rules, Verdict }
 import ./survey { Survey, has_its_before }
@@ -51,6 +53,12 @@ pub fn check(rules: Rules, lot: Lot, proposal: Building) -> Assessment fails Inv
     }
   }
 
+  // So is each row that holds a district to its own floor area or coverage.
+  claim if succeeds { pooling.has_quotas(result.measurements(), lot) }
+
+  // No street is left without a limit by falling between two rows.
+  claim if succeeds { ordinance.has_no_gap(lot) }
+
   // Each finding is judged by the table's limit and ceiling, with the bonuses that name it.
   claim if succeeds {
     every finding in result.findings { has_its_limit(finding.measurement, lot, result.offers) }
@@ -83,6 +91,11 @@ pub fn check(rules: Rules, lot: Lot, proposal: Building) -> Assessment fails Inv
     }
   }
 
+  // No new floor is allowed over 10 cm into a front setback, measured from the street's line.
+  claim if succeeds and result.verdict is :allowed {
+    keeps_off_streets(lot, result.offers, proposal.parts)
+  }
+
   // An excess that no permission covers makes the whole answer "prohibited".
   claim if succeeds {
     (result.verdict is :prohibited)
@@ -107,9 +120,19 @@ pub fn check(rules: Rules, lot: Lot, proposal: Building) -> Assessment fails Inv
     survey.offers,
     proposal.parts,
   )
+  verdict = findings.verdict(found)
+  proof if verdict is :allowed {
+    promises.streets_are_kept_clear(
+      found.map(finding => finding.measurement),
+      lot,
+      survey.offers,
+      proposal.parts,
+    )
+  }
+
   Assessment {
     lot,
-    verdict: findings.verdict(found),
+    verdict,
     warnings: warnings.about(lot, found),
     findings: found,
     ledger: survey.ledger,

@@ -51,21 +51,60 @@ pub proof fn limit_keeps_caps(found: Measurement, lot: Lot, offers: [Offer], bui
       row.millimeters(row.value, ordinance.street_for(lot, boundary)),
     )
   }
+
+  prove every district: District, row: Limit, street: Street {
+    if ordinance.is_from_line(found, offers, district, row, street) {
+      is_near_line(found, lot, row, street)
+    }
+  } by {
+    bonuses.relief_is_capped(
+      offers,
+      lot.rules.tables.bonuses,
+      building,
+      row,
+      row.millimeters(row.value, street.width),
+    )
+  }
+
+  prove every district: District, row: Limit {
+    if pooling.is_quota(found, lot, offers, district, row) {
+      is_near_quota(found, lot, district, row)
+    }
+  } by {
+    has_whole_grains(lot)
+    bonuses.relief_is_capped(
+      offers,
+      lot.rules.tables.bonuses,
+      building,
+      row,
+      pooling.base_of(lot, district, row),
+    )
+  }
 }
 
-pub spec fn is_under_kept_floor(portions: Portions) -> Bool {
+// New floor only stands over ground that's under kept floor, or in one of the additions.
+pub spec fn has_new_ground(additions: [Rectangle], portions: Portions) -> Bool {
   every piece in portions.new {
     every x: Int, y: Int {
       if piece.level > 0 and piece.rectangle.covers(x, y) {
         any kept in portions.kept { kept.level > 0 and kept.rectangle.covers(x, y) }
+          or any addition in additions { addition.covers(x, y) }
       }
     }
   }
 }
 
-pub proof fn ground_was_covered(older: Older, parts: [Part], portions: Portions) {
-  require older.is_divided(parts, (_, _) => true, portions)
-  claim if is_under_kept_floor(portions) { covers_no_new_ground(older, parts) }
+pub proof fn ground_was_covered(
+  lot: Lot,
+  older: Older,
+  parts: [Part],
+  portions: Portions,
+  additions: [Rectangle],
+  district: Text?,
+) {
+  require older.is_divided(parts, (_, _) => true, portions), has_new_ground(additions, portions)
+  require every addition in additions { is_clear_of(lot, addition, district) }
+  claim covers_no_new_ground(lot, older, parts, district)
 
   prove every part in parts {
     every x: Int, y: Int {
@@ -221,5 +260,37 @@ pub proof fn no_rule_is_skipped(all: [Measurement], lot: Lot, offers: [Offer], p
     }
   } by {
     place_is_held(all, lot, offers, kind, parts, part, x, y)
+  }
+}
+
+proof fn pieces_keep_off_streets(
+  own: [Measurement],
+  scope: Scope,
+  lot: Lot,
+  offers: [Offer],
+  pieces: [Part],
+) {
+  require is_of(own, scope, lot, offers, :front_setback, pieces)
+  require every found in own { found.scope != scope or not found.is_over() }
+  claim are_clear_of_lines(lot, offers, pieces)
+}
+
+pub proof fn streets_are_kept_clear(all: [Measurement], lot: Lot, offers: [Offer], parts: [Part]) {
+  require marks_only_older_floor(all, lot, offers, parts)
+  require every found in all { found.scope is :kept or not found.is_over() }
+  claim keeps_off_streets(lot, offers, parts)
+
+  own = all.filter(found => found.subject.kind == Kind.front_setback)
+  prove has_true_scopes(own, lot, offers, :front_setback, parts)
+  if lot.older is some(older) and older.protected.has(:front_setback) {
+    prove every portions: Portions {
+      if is_of(own, :new, lot, offers, :front_setback, portions.new) {
+        are_clear_of_lines(lot, offers, portions.new)
+      }
+    } by {
+      pieces_keep_off_streets(own, :new, lot, offers, portions.new)
+    }
+  } else {
+    pieces_keep_off_streets(own, :whole, lot, offers, parts)
   }
 }
