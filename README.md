@@ -23,6 +23,12 @@ space, the land in each zone and the boundaries:
         Floors: 3F
         Rule: Sample §16 (R3-side)
 
+A "Warnings" section comes just after the verdict if a zone or an overlay misses the lot, or if
+bonuses raise a limit on the whole lot by less than they earned. The JSON always has `warnings`, a
+list of those sentences. Among its findings, a setback has the `boundary` that it's from, or the
+`street` whose line it's from, and a limit on one district's floor area or coverage has that
+`district`.
+
 It exits with 0 for allowed, 3 for needs special permission, 4 for prohibited, and 2 if a file is
 refused. From a module in src/, the library is called like this:
 
@@ -57,7 +63,11 @@ A limit has an `id`, a `kind`, a `value` and a `cite`. The kinds are `floor_area
 percent of the land, and `height`, `front_setback`, `side_setback` and `rear_setback`, in meters.
 - `with_permission?` is how far a special permission can take the value.
 - `per_street_width?` adds that many street widths to a length. It may be negative.
-- `street_from?` and `street_under?` keep the limit to streets of those widths.
+- `street_from?` and `street_under?` keep the limit to streets of those widths. If a street falls in
+  a gap between a district's rows of one kind, the check is refused.
+
+A district that has only part of the lot is held to its own floor area, and such an overlay to its
+own coverage, beside the limits on the whole lot.
 
 A district's `uses` has a `cite`, and the lists `allowed?`, `with_permission?` and `prohibited?`. A
 use that's in none of them is prohibited if there's an `allowed` list, and allowed if there isn't.
@@ -71,6 +81,13 @@ use that's in none of them is prohibited if there's an `allowed` list, and allow
 | `overlays?` | `name` and `outline?`. With no outline, it covers the whole lot |
 | `grid?` | `origin` and `toward`, two map points on the building's x axis. Use it for a map such as TWD97. The y axis is a quarter turn counterclockwise |
 | `older?` | `building`, written like a proposal, with only what was built lawfully, and `protected`, the kinds of limit that it may go on breaking, which can include `use` |
+
+The rear is across from the widest street. Of two that are equally wide, the one that you list first
+chooses the rear, which can change the verdict.
+
+Draw a street's line along a cut corner, or that boundary is taken for a side. Front setbacks hold
+from the line as well as from the boundaries on it, and a site is refused if a line passes over 10
+cm inside the lot.
 
 ### The proposal
 This is the whole building as it would stand, including whatever is kept of an older one.
@@ -86,14 +103,15 @@ The proofs are about what `zoning.check` returns, and its claims are in src/zoni
 the lot's geometry as given: how much land is in each district, which land is under a rectangle, and
 which boundaries are fronts, sides and rears, and on which street. They don't say that `check` gives
 an answer. That it does for good files, and refuses mistakes, is only tested, except that it's
-proved to refuse a lot that was read with another rule table.
+proved to refuse a lot that was read with another rule table, and a street that falls between two
+rows.
 
 **Floor is counted or exempted exactly once.** It's proved that an accepted building has no spaces
 that overlap on a floor, and that each has the use, place and height that it was drawn with. The
 ledger has one line for each space, and counted and exempt floor add up to the floor that was drawn.
 A space takes the first exemption for its use and level, and each exemption takes off all the floor
-that's under it, up to its cap. There's always a floor area finding, and it measures the ledger's
-counted total. Which spaces get a cap that runs out is only tested.
+that's under it, up to its cap. There's always a finding for the whole lot's floor area, and it
+measures the ledger's counted total. Which spaces get a cap that runs out is only tested.
 
 **A protected violation is never new or larger.** It's proved that a finding is protected only if it's
 marked as kept floor, and the older building's measurement of the same thing broke its limit by at
@@ -103,31 +121,47 @@ least as much. It's marked as kept only for a kind of limit that the site protec
 - for floor area, the exemptions have room for all of the new floor.
 - for coverage, all the ground that's covered is under floor that the older building had.
 
-**A bonus stays within its cap and its limit.** It's proved that no finding's limit is relaxed by more
-than the caps of the bonuses that name its rows, whatever public space is offered. A height or a
-setback is relaxed by just what those bonuses earn at their rates. Floor area and coverage are raised
-by no more than that, and just how much of it they get is only tested. So are measuring the open
-space, and refusing a table in which two bonuses or two limits have the same id.
+For a district's own floor area or coverage, the last two are about the floor and the ground in it.
+
+**A bonus stays within its cap and its limit.** It's proved that no finding's limit is relaxed by
+more than the caps of the bonuses that name its rows, whatever public space is offered. A height, a
+setback or a district's own ratio is relaxed by just what those bonuses earn at their rates. The
+whole lot's floor area and coverage are raised by no more than that, and just how much of it they
+get is only tested. So are measuring the open space, and refusing a table in which two bonuses or
+two limits have the same id.
+
+**One district's allowance isn't spent in another.** It's proved that a district with only part of
+the lot gets a finding for each floor area row that applies, and an overlay for each coverage row
+too. Its limit is that row's ratio of the district's land, rounded down, plus the bonuses that name
+the row, and its ceiling is the row's own. Measuring the floor and the ground in a district is only
+tested, however the spaces are cut or listed. So is that the whole lot's limits hold a district that
+has all of the lot.
+
+**New floor keeps back from the street's line.** It's proved that each district's floor is measured
+to every street's line, for each front setback row, and that the answer is "allowed" only if none of
+those measures is over 10 cm short, apart from older floor that's protected. The distance itself is
+only tested, and so are just when it gets a finding, and refusing a line that passes inside the lot.
 
 **No rule is skipped.** It's proved that all floor gets a finding for each height, setback and use
 that restricts it, in each district that it stands in, with that rule's limit and its ceiling for a
 permission, on the right street. A height's finding reaches the top of that floor, and a restricted
-use always has an excess. Before any bonus, the limits on floor area and coverage are what the land
-earns at its lowest ratios, rounded down, and a ceiling is never higher than the table's plus the
-bonuses. These are only tested: the distance to a boundary, the ground that's covered, the area of a
-use or of floor outside the lot, that a height isn't overstated, the floors that a finding lists, and
-the rules that a ratio or a use cites.
+use always has an excess. Before any bonus, the whole lot's limits on floor area and coverage are
+what the land earns at its lowest ratios, rounded down, and a ceiling is never higher than the
+table's plus the bonuses. These are only tested: the distance to a boundary, the ground that's
+covered, the area of a use or of floor outside the lot, that a height isn't overstated, the floors
+that a finding lists, and the rules that a ratio or a use cites.
 
 **The verdict.** It's proved that the answer is "allowed" just if every finding is within its limit or
 protected, and "prohibited" just if some unprotected excess is past what a special permission could
 allow.
 
-The geometry of lots, zones and boundaries, the reading of the files and the reports are only
-tested. src/model.tests is a plain model that counts small triangles, and every number, floor and rule
-of every finding is compared with it. The comparison is on made-up rule tables, on lots with notches,
-cut corners and up to three streets, with overlays, bonuses and older buildings. Its lines are square
-or at 45 degrees, and other slants are tested against exact sums. Streets that wander near a boundary
-are tested against a walk along it, and a `grid` is tested to leave the land in the same districts.
+The geometry of lots, zones and boundaries, the reading of the files, the warnings and the reports
+are only tested. src/model.tests is a plain model that counts small triangles, and every number,
+floor and rule of every finding is compared with it. The comparison is on made-up rule tables, on
+lots with notches, cut corners and up to four streets, with overlays, bonuses and older buildings.
+Its lines are square or at 45 degrees, and other slants are tested against exact sums. Streets that
+wander near a boundary or into the lot are tested against a walk along them, and a `grid` is tested
+to leave the land in the same districts.
 
 Adding, multiplying, dividing, comparing and rounding fractions are proved exact. It's checked at run
 time that reducing one leaves no remainder and that each piece of land has some area, and so are
