@@ -62,6 +62,12 @@ drawn = sum(exact(space["width"]) * exact(space["depth"])
             for floor in proposal["floors"] for space in floor["spaces"])
 assert report["floor_area"]["counted"] + report["floor_area"]["exempt"] == drawn
 
+# The two zones divide the floor between them, and each rounds its part up.
+in_zones = [finding["measured"] for finding in report["findings"]
+            if finding["kind"] == "floor_area" and "district" in finding]
+gained = sum(in_zones) - report["floor_area"]["counted"]
+assert len(in_zones) == 2 and 0 <= gained <= Decimal("0.000001"), (in_zones, gained)
+
 # Each piece of land is rounded down to a square millimeter.
 shoelace = sum(exact(a[0]) * exact(b[1]) - exact(b[0]) * exact(a[1])
                for a, b in zip(outline, outline[1:] + outline[:1])) / 2
