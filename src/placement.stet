@@ -5,7 +5,7 @@ import ./boundaries { Boundary, Street, survey_tolerance }
 import ./building { Part }
 import ./findings { Citation, Leeway, Measurement, Subject, excess }
 import ./fraction { Fraction }
-import ./geometry { Segment }
+import ./geometry { Bounds, Segment }
 import ./input { Name }
 import ./lot { Land, Lot, has_land_in }
 import ./ordinance {
@@ -190,8 +190,22 @@ fn candidates_for(stacks: [Stack], segment: Segment) -> List<Candidate> {
   candidates
 }
 
-// Exact distances are slow, so this skips the patches that can neither be the nearest nor break the
-// limit.
+// A box around all the land that's under the stacks.
+fn extent(stacks: [Stack]) -> Bounds? {
+  var all: Bounds? = none
+  for stack in stacks {
+    for land in stack.ground {
+      for patch in land.patches {
+        all = geometry.enclose([all else patch.bounds, patch.bounds])
+      }
+    }
+  }
+
+  all
+}
+
+// Exact distances are slow, and a street's line may run on for kilometers. So this skips the
+// segments and the patches that can neither be the nearest nor break the limit.
 fn setback(stacks: [Stack], line: [Segment], subject: Subject, bound: Bound) -> Measurement? {
   claim if result is some(found) { bound.judges(found, subject) }
   claim every part: Part {
@@ -200,7 +214,10 @@ fn setback(stacks: [Stack], line: [Segment], subject: Subject, bound: Bound) -> 
 
   var nearest: Amount? = none
   var breaking = List<Part>()
-  for segment in line {
+  box = if line.size > 1 { extent(stacks) } else { none }  // One segment has nothing to skip.
+  gaps = line.map(segment => (box?.least_distance(segment.bounds()) else 0, segment))
+  for (gap, segment) in gaps.sorted_by(pair => pair.0) {
+    if nearest is some(known) and gap >= max(known, bound.limit) { break }
     for tried, candidate in candidates_for(stacks, segment) {
       invariant tried == 0 or nearest is not none
 

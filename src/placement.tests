@@ -226,3 +226,18 @@ test "a wing near the street's line stays protected when the wing on the frontag
   expect fronts(plot, older) == "boundary 1.7"
   expect excesses(plot, house_at(1.7), sample) == "protected front_setback R3-front 路 by 1.3 1F"
 }
+
+test "a bent line is measured where it's nearest to each floor, whichever way it's drawn" {
+  line = each(
+    "[[-50, 0], [5, 0], [12, 0], [20, -9], [22, 20], [900, 20]]",
+    "[[900, 20], [22, 20], [20, -9], [12, 0], [5, 0], [-50, 0]]",
+  )
+  plot = sample_site(all_r3, stepped).replace("[[-50, 0], [50, 0]]", line)
+  plan = Plan {
+    floors: floors(1, [space("home", 9, 1.7, 2, 2)])
+      + floors(1, [space("home", 9, 9, 2, 2)])
+      + floors(1, [space("home", 16, 4, 2.5, 2)]),
+  }
+
+  expect excesses(plot, plan, sample) == "prohibited front_setback R3-front 路 by 1.3 1F 3F"
+}
