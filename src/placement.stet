@@ -415,7 +415,7 @@ fn lines_in(lot: Lot, district: District, offers: [Offer], raised: [Stack]) -> L
   lot.streets.flat_map(street => line_setbacks(district, offers, raised, street))
 }
 
-// If the setback from a line is over 10 cm short of its limit, then so is this one by something.
+// Whether a finding breaks its limit whenever the setback from a line is over 10 cm short of it.
 pub spec fn stands_in_for(found: Measurement, line: Measurement) -> Bool {
   found.subject.kind == line.subject.kind
     and found.limit == line.limit
@@ -554,6 +554,7 @@ pub fn measure_to_lines(lot: Lot, offers: [Offer], parts: [Part]) -> List<Measur
       }
     }
   } by {
+    // The district's own measurements have every line, and they're all in the result.
     prove stands_in(stacks, part, district)
     spec own = lines_in(lot, district, offers, above_ground(standing_in(stacks, district)))
     prove has_lines(own, lot, offers, district)

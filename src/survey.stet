@@ -275,8 +275,6 @@ fn Survey.to_judge(self, lot: Lot) -> List<Measurement> {
     }
   } by {
     prove of_kind(@measurements, each.subject.kind).has(each)
-    prove has_subjects(by_kind[Int(each.subject.kind)], of_kind(@measurements, each.subject.kind))
-    prove any found in by_kind[Int(each.subject.kind)] { found.subject == each.subject }
   }
 
   all

@@ -288,6 +288,7 @@ pub proof fn streets_are_kept_clear(all: [Measurement], lot: Lot, offers: [Offer
         are_clear_of_lines(lot, offers, portions.new)
       }
     } by {
+      // New floor is never protected, so it's held just as a whole building would be.
       pieces_keep_off_streets(own, :new, lot, offers, portions.new)
     }
   } else {
