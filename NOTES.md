@@ -3,13 +3,12 @@
 ## Open questions about the spec
 The spec is a short brief. These are the choices most likely to need a planner's word.
 
-- **Should each district have its own cap on an exemption?** Here `percent_of_base` is of the whole
-  lot's limit, and the whole building shares it. So one zone's ratio can make more stairs exempt in
-  another. Counted floor still keeps to each district's limit.
-- **Should one stray outline get a warning?** Here a zone or an overlay that's drawn in several
-  pieces gets none if any piece is on the lot, since its rules were applied.
-- **Should a gap between rows be refused if it can't matter?** Here it is, as with rear setbacks on
-  a lot that has no rear.
+- **Does pulling down a balcony end protection for coverage?** Its ground was taken and no longer is.
+  Here it doesn't, since only ground that's still covered can be new ground.
+- **Which allowances does a setback's finding list?** Here it's each one that any of the finding's
+  floor took, even floor that isn't the nearest, such as a rear balcony in a front setback.
+- **Is floor above the roof judged all together?** Here it is, so one stair head that's too high
+  makes all the others count in full, in every district.
 
 ## Rules that must always hold
 1. Every square meter of my floor is counted or exempted exactly once.
@@ -20,10 +19,13 @@ The spec is a short brief. These are the choices most likely to need a planner's
 5. Every part of my building answers to the zone and the overlays that it stands in, however I cut
    it into rectangles.
 6. A mistake in the files, such as a misspelled name or unzoned land, is refused and never guessed at.
-7. No new floor is allowed more than 10 cm into its front setback, measured from the street's line,
-   wherever the boundary lies.
+7. No new floor is allowed more than 10 cm into its front setback, measured from the street's line
+   and after allowances, wherever the boundary lies.
 8. Floor area that one district earns, by its ratio or a bonus, never lets me exceed another's,
    however I cut or list my spaces.
+9. An allowance excuses only floor that fits it, from only the rows that it names, and never beyond
+   its depth, height or cap, however I cut or list my spaces.
+10. A table without allowances has all of its floor measured as it's drawn.
 
 ## Other rules
 ### Boundaries
@@ -41,15 +43,15 @@ The spec is a short brief. These are the choices most likely to need a planner's
   An older building needs `side_setback` protected for that.
 - Where a district's floor above ground comes over 10 cm nearer to a street's line than it comes to
   any boundary that fronts that street, each front setback row gets one more finding, measured to
-  the line. The two distances are compared as they're reported, in whole millimeters. A street with
-  no front of its own always gets that finding.
+  the line. Each row compares its own two distances as they're reported, after allowances and in
+  whole millimeters. A street with no front of its own always gets that finding.
 - A front setback follows the width of its own street. Every other limit follows the widest street.
 
 ### Measuring
 - A limit may be met exactly. A setback is the shortest distance to the boundary, at any angle.
 - The ground is level, and height is to the top of the highest floor that has a space there.
-- Every space above ground, even an exempt one or an overhang, counts for setbacks and coverage.
-  Basements don't, but they count for uses and floor area.
+- Every space above ground, even an exempt one or an overhang, counts for setbacks and coverage,
+  unless an allowance excuses it. Basements don't, but they count for uses and floor area.
 - Floor outside the lot is always prohibited, and is never protected.
 - Geometry is exact, except that a `grid` rounds each map point to the nearest millimeter. Reported
   numbers are rounded to a millimeter or a square millimeter, in a way that changes no verdict,
@@ -79,7 +81,8 @@ The spec is a short brief. These are the choices most likely to need a planner's
   The spaces that are listed first get the cap in the table of spaces, with floors before basements.
   In a district's findings, all the floor that shares the cap counts in the same proportion.
 - `percent_of_floor` is of the floor's spaces that aren't under that exemption. `percent_of_base` is
-  of the lot's floor area limit before any bonus, and is shared by the whole building.
+  of the lot's floor area limit before any bonus, and is shared by the whole building. So one zone's
+  ratio can make more stairs exempt in another, though counted floor keeps to each district's limit.
 
 ### Bonuses
 - Public space counts where it's on the lot, in any zone, and has no floor above it. Two public spaces
@@ -91,9 +94,36 @@ The spec is a short brief. These are the choices most likely to need a planner's
 - In the whole lot's limit, a bonus to a ratio is spread evenly over its district's land, and is
   lost where another ratio is stricter.
 
+### Allowances
+- An allowance changes what's measured for the rows that it names, and never a limit. Floor area,
+  uses, public space and the lot line are unaffected.
+- Floor above ground fits if it has one of the `uses`. With `arcade_height`, what fits is instead 1F
+  floor of those uses, if 1F is at least that high, and all floor directly over it, whatever its use.
+- A cap is `percent` of the ground that's covered by floor that doesn't fit, rounded down, or
+  `at_least` if that's more. Coverage and height each have the whole cap, and setbacks have none.
+- For a setback, floor that fits is measured as `depth` further from the boundary or the line.
+- For coverage, an allowance takes ground on the lot if all floor above it fits, and the allowance
+  names every coverage row that's in force there. Taken ground is left out, up to the cap. An
+  overlay's own finding leaves out the same proportion of its taken ground. Measures round up.
+- For height, the roof is the top of the whole building's highest floor that doesn't fit. The floor
+  above it is measured as ending there, if it rises at most `height` and the ground that it covers is
+  within the cap. Otherwise, or with no such roof above ground, it all counts in full.
+- Allowances never add up. Floor takes the best for each setback or height row, and the first listed
+  of two as good. Ground goes to the first listed that can take it, even if its cap is spent.
+- A row is in force on its district's land if it's for the lot's widest street, or for a front
+  setback any of its streets. That holds even if nothing stands there.
+- A finding's measure, excess and floors are after allowances. Only where they changed the measure
+  do the reports give what was drawn, and each allowance that took any of its floor or ground.
+- A table is refused for a repeated allowance id, an unknown row or use, a floor area row, a setback
+  row without `depth`, or a height row without `height`.
+
 ### Older buildings
+- An older building is measured with the same allowances, by its own roof and its own caps. Kept
+  floor is measured by the proposal's.
 - Floor is kept if older floor was in the same place, at the same height, with a ceiling no lower.
   Other floor is new. The two are judged separately for height, setbacks and uses.
+- Older floor that stops fitting an allowance that names a setback is new for all setbacks, even if
+  that row isn't in force on the lot.
 - Older violations can't be traded. Floor that's moved, or rebuilt at another level, has to meet
   today's rules, so lowering one ceiling by a millimeter makes every floor above it new.
 - Kept floor near a street's line stays protected when the part that was near the frontage is pulled
@@ -101,16 +131,21 @@ The spec is a short brief. These are the choices most likely to need a planner's
 - A protected use has to stay the same use in the same place.
 - An excess of floor area is protected only if it doesn't grow, and no new floor is counted. Floor
   that had an exemption and changes its use is new.
-- An excess of coverage is protected only if kept floor covers all of the ground that's covered.
+- An excess of coverage is protected only if it doesn't grow, and all new ground is taken by an
+  allowance whose cap has room for all that it takes. Covered ground is new if no kept floor covers
+  it, or if an allowance took it and that one no longer does.
 - For a district's own floor area or coverage, those two rules look only at that district. New floor
   elsewhere can still make the excess grow, by using up an exemption's cap.
 - Giving up public space, so that a limit gets tighter, ends the protection for that limit.
 
 ### Warnings
 - There's one for each zone or overlay that has an outline and none of the lot, even if it touches
-  it.
+  it. One that's drawn in several pieces gets none if any piece is on the lot.
 - There's one for floor area, and one for coverage, if bonuses raise the whole lot's limit by less
   than they earned. Everywhere else, the reports give what a bonus earned.
+- There's one for an allowance whose arcade is too low, if any of its rows is in force on the lot,
+  and one for an allowance whose floor above the roof is too high or too large, if one of its height
+  rows is. Each gives the building's number and the allowance's. They're only about the proposal.
 - Warnings change no verdict or exit code.
 
 ### The library
