@@ -130,7 +130,7 @@ whole lot's floor area and coverage are raised by no more than that, and just ho
 get is only tested. So are measuring the open space, and refusing a table in which two bonuses or
 two limits have the same id.
 
-**One district's allowance isn't spent in another.** It's proved that a district with only part of
+**What one district earns isn't spent in another.** It's proved that a district with only part of
 the lot gets a finding for each floor area row that applies, and an overlay for each coverage row
 too. Its limit is that row's ratio of the district's land, rounded down, plus the bonuses that name
 the row, and its ceiling is the row's own. Measuring the floor and the ground in a district is only

@@ -11,7 +11,7 @@ import ./units { Amount, Number }
 
 part proofs/ratios
 
-pub data Allowance {
+pub data Entitlement {
   kind: Kind,
   rules: List<Citation>,
   limit: Amount,
@@ -141,7 +141,7 @@ fn strictest(all: [Ratio], land: Land, kind: Kind, is_permitted: Bool) -> Ratio 
   least
 }
 
-pub fn allowance(lot: Lot, offers: [Offer], kind: Kind) -> Allowance fails Invalid {
+pub fn entitlement(lot: Lot, offers: [Offer], kind: Kind) -> Entitlement fails Invalid {
   claim if succeeds {
     result.kind == kind and pooling.sets(lot, offers, kind, result.limit, result.leeway)
   }
@@ -174,7 +174,7 @@ pub fn allowance(lot: Lot, offers: [Offer], kind: Kind) -> Allowance fails Inval
   proof total_is_allowed(most, ceiling, lot, offers, kind, true)
   proof fraction.rounding_keeps_order(limit, whole, most, ceiling)
   proof grants_add_up(all)
-  Allowance {
+  Entitlement {
     kind,
     rules: cited,
     limit: whole,
@@ -183,7 +183,7 @@ pub fn allowance(lot: Lot, offers: [Offer], kind: Kind) -> Allowance fails Inval
   }
 }
 
-pub fn Allowance.against(self, measured: Amount) -> Measurement {
+pub fn Entitlement.against(self, measured: Amount) -> Measurement {
   Measurement {
     subject: Subject { kind: @kind },
     rules: @rules,

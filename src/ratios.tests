@@ -4,7 +4,7 @@ import ./rules { Rules }
 import ./units { Unit }
 
 fn floor_area_of(regions: Str, tables: Str = town) -> Text {
-  found = allowance(Lot.read(Rules.read(tables), site(regions)), [], :floor_area)
+  found = entitlement(Lot.read(Rules.read(tables), site(regions)), [], :floor_area)
   most = if found.leeway is :up_to(area) { " to {Unit.area.number(area)}" } else { "" }
   "{Unit.area.number(found.limit)}{most} by {found.rules.map(rule => rule.cite).join(", ")}"
 }
@@ -57,7 +57,7 @@ test "floor area and coverage may be met exactly, and exempt floor still covers 
 
 test "land with no ratio is refused" {
   rules = Rules.read(town.replace(`"value": 500,`, `"value": 500, "street_from": 12,`))
-  expect allowance(Lot.read(rules, site(c_then_r)), [], :floor_area) fails Invalid {
+  expect entitlement(Lot.read(rules, site(c_then_r)), [], :floor_area) fails Invalid {
     message: "the rule table has no floor_area limit for C on this lot's street",
   }
 }

@@ -69,13 +69,13 @@ pub fn Survey.new(lot: Lot, building: Building) -> Survey fails Invalid {
   offers = bonuses.offers(lot.rules.tables.bonuses, lot, building)
 
   // No offers are passed, or a floor area bonus would raise the exemptions' caps too.
-  base = ratios.allowance(lot, [], :floor_area).limit
+  base = ratios.entitlement(lot, [], :floor_area).limit
   prove pooling.earned(lot, [], :floor_area) == 0
   prove base == pooling.pooled(lot, :floor_area, false)
   lines = ledger.tally(lot.rules.tables.exemptions, building.parts, base)
   measurements = [
-    ratios.allowance(lot, offers, :floor_area).against(ledger.counted(lines)),
-    ratios.allowance(lot, offers, :coverage).against(footprint(building.parts)),
+    ratios.entitlement(lot, offers, :floor_area).against(ledger.counted(lines)),
+    ratios.entitlement(lot, offers, :coverage).against(footprint(building.parts)),
   ]
     + quotas.measure(lot, offers, lines)
     + placement.measure(lot, offers, building.parts)

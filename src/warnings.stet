@@ -16,7 +16,7 @@ fn lost_bonus(lot: Lot, found: Measurement) -> Text? fails Invalid {
   kind = found.subject.kind
   if kind is not :floor_area | :coverage or found.subject.district is not none { return none }
   earned = bonuses.total(found.grants)
-  raised = found.limit - ratios.allowance(lot, [], kind).limit
+  raised = found.limit - ratios.entitlement(lot, [], kind).limit
   if raised == earned { return none }
   limit = if kind is :floor_area { "floor area" } else { "coverage" }
   "Bonuses earned {Unit.area.show(earned)} and raised the {limit} limit by {Unit.area.show(raised)}."
