@@ -58,6 +58,25 @@ pub fn site(regions: Str) -> Text {
 pub const sample: Str = embed "../examples/rules.json"
 pub const all_r3 = `"zones": [{"name": "住三"}]`
 
+pub const overhang = `{"id": "overhang", "cite": "Sample §70", "uses": ["balcony"], `
+  + `"limits": ["R3-front", "R3-rear", "R3-coverage"], "depth": 1.5, `
+  + `"cap": {"percent": 12.5, "at_least": 8}}`
+
+pub const walkway = `{"id": "walkway", "cite": "Sample §71", "uses": ["arcade"], `
+  + `"limits": ["C2-front", "C2-coverage"], "arcade_height": 3.33, "depth": 3.64}`
+
+pub const rooftop = `{"id": "rooftop", "cite": "Sample §72", "uses": ["stairs"], `
+  + `"limits": ["R3-height", "C2-height"], "height": 6, "cap": {"percent": 12.5, "at_least": 25}}`
+
+// The sample table, with the use "arcade" and some allowances.
+pub fn sample_with(allowances: [Text]) -> Text {
+  sample
+    .replace(`"uses": ["home", `, `"uses": ["arcade", "home", `)
+    .replace(`"bonuses":`, "\"allowances\": [{allowances.join(", ")}], \"bonuses\":")
+}
+
+pub const lenient = sample_with([overhang, walkway, rooftop])
+
 pub fn sample_site(regions: Str, outline: Str = "[0, 0], [20, 0], [20, 30], [0, 30]") -> Text {
   `{"outline": [`
     + outline

@@ -2,7 +2,7 @@
 import json
 import server/scenarios { CommandResult, run_command, write_file }
 import ./building { Plan }
-import ./fixtures { all_r3, floors, sample, sample_site, space }
+import ./fixtures { all_r3, floors, overhang, sample, sample_site, sample_with, space }
 
 const sample_rules: [u8] = embed "../examples/rules.json"
 const corner: [u8] = embed "../examples/corner.json"
@@ -101,6 +101,21 @@ test "a street that falls between a table's rows is refused, but not one beyond 
 
     write_file("rules", sample.lines().filter(line => not line.contains("R3-lane")).join("\n"))
     expect run_command("rules site plan").exit_code == 0
+  })
+}
+
+test "a table with a mistake in an allowance is refused" with scenarios {
+  (from, to, reason) = each(
+    ("R3-rear", "R3-area", `names "R3-area", but can't excuse floor area`),
+    ("R3-rear", "R3-height", `names the height limit "R3-height", so it needs a height`),
+    (`"depth": 1.5, `, "", `names the setback "R3-front", so it needs a depth`),
+  )
+  with_tool(() => {
+    write_file("rules", sample_with([overhang.replace(from, to)]))
+    expect run_command("rules site plan") == CommandResult {
+      exit_code: 2,
+      stderr: "can-build: rules: the allowance \"overhang\" {reason}\n",
+    }
   })
 }
 

@@ -15,6 +15,8 @@ pub table Kind  | unit: Unit | is_minimum: Bool | title: Str {
   lot_line      | :area      | false            | "Floor outside the lot"
 }
 
+pub fn Kind.is_setback(self) -> Bool { self is :front_setback | :side_setback | :rear_setback }
+
 pub type Factor = Decimal(3) where -1000 <= it <= 1000
 
 // One row of a table. `value` is in meters, or for floor area and coverage in percent of the land.
@@ -68,12 +70,32 @@ pub data Bonus {
   min_area: Number = 0,
 }
 
+// `percent` is of the ground that's covered by floor that doesn't fit the allowance, and `at_least`
+// is in square meters.
+pub data AllowanceCap { percent: Number, at_least: Number = 0 }
+
+// Excuses some floor from the rows whose ids are in `limits`. It changes what's measured for them,
+// and never a limit.
+pub data Allowance {
+  id: Name,
+  cite: Name,
+  uses: List<Name>,
+  limits: List<Name>,
+  arcade_height: Number?,  // What fits is then a 1F that's this high, and the floor over it.
+  depth: Number?,          // How much further from a boundary or a line its floor is measured.
+  height: Number?,         // How far its floor may rise above the roof.
+  cap: AllowanceCap?,
+}
+
+pub fn Allowance.names(self, row: Limit) -> Bool { @limits.has(row.id) }
+
 pub data Table {
   uses: List<Name>,
   zones: List<District>,
   overlays: List<District> = [],
   exemptions: List<Exemption> = [],
   bonuses: List<Bonus> = [],
+  allowances: List<Allowance> = [],
 }
 
 pub Table is Json
@@ -114,6 +136,14 @@ pub fn Rules.new(take tables: Table) -> Rules fails Invalid {
     }
   }
 
+  refuse_repeats("allowance", rules.tables.allowances.map(allowance => allowance.id))
+  for allowance in rules.tables.allowances {
+    rules.require_uses(allowance.uses)
+    if allowance.mistake(rules.limits()) is some(reason) {
+      fail Invalid { message: "the allowance \"{allowance.id}\" {reason}" }
+    }
+  }
+
   rules
 }
 
@@ -139,6 +169,23 @@ fn Limit.mistake(self) -> Str? {
   stretched = try @with_permission
   is_stricter = if @kind.is_minimum { stretched > @value } else { stretched < @value }
   if is_stricter { "is stricter with permission than without" } else { none }
+}
+
+fn Allowance.mistake(self, rows: [Limit]) -> Text? {
+  for id in @limits {
+    row = rows.first_where(each => each.id == id)
+      else return "names \"{id}\", which is no limit's id"
+    if row.kind is :floor_area { return "names \"{id}\", but can't excuse floor area" }
+    if row.kind.is_setback() and @depth is none {
+      return "names the setback \"{id}\", so it needs a depth"
+    }
+
+    if row.kind is :height and @height is none {
+      return "names the height limit \"{id}\", so it needs a height"
+    }
+  }
+
+  none
 }
 
 pub spec fn Limit.applies(self, kind: Kind, street_width: Int) -> Bool {

@@ -73,3 +73,22 @@ test "mistakes in an exemption are refused" {
   expect refusal_of("exemptions", [stall.replace("shop", "shpo")])
     == `the use "shpo" isn't among the rule table's uses`
 }
+
+test "mistakes in an allowance are refused" {
+  porch = `{"id": "porch", "cite": "Art. 8", "uses": ["shop"], "limits": ["widening", "height"], `
+    + `"depth": 1, "height": 2, "cap": {"percent": 10}}`
+  expect refusal_of("allowances", [porch]) == "accepted"
+  expect refusal_of("allowances", [porch, porch]) == `the allowance "porch" is listed twice`
+  (from, to, message) = each(
+    ("shop", "shpo", `the use "shpo" isn't among the rule table's uses`),
+    ("widening", "wide", `the allowance "porch" names "wide", which is no limit's id`),
+    ("widening", "far", `the allowance "porch" names "far", but can't excuse floor area`),
+    (`"depth": 1, `, "", `the allowance "porch" names the setback "widening", so it needs a depth`),
+    (
+      `"height": 2, `,
+      "",
+      `the allowance "porch" names the height limit "height", so it needs a height`,
+    ),
+  )
+  expect refusal_of("allowances", [porch.replace(from, to)]) == message
+}
