@@ -31,7 +31,14 @@ pub fn PublicSpace.rectangle(self) -> Rectangle { rectangle_at(@x, @y, @width, @
 
 // A space, or a piece of one, in its place. The ground floor is level 1, and the first basement is
 // level -1. `base` and `top` are millimeters above the ground.
-pub data Part { level: Int, base: Amount, top: Amount, use: Name, rectangle: Rectangle }
+pub data Part {
+  level: Int,
+  base: Amount,
+  top: Amount,
+  use: Name,
+  rectangle: Rectangle,
+  fits: List<Size> = [],  // Positions in the table's allowances, which `fitting.pieces` fills in.
+}
 
 pub fn Part.is_above_ground(self) -> Bool { @level > 0 }
 
