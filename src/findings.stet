@@ -26,6 +26,10 @@ pub type Leeway = nothing | up_to(Amount) | any_amount
 // Which floor was measured: all of it, what an older building already had, or the rest.
 pub type Scope = whole | kept | new
 
+// How allowances changed a measure. `drawn` is what it would be without them, and `allowances` has
+// the table's positions of those that took some of the floor or the ground.
+pub data Excuse { drawn: Amount, allowances: List<Size> }
+
 pub data Measurement {
   subject: Subject,
   scope: Scope = :whole,
@@ -35,6 +39,17 @@ pub data Measurement {
   leeway: Leeway = :nothing,
   grants: List<Grant> = [],  // These are in `limit`, except what a ratio loses to a stricter row.
   levels: List<Int> = [],    // The floors that break the limit, unless it's a ratio.
+  excuse: Excuse? = none,
+}
+
+// Replaces the measure that was drawn with the one after some allowances.
+pub fn Measurement.excused(
+  take self,
+  measured: Amount,
+  take allowances: List<Size>,
+) -> Measurement {
+  if measured == @measured { return self }
+  Measurement { ..self, measured, excuse: Excuse { drawn: @measured, allowances } }
 }
 
 pub spec fn breaks(kind: Kind, measured: Int, limit: Int) -> Bool {

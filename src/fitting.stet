@@ -1,7 +1,8 @@
 // Works out which floor fits each allowance.
 import ./building { Part }
 import ./rectangles { Rectangle }
-import ./rules { Allowance }
+import ./rules { Allowance, Limit }
+import ./units { Amount }
 
 // The 1F floor that has an allowance's uses.
 fn arcade(allowance: Allowance, parts: [Part]) -> List<Part> {
@@ -38,4 +39,24 @@ pub fn pieces(allowances: [Allowance], parts: [Part]) -> List<Part> {
   }
 
   all
+}
+
+// How much further one allowance has its floor measured.
+pub data Depth { allowance: Size, amount: Amount }
+
+// The allowances that name a setback row, with the best first.
+pub fn depths(allowances: [Allowance], row: Limit) -> List<Depth> {
+  var all = List<Depth>()
+  for at, allowance in allowances {
+    if allowance.names(row) and allowance.depth is some(depth) {
+      all.push(Depth { allowance: at, amount: depth.units })
+    }
+  }
+
+  all.sorted_by(depth => -depth.amount)
+}
+
+// Allowances never add up, so a piece takes just the best that it fits.
+pub fn best_depth(best_first: [Depth], piece: Part) -> Depth? {
+  best_first.first_where(depth => piece.fits.has(depth.allowance))
 }

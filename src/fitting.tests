@@ -21,7 +21,7 @@ test "floor fits by its use, but not in a basement" {
     == "1F 5 overhang, 2F 5 overhang"
 }
 
-fn shophouse(height: Length) -> Plan {
+fn over_arcade(height: Length) -> Plan {
   Plan {
     floors: [Floor { height, spaces: [space("arcade", 0, 0, 5, 3), space("shop", 0, 3, 5, 9)] }]
       + floors(1, [space("home", 0, 1, 5, 9)])
@@ -31,10 +31,10 @@ fn shophouse(height: Length) -> Plan {
 }
 
 test "an arcade fits with just the floor that's directly over it, whatever its use" {
-  expect fitted(shophouse(3.33))
+  expect fitted(over_arcade(3.33))
     == "1F 15 walkway, 2F 10 walkway, 3F 1 overhang+walkway, 3F 2 overhang"
 }
 
 test "nothing fits over an arcade that's a millimeter too low" {
-  expect fitted(shophouse(3.329)) == "3F 3 overhang"
+  expect fitted(over_arcade(3.329)) == "3F 3 overhang"
 }

@@ -3,7 +3,7 @@ import json
 import ./building { Building, Floor, Plan, Space, level_name }
 import ./findings { Finding }
 import ./lot { Lot }
-import ./rules { Rules }
+import ./rules { Kind, Rules }
 import ./units { Coordinate, Length }
 import ./zoning { Assessment }
 
@@ -129,4 +129,46 @@ pub fn excesses(site_json: Str, plan: Plan, tables: Str = town) -> Text {
     .filter(finding => finding.status is not :within)
     .map(finding => brief(finding))
     .join("; ")
+}
+
+// What each finding of one kind measures, with what was drawn and the allowances that changed it.
+pub fn measures(kind: Kind, site_json: Str, plan: Plan, tables: Str = lenient) -> Text {
+  assessment = assess(site_json, plan, tables)
+  assessment.findings
+    .map(finding => finding.measurement)
+    .filter(found => found.subject.kind == kind)
+    .map(found => {
+      measured = kind.unit.number(found.measured)
+      excuse = found.excuse else return measured
+      ids = excuse.allowances.map(at => assessment.lot.rules.tables.allowances[at].id)
+      "{measured} (drawn {kind.unit.number(excuse.drawn)}, {ids.join(" and ")})"
+    })
+    .join(", ")
+}
+
+// A lot that's 10 m by 20 m in 住三, and a house for it that has a balcony on 2F.
+pub fn narrow_site(older: Str = "") -> Text {
+  sample_site(all_r3 + older, "[0, 0], [10, 0], [10, 20], [0, 20]")
+}
+
+pub fn with_balcony(
+  body: Space,
+  x: Coordinate,
+  y: Coordinate,
+  width: Length,
+  depth: Length,
+) -> Plan {
+  Plan { floors: floors(1, [body]) + floors(1, [body, space("balcony", x, y, width, depth)]) }
+}
+
+// A lot that's 5 m by 20 m in 商二, and a shophouse that's built out to the street over its arcade.
+pub const shop_site = sample_site(`"zones": [{"name": "商二"}]`, "[0, 0], [5, 0], [5, 20], [0, 20]")
+
+pub fn shophouse(height: Length = 3.6, depth: Length = 3.64) -> Plan {
+  street_floor = [space("arcade", 0, 0, 5, depth), space("shop", 0, depth, 5, 15.64 - depth)]
+  Plan {
+    floors: [Floor { height, spaces: street_floor }]
+      + floors(3, [space("home", 0, 0, 5, 15.64)])
+      + [Floor { height: 6, spaces: [space("stairs", 0, 10, 3, 4)] }],
+  }
 }

@@ -3,10 +3,10 @@
 // mustn't call any of its functions, or one slip would change both.
 import ./bonuses { Grant, Offer }
 import ./building { Floor, Plan }
-import ./findings { Citation, Leeway, Measurement, Scope, Status, Subject }
+import ./findings { Citation, Excuse, Leeway, Measurement, Scope, Status, Subject }
 import ./input { Name }
 import ./lot { Corner, Region }
-import ./rules { District, Exemption, Kind, Limit }
+import ./rules { Allowance, District, Exemption, Kind, Limit }
 import ./units { Amount, Meters, Number }
 import ./worlds { World }
 
@@ -126,7 +126,23 @@ fn Town.tiles_of(self, x: Meters, y: Meters, width: Meters, depth: Meters) -> Li
 }
 
 // A tile of floor. `space` counts the plan's spaces, with floors before basements.
-data Cell { tile: Tile, space: Int, level: Int, base: Int, top: Int, use: Name }
+data Cell {
+  tile: Tile,
+  space: Int,
+  level: Int,
+  base: Int,
+  top: Int,
+  use: Name,
+  fits: List<Name> = [],
+}
+
+fn fits(allowance: Allowance, cell: Cell, building: [Cell]) -> Bool {
+  if cell.level < 0 { return false }
+  least = allowance.arcade_height else return allowance.uses.has(cell.use)
+  below =
+    building.first_where(other => other.level == 1 and other.tile == cell.tile) else return false
+  allowance.uses.has(below.use) and below.top >= least.units
+}
 
 fn Town.cells(self, plan: Plan) -> List<Cell> {
   var storeys = List<(Floor, Int, Int)>()
@@ -149,7 +165,10 @@ fn Town.cells(self, plan: Plan) -> List<Cell> {
     }
   }
 
-  all
+  all.map(cell => Cell {
+    ..cell,
+    fits: @world.tables.allowances.filter(each => fits(each, cell, all)).map(each => each.id),
+  })
 }
 
 fn shadow(cells: [Cell]) -> Set<Tile> {
@@ -324,14 +343,28 @@ fn Town.quotas(self, district: District, offers: [Offer], cells: [Cell]) -> List
   })
 }
 
-// `sizes` has each cell's height, or its distance from the boundary.
-fn length(
+// The allowance that a cell takes for one row, if any, and how far that moves its measure.
+fn Town.relief(self, row: Limit, cell: Cell) -> (Size?, Int) {
+  var best: (Size?, Int) = (none, 0)
+  for at, allowance in @world.tables.allowances {
+    if not (cell.fits.has(allowance.id) and allowance.limits.has(row.id)) { continue }
+    if row.kind is :height { continue }
+    amount = (allowance.depth else panic("a setback has a depth")).units
+    if best.0 is none or amount > best.1 { best = (at, amount) }
+  }
+
+  best
+}
+
+// `drawn` has each cell's height, or its distance from the boundary.
+fn Town.length(
+  self,
   district: District,
   row: Limit,
   street: Int,
   offers: [Offer],
   boundary: Int?,
-  sizes: [(Cell, Int)],
+  drawn: [(Cell, Int)],
 ) -> Measurement {
   // A setback is a height with its sign turned over.
   sign = if row.kind is :height { 1 } else { -1 }
@@ -341,14 +374,20 @@ fn length(
   ) else panic("there are two")
   grants = earned(offers, row, base)
   limit = max(base + sign * grants.sum(grant => grant.amount), 0)
+  sizes = drawn.map(((cell, size)) => (cell, size - sign * @relief(row, cell).1))
+  [before, measured] = [copy drawn, sizes].map(
+    all => sign * (all.map(size => sign * size.1).max() else panic("there's some floor"))
+  ) else panic("there are two")
+  taken = Set.of(drawn.filter_map(((cell, _)) => @relief(row, cell).0)).keys().sorted()
   Measurement {
     subject: Subject { kind: row.kind, source: row.id, boundary },
     rules: [citation(district, row)],
-    measured: sign * (sizes.map(size => sign * size.1).max() else panic("there's some floor")),
+    measured,
     limit,
     leeway: if sign * ceiling > sign * limit { :up_to(ceiling) } else { :nothing },
     grants,
     levels: levels(sizes.filter(size => sign * size.1 > sign * limit).map(size => size.0)),
+    excuse: if measured == before { none } else { Excuse { drawn: before, allowances: taken } },
   }
 }
 
@@ -356,7 +395,7 @@ fn Town.lengths(self, district: District, offers: [Offer], raised: [Cell]) -> Li
   if raised.is_empty() { return [] }
   tops = raised.map(cell => (cell, cell.top))
   var found = rows(district, :height, @widest())
-    .map(row => length(district, row, @widest(), offers, none, tops))
+    .map(row => @length(district, row, @widest(), offers, none, tops))
   for at, edge in @edges {
     (across, along) = edge.direction()
     is_rear = (-across, -along) == @main.direction()
@@ -371,7 +410,7 @@ fn Town.lengths(self, district: District, offers: [Offer], raised: [Cell]) -> Li
     street = edge.street else @widest()
     for row in rows(district, kind, street) {
       gaps = raised.map(cell => (cell, edge.distance_to(cell.tile, @world.step)))
-      found.push(length(district, row, street, offers, at + 1, gaps))
+      found.push(@length(district, row, street, offers, at + 1, gaps))
     }
   }
 
@@ -385,12 +424,13 @@ fn Town.from_lines(self, offers: [Offer], cells: [Cell], has_all: Bool) -> List<
   for district in @districts() {
     raised = cells.filter(cell => cell.level > 0 and @is_in(cell.tile, district))
     for road in @roads {
-      to_frontage =
-        raised.map(cell => road.frontage.distance_to(cell.tile, @world.step)).min() else continue
+      if raised.is_empty() { continue }
+      to_frontage = raised.map(cell => (cell, road.frontage.distance_to(cell.tile, @world.step)))
       gaps = raised.map(cell => (cell, road.line.distance_to(cell.tile, @world.step)))
-      if not has_all and gaps.all(gap => to_frontage - gap.1 <= 100) { continue }
       for row in rows(district, :front_setback, road.width) {
-        plain = length(district, row, road.width, offers, none, gaps)
+        plain = @length(district, row, road.width, offers, none, gaps)
+        front = @length(district, row, road.width, offers, none, to_frontage)
+        if not has_all and front.measured - plain.measured <= 100 { continue }
         found.push(Measurement { ..plain, subject: Subject { ..plain.subject, street: road.name } })
       }
     }

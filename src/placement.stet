@@ -4,6 +4,7 @@ import ./bonuses { Grant, Offer }
 import ./boundaries { Boundary, Street, survey_tolerance }
 import ./building { Part }
 import ./findings { Citation, Leeway, Measurement, Subject, excess }
+import ./fitting { best_depth }
 import ./fraction { Fraction }
 import ./geometry { Bounds, Segment }
 import ./input { Name }
@@ -17,7 +18,7 @@ import ./rules { District, Kind, Limit, UseRule }
 import ./units { Amount }
 
 // Parts that have the same rectangle, and the land under it. A tower has many parts and few stacks.
-data Stack { parts: List<Part>, ground: List<Land> }
+data Stack { parts: List<Part>, ground: List<Land> } where not parts.is_empty()
 
 spec fn has_patches(stacks: [Stack]) -> Bool {
   every stack in stacks {
@@ -206,13 +207,21 @@ fn extent(stacks: [Stack]) -> Bounds? {
 
 // Exact distances are slow, and a street's line may run on for kilometers. So this skips the
 // segments and the patches that can neither be the nearest nor break the limit.
-fn setback(stacks: [Stack], line: [Segment], subject: Subject, bound: Bound) -> Measurement? {
+fn setback(
+  lot: Lot,
+  stacks: [Stack],
+  line: [Segment],
+  subject: Subject,
+  bound: Bound,
+) -> Measurement? {
   claim if result is some(found) { bound.judges(found, subject) }
   claim every part: Part {
     if has_patches(stacks) and is_among(stacks, part) and line.size > 0 { result is not none }
   }
 
-  var nearest: Amount? = none
+  depths = fitting.depths(lot.rules.tables.allowances, bound.row)
+  var drawn: Amount? = none
+  var nearest: Amount? = none  // After allowances, so never less than `drawn`.
   var breaking = List<Part>()
   box = if line.size > 1 { extent(stacks) } else { none }  // One segment has nothing to skip.
   gaps = line.map(segment => (box?.least_distance(segment.bounds()) else 0, segment))
@@ -223,12 +232,20 @@ fn setback(stacks: [Stack], line: [Segment], subject: Subject, bound: Bound) -> 
 
       if nearest is some(known) and candidate.at_least >= max(known, bound.limit) { break }
       distance = candidate.patch.distance_to(segment)
-      nearest = min(nearest else distance, distance)
-      if distance < bound.limit { breaking.extend(stacks[candidate.stack].parts) }
+      drawn = min(drawn else distance, distance)
+      for part in stacks[candidate.stack].parts {
+        measured = distance + (best_depth(depths, part)?.amount else 0)
+        nearest = min(nearest else measured, measured)
+        if measured < bound.limit { breaking.push(part) }
+      }
     }
   }
 
-  bound.measurement(subject, try nearest, breaking)
+  taken = depths.filter(
+    depth => stacks.any(stack => stack.parts.any(part => best_depth(depths, part) == depth))
+  )
+  bound.measurement(subject, try drawn, breaking)
+    .excused(try nearest, taken.map(depth => depth.allowance).sorted())
 }
 
 fn setback_bounds(
@@ -372,11 +389,13 @@ fn setbacks(
     }
   }
 
-  setback_bounds(lot, district, offers, boundary)
-    .filter_map(bound => setback(raised, [boundary.segment], bound.subject(boundary.number), bound))
+  setback_bounds(lot, district, offers, boundary).filter_map(
+    bound => setback(lot, raised, [boundary.segment], bound.subject(boundary.number), bound)
+  )
 }
 
 fn line_setbacks(
+  lot: Lot,
   district: District,
   offers: [Offer],
   raised: [Stack],
@@ -397,8 +416,9 @@ fn line_setbacks(
     }
   }
 
-  bounds(district, offers, :front_setback, street.width)
-    .filter_map(bound => setback(raised, street.line, bound.subject(street: street.name), bound))
+  bounds(district, offers, :front_setback, street.width).filter_map(
+    bound => setback(lot, raised, street.line, bound.subject(street: street.name), bound)
+  )
 }
 
 fn lines_in(lot: Lot, district: District, offers: [Offer], raised: [Stack]) -> List<Measurement> {
@@ -412,7 +432,7 @@ fn lines_in(lot: Lot, district: District, offers: [Offer], raised: [Stack]) -> L
     if has_patches(raised) and is_among(raised, part) { has_lines(result, lot, offers, district) }
   }
 
-  lot.streets.flat_map(street => line_setbacks(district, offers, raised, street))
+  lot.streets.flat_map(street => line_setbacks(lot, district, offers, raised, street))
 }
 
 // Whether a finding breaks its limit whenever the setback from a line is over 10 cm short of it.
@@ -423,7 +443,8 @@ pub spec fn stands_in_for(found: Measurement, line: Measurement) -> Bool {
 }
 
 // A street's line needs no finding of its own if a boundary on that street is about as near to the
-// floor, since the two are then one line that was surveyed twice.
+// floor, since the two are then one line that was surveyed twice. Each row has its own allowances,
+// so each decides for itself.
 fn is_repeated(lot: Lot, line: Measurement, to_boundaries: [Measurement]) -> Bool {
   claim if result {
     any found in to_boundaries { stands_in_for(found, line) }
@@ -432,6 +453,7 @@ fn is_repeated(lot: Lot, line: Measurement, to_boundaries: [Measurement]) -> Boo
   street = line.subject.street else return false
   to_boundaries.any(
     found => found.subject.kind == line.subject.kind
+      and found.subject.source == line.subject.source
       and found.limit == line.limit
       and found.measured <= line.measured + survey_tolerance
       and found.subject.boundary is some(number)
@@ -478,6 +500,7 @@ fn measure_in(lot: Lot, district: District, offers: [Offer], stacks: [Stack]) ->
   by_height + by_setback + by_line + by_use
 }
 
+// The parts have to come from `fitting.pieces`, or no allowance reaches them.
 pub fn measure(lot: Lot, offers: [Offer], parts: [Part]) -> List<Measurement> {
   claim every found in result { found.scope is :whole and is_by_table(found, lot, offers) }
 

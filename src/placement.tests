@@ -1,7 +1,8 @@
 import ./building { Floor, Plan, Space }
 import ./fixtures {
-  all_c, all_r, all_r3, assess, c_then_r, excesses, floors, older_with, sample, sample_site, site,
-  space, town, town_with,
+  all_c, all_r, all_r3, assess, c_then_r, excesses, floors, lenient, measures, narrow_site,
+  older_with, overhang, sample, sample_site, sample_with, shop_site, shophouse, site, space, town,
+  town_with, with_balcony,
 }
 import ./input { Invalid }
 import ./rules { Rules }
@@ -240,4 +241,62 @@ test "a bent line is measured where it's nearest to each floor, whichever way it
   }
 
   expect excesses(plot, plan, sample) == "prohibited front_setback R3-front 路 by 1.3 1F 3F"
+}
+
+const body = space("home", 2, 3, 6, 14.5)
+
+test "a balcony is measured further back, by no more than the depth, and only for its rows" {
+  expect measures(:front_setback, narrow_site(), with_balcony(body, 2, 1.5, 6, 1.5))
+    == "3 (drawn 1.5, overhang)"
+  deep = with_balcony(body, 2, 1, 6, 2)
+  expect measures(:front_setback, narrow_site(), deep) == "2.5 (drawn 1, overhang)"
+  expect excesses(narrow_site(), deep, lenient)
+    .ends_with("prohibited front_setback R3-front #1 by 0.5 2F")
+  at_side = with_balcony(body, 1, 5, 1, 3)
+  expect measures(:side_setback, narrow_site(), at_side) == "2, 1"
+  expect excesses(narrow_site(), at_side, lenient) == "prohibited side_setback R3-side #4 by 0.5 2F"
+}
+
+test "a room over a balcony isn't excused with it" {
+  var plan = with_balcony(body, 2, 1.5, 6, 1.5)
+  plan.floors += floors(1, [body, space("home", 2, 1.5, 6, 1.5)])
+  expect measures(:front_setback, narrow_site(), plan) == "1.5"
+  expect excesses(narrow_site(), plan, lenient)
+    == "prohibited coverage R3-coverage by 6; prohibited front_setback R3-front #1 by 1.5 3F"
+}
+
+test "an arcade excuses the floor over it, if it's high enough, and not the floor behind it" {
+  expect measures(:front_setback, shop_site, shophouse()) == "3.64 (drawn 0, walkway)"
+  expect measures(:front_setback, shop_site, shophouse(height: 3.3)) == "0"
+  expect measures(:front_setback, shop_site, shophouse(depth: 3)) == "3 (drawn 0, walkway)"
+}
+
+test "floor takes the best of two depths, in either order, and they don't add up" {
+  ledge = overhang.replace("overhang", "ledge").replace("1.5", "0.5")
+  tables = each(sample_with([overhang, ledge]), sample_with([ledge, overhang]))
+  expect measures(:front_setback, narrow_site(), with_balcony(body, 2, 1, 6, 2), tables)
+    == "2.5 (drawn 1, overhang)"
+}
+
+const set_back = space("home", 9, 3, 8, 10)
+const with_sides = overhang.replace(`"R3-rear"`, `"R3-rear", "R3-side"`)
+
+test "a balcony is measured further from the street's line too" {
+  (plot, tables) = (sample_site(all_r3, stepped), sample_with([with_sides]))
+  shallow = with_balcony(set_back, 9, 1.5, 8, 1.5)
+  expect measures(:front_setback, plot, shallow, tables)
+    == "5 (drawn 4.272, overhang), 3 (drawn 1.5, overhang)"
+  expect excesses(plot, shallow, tables) == ""
+  expect excesses(plot, with_balcony(set_back, 9, 1, 8, 2), tables)
+    == "prohibited front_setback R3-front 路 by 0.5 2F"
+}
+
+test "each row's own measures decide whether the line gets a finding" {
+  twin = `{"id": "twin", "kind": "front_setback", "value": 3, "cite": "§"}, {"id": "R3-side"`
+  tables = sample_with([with_sides]).replace(`{"id": "R3-side"`, twin)
+
+  // The balcony is the nearest floor as it's drawn, and it's on the frontage.
+  plan = with_balcony(space("home", 9, 2, 8, 10), 2, 1.5, 2, 1)
+  expect excesses(sample_site(all_r3, stepped), plan, tables)
+    == "prohibited front_setback twin #1 by 1.5 2F; prohibited front_setback R3-front 路 by 1 1F 2F"
 }

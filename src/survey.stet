@@ -2,6 +2,7 @@
 import ./bonuses { Offer }
 import ./building { Building, Part, footprint, shadows }
 import ./findings { Finding, Measurement, judge }
+import ./fitting
 import ./input { Invalid }
 import ./ledger { Line }
 import ./lot { Lot }
@@ -18,11 +19,13 @@ import ./rectangles { Rectangle }
 import ./rules { Kind }
 import ./units { Amount }
 
-// `base` is the floor area limit before any bonus.
+// `base` is the floor area limit before any bonus, and `pieces` is the building's floor, marked
+// with the allowances that it fits.
 pub data Survey {
   offers: List<Offer>,
   base: Amount,
   ledger: List<Line>,
+  pieces: List<Part>,
   measurements: List<Measurement>,
 }
 
@@ -33,9 +36,8 @@ pub spec fn Survey.are_sound(self, all: [Measurement], lot: Lot, covered: Int) -
   }
 }
 
-// Whether it measures all the floor in its ledger, with none marked as kept.
+// Whether it measures all of its pieces, with none marked as kept.
 pub spec fn Survey.is_whole(self, lot: Lot) -> Bool {
-  parts = @ledger.map(line => line.part)
   @base == pooling.pooled(lot, :floor_area, false)
     and @measurements.all(found => found.scope is :whole)
     and every kind: Kind {
@@ -46,7 +48,7 @@ pub spec fn Survey.is_whole(self, lot: Lot) -> Bool {
           lot,
           @offers,
           kind,
-          parts,
+          @pieces,
         )
     }
 }
@@ -73,16 +75,15 @@ pub fn Survey.new(lot: Lot, building: Building) -> Survey fails Invalid {
   prove pooling.earned(lot, [], :floor_area) == 0
   prove base == pooling.pooled(lot, :floor_area, false)
   lines = ledger.tally(lot.rules.tables.exemptions, building.parts, base)
+  pieces = fitting.pieces(lot.rules.tables.allowances, building.parts)
   measurements = [
     ratios.entitlement(lot, offers, :floor_area).against(ledger.counted(lines)),
     ratios.entitlement(lot, offers, :coverage).against(footprint(building.parts)),
   ]
     + quotas.measure(lot, offers, lines)
-    + placement.measure(lot, offers, building.parts)
-  Survey { offers, base, ledger: lines, measurements }
+    + placement.measure(lot, offers, pieces)
+  Survey { offers, base, ledger: lines, pieces, measurements }
 }
-
-fn Survey.parts(self) -> List<Part> { @ledger.map(line => line.part) }
 
 // Where the new floor that's counted stands. Exempt floor that changes its use is new, or a garage
 // could become homes under the protection.
@@ -90,16 +91,16 @@ fn Survey.new_counted_floor(self, lot: Lot, older: Older) -> List<Rectangle> {
   claim every district: Text? {
     if @base == pooling.pooled(lot, :floor_area, false)
         and every addition in result { is_clear_of(lot, addition, district) } {
-      promises.counts_no_new_floor(lot, older, @parts(), district)
+      promises.counts_no_new_floor(lot, older, @pieces, district)
     }
   }
 
   exemptions = lot.rules.tables.exemptions
   portions = older.divide(
-    @parts(),
+    @pieces,
     (earlier, part) => earlier.use == part.use or ledger.exemption_for(exemptions, earlier) is none,
   )
-  prove divides(portions, lot, older, :floor_area, @parts())
+  prove divides(portions, lot, older, :floor_area, @pieces)
   lines = ledger.tally(exemptions, portions.kept + portions.new, @base)
   ledger.not_wholly_exempt(exemptions, lines, portions.new).map(part => part.rectangle)
 }
@@ -169,7 +170,7 @@ fn Survey.with_scopes(
   kind: Kind,
   shapes: Shapes,
 ) -> List<Measurement> {
-  proved require lot.older == older and older.is_divided(@parts(), (_, _) => true, shapes.portions)
+  proved require lot.older == older and older.is_divided(@pieces, (_, _) => true, shapes.portions)
   proved require @is_apart(shapes.measurements, lot, shapes.portions)
   claim every found in result { found.subject.kind == kind }
   claim every covered: Amount {
@@ -182,7 +183,7 @@ fn Survey.with_scopes(
     has_subjects(result, of_kind(@measurements, kind))
   }
 
-  claim if @is_whole(lot) { has_true_scopes(result, lot, @offers, kind, @parts()) }
+  claim if @is_whole(lot) { has_true_scopes(result, lot, @offers, kind, @pieces) }
 
   whole = of_kind(@measurements, kind)
   if not older.protected.has(kind) { return whole }
@@ -192,27 +193,27 @@ fn Survey.with_scopes(
       additions = new_ground(shapes.portions)
       prove every district: Text? {
         if every addition in additions { is_clear_of(lot, addition, district) } {
-          promises.covers_no_new_ground(lot, older, @parts(), district)
+          promises.covers_no_new_ground(lot, older, @pieces, district)
         }
       } by {
-        promises.ground_was_covered(lot, older, @parts(), shapes.portions, additions, district)
+        promises.ground_was_covered(lot, older, @pieces, shapes.portions, additions, district)
       }
 
       kept_unless_added_to(lot, whole, additions)
     }
     :height | :front_setback | :side_setback | :rear_setback => {
-      prove divides(shapes.portions, lot, older, kind, @parts())
+      prove divides(shapes.portions, lot, older, kind, @pieces)
       of_kind(shapes.measurements, kind)
     }
     :use => {
-      portions = older.divide(@parts(), (earlier, part) => earlier.use == part.use)
+      portions = older.divide(@pieces, (earlier, part) => earlier.use == part.use)
       proof promises.divides_by(
         (earlier, part) => earlier.use == part.use,
         portions,
         lot,
         older,
         kind,
-        @parts(),
+        @pieces,
       )
       of_kind(@measure_apart(lot, portions), kind)
     }
@@ -228,7 +229,7 @@ fn Survey.by_kind(self, lot: Lot) -> List<List<Measurement>> {
 
   claim every kind: Kind {
     if @is_whole(lot) {
-      has_true_scopes(result[Int(kind)], lot, @offers, kind, @parts())
+      has_true_scopes(result[Int(kind)], lot, @offers, kind, @pieces)
     }
   } by {
     prove Kind.all[Int(kind)] == kind
@@ -246,7 +247,7 @@ fn Survey.by_kind(self, lot: Lot) -> List<List<Measurement>> {
 
   prove every kind: Kind { Kind.all[Int(kind)] == kind }
   some(older) = lot.older else return Kind.all.map(kind => of_kind(@measurements, kind))
-  portions = older.divide(@parts(), (_, _) => true)
+  portions = older.divide(@pieces, (_, _) => true)
   shapes = Shapes { measurements: @measure_apart(lot, portions), portions }
   lists = Kind.all.map(kind => @with_scopes(lot, older, kind, shapes))
   prove every kind: Kind { lists[Int(kind)] == @with_scopes(lot, older, kind, shapes) }
@@ -265,7 +266,7 @@ fn Survey.to_judge(self, lot: Lot) -> List<Measurement> {
     if @are_sound(@measurements, lot, covered) { @are_sound(result, lot, covered) }
   }
 
-  claim if @is_whole(lot) { marks_only_older_floor(result, lot, @offers, @parts()) }
+  claim if @is_whole(lot) { marks_only_older_floor(result, lot, @offers, @pieces) }
 
   by_kind = @by_kind(lot)
   all = in_order(by_kind)
@@ -322,10 +323,9 @@ pub spec fn has_its_before(finding: Finding, lot: Lot) -> Bool {
     and if subject.street is none {
       finding.before == was.measurements.first_where(earlier => earlier.subject == subject)
     } else {
-      placement.measure_to_lines(lot, was.offers, older.building.parts) returns _
-        and finding.before
-          == placement.measure_to_lines(lot, was.offers, older.building.parts)
-            .first_where(earlier => earlier.subject == subject)
+      placement.measure_to_lines(lot, was.offers, was.pieces) returns _
+        and finding.before == placement.measure_to_lines(lot, was.offers, was.pieces)
+          .first_where(earlier => earlier.subject == subject)
     }
 }
 
@@ -342,7 +342,7 @@ pub fn Survey.findings(self, lot: Lot) -> List<Finding> fails Invalid {
   // Kept floor may be nearer to a street's line than to the frontage only because another wing is
   // pulled down. So the older building is measured to the line even if it had no finding for it.
   to_lines = if all.any(found => found.subject.street is not none) {
-    placement.measure_to_lines(lot, was.offers, older.building.parts)
+    placement.measure_to_lines(lot, was.offers, was.pieces)
   } else {
     []
   }

@@ -5,7 +5,8 @@ import ./building { Building, Floor, Plan, PublicSpace, Space }
 import ./lot { Corner, Lot, MappedStreet, Region, Site }
 import ./older { OlderPlan }
 import ./rules {
-  Bonus, District, Exemption, ExemptionCap, Factor, Kind, Levels, Limit, Rules, Table, UseRule,
+  Allowance, AllowanceCap, Bonus, District, Exemption, ExemptionCap, Factor, Kind, Levels, Limit,
+  Rules, Table, UseRule,
 }
 import ./units { Length, Meters, Number }
 import ./input { Name }
@@ -121,6 +122,23 @@ fn Dice.bonus(edit self, id: Text, relaxes: Text) -> Bonus {
     },
     cite: "§{id}",
     min_area: @number([0, 0, 8]),
+  }
+}
+
+// It names most of the rows that it could, so that it often has all of a place's coverage rows.
+fn Dice.allowance(edit self, id: Text, rows: [Limit]) -> Allowance {
+  named = rows.filter(row => row.kind is not :floor_area)
+  kinds = Kind.all.filter(_ => not @one_in(4))
+  cap = AllowanceCap { percent: @number([0, 12.5, 33.333, 100]), at_least: @number([0, 4, 8, 24]) }
+  Allowance {
+    id,
+    cite: "§{id}",
+    uses: @rng.sample(uses, @pick([1, 2, 2, 3])),
+    limits: named.filter(row => kinds.has(row.kind) and not @one_in(6)).map(row => row.id),
+    arcade_height: if @one_in(3) { @number([3, 3, 3.001, 3.5]) } else { none },
+    depth: Number.units(@pick([0, 1, 950, @step, @step, 3000])),
+    height: @number([2.999, 3, 3.5, 6.5]),
+    cap: if @one_in(4) { none } else { cap },
   }
 }
 
@@ -277,10 +295,15 @@ pub fn World.new(seed: i128) -> World {
   var dice = Dice { rng, step, width, depth }
   building = dice.plan()
   protected = Kind.all.filter(kind => kind is not :lot_line and not dice.one_in(4))
-  World {
+  var world = World {
     step,
     tables: dice.tables(),
     proposal: dice.altered(building),
     site: dice.site(if dice.one_in(4) { none } else { OlderPlan { protected, building } }),
   }
+
+  rows = (world.tables.zones + world.tables.overlays).flat_map(district => district.limits)
+  world.tables.allowances =
+    List.filled_by(dice.rng.below(4), at => dice.allowance("spare-{at}", rows))
+  world
 }
