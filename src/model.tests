@@ -500,6 +500,16 @@ fn Town.measure(self, plan: Plan) -> List<Measurement>? {
   found + @placed(offers, cells)
 }
 
+fn Town.stops_fitting_for_setback(self, was: Cell, cell: Cell) -> Bool {
+  @world.tables.allowances.any(
+    allowance => was.fits.has(allowance.id)
+      and not cell.fits.has(allowance.id)
+      and @districts().any(
+        district => district.limits.any(row => row.kind.is_minimum and allowance.limits.has(row.id))
+      )
+  )
+}
+
 // Measures a protected kind of limit, with kept floor apart from new floor.
 fn Town.protect(self, kind: Kind, whole: [Measurement], older: [Cell]) -> List<Measurement> {
   cells = @cells(@world.proposal)
@@ -509,6 +519,7 @@ fn Town.protect(self, kind: Kind, whole: [Measurement], older: [Cell]) -> List<M
       and cell.top <= was.top
       and (was.use == cell.use
         or not (kind is :use or (kind is :floor_area and @exemption(was) is not none)))
+      and not (kind.is_minimum and @stops_fitting_for_setback(was, cell))
   )
   (kept, new) = (by_age.get(true) else [], by_age.get(false) else [])
   (adds_nothing, added) = match kind {

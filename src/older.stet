@@ -1,5 +1,6 @@
 // An older building on the lot, and which floor of a proposal was already there.
 import ./building { Building, Part, Plan }
+import ./fitting
 import ./input { Invalid }
 import ./rectangles { Rectangle, times_covered }
 import ./rules { Kind, Rules }
@@ -8,7 +9,11 @@ import ./rules { Kind, Rules }
 // breaking.
 pub data OlderPlan { protected: List<Kind>, building: Plan }
 
-pub type Older { pub readonly protected: List<Kind>, pub readonly building: Building }
+pub type Older {
+  pub readonly protected: List<Kind>,
+  pub readonly building: Building,
+  pub readonly pieces: List<Part>,  // Its floor, marked with the allowances that it fits.
+}
   claim not @protected.has(:lot_line)
 
 pub fn Older.new(rules: Rules, plan: OlderPlan) -> Older fails Invalid {
@@ -22,7 +27,8 @@ pub fn Older.new(rules: Rules, plan: OlderPlan) -> Older fails Invalid {
 
   building = Building(plan.building)
   building.require_known_names(rules)
-  Older { protected: plan.protected, building }
+  pieces = fitting.pieces(rules.tables.allowances, building.parts)
+  Older { protected: plan.protected, building, pieces }
 }
 
 pub data Portions { kept: List<Part>, new: List<Part> }
@@ -83,7 +89,7 @@ pub spec fn Older.had(
   y: Int,
   can_become: fn(Part, Part) -> Bool,
 ) -> Bool {
-  any earlier in @building.parts {
+  any earlier in @pieces {
     earlier.base == part.base
       and part.top <= earlier.top
       and earlier.rectangle.covers(x, y)
@@ -107,11 +113,12 @@ pub spec fn Older.is_divided(
   }
 }
 
-// `can_become(earlier, part)` says whether older floor may take a part's use and still be kept.
+// `can_become(earlier, part)` says whether older floor may take a part's use, and fit just what it
+// fits, and still be kept.
 pub fn Older.divide(self, parts: [Part], can_become: pure fn(Part, Part) -> Bool) -> Portions {
   claim @is_divided(parts, can_become, result)
 
-  floors = @building.parts.group_by(earlier => earlier.base)
+  floors = @pieces.group_by(earlier => earlier.base)
   var all = Portions { kept: [], new: [] }
   for at, part in parts {
     invariant @is_divided(parts[..at], can_become, all)

@@ -153,6 +153,11 @@ pub fn Rules.districts(self) -> List<District> { @tables.zones + @tables.overlay
 
 fn Rules.limits(self) -> List<Limit> { @districts().flat_map(district => district.limits) }
 
+// Whether an allowance names a setback, in any of the table's districts.
+pub fn Rules.excuses_setback(self, allowance: Allowance) -> Bool {
+  @limits().any(row => row.kind.is_setback() and allowance.names(row))
+}
+
 pub fn Rules.require_uses(self, names: [Name]) fails Invalid {
   if names.first_where(name => not @tables.uses.has(name)) is some(name) {
     fail Invalid { message: "the use \"{name}\" isn't among the rule table's uses" }

@@ -159,16 +159,32 @@ spec fn has_subjects(all: [Measurement], wanted: [Measurement]) -> Bool {
   }
 }
 
-// The floor divided whatever its uses, and the two portions' measurements.
+// The floor divided into kept and new, and the two portions' measurements.
 data Shapes { portions: Portions, measurements: List<Measurement> }
 
-// Measures kept floor apart from new floor, if this kind of limit is protected.
+// Older floor that stops fitting an allowance that names a setback is new for all setbacks. Or a
+// balcony that's protected in a setback could be walled in.
+fn Survey.for_setbacks(self, lot: Lot, older: Older, shapes: Shapes) -> Shapes {
+  matters = lot.rules.tables.allowances.map(allowance => lot.rules.excuses_setback(allowance))
+  portions = older.divide(
+    @pieces,
+    (earlier, part) => earlier.fits.all(at => part.fits.has(at) or not matters[at]),
+  )
+
+  // Measuring is slow, and usually nothing has stopped fitting.
+  if portions == shapes.portions { return shapes }
+  Shapes { measurements: @measure_apart(lot, portions), portions }
+}
+
+// Measures kept floor apart from new floor, if this kind of limit is protected. `shapes` has the
+// floor divided whatever its uses.
 fn Survey.with_scopes(
   self,
   lot: Lot,
   older: Older,
   kind: Kind,
   shapes: Shapes,
+  setbacks: Shapes,
 ) -> List<Measurement> {
   proved require lot.older == older and older.is_divided(@pieces, (_, _) => true, shapes.portions)
   proved require @is_apart(shapes.measurements, lot, shapes.portions)
@@ -201,10 +217,11 @@ fn Survey.with_scopes(
 
       kept_unless_added_to(lot, whole, additions)
     }
-    :height | :front_setback | :side_setback | :rear_setback => {
+    :height => {
       prove divides(shapes.portions, lot, older, kind, @pieces)
       of_kind(shapes.measurements, kind)
     }
+    :front_setback | :side_setback | :rear_setback => of_kind(setbacks.measurements, kind)
     :use => {
       portions = older.divide(@pieces, (earlier, part) => earlier.use == part.use)
       proof promises.divides_by(
@@ -249,8 +266,12 @@ fn Survey.by_kind(self, lot: Lot) -> List<List<Measurement>> {
   some(older) = lot.older else return Kind.all.map(kind => of_kind(@measurements, kind))
   portions = older.divide(@pieces, (_, _) => true)
   shapes = Shapes { measurements: @measure_apart(lot, portions), portions }
-  lists = Kind.all.map(kind => @with_scopes(lot, older, kind, shapes))
-  prove every kind: Kind { lists[Int(kind)] == @with_scopes(lot, older, kind, shapes) }
+  setbacks = @for_setbacks(lot, older, shapes)
+  lists = Kind.all.map(kind => @with_scopes(lot, older, kind, shapes, setbacks))
+  prove every kind: Kind {
+    lists[Int(kind)] == @with_scopes(lot, older, kind, shapes, setbacks)
+  }
+
   lists
 }
 

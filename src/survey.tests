@@ -1,5 +1,8 @@
 import ./building { Floor, Plan, PublicSpace }
-import ./fixtures { all_r, assess, excesses, floors, older_with, site, space }
+import ./fixtures {
+  all_r, assess, excesses, floors, lenient, measures, narrow_site, older_with, overhang,
+  sample_site, sample_with, shophouse, site, space,
+}
 
 fn site_with(older: Plan, protected: Str) -> Text { site(all_r + older_with(protected, older)) }
 
@@ -91,4 +94,39 @@ test "giving up the plaza that earned a bonus ends the protection" {
   expect excesses(site_with(older, "floor_area"), older) == "protected floor_area R-area by 80"
   expect excesses(site_with(older, "floor_area"), Plan { floors: block })
     == "prohibited floor_area R-area by 200"
+}
+
+const walled_in = floors(1, [space("home", 2, 1, 6, 12)])
+const opened_up = floors(1, [space("home", 2, 3, 6, 10), space("balcony", 2, 1, 6, 2)])
+
+test "a balcony that's protected in a setback can't be walled in, but a room can be opened up" {
+  older = Plan { floors: walled_in + opened_up }
+  plot = narrow_site(older_with("front_setback", older))
+  kept = "protected front_setback R3-front #1 by"
+  expect excesses(plot, older, lenient) == "{kept} 2 1F 2F"
+  expect excesses(plot, Plan { floors: walled_in + walled_in }, lenient)
+    == "{kept} 2 1F; prohibited front_setback R3-front #1 by 2 2F"
+  open = Plan { floors: opened_up + opened_up }
+  expect excesses(plot, open, lenient) == "{kept} 0.5 1F 2F"
+  expect measures(:front_setback, plot, open) == "2.5 (drawn 1, overhang)"
+}
+
+test "a walled-in balcony is new for every setback, just if its allowance names one" {
+  plot = narrow_site(older_with("front_setback", Plan { floors: opened_up }))
+  (rows, status) =
+    each((`"R3-rear", `, "prohibited"), (`"C2-front", `, "prohibited"), ("", "protected"))
+  tables = sample_with([overhang.replace(`"R3-front", "R3-rear", `, rows)])
+  expect excesses(plot, Plan { floors: walled_in }, tables)
+    == "{status} front_setback R3-front #1 by 2 1F"
+}
+
+test "the floor over an arcade is new once the arcade is walled in" {
+  older = Plan { floors: shophouse(depth: 3).floors[..4] }
+  plot = sample_site(`"zones": [{"name": "商二"}]` + older_with("front_setback", older))
+  expect excesses(plot, older, lenient) == "protected front_setback C2-front #1 by 0.64 1F 2F 3F 4F"
+  var proposal = copy older
+  proposal.floors[0].spaces[0].use = "shop"
+  expect excesses(plot, proposal, lenient)
+    == "protected front_setback C2-front #1 by 0.64 1F 2F 3F 4F; "
+      + "prohibited front_setback C2-front #1 by 3.64 1F 2F 3F 4F"
 }

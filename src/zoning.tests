@@ -1,5 +1,4 @@
 import ./building { Floor, Plan, Space }
-import ./fitting
 import ./fixtures { all_r, assess, floors, older_with, site, space, town }
 import ./findings { Measurement, Status }
 import ./lot { Site }
@@ -58,7 +57,7 @@ test "an older building excuses no excess that it didn't have, at least as large
   was = World { ..alone, proposal: older.building }.assess()
 
   // A building can be too near a street's line with no finding for it, if its frontage has one.
-  pieces = fitting.pieces(world.tables.allowances, Building(older.building).parts)
+  pieces = world.assess().lot.older?.pieces else panic("there's an older building")
   before = was.findings.map(finding => finding.measurement)
     + placement.measure_to_lines(was.lot, was.offers, pieces)
   for excess in now.map(finding => finding.measurement).filter(each => each.excess() > 0) {
