@@ -30,15 +30,20 @@ fn rectangle_at(x: Coordinate, y: Coordinate, width: Length, depth: Length) -> R
 pub fn PublicSpace.rectangle(self) -> Rectangle { rectangle_at(@x, @y, @width, @depth) }
 
 // A space, or a piece of one, in its place. The ground floor is level 1, and the first basement is
-// level -1. `base` and `top` are millimeters above the ground.
+// level -1. `base` and `top` are millimeters above the ground. `fitting.pieces` fills in `fits` and
+// `roofs`.
 pub data Part {
   level: Int,
   base: Amount,
   top: Amount,
   use: Name,
   rectangle: Rectangle,
-  fits: List<Size> = [],  // Positions in the table's allowances, which `fitting.pieces` fills in.
+  fits: List<Size> = [],  // Positions in the table's allowances.
+  roofs: List<Roof> = [],
 }
+
+// An allowance has a part measured as ending at this lower height.
+pub data Roof { allowance: Size, top: Amount }
 
 pub fn Part.is_above_ground(self) -> Bool { @level > 0 }
 

@@ -1,8 +1,8 @@
 // Works out which floor fits each allowance.
-import ./building { Part }
+import ./building { Part, Roof, footprint }
 import ./rectangles { Rectangle }
-import ./rules { Allowance, Limit }
-import ./units { Amount }
+import ./rules { Allowance, Limit, percent_of }
+import ./units { Amount, Unit }
 
 // The 1F floor that has an allowance's uses.
 fn arcade(allowance: Allowance, parts: [Part]) -> List<Part> {
@@ -31,7 +31,7 @@ fn mark(take piece: Part, at: Size, allowance: Allowance, ground: [Rectangle]) -
 }
 
 // Cuts a building's parts at the edges of its arcades, and marks each piece with what it fits.
-pub fn pieces(allowances: [Allowance], parts: [Part]) -> List<Part> {
+fn cut(allowances: [Allowance], parts: [Part]) -> List<Part> {
   var all = copy parts
   for at, allowance in allowances {
     ground = arcade_ground(allowance, parts)
@@ -39,6 +39,63 @@ pub fn pieces(allowances: [Allowance], parts: [Part]) -> List<Part> {
   }
 
   all
+}
+
+// The most ground that the allowance at `at` may excuse, or none if it has no cap.
+pub fn cap(allowance: Allowance, at: Size, marked: [Part]) -> Amount? {
+  terms = try allowance.cap
+  others = footprint(marked.filter(piece => not piece.fits.has(at)))
+  max(percent_of(others, terms.percent), Unit.area.amount(terms.at_least))
+}
+
+// All the floor above the highest that doesn't fit an allowance, and how much of it is allowed.
+pub data Rooftop { roof: Amount, rise: Amount, most_rise: Amount, area: Amount, cap: Amount? }
+
+pub fn Rooftop.is_too_high(self) -> Bool { @rise > @most_rise }
+
+pub fn Rooftop.is_too_large(self) -> Bool { @cap is some(most) and @area > most }
+
+// Returns none if the allowance has no height, there's no roof, or nothing is above it.
+pub fn rooftop(allowance: Allowance, at: Size, marked: [Part]) -> Rooftop? {
+  height = try allowance.height
+  others = marked.filter(piece => piece.is_above_ground() and not piece.fits.has(at))
+  roof = try others.map(piece => piece.top).max()
+  above = marked.filter(piece => piece.top > roof)
+  top = try above.map(piece => piece.top).max()
+  Rooftop {
+    roof,
+    rise: top - roof,
+    most_rise: height.units,
+    area: footprint(above),
+    cap: cap(allowance, at, marked),
+  }
+}
+
+// The roofs of the allowances that excuse what's above them.
+fn roofs(allowances: [Allowance], marked: [Part]) -> List<Roof> {
+  var all = List<Roof>()
+  for at, allowance in allowances {
+    if rooftop(allowance, at, marked) is some(found)
+        and not found.is_too_high()
+        and not found.is_too_large() {
+      all.push(Roof { allowance: at, top: found.roof })
+    }
+  }
+
+  all
+}
+
+// A whole building's floor, in pieces that know what they fit and which roofs they're above. So any
+// portion of it can then be measured alone.
+pub fn pieces(allowances: [Allowance], parts: [Part]) -> List<Part> {
+  marked = cut(allowances, parts)
+  all = roofs(allowances, marked)
+  marked.map(piece => Part { ..piece, roofs: all.filter(roof => roof.top < piece.top) })
+}
+
+// The lowest of a piece's roofs whose allowance names a height row.
+pub fn best_roof(allowances: [Allowance], row: Limit, piece: Part) -> Roof? {
+  piece.roofs.filter(roof => allowances[roof.allowance].names(row)).min_by(roof => roof.top)
 }
 
 // How much further one allowance has its floor measured.

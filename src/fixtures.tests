@@ -161,6 +161,14 @@ pub fn with_balcony(
   Plan { floors: floors(1, [body]) + floors(1, [body, space("balcony", x, y, width, depth)]) }
 }
 
+// Some storeys of homes for the sample's lot, and a top floor that has only stairs.
+pub fn with_stair_head(storeys: Size, height: Length, depth: Length = 5) -> Plan {
+  Plan {
+    floors: floors(storeys, [space("home", 2, 4, 16, 12)])
+      + [Floor { height, spaces: [space("stairs", 2, 4, 5, depth)] }],
+  }
+}
+
 // A lot that's 5 m by 20 m in 商二, and a shophouse that's built out to the street over its arcade.
 pub const shop_site = sample_site(`"zones": [{"name": "商二"}]`, "[0, 0], [5, 0], [5, 20], [0, 20]")
 

@@ -134,6 +134,7 @@ data Cell {
   top: Int,
   use: Name,
   fits: List<Name> = [],
+  lowered: List<(Name, Int)> = [],  // How far each allowance lowers its top.
 }
 
 fn fits(allowance: Allowance, cell: Cell, building: [Cell]) -> Bool {
@@ -165,10 +166,38 @@ fn Town.cells(self, plan: Plan) -> List<Cell> {
     }
   }
 
-  all.map(cell => Cell {
+  var marked = all.map(cell => Cell {
     ..cell,
     fits: @world.tables.allowances.filter(each => fits(each, cell, all)).map(each => each.id),
   })
+
+  for allowance in @world.tables.allowances {
+    (roof, rise, area) = @above_roof(allowance, marked) else continue
+    if rise > (allowance.height?.units else 0) or area > (@cap(allowance, marked) else area) {
+      continue
+    }
+
+    for edit cell in marked {
+      if cell.top > roof { cell.lowered.push((allowance.id, cell.top - roof)) }
+    }
+  }
+
+  marked
+}
+
+fn Town.cap(self, allowance: Allowance, cells: [Cell]) -> Amount? {
+  cap = try allowance.cap
+  others = shadow(cells.filter(cell => not cell.fits.has(allowance.id)))
+  max(@quarters(others.size) * cap.percent.units / 400_000, 1000 * cap.at_least.units)
+}
+
+// An allowance's roof, and the rise and the area of the floor above it, if there's any.
+fn Town.above_roof(self, allowance: Allowance, cells: [Cell]) -> (Int, Int, Amount)? {
+  highest = try cells.filter(cell => not cell.fits.has(allowance.id)).max_by(cell => cell.level)
+  if highest.level < 0 { return none }
+  above = cells.filter(cell => cell.level > highest.level)
+  rise = try above.map(cell => cell.top - highest.top).max()
+  (highest.top, rise, @quarters(shadow(above).size) / 4)
 }
 
 fn shadow(cells: [Cell]) -> Set<Tile> {
@@ -348,8 +377,12 @@ fn Town.relief(self, row: Limit, cell: Cell) -> (Size?, Int) {
   var best: (Size?, Int) = (none, 0)
   for at, allowance in @world.tables.allowances {
     if not (cell.fits.has(allowance.id) and allowance.limits.has(row.id)) { continue }
-    if row.kind is :height { continue }
-    amount = (allowance.depth else panic("a setback has a depth")).units
+    amount = if row.kind is :height {
+      cell.lowered.first_where(each => each.0 == allowance.id)?.1 else continue
+    } else {
+      (allowance.depth else panic("a setback has a depth")).units
+    }
+
     if best.0 is none or amount > best.1 { best = (at, amount) }
   }
 

@@ -4,7 +4,7 @@ import ./bonuses { Grant, Offer }
 import ./boundaries { Boundary, Street, survey_tolerance }
 import ./building { Part }
 import ./findings { Citation, Leeway, Measurement, Subject, excess }
-import ./fitting { best_depth }
+import ./fitting { best_depth, best_roof }
 import ./fraction { Fraction }
 import ./geometry { Bounds, Segment }
 import ./input { Name }
@@ -152,16 +152,24 @@ fn Bound.measurement(self, subject: Subject, measured: Amount, breaking: [Part])
   }
 }
 
-fn height(stacks: [Stack], bound: Bound) -> Measurement? {
+// Where a part is measured as ending, for a height row.
+fn top_for(lot: Lot, row: Limit, part: Part) -> Amount {
+  best_roof(lot.rules.tables.allowances, row, part)?.top else part.top
+}
+
+fn height(lot: Lot, stacks: [Stack], bound: Bound) -> Measurement? {
   claim if result is some(found) { bound.judges(found, bound.subject()) }
   claim every part: Part {
     if is_among(stacks, part) { result is some(found) and found.measured >= part.top }
   }
 
   parts = stacks.flat_map(stack => stack.parts)
-  top = try parts.map(part => part.top).max()
-  breaking = parts.filter(part => excess(:height, part.top, bound.limit) > 0)
-  bound.measurement(bound.subject(), top, breaking)
+  drawn = try parts.map(part => part.top).max()
+  top = try parts.map(part => top_for(lot, bound.row, part)).max()
+  breaking = parts.filter(part => excess(:height, top_for(lot, bound.row, part), bound.limit) > 0)
+  taken =
+    parts.filter_map(part => best_roof(lot.rules.tables.allowances, bound.row, part)?.allowance)
+  bound.measurement(bound.subject(), drawn, breaking).excused(top, Set.of(taken).keys().sorted())
 }
 
 // A patch under a stack, which is at least this far from a segment.
@@ -365,7 +373,8 @@ fn heights(lot: Lot, district: District, offers: [Offer], raised: [Stack]) -> Li
     }
   }
 
-  bounds(district, offers, :height, lot.widest_street).filter_map(bound => height(raised, bound))
+  bounds(district, offers, :height, lot.widest_street)
+    .filter_map(bound => height(lot, raised, bound))
 }
 
 fn setbacks(

@@ -2,7 +2,7 @@ import ./building { Floor, Plan, Space }
 import ./fixtures {
   all_c, all_r, all_r3, assess, c_then_r, excesses, floors, lenient, measures, narrow_site,
   older_with, overhang, sample, sample_site, sample_with, shop_site, shophouse, site, space, town,
-  town_with, with_balcony,
+  town_with, with_balcony, with_stair_head, rooftop,
 }
 import ./input { Invalid }
 import ./rules { Rules }
@@ -299,4 +299,50 @@ test "each row's own measures decide whether the line gets a finding" {
   plan = with_balcony(space("home", 9, 2, 8, 10), 2, 1.5, 2, 1)
   expect excesses(sample_site(all_r3, stepped), plan, tables)
     == "prohibited front_setback twin #1 by 1.5 2F; prohibited front_setback R3-front 路 by 1 1F 2F"
+}
+
+const wide_lot = sample_site(all_r3)
+
+test "a stair head is measured at the roof, unless it's a millimeter too large or too high" {
+  expect measures(:height, wide_lot, with_stair_head(5, 6)) == "15 (drawn 21, rooftop)"
+  expect excesses(wide_lot, with_stair_head(5, 6), lenient) == ""
+  expect excesses(wide_lot, with_stair_head(5, 6, depth: 5.001), lenient)
+    == "needs_special_permission height R3-height by 6 6F"
+  expect excesses(wide_lot, with_stair_head(5, 6.001), lenient)
+    == "prohibited height R3-height by 6.001 6F"
+  expect measures(:height, shop_site, shophouse()) == "12.6 (drawn 18.6, rooftop)"
+}
+
+test "a stair head counts in full for a row that its allowance doesn't name" {
+  plot = sample_site(all_r3 + `, "overlays": [{"name": "airport"}]`)
+  tables = lenient.replace(`"value": 24`, `"value": 18`)
+  expect measures(:height, plot, with_stair_head(5, 6), tables) == "15 (drawn 21, rooftop), 21"
+  expect excesses(plot, with_stair_head(5, 6), tables) == "prohibited height airport-height by 3 6F"
+}
+
+test "stair heads share one height and one cap, however they're stacked or spread" {
+  var plan = with_stair_head(5, 3)
+  plan.floors += floors(1, [space("stairs", 2, 4, 5, 5)])
+  expect measures(:height, wide_lot, plan) == "15 (drawn 21, rooftop)"
+  plan.floors[6].spaces[0].x = 2.001
+  expect measures(:height, wide_lot, plan) == "21"
+  plan.floors[6] = Floor { height: 3.001, spaces: [space("stairs", 2, 4, 1, 1)] }
+  expect excesses(wide_lot, plan, lenient) == "prohibited height R3-height by 6.001 6F 7F"
+}
+
+test "stairs with no roof above ground count in full" {
+  plan = Plan {
+    floors: floors(1, [space("stairs", 2, 4, 5, 5)]),
+    basements: floors(1, [space("home", 2, 4, 16, 12)]),
+  }
+
+  expect measures(:height, wide_lot, plan) == "3"
+}
+
+test "floor takes the lowest of two roofs, in either order" {
+  var plan = with_stair_head(5, 3)
+  plan.floors[4].spaces = [space("balcony", 2, 4, 5, 5)]
+  terrace = rooftop.replace("rooftop", "terrace").replace(`"stairs"`, `"stairs", "balcony"`)
+  tables = each(sample_with([rooftop, terrace]), sample_with([terrace, rooftop]))
+  expect measures(:height, wide_lot, plan, tables) == "12 (drawn 18, terrace)"
 }

@@ -1,7 +1,7 @@
 import ./building { Floor, Plan, PublicSpace }
 import ./fixtures {
   all_r, assess, excesses, floors, lenient, measures, narrow_site, older_with, overhang,
-  sample_site, sample_with, shophouse, site, space,
+  sample_site, sample_with, shophouse, site, space, all_r3, with_stair_head,
 }
 
 fn site_with(older: Plan, protected: Str) -> Text { site(all_r + older_with(protected, older)) }
@@ -129,4 +129,22 @@ test "the floor over an arcade is new once the arcade is walled in" {
   expect excesses(plot, proposal, lenient)
     == "protected front_setback C2-front #1 by 0.64 1F 2F 3F 4F; "
       + "prohibited front_setback C2-front #1 by 3.64 1F 2F 3F 4F"
+}
+
+test "a new stair head on a roof that's too high needs its own permission" {
+  proposal = with_stair_head(6, 3)
+  plot = sample_site(all_r3 + older_with("height", Plan { floors: proposal.floors[..6] }))
+  expect excesses(plot, proposal, lenient)
+    == "protected height R3-height by 3 6F; needs_special_permission height R3-height by 3 7F"
+  expect measures(:height, plot, proposal) == "18, 18 (drawn 21, rooftop)"
+}
+
+test "an older stair head loses its protection if it becomes a room, or outgrows the cap" {
+  older = with_stair_head(6, 3)
+  plot = sample_site(all_r3 + older_with("height", older))
+  expect excesses(plot, older, lenient) == "protected height R3-height by 3 6F 7F"
+  var proposal = copy older
+  proposal.floors[6].spaces = each([space("home", 2, 4, 5, 5)], [space("stairs", 2, 4, 5, 6)])
+  expect excesses(plot, proposal, lenient)
+    .starts_with("needs_special_permission height R3-height by 6 6F 7F")
 }
