@@ -43,6 +43,12 @@ fn Land.new(take districts: List<Text>, take pieces: List<Patch>) -> Land {
   Land { districts, area: fraction.total(pieces.map(piece => piece.area())), patches: pieces }
 }
 
+// What lies under a rectangle, if any of it does.
+pub fn Land.under(self, rectangle: Rectangle) -> Land? {
+  pieces = @patches.filter_map(patch => patch.under(rectangle))
+  if pieces.is_empty() { none } else { Land(@districts, pieces) }
+}
+
 pub type Lot {
   pub readonly rules: Rules,  // The table that it was read with.
   pub readonly boundaries: List<Boundary>,
@@ -271,10 +277,7 @@ pub fn Lot.under(self, rectangle: Rectangle) -> List<Land> {
     not piece.patches.is_empty() and any land in @lands { land.districts == piece.districts }
   }
 
-  @lands.filter_map(land => {
-    pieces = land.patches.filter_map(patch => patch.under(rectangle))
-    if pieces.is_empty() { none } else { Land(land.districts, pieces) }
-  })
+  @lands.filter_map(land => land.under(rectangle))
 }
 
 // Whether a rectangle lies over any of a district's land.

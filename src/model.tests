@@ -348,12 +348,50 @@ fn Town.counted_in(self, district: District, cells: [Cell]) -> Amount? {
   (total + unit - 1) / unit
 }
 
+// The position of the allowance that takes each tile that's taken.
+fn Town.takers(self, cells: [Cell]) -> Map<Tile, Size> {
+  var all = Map<Tile, Size>()
+  for tile, above in cells.filter(cell => cell.level > 0).group_by(cell => cell.tile) {
+    if not @land.has(tile) { continue }
+    in_force = @districts()
+      .filter(district => @is_in(tile, district))
+      .flat_map(district => rows(district, :coverage, @widest()))
+    all[tile] = @world.tables.allowances.find_where(
+      allowance => above.all(cell => cell.fits.has(allowance.id))
+        and in_force.all(row => allowance.limits.has(row.id))
+    ) else continue
+  }
+
+  all
+}
+
+// The ground that's covered in a district, or anywhere. Each taken tile gets an equal share of its
+// allowance's cap.
+fn Town.covered(self, cells: [Cell], district: District?) -> (Amount, Excuse?) {
+  tiles = shadow(cells).keys().filter(tile => district.map(own => @is_in(tile, own)) else true)
+  takers = @takers(cells)
+  var unit: Amount = 1
+  for _, taken in takers.values().group_by(at => at) { unit *= taken.size }
+  var total = @quarters(tiles.size) * unit, applied = List<Size>()
+  for at, allowance in @world.tables.allowances {
+    inside = tiles.count(tile => takers.get(tile) == at)
+    if inside == 0 { continue }
+    size = takers.count((_, taker) => taker == at)
+    cap = @cap(allowance, cells) else @quarters(size)
+    total -= min(@quarters(size), 4 * cap) * inside * (unit / size)
+    applied.push(at)
+  }
+
+  (drawn, measured) = ((@quarters(tiles.size) + 3) / 4, (total + 4 * unit - 1) / (4 * unit))
+  (measured, if measured == drawn { none } else { Excuse { drawn, allowances: applied } })
+}
+
 // A district's floor area rows, and an overlay's coverage rows, on its own land.
 fn Town.quotas(self, district: District, offers: [Offer], cells: [Cell]) -> List<Measurement>? {
   land = @quarters(@land.count((tile, _) => @is_in(tile, district)))
   if land == 0 { return [] }
   counted = try @counted_in(district, cells)
-  covered = (@quarters(shadow(cells).count(tile => @is_in(tile, district))) + 3) / 4
+  (covered, excuse) = @covered(cells, district)
   var own = rows(district, :floor_area, @widest())
   if @world.tables.overlays.has(district) { own += rows(district, :coverage, @widest()) }
   own.map(row => {
@@ -368,6 +406,7 @@ fn Town.quotas(self, district: District, offers: [Offer], cells: [Cell]) -> List
       limit,
       leeway: if ceiling > limit { :up_to(ceiling) } else { :nothing },
       grants,
+      excuse: if row.kind is :floor_area { none } else { excuse },
     }
   })
 }
@@ -522,7 +561,8 @@ fn Town.placed(self, offers: [Offer], cells: [Cell]) -> List<Measurement> {
 fn Town.measure(self, plan: Plan) -> List<Measurement>? {
   (cells, offers) = (@cells(plan), @offers(plan))
   floor_area = try @ratio(:floor_area, offers, try @counted(cells, cells))
-  coverage = try @ratio(:coverage, offers, @quarters(shadow(cells).size) / 4)
+  (covered, excuse) = @covered(cells, none)
+  coverage = Measurement { ..try @ratio(:coverage, offers, covered), excuse }
   var found: List<Measurement> = [floor_area, coverage]
   for district in @districts() {
     if @land.any((tile, _) => not @is_in(tile, district)) {

@@ -3,6 +3,7 @@
 // ratios.stet.
 import ./bonuses { Offer }
 import ./building { shadows }
+import ./coverage { Taking }
 import ./findings { Citation, Measurement, Subject }
 import ./fraction { Fraction }
 import ./ledger { Line }
@@ -29,13 +30,13 @@ fn covered_ground(lot: Lot, lines: [Line]) -> List<Load> {
     .map(rectangle => Load { ground: lot.under(rectangle), weight: Fraction(1) })
 }
 
-fn total_in(loads: [Load], district: District) -> Amount {
+fn total_in(loads: [Load], district: District) -> Fraction {
   areas = loads.flat_map(
     load => load.ground
       .filter(land => land.districts.has(district.name))
       .map(land => land.area.times(load.weight))
   )
-  fraction.total(areas).ceil()
+  fraction.total(areas)
 }
 
 fn has_quota(lot: Lot, district: District, kind: Kind) -> Bool {
@@ -82,6 +83,7 @@ fn quotas_in(
   district: District,
   kind: Kind,
   loads: [Load],
+  takings: [Taking],
 ) -> List<Measurement> {
   proved require kind is :floor_area | :coverage
   claim if lot.districts.has(district) and has_quota(lot, district, kind) {
@@ -94,11 +96,20 @@ fn quotas_in(
     }
   }
 
-  measured = total_in(loads, district)
-  district.rows(kind, lot.widest_street).map(row => quota(lot, offers, district, row, measured))
+  drawn = total_in(loads, district)
+  district.rows(kind, lot.widest_street).map(row => {
+    found = quota(lot, offers, district, row, drawn.ceil())
+    if kind is :coverage { coverage.excuse(found, drawn, takings) } else { found }
+  })
 }
 
-fn measure_kind(lot: Lot, offers: [Offer], lines: [Line], kind: Kind) -> List<Measurement> {
+fn measure_kind(
+  lot: Lot,
+  offers: [Offer],
+  lines: [Line],
+  takings: [Taking],
+  kind: Kind,
+) -> List<Measurement> {
   proved require kind is :floor_area | :coverage
   claim every found in result { found.scope is :whole and is_a_quota(found, lot, offers) }
   claim every district: District, row: Limit {
@@ -110,14 +121,14 @@ fn measure_kind(lot: Lot, offers: [Offer], lines: [Line], kind: Kind) -> List<Me
   districts = lot.districts.filter(district => has_quota(lot, district, kind))
   if districts.is_empty() { return [] }
   loads = if kind is :floor_area { counted_floor(lot, lines) } else { covered_ground(lot, lines) }
-  all = districts.flat_map(district => quotas_in(lot, offers, district, kind, loads))
+  all = districts.flat_map(district => quotas_in(lot, offers, district, kind, loads, takings))
   prove every district: District, row: Limit {
     if row.kind == kind and needs_quota(lot, district, row) {
       any found in all { is_about(found, district, row) }
     }
   } by {
     prove districts.has(district)
-    prove any found in quotas_in(lot, offers, district, kind, loads) {
+    prove any found in quotas_in(lot, offers, district, kind, loads, takings) {
       is_about(found, district, row)
     }
   }
@@ -125,10 +136,11 @@ fn measure_kind(lot: Lot, offers: [Offer], lines: [Line], kind: Kind) -> List<Me
   all
 }
 
-// `lines` is the building's ledger.
-pub fn measure(lot: Lot, offers: [Offer], lines: [Line]) -> List<Measurement> {
+// `lines` is the building's ledger, and `takings` is the ground that its allowances take.
+pub fn measure(lot: Lot, offers: [Offer], lines: [Line], takings: [Taking]) -> List<Measurement> {
   claim every found in result { found.scope is :whole and is_a_quota(found, lot, offers) }
   claim has_quotas(result, lot)
 
-  measure_kind(lot, offers, lines, :floor_area) + measure_kind(lot, offers, lines, :coverage)
+  measure_kind(lot, offers, lines, takings, :floor_area)
+    + measure_kind(lot, offers, lines, takings, :coverage)
 }

@@ -1,8 +1,10 @@
 // Measures a whole building, and weighs it against the older one on its lot.
 import ./bonuses { Offer }
 import ./building { Building, Part, footprint, shadows }
+import ./coverage
 import ./findings { Finding, Measurement, judge }
 import ./fitting
+import ./fraction { Fraction }
 import ./input { Invalid }
 import ./ledger { Line }
 import ./lot { Lot }
@@ -76,11 +78,17 @@ pub fn Survey.new(lot: Lot, building: Building) -> Survey fails Invalid {
   prove base == pooling.pooled(lot, :floor_area, false)
   lines = ledger.tally(lot.rules.tables.exemptions, building.parts, base)
   pieces = fitting.pieces(lot.rules.tables.allowances, building.parts)
+  takings = coverage.takings(lot, pieces)
+  covered = footprint(building.parts)
   measurements = [
     ratios.entitlement(lot, offers, :floor_area).against(ledger.counted(lines)),
-    ratios.entitlement(lot, offers, :coverage).against(footprint(building.parts)),
+    coverage.excuse(
+      ratios.entitlement(lot, offers, :coverage).against(covered),
+      Fraction(covered),
+      takings,
+    ),
   ]
-    + quotas.measure(lot, offers, lines)
+    + quotas.measure(lot, offers, lines, takings)
     + placement.measure(lot, offers, pieces)
   Survey { offers, base, ledger: lines, pieces, measurements }
 }

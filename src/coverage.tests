@@ -1,0 +1,79 @@
+import ./fixtures {
+  all_r3, excesses, floors, lenient, measures, narrow_site, overhang, sample_site, sample_with,
+  shop_site, shophouse, space, with_balcony,
+}
+
+const body = space("home", 2, 3, 6, 14.5)
+
+test "the ground under a balcony is left out, up to the cap" {
+  shallow = with_balcony(body, 2, 1.5, 6, 1.5)
+  expect measures(:coverage, narrow_site(), shallow) == "87 (drawn 96, overhang)"
+  expect excesses(narrow_site(), shallow, lenient) == ""
+  expect measures(:coverage, narrow_site(), with_balcony(body, 2, 1, 6, 2))
+    == "88.125 (drawn 99, overhang)"
+}
+
+test "a small house has the cap's least area, and a cap is rounded down" {
+  expect measures(:coverage, narrow_site(), with_balcony(space("home", 2, 3, 6, 5), 2, 1, 6, 2))
+    == "34 (drawn 42, overhang)"
+  odd = space("home", 2, 3, 6.001, 14.501)
+  expect measures(:coverage, narrow_site(), with_balcony(odd, 2, 1, 6, 2))
+    == "88.142939 (drawn 99.020501, overhang)"
+}
+
+test "ground isn't taken if it has a room above it, or is off the lot" {
+  var plan = with_balcony(body, 2, 1.5, 6, 1.5)
+  plan.floors += floors(1, [body, space("home", 2, 1.5, 6, 1.5)])
+  expect measures(:coverage, narrow_site(), plan) == "96"
+  expect measures(:coverage, narrow_site(), with_balcony(body, 8, 5, 3, 1))
+    == "88 (drawn 90, overhang)"
+}
+
+test "an arcade's ground is left out, if it's high enough" {
+  expect measures(:coverage, shop_site, shophouse()) == "60 (drawn 78.2, walkway)"
+  expect excesses(shop_site, shophouse(), lenient) == ""
+  expect excesses(shop_site, shophouse(height: 3.3), lenient)
+    == "prohibited coverage C2-coverage by 13.2; "
+      + "prohibited front_setback C2-front #1 by 3.64 1F 2F 3F 4F"
+  expect measures(:coverage, shop_site, shophouse(depth: 3)) == "63.2 (drawn 78.2, walkway)"
+  expect excesses(shop_site, shophouse(depth: 3), lenient)
+    == "prohibited front_setback C2-front #1 by 0.64 1F 2F 3F 4F"
+}
+
+test "ground goes to the first allowance that can take it, even if its cap is spent" {
+  mean = overhang.replace("overhang", "mean").replace(`12.5, "at_least": 8`, `1`)
+  plan = with_balcony(body, 2, 1.5, 6, 1.5)
+  expect measures(:coverage, narrow_site(), plan, sample_with([mean, overhang]))
+    == "95.13 (drawn 96, mean)"
+  expect measures(:coverage, narrow_site(), plan, sample_with([overhang, mean]))
+    == "87 (drawn 96, overhang)"
+}
+
+fn with_river(tables: Str) -> Text {
+  tables.replace(
+    `"overlays": [`,
+    `"overlays": [{"name": "river", "limits": [{"id": "bank", "kind": "coverage", "value": 0, "cite": "W 1"}]}, `,
+  )
+}
+
+const by_river =
+  all_r3 + `, "overlays": [{"name": "river", "outline": [[0, 15], [20, 15], [20, 30], [0, 30]]}]`
+
+const over_bank = with_balcony(space("home", 5, 4, 10, 10), 5, 14, 10, 2)
+const with_bank = overhang.replace(`"R3-rear"`, `"R3-rear", "bank"`)
+
+test "ground isn't taken where there's a coverage row that the allowance doesn't name" {
+  tables = with_river(lenient)
+  expect measures(:coverage, sample_site(by_river), over_bank, tables)
+    == "110 (drawn 120, overhang), 10"
+  expect excesses(sample_site(by_river), over_bank, tables)
+    == "prohibited coverage bank in river by 10"
+}
+
+test "an overlay leaves out the same proportion of its taken ground" {
+  tables = with_river(sample_with([with_bank]))
+  expect measures(:coverage, sample_site(by_river), over_bank, tables)
+    == "107.5 (drawn 120, overhang), 3.75 (drawn 10, overhang)"
+  expect excesses(sample_site(by_river), over_bank, tables)
+    == "prohibited coverage bank in river by 3.75"
+}
