@@ -15,9 +15,13 @@ pub data Plot { rectangle: Rectangle, land: Land }
 pub data Taking { allowance: Size, cap: Amount?, plots: List<Plot> } where not plots.is_empty()
 
 // With no district, it's the whole lot that's meant.
-fn is_in(land: Land, district: Text?) -> Bool {
+pub fn is_in(land: Land, district: Text?) -> Bool {
   name = district else return true
   land.districts.has(name)
+}
+
+fn area_in(lands: [Land], district: Text?) -> Fraction {
+  fraction.total(lands.filter(land => is_in(land, district)).map(land => land.area))
 }
 
 // The rectangles in which these takings have one piece of the lot's land.
@@ -62,12 +66,16 @@ pub fn takings(lot: Lot, pieces: [Part]) -> List<Taking> {
 }
 
 fn Taking.area(self, district: Text? = none) -> Fraction {
-  fraction.total(@plots.filter(plot => is_in(plot.land, district)).map(plot => plot.land.area))
+  area_in(@plots.map(plot => plot.land), district)
+}
+
+pub fn Taking.has_room(self) -> Bool {
+  not (@cap is some(most) and Fraction(most).is_below(@area()))
 }
 
 // Where the cap runs out, every district has the same proportion of its taken ground left out.
 fn Taking.left_out(self, district: Text?) -> Fraction {
-  if @cap is some(most) and Fraction(most).is_below(@area()) {
+  if @cap is some(most) and not @has_room() {
     @area(district).times(Fraction(most)).over(@area())
   } else {
     @area(district)
@@ -80,4 +88,33 @@ pub fn excuse(take found: Measurement, covered: Fraction, all: [Taking]) -> Meas
   here = all.filter(taking => taking.plots.any(plot => is_in(plot.land, district)))
   left_out = fraction.total(here.map(taking => taking.left_out(district)))
   found.excused(covered.minus(left_out).ceil(), here.map(taking => taking.allowance))
+}
+
+// Whether these takings have all of a rectangle's ground that's in a district. With no district,
+// that's all of the rectangle, even what's off the lot.
+pub fn is_taken(lot: Lot, all: [Taking], rectangle: Rectangle, district: Text?) -> Bool {
+  taken = all.flat_map(taking => taking.plots.filter_map(plot => plot.land.under(rectangle)))
+  if taken.is_empty() { return false }
+  whole = if district is none {
+    Fraction(rectangle.area())
+  } else {
+    area_in(lot.under(rectangle), district)
+  }
+
+  not area_in(taken, district).is_below(whole)
+}
+
+// The ground that an allowance took for an older building and no longer takes, though the
+// proposal's `pieces` still cover it. Ground that's now taken by one whose cap has room is left
+// out.
+pub fn lapsed(before: [Taking], now: [Taking], pieces: [Part]) -> List<Land> {
+  before.flat_map(was => {
+    covered = Set.of(shadows(pieces)).keys()
+    excusing = now.filter(taking => taking.allowance == was.allowance or taking.has_room())
+    was.plots.flat_map(
+      plot => uncovered([plot.rectangle], taken_of(plot.land, excusing))
+        .flat_map(rectangle => rectangle.split(covered).inside)
+        .filter_map(rectangle => plot.land.under(rectangle))
+    )
+  })
 }

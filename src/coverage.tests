@@ -1,6 +1,7 @@
+import ./building { Plan }
 import ./fixtures {
-  all_r3, excesses, floors, lenient, measures, narrow_site, overhang, sample_site, sample_with,
-  shop_site, shophouse, space, with_balcony,
+  all_r3, excesses, floors, lenient, measures, narrow_site, older_with, overhang, sample_site,
+  sample_with, shop_site, shophouse, space, with_balcony,
 }
 
 const body = space("home", 2, 3, 6, 14.5)
@@ -76,4 +77,54 @@ test "an overlay leaves out the same proportion of its taken ground" {
     == "107.5 (drawn 120, overhang), 3.75 (drawn 10, overhang)"
   expect excesses(sample_site(by_river), over_bank, tables)
     == "prohibited coverage bank in river by 3.75"
+}
+
+// This covers 91 m², where 90 m² is allowed.
+const too_wide = space("home", 1.5, 4.5, 7, 13)
+const older_balcony = with_balcony(too_wide, 2, 3, 6, 1.5)
+
+test "a building over its coverage may add a balcony, if the cap has room for all of it" {
+  plot = narrow_site(older_with("coverage", Plan { floors: floors(2, [too_wide]) }))
+  expect measures(:coverage, plot, older_balcony) == "91 (drawn 100, overhang)"
+  expect excesses(plot, older_balcony, lenient) == "protected coverage R3-coverage by 1"
+
+  // The house shrinks by more than the cap leaves counted.
+  expect excesses(plot, with_balcony(space("home", 1.5, 4.5, 7, 12.8), 2, 2.5, 6, 2), lenient)
+    == "prohibited coverage R3-coverage by 0.4"
+}
+
+test "ground that a balcony was excused for can't get a room, even if as much is pulled down" {
+  var proposal = with_balcony(space("home", 1.5, 4.5, 7, 11.7), 2, 3, 6, 1.5)
+  proposal.floors += floors(1, [space("home", 2, 3, 6, 1.5)])
+  plot = narrow_site(older_with("coverage", older_balcony))
+  expect measures(:coverage, plot, proposal) == "90.9"
+  expect excesses(plot, proposal, lenient) == "prohibited coverage R3-coverage by 0.9"
+}
+
+test "pulling down a balcony keeps the protection" {
+  plot = narrow_site(older_with("coverage", older_balcony))
+  expect excesses(plot, Plan { floors: floors(2, [too_wide]) }, lenient)
+    == "protected coverage R3-coverage by 1"
+}
+
+test "ground may pass to another allowance, if that one's cap has room" {
+  var proposal = with_balcony(space("home", 1.5, 4.5, 7, 12.9), 2, 3, 6, 1.5)
+  proposal.floors[1].spaces[1].use = "stairs"
+  (least, finding) = each(("9", "protected by 0.3"), ("8.999", "prohibited by 0.301"))
+  steps = overhang
+    .replace("overhang", "steps")
+    .replace("balcony", "stairs")
+    .replace(`12.5, "at_least": 8`, "0, \"at_least\": {least}")
+  plot = narrow_site(older_with("coverage", older_balcony))
+  expect excesses(plot, proposal, sample_with([overhang, steps]))
+    == finding.replace(" by", " coverage R3-coverage by")
+}
+
+test "a new balcony ends an overlay's protection just if some of it isn't taken there" {
+  older = Plan { floors: floors(2, [space("home", 5, 6, 10, 10)]) }
+  plot = sample_site(by_river + older_with("coverage", older))
+  proposal = with_balcony(space("home", 5, 6, 10, 9.5), 15, 14, 1, 2)
+  expect excesses(plot, proposal, with_river(sample_with([with_bank])))
+    == "protected coverage bank in river by 5"
+  expect excesses(plot, proposal, with_river(lenient)) == "prohibited coverage bank in river by 6"
 }

@@ -583,6 +583,17 @@ fn Town.stops_fitting_for_setback(self, was: Cell, cell: Cell) -> Bool {
   )
 }
 
+// The new ground that ends protection.
+fn Town.new_ground(self, older: [Cell], kept: [Cell], cells: [Cell]) -> List<Tile> {
+  (took, takes, under_kept) = (@takers(older), @takers(cells), shadow(kept))
+  shadow(cells).keys().filter(tile => {
+    is_new = not under_kept.has(tile) or (took.has(tile) and took.get(tile) != takes.get(tile))
+    at = takes.get(tile) else return is_new
+    cap = @cap(@world.tables.allowances[at], cells) else return false
+    is_new and @quarters(takes.count((_, taker) => taker == at)) > 4 * cap
+  })
+}
+
 // Measures a protected kind of limit, with kept floor apart from new floor.
 fn Town.protect(self, kind: Kind, whole: [Measurement], older: [Cell]) -> List<Measurement> {
   cells = @cells(@world.proposal)
@@ -606,7 +617,10 @@ fn Town.protect(self, kind: Kind, whole: [Measurement], older: [Cell]) -> List<M
         new.filter(cell => is_counted[@cap_key(cell)]).map(cell => cell.tile),
       )
     }
-    :coverage => (shadow(kept) == shadow(cells), shadow(cells).difference(shadow(kept)).keys())
+    :coverage => {
+      counting = @new_ground(older, kept, cells)
+      (counting.is_empty(), counting)
+    }
     else => {
       offers = @offers(@world.proposal)
       return scoped(@placed(offers, kept), :kept) + scoped(@placed(offers, new), :new)

@@ -1,7 +1,7 @@
 // Measures a whole building, and weighs it against the older one on its lot.
 import ./bonuses { Offer }
 import ./building { Building, Part, footprint, shadows }
-import ./coverage
+import ./coverage { Taking }
 import ./findings { Finding, Measurement, judge }
 import ./fitting
 import ./fraction { Fraction }
@@ -28,6 +28,7 @@ pub data Survey {
   base: Amount,
   ledger: List<Line>,
   pieces: List<Part>,
+  takings: List<Taking>,
   measurements: List<Measurement>,
 }
 
@@ -90,7 +91,7 @@ pub fn Survey.new(lot: Lot, building: Building) -> Survey fails Invalid {
   ]
     + quotas.measure(lot, offers, lines, takings)
     + placement.measure(lot, offers, pieces)
-  Survey { offers, base, ledger: lines, pieces, measurements }
+  Survey { offers, base, ledger: lines, pieces, takings, measurements }
 }
 
 // Where the new floor that's counted stands. Exempt floor that changes its use is new, or a garage
@@ -120,27 +121,41 @@ fn new_ground(portions: Portions) -> List<Rectangle> {
   rectangles.uncovered(shadows(portions.new), shadows(portions.kept))
 }
 
+// With no district, it's the whole lot that's judged, and then everything counts, even off the lot.
+fn reaches(lot: Lot, rectangle: Rectangle, district: Text?) -> Bool {
+  claim result or is_clear_of(lot, rectangle, district)
+
+  name = district else return true
+  lot.reaches(rectangle, name)
+}
+
 // A ratio can't be taken apart, so it counts as kept only if nothing is added where it's measured.
-fn kept_unless_added_to(
-  lot: Lot,
-  whole: [Measurement],
-  additions: [Rectangle],
-) -> List<Measurement> {
+fn kept_unless(whole: [Measurement], is_added_to: pure fn(Text?) -> Bool) -> List<Measurement> {
   claim result.map(found => Measurement { ..found, scope: :whole })
     == whole.map(found => Measurement { ..found, scope: :whole })
-  claim every found in result {
-    whole.has(found)
-      or every addition in additions { is_clear_of(lot, addition, found.subject.district) }
-  }
+  claim every found in result { whole.has(found) or not is_added_to(found.subject.district) }
 
-  whole.map(found => {
-    is_added_to = match found.subject.district {
-      some(district) => additions.any(addition => lot.reaches(addition, district))
-      none => not additions.is_empty()
-    }
-
-    if is_added_to { found } else { Measurement { ..found, scope: :kept } }
+  whole.map(found => if is_added_to(found.subject.district) {
+    found
+  } else {
+    Measurement { ..found, scope: :kept }
   })
+}
+
+// New ground ends protection, unless an allowance takes it whose cap has room for all that it
+// takes.
+fn Survey.kept_coverage(self, lot: Lot, older: Older, portions: Portions) -> List<Measurement> {
+  additions = new_ground(portions)
+  lapsed = coverage.lapsed(coverage.takings(lot, older.pieces), @takings, @pieces)
+  with_room = @takings.filter(taking => taking.has_room())
+  kept_unless(
+    of_kind(@measurements, :coverage),
+    district => lapsed.any(land => coverage.is_in(land, district))
+      or additions.any(
+        addition => reaches(lot, addition, district)
+          and not coverage.is_taken(lot, with_room, addition, district)
+      ),
+  )
 }
 
 // Whether these are the two portions' measurements, each marked as its own.
@@ -212,19 +227,11 @@ fn Survey.with_scopes(
   whole = of_kind(@measurements, kind)
   if not older.protected.has(kind) { return whole }
   match kind {
-    :floor_area => kept_unless_added_to(lot, whole, @new_counted_floor(lot, older))
-    :coverage => {
-      additions = new_ground(shapes.portions)
-      prove every district: Text? {
-        if every addition in additions { is_clear_of(lot, addition, district) } {
-          promises.covers_no_new_ground(lot, older, @pieces, district)
-        }
-      } by {
-        promises.ground_was_covered(lot, older, @pieces, shapes.portions, additions, district)
-      }
-
-      kept_unless_added_to(lot, whole, additions)
+    :floor_area => {
+      additions = @new_counted_floor(lot, older)
+      kept_unless(whole, district => additions.any(addition => reaches(lot, addition, district)))
     }
+    :coverage => @kept_coverage(lot, older, shapes.portions)
     :height => {
       prove divides(shapes.portions, lot, older, kind, @pieces)
       of_kind(shapes.measurements, kind)
