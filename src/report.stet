@@ -29,6 +29,11 @@ fn cited(rule: Citation) -> Text {
   if rule.limit is some(id) { "{rule.cite} ({id})" } else { "{rule.cite} ({rule.district})" }
 }
 
+fn cited_allowance(rules: Rules, at: Size) -> Text {
+  allowance = rules.tables.allowances[at]
+  "{allowance.cite} ({allowance.id})"
+}
+
 fn limit_of(measurement: Measurement) -> Text {
   kind = measurement.subject.kind
   "{if kind.is_minimum { "minimum" } else { "maximum" }} {kind.unit.show(measurement.limit)}"
@@ -54,7 +59,7 @@ fn level_runs(levels: [Int]) -> Text {
     .join(", ")
 }
 
-fn explained(finding: Finding) -> List<Text> {
+fn explained(rules: Rules, finding: Finding) -> List<Text> {
   found = finding.measurement
   kind = found.subject.kind
   side = if kind.is_minimum { "short" } else { "over" }
@@ -62,6 +67,11 @@ fn explained(finding: Finding) -> List<Text> {
     "{title(found)}: {finding.status.text}",
     "  {kind.unit.show(found.excess())} {side}: measured {kind.unit.show(found.measured)}, {limit_of(found)}",
   ]
+  if found.excuse is some(excuse) {
+    lines.push("  As drawn: {kind.unit.show(excuse.drawn)}")
+    for at in excuse.allowances { lines.push("  Allowance: {cited_allowance(rules, at)}") }
+  }
+
   if found.leeway is :up_to(most) {
     lines.push("  With special permission: {kind.unit.show(most)}")
   }
@@ -87,7 +97,14 @@ fn aligned(rows: [List<Text>], alignments: [unicode.Align] = []) -> List<Text> {
   unicode.format_table(rows, alignments).lines().map(line => "{line.trim_end()}")
 }
 
-fn met_limits(all: [Finding]) -> List<Text> {
+// Such as "drawn 1.5 m, allowance §70 (overhang)", or nothing if the measure is as drawn.
+fn as_drawn(rules: Rules, found: Measurement) -> Text {
+  excuse = found.excuse else return ""
+  allowances = excuse.allowances.map(at => ", allowance {cited_allowance(rules, at)}")
+  "drawn {found.subject.kind.unit.show(excuse.drawn)}{allowances.join("")}"
+}
+
+fn met_limits(rules: Rules, all: [Finding]) -> List<Text> {
   met = all.filter(
     finding => finding.status is :within and finding.measurement.subject.kind is not :lot_line
   )
@@ -98,6 +115,7 @@ fn met_limits(all: [Finding]) -> List<Text> {
       found.subject.kind.unit.show(found.measured),
       limit_of(found),
       found.rules.map(rule => cited(rule)).join("; "),
+      as_drawn(rules, found),
     ]
   }))
 }
@@ -166,8 +184,8 @@ pub fn text(assessment: Assessment) -> Text {
     lot.lands.map(land => [land.districts.join(" + "), Unit.area.show(land.area.floor())])
   "Verdict: {assessment.verdict.text}\n"
     + section("Warnings", assessment.warnings)
-    + section("Excesses", excesses.flat_map(finding => explained(finding)))
-    + section("Limits that are met", met_limits(assessment.findings))
+    + section("Excesses", excesses.flat_map(finding => explained(lot.rules, finding)))
+    + section("Limits that are met", met_limits(lot.rules, assessment.findings))
     + section(
       "Public space",
       assessment.offers.map(offer => public_space(offer, assessment.findings)),

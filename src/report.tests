@@ -1,6 +1,8 @@
 import json
 import ./building { Plan }
-import ./fixtures { all_r, assess, c_then_r, floors, site, space, town }
+import ./fixtures {
+  all_r, assess, c_then_r, floors, lenient, narrow_site, site, space, town, with_balcony,
+}
 import ./worlds { World }
 
 // The lines under the heading "Excesses".
@@ -77,4 +79,23 @@ test "an exemption is cited from the table that the building was checked against
   page = text(assess(site(c_then_r), garage, tables))
   expect page.lines().filter(line => line.contains("parking"))
     == ["  B1     parking        0      25  {citation}"]
+}
+
+test "what was drawn and the allowance are given for an excess, and for a limit that's met" {
+  plan = with_balcony(space("home", 2, 3, 6, 14.5), 2, 1, 6, 2)
+  page = text(assess(narrow_site(), plan, lenient))
+  expect excess_lines(page).lines() == [
+    "  Front setback from boundary 1: prohibited",
+    "    0.5 m short: measured 2.5 m, minimum 3 m",
+    "    As drawn: 1 m",
+    "    Allowance: Sample §70 (overhang)",
+    "    Floors: 2F",
+    "    Rule: Sample §14 (R3-front)",
+  ]
+  expect page.lines()
+      .filter(line => line.contains(", allowance "))
+      .map(line => line.words().list().join(" "))
+    == [
+      "Ground covered 88.125 m² maximum 90 m² Sample §10 (R3-coverage) drawn 99 m², allowance Sample §70 (overhang)",
+    ]
 }

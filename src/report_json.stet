@@ -29,14 +29,17 @@ data FindingEntry {
   status: Status,
   unit: Text,
   measured: Number,
+  drawn: Number?,
   limit: Number,
   excess: Number,
   with_permission: Number?,
   floors: List<Text>,
   rules: List<Citation>,
   bonuses: List<GrantEntry>,
+  allowances: List<AllowanceEntry>?,
 }
 
+data AllowanceEntry { id: Text, cite: Text }
 data GrantEntry { bonus: Text, relaxes: Text, amount: Number, cite: Text }
 data OfferEntry { bonus: Text, open_area: Number }
 data FloorArea { counted: Number, exempt: Number, spaces: List<SpaceEntry> }
@@ -59,7 +62,12 @@ fn number(unit: Unit, amount: Amount) -> Number {
 
 fn place(point: Point) -> (Number, Number) { (number(:length, point.x), number(:length, point.y)) }
 
-fn finding_entry(finding: Finding) -> FindingEntry {
+fn allowance_entry(rules: Rules, at: Size) -> AllowanceEntry {
+  allowance = rules.tables.allowances[at]
+  AllowanceEntry { id: allowance.id, cite: allowance.cite }
+}
+
+fn finding_entry(rules: Rules, finding: Finding) -> FindingEntry {
   found = finding.measurement
   unit = found.subject.kind.unit
   FindingEntry {
@@ -72,6 +80,7 @@ fn finding_entry(finding: Finding) -> FindingEntry {
     status: finding.status,
     unit: unit.symbol,
     measured: number(unit, found.measured),
+    drawn: found.excuse.map(excuse => number(unit, excuse.drawn)),
     limit: number(unit, found.limit),
     excess: number(unit, found.excess()),
     with_permission: if found.leeway is :up_to(most) { number(unit, most) } else { none },
@@ -83,6 +92,7 @@ fn finding_entry(finding: Finding) -> FindingEntry {
       amount: number(unit, grant.amount),
       cite: grant.bonus.cite,
     }),
+    allowances: found.excuse.map(excuse => excuse.allowances.map(at => allowance_entry(rules, at))),
   }
 }
 
@@ -105,7 +115,7 @@ pub fn text(assessment: Assessment) -> Text {
   document = Document {
     verdict: assessment.verdict,
     warnings: assessment.warnings,
-    findings: assessment.findings.map(finding => finding_entry(finding)),
+    findings: assessment.findings.map(finding => finding_entry(lot.rules, finding)),
     public_space: assessment.offers.map(offer => OfferEntry {
       bonus: offer.bonus.id,
       open_area: number(:area, offer.area),

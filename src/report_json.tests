@@ -1,4 +1,5 @@
 // Reads the JSON back as a web page would, and compares each number with the assessment's.
+import ./fixtures { assess, lenient, narrow_site, space, with_balcony }
 import ./worlds { World }
 
 type Exact = Decimal(6)
@@ -14,14 +15,17 @@ data Row {
   scope: Text,
   status: Text,
   measured: Exact,
+  drawn: Exact?,
   limit: Exact,
   excess: Exact,
   with_permission: Exact?,
   floors: List<Text>,
   rules: List<Source>,
   bonuses: List<Earning>,
+  allowances: List<Cited>?,
 }
 
+data Cited { id: Text, cite: Text }
 data Source { district: Text, limit: Text?, cite: Text }
 data Earning { bonus: Text, relaxes: Text, amount: Exact, cite: Text }
 data Plaza { bonus: Text, open_area: Exact }
@@ -46,6 +50,7 @@ fn row_for(finding: Finding) -> Row {
     scope: found.scope.name,
     status: finding.status.name,
     measured: exact(unit, found.measured),
+    drawn: found.excuse.map(excuse => exact(unit, excuse.drawn)),
     limit: exact(unit, found.limit),
     excess: exact(unit, found.excess()),
     with_permission: if found.leeway is :up_to(most) { exact(unit, most) } else { none },
@@ -61,6 +66,10 @@ fn row_for(finding: Finding) -> Row {
       amount: exact(unit, grant.amount),
       cite: grant.bonus.cite,
     }),
+    allowances: found.excuse.map(excuse => excuse.allowances.map(at => Cited {
+      id: "spare-{at}",
+      cite: "§spare-{at}",
+    })),
   }
 }
 
@@ -86,4 +95,17 @@ test "the JSON has every finding, offer and space of the assessment" (seed: u64)
       exemption: line.exemption.map(at => "free-{at}"),
     }),
   }
+}
+
+test "a finding has what was drawn, and its allowances, only where they changed the measure" {
+  plan = with_balcony(space("home", 2, 3, 6, 14.5), 2, 1, 6, 2)
+  compact = text(assess(narrow_site(), plan, lenient)).words().list().join("")
+  expect compact.contains(
+    `"measured":2.5,"drawn":1,"limit":3,"excess":0.5,"floors":["2F"],`
+      + `"rules":[{"district":"住三","limit":"R3-front","cite":"Sample§14"}],"bonuses":[],`
+      + `"allowances":[{"id":"overhang","cite":"Sample§70"}]}`
+  )
+
+  // The other is coverage. The rear setback is named too, but the house is nearer than the balcony.
+  expect compact.count(`"drawn"`) == 2 and compact.count(`"allowances"`) == 2
 }
