@@ -5,7 +5,7 @@ import ./rules { Allowance, Limit, percent_of }
 import ./units { Amount, Unit }
 
 // The 1F floor that has an allowance's uses.
-fn arcade(allowance: Allowance, parts: [Part]) -> List<Part> {
+pub fn arcade(allowance: Allowance, parts: [Part]) -> List<Part> {
   parts.filter(part => part.level == 1 and allowance.uses.has(part.use))
 }
 

@@ -9,7 +9,7 @@ import ./older { Older, OlderPlan }
 import ./ordinance
 import ./patches { Patch }
 import ./rectangles { Position, Rectangle }
-import ./rules { District, Kind, Rules }
+import ./rules { District, Kind, Limit, Rules }
 import ./units { Amount, Coordinate, Length, Unit }
 
 pub type Corner = (Coordinate, Coordinate)
@@ -239,6 +239,15 @@ pub fn Lot.refuse_skipped_widths(self) fails Invalid {
       if kind is not :front_setback { district.refuse_skipped(kind, @widest_street) }
     }
   }
+}
+
+// The rows that hold somewhere on the lot.
+pub fn Lot.rows_in_force(self) -> List<Limit> {
+  @districts.flat_map(district => district.limits).filter(row => if row.kind is :front_setback {
+    @streets.any(street => row.fits_street(street.width))
+  } else {
+    row.fits_street(@widest_street)
+  })
 }
 
 pub fn Lot.area(self) -> Fraction { fraction.total(@lands.map(land => land.area)) }

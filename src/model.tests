@@ -688,6 +688,49 @@ pub fn bonus_effect(world: World, kind: Kind) -> (Amount, Amount)? {
   (raised.grants.sum(grant => grant.amount), raised.limit - (try town.ratio(kind, [], 0)).limit)
 }
 
+// Why an allowance did nothing, with the building's number and then its own.
+pub type Unmet = low(Int, Int) | rooftop(rise: (Int, Int)?, area: (Amount, Amount)?)
+
+pub fn unmet_allowances(world: World) -> List<(Name, Unmet)> {
+  town = Town(world)
+  cells = town.cells(world.proposal)
+  var all = List<(Name, Unmet)>()
+  for allowance in world.tables.allowances {
+    kinds = Kind.all.filter(
+      kind => town.districts().any(
+        district => town.land.any((tile, _) => town.is_in(tile, district))
+          and town.roads.any(
+            road => (kind is :front_setback or road.width == town.widest())
+              and rows(district, kind, road.width).any(row => allowance.limits.has(row.id))
+          )
+      )
+    )
+    arcade = cells.first_where(cell => cell.level == 1 and allowance.uses.has(cell.use))
+    if not kinds.is_empty()
+        and arcade is some(cell)
+        and allowance.arcade_height is some(least)
+        and cell.top < least.units {
+      all.push((allowance.id, :low(cell.top, least.units)))
+    }
+
+    if not kinds.has(:height) { continue }
+    (_, rise, area) = town.above_roof(allowance, cells) else continue
+    (most, cap) = (allowance.height?.units else 0, town.cap(allowance, cells) else area)
+    if rise <= most and area <= cap { continue }
+    all.push(
+      (
+        allowance.id,
+        :rooftop(
+          if rise > most { (rise, most) } else { none },
+          if area > cap { (area, cap) } else { none },
+        ),
+      )
+    )
+  }
+
+  all
+}
+
 // `spaces` has the counted and the exempt area of each space.
 pub data Answer { findings: List<Judged>, spaces: List<(Amount, Amount)>, offers: List<Offer> }
 

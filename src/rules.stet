@@ -199,7 +199,7 @@ pub spec fn Limit.applies(self, kind: Kind, street_width: Int) -> Bool {
     and (@street_under is none or (@street_under is some(under) and street_width < under.units))
 }
 
-fn Limit.fits_street(self, width: Amount) -> Bool {
+pub fn Limit.fits_street(self, width: Amount) -> Bool {
   @street_from.units <= width and not (@street_under is some(under) and width >= under.units)
 }
 

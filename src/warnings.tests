@@ -1,7 +1,10 @@
 import json
 import ./building { Plan, PublicSpace }
-import ./fixtures { all_r3, assess, floors, sample, sample_site, space }
-import ./model
+import ./fixtures {
+  all_r3, assess, floors, lenient, rooftop, sample, sample_site, sample_with, shop_site, shophouse,
+  space, with_stair_head,
+}
+import ./model { Unmet }
 import ./report
 import ./report_json
 import ./rules { Kind }
@@ -57,6 +60,44 @@ test "with nothing to warn of, the text has no such section, and the JSON has an
   expect listed(assessment) == []
 }
 
+test "an arcade that's too low is warned of, if its allowance has a row on the lot" {
+  expect assess(shop_site, shophouse(), lenient).warnings == []
+  expect listed(assess(shop_site, shophouse(height: 3.3), lenient)) == [
+    `The allowance "walkway" wasn't applied, since 1F is 3.3 m high, and its arcade needs 3.33 m.`,
+  ]
+  expect assess(sample_site(all_r3), shophouse(height: 3.3), lenient).warnings == []
+  expect assess(shop_site, house, lenient).warnings == []
+}
+
+test "a stair head that's too large, too high or both gets one warning, if a height row is named" {
+  (plan, reason) = each(
+    (with_stair_head(5, 6, depth: 5.001), "covers 25.005 m², where 25 m² is allowed"),
+    (with_stair_head(5, 6.001), "rises 6.001 m, where 6 m is allowed"),
+    (
+      with_stair_head(5, 7, depth: 6),
+      "rises 7 m, where 6 m is allowed, and covers 30 m², where 25 m² is allowed",
+    ),
+  )
+  expect listed(assess(sample_site(all_r3), plan, lenient)) == [
+    "The allowance \"rooftop\" wasn't applied to height, since the floor above the roof {reason}.",
+  ]
+  elsewhere = sample_with([rooftop.replace("R3-height", "R3-coverage")])
+  expect assess(sample_site(all_r3), plan, elsewhere).warnings == []
+}
+
+fn reason_for(unmet: Unmet) -> Text {
+  match unmet {
+    :low(height, least) => ", since 1F is {Unit.length.show(height)} high, and its arcade needs {Unit.length.show(least)}"
+    :rooftop(rise, area) => {
+      reasons = [
+        rise.map(((own, most)) => "rises {Unit.length.show(own)}, where {Unit.length.show(most)}"),
+        area.map(((own, most)) => "covers {Unit.area.show(own)}, where {Unit.area.show(most)}"),
+      ].filter_map(reason => "{try reason} is allowed")
+      " to height, since the floor above the roof {reasons.join(", and ")}"
+    }
+  }
+}
+
 // Returns the warnings, on which both reports and the model agree.
 fn compare_with_model(seed: i128) -> List<Text> {
   world = World(seed)
@@ -74,16 +115,23 @@ fn compare_with_model(seed: i128) -> List<Text> {
     )
   }
 
+  for (id, unmet) in model.unmet_allowances(world) {
+    expected.push("The allowance \"{id}\" wasn't applied{reason_for(unmet)}.")
+  }
+
   expect (seed, listed(assessment)) == (seed, some(expected))
   page = report.text(assessment)
   expect expected.all(warning => page.contains("\n  {warning}\n"))
   expected
 }
 
-test "there's one warning for each district that misses the lot, and each bonus that's cut short" {
+test "there's one warning for each missed district, bonus that's cut short and unmet allowance" {
   set_time_limit(120s)
   all = List.filled_by(400, seed => compare_with_model(seed)).flatten()
-  for words in ["The zone", "The overlay", "floor area limit", "coverage limit"] {
+  for words in [
+    "The zone", "The overlay", "floor area limit", "coverage limit", "arcade", "roof rises",
+    "roof covers", "and covers",
+  ] {
     expect all.any(warning => warning.contains(words))
   }
 }

@@ -133,7 +133,7 @@ pub fn check(rules: Rules, lot: Lot, proposal: Building) -> Assessment fails Inv
   Assessment {
     lot,
     verdict,
-    warnings: warnings.about(lot, found),
+    warnings: warnings.about(lot, survey.pieces, found),
     findings: found,
     ledger: survey.ledger,
     offers: survey.offers,
