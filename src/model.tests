@@ -670,6 +670,41 @@ pub fn own_ratios(world: World) -> List<Judged> {
     .map(found => judged(found, []))
 }
 
+// How far each cell of a plan breaks the height or setback that a measurement is of.
+fn Town.violations(self, found: Measurement, plan: Plan) -> Map<(Tile, Int), Int> {
+  district =
+    @districts().first_where(each => each.name == found.rules[0].district) else panic("it's cited")
+  row = district.limits.first_where(each => found.subject.source == each.id)
+    else panic("it's cited")
+  edge = found.subject.boundary.map(number => @edges[number - 1])
+  raised = @cells(plan).filter(cell => cell.level > 0 and @is_in(cell.tile, district))
+  Map.of(raised, cell => {
+    over = match edge {
+      some(line) => Int(found.limit) - line.distance_to(cell.tile, @world.step)
+      none => cell.top - Int(found.limit)
+    }
+
+    ((cell.tile, cell.base), max(over - @relief(row, cell).1, 0))
+  })
+}
+
+// Whether any floor breaks a height or a setback by more than the older floor in its place did, or
+// the whole lot's coverage counts ground in full that it didn't count so. This knows nothing of the
+// rules for protection.
+pub fn is_worse_anywhere(world: World, found: Measurement) -> Bool {
+  town = Town(world)
+  plans = [(world.site.older else return true).building, world.proposal]
+  if found.subject.kind is :coverage {
+    counted = plans.map(
+      plan => shadow(town.cells(plan)).difference(Set.of(town.takers(town.cells(plan)).keys()))
+    )
+    return not counted[0].has_all(counted[1])
+  }
+
+  all = plans.map(plan => town.violations(found, plan))
+  all[1].any((place, over) => over > (all[0].get(place) else 0))
+}
+
 // The zones and overlays that have an outline, and none of the land.
 pub fn missed(world: World) -> Set<Name> {
   town = Town(world)

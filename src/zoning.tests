@@ -5,8 +5,8 @@ import ./lot { Site }
 import ./model { Judged }
 import ./older { OlderPlan }
 import ./placement
-import ./rules { District, Kind, Limit, Table }
-import ./units { Meters, Number }
+import ./rules { Allowance, District, Kind, Limit, Table }
+import ./units { Amount, Meters, Number }
 import ./worlds { World }
 
 test "a lot that was read with another rule table is refused" {
@@ -69,6 +69,83 @@ test "an older building excuses no excess that it didn't have, at least as large
       earlier => earlier.subject == excess.subject and earlier.excess() >= excess.excess()
     )
     expect is_reported or (was_there and older.protected.has(excess.subject.kind))
+  }
+}
+
+test "protection hides no floor or ground that's worse than it was, whatever the allowances" {
+  set_time_limit(120s)
+  var checked = Set<Kind>()
+  for seed in 400..2000 {
+    world = World(seed)
+    found = findings_in(world) else continue
+    for finding in found.filter(each => each.status is :protected) {
+      subject = finding.measurement.subject
+      is_reported = found.any(
+        other => other.measurement.subject == subject
+          and other.status is :prohibited | :needs_special_permission
+      )
+
+      // New floor needs no finding for a line if its frontage has one.
+      if is_reported
+          or subject.kind is :floor_area | :use
+          or subject.district is not none
+          or subject.street is not none {
+        continue
+      }
+
+      expect (seed, subject, model.is_worse_anywhere(world, finding.measurement))
+        == (seed, subject, false)
+      if finding.measurement.excuse is not none { checked.add(subject.kind) }
+    }
+  }
+
+  expect checked.size == 5
+}
+
+// The most that one of the table's allowances could take off a measure.
+fn most_excused(allowance: Allowance, found: Measurement, covered: Amount) -> Amount {
+  kind = found.subject.kind
+  if not found.rules.any(rule => rule.limit is some(id) and allowance.limits.has(id)) { return 0 }
+  if kind is :height { return allowance.height?.units else 0 }
+  if kind.is_minimum { return allowance.depth?.units else 0 }
+  cap = allowance.cap else return covered
+  max(covered * cap.percent.units / 100_000, 1000 * cap.at_least.units)
+}
+
+test "allowances change only the measures of their rows, for the better and within their bounds" (
+  seed: u64,
+) {
+  world = with_older(World(seed), none)
+  strict = World { ..world, tables: Table { ..world.tables, allowances: [] } }.assess() catch _ {
+    return
+  }
+
+  lenient = world.assess()
+  expect lenient.ledger == strict.ledger and lenient.offers == strict.offers
+
+  // Which lines get a finding is up to the measures.
+  [before, after] = [strict.findings, lenient.findings].map(
+    all => all
+      .map(finding => finding.measurement)
+      .filter(found => found.subject.street is none)
+      .sorted_by(found => place_of(found))
+  ) else panic("there are two")
+  expect before.size == after.size
+  covered = footprint(Building(world.proposal).parts)
+  for at, found in after {
+    drawn = found.excuse?.drawn else found.measured
+    expect Measurement { ..found, measured: drawn, excuse: none, levels: before[at].levels }
+      == before[at]
+    expect found.levels.all(level => before[at].levels.has(level))
+    bounds = world.tables.allowances.map(allowance => most_excused(allowance, found, covered))
+    most = if found.subject.kind is :coverage { bounds.sum() } else { bounds.max() else 0 }
+    gain = if found.subject.kind.is_minimum {
+      found.measured - drawn
+    } else {
+      drawn - found.measured
+    }
+
+    expect 0 <= gain <= most
   }
 }
 
@@ -293,4 +370,27 @@ test "the model agrees on worlds that reach every status, and two bonuses, for e
 
   // No bonus is for either of those.
   expect with_two_bonuses.size == Kind.all.size - 2
+}
+
+test "the model agrees on worlds where allowances reach every status, for every limit they can" {
+  set_time_limit(120s)
+  var statuses = Set<(Kind, Status)>(), with_two = Set<Kind>()
+  var from_lines = Set<Status>(), in_overlays = Set<Status>()
+  for seed in 400..2500 {
+    if World(seed).tables.allowances.size < 2 { continue }
+    for finding in compare_with_model(seed) {
+      subject = finding.measurement.subject
+      excuse = finding.measurement.excuse else continue
+      statuses.add((subject.kind, finding.status))
+      if excuse.allowances.size > 1 { with_two.add(subject.kind) }
+      if subject.street is not none { from_lines.add(finding.status) }
+      if subject.district is not none { in_overlays.add(finding.status) }
+    }
+  }
+
+  expect statuses.size == 5 * Status.all.size
+  expect from_lines.size == Status.all.size and in_overlays.size == Status.all.size
+
+  // All the floor that's excused from a height takes the same roof.
+  expect with_two.size == 4 and not with_two.has(:height)
 }
