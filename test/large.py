@@ -1,12 +1,12 @@
 #!/usr/bin/env python3
 """Runs the built program on a tower much larger than a resident would draw, on a ragged, slanted
-lot, and checks its totals against sums that are worked out here."""
+lot, and checks its totals against sums that are worked out here. Then it does so with allowances."""
 import json
 import math
 import os
 import subprocess
 import time
-from decimal import Decimal
+from decimal import ROUND_DOWN, Decimal
 from pathlib import Path
 
 RULES = Path(__file__).resolve().parent.parent / "examples" / "rules.json"
@@ -38,6 +38,15 @@ def exact(number):
     return Decimal(str(number))
 
 
+def check(rules):
+    started = time.monotonic()
+    run = subprocess.run(
+        [os.environ["PROGRAM"], "--json", rules, "site.json", "proposal.json"], capture_output=True)
+    print(f"{FLOORS * ROOMS} spaces took {time.monotonic() - started:.1f} s")
+    assert run.returncode == 4, run.stderr
+    return json.loads(run.stdout, parse_float=Decimal)
+
+
 outline = ring(LOT_CORNERS, 0, 0, 60, 0.7)
 proposal = tower(FLOORS)
 site = {
@@ -51,12 +60,7 @@ site = {
 Path("site.json").write_text(json.dumps(site))
 Path("proposal.json").write_text(json.dumps(proposal))
 
-started = time.monotonic()
-run = subprocess.run(
-    [os.environ["PROGRAM"], "--json", RULES, "site.json", "proposal.json"], capture_output=True)
-print(f"{FLOORS * ROOMS} spaces took {time.monotonic() - started:.1f} s")
-assert run.returncode == 4, run.stderr
-report = json.loads(run.stdout, parse_float=Decimal)
+report = check(RULES)
 
 drawn = sum(exact(space["width"]) * exact(space["depth"])
             for floor in proposal["floors"] for space in floor["spaces"])
@@ -77,3 +81,35 @@ assert 0 <= lost < len(report["land"]) * Decimal("0.000001"), lost
 heights = {(finding["scope"], finding["status"], finding["measured"])
            for finding in report["findings"] if finding["kind"] == "height"}
 assert heights == {("kept", "protected", 400), ("new", "prohibited", 404)}, heights
+
+# Half of a balcony on 1F becomes an arcade, two are walled in on 2F, and the top floor becomes stairs.
+rules = json.loads(RULES.read_text())
+rules["uses"].append("arcade")
+rows = [row["id"] for district in rules["zones"] + rules["overlays"] for row in district["limits"]
+        if row["kind"] != "floor_area"]
+terms = {"cite": "§", "limits": rows, "depth": 1.5, "height": 4}
+rules["allowances"] = [
+    {"id": "overhang", "uses": ["balcony", "stairs"], "cap": {"percent": 10}, **terms},
+    {"id": "walkway", "uses": ["arcade"], "arcade_height": 4, **terms},
+    {"id": "rooftop", "uses": ["stairs"], **terms}]
+proposal["floors"][0]["spaces"][0].update(use="arcade", width=5)
+for room in 5, 10:
+    proposal["floors"][1]["spaces"][room]["use"] = "home"
+for space in proposal["floors"][-1]["spaces"]:
+    space["use"] = "stairs"
+Path("rules.json").write_text(json.dumps(rules))
+Path("proposal.json").write_text(json.dumps(proposal))
+findings = check("rules.json")["findings"]
+
+heights = {(finding["scope"], finding["measured"], finding.get("drawn"))
+           for finding in findings if finding["kind"] == "height"}
+assert heights == {("kept", 400, None), ("new", 400, 404)}, heights
+
+# Beside the arcade, 2F covers the ground that 1F doesn't. The overhang's cap runs out, and is a tenth
+# of the 32 rooms, the arcade and the two balconies that are walled in.
+ground_floor, next_up = Decimal(100), Decimal("9.987") * Decimal("9.993")
+arcade, beside = Decimal(50), Decimal("4.987") * Decimal("9.993")
+covered = 39 * ground_floor + arcade + beside
+cap = ((32 * ground_floor + arcade + 2 * next_up) / 10).quantize(Decimal("0.000001"), ROUND_DOWN)
+[coverage] = [finding for finding in findings if finding["kind"] == "coverage"]
+assert (coverage["drawn"], coverage["measured"]) == (covered, covered - cap - arcade), coverage
