@@ -1,7 +1,7 @@
 // A building: a stack of floors, each made of rectangles with a use.
 import json { Json }
 import ./input { Invalid, Name }
-import ./rectangles { Rectangle, covered_area, find_overlap }
+import ./rectangles { Rectangle, covered_area, find_overlap, times_covered }
 import ./rules { Rules }
 import ./units { Amount, Coordinate, Length }
 
@@ -176,8 +176,31 @@ pub fn Building.require_known_names(self, rules: Rules) fails Invalid {
   }
 }
 
+pub spec fn is_roofed(parts: [Part], x: Int, y: Int) -> Bool {
+  any part in parts { part.level > 0 and part.rectangle.covers(x, y) }
+}
+
+// Whether it's the area of some tiles that cover just the ground that has floor above it, once.
+pub spec fn is_footprint(area: Int, parts: [Part]) -> Bool {
+  opaque
+  any tiles: List<Rectangle> {
+    area == tiles.sum(tile => tile.area()) and every x: Int, y: Int {
+      times_covered(tiles, x, y) == if is_roofed(parts, x, y) { 1 } else { 0 }
+    }
+  }
+}
+
 // The ground that has floor above it, overhangs included.
-pub fn footprint(parts: [Part]) -> Amount { covered_area(shadows(parts)) }
+pub fn footprint(parts: [Part]) -> Amount {
+  claim is_footprint(result, parts)
+
+  all = shadows(parts)
+  prove every x: Int, y: Int {
+    is_roofed(parts, x, y) == any shadow in all { shadow.covers(x, y) }
+  }
+
+  covered_area(all)
+}
 
 pub fn shadows(parts: [Part]) -> List<Rectangle> {
   parts.filter(part => part.is_above_ground()).map(part => part.rectangle)

@@ -1,18 +1,22 @@
 // The ground that allowances take, and how much of it they leave out of coverage.
-import ./building { Part, shadows }
+import ./building { Part, is_roofed, shadows }
+import ./excuses { are_takings, is_only_under, keeps_caps, names_rows_on }
 import ./findings { Measurement }
 import ./fitting
-import ./fraction { Fraction }
+import ./fraction { Fraction, Scale }
 import ./lot { Land, Lot }
 import ./rectangles { Rectangle, uncovered, without_overlaps }
 import ./rules { Allowance }
 import ./units { Amount }
 
+part proofs/coverage
+
 // `land` is what lies under the rectangle, of one piece of the lot's land.
 pub data Plot { rectangle: Rectangle, land: Land }
 
 // The ground that one allowance takes. `allowance` is its position in the table.
-pub data Taking { allowance: Size, cap: Amount?, plots: List<Plot> } where not plots.is_empty()
+pub data Taking { allowance: Size, cap: Amount?, plots: List<Plot> }
+  where not plots.is_empty() and (cap else 0) >= 0
 
 // With no district, it's the whole lot that's meant.
 pub fn is_in(land: Land, district: Text?) -> Bool {
@@ -21,6 +25,14 @@ pub fn is_in(land: Land, district: Text?) -> Bool {
 }
 
 fn area_in(lands: [Land], district: Text?) -> Fraction {
+  claim every scale: Scale {
+    if scale.parts > 0 and lands.all(land => land.area.fits(scale.parts)) {
+      result.fits(scale.parts)
+        and result.parts(scale.parts)
+          == lands.filter(land => is_in(land, district)).sum(land => land.area.parts(scale.parts))
+    }
+  }
+
   fraction.total(lands.filter(land => is_in(land, district)).map(land => land.area))
 }
 
@@ -34,6 +46,8 @@ fn taken_of(land: Land, all: [Taking]) -> List<Rectangle> {
 }
 
 fn names_every_row(lot: Lot, allowance: Allowance, land: Land) -> Bool {
+  claim if result { names_rows_on(land.districts, allowance, lot) }
+
   lot.districts
     .filter(district => land.districts.has(district.name))
     .all(district => district.rows(:coverage, lot.widest_street).all(row => allowance.names(row)))
@@ -41,23 +55,59 @@ fn names_every_row(lot: Lot, allowance: Allowance, land: Land) -> Bool {
 
 // The ground where all the floor above fits the allowance at `at`.
 fn only_under(at: Size, pieces: [Part]) -> List<Rectangle> {
+  claim every rectangle in result { is_only_under(rectangle, at, pieces) }
+
   fitted = shadows(pieces.filter(piece => piece.fits.has(at)))
   others = shadows(pieces.filter(piece => not piece.fits.has(at)))
-  uncovered(without_overlaps(fitted), others)
+  tiles = without_overlaps(fitted)
+
+  // These two steps make the proof quicker.
+  prove every tile in tiles {
+    every x: Int, y: Int {
+      if tile.covers(x, y) { is_roofed(pieces, x, y) }
+    }
+  } by {
+    prove rectangles.times_covered(tiles, x, y) > 0
+  }
+
+  prove every x: Int, y: Int {
+    if is_roofed(excuses.unfitted(pieces, at), x, y) {
+      any other in others { other.covers(x, y) }
+    }
+  }
+
+  uncovered(tiles, others)
+}
+
+// The ground that the allowance at `at` can take, and the `earlier` ones haven't.
+fn plots_for(
+  lot: Lot,
+  allowance: Allowance,
+  at: Size,
+  pieces: [Part],
+  earlier: [Taking],
+) -> List<Plot> {
+  claim every plot in result {
+    names_rows_on(plot.land.districts, allowance, lot) and is_only_under(plot.rectangle, at, pieces)
+  }
+
+  lands = lot.lands.filter(land => names_every_row(lot, allowance, land))
+  if lands.is_empty() { return [] }
+  ground = only_under(at, pieces)
+  lands.flat_map(land => uncovered(ground, taken_of(land, earlier))
+    .filter_map(rectangle => Plot { rectangle, land: try land.under(rectangle) }))
 }
 
 // Ground goes to the first allowance that can take it, even if its cap is spent. `pieces` is a
 // whole building's, from `fitting.pieces`.
 pub fn takings(lot: Lot, pieces: [Part]) -> List<Taking> {
+  claim are_takings(result, lot, pieces)
+
   var all = List<Taking>()
   for at, allowance in lot.rules.tables.allowances {
-    lands = lot.lands.filter(land => names_every_row(lot, allowance, land))
-    if lands.is_empty() { continue }
-    ground = only_under(at, pieces)
-    plots = lands.flat_map(
-      land => uncovered(ground, taken_of(land, all))
-        .filter_map(rectangle => Plot { rectangle, land: try land.under(rectangle) })
-    )
+    invariant are_takings(all, lot, pieces) and every taking in all { taking.allowance < at }
+
+    plots = plots_for(lot, allowance, at, pieces, all)
     if plots.is_empty() { continue }
     all.push(Taking { allowance: at, cap: fitting.cap(allowance, at, pieces), plots })
   }
@@ -65,34 +115,64 @@ pub fn takings(lot: Lot, pieces: [Part]) -> List<Taking> {
   all
 }
 
-fn Taking.area(self, district: Text? = none) -> Fraction {
-  area_in(@plots.map(plot => plot.land), district)
-}
-
 pub fn Taking.has_room(self) -> Bool {
-  not (@cap is some(most) and Fraction(most).is_below(@area()))
+  not (@cap is some(most) and Fraction(most).is_below(area_in(@plots.map(plot => plot.land), none)))
 }
 
 // Where the cap runs out, every district has the same proportion of its taken ground left out.
 fn Taking.left_out(self, district: Text?) -> Fraction {
-  if @cap is some(most) and not @has_room() {
-    @area(district).times(Fraction(most)).over(@area())
-  } else {
-    @area(district)
-  }
+  claim if @cap is some(most) { result.top() <= most * result.bottom() }
+
+  lands = @plots.map(plot => plot.land)
+  (own, all) = (area_in(lands, district), area_in(lands, none))
+  proof part_is_no_larger(lands, district, own, all)
+  most = @cap else return own
+  if not Fraction(most).is_below(all) { return own }
+  scaled = own.times(Fraction(most))
+  share = scaled.over(all)
+  proof share_is_no_larger(own, all, most, scaled, share)
+  share
 }
 
 // Leaves taken ground out of a measurement. `covered` is its measure before that was rounded up.
 pub fn excuse(take found: Measurement, covered: Fraction, all: [Taking]) -> Measurement {
+  claim Measurement { ..result, measured: (old found).measured, excuse: (old found).excuse }
+    == old found
+  claim if (old found).excuse is none { result.drawn() == (old found).measured }
+  claim if (old found).excuse is none and covered.rounds_up_to((old found).measured) {
+    keeps_caps(result, all)
+  }
+
   district = copy found.subject.district
   here = all.filter(taking => taking.plots.any(plot => is_in(plot.land, district)))
-  left_out = fraction.total(here.map(taking => taking.left_out(district)))
-  found.excused(covered.minus(left_out).ceil(), here.map(taking => taking.allowance))
+  var counted = copy covered
+  for at, taking in here {
+    invariant at > 0 or counted == covered
+    invariant if covered.rounds_up_to(found.measured) and here.all(each => each.cap is not none) {
+      (found.measured - 1 - here[..at].sum(each => each.cap else 0)) * counted.bottom()
+        < counted.top()
+    }
+
+    left_out = taking.left_out(district)
+    rest = counted.minus(left_out)
+    proof stays_above(
+      counted,
+      found.measured - 1 - here[..at].sum(each => each.cap else 0),
+      left_out,
+      taking.cap else 0,
+      rest,
+    )
+    counted = rest
+  }
+
+  found.excused(counted.ceil(), here.map(taking => taking.allowance))
 }
 
 // Whether these takings have all of a rectangle's ground that's in a district. With no district,
 // that's all of the rectangle, even what's off the lot.
 pub fn is_taken(lot: Lot, all: [Taking], rectangle: Rectangle, district: Text?) -> Bool {
+  claim if all.is_empty() { not result }
+
   taken = all.flat_map(taking => taking.plots.filter_map(plot => plot.land.under(rectangle)))
   if taken.is_empty() { return false }
   whole = if district is none {

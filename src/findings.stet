@@ -42,6 +42,8 @@ pub data Measurement {
   excuse: Excuse? = none,
 }
 
+pub spec fn Measurement.drawn(self) -> Int { @excuse?.drawn else @measured }
+
 // Replaces the measure that was drawn with the one after some allowances.
 pub fn Measurement.excused(
   take self,

@@ -25,6 +25,10 @@ pub spec fn Fraction.rounds_down_to(self, whole: Int) -> Bool {
   whole * @bottom() <= @top() < (whole + 1) * @bottom()
 }
 
+pub spec fn Fraction.rounds_up_to(self, whole: Int) -> Bool {
+  (whole - 1) * @bottom() < @top() <= whole * @bottom()
+}
+
 // Proofs add fractions up by counting each in parts of `1 / scale`, for a scale that they all fit.
 // In this record, a scale isn't limited to 64 bits.
 pub spec data Scale { parts: Int }
@@ -138,7 +142,7 @@ pub fn Fraction.floor(self) -> i128 {
 }
 
 pub fn Fraction.ceil(self) -> i128 {
-  claim (result - 1) * @bottom() < @top() <= result * @bottom()
+  claim @rounds_up_to(result)
 
   -narrowed(quotient(@numerator.neg(), @denominator))
 }

@@ -2,6 +2,7 @@
 import json { Json }
 import ./boundaries { Boundary, Street }
 import ./building { Building }
+import ./excuses
 import ./fraction { Fraction }
 import ./geometry { Outline, Point, segments_through }
 import ./input { Invalid, Name }
@@ -45,6 +46,10 @@ fn Land.new(take districts: List<Text>, take pieces: List<Patch>) -> Land {
 
 // What lies under a rectangle, if any of it does.
 pub fn Land.under(self, rectangle: Rectangle) -> Land? {
+  claim if result is some(piece) {
+    not piece.patches.is_empty() and piece.districts == @districts
+  }
+
   pieces = @patches.filter_map(patch => patch.under(rectangle))
   if pieces.is_empty() { none } else { Land(@districts, pieces) }
 }
@@ -193,6 +198,7 @@ pub fn Lot.new(rules: Rules, site: Site) -> Lot fails Invalid {
       some(plan) => result.older is some(older)
         and older.protected == plan.protected
         and older.building == Building(plan.building)
+        and excuses.are_pieces_of(older.pieces, rules.tables.allowances, older.building.parts)
       none => result.older is none
     }
   }

@@ -2,6 +2,7 @@
 // built, and it mustn't share code with placement.stet, which it judges.
 import ./bonuses { Offer, relief }
 import ./boundaries { Boundary, Street }
+import ./excuses
 import ./findings { Leeway, Measurement, breaks }
 import ./lot { Lot, has_land_in }
 import ./building { Part }
@@ -169,6 +170,14 @@ pub spec fn Duty.falls_on(self, lot: Lot, part: Part) -> Bool {
     and @is_for(lot, part)
 }
 
+// A height has to reach a part's top, or else one of its roofs whose allowance names the row.
+pub spec fn reaches_top(found: Measurement, lot: Lot, row: Limit, part: Part) -> Bool {
+  found.drawn() >= part.top
+    and (found.measured >= part.top or any roof in part.roofs {
+      excuses.names(lot, roof.allowance, row.id) and found.measured >= roof.top
+    })
+}
+
 // A height has to reach the part's top, and a use has to have some area. How much area, and how far
 // a part is from a boundary, aren't claimed.
 pub spec fn Duty.is_checked_by(
@@ -180,7 +189,7 @@ pub spec fn Duty.is_checked_by(
 ) -> Bool {
   found.subject.kind == @kind() and match self {
     :length(district, row, boundary) => is_by_row(found, lot, offers, district, row, boundary)
-      and (boundary is not none or found.measured >= part.top)
+      and (boundary is not none or reaches_top(found, lot, row, part))
     :use(district, rule) => is_by_use_rule(found, district.name, rule)
       and found.subject.use is some(use)
       and use == part.use

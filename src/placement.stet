@@ -3,22 +3,23 @@
 import ./bonuses { Grant, Offer }
 import ./boundaries { Boundary, Street, survey_tolerance }
 import ./building { Part }
+import ./excuses { keeps_lengths }
 import ./findings { Citation, Leeway, Measurement, Subject, excess }
-import ./fitting { best_depth, best_roof }
+import ./fitting { Depth, best_depth, best_roof }
 import ./fraction { Fraction }
 import ./geometry { Bounds, Segment }
 import ./input { Name }
 import ./lot { Land, Lot, has_land_in }
 import ./ordinance {
   Duty, governs, has_lines, is_by_district, is_by_row, is_by_table, is_by_use_rule, is_from_line,
-  kind_for, street_for,
+  kind_for, reaches_top, street_for,
 }
 import ./patches { Patch }
 import ./rules { District, Kind, Limit, UseRule }
 import ./units { Amount }
 
 // Parts that have the same rectangle, and the land under it. A tower has many parts and few stacks.
-data Stack { parts: List<Part>, ground: List<Land> } where not parts.is_empty()
+data Stack { parts: List<Part>, ground: List<Land> }
 
 spec fn has_patches(stacks: [Stack]) -> Bool {
   every stack in stacks {
@@ -154,13 +155,20 @@ fn Bound.measurement(self, subject: Subject, measured: Amount, breaking: [Part])
 
 // Where a part is measured as ending, for a height row.
 fn top_for(lot: Lot, row: Limit, part: Part) -> Amount {
+  claim result == part.top or any roof in part.roofs {
+    excuses.names(lot, roof.allowance, row.id) and result == roof.top
+  }
+
   best_roof(lot.rules.tables.allowances, row, part)?.top else part.top
 }
 
 fn height(lot: Lot, stacks: [Stack], bound: Bound) -> Measurement? {
   claim if result is some(found) { bound.judges(found, bound.subject()) }
+  claim if result is some(found) and bound.row.kind is :height { keeps_lengths(found, lot) }
   claim every part: Part {
-    if is_among(stacks, part) { result is some(found) and found.measured >= part.top }
+    if is_among(stacks, part) {
+      result is some(found) and reaches_top(found, lot, bound.row, part)
+    }
   }
 
   parts = stacks.flat_map(stack => stack.parts)
@@ -213,6 +221,27 @@ fn extent(stacks: [Stack]) -> Bounds? {
   all
 }
 
+fn depth_for(depths: [Depth], part: Part) -> Amount { best_depth(depths, part)?.amount else 0 }
+
+fn least_depth(depths: [Depth], parts: [Part]) -> Amount {
+  claim any part in parts { result == depth_for(depths, part) }
+
+  parts.map(part => depth_for(depths, part)).min() else panic("a stack has a part")
+}
+
+// Whether a distance is as drawn, or further by at most the depth that one of the parts takes.
+spec fn is_moved_by_one(
+  drawn: Amount?,
+  nearest: Amount?,
+  depths: [Depth],
+  stacks: [Stack],
+) -> Bool {
+  some(before) = drawn else return nearest is none
+  nearest is some(after) and before <= after and any stack in stacks {
+    any part in stack.parts { after <= before + depth_for(depths, part) }
+  }
+}
+
 // Exact distances are slow, and a street's line may run on for kilometers. So this skips the
 // segments and the patches that can neither be the nearest nor break the limit.
 fn setback(
@@ -223,6 +252,10 @@ fn setback(
   bound: Bound,
 ) -> Measurement? {
   claim if result is some(found) { bound.judges(found, subject) }
+  claim if result is some(found) and subject.kind.is_setback() and subject.source == bound.row.id {
+    keeps_lengths(found, lot)
+  }
+
   claim every part: Part {
     if has_patches(stacks) and is_among(stacks, part) and line.size > 0 { result is not none }
   }
@@ -234,17 +267,21 @@ fn setback(
   box = if line.size > 1 { extent(stacks) } else { none }  // One segment has nothing to skip.
   gaps = line.map(segment => (box?.least_distance(segment.bounds()) else 0, segment))
   for (gap, segment) in gaps.sorted_by(pair => pair.0) {
+    invariant is_moved_by_one(drawn, nearest, depths, stacks)
+
     if nearest is some(known) and gap >= max(known, bound.limit) { break }
     for tried, candidate in candidates_for(stacks, segment) {
       invariant tried == 0 or nearest is not none
+      invariant is_moved_by_one(drawn, nearest, depths, stacks)
 
       if nearest is some(known) and candidate.at_least >= max(known, bound.limit) { break }
       distance = candidate.patch.distance_to(segment)
+      parts = stacks[candidate.stack].parts
+      measured = distance + least_depth(depths, parts)
       drawn = min(drawn else distance, distance)
-      for part in stacks[candidate.stack].parts {
-        measured = distance + (best_depth(depths, part)?.amount else 0)
-        nearest = min(nearest else measured, measured)
-        if measured < bound.limit { breaking.push(part) }
+      nearest = min(nearest else measured, measured)
+      if measured < bound.limit {
+        breaking.append(parts.filter(part => distance + depth_for(depths, part) < bound.limit))
       }
     }
   }
@@ -298,7 +335,7 @@ spec fn are_added(
 
 fn restricted_uses(stacks: [Stack], district: Text, rule: UseRule) -> List<Measurement> {
   claim every found in result {
-    found.scope is :whole and is_by_use_rule(found, district, rule)
+    found.scope is :whole and found.excuse is none and is_by_use_rule(found, district, rule)
   }
 
   claim every part: Part {
@@ -339,7 +376,7 @@ fn restricted_uses(stacks: [Stack], district: Text, rule: UseRule) -> List<Measu
 
 fn beyond_lot_line(stacks: [Stack]) -> Measurement {
   claim result.subject.kind is :lot_line and result.scope is :whole
-  claim result.limit == 0 and result.leeway is :nothing
+  claim result.limit == 0 and result.leeway is :nothing and result.excuse is none
 
   var area = Fraction(0), breaking = List<Part>()
   for stack in stacks {
@@ -360,6 +397,7 @@ fn beyond_lot_line(stacks: [Stack]) -> Measurement {
 }
 
 fn heights(lot: Lot, district: District, offers: [Offer], raised: [Stack]) -> List<Measurement> {
+  claim every found in result { keeps_lengths(found, lot) }
   claim every found in result {
     found.scope is :whole
       and any row in district.limits { is_by_row(found, lot, offers, district, row, none) }
@@ -368,7 +406,7 @@ fn heights(lot: Lot, district: District, offers: [Offer], raised: [Stack]) -> Li
   claim every part: Part, row: Limit {
     if is_among(raised, part) and district.limits.has(row) and governs(lot, district, row, none) {
       any found in result {
-        is_by_row(found, lot, offers, district, row, none) and found.measured >= part.top
+        is_by_row(found, lot, offers, district, row, none) and reaches_top(found, lot, row, part)
       }
     }
   }
@@ -384,6 +422,7 @@ fn setbacks(
   raised: [Stack],
   boundary: Boundary,
 ) -> List<Measurement> {
+  claim every found in result { keeps_lengths(found, lot) }
   claim every found in result {
     found.scope is :whole
       and any row in district.limits { is_by_row(found, lot, offers, district, row, boundary) }
@@ -410,6 +449,7 @@ fn line_setbacks(
   raised: [Stack],
   street: Street,
 ) -> List<Measurement> {
+  claim every found in result { keeps_lengths(found, lot) }
   claim every found in result {
     found.scope is :whole
       and any row in district.limits { is_from_line(found, offers, district, row, street) }
@@ -431,6 +471,7 @@ fn line_setbacks(
 }
 
 fn lines_in(lot: Lot, district: District, offers: [Offer], raised: [Stack]) -> List<Measurement> {
+  claim every found in result { keeps_lengths(found, lot) }
   claim every found in result {
     found.scope is :whole
       and found.subject.kind is :front_setback
@@ -471,6 +512,7 @@ fn is_repeated(lot: Lot, line: Measurement, to_boundaries: [Measurement]) -> Boo
 }
 
 fn measure_in(lot: Lot, district: District, offers: [Offer], stacks: [Stack]) -> List<Measurement> {
+  claim every found in result { keeps_lengths(found, lot) }
   claim every found in result {
     found.scope is :whole and is_by_district(found, lot, offers, district)
   }
@@ -512,6 +554,7 @@ fn measure_in(lot: Lot, district: District, offers: [Offer], stacks: [Stack]) ->
 // The parts have to come from `fitting.pieces`, or no allowance reaches them.
 pub fn measure(lot: Lot, offers: [Offer], parts: [Part]) -> List<Measurement> {
   claim every found in result { found.scope is :whole and is_by_table(found, lot, offers) }
+  claim every found in result { keeps_lengths(found, lot) }
 
   claim any found in result { found.subject.kind is :lot_line }
 

@@ -2,6 +2,8 @@
 import ./bonuses { Offer, caps }
 import ./boundaries { Boundary, Street }
 import ./building { Building, Part }
+import ./coverage { Taking }
+import ./excuses
 import ./findings { Measurement, Scope }
 import ./ledger { Line }
 import ./lot { Lot, has_whole_grains }
@@ -82,11 +84,12 @@ pub spec fn keeps_bonus_caps(found: Measurement, lot: Lot) -> Bool {
   }
 }
 
-// The whole lot's floor area is the ledger's counted total, and its coverage is the footprint.
+// The whole lot's floor area is the ledger's counted total, and its coverage is the footprint
+// before allowances.
 pub spec fn has_its_total(found: Measurement, lines: [Line], covered: Int) -> Bool {
   found.subject.district is not none or match found.subject.kind {
     :floor_area => found.measured == lines.sum(line => line.counted)
-    :coverage => found.measured == covered
+    :coverage => found.drawn() == covered
     else => true
   }
 }
@@ -98,12 +101,20 @@ pub spec fn has_totals(all: [Measurement]) -> Bool {
     and all.any(found => found.subject.kind is :lot_line)
 }
 
-// Whether older floor can take a part's use and still be kept, for one kind of limit.
+// Whether a part still fits each allowance that names a setback, and that the older floor fitted.
+pub spec fn still_fits(lot: Lot, earlier: Part, part: Part) -> Bool {
+  every at, allowance in lot.rules.tables.allowances {
+    if lot.rules.names_setback(allowance) and earlier.fits.has(at) { part.fits.has(at) }
+  }
+}
+
+// Whether older floor can become a part and still be kept, for one kind of limit.
 pub spec fn may_become(lot: Lot, kind: Kind, earlier: Part, part: Part) -> Bool {
   match kind {
     :use => earlier.use == part.use
     :floor_area =>
       earlier.use == part.use or ledger.first_fit(lot.rules.tables.exemptions, earlier) is none
+    :front_setback | :side_setback | :rear_setback => still_fits(lot, earlier, part)
     else => true
   }
 }
@@ -152,15 +163,40 @@ pub spec fn counts_no_new_floor(lot: Lot, older: Older, parts: [Part], district:
   }
 }
 
+pub spec fn have_room(all: [Taking], lot: Lot, parts: [Part]) -> Bool {
+  every taking in all {
+    excuses.is_taking(taking, lot, parts) and taking.has_room() returns _ and taking.has_room()
+  }
+}
+
+// Whether a rectangle's ground in a district is found to be taken by allowances whose caps have
+// room.
+pub spec fn is_left_out(lot: Lot, parts: [Part], rectangle: Rectangle, district: Text?) -> Bool {
+  opaque
+  any all: List<Taking> {
+    not all.is_empty()
+      and have_room(all, lot, parts)
+      and coverage.is_taken(lot, all, rectangle, district) returns _
+      and coverage.is_taken(lot, all, rectangle, district)
+  }
+}
+
+pub spec fn adds_no_ground(lot: Lot, parts: [Part], rectangle: Rectangle, district: Text?) -> Bool {
+  is_clear_of(lot, rectangle, district) or is_left_out(lot, parts, rectangle, district)
+}
+
 // Wherever there's floor above the district's ground, some floor above that ground is the older
-// building's.
+// building's, or allowances leave the ground out.
 pub spec fn covers_no_new_ground(lot: Lot, older: Older, parts: [Part], district: Text?) -> Bool {
   every part in parts {
     every x: Int, y: Int {
       if part.level > 0 and part.rectangle.covers(x, y) {
         any kept in parts {
           kept.level > 0 and kept.rectangle.covers(x, y) and older.had(kept, x, y, (_, _) => true)
-        } or any around: Rectangle { around.covers(x, y) and is_clear_of(lot, around, district) }
+        }
+          or any around: Rectangle {
+            around.covers(x, y) and adds_no_ground(lot, parts, around, district)
+          }
       }
     }
   }

@@ -4,6 +4,7 @@
 import ./bonuses { Offer }
 import ./building { shadows }
 import ./coverage { Taking }
+import ./excuses { keeps_allowances }
 import ./findings { Citation, Measurement, Subject }
 import ./fraction { Fraction }
 import ./ledger { Line }
@@ -60,7 +61,7 @@ fn quota(
   row: Limit,
   measured: Amount,
 ) -> Measurement {
-  claim result.scope is :whole
+  claim result.scope is :whole and result.measured == measured and result.excuse is none
   claim is_quota(result, lot, offers, district, row)
 
   base = ratios.area_at(lot, district, row.value)
@@ -86,6 +87,7 @@ fn quotas_in(
   takings: [Taking],
 ) -> List<Measurement> {
   proved require kind is :floor_area | :coverage
+  claim every found in result { keeps_allowances(found, lot, takings) }
   claim if lot.districts.has(district) and has_quota(lot, district, kind) {
     every found in result { found.scope is :whole and is_a_quota(found, lot, offers) }
   }
@@ -112,6 +114,7 @@ fn measure_kind(
 ) -> List<Measurement> {
   proved require kind is :floor_area | :coverage
   claim every found in result { found.scope is :whole and is_a_quota(found, lot, offers) }
+  claim every found in result { keeps_allowances(found, lot, takings) }
   claim every district: District, row: Limit {
     if row.kind == kind and needs_quota(lot, district, row) {
       any found in result { is_about(found, district, row) }
@@ -140,6 +143,7 @@ fn measure_kind(
 pub fn measure(lot: Lot, offers: [Offer], lines: [Line], takings: [Taking]) -> List<Measurement> {
   claim every found in result { found.scope is :whole and is_a_quota(found, lot, offers) }
   claim has_quotas(result, lot)
+  claim every found in result { keeps_allowances(found, lot, takings) }
 
   measure_kind(lot, offers, lines, takings, :floor_area)
     + measure_kind(lot, offers, lines, takings, :coverage)

@@ -140,20 +140,44 @@ fn Rectangle.outside(self, masks: [Rectangle]) -> List<Rectangle> {
     }
   }
 
+  claim every x: Int, y: Int {
+    times_covered(result, x, y)
+      == if @covers(x, y) and times_covered(masks, x, y) == 0 { 1 } else { 0 }
+  }
+
   @split(masks).outside
 }
 
 // Pieces that cover the same ground as the rectangles, once.
 pub fn without_overlaps(rectangles: [Rectangle]) -> List<Rectangle> {
+  claim every x: Int, y: Int {
+    times_covered(result, x, y)
+      == if any rectangle in rectangles { rectangle.covers(x, y) } { 1 } else { 0 }
+  }
+
   // The floors of a tower repeat the same few rectangles.
   distinct = Set.of(rectangles).keys()
   var pieces = List<Rectangle>()
-  for at, rectangle in distinct { pieces.append(rectangle.outside(distinct[..at])) }
+  for at, rectangle in distinct {
+    invariant every x: Int, y: Int {
+      times_covered(pieces, x, y) == min(times_covered(distinct[..at], x, y), 1)
+    }
+
+    pieces.append(rectangle.outside(distinct[..at]))
+  }
+
   pieces
 }
 
 // The area that the rectangles cover, with overlaps counted once.
 pub fn covered_area(rectangles: [Rectangle]) -> Amount {
+  claim any tiles: List<Rectangle> {
+    result == tiles.sum(tile => tile.area()) and every x: Int, y: Int {
+      times_covered(tiles, x, y)
+        == if any rectangle in rectangles { rectangle.covers(x, y) } { 1 } else { 0 }
+    }
+  }
+
   without_overlaps(rectangles).sum(piece => piece.area())
 }
 
@@ -163,6 +187,15 @@ pub fn uncovered(rectangles: [Rectangle], masks: [Rectangle]) -> List<Rectangle>
     every x: Int, y: Int {
       if rectangle.covers(x, y) {
         any mask in masks { mask.covers(x, y) } or any piece in result { piece.covers(x, y) }
+      }
+    }
+  }
+
+  claim every piece in result {
+    every x: Int, y: Int {
+      if piece.covers(x, y) {
+        any rectangle in rectangles { rectangle.covers(x, y) }
+          and not any mask in masks { mask.covers(x, y) }
       }
     }
   }

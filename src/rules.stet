@@ -153,9 +153,30 @@ pub fn Rules.districts(self) -> List<District> { @tables.zones + @tables.overlay
 
 fn Rules.limits(self) -> List<Limit> { @districts().flat_map(district => district.limits) }
 
-// Whether an allowance names a setback, in any of the table's districts.
-pub fn Rules.excuses_setback(self, allowance: Allowance) -> Bool {
-  @limits().any(row => row.kind.is_setback() and allowance.names(row))
+pub spec fn Rules.names_setback(self, allowance: Allowance) -> Bool {
+  any district in @tables.zones + @tables.overlays {
+    any row in district.limits {
+      row.kind is :front_setback | :side_setback | :rear_setback and allowance.limits.has(row.id)
+    }
+  }
+}
+
+// The positions of the allowances that name a setback, in any of the table's districts.
+pub fn Rules.setback_allowances(self) -> List<Size> {
+  claim every at in result { at < @tables.allowances.size }
+  claim every at, allowance in @tables.allowances { result.has(at) == @names_setback(allowance) }
+
+  setbacks = @limits().filter(row => row.kind.is_setback())
+  var all = List<Size>()
+  for at, allowance in @tables.allowances {
+    invariant every each in all { each < at }
+    invariant every done in 0..at { all.has(done) == @names_setback(@tables.allowances[done]) }
+
+    prove setbacks.any(row => allowance.names(row)) == @names_setback(allowance)
+    if setbacks.any(row => allowance.names(row)) { all.push(at) }
+  }
+
+  all
 }
 
 pub fn Rules.require_uses(self, names: [Name]) fails Invalid {

@@ -2,6 +2,7 @@
 import ./bonuses { Offer }
 import ./building { Building, Part, footprint, shadows }
 import ./coverage { Taking }
+import ./excuses { are_pieces_of, are_takings, keeps_allowances }
 import ./findings { Finding, Measurement, judge }
 import ./fitting
 import ./fraction { Fraction }
@@ -35,13 +36,16 @@ pub data Survey {
 // `covered` is the building's footprint.
 pub spec fn Survey.are_sound(self, all: [Measurement], lot: Lot, covered: Int) -> Bool {
   every found in all {
-    has_its_limit(found, lot, @offers) and has_its_total(found, @ledger, covered)
+    has_its_limit(found, lot, @offers)
+      and has_its_total(found, @ledger, covered)
+      and keeps_allowances(found, lot, @takings)
   }
 }
 
 // Whether it measures all of its pieces, with none marked as kept.
 pub spec fn Survey.is_whole(self, lot: Lot) -> Bool {
   @base == pooling.pooled(lot, :floor_area, false)
+    and are_takings(@takings, lot, @pieces)
     and @measurements.all(found => found.scope is :whole)
     and every kind: Kind {
       kind is :floor_area | :coverage
@@ -58,6 +62,10 @@ pub spec fn Survey.is_whole(self, lot: Lot) -> Bool {
 
 pub fn Survey.new(lot: Lot, building: Building) -> Survey fails Invalid {
   claim if succeeds { result.is_whole(lot) }
+  claim if succeeds {
+    are_pieces_of(result.pieces, lot.rules.tables.allowances, building.parts)
+  }
+
   claim if succeeds {
     bonuses.are_offers(result.offers, lot.rules.tables.bonuses, building)
   }
@@ -142,19 +150,46 @@ fn kept_unless(whole: [Measurement], is_added_to: pure fn(Text?) -> Bool) -> Lis
   })
 }
 
+// Whether new ground is in a district, and isn't all taken there by these allowances.
+fn adds_ground(lot: Lot, with_room: [Taking], addition: Rectangle, district: Text?) -> Bool {
+  claim every pieces: List<Part> {
+    if not result and promises.have_room(with_room, lot, pieces) {
+      promises.adds_no_ground(lot, pieces, addition, district)
+    }
+  }
+
+  reaches(lot, addition, district) and not coverage.is_taken(lot, with_room, addition, district)
+}
+
 // New ground ends protection, unless an allowance takes it whose cap has room for all that it
 // takes.
 fn Survey.kept_coverage(self, lot: Lot, older: Older, portions: Portions) -> List<Measurement> {
+  proved require older.is_divided(@pieces, (_, _) => true, portions)
+  claim result.map(found => Measurement { ..found, scope: :whole })
+    == of_kind(@measurements, :coverage).map(found => Measurement { ..found, scope: :whole })
+  claim if are_takings(@takings, lot, @pieces) {
+    every found in result {
+      @measurements.has(found)
+        or promises.covers_no_new_ground(lot, older, @pieces, found.subject.district)
+    }
+  }
+
   additions = new_ground(portions)
+  prove every district: Text? {
+    if every addition in additions { promises.adds_no_ground(lot, @pieces, addition, district) } {
+      promises.covers_no_new_ground(lot, older, @pieces, district)
+    }
+  } by {
+    promises.ground_was_covered(lot, older, @pieces, portions, additions, district)
+  }
+
   lapsed = coverage.lapsed(coverage.takings(lot, older.pieces), @takings, @pieces)
   with_room = @takings.filter(taking => taking.has_room())
+  prove if are_takings(@takings, lot, @pieces) { promises.have_room(with_room, lot, @pieces) }
   kept_unless(
     of_kind(@measurements, :coverage),
     district => lapsed.any(land => coverage.is_in(land, district))
-      or additions.any(
-        addition => reaches(lot, addition, district)
-          and not coverage.is_taken(lot, with_room, addition, district)
-      ),
+      or additions.any(addition => adds_ground(lot, with_room, addition, district)),
   )
 }
 
@@ -185,14 +220,48 @@ spec fn has_subjects(all: [Measurement], wanted: [Measurement]) -> Bool {
 // The floor divided into kept and new, and the two portions' measurements.
 data Shapes { portions: Portions, measurements: List<Measurement> }
 
+fn still_fits(allowances: [Size], earlier: Part, part: Part) -> Bool {
+  claim result == every at in allowances {
+    if earlier.fits.has(at) { part.fits.has(at) }
+  }
+
+  allowances.all(at => part.fits.has(at) or not earlier.fits.has(at))
+}
+
 // Older floor that stops fitting an allowance that names a setback is new for all setbacks. Or a
 // balcony that's protected in a setback could be walled in.
 fn Survey.for_setbacks(self, lot: Lot, older: Older, shapes: Shapes) -> Shapes {
-  matters = lot.rules.tables.allowances.map(allowance => lot.rules.excuses_setback(allowance))
-  portions = older.divide(
-    @pieces,
-    (earlier, part) => earlier.fits.all(at => part.fits.has(at) or not matters[at]),
-  )
+  proved require @is_apart(shapes.measurements, lot, shapes.portions)
+  claim @is_apart(result.measurements, lot, result.portions)
+  claim every kind: Kind {
+    if kind.is_setback() { divides(result.portions, lot, older, kind, @pieces) }
+  }
+
+  claim every covered: Amount {
+    if @are_sound(shapes.measurements, lot, covered) {
+      @are_sound(result.measurements, lot, covered)
+    }
+  }
+
+  for_setbacks = lot.rules.setback_allowances()
+  portions = older.divide(@pieces, (earlier, part) => still_fits(for_setbacks, earlier, part))
+
+  prove every earlier: Part, part: Part {
+    still_fits(for_setbacks, earlier, part) == promises.still_fits(lot, earlier, part)
+  }
+
+  prove every kind: Kind {
+    if kind.is_setback() { divides(portions, lot, older, kind, @pieces) }
+  } by {
+    promises.divides_by(
+      (earlier, part) => still_fits(for_setbacks, earlier, part),
+      portions,
+      lot,
+      older,
+      kind,
+      @pieces,
+    )
+  }
 
   // Measuring is slow, and usually nothing has stopped fitting.
   if portions == shapes.portions { return shapes }
@@ -211,9 +280,13 @@ fn Survey.with_scopes(
 ) -> List<Measurement> {
   proved require lot.older == older and older.is_divided(@pieces, (_, _) => true, shapes.portions)
   proved require @is_apart(shapes.measurements, lot, shapes.portions)
+  proved require @is_apart(setbacks.measurements, lot, setbacks.portions)
+  proved require not kind.is_setback() or divides(setbacks.portions, lot, older, kind, @pieces)
   claim every found in result { found.subject.kind == kind }
   claim every covered: Amount {
-    if @are_sound(@measurements, lot, covered) and @are_sound(shapes.measurements, lot, covered) {
+    if @are_sound(@measurements, lot, covered)
+        and @are_sound(shapes.measurements, lot, covered)
+        and @are_sound(setbacks.measurements, lot, covered) {
       @are_sound(result, lot, covered)
     }
   }

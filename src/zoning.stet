@@ -1,6 +1,8 @@
 // The library's front door. Read a `Rules`, a `Lot` and a `Building`, and then call `check`.
 import ./bonuses { Offer }
-import ./building { Building, footprint, total_area }
+import ./building { Building, Part, footprint, total_area }
+import ./coverage { Taking }
+import ./excuses
 import ./findings { Finding, Measurement }
 import ./input { Invalid }
 import ./ledger { Line }
@@ -23,6 +25,9 @@ pub type Assessment {
   pub readonly findings: List<Finding>,
   pub readonly ledger: List<Line>,
   pub readonly offers: List<Offer>,
+  // The proposal's floor, marked with the allowances that it fits.
+  pub readonly pieces: List<Part>,
+  pub readonly takings: List<Taking>,
 }
 
 spec fn Assessment.measurements(self) -> [Measurement] {
@@ -69,14 +74,33 @@ pub fn check(rules: Rules, lot: Lot, proposal: Building) -> Assessment fails Inv
     every finding in result.findings { keeps_bonus_caps(finding.measurement, lot) }
   }
 
+  // The pieces are just the proposal's floor. Only what fits an allowance is marked with it,
+  // lowered to its roof, or has its ground taken.
+  claim if succeeds {
+    excuses.are_pieces_of(result.pieces, rules.tables.allowances, proposal.parts)
+      and excuses.are_takings(result.takings, lot, result.pieces)
+  }
+
+  // An allowance changes only the rows that it names, by no more than its depth or its cap.
+  claim if succeeds {
+    every finding in result.findings {
+      excuses.keeps_allowances(finding.measurement, lot, result.takings)
+    }
+  }
+
+  // So a table without allowances has everything measured as it's drawn.
+  claim if succeeds and rules.tables.allowances.is_empty() {
+    every finding in result.findings { finding.measurement.excuse is none }
+  }
+
   // Floor that's marked as kept, which is all that can be protected, was the older building's.
   claim if succeeds {
-    marks_only_older_floor(result.measurements(), lot, result.offers, proposal.parts)
+    marks_only_older_floor(result.measurements(), lot, result.offers, result.pieces)
   }
 
   // So protection shelters no new floor, and no rule is skipped for any of the floor.
   claim if succeeds {
-    skips_no_rule(result.measurements(), lot, result.offers, proposal.parts)
+    skips_no_rule(result.measurements(), lot, result.offers, result.pieces)
   }
 
   // What a finding is weighed against is a measurement of the older building.
@@ -91,9 +115,10 @@ pub fn check(rules: Rules, lot: Lot, proposal: Building) -> Assessment fails Inv
     }
   }
 
-  // No new floor is allowed over 10 cm into a front setback, measured from the street's line.
+  // No new floor is allowed over 10 cm into a front setback, measured from the street's line and
+  // after allowances.
   claim if succeeds and result.verdict is :allowed {
-    keeps_off_streets(lot, result.offers, proposal.parts)
+    keeps_off_streets(lot, result.offers, result.pieces)
   }
 
   // An excess that no permission covers makes the whole answer "prohibited".
@@ -118,15 +143,21 @@ pub fn check(rules: Rules, lot: Lot, proposal: Building) -> Assessment fails Inv
     found.map(finding => finding.measurement),
     lot,
     survey.offers,
-    proposal.parts,
+    survey.pieces,
   )
+  prove every finding in found {
+    if rules.tables.allowances.is_empty() { finding.measurement.excuse is none }
+  } by {
+    promises.nothing_is_excused(finding.measurement, lot, survey.takings, survey.pieces)
+  }
+
   verdict = findings.verdict(found)
   proof if verdict is :allowed {
     promises.streets_are_kept_clear(
       found.map(finding => finding.measurement),
       lot,
       survey.offers,
-      proposal.parts,
+      survey.pieces,
     )
   }
 
@@ -137,5 +168,7 @@ pub fn check(rules: Rules, lot: Lot, proposal: Building) -> Assessment fails Inv
     findings: found,
     ledger: survey.ledger,
     offers: survey.offers,
+    pieces: survey.pieces,
+    takings: survey.takings,
   }
 }

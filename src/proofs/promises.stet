@@ -103,7 +103,7 @@ pub proof fn ground_was_covered(
   district: Text?,
 ) {
   require older.is_divided(parts, (_, _) => true, portions), has_new_ground(additions, portions)
-  require every addition in additions { is_clear_of(lot, addition, district) }
+  require every addition in additions { adds_no_ground(lot, parts, addition, district) }
   claim covers_no_new_ground(lot, older, parts, district)
 
   prove every part in parts {
@@ -293,5 +293,17 @@ pub proof fn streets_are_kept_clear(all: [Measurement], lot: Lot, offers: [Offer
     }
   } else {
     pieces_keep_off_streets(own, :whole, lot, offers, parts)
+  }
+}
+
+pub proof fn nothing_is_excused(found: Measurement, lot: Lot, all: [Taking], pieces: [Part]) {
+  require lot.rules.tables.allowances.is_empty()
+  require excuses.are_takings(all, lot, pieces), excuses.keeps_allowances(found, lot, all)
+  claim found.excuse is none
+
+  prove all.is_empty() or excuses.is_taking(all[0], lot, pieces)
+  prove all.is_empty()
+  prove if found.excuse is some(excuse) and excuse.allowances.first() is some(at) {
+    not excuses.names(lot, at, found.subject.source)
   }
 }
