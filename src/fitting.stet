@@ -72,12 +72,7 @@ fn mark_all(before: [Part], allowances: [Allowance], at: Size, parts: [Part]) ->
       every each in all { is_marked(each, allowances, at + 1, parts) }
     }
 
-    own = mark(piece, at, allowances[at], ground)
-    prove every each in own {
-      if is_marked(piece, allowances, at, parts) { is_marked(each, allowances, at + 1, parts) }
-    }
-
-    all.append(own)
+    all.append(mark(piece, at, allowances[at], ground))
   }
 
   all
@@ -89,12 +84,7 @@ fn cut(allowances: [Allowance], parts: [Part]) -> List<Part> {
   claim every piece in result { is_marked(piece, allowances, allowances.size, parts) }
 
   var all = parts.map(part => Part { ..part, fits: [] })
-  for at in 0..allowances.size {
-    invariant is_same_floor(all, parts)
-    invariant every piece in all { is_marked(piece, allowances, at, parts) }
-
-    all = mark_all(all, allowances, at, parts)
-  }
+  for at in 0..allowances.size { all = mark_all(all, allowances, at, parts) }
 
   all
 }
@@ -152,8 +142,6 @@ fn roofs(allowances: [Allowance], marked: [Part]) -> List<Roof> {
 
   var all = List<Roof>()
   for at, allowance in allowances {
-    invariant every roof in all { is_roof(roof, allowances, marked) }
-
     if rooftop(allowance, at, marked) is some(found)
         and not found.is_too_high()
         and not found.is_too_large() {

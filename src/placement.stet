@@ -272,7 +272,6 @@ fn setback(
     if nearest is some(known) and gap >= max(known, bound.limit) { break }
     for tried, candidate in candidates_for(stacks, segment) {
       invariant tried == 0 or nearest is not none
-      invariant is_moved_by_one(drawn, nearest, depths, stacks)
 
       if nearest is some(known) and candidate.at_least >= max(known, bound.limit) { break }
       distance = candidate.patch.distance_to(segment)
@@ -580,9 +579,7 @@ pub fn measure(lot: Lot, offers: [Offer], parts: [Part]) -> List<Measurement> {
       }
     }
   } by {
-    prove has_land_in(lot.lands, duty.district())
     prove lot.districts.has(duty.district())
-    prove stands_in(stacks, part, duty.district())
     prove any found in measure_in(lot, duty.district(), offers, stacks) {
       duty.is_checked_by(found, lot, offers, part)
     }
@@ -629,11 +626,11 @@ pub fn measure_to_lines(lot: Lot, offers: [Offer], parts: [Part]) -> List<Measur
       }
     }
   } by {
-    // The district's own measurements have every line, and they're all in the result.
+    // The district's own measurements have every line,
     prove stands_in(stacks, part, district)
     spec own = lines_in(lot, district, offers, above_ground(standing_in(stacks, district)))
-    prove has_lines(own, lot, offers, district)
-    prove every line in own { all.has(line) }
+    prove has_lines(own, lot, offers, district)  // since the part stands in it,
+    prove every line in own { all.has(line) }    // and they're all in the result.
   }
 
   all

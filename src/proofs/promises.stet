@@ -292,6 +292,7 @@ pub proof fn streets_are_kept_clear(all: [Measurement], lot: Lot, offers: [Offer
       pieces_keep_off_streets(own, :new, lot, offers, portions.new)
     }
   } else {
+    // With no right to keep, all of the floor is held.
     pieces_keep_off_streets(own, :whole, lot, offers, parts)
   }
 }
@@ -302,8 +303,4 @@ pub proof fn nothing_is_excused(found: Measurement, lot: Lot, all: [Taking], pie
   claim found.excuse is none
 
   prove all.is_empty() or excuses.is_taking(all[0], lot, pieces)
-  prove all.is_empty()
-  prove if found.excuse is some(excuse) and excuse.allowances.first() is some(at) {
-    not excuses.names(lot, at, found.subject.source)
-  }
 }
