@@ -230,20 +230,26 @@ fn least_depth(depths: [Depth], parts: [Part]) -> Amount {
 }
 
 // Whether a distance is as drawn, or further by at most the depth that one of the parts takes.
-spec fn is_moved_by_one(
-  drawn: Amount?,
-  nearest: Amount?,
-  depths: [Depth],
-  stacks: [Stack],
-) -> Bool {
-  some(before) = drawn else return nearest is none
-  nearest is some(after) and before <= after and any stack in stacks {
-    any part in stack.parts { after <= before + depth_for(depths, part) }
+spec fn is_moved_by_one(nearest: Nearest?, depths: [Depth], stacks: [Stack]) -> Bool {
+  some(known) = nearest else return true
+  known.drawn <= known.measured and any stack in stacks {
+    any part in stack.parts { known.measured <= known.drawn + depth_for(depths, part) }
   }
 }
 
+// The least distances so far, as drawn and after allowances.
+data Nearest { drawn: Amount, measured: Amount }
+
+// Whether floor that's at least this far away, and takes at least this depth, can neither be the
+// nearest nor break the limit.
+fn is_too_far(at_least: Amount, depth: Amount, nearest: Nearest?, limit: Amount) -> Bool {
+  nearest is some(known)
+    and at_least >= known.drawn
+    and at_least + depth >= max(known.measured, limit)
+}
+
 // Exact distances are slow, and a street's line may run on for kilometers. So this skips the
-// segments and the patches that can neither be the nearest nor break the limit.
+// segments and the patches that are too far to matter.
 fn setback(
   lot: Lot,
   stacks: [Stack],
@@ -261,35 +267,42 @@ fn setback(
   }
 
   depths = fitting.depths(lot.rules.tables.allowances, bound.row)
-  var drawn: Amount? = none
-  var nearest: Amount? = none  // After allowances, so never less than `drawn`.
+  least_depths = stacks.map(stack => least_depth(depths, stack.parts))
+  shallowest = try least_depths.min()
+  var nearest: Nearest? = none
   var breaking = List<Part>()
   box = if line.size > 1 { extent(stacks) } else { none }  // One segment has nothing to skip.
   gaps = line.map(segment => (box?.least_distance(segment.bounds()) else 0, segment))
   for (gap, segment) in gaps.sorted_by(pair => pair.0) {
-    invariant is_moved_by_one(drawn, nearest, depths, stacks)
+    invariant is_moved_by_one(nearest, depths, stacks)
 
-    if nearest is some(known) and gap >= max(known, bound.limit) { break }
+    if is_too_far(gap, shallowest, nearest, bound.limit) { break }
     for tried, candidate in candidates_for(stacks, segment) {
       invariant tried == 0 or nearest is not none
 
-      if nearest is some(known) and candidate.at_least >= max(known, bound.limit) { break }
+      depth = least_depths[candidate.stack]
+      if is_too_far(candidate.at_least, shallowest, nearest, bound.limit) { break }
+      if is_too_far(candidate.at_least, depth, nearest, bound.limit) { continue }
       distance = candidate.patch.distance_to(segment)
-      parts = stacks[candidate.stack].parts
-      measured = distance + least_depth(depths, parts)
-      drawn = min(drawn else distance, distance)
-      nearest = min(nearest else measured, measured)
+      measured = distance + depth
+      nearest = Nearest {
+        drawn: min(nearest?.drawn else distance, distance),
+        measured: min(nearest?.measured else measured, measured),
+      }
+
       if measured < bound.limit {
+        parts = stacks[candidate.stack].parts
         breaking.append(parts.filter(part => distance + depth_for(depths, part) < bound.limit))
       }
     }
   }
 
+  Nearest { drawn, measured } = try nearest
   taken = depths.filter(
     depth => stacks.any(stack => stack.parts.any(part => best_depth(depths, part) == depth))
   )
-  bound.measurement(subject, try drawn, breaking)
-    .excused(try nearest, taken.map(depth => depth.allowance).sorted())
+  bound.measurement(subject, drawn, breaking)
+    .excused(measured, taken.map(depth => depth.allowance).sorted())
 }
 
 fn setback_bounds(
