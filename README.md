@@ -1,16 +1,18 @@
 # Can This Be Built Here
 
 Tests a proposed building against a lot's zoning: split zones, overlays, setbacks, height, floor
-area, coverage, uses, public space bonuses and the rights of an older building. The answer is
-**allowed**, **needs special permission** or **prohibited**, with each excess and the rule behind it.
+area, coverage, uses, public space bonuses, allowances for arcades, balconies and stair heads, and the
+rights of an older building. The answer is **allowed**, **needs special permission** or
+**prohibited**, with each excess and the rule behind it.
 
-It's a library, with a small command. It knows only the rule table that you give it. The table in
-examples/ is made up, and isn't any city's law.
+It's a library, with a small command. It knows only the rule table that you give it. The tables in
+examples/ are made up, and aren't any city's law.
 
 ## Running it
     stet build
     tmp/main examples/rules.json examples/corner.json examples/apartments.json
     tmp/main --json examples/rules.json examples/townhouse-lot.json examples/extension.json
+    tmp/main examples/shophouse-rules.json examples/shophouse-lot.json examples/shophouse.json
 
 The first report begins like this, and goes on to the limits that are met, the floor area of each
 space, the land in each zone and the boundaries:
@@ -23,11 +25,15 @@ space, the land in each zone and the boundaries:
         Floors: 3F
         Rule: Sample §16 (R3-side)
 
-A "Warnings" section comes just after the verdict if a zone or an overlay misses the lot, or if
-bonuses raise a limit on the whole lot by less than they earned. The JSON always has `warnings`, a
-list of those sentences. Among its findings, a setback has the `boundary` that it's from, or the
-`street` whose line it's from, and a limit on one district's floor area or coverage has that
-`district`.
+A "Warnings" section comes just after the verdict if a zone or an overlay misses the lot, if bonuses
+raise a limit on the whole lot by less than they earned, or if an allowance's arcade is too low or
+its floor above the roof is too high or large. The JSON always has `warnings`, a list of those
+sentences. Among its findings, a setback has the `boundary` that it's from, or the `street` whose
+line it's from, and a limit on one district's floor area or coverage has that `district`.
+
+A finding's measure, excess and floors are after allowances. Where they changed the measure, the JSON
+adds `drawn`, the measure without them, and `allowances`, each with its `id` and `cite`. The text
+gives the same, also for limits that are met, as in examples/shophouse.txt.
 
 It exits with 0 for allowed, 3 for needs special permission, 4 for prohibited, and 2 if a file is
 refused. From a module in src/, the library is called like this:
@@ -58,6 +64,7 @@ NOTES.md has the finer rules.
 | `zones`, `overlays?` | Each has a `name`, `limits?` and `uses`, which an overlay may leave out |
 | `exemptions?` | `id`, `uses`, `cite`, `levels?` (`above_ground` or `below_ground`), and `cap?` (`{"percent_of_floor": n}` or `{"percent_of_base": n}`) |
 | `bonuses?` | `id`, `relaxes` (a limit's id), `rate` (m or m² for each m² of public space), `cap` (`{"percent": n}` of the limit, or `{"amount": n}` in m or m²), `min_area?` and `cite` |
+| `allowances?` | `id`, `cite`, `uses`, `limits` (the ids of its rows), `arcade_height?`, `depth?`, `height?` and `cap?` (`{"percent": n}`, with `at_least?` in m²) |
 
 A limit has an `id`, a `kind`, a `value` and a `cite`. The kinds are `floor_area` and `coverage`, in
 percent of the land, and `height`, `front_setback`, `side_setback` and `rear_setback`, in meters.
@@ -71,6 +78,15 @@ own coverage, beside the limits on the whole lot.
 
 A district's `uses` has a `cite`, and the lists `allowed?`, `with_permission?` and `prohibited?`. A
 use that's in none of them is prohibited if there's an `allowed` list, and allowed if there isn't.
+
+An allowance changes what's measured for the rows that it names, and never a limit. Floor above ground
+fits it by having one of its `uses`. With `arcade_height`, what fits is instead 1F floor of those
+uses, if 1F is at least that high, and all floor directly over it.
+- For a setback, floor that fits is measured as `depth` meters further away.
+- For coverage, ground is left out, up to the cap, if all the floor above it fits and the allowance
+  names every coverage row there. The cap's `percent` is of the ground that other floor covers.
+- For a height, floor above the roof is measured as ending there, if it rises at most `height` meters
+  and covers no more than the cap. The roof is the top of the highest floor that doesn't fit.
 
 ### The site
 | Field | What it holds |
@@ -117,11 +133,28 @@ measures the ledger's counted total. Which spaces get a cap that runs out is onl
 marked as kept floor, and the older building's measurement of the same thing broke its limit by at
 least as much. It's marked as kept only for a kind of limit that the site protects, and only if:
 - for a height, a setback or a use, it measures just the square millimeters that the older building
-  had, at the same height, and for a use with the same use. All other floor is judged as new.
+  had, at the same height. For a use they have the same use, and for a setback they still fit each
+  allowance that they did, if it names a setback. All other floor is judged as new.
 - for floor area, the exemptions have room for all of the new floor.
-- for coverage, all the ground that's covered is under floor that the older building had.
+- for coverage, all the ground that's covered is under floor that the older building had, or is found
+  to be taken by allowances whose caps have room. Finding that is only tested, and so is that ground
+  is new once an allowance no longer takes it.
 
 For a district's own floor area or coverage, the last two are about the floor and the ground in it.
+
+**An allowance excuses only what it should.** It's proved that each square millimeter of floor is
+marked with just the allowances that it fits, however the spaces are cut or listed, and that:
+- a height or a setback is changed only by allowances that name its row. Floor area, uses and the lot
+  line are never changed, and nor is anything under a table without allowances.
+- a setback grows by no more than one allowance's depth. That only floor which fits gets that depth
+  is only tested, as the distance is.
+- floor is measured as lower than it is only down to a roof, where all the floor above that roof fits
+  and keeps to the allowance's height and cap.
+- an allowance takes ground only where all the floor above fits and it names every coverage row, and
+  coverage leaves out no more than the caps of those that take some, if they all have one. How much
+  they take, that no ground is taken twice, and an overlay's proportion are only tested.
+
+That an allowance gives all that it should, and that floor takes the best one, are only tested.
 
 **A bonus stays within its cap and its limit.** It's proved that no finding's limit is relaxed by
 more than the caps of the bonuses that name its rows, whatever public space is offered. A height, a
@@ -139,17 +172,19 @@ has all of the lot.
 
 **New floor keeps back from the street's line.** It's proved that each district's floor is measured
 to every street's line, for each front setback row, and that the answer is "allowed" only if none of
-those measures is over 10 cm short, apart from older floor that's protected. The distance itself is
-only tested, and so are just when it gets a finding, and refusing a line that passes inside the lot.
+those measures is over 10 cm short after allowances, apart from older floor that's protected. The
+distance itself is only tested, and so are just when it gets a finding, and refusing a line that
+passes inside the lot.
 
 **No rule is skipped.** It's proved that all floor gets a finding for each height, setback and use
 that restricts it, in each district that it stands in, with that rule's limit and its ceiling for a
-permission, on the right street. A height's finding reaches the top of that floor, and a restricted
-use always has an excess. Before any bonus, the whole lot's limits on floor area and coverage are
-what the land earns at its lowest ratios, rounded down, and a ceiling is never higher than the
-table's plus the bonuses. These are only tested: the distance to a boundary, the ground that's
-covered, the area of a use or of floor outside the lot, that a height isn't overstated, the floors
-that a finding lists, and the rules that a ratio or a use cites.
+permission, on the right street. A height's finding reaches the top of that floor, or the roof of an
+allowance that names the row, and a restricted use always has an excess. Before allowances, the whole
+lot's coverage is just the ground that has floor above it. Before any bonus, the whole lot's limits
+on floor area and coverage are what the land earns at its lowest ratios, rounded down, and a ceiling
+is never higher than the table's plus the bonuses. These are only tested: the distance to a boundary,
+the area of a use or of floor outside the lot, that a height isn't overstated, the floors that a
+finding lists, and the rules that a ratio or a use cites.
 
 **The verdict.** It's proved that the answer is "allowed" just if every finding is within its limit or
 protected, and "prohibited" just if some unprotected excess is past what a special permission could
@@ -158,14 +193,14 @@ allow.
 The geometry of lots, zones and boundaries, the reading of the files, the warnings and the reports
 are only tested. src/model.tests is a plain model that counts small triangles, and every number,
 floor and rule of every finding is compared with it. The comparison is on made-up rule tables, on
-lots with notches, cut corners and up to four streets, with overlays, bonuses and older buildings.
-Its lines are square or at 45 degrees, and other slants are tested against exact sums. Streets that
-wander near a boundary or into the lot are tested against a walk along them, and a `grid` is tested
-to leave the land in the same districts.
+lots with notches, cut corners and up to four streets, with overlays, bonuses, allowances and older
+buildings. Its lines are square or at 45 degrees, and other slants are tested against exact sums.
+Streets that wander near a boundary or into the lot are tested against a walk along them, and a
+`grid` is tested to leave the land in the same districts.
 
 Adding, multiplying, dividing, comparing and rounding fractions are proved exact. It's checked at run
 time that reducing one leaves no remainder and that each piece of land has some area, and so are
 overflow and indexes.
 
 The examples take a few milliseconds. A tower of 4,040 different spaces, with an older one as large,
-on a lot with 200 corners, takes about 10 seconds.
+on a lot with 200 corners, takes about 12 seconds, or up to 20 with allowances.
