@@ -135,7 +135,7 @@ The spec is a short brief. These are the choices most likely to need a planner's
   allowance whose cap has room for all that it takes. Covered ground is new if no kept floor covers
   it, or if an allowance took it and that one no longer does.
 - For a district's own floor area or coverage, those two rules look only at that district. New floor
-  elsewhere can still make the excess grow, by using up an exemption's cap.
+  elsewhere can still make the excess grow, by using up an exemption's or an allowance's cap.
 - Giving up public space, so that a limit gets tighter, ends the protection for that limit.
 
 ### Warnings
