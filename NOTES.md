@@ -3,12 +3,11 @@
 ## Open questions about the spec
 The spec is a short brief. These are the choices most likely to need a planner's word.
 
-- **Does pulling down a balcony end protection for coverage?** Its ground was taken and no longer is.
-  Here it doesn't, since only ground that's still covered can be new ground.
-- **Which allowances does a setback's finding list?** Here it's each one that any of the finding's
-  floor took, even floor that isn't the nearest, such as a rear balcony in a front setback.
-- **Is floor above the roof judged all together?** Here it is, so one stair head that's too high
-  makes all the others count in full, in every district.
+- **Which zoning rules hold for floor that's outside the lot, but within the tolerance?** It stands on
+  no district's land. Here it's held to the heights, setbacks and uses of the land beside it, or a
+  thin wall could stand in the front setback, against rule 7, at any height and with any use.
+- **Does that floor count toward a district's own floor area or coverage?** Here it counts only
+  toward the whole lot's, as floor outside the lot always has.
 
 ## Rules that must always hold
 1. Every square meter of my floor is counted or exempted exactly once.
@@ -26,6 +25,10 @@ The spec is a short brief. These are the choices most likely to need a planner's
 9. An allowance excuses only floor that fits it, from only the rows that it names, and never beyond
    its depth, height or cap, however I cut or list my spaces.
 10. A table without allowances has all of its floor measured as it's drawn.
+11. Floor that's beyond the tolerance is always prohibited, however I cut it into spaces.
+12. The tolerance never raises a limit or a bonus.
+13. A site without a tolerance has all floor outside the lot prohibited, and is otherwise measured
+    just as if there were no such thing.
 
 ## Other rules
 ### Boundaries
@@ -52,12 +55,28 @@ The spec is a short brief. These are the choices most likely to need a planner's
 - The ground is level, and height is to the top of the highest floor that has a space there.
 - Every space above ground, even an exempt one or an overhang, counts for setbacks and coverage,
   unless an allowance excuses it. Basements don't, but they count for uses and floor area.
-- Floor outside the lot is always prohibited, and is never protected.
+- Floor outside the lot is prohibited unless it's within the tolerance, and is never protected.
 - Geometry is exact, except that a `grid` rounds each map point to the nearest millimeter. Reported
   numbers are rounded to a millimeter or a square millimeter, in a way that changes no verdict,
   except in deciding whether a street's line gets a finding.
 - A limit or a bonus that falls between millimeters is rounded to the strict side. So at a slanted
   boundary, a setback of 0.9995 m isn't met by 0.9997 m.
+
+### The tolerance
+- A site's `tolerance` is from 0 to 0.1 m, and 0 if it's left out. Any other value is refused.
+- A point of floor, above ground or below, is within it if moving at most that far along the
+  building's x axis, and at most that far along its y axis, could put it on the lot.
+- The finding for floor outside the lot measures only what's beyond the tolerance, rounded up, and
+  lists only the floors that have some. It has no `drawn`.
+- The lot's land, boundaries, limits and public space don't grow. No allowance takes ground that's
+  outside the lot, even within the tolerance.
+- Floor that's outside the lot but within the tolerance is measured apart, for the heights, setbacks
+  and uses of the land beside it. It gets a finding only where it's further over a limit than the
+  floor on the lot is. Older floor there is weighed against the older building's floor there.
+- The land beside a point is at the boundary that's straight across from it, within the tolerance:
+  along x for a boundary that's nearer to the y axis or at 45 degrees, and otherwise along y. With
+  none, as around a corner, it's at any boundary within the tolerance. Of several such places, it's
+  the first along the outline.
 
 ### Zones and exemptions
 - A lot is checked only against the rule table that it was read with. Any other table is refused.
@@ -107,13 +126,15 @@ The spec is a short brief. These are the choices most likely to need a planner's
   overlay's own finding leaves out the same proportion of its taken ground. Measures round up.
 - For height, the roof is the top of the whole building's highest floor that doesn't fit. The floor
   above it is measured as ending there, if it rises at most `height` and the ground that it covers is
-  within the cap. Otherwise, or with no such roof above ground, it all counts in full.
+  within the cap. Otherwise, or with no such roof above ground, it all counts in full. So one stair
+  head that's too high makes all the others count in full, in every district.
 - Allowances never add up. Floor takes the best for each setback or height row, and the first listed
   of two as good. Ground goes to the first listed that can take it, even if its cap is spent.
 - A row is in force on its district's land if it's for the lot's widest street, or for a front
   setback any of its streets. That holds even if nothing stands there.
 - A finding's measure, excess and floors are after allowances. Only where they changed the measure
-  do the reports give what was drawn, and each allowance that took any of its floor or ground.
+  do the reports give what was drawn, and each allowance that took any of its floor or ground. For a
+  setback, that includes floor that isn't the nearest, such as a rear balcony in a front setback.
 - A table is refused for a repeated allowance id, an unknown row or use, a floor area row, a setback
   row without `depth`, or a height row without `height`.
 
@@ -133,7 +154,8 @@ The spec is a short brief. These are the choices most likely to need a planner's
   that had an exemption and changes its use is new.
 - An excess of coverage is protected only if it doesn't grow, and all new ground is taken by an
   allowance whose cap has room for all that it takes. Covered ground is new if no kept floor covers
-  it, or if an allowance took it and that one no longer does.
+  it, or if an allowance took it and that one no longer does. Only ground that's still covered can
+  be new, so pulling down a balcony doesn't end the protection.
 - For a district's own floor area or coverage, those two rules look only at that district. New floor
   elsewhere can still make the excess grow, by using up an exemption's or an allowance's cap.
 - Giving up public space, so that a limit gets tighter, ends the protection for that limit.
@@ -146,6 +168,8 @@ The spec is a short brief. These are the choices most likely to need a planner's
 - There's one for an allowance whose arcade is too low, if any of its rows is in force on the lot,
   and one for an allowance whose floor above the roof is too high or too large, if one of its height
   rows is. Each gives the building's number and the allowance's. They're only about the proposal.
+- There's one if the proposal has floor that's outside the lot but within the tolerance. It gives the
+  tolerance and that floor's area, with all floors and basements added up, and then rounded up.
 - Warnings change no verdict or exit code.
 
 ### The library
