@@ -40,7 +40,7 @@ pub Site is Json
 // All the land that is in just these zones and overlays.
 pub data Land { districts: List<Text>, area: Fraction, patches: List<Patch> } where area.sign() > 0
 
-fn Land.new(take districts: List<Text>, take pieces: List<Patch>) -> Land {
+pub fn Land.new(take districts: List<Text>, take pieces: List<Patch>) -> Land {
   Land { districts, area: fraction.total(pieces.map(piece => piece.area())), patches: pieces }
 }
 

@@ -138,6 +138,73 @@ pub fn Patch.under(self, rectangle: Rectangle) -> Patch? {
   piece
 }
 
+// What's left of the patch around another.
+pub fn Patch.without(self, other: Patch) -> List<Patch> {
+  if @bounds.gap(other.bounds) >= 0 { return [self] }
+
+  var piece = copy self, rest = List<Patch>()
+  for at, from in other.corners {
+    sides = piece.sides(from, other.corners[other.after(at)])
+    if sides.all(side => side.sign() <= 0) { return [self] }
+    if piece.halves(sides) is some(halves) {
+      piece = halves.left
+      rest.push(halves.right)
+    }
+  }
+
+  rest
+}
+
+// What's left of the patch outside an outline.
+pub fn Patch.outside(self, outline: Outline) -> List<Patch> {
+  cut_along([self], outline).filter(piece => not piece.is_inside(outline))
+}
+
+// Part of an edge. `start` and `end` are shares of the way along it.
+pub data Stretch { edge: Segment, start: Fraction, end: Fraction } where start.is_below(end)
+
+// The part of an edge that one of the patch's own sides lies along.
+pub fn Patch.stretch_of(self, edge: Segment) -> Stretch? {
+  if @bounds.gap(edge.bounds()) > 0 { return none }
+  from = edge.from.spot()
+  direction = edge.to.spot().minus(from)
+  var shares = @corners
+    .map(corner => corner.minus(from))
+    .filter(offset => direction.cross(offset).sign() == 0)
+    .map(offset => direction.dot(offset).over(direction.dot(direction)))
+  shares.sort_with((a, b) => a.is_below(b))
+  (first, last) = (try shares.first(), try shares.last())
+  start = if first.sign() < 0 { Fraction(0) } else { first }
+  end = if last.is_below(Fraction(1)) { last } else { Fraction(1) }
+  if start.is_below(end) { Stretch { edge, start, end } } else { none }
+}
+
+// From a margin below the lower of two numbers to as far above the higher.
+fn span(a: Fraction, b: Fraction, margin: Amount) -> (Fraction, Fraction) {
+  (low, high) = if a.is_below(b) { (a, b) } else { (b, a) }
+  (low.minus(Fraction(margin)), high.plus(Fraction(margin)))
+}
+
+// The ground that the stretch passes over, if it's moved by up to `across` along x and up to
+// `along` along y. That's the box around it, less the two corners that are too far from its line.
+pub fn Stretch.swept(self, across: Amount, along: Amount) -> Patch {
+  (from, to) = (@edge.from.spot(), @edge.to.spot())
+  reach = across * (@edge.to.y - @edge.from.y).abs() + along * (@edge.to.x - @edge.from.x).abs()
+  if reach <= 0 { panic("a stretch is moved off its own line") }
+
+  (start, end) = (from.toward(to, @start), from.toward(to, @end))
+  ((left, right), (front, back)) = (span(start.x, end.x, across), span(start.y, end.y, along))
+  var piece = Patch(
+    [(left, front), (right, front), (right, back), (left, back)].map(((x, y)) => Spot { x, y })
+  )
+  for (one, other) in [(from, to), (to, from)] {
+    sides = piece.sides(one, other).map(side => side.plus(Fraction(reach)))
+    if piece.halves(sides) is some(halves) { piece = halves.left }
+  }
+
+  piece
+}
+
 // The distance to a segment, rounded down.
 pub fn Patch.distance_to(self, segment: Segment) -> Amount {
   if @cut_by(segment) is not none { return 0 }

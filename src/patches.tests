@@ -1,29 +1,7 @@
 import ./geometry { Point }
-import ./rectangles { Position }
-
-fn outline_of(corners: [(Position, Position)]) -> Outline {
-  Outline("the lot", corners.map(((x, y)) => Point { x, y }))
-}
+import ./stars { Reach, Shift, Star, outline_of }
 
 fn area_of(pieces: [Patch]) -> Fraction { fraction.total(pieces.map(piece => piece.area())) }
-
-type Reach = Int where 1 <= it <= 9
-type Shift = Int where -9 <= it <= 9
-
-// A corner on each of eight spokes, which makes a shape that's often concave and never tangled.
-data Star { reaches: [Reach; 8], x: Shift, y: Shift, is_clockwise: Bool }
-
-const spokes = [(1, 0), (2, 1), (0, 1), (-1, 3), (-1, 0), (-1, -1), (1, -3), (2, -1)]
-
-fn Star.outline(self) -> Outline {
-  var corners = List<(Position, Position)>()
-  for at, spoke in spokes {
-    corners.push((@x + spoke.0 * @reaches[at], @y + spoke.1 * @reaches[at]))
-  }
-
-  if @is_clockwise { corners.reverse() }
-  outline_of(corners)
-}
 
 fn shoelace(outline: Outline) -> Fraction {
   doubled = outline.edges.sum(edge => edge.from.x * edge.to.y - edge.to.x * edge.from.y)
