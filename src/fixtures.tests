@@ -180,3 +180,14 @@ pub fn shophouse(height: Length = 3.6, depth: Length = 3.64) -> Plan {
       + [Floor { height: 6, spaces: [space("stairs", 0, 10, 3, 4)] }],
   }
 }
+
+// This goes after a site's regions.
+pub fn within(tolerance: Str) -> Text { ", \"tolerance\": {tolerance}" }
+
+// The shophouse's lot, or another in 商二, with a tolerance.
+pub fn row_site(
+  tolerance: Str = "0.02",
+  outline: Str = "[0, 0], [5, 0], [5, 20], [0, 20]",
+) -> Text {
+  sample_site(`"zones": [{"name": "商二"}]` + within(tolerance), outline)
+}

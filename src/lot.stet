@@ -4,6 +4,7 @@ import ./boundaries { Boundary, Street }
 import ./building { Building }
 import ./excuses
 import ./fraction { Fraction }
+import ./fringe
 import ./geometry { Outline, Point, segments_through }
 import ./input { Invalid, Name }
 import ./older { Older, OlderPlan }
@@ -11,7 +12,7 @@ import ./ordinance
 import ./patches { Patch }
 import ./rectangles { Position, Rectangle }
 import ./rules { District, Kind, Limit, Rules }
-import ./units { Amount, Coordinate, Length, Unit }
+import ./units { Amount, Coordinate, Length, Meters, Unit }
 
 pub type Corner = (Coordinate, Coordinate)
 
@@ -22,7 +23,8 @@ pub data Site {
   zones: List<Region>,
   overlays: List<Region> = [],
   grid: Grid?,
-  older: OlderPlan?,  // This is on the building's grid.
+  tolerance: Meters = 0,  // How far outside the lot floor may be, along each axis of that grid.
+  older: OlderPlan?,      // This is on the building's grid.
 }
 
 pub data MappedStreet { name: Name, width: Length, line: List<Corner> }
@@ -36,6 +38,8 @@ pub data Grid { origin: Corner, toward: Corner }
   where origin != toward, "needs two different points"
 
 pub Site is Json
+
+const most_tolerance: Meters = 0.1
 
 // All the land that is in just these zones and overlays.
 pub data Land { districts: List<Text>, area: Fraction, patches: List<Patch> } where area.sign() > 0
@@ -59,6 +63,8 @@ pub type Lot {
   pub readonly boundaries: List<Boundary>,
   pub readonly streets: List<Street>,  // One may have no front, if a wider one has its boundary.
   pub readonly lands: List<Land>,
+  pub readonly tolerance: Amount,
+  pub readonly fringe: List<Land>,  // The ground that's outside the lot, but within the tolerance.
   pub readonly districts: List<District>,  // Only those that have some of the land.
   pub readonly missed: List<Name>,  // The districts that have an outline, and none of the land.
   pub readonly widest_street: Amount,
@@ -161,10 +167,12 @@ fn divide(outline: Outline, zones: [Shape], overlays: [Shape]) -> List<Land> fai
   groups.map((districts, pieces) => Land(districts, pieces)).sorted_by(land => land.districts)
 }
 
+data Ground { lands: List<Land>, fringe: List<Land> }
+
 // A grid rounds every corner, which would pull apart two outlines that share a line but not its
 // ends, and leave a sliver in the wrong zone or in none. So each first gets a corner wherever
 // another meets it. The land may then differ from the boundaries by about a millimeter.
-fn Site.lands(self, rules: Rules, mapped: Outline) -> List<Land> fails Invalid {
+fn Site.ground(self, rules: Rules, mapped: Outline) -> Ground fails Invalid {
   zones = shapes_of("zone", @zones, rules.tables.zones)
   overlays = shapes_of("overlay", @overlays, rules.tables.overlays)
   box = mapped.bounds()
@@ -172,11 +180,13 @@ fn Site.lands(self, rules: Rules, mapped: Outline) -> List<Land> fails Invalid {
     .filter_map(shape => shape.outline)
     .flat_map(drawn => drawn.edges.filter(edge => edge.bounds().gap(box) <= 0))
   joints = geometry.joints(mapped.edges + near)
-  divide(
-    @place_outline("the lot", mapped, joints),
+  outline = @place_outline("the lot", mapped, joints)
+  lands = divide(
+    outline,
     zones.map(zone => @place_shape(zone, joints)),
     overlays.map(overlay => @place_shape(overlay, joints)),
   )
+  Ground { fringe: fringe.around(outline, lands, @tolerance.units), lands }
 }
 
 pub fn Lot.new(rules: Rules, site: Site) -> Lot fails Invalid {
@@ -203,6 +213,13 @@ pub fn Lot.new(rules: Rules, site: Site) -> Lot fails Invalid {
     }
   }
 
+  if not (0 <= site.tolerance <= most_tolerance) {
+    fail Invalid {
+      message: "the tolerance is {Unit.length.show(site.tolerance.units)}, "
+        + "but has to be from 0 to {Unit.length.show(most_tolerance.units)}",
+    }
+  }
+
   input.refuse_repeats("street", site.streets.map(street => street.name))
   mapped = Outline("the lot", points(site.outline))
   outline = site.place_outline("the lot", mapped, [])
@@ -212,7 +229,8 @@ pub fn Lot.new(rules: Rules, site: Site) -> Lot fails Invalid {
     line: segments_through(points(street.line).map(point => site.place(point))),
   })
 
-  lands = site.lands(rules, mapped)
+  ground = site.ground(rules, mapped)
+  lands = ground.lands
   drawn = (site.zones + site.overlays).filter(region => region.outline is not none)
   Lot {
     rules,
@@ -224,6 +242,8 @@ pub fn Lot.new(rules: Rules, site: Site) -> Lot fails Invalid {
       .keys()
       .filter(name => not lands.any(land => land.districts.has(name))),
     lands,
+    tolerance: site.tolerance.units,
+    fringe: ground.fringe,
     widest_street: boundaries.main_street(streets).width,
     older: site.older.map(plan => Older(rules, plan) catch e {
       fail Invalid { message: "older: {e.message}" }
@@ -293,6 +313,16 @@ pub fn Lot.under(self, rectangle: Rectangle) -> List<Land> {
   }
 
   @lands.filter_map(land => land.under(rectangle))
+}
+
+// The lot's fringe that lies under a rectangle.
+pub fn Lot.fringe_under(self, rectangle: Rectangle) -> List<Land> {
+  @fringe.filter_map(land => land.under(rectangle))
+}
+
+// How much of a rectangle is outside the lot, but within the tolerance.
+pub fn Lot.tolerated(self, rectangle: Rectangle) -> Fraction {
+  fraction.total(@fringe_under(rectangle).map(land => land.area))
 }
 
 // Whether a rectangle lies over any of a district's land.

@@ -2,7 +2,7 @@
 import json
 import server/scenarios { CommandResult, run_command, write_file }
 import ./building { Plan }
-import ./fixtures { all_r3, floors, overhang, sample, sample_site, sample_with, space }
+import ./fixtures { all_r3, floors, overhang, row_site, sample, sample_site, sample_with, space }
 
 const sample_rules: [u8] = embed "../examples/rules.json"
 const corner: [u8] = embed "../examples/corner.json"
@@ -115,6 +115,27 @@ test "a table with a mistake in an allowance is refused" with scenarios {
     expect run_command("rules site plan") == CommandResult {
       exit_code: 2,
       stderr: "can-build: rules: the allowance \"overhang\" {reason}\n",
+    }
+  })
+}
+
+test "a tolerance that's not from 0 to 0.1 m is refused" with scenarios {
+  with_tool(() => {
+    write_file("plan", json.encode(Plan { floors: floors(1, [space("home", -0.02, 4, 5.04, 12)]) }))
+    write_file("site", row_site("0.1"))
+    expect run_command("rules site plan").exit_code == 0
+    for value in ["0.101", "-0.01", "-0.001", "99999999999"] {
+      write_file("site", row_site(value))
+      expect run_command("rules site plan") == CommandResult {
+        exit_code: 2,
+        stderr: "can-build: site: the tolerance is {value} m, but has to be from 0 to 0.1 m\n",
+      }
+    }
+
+    for value in ["0.0001", "1e40", "true", "[]"] {
+      write_file("site", row_site(value))
+      result = run_command("rules site plan")
+      expect result.exit_code == 2 and result.stderr.starts_with("can-build: site: tolerance: ")
     }
   })
 }

@@ -386,14 +386,16 @@ fn restricted_uses(stacks: [Stack], district: Text, rule: UseRule) -> List<Measu
   })
 }
 
-fn beyond_lot_line(stacks: [Stack]) -> Measurement {
+fn beyond_lot_line(lot: Lot, stacks: [Stack]) -> Measurement {
   claim result.subject.kind is :lot_line and result.scope is :whole
   claim result.limit == 0 and result.leeway is :nothing and result.excuse is none
 
   var area = Fraction(0), breaking = List<Part>()
   for stack in stacks {
     for part in stack.parts {
-      beyond = Fraction(part.rectangle.area()).minus(stack.area())
+      outside = Fraction(part.rectangle.area()).minus(stack.area())
+      if outside.sign() == 0 { continue }
+      beyond = outside.minus(lot.tolerated(part.rectangle))
       area = area.plus(beyond)
       if beyond.sign() > 0 { breaking.push(part) }
     }
@@ -606,7 +608,7 @@ pub fn measure(lot: Lot, offers: [Offer], parts: [Part]) -> List<Measurement> {
     prove any found in measure_in(lot, district, offers, stacks) { stands_in_for(found, line) }
   }
 
-  [beyond_lot_line(stacks)] + by_district
+  [beyond_lot_line(lot, stacks)] + by_district
 }
 
 // The setbacks from every street's line, including those that `measure` leaves out.
