@@ -3,6 +3,7 @@ import ./bonuses
 import ./building { Part }
 import ./findings { Finding, Measurement }
 import ./fitting
+import ./fraction
 import ./input { Invalid }
 import ./lot { Lot }
 import ./ratios
@@ -64,9 +65,17 @@ fn unmet_allowances(lot: Lot, pieces: [Part]) -> List<Text> {
   all
 }
 
+fn tolerated_floor(lot: Lot, pieces: [Part]) -> List<Text> {
+  area = fraction.total(pieces.map(piece => lot.tolerated(piece.rectangle))).ceil()
+  if area == 0 { return [] }
+  tolerance = Unit.length.show(lot.tolerance)
+  ["{Unit.area.show(area)} of floor is outside the lot, but within the tolerance of {tolerance}."]
+}
+
 // `pieces` is the proposal's floor, from `fitting.pieces`.
 pub fn about(lot: Lot, pieces: [Part], findings: [Finding]) -> List<Text> fails Invalid {
   lot.missed.map(name => missed(lot, name))
     + findings.filter_map(finding => lost_bonus(lot, finding.measurement))
     + unmet_allowances(lot, pieces)
+    + tolerated_floor(lot, pieces)
 }
