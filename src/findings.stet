@@ -12,6 +12,7 @@ pub data Subject {
   street: Text? = none,    // or from this street's line.
   district: Text? = none,  // A ratio is for this district's land, or else for the whole lot.
   use: Text? = none,
+  is_off_lot: Bool = false,  // It's of the floor that's outside the lot, but within the tolerance.
 }
 
 pub data Citation { district: Text, limit: Text?, cite: Text }

@@ -1,5 +1,6 @@
 // Measures what depends on where each part of a building stands: height, setbacks, uses and the lot
-// line. A district's rule reaches just the floor that's over or under that district's land.
+// line. A district's rule reaches just the floor that's over or under that district's land,
+// and apart from that, the floor in the lot's fringe beside it.
 import ./bonuses { Grant, Offer }
 import ./boundaries { Boundary, Street, survey_tolerance }
 import ./building { Part }
@@ -565,6 +566,38 @@ fn measure_in(lot: Lot, district: District, offers: [Offer], stacks: [Stack]) ->
   by_height + by_setback + by_line + by_use
 }
 
+fn stack_on_fringe(lot: Lot, parts: [Part]) -> List<Stack> {
+  parts.group_by(part => part.rectangle).filter_map((rectangle, alike) => {
+    ground = lot.fringe_under(rectangle)
+    if ground.is_empty() { none } else { Stack { parts: alike, ground } }
+  })
+}
+
+fn off_lot(found: Measurement) -> Measurement {
+  Measurement { ..found, subject: Subject { ..found.subject, is_off_lot: true } }
+}
+
+// Floor that's within the tolerance stands on no land, and could otherwise be at any height, of any
+// use or in a setback. It's mostly the edge of a house, so it needs no finding unless it's further
+// over a limit than the floor on the lot is.
+fn worse_off_lot(
+  lot: Lot,
+  offers: [Offer],
+  parts: [Part],
+  on_lot: [Measurement],
+) -> List<Measurement> {
+  stacks = stack_on_fringe(lot, parts)
+  lot.districts
+    .flat_map(district => measure_in(lot, district, offers, stacks))
+    .filter(found => is_worse(found, on_lot))
+    .map(found => off_lot(found))
+}
+
+fn is_worse(found: Measurement, others: [Measurement]) -> Bool {
+  found.excess() > 0
+    and not others.any(other => other.subject == found.subject and other.excess() >= found.excess())
+}
+
 // The parts have to come from `fitting.pieces`, or no allowance reaches them.
 pub fn measure(lot: Lot, offers: [Offer], parts: [Part]) -> List<Measurement> {
   claim every found in result { found.scope is :whole and is_by_table(found, lot, offers) }
@@ -608,7 +641,20 @@ pub fn measure(lot: Lot, offers: [Offer], parts: [Part]) -> List<Measurement> {
     prove any found in measure_in(lot, district, offers, stacks) { stands_in_for(found, line) }
   }
 
-  [beyond_lot_line(lot, stacks)] + by_district
+  [beyond_lot_line(lot, stacks)] + by_district + worse_off_lot(lot, offers, parts, by_district)
+}
+
+// The measurements of the floor that's within the tolerance, including those that `measure` leaves
+// out.
+pub fn measure_off_lot(lot: Lot, offers: [Offer], parts: [Part]) -> List<Measurement> {
+  stacks = stack_on_fringe(lot, parts)
+  lot.districts
+    .flat_map(
+      district => measure_in(lot, district, offers, stacks)
+          .filter(found => found.subject.street is none)
+        + lines_in(lot, district, offers, above_ground(standing_in(stacks, district)))
+    )
+    .map(found => off_lot(found))
 }
 
 // The setbacks from every street's line, including those that `measure` leaves out.

@@ -25,6 +25,7 @@ data FindingEntry {
   street: Text?,
   district: Text?,
   use: Text?,
+  off_lot: Bool?,
   scope: Scope,
   status: Status,
   unit: Text,
@@ -76,6 +77,7 @@ fn finding_entry(rules: Rules, finding: Finding) -> FindingEntry {
     street: found.subject.street,
     district: found.subject.district,
     use: found.subject.use,
+    off_lot: if found.subject.is_off_lot { true } else { none },
     scope: found.scope,
     status: finding.status,
     unit: unit.symbol,

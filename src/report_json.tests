@@ -12,6 +12,7 @@ data Row {
   street: Text?,
   district: Text?,
   use: Text?,
+  off_lot: Bool = false,
   scope: Text,
   status: Text,
   measured: Exact,
@@ -47,6 +48,7 @@ fn row_for(finding: Finding) -> Row {
     street: found.subject.street,
     district: found.subject.district,
     use: found.subject.use,
+    off_lot: found.subject.is_off_lot,
     scope: found.scope.name,
     status: finding.status.name,
     measured: exact(unit, found.measured),

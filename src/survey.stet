@@ -429,7 +429,11 @@ pub spec fn has_its_before(finding: Finding, lot: Lot) -> Bool {
   some(older) = lot.older else return finding.before is none
   subject = finding.measurement.subject
   Survey(lot, older.building) returns was
-    and if subject.street is none {
+    and if subject.is_off_lot {
+      placement.measure_off_lot(lot, was.offers, was.pieces) returns _
+        and finding.before == placement.measure_off_lot(lot, was.offers, was.pieces)
+          .first_where(earlier => earlier.subject == subject)
+    } else if subject.street is none {
       finding.before == was.measurements.first_where(earlier => earlier.subject == subject)
     } else {
       placement.measure_to_lines(lot, was.offers, was.pieces) returns _
@@ -456,8 +460,22 @@ pub fn Survey.findings(self, lot: Lot) -> List<Finding> fails Invalid {
     []
   }
 
+  // The same goes for its floor that's within the tolerance.
+  off_lot = if all.any(found => found.subject.is_off_lot) {
+    placement.measure_off_lot(lot, was.offers, was.pieces)
+  } else {
+    []
+  }
+
   all.map(found => {
-    before = if found.subject.street is none { was.measurements[..] } else { to_lines[..] }
+    before = if found.subject.is_off_lot {
+      off_lot[..]
+    } else if found.subject.street is none {
+      was.measurements[..]
+    } else {
+      to_lines[..]
+    }
+
     judge(found, before.first_where(earlier => earlier.subject == found.subject))
   })
 }

@@ -1,9 +1,11 @@
 // What a survey tolerance does to the whole check.
-import ./building { Floor, Plan, PublicSpace }
+import ./building { Floor, Plan, PublicSpace, Space }
 import ./fixtures {
-  assess, excesses, floors, measures, narrow_site, older_with, row_site, sample, sample_site,
-  shop_site, space, within,
+  assess, c_then_r, excesses, floors, measures, narrow_site, older_with, row_site, sample,
+  sample_site, shop_site, site, space, town, within,
 }
+import ./report
+import ./report_json
 import ./units { Coordinate, Length, Meters }
 
 fn homes(count: Size, x: Coordinate, y: Coordinate, width: Length, depth: Length) -> List<Floor> {
@@ -11,9 +13,9 @@ fn homes(count: Size, x: Coordinate, y: Coordinate, width: Length, depth: Length
 }
 
 // The excesses and then the warnings, under the sample table.
-fn outcome(site: Str, take stack: List<Floor>, take basements: List<Floor> = []) -> Text {
+fn outcome(plot: Str, take stack: List<Floor>, take basements: List<Floor> = []) -> Text {
   plan = Plan { floors: stack, basements }
-  ([excesses(site, plan, sample)] + assess(site, plan, sample).warnings)
+  ([excesses(plot, plan, sample)] + assess(plot, plan, sample).warnings)
     .filter(line => not line.is_empty())
     .join("; ")
 }
@@ -128,4 +130,73 @@ test "public space that's within the tolerance earns nothing" {
   assessment = assess(row_site("0.1"), Plan { floors: [], public_spaces: [plaza] }, sample)
   expect assessment.offers[0].area == 39_995_000
   expect assessment.findings[0].measurement.limit == 360_000_000
+}
+
+// A wall that's wholly within the tolerance of the row house's left side.
+fn wall(use: Str, y: Coordinate) -> Space { space(use, -0.02, y, 0.02, 1) }
+
+fn with_wall(stack: [Floor], use: Str, y: Coordinate) -> List<Floor> {
+  stack.map(floor => Floor { ..floor, spaces: floor.spaces + [wall(use, y)] })
+}
+
+fn over(plot: Str, take stack: List<Floor>) -> Text {
+  excesses(plot, Plan { floors: stack }, sample)
+}
+
+test "floor that's within the tolerance keeps to setbacks, heights and uses" {
+  house = homes(1, 0, 4, 5, 12)
+  expect over(row_site(), with_wall(house, "home", 3.64)) == ""
+  expect over(row_site(), with_wall(house, "home", 1))
+    == "prohibited front_setback C2-front #1 off the lot by 2.64 1F"
+  expect over(row_site(), homes(1, 0, -0.02, 5, 0.02))
+    == "prohibited front_setback C2-front #1 off the lot by 3.64 1F"
+  expect over(row_site(), house + floors(6, [wall("home", 4)]))
+    == "prohibited height C2-height off the lot by 3 7F"
+  expect over(row_site(), with_wall(house, "factory", 4))
+    == "prohibited use 商二 factory off the lot by 0.02 1F"
+}
+
+test "one space can't reach into the front setback along a slanted side" {
+  plot = row_site("0.02", "[0.02, 0], [5, 0], [5, 20], [-0.06, 20]")
+  expect over(plot, homes(1, 0, 0, 0.001, 9))
+    == "prohibited front_setback C2-front #1 off the lot by 3.621 1F"
+}
+
+test "the edge of a house gets no second finding for what the house breaks" {
+  expect over(row_site(), floors(1, [space("factory", -0.02, -0.02, 5.04, 12.02)]))
+    == "prohibited front_setback C2-front #1 by 3.64 1F; prohibited use 商二 factory by 60 1F"
+}
+
+test "a shop that ends at a zone's line takes nothing from the next zone, beside or behind it" {
+  // R would give it a side and a rear setback, and ask for a permission.
+  tilt = each("0", "0.001", "-0.001")
+  loose = town.replace(`"value": 0.5`, `"value": 0`)
+  split = site(c_then_r + within("0.05")).replace("[0, 30]", "[{tilt}, 30]")
+  expect excesses(split, Plan { floors: floors(1, [space("shop", -0.02, 1, 9, 9)]) }, loose) == ""
+  beside = site(c_then_r + within("0.05"))
+    .replace("[[-9, -9], [99, -9], [99, 10], [-9, 10]]", "[[-9, -9], [10, -9], [10, 99], [-9, 99]]")
+    .replace("[20, 30], [0, 30]", "[20, 29.999], [0, 30.001]")
+  expect excesses(beside, Plan { floors: floors(1, [space("shop", 1, 21, 9, 9.02)]) }, loose) == ""
+}
+
+test "an older wall within the tolerance may stay, but shelters no new one" {
+  older = with_wall(homes(1, 0, 0.5, 5, 12), "home", 1)
+  plot = row_site()
+    .replace(`, "tolerance"`, older_with("front_setback", Plan { floors: older }) + `, "tolerance"`)
+  expect over(plot, older) == "protected front_setback C2-front #1 by 3.14 1F"
+  rebuilt = with_wall(homes(1, 0, 4, 5, 8), "home", 1)
+  expect over(plot, rebuilt) == "protected front_setback C2-front #1 off the lot by 2.64 1F"
+  expect over(plot, with_wall(homes(1, 0, 0.5, 5, 12), "home", 2))
+    == "protected front_setback C2-front #1 by 3.14 1F; "
+      + "prohibited front_setback C2-front #1 off the lot by 1.64 1F"
+}
+
+test "both reports say that a finding is for floor that's outside the lot" {
+  assessment =
+    assess(row_site(), Plan { floors: with_wall(homes(1, 0, 4, 5, 12), "home", 1) }, sample)
+  expect report.text(assessment)
+    .contains("\n  Front setback from boundary 1, outside the lot: prohibited\n")
+  compact = report_json.text(assessment).words().list().join("")
+  expect compact.contains(`{"kind":"front_setback","boundary":1,"off_lot":true,"scope":"whole",`)
+  expect compact.count("off_lot") == 1
 }
