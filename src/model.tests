@@ -5,7 +5,7 @@ import ./bonuses { Grant, Offer }
 import ./building { Floor, Plan }
 import ./findings { Citation, Excuse, Leeway, Measurement, Scope, Status, Subject }
 import ./input { Name }
-import ./lot { Corner, Region }
+import ./lot { Corner, Region, Site }
 import ./rules { Allowance, District, Exemption, Kind, Limit }
 import ./units { Amount, Meters, Number }
 import ./worlds { World }
@@ -69,12 +69,15 @@ fn Edge.distance_to(self, tile: Tile, step: Int) -> Int {
 data Road { name: Name, width: Int, line: Edge, frontage: Edge }
 
 // `land` has the districts of each tile of the lot, and `main` is the edge on the widest street.
+// `fringe` has the fine tiles that are within the tolerance, by the tile that they're in, and with
+// their districts. A fine tile's step is the tolerance.
 data Town {
   world: World,
   land: Map<Tile, List<Name>>,
   edges: List<Edge>,
   main: Edge,
   roads: List<Road>,
+  fringe: Map<Tile, List<(Tile, List<Name>)>> = Map(),
 }
 
 fn drawn_over(regions: [Region], tile: Tile, step: Int) -> List<Name> {
@@ -106,7 +109,70 @@ fn Town.new(world: World) -> Town {
     (tile, overlays + if zones.is_empty() { undrawn(site.zones) } else { zones })
   })
 
-  Town { world, land, edges, main, roads }
+  town = Town { world, land, edges, main, roads }
+  if site.tolerance == 0 { town } else { Town { ..town, fringe: town.find_fringe() } }
+}
+
+// The tile that a place on the fine lattice is in. The place mustn't be on a tile's edge.
+fn Town.tile_at(self, place: Place) -> Tile {
+  size = 6 * @world.step / @world.site.tolerance.units
+  (x, y) = (place.0.floor_mod(size), place.1.floor_mod(size))
+  side = if x + y < size {
+    if y < x { 0 } else { 3 }
+  } else if y < x {
+    1
+  } else {
+    2
+  }
+
+  Tile { x: place.0.floor_div(size), y: place.1.floor_div(size), side }
+}
+
+// Walks around the lot twice, and takes the ground that could be moved onto the outline: first
+// straight across it, and then along both axes.
+fn Town.find_fringe(self) -> Map<Tile, List<(Tile, List<Name>)>> {
+  var found = Map<Tile, List<Name>>()
+  for is_straight in [true, false] {
+    for edge in edges_of(@world.site.outline, @world.site.tolerance.units) {
+      (across, along) = edge.direction()
+      reach = if not is_straight { (6, 6) } else if along != 0 { (6, 0) } else { (0, 6) }
+      var at = edge.from
+      while at != edge.to {
+        names = [-1, 1]
+            .filter_map(
+              side => @land.get(
+                @tile_at((at.0 + 3 * across + side * along, at.1 + 3 * along - side * across))
+              )
+            )
+            .first()
+          else panic("one side of an edge is land")
+        for tile in tiles_in(at.0 / 6 - 2, at.1 / 6 - 2, 4, 4) {
+          (x, y) = tile.middle()
+          is_near = [0, 1, 2, 3, 4, 5, 6].any(
+            step => (at.0 + step * across - x).abs() <= reach.0
+              and (at.1 + step * along - y).abs() <= reach.1
+          )
+          if is_near and not found.has(tile) and not @land.has(@tile_at((x, y))) {
+            found[tile] = names
+          }
+        }
+
+        at = (at.0 + 6 * across, at.1 + 6 * along)
+      }
+    }
+  }
+
+  found.map((tile, names) => (tile, names)).group_by(((tile, _)) => @tile_at(tile.middle()))
+}
+
+// The floor that's within the tolerance, on fine tiles.
+fn Town.tolerated(self, cells: [Cell]) -> List<Cell> {
+  cells.flat_map(cell => (@fringe.get(cell.tile) else []).map(((tile, _)) => Cell { ..cell, tile }))
+}
+
+// Four times the area of some floor on fine tiles.
+fn Town.fine_quarters(self, cells: [Cell]) -> Amount {
+  cells.size * @world.site.tolerance.units.pow(2)
 }
 
 fn Town.widest(self) -> Int { @main.street else panic("the main edge is on a street") }
@@ -529,9 +595,8 @@ fn Town.trespass(
   }
 }
 
-fn Town.placed(self, offers: [Offer], cells: [Cell]) -> List<Measurement> {
-  outside = cells.filter(cell => not @land.has(cell.tile))
-  var found: List<Measurement> = [@trespass(Subject { kind: :lot_line }, [], :nothing, outside)]
+fn Town.by_district(self, offers: [Offer], cells: [Cell]) -> List<Measurement> {
+  var found = List<Measurement>()
   for district in @districts() {
     standing = cells.filter(cell => @is_in(cell.tile, district))
     found.append(@lengths(district, offers, standing.filter(cell => cell.level > 0)))
@@ -556,6 +621,40 @@ fn Town.placed(self, offers: [Offer], cells: [Cell]) -> List<Measurement> {
   }
 
   found + @from_lines(offers, cells, has_all: false)
+}
+
+// Measures the floor that's within the tolerance, as if the fringe were the land.
+fn Town.off_lot(self, offers: [Offer], cells: [Cell], has_all: Bool) -> List<Measurement> {
+  tolerated = @tolerated(cells)
+  if tolerated.is_empty() { return [] }
+  site = Site { ..@world.site, tolerance: 0 }
+  fine = Town {
+    ..Town(World { ..@world, site, step: @world.site.tolerance.units }),
+    land: Map.of_pairs(@fringe.values().flatten()),
+  }
+
+  lines = if has_all { fine.from_lines(offers, tolerated, has_all) } else { [] }
+  (fine.by_district(offers, tolerated) + lines).map(found => Measurement {
+    ..found,
+    subject: Subject { ..found.subject, is_off_lot: true },
+  })
+}
+
+fn Town.placed(self, offers: [Offer], cells: [Cell]) -> List<Measurement> {
+  // The tolerance is too small to cover a whole tile.
+  outside = cells.filter(cell => not @land.has(cell.tile))
+  lot_line = Measurement {
+    ..@trespass(Subject { kind: :lot_line }, [], :nothing, outside),
+    measured: (@quarters(outside.size) - @fine_quarters(@tolerated(cells)) + 3) / 4,
+  }
+
+  on_lot = @by_district(offers, cells)
+  worse = @off_lot(offers, cells, has_all: false).filter(found => {
+    same = on_lot.first_where(each => Subject { ..each.subject, is_off_lot: true } == found.subject)
+    judged(found, []).excess > (same.map(each => judged(each, []).excess) else 0)
+  })
+
+  [lot_line] + on_lot + worse
 }
 
 fn Town.measure(self, plan: Plan) -> List<Measurement>? {
@@ -723,6 +822,12 @@ pub fn bonus_effect(world: World, kind: Kind) -> (Amount, Amount)? {
   (raised.grants.sum(grant => grant.amount), raised.limit - (try town.ratio(kind, [], 0)).limit)
 }
 
+// The area of the proposal's floor that's outside the lot, but within the tolerance.
+pub fn tolerated_area(world: World) -> Amount {
+  town = Town(world)
+  (town.fine_quarters(town.tolerated(town.cells(world.proposal))) + 3) / 4
+}
+
 // Why an allowance did nothing, with the building's number and then its own.
 pub type Unmet = low(Int, Int) | rooftop(rise: (Int, Int)?, area: (Amount, Amount)?)
 
@@ -784,6 +889,7 @@ pub fn answer(world: World) -> Answer? {
       town.cells(older.building),
       has_all: true,
     )
+    before += town.off_lot(town.offers(older.building), town.cells(older.building), has_all: true)
     found = Kind.all.flat_map(kind => {
       measured = if older.protected.has(kind) {
         town.protect(kind, found, town.cells(older.building))

@@ -119,18 +119,25 @@ fn compare_with_model(seed: i128) -> List<Text> {
     expected.push("The allowance \"{id}\" wasn't applied{reason_for(unmet)}.")
   }
 
+  area = model.tolerated_area(world)
+  if area > 0 {
+    expected.push(
+      "{Unit.area.show(area)} of floor is outside the lot, but within the tolerance of 0.1 m."
+    )
+  }
+
   expect (seed, listed(assessment)) == (seed, some(expected))
   page = report.text(assessment)
   expect expected.all(warning => page.contains("\n  {warning}\n"))
   expected
 }
 
-test "there's one warning for each missed district, bonus that's cut short and unmet allowance" {
+test "there's one warning for each missed district, lost bonus, unmet allowance and tolerance used" {
   set_time_limit(120s)
   all = List.filled_by(400, seed => compare_with_model(seed)).flatten()
   for words in [
     "The zone", "The overlay", "floor area limit", "coverage limit", "arcade", "roof rises",
-    "roof covers", "and covers",
+    "roof covers", "and covers", "tolerance",
   ] {
     expect all.any(warning => warning.contains(words))
   }

@@ -305,5 +305,29 @@ pub fn World.new(seed: i128) -> World {
   rows = (world.tables.zones + world.tables.overlays).flat_map(district => district.limits)
   world.tables.allowances =
     List.filled_by(dice.rng.below(4), at => dice.allowance("spare-{at}", rows))
+
+  // The model needs a tolerance that goes into half a step.
+  if step == 2000 and dice.one_in(4) { world.site.tolerance = 0.1 }
+  world
+}
+
+fn moved(plan: Plan, x: Meters, y: Meters) -> Plan {
+  Plan {
+    ..plan,
+    floors: plan.floors.map(floor => Floor {
+      ..floor,
+      spaces: floor.spaces.map(space => Space { ..space, x: space.x + x, y: space.y + y }),
+    }),
+  }
+}
+
+// The seed's world with a tolerance, and with both buildings moved so that much is off the lot.
+pub fn World.astray(seed: i128, tolerance: Meters) -> World {
+  var world = World(seed), rng = random.new(seed + 1)
+  (across, along) = [(-2, 0), (-1, -1), (0, -2), (3, 0), (0, 4), (3, 3)][rng.below(6)]
+  (x, y) = (Meters.units(across * world.step), Meters.units(along * world.step))
+  world.site.tolerance = tolerance
+  world.proposal = moved(world.proposal, x, y)
+  if edit world.site.older is some(older) { older.building = moved(older.building, x, y) }
   world
 }

@@ -60,6 +60,7 @@ test "an older building excuses no excess that it didn't have, at least as large
   pieces = world.assess().lot.older?.pieces else panic("there's an older building")
   before = was.findings.map(finding => finding.measurement)
     + placement.measure_to_lines(was.lot, was.offers, pieces)
+    + placement.measure_off_lot(was.lot, was.offers, pieces)
   for excess in now.map(finding => finding.measurement).filter(each => each.excess() > 0) {
     is_reported = found.any(
       finding => finding.measurement.subject == excess.subject
@@ -306,8 +307,9 @@ fn with_sorted_rules(found: Measurement) -> Measurement {
 }
 
 // Returns the findings, on which the two agree.
-fn compare_with_model(seed: i128) -> List<Judged> {
-  world = World(seed)
+fn compare_with_model(seed: i128) -> List<Judged> { compare_in(World(seed), seed) }
+
+fn compare_in(world: World, seed: i128) -> List<Judged> {
   some(expected) = model.answer(world) else {
     expect findings_in(world) is none
     return []
@@ -370,6 +372,21 @@ test "the model agrees on worlds that reach every status, and two bonuses, for e
 
   // No bonus is for either of those.
   expect with_two_bonuses.size == Kind.all.size - 2
+}
+
+test "the model agrees on worlds where floor that's within the tolerance breaks each kind of limit" {
+  set_time_limit(120s)
+  var kinds = Set<Kind>(), statuses = Set<Status>()
+  for seed in 0..200 {
+    world = World.astray(seed, 0.1)
+    if world.step != 2000 { continue }
+    for finding in compare_in(world, seed).filter(each => each.measurement.subject.is_off_lot) {
+      kinds.add(finding.measurement.subject.kind)
+      statuses.add(finding.status)
+    }
+  }
+
+  expect kinds.size == 5 and statuses.size == Status.all.size - 1
 }
 
 test "the model agrees on worlds where allowances reach every status, for every limit they can" {
