@@ -200,3 +200,22 @@ test "both reports say that a finding is for floor that's outside the lot" {
   expect compact.contains(`{"kind":"front_setback","boundary":1,"off_lot":true,"scope":"whole",`)
   expect compact.count("off_lot") == 1
 }
+
+type Offset = Meters where -0.15 <= it <= 0.15
+type Setback = Meters where -0.15 <= it <= 4
+type Thickness = Meters where 0.001 <= it <= 0.1
+
+test "a post by the side line is allowed just if it's within the tolerance and out of the setback" (
+  x: Offset,
+  y: Setback,
+  width: Thickness,
+  tolerance: Thickness,
+) {
+  post = Plan { floors: homes(1, x, y, width, width) }
+  verdict = assess(row_site("{tolerance}"), post, sample).verdict
+  if x < -tolerance or y < 3.54 {
+    expect verdict == :prohibited
+  } else if y >= 3.64 {
+    expect verdict == :allowed
+  }
+}

@@ -291,6 +291,37 @@ test "recutting and reordering the proposal and the older building changes no fi
   expect sorted_findings(redrawn) == sorted_findings(world)
 }
 
+type Tolerance = Meters where 0.001 <= it <= 0.1
+
+test "however it's cut, floor that's within the tolerance or beyond it gets the same findings" (
+  seed: u64,
+  tolerance: Tolerance,
+  sliver: Sliver,
+) {
+  // The second cut leaves a space that may end just at the tolerance.
+  world = World.astray(seed, tolerance)
+  first = each(sliver, world.step - tolerance.units)
+  redrawn = World { ..world, proposal: recut(world.proposal, first) }
+  expect sorted_findings(redrawn) == sorted_findings(world)
+}
+
+fn is_of_lot(finding: Finding) -> Bool {
+  not finding.measurement.subject.is_off_lot and finding.measurement.subject.kind is not :lot_line
+}
+
+test "a tolerance changes no land, limit or bonus, and no finding for floor on the lot" (
+  seed: u64,
+  tolerance: Tolerance,
+) {
+  exact = World.astray(seed, 0).assess() catch _ { return }
+  loose = World.astray(seed, tolerance).assess()
+  expect loose.lot.lands == exact.lot.lands and loose.lot.boundaries == exact.lot.boundaries
+  expect loose.ledger == exact.ledger and loose.offers == exact.offers
+  expect loose.findings.filter(each => is_of_lot(each))
+    == exact.findings.filter(each => is_of_lot(each))
+  expect exact.findings.count(each => not is_of_lot(each)) == 1
+}
+
 // The model doesn't say what order the findings or a ratio's rules come in.
 fn in_order(all: [Judged]) -> List<Judged> {
   all
