@@ -31,6 +31,8 @@ fn straight_across(stretch: Stretch, tolerance: Amount) -> Patch {
 // straight across from it, so that a house which ends at a zone's line takes nothing from the next
 // zone.
 pub fn around(outline: Outline, lands: [Land], tolerance: Amount) -> List<Land> {
+  claim tolerance != 0 or result.is_empty()
+
   if tolerance == 0 { return [] }
 
   rims = rims_of(outline, lands)

@@ -48,6 +48,12 @@ pub fn Land.new(take districts: List<Text>, take pieces: List<Patch>) -> Land {
   Land { districts, area: fraction.total(pieces.map(piece => piece.area())), patches: pieces }
 }
 
+pub fn area_of(lands: [Land]) -> Fraction {
+  claim result.top() >= 0 and (lands.is_empty() or result.top() > 0)
+
+  fraction.total(lands.map(land => land.area))
+}
+
 // What lies under a rectangle, if any of it does.
 pub fn Land.under(self, rectangle: Rectangle) -> Land? {
   claim if result is some(piece) {
@@ -73,6 +79,7 @@ pub type Lot {
   claim @districts == (@rules.tables.zones + @rules.tables.overlays).filter(
     district => has_land_in(@lands, district)
   )
+  claim 0 <= @tolerance <= 100 and (@tolerance > 0 or @fringe.is_empty())
 
 pub spec fn has_land_in(lands: [Land], district: District) -> Bool {
   lands.any(land => land.districts.has(district.name))
@@ -173,6 +180,8 @@ data Ground { lands: List<Land>, fringe: List<Land> }
 // ends, and leave a sliver in the wrong zone or in none. So each first gets a corner wherever
 // another meets it. The land may then differ from the boundaries by about a millimeter.
 fn Site.ground(self, rules: Rules, mapped: Outline) -> Ground fails Invalid {
+  claim if succeeds and @tolerance == 0 { result.fringe.is_empty() }
+
   zones = shapes_of("zone", @zones, rules.tables.zones)
   overlays = shapes_of("overlay", @overlays, rules.tables.overlays)
   box = mapped.bounds()
@@ -191,6 +200,7 @@ fn Site.ground(self, rules: Rules, mapped: Outline) -> Ground fails Invalid {
 
 pub fn Lot.new(rules: Rules, site: Site) -> Lot fails Invalid {
   claim if succeeds { result.rules == rules }
+  claim if succeeds { result.tolerance == site.tolerance.units }
   claim if succeeds {
     site.streets.map(street => street.width.units).max() is some(widest)
       and result.widest_street == widest
@@ -317,12 +327,16 @@ pub fn Lot.under(self, rectangle: Rectangle) -> List<Land> {
 
 // The lot's fringe that lies under a rectangle.
 pub fn Lot.fringe_under(self, rectangle: Rectangle) -> List<Land> {
+  claim every piece in result { not piece.patches.is_empty() }
+
   @fringe.filter_map(land => land.under(rectangle))
 }
 
 // How much of a rectangle is outside the lot, but within the tolerance.
 pub fn Lot.tolerated(self, rectangle: Rectangle) -> Fraction {
-  fraction.total(@fringe_under(rectangle).map(land => land.area))
+  claim result.top() >= 0
+
+  area_of(@fringe_under(rectangle))
 }
 
 // Whether a rectangle lies over any of a district's land.

@@ -4,7 +4,7 @@ import ./bonuses { Offer, relief }
 import ./boundaries { Boundary, Street }
 import ./excuses
 import ./findings { Leeway, Measurement, breaks }
-import ./lot { Lot, has_land_in }
+import ./lot { Lot, area_of, has_land_in }
 import ./building { Part }
 import ./rules { District, Kind, Limit, UseRule }
 
@@ -168,6 +168,31 @@ pub spec fn Duty.falls_on(self, lot: Lot, part: Part) -> Bool {
     and lot.under(part.rectangle) returns _
     and has_land_in(lot.under(part.rectangle), @district())
     and @is_for(lot, part)
+}
+
+// Whether the duty falls on a part by way of the fringe that's under it.
+pub spec fn Duty.falls_beside(self, lot: Lot, part: Part) -> Bool {
+  lot.districts.has(@district())
+    and lot.fringe_under(part.rectangle) returns _
+    and has_land_in(lot.fringe_under(part.rectangle), @district())
+    and @is_for(lot, part)
+}
+
+// Whether a part is larger than the land and the fringe that are under it.
+pub spec fn passes_tolerance(lot: Lot, part: Part) -> Bool {
+  if not (area_of(lot.under(part.rectangle)) returns _
+      and lot.tolerated(part.rectangle) returns _) {
+    return false
+  }
+
+  (land, within) = (area_of(lot.under(part.rectangle)), lot.tolerated(part.rectangle))
+  within.top() * land.bottom()
+    < (part.rectangle.area() * land.bottom() - land.top()) * within.bottom()
+}
+
+// Whether a measurement breaks its limit. A setback from a street's line may be 10 cm short.
+pub spec fn is_clearly_over(found: Measurement) -> Bool {
+  found.is_over() and (found.subject.street is none or found.measured < found.limit - 100)
 }
 
 // A height has to reach a part's top, or else one of its roofs whose allowance names the row.

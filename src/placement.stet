@@ -10,10 +10,10 @@ import ./fitting { Depth, best_depth, best_roof }
 import ./fraction { Fraction }
 import ./geometry { Bounds, Segment }
 import ./input { Name }
-import ./lot { Land, Lot, has_land_in }
+import ./lot { Land, Lot, area_of, has_land_in }
 import ./ordinance {
   Duty, governs, has_lines, is_by_district, is_by_row, is_by_table, is_by_use_rule, is_from_line,
-  kind_for, reaches_top, street_for,
+  is_clearly_over, kind_for, passes_tolerance, reaches_top, street_for,
 }
 import ./patches { Patch }
 import ./rules { District, Kind, Limit, UseRule }
@@ -82,7 +82,7 @@ fn above_ground(stacks: [Stack]) -> List<Stack> {
 fn Stack.area(self) -> Fraction {
   claim result.top() >= 0 and (@ground.is_empty() or result.top() > 0)
 
-  fraction.total(@ground.map(land => land.area))
+  area_of(@ground)
 }
 
 fn levels_of(parts: [Part]) -> List<Int> { Set.of(parts.map(part => part.level)).keys().sorted() }
@@ -387,18 +387,52 @@ fn restricted_uses(stacks: [Stack], district: Text, rule: UseRule) -> List<Measu
   })
 }
 
+fn Stack.beyond_tolerance(self, lot: Lot, part: Part) -> Fraction {
+  claim if passes_tolerance(lot, part) and @ground == lot.under(part.rectangle) { result.top() > 0 }
+
+  land = @area()
+  outside = Fraction(part.rectangle.area()).minus(land)
+  if outside.sign() == 0 { return outside }
+  within = lot.tolerated(part.rectangle)
+  beyond = outside.minus(within)
+  proof fraction.some_is_left(part.rectangle.area(), land, within, outside, beyond)
+  prove if passes_tolerance(lot, part) and @ground == lot.under(part.rectangle) {
+    land == area_of(lot.under(part.rectangle))
+  }
+
+  beyond
+}
+
+spec fn keep_to_tolerance(parts: [Part], stack: Stack, lot: Lot) -> Bool {
+  every part in parts {
+    not (passes_tolerance(lot, part)
+      and lot.under(part.rectangle) returns _
+      and stack.ground == lot.under(part.rectangle))
+  }
+}
+
 fn beyond_lot_line(lot: Lot, stacks: [Stack]) -> Measurement {
   claim result.subject.kind is :lot_line and result.scope is :whole
   claim result.limit == 0 and result.leeway is :nothing and result.excuse is none
+  claim result.measured > 0 or every stack in stacks { keep_to_tolerance(stack.parts, stack, lot) }
 
   var area = Fraction(0), breaking = List<Part>()
-  for stack in stacks {
-    for part in stack.parts {
-      outside = Fraction(part.rectangle.area()).minus(stack.area())
-      if outside.sign() == 0 { continue }
-      beyond = outside.minus(lot.tolerated(part.rectangle))
-      area = area.plus(beyond)
-      if beyond.sign() > 0 { breaking.push(part) }
+  for at, stack in stacks {
+    invariant area.top() > 0
+      or (area.top() == 0
+        and every done in stacks[..at] { keep_to_tolerance(done.parts, done, lot) })
+
+    for part_at, part in stack.parts {
+      invariant area.top() > 0
+        or (area.top() == 0
+          and keep_to_tolerance(stack.parts[..part_at], stack, lot)
+          and every done in stacks[..at] { keep_to_tolerance(done.parts, done, lot) })
+
+      beyond = stack.beyond_tolerance(lot, part)
+      if beyond.sign() > 0 {
+        area = area.plus(beyond)
+        breaking.push(part)
+      }
     }
   }
 
@@ -490,6 +524,7 @@ fn lines_in(lot: Lot, district: District, offers: [Offer], raised: [Stack]) -> L
   claim every found in result {
     found.scope is :whole
       and found.subject.kind is :front_setback
+      and found.subject.street is not none
       and is_by_district(found, lot, offers, district)
   }
 
@@ -566,15 +601,118 @@ fn measure_in(lot: Lot, district: District, offers: [Offer], stacks: [Stack]) ->
   by_height + by_setback + by_line + by_use
 }
 
+// The setbacks from every street's line, in every district.
+fn lines_for(lot: Lot, offers: [Offer], stacks: [Stack]) -> List<Measurement> {
+  claim every line in result {
+    line.subject.kind is :front_setback and line.subject.street is not none
+  }
+
+  claim every line in result {
+    any district in lot.districts {
+      lines_in(lot, district, offers, above_ground(standing_in(stacks, district))).has(line)
+    }
+  }
+
+  claim every part: Part, district: District {
+    if has_patches(stacks)
+        and lot.districts.has(district)
+        and part.level > 0
+        and stands_in(stacks, part, district) {
+      has_lines(result, lot, offers, district)
+    }
+  }
+
+  all = lot.districts.flat_map(
+    district => lines_in(lot, district, offers, above_ground(standing_in(stacks, district)))
+  )
+  prove every part: Part, district: District {
+    if has_patches(stacks)
+        and lot.districts.has(district)
+        and part.level > 0
+        and stands_in(stacks, part, district) {
+      has_lines(all, lot, offers, district)
+    }
+  } by {
+    // The district's own measurements have every line,
+    spec own = lines_in(lot, district, offers, above_ground(standing_in(stacks, district)))
+    prove has_lines(own, lot, offers, district)  // since the part stands in it,
+    prove every line in own { all.has(line) }    // and they're all in the result.
+  }
+
+  all
+}
+
+spec fn reaches(stacks: [Stack], lot: Lot, part: Part, duty: Duty) -> Bool {
+  has_patches(stacks)
+    and lot.districts.has(duty.district())
+    and stands_in(stacks, part, duty.district())
+    and duty.is_for(lot, part)
+}
+
+fn by_district(lot: Lot, offers: [Offer], stacks: [Stack]) -> List<Measurement> {
+  claim every found in result { found.scope is :whole and is_by_table(found, lot, offers) }
+  claim every found in result { keeps_lengths(found, lot) }
+  claim every part: Part, duty: Duty {
+    if reaches(stacks, lot, part, duty) {
+      any found in result { duty.is_checked_by(found, lot, offers, part) }
+    }
+  }
+
+  claim every line in lines_for(lot, offers, stacks) {
+    any found in result { stands_in_for(found, line) }
+  }
+
+  all = lot.districts.flat_map(district => measure_in(lot, district, offers, stacks))
+  prove every part: Part, duty: Duty {
+    if reaches(stacks, lot, part, duty) {
+      any found in all { duty.is_checked_by(found, lot, offers, part) }
+    }
+  } by {
+    prove any found in measure_in(lot, duty.district(), offers, stacks) {
+      duty.is_checked_by(found, lot, offers, part)
+    }
+  }
+
+  prove every district in lot.districts {
+    every line in lines_in(lot, district, offers, above_ground(standing_in(stacks, district))) {
+      any found in all { stands_in_for(found, line) }
+    }
+  } by {
+    prove any found in measure_in(lot, district, offers, stacks) { stands_in_for(found, line) }
+  }
+
+  all
+}
+
 fn stack_on_fringe(lot: Lot, parts: [Part]) -> List<Stack> {
+  claim has_patches(result)
+  claim every part in parts {
+    every district: District {
+      if has_land_in(lot.fringe_under(part.rectangle), district) {
+        stands_in(result, part, district)
+      }
+    }
+  }
+
   parts.group_by(part => part.rectangle).filter_map((rectangle, alike) => {
     ground = lot.fringe_under(rectangle)
     if ground.is_empty() { none } else { Stack { parts: alike, ground } }
   })
 }
 
+pub spec fn has_excess(all: [Measurement], kind: Kind) -> Bool {
+  any found in all { found.subject.kind == kind and found.is_over() }
+}
+
 fn off_lot(found: Measurement) -> Measurement {
   Measurement { ..found, subject: Subject { ..found.subject, is_off_lot: true } }
+}
+
+fn is_worse(found: Measurement, others: [Measurement]) -> Bool {
+  claim if found.is_over() { result or has_excess(others, found.subject.kind) }
+
+  found.excess() > 0
+    and not others.any(other => other.subject == found.subject and other.excess() >= found.excess())
 }
 
 // Floor that's within the tolerance stands on no land, and could otherwise be at any height, of any
@@ -586,16 +724,29 @@ fn worse_off_lot(
   parts: [Part],
   on_lot: [Measurement],
 ) -> List<Measurement> {
-  stacks = stack_on_fringe(lot, parts)
-  lot.districts
-    .flat_map(district => measure_in(lot, district, offers, stacks))
-    .filter(found => is_worse(found, on_lot))
-    .map(found => off_lot(found))
-}
+  claim every found in result { found.scope is :whole and is_by_table(found, lot, offers) }
+  claim every found in result { keeps_lengths(found, lot) }
+  claim every off in measure_off_lot(lot, offers, parts) {
+    if is_clearly_over(off) {
+      has_excess(on_lot, off.subject.kind) or has_excess(result, off.subject.kind)
+    }
+  }
 
-fn is_worse(found: Measurement, others: [Measurement]) -> Bool {
-  found.excess() > 0
-    and not others.any(other => other.subject == found.subject and other.excess() >= found.excess())
+  all = by_district(lot, offers, stack_on_fringe(lot, parts))
+  worse = all.filter(found => is_worse(found, on_lot)).map(found => off_lot(found))
+  prove every found in all {
+    is_by_table(off_lot(found), lot, offers) and keeps_lengths(off_lot(found), lot)
+  }
+
+  prove every found in all {
+    if found.is_over() {
+      has_excess(on_lot, found.subject.kind) or has_excess(worse, found.subject.kind)
+    }
+  } by {
+    prove if is_worse(found, on_lot) { worse.has(off_lot(found)) }
+  }
+
+  worse
 }
 
 // The parts have to come from `fitting.pieces`, or no allowance reaches them.
@@ -618,43 +769,23 @@ pub fn measure(lot: Lot, offers: [Offer], parts: [Part]) -> List<Measurement> {
     any found in result { stands_in_for(found, line) }
   }
 
+  claim every part in parts {
+    if passes_tolerance(lot, part) { has_excess(result, :lot_line) }
+  }
+
+  claim every off in measure_off_lot(lot, offers, parts) {
+    if is_clearly_over(off) { has_excess(result, off.subject.kind) }
+  }
+
   stacks = stack_up(lot, parts)
-  by_district = lot.districts.flat_map(district => measure_in(lot, district, offers, stacks))
+  on_lot = by_district(lot, offers, stacks)
   prove every part in parts {
     every duty: Duty {
-      if duty.falls_on(lot, part) {
-        any found in by_district { duty.is_checked_by(found, lot, offers, part) }
-      }
-    }
-  } by {
-    prove lot.districts.has(duty.district())
-    prove any found in measure_in(lot, duty.district(), offers, stacks) {
-      duty.is_checked_by(found, lot, offers, part)
+      if duty.falls_on(lot, part) { reaches(stacks, lot, part, duty) }
     }
   }
 
-  prove every district in lot.districts {
-    every line in lines_in(lot, district, offers, above_ground(standing_in(stacks, district))) {
-      any found in by_district { stands_in_for(found, line) }
-    }
-  } by {
-    prove any found in measure_in(lot, district, offers, stacks) { stands_in_for(found, line) }
-  }
-
-  [beyond_lot_line(lot, stacks)] + by_district + worse_off_lot(lot, offers, parts, by_district)
-}
-
-// The measurements of the floor that's within the tolerance, including those that `measure` leaves
-// out.
-pub fn measure_off_lot(lot: Lot, offers: [Offer], parts: [Part]) -> List<Measurement> {
-  stacks = stack_on_fringe(lot, parts)
-  lot.districts
-    .flat_map(
-      district => measure_in(lot, district, offers, stacks)
-          .filter(found => found.subject.street is none)
-        + lines_in(lot, district, offers, above_ground(standing_in(stacks, district)))
-    )
-    .map(found => off_lot(found))
+  [beyond_lot_line(lot, stacks)] + on_lot + worse_off_lot(lot, offers, parts, on_lot)
 }
 
 // The setbacks from every street's line, including those that `measure` leaves out.
@@ -677,21 +808,61 @@ pub fn measure_to_lines(lot: Lot, offers: [Offer], parts: [Part]) -> List<Measur
   }
 
   stacks = stack_up(lot, parts)
-  all = lot.districts.flat_map(
-    district => lines_in(lot, district, offers, above_ground(standing_in(stacks, district)))
-  )
   prove every part in parts {
     every district in lot.districts {
-      if part.level > 0 and has_land_in(lot.under(part.rectangle), district) {
-        has_lines(all, lot, offers, district)
+      if has_land_in(lot.under(part.rectangle), district) { stands_in(stacks, part, district) }
+    }
+  }
+
+  lines_for(lot, offers, stacks)
+}
+
+// The measurements of the floor that's within the tolerance, including those that `measure` leaves
+// out.
+pub fn measure_off_lot(lot: Lot, offers: [Offer], parts: [Part]) -> List<Measurement> {
+  claim every off in result {
+    if is_clearly_over(off) {
+      has_excess(by_district(lot, offers, stack_on_fringe(lot, parts)), off.subject.kind)
+    }
+  }
+
+  // No rule or street is skipped, in any district that a part is beside.
+  claim every part in parts {
+    every duty: Duty {
+      if duty.falls_beside(lot, part) {
+        any found in result { duty.is_checked_by(found, lot, offers, part) }
       }
     }
-  } by {
-    // The district's own measurements have every line,
-    prove stands_in(stacks, part, district)
-    spec own = lines_in(lot, district, offers, above_ground(standing_in(stacks, district)))
-    prove has_lines(own, lot, offers, district)  // since the part stands in it,
-    prove every line in own { all.has(line) }    // and they're all in the result.
+  }
+
+  claim every part in parts {
+    every district in lot.districts {
+      if part.level > 0 and has_land_in(lot.fringe_under(part.rectangle), district) {
+        has_lines(result, lot, offers, district)
+      }
+    }
+  }
+
+  stacks = stack_on_fringe(lot, parts)
+  (found, lines) = (by_district(lot, offers, stacks), lines_for(lot, offers, stacks))
+  all = found.map(each => off_lot(each)) + lines.map(line => off_lot(line))
+  prove every part: Part, duty: Duty {
+    every each in found {
+      if duty.is_checked_by(each, lot, offers, part) {
+        all.has(off_lot(each)) and duty.is_checked_by(off_lot(each), lot, offers, part)
+      }
+    }
+  }
+
+  prove every part in parts {
+    every duty: Duty {
+      if duty.falls_beside(lot, part) { reaches(stacks, lot, part, duty) }
+    }
+  }
+
+  prove every line in lines { all.has(off_lot(line)) }
+  prove every district in lot.districts {
+    if has_lines(lines, lot, offers, district) { has_lines(all, lot, offers, district) }
   }
 
   all

@@ -301,3 +301,23 @@ pub spec fn keeps_off_streets(lot: Lot, offers: [Offer], parts: [Part]) -> Bool 
     are_clear_of_lines(lot, offers, parts)
   }
 }
+
+// Whether none of these pieces breaks a limit of one kind where it's within the tolerance.
+spec fn are_within_off_lot(lot: Lot, offers: [Offer], kind: Kind, pieces: [Part]) -> Bool {
+  if not (placement.measure_off_lot(lot, offers, pieces) returns _) { return true }
+  every off in placement.measure_off_lot(lot, offers, pieces) {
+    off.subject.kind != kind or not ordinance.is_clearly_over(off)
+  }
+}
+
+// The same, for all the floor that has no older right against that kind.
+pub spec fn keeps_rules_off_lot(lot: Lot, offers: [Offer], kind: Kind, parts: [Part]) -> Bool {
+  if lot.older is some(older) and older.protected.has(kind) {
+    any portions: Portions {
+      divides(portions, lot, older, kind, parts)
+        and are_within_off_lot(lot, offers, kind, portions.new)
+    }
+  } else {
+    are_within_off_lot(lot, offers, kind, parts)
+  }
+}

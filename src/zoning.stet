@@ -13,7 +13,7 @@ import ./promises {
   has_its_limit, has_its_total, has_totals, is_ledger_of, keeps_bonus_caps, keeps_off_streets,
   marks_only_older_floor, skips_no_rule,
 }
-import ./rules { Rules, Verdict }
+import ./rules { Kind, Rules, Verdict }
 import ./survey { Survey, has_its_before }
 import ./warnings
 
@@ -121,6 +121,19 @@ pub fn check(rules: Rules, lot: Lot, proposal: Building) -> Assessment fails Inv
     keeps_off_streets(lot, result.offers, result.pieces)
   }
 
+  // Nor does floor that's within the tolerance escape a height, a setback or a use.
+  claim if succeeds and result.verdict is :allowed {
+    every kind: Kind {
+      kind is :floor_area | :coverage
+        or promises.keeps_rules_off_lot(lot, result.offers, kind, result.pieces)
+    }
+  }
+
+  // Floor that's beyond the tolerance is prohibited.
+  claim if succeeds and any piece in result.pieces { ordinance.passes_tolerance(lot, piece) } {
+    result.verdict is :prohibited
+  }
+
   // An excess that no permission covers makes the whole answer "prohibited".
   claim if succeeds {
     (result.verdict is :prohibited)
@@ -159,6 +172,27 @@ pub fn check(rules: Rules, lot: Lot, proposal: Building) -> Assessment fails Inv
       survey.offers,
       survey.pieces,
     )
+  }
+
+  spec measured = found.map(finding => finding.measurement)
+  prove every kind: Kind {
+    if verdict is :allowed and kind is not :floor_area | :coverage {
+      promises.keeps_rules_off_lot(lot, survey.offers, kind, survey.pieces)
+    }
+  } by {
+    promises.rules_are_kept_off_lot(measured, lot, survey.offers, kind, survey.pieces)
+  }
+
+  proof if any piece in survey.pieces { ordinance.passes_tolerance(lot, piece) } {
+    promises.trespass_is_found(measured, lot, survey.offers, survey.pieces)
+  }
+
+  prove every finding in found {
+    if finding.measurement.subject.kind is :lot_line
+        and finding.measurement.scope is :whole
+        and finding.measurement.is_over() {
+      finding.status is :prohibited
+    }
   }
 
   Assessment {

@@ -87,3 +87,28 @@ pub proof fn rounding_keeps_order(a: Fraction, a_whole: Int, b: Fraction, b_whol
 
   prove if a_whole < b_whole { a.top() < b_whole * a.bottom() }
 }
+
+// `rest` is what's left of a whole number after `first`, and `last` is what's left after `second`
+// too.
+pub proof fn some_is_left(
+  whole: Int,
+  first: Fraction,
+  second: Fraction,
+  rest: Fraction,
+  last: Fraction,
+) {
+  require rest.equals(whole * first.bottom() - first.top(), first.bottom())
+  require last.equals(
+    rest.top() * second.bottom() - second.top() * rest.bottom(),
+    rest.bottom() * second.bottom(),
+  )
+  claim if second.top() * first.bottom()
+      < (whole * first.bottom() - first.top()) * second.bottom() {
+    last.top() > 0
+  }
+
+  prove if second.top() * first.bottom()
+      < (whole * first.bottom() - first.top()) * second.bottom() {
+    second.top() * rest.bottom() < rest.top() * second.bottom()
+  }
+}

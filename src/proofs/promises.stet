@@ -297,6 +297,57 @@ pub proof fn streets_are_kept_clear(all: [Measurement], lot: Lot, offers: [Offer
   }
 }
 
+proof fn pieces_keep_rules_off_lot(
+  own: [Measurement],
+  scope: Scope,
+  lot: Lot,
+  offers: [Offer],
+  kind: Kind,
+  pieces: [Part],
+) {
+  require is_of(own, scope, lot, offers, kind, pieces)
+  require every found in own { found.scope != scope or not found.is_over() }
+  claim are_within_off_lot(lot, offers, kind, pieces)
+}
+
+pub proof fn rules_are_kept_off_lot(
+  all: [Measurement],
+  lot: Lot,
+  offers: [Offer],
+  kind: Kind,
+  parts: [Part],
+) {
+  require marks_only_older_floor(all, lot, offers, parts), kind is not :floor_area | :coverage
+  require every found in all { found.scope is :kept or not found.is_over() }
+  claim keeps_rules_off_lot(lot, offers, kind, parts)
+
+  own = all.filter(found => found.subject.kind == kind)
+  prove has_true_scopes(own, lot, offers, kind, parts)
+  if lot.older is some(older) and older.protected.has(kind) {
+    prove every portions: Portions {
+      if is_of(own, :new, lot, offers, kind, portions.new) {
+        are_within_off_lot(lot, offers, kind, portions.new)
+      }
+    } by {
+      pieces_keep_rules_off_lot(own, :new, lot, offers, kind, portions.new)
+    }
+  } else {
+    pieces_keep_rules_off_lot(own, :whole, lot, offers, kind, parts)
+  }
+}
+
+pub proof fn trespass_is_found(all: [Measurement], lot: Lot, offers: [Offer], parts: [Part]) {
+  require marks_only_older_floor(all, lot, offers, parts)
+  require any part in parts { ordinance.passes_tolerance(lot, part) }
+  claim any found in all {
+    found.subject.kind is :lot_line and found.scope is :whole and found.is_over()
+  }
+
+  own = all.filter(found => found.subject.kind == Kind.lot_line)
+  prove has_true_scopes(own, lot, offers, :lot_line, parts)
+  prove is_of(own, :whole, lot, offers, :lot_line, parts)
+}
+
 pub proof fn nothing_is_excused(found: Measurement, lot: Lot, all: [Taking], pieces: [Part]) {
   require lot.rules.tables.allowances.is_empty()
   require excuses.are_takings(all, lot, pieces), excuses.keeps_allowances(found, lot, all)
