@@ -742,8 +742,6 @@ fn worse_off_lot(
     if found.is_over() {
       has_excess(on_lot, found.subject.kind) or has_excess(worse, found.subject.kind)
     }
-  } by {
-    prove if is_worse(found, on_lot) { worse.has(off_lot(found)) }
   }
 
   worse
@@ -779,12 +777,6 @@ pub fn measure(lot: Lot, offers: [Offer], parts: [Part]) -> List<Measurement> {
 
   stacks = stack_up(lot, parts)
   on_lot = by_district(lot, offers, stacks)
-  prove every part in parts {
-    every duty: Duty {
-      if duty.falls_on(lot, part) { reaches(stacks, lot, part, duty) }
-    }
-  }
-
   [beyond_lot_line(lot, stacks)] + on_lot + worse_off_lot(lot, offers, parts, on_lot)
 }
 
@@ -807,14 +799,7 @@ pub fn measure_to_lines(lot: Lot, offers: [Offer], parts: [Part]) -> List<Measur
     }
   }
 
-  stacks = stack_up(lot, parts)
-  prove every part in parts {
-    every district in lot.districts {
-      if has_land_in(lot.under(part.rectangle), district) { stands_in(stacks, part, district) }
-    }
-  }
-
-  lines_for(lot, offers, stacks)
+  lines_for(lot, offers, stack_up(lot, parts))
 }
 
 // The measurements of the floor that's within the tolerance, including those that `measure` leaves
@@ -860,7 +845,6 @@ pub fn measure_off_lot(lot: Lot, offers: [Offer], parts: [Part]) -> List<Measure
     }
   }
 
-  prove every line in lines { all.has(off_lot(line)) }
   prove every district in lot.districts {
     if has_lines(lines, lot, offers, district) { has_lines(all, lot, offers, district) }
   }

@@ -106,9 +106,4 @@ pub proof fn some_is_left(
       < (whole * first.bottom() - first.top()) * second.bottom() {
     last.top() > 0
   }
-
-  prove if second.top() * first.bottom()
-      < (whole * first.bottom() - first.top()) * second.bottom() {
-    second.top() * rest.bottom() < rest.top() * second.bottom()
-  }
 }

@@ -297,19 +297,6 @@ pub proof fn streets_are_kept_clear(all: [Measurement], lot: Lot, offers: [Offer
   }
 }
 
-proof fn pieces_keep_rules_off_lot(
-  own: [Measurement],
-  scope: Scope,
-  lot: Lot,
-  offers: [Offer],
-  kind: Kind,
-  pieces: [Part],
-) {
-  require is_of(own, scope, lot, offers, kind, pieces)
-  require every found in own { found.scope != scope or not found.is_over() }
-  claim are_within_off_lot(lot, offers, kind, pieces)
-}
-
 pub proof fn rules_are_kept_off_lot(
   all: [Measurement],
   lot: Lot,
@@ -328,11 +315,7 @@ pub proof fn rules_are_kept_off_lot(
       if is_of(own, :new, lot, offers, kind, portions.new) {
         are_within_off_lot(lot, offers, kind, portions.new)
       }
-    } by {
-      pieces_keep_rules_off_lot(own, :new, lot, offers, kind, portions.new)
     }
-  } else {
-    pieces_keep_rules_off_lot(own, :whole, lot, offers, kind, parts)
   }
 }
 
@@ -344,7 +327,6 @@ pub proof fn trespass_is_found(all: [Measurement], lot: Lot, offers: [Offer], pa
   }
 
   own = all.filter(found => found.subject.kind == Kind.lot_line)
-  prove has_true_scopes(own, lot, offers, :lot_line, parts)
   prove is_of(own, :whole, lot, offers, :lot_line, parts)
 }
 
