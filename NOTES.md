@@ -27,8 +27,7 @@ The spec is a short brief. These are the choices most likely to need a planner's
 10. A table without allowances has all of its floor measured as it's drawn.
 11. Floor that's beyond the tolerance is always prohibited, however I cut it into spaces.
 12. The tolerance never raises a limit or a bonus.
-13. A site without a tolerance has all floor outside the lot prohibited, and is otherwise measured
-    just as if there were no such thing.
+13. A site without a tolerance gets the same answers as before there were tolerances.
 
 ## Other rules
 ### Boundaries

@@ -26,10 +26,11 @@ space, the land in each zone and the boundaries:
         Rule: Sample §16 (R3-side)
 
 A "Warnings" section comes just after the verdict if a zone or an overlay misses the lot, if bonuses
-raise a limit on the whole lot by less than they earned, or if an allowance's arcade is too low or
-its floor above the roof is too high or large. The JSON always has `warnings`, a list of those
-sentences. Among its findings, a setback has the `boundary` that it's from, or the `street` whose
-line it's from, and a limit on one district's floor area or coverage has that `district`.
+raise a limit on the whole lot by less than they earned, if an allowance's arcade is too low or its
+floor above the roof is too high or large, or if floor is outside the lot but within the tolerance.
+The JSON always has `warnings`, a list of those sentences. Among its findings, a setback has the
+`boundary` that it's from, or the `street` whose line it's from, and a limit on one district's floor
+area or coverage has that `district`. One for floor that's within the tolerance has `off_lot`.
 
 A finding's measure, excess and floors are after allowances. Where they changed the measure, the JSON
 adds `drawn`, the measure without them, and `allowances`, each with its `id` and `cite`. The text
@@ -96,6 +97,7 @@ uses, if 1F is at least that high, and all floor directly over it.
 | `zones` | `name` and `outline?`. One zone may have no outline, and takes the rest of the lot |
 | `overlays?` | `name` and `outline?`. With no outline, it covers the whole lot |
 | `grid?` | `origin` and `toward`, two map points on the building's x axis. Use it for a map such as TWD97. The y axis is a quarter turn counterclockwise |
+| `tolerance?` | How far floor may be outside the lot, from 0 to 0.1 m. It's 0 if it's left out |
 | `older?` | `building`, written like a proposal, with only what was built lawfully, and `protected`, the kinds of limit that it may go on breaking, which can include `use` |
 
 The rear is across from the widest street. Of two that are equally wide, the one that you list first
@@ -104,6 +106,14 @@ chooses the rear, which can change the verdict.
 Draw a street's line along a cut corner, or that boundary is taken for a side. Front setbacks hold
 from the line as well as from the boundaries on it, and a site is refused if a line passes over 10
 cm inside the lot.
+
+No survey is exact, so give a `tolerance` for a house that's built up to the lot line. Floor is
+within it if moving at most that far along the building's x axis, and at most that far along its y
+axis, could put it on the lot. Such floor gets a warning, and only floor beyond it is prohibited as
+outside the lot. The lot doesn't grow, and no limit is relaxed. The floor counts toward the whole
+lot's floor area and coverage, and keeps to the heights, setbacks and uses of the land beside it. It
+gets a finding of its own, marked "outside the lot", if it's further over one than the floor on the
+lot is.
 
 ### The proposal
 This is the whole building as it would stand, including whatever is kept of an older one.
@@ -116,11 +126,11 @@ This is the whole building as it would stand, including whatever is kept of an o
 
 ## What's proved, and what's only tested
 The proofs are about what `zoning.check` returns, and its claims are in src/zoning.stet. They take
-the lot's geometry as given: how much land is in each district, which land is under a rectangle, and
-which boundaries are fronts, sides and rears, and on which street. They don't say that `check` gives
-an answer. That it does for good files, and refuses mistakes, is only tested, except that it's
-proved to refuse a lot that was read with another rule table, and a street that falls between two
-rows.
+the lot's geometry as given: how much land is in each district, which land is under a rectangle,
+which ground is within the tolerance and beside which district, and which boundaries are fronts,
+sides and rears, and on which street. They don't say that `check` gives an answer. That it does for
+good files, and refuses mistakes, is only tested, except that it's proved to refuse a lot that was
+read with another rule table, and a street that falls between two rows.
 
 **Floor is counted or exempted exactly once.** It's proved that an accepted building has no spaces
 that overlap on a floor, and that each has the use, place and height that it was drawn with. The
@@ -176,6 +186,16 @@ those measures is over 10 cm short after allowances, apart from older floor that
 distance itself is only tested, and so are just when it gets a finding, and refusing a line that
 passes inside the lot.
 
+**The tolerance lets only the lot line pass.** It's proved that the answer is "prohibited" if any
+piece of floor is larger than the land and the ground within the tolerance that are under it. Floor
+that's within the tolerance is measured for each height, setback and use of the districts beside it,
+and the answer is "allowed" only if none of those measures is over its limit, or over 10 cm short
+from a street's line, apart from older floor that's protected. An accepted tolerance is from 0 to
+0.1 m, one of 0 adds no ground, and the limits above are worked out from the lot's land alone. These
+are only tested: finding the ground that's within the tolerance, the areas in the finding and the
+warning, the distances, just when such floor gets a finding, and that a tolerance changes no land,
+public space or other finding.
+
 **No rule is skipped.** It's proved that all floor gets a finding for each height, setback and use
 that restricts it, in each district that it stands in, with that rule's limit and its ceiling for a
 permission, on the right street. A height's finding reaches the top of that floor, or the roof of an
@@ -193,14 +213,15 @@ allow.
 The geometry of lots, zones and boundaries, the reading of the files, the warnings and the reports
 are only tested. src/model.tests is a plain model that counts small triangles, and every number,
 floor and rule of every finding is compared with it. The comparison is on made-up rule tables, on
-lots with notches, cut corners and up to four streets, with overlays, bonuses, allowances and older
-buildings. Its lines are square or at 45 degrees, and other slants are tested against exact sums.
-Streets that wander near a boundary or into the lot are tested against a walk along them, and a
-`grid` is tested to leave the land in the same districts.
+lots with notches, cut corners and up to four streets, with overlays, bonuses, allowances,
+tolerances and older buildings. Its lines are square or at 45 degrees, and other slants are tested
+against exact sums. Streets that wander near a boundary or into the lot are tested against a walk
+along them, and a `grid` is tested to leave the land in the same districts.
 
 Adding, multiplying, dividing, comparing and rounding fractions are proved exact. It's checked at run
 time that reducing one leaves no remainder and that each piece of land has some area, and so are
 overflow and indexes.
 
 The examples take a few milliseconds. A tower of 4,040 different spaces, with an older one as large,
-on a lot with 200 corners, takes about 12 seconds, or up to 20 with allowances.
+on a lot with 200 corners, takes about 12 seconds, or up to 20 with allowances. A tolerance can
+double the time, if much of the tower crosses the lot line.
