@@ -1,8 +1,8 @@
 // What a survey tolerance does to the whole check.
 import ./building { Floor, Plan, PublicSpace, Space }
 import ./fixtures {
-  assess, c_then_r, excesses, floors, measures, narrow_site, older_with, row_site, sample,
-  sample_site, shop_site, site, space, town, within,
+  assess, c_then_r, excesses, floors, measures, narrow_site, older_with, overhang, sample_with,
+  row_site, sample, sample_site, shop_site, site, space, town, within,
 }
 import ./report
 import ./report_json
@@ -189,6 +189,14 @@ test "an older wall within the tolerance may stay, but shelters no new one" {
   expect over(plot, with_wall(homes(1, 0, 0.5, 5, 12), "home", 2))
     == "protected front_setback C2-front #1 by 3.14 1F; "
       + "prohibited front_setback C2-front #1 off the lot by 1.64 1F"
+}
+
+test "an allowance excuses floor that's within the tolerance as it does any other" {
+  tables = sample_with([overhang.replace("R3-front", "C2-front")])
+  house = homes(1, 0, 4, 5, 12)
+  expect excesses(row_site(), Plan { floors: with_wall(house, "balcony", 2.14) }, tables) == ""
+  expect excesses(row_site(), Plan { floors: with_wall(house, "balcony", 2.139) }, tables)
+    == "prohibited front_setback C2-front #1 off the lot by 0.001 1F"
 }
 
 test "both reports say that a finding is for floor that's outside the lot" {

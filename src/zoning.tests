@@ -124,10 +124,15 @@ test "allowances change only the measures of their rows, for the better and with
   lenient = world.assess()
   expect lenient.ledger == strict.ledger and lenient.offers == strict.offers
 
-  // Which lines get a finding is up to the measures.
-  [before, after] = [strict.findings, lenient.findings].map(
-    all => all
-      .map(finding => finding.measurement)
+  // Which lines get a finding is up to the measures. So is which floor off the lot does, and that's
+  // compared whether it gets one or not.
+  [before, after] = [strict, lenient].map(
+    each => (
+      each.findings
+          .map(finding => finding.measurement)
+          .filter(found => not found.subject.is_off_lot)
+        + placement.measure_off_lot(each.lot, each.offers, each.pieces)
+    )
       .filter(found => found.subject.street is none)
       .sorted_by(found => place_of(found))
   ) else panic("there are two")
