@@ -777,7 +777,8 @@ pub fn measure(lot: Lot, offers: [Offer], parts: [Part]) -> List<Measurement> {
 
   stacks = stack_up(lot, parts)
   on_lot = by_district(lot, offers, stacks)
-  [beyond_lot_line(lot, stacks)] + on_lot + worse_off_lot(lot, offers, parts, on_lot)
+  worse = worse_off_lot(lot, offers, parts, on_lot)
+  [beyond_lot_line(lot, stacks)] + on_lot + worse
 }
 
 // The setbacks from every street's line, including those that `measure` leaves out.
