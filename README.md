@@ -72,7 +72,7 @@ percent of the land, and `height`, `front_setback`, `side_setback` and `rear_set
 - `with_permission?` is how far a special permission can take the value.
 - `per_street_width?` adds that many street widths to a length. It may be negative.
 - `street_from?` and `street_under?` keep the limit to streets of those widths. If a street falls in
-  a gap between a district's rows of one kind, the check is refused.
+  a gap between a district's rows of one kind, so that none of them fits, the check is refused.
 
 A district that has only part of the lot is held to its own floor area, and such an overlay to its
 own coverage, beside the limits on the whole lot.
@@ -125,98 +125,108 @@ This is the whole building as it would stand, including whatever is kept of an o
 | `public_spaces?` | `bonus`, `x`, `y`, `width` and `depth` |
 
 ## What's proved, and what's only tested
-The proofs are about what `zoning.check` returns, and its claims are in src/zoning.stet. They take
-the lot's geometry as given: how much land is in each district, which land is under a rectangle,
-which ground is within the tolerance and beside which district, and which boundaries are fronts,
-sides and rears, and on which street. They don't say that `check` gives an answer. That it does for
-good files, and refuses mistakes, is only tested, except that it's proved to refuse a lot that was
-read with another rule table, and a street that falls between two rows.
+The proofs are about what `zoning.check` returns, and its claims are in src/zoning.stet. Three gaps
+hold for every rule below, and what's in them is only tested:
+- **The map.** The proofs take as given how much land is in each district, which land is under a
+  rectangle, which ground is within the tolerance and beside which district, and which boundaries are
+  fronts, sides and rears, and on which street.
+- **Most measuring.** That's every setback's distance, and the area of a use, of public space, of floor
+  outside the lot, and of the floor or the ground in one district. So it's proved that a setback is
+  judged by the right limit, but not that its distance is right.
+- **Getting an answer.** It isn't proved that good files get one, or that mistakes are refused. Two
+  refusals are proved: a lot that was read with another rule table, and a street in a gap between a
+  district's rows. It's a gap only if no row of that kind fits, so a row for all streets hides it.
 
-**Floor is counted or exempted exactly once.** It's proved that an accepted building has no spaces
-that overlap on a floor, and that each has the use, place and height that it was drawn with. The
-ledger has one line for each space, and counted and exempt floor add up to the floor that was drawn.
-A space takes the first exemption for its use and level, and each exemption takes off all the floor
-that's under it, up to its cap. There's always a finding for the whole lot's floor area, and it
-measures the ledger's counted total. Which spaces get a cap that runs out is only tested.
+**Floor is counted or exempted exactly once.** It's proved that:
+- an accepted building has no spaces that overlap on a floor, and each has the use, place and height
+  that it was drawn with.
+- each space is listed once, and counted and exempt floor add up to the floor that was drawn.
+- a space takes the first exemption for its use and level, and each exemption takes off all the floor
+  that it's for, up to its cap. Which spaces get a cap that runs out is only tested.
+- the whole lot's floor area always has a finding, which measures all the counted floor.
 
-**A protected violation is never new or larger.** It's proved that a finding is protected only if it's
-marked as kept floor, and the older building's measurement of the same thing broke its limit by at
-least as much. It's marked as kept only for a kind of limit that the site protects, and only if:
-- for a height, a setback or a use, it measures just the square millimeters that the older building
-  had, at the same height. For a use they have the same use, and for a setback they still fit each
-  allowance that they did, if it names a setback. All other floor is judged as new.
-- for floor area, the exemptions have room for all of the new floor.
-- for coverage, all the ground that's covered is under floor that the older building had, or is found
-  to be taken by allowances whose caps have room. Finding that is only tested, and so is that ground
-  is new once an allowance no longer takes it.
+**A protected violation is never new or larger.** It's proved that an excess is protected only if the
+site protects that kind of limit, the older building broke the same limit by at least as much, and:
+- for a height, a setback or a use, the finding measures only floor that the older building had, in
+  the same place and at the same height. All other floor is judged as new. So is floor that changes
+  its use, for uses, and floor that stops fitting a setback's allowance, for setbacks.
+- for floor area, all the new floor is exempt, and the caps have room for it.
+- for coverage, no new ground is covered, except what's taken by allowances whose caps have room.
+  Finding that ground is only tested, and so is that ground is new once its allowance stops taking it.
 
-For a district's own floor area or coverage, the last two are about the floor and the ground in it.
+For a district's own floor area or coverage, the last two look only inside that district.
 
-**An allowance excuses only what it should.** It's proved that each square millimeter of floor is
-marked with just the allowances that it fits, however the spaces are cut or listed, and that:
+**An allowance excuses only what it should.** It's proved that the program finds just which allowances
+each bit of floor fits, however the spaces are cut or listed. Comparing a finding's measure with the
+one that it gives as drawn, it's proved that:
 - a height or a setback is changed only by allowances that name its row. Floor area, uses and the lot
   line are never changed, and nor is anything under a table without allowances.
 - a setback grows by no more than one allowance's depth. That only floor which fits gets that depth
-  is only tested, as the distance is.
-- floor is measured as lower than it is only down to a roof, where all the floor above that roof fits
-  and keeps to the allowance's height and cap.
-- an allowance takes ground only where all the floor above fits and it names every coverage row, and
-  coverage leaves out no more than the caps of those that take some, if they all have one. How much
-  they take, that no ground is taken twice, and an overlay's proportion are only tested.
+  is only tested.
+- a height is lowered no further than a roof, and only if all the floor above that roof fits and keeps
+  to the allowance's height and cap.
+- an allowance takes ground only where all the floor above fits and it names every coverage row.
+- coverage leaves out no more than the caps of the allowances that take ground, if they all have one.
+  How much they take, that no ground is taken twice, and an overlay's share are only tested.
 
 That an allowance gives all that it should, and that floor takes the best one, are only tested.
 
-**A bonus stays within its cap and its limit.** It's proved that no finding's limit is relaxed by
-more than the caps of the bonuses that name its rows, whatever public space is offered. A height, a
-setback or a district's own ratio is relaxed by just what those bonuses earn at their rates. The
-whole lot's floor area and coverage are raised by no more than that, and just how much of it they
-get is only tested. So are measuring the open space, and refusing a table in which two bonuses or
-two limits have the same id.
+**A bonus stays within its cap and its limit.** It's proved that no limit is relaxed by more than the
+caps of the bonuses that name its rows, whatever public space is offered. A height, a setback or a
+district's own ratio is relaxed by just what those bonuses earn at their rates. The whole lot's floor
+area and coverage are raised by no more than that, and just how much they get is only tested. So is
+refusing a table in which two bonuses or two limits have the same id.
 
-**What one district earns isn't spent in another.** It's proved that a district with only part of
-the lot gets a finding for each floor area row that applies, and an overlay for each coverage row
-too. Its limit is that row's ratio of the district's land, rounded down, plus the bonuses that name
-the row, and its ceiling is the row's own. Measuring the floor and the ground in a district is only
-tested, however the spaces are cut or listed. So is that the whole lot's limits hold a district that
-has all of the lot.
+**Each district has its own limit on floor area.** It's proved that a district with only part of the
+lot gets a finding for each floor area row that applies, and an overlay for each coverage row too. The
+limit is that row's ratio of the district's land, rounded down, plus the bonuses that name the row,
+and a permission goes only as far as the row says. That floor earned in one district is never spent
+in another rests on the measuring, so it's only tested. So is that the whole lot's limits hold a
+district that has all of the lot. Zones share their coverage, and floor within the tolerance counts
+in no district.
 
-**New floor keeps back from the street's line.** It's proved that each district's floor is measured
-to every street's line, for each front setback row, and that the answer is "allowed" only if none of
-those measures is over 10 cm short after allowances, apart from older floor that's protected. The
-distance itself is only tested, and so are just when it gets a finding, and refusing a line that
-passes inside the lot.
+**New floor keeps back from the street's line.** It's proved that each district's floor above ground
+is measured to every street's line, for each front setback row. The answer is "allowed" only if none
+of those measures is over 10 cm short after allowances, apart from older floor that's protected.
+Floor that crosses the line measures 0 from it, however far it crosses. Just when a line gets a
+finding, and refusing a line that passes inside the lot, are only tested.
 
-**The tolerance lets only the lot line pass.** It's proved that the answer is "prohibited" if any
-piece of floor is larger than the land and the ground within the tolerance that are under it. Floor
-that's within the tolerance is measured for each height, setback and use of the districts beside it,
-and the answer is "allowed" only if none of those measures is over its limit, or over 10 cm short
-from a street's line, apart from older floor that's protected. An accepted tolerance is from 0 to
-0.1 m, one of 0 adds no ground, and the limits above are worked out from the lot's land alone. These
-are only tested: finding the ground that's within the tolerance, the areas in the finding and the
-warning, the distances, just when such floor gets a finding, and that a tolerance changes no land,
-public space or other finding.
+**The tolerance lets only the lot line pass.** It's proved that:
+- floor that's beyond the tolerance makes the answer "prohibited".
+- the answer is "allowed" only if floor within the tolerance keeps to the heights, setbacks and uses
+  of the districts beside it, apart from older floor that's protected. It too may be 10 cm short from
+  a street's line.
+- an accepted tolerance is from 0 to 0.1 m, one of 0 adds no ground, and floor area and coverage are
+  earned by the lot's land alone.
 
-**No rule is skipped.** It's proved that all floor gets a finding for each height, setback and use
-that restricts it, in each district that it stands in, with that rule's limit and its ceiling for a
-permission, on the right street. A height's finding reaches the top of that floor, or the roof of an
-allowance that names the row, and a restricted use always has an excess. Before allowances, the whole
-lot's coverage is just the ground that has floor above it. Before any bonus, the whole lot's limits
-on floor area and coverage are what the land earns at its lowest ratios, rounded down, and a ceiling
-is never higher than the table's plus the bonuses. These are only tested: the distance to a boundary,
-the area of a use or of floor outside the lot, that a height isn't overstated, the floors that a
-finding lists, and the rules that a ratio or a use cites.
+It's only tested that a tolerance changes no land, public space or other finding. Just when floor
+within it gets a finding, or is prohibited and can't get a permission, isn't proved either. It can be
+prohibited wrongly, as REVIEWS.md shows.
+
+**No rule is skipped.** It's proved that:
+- all floor gets a finding for each height, setback and use that restricts it, in each district that
+  it stands in. The finding has that rule's limit, for the right street, and how far a permission goes.
+- a height reaches the top of that floor, or the roof of an allowance that names the row. That it
+  isn't overstated is only tested.
+- a restricted use always has an excess.
+- before allowances, the whole lot's coverage is just the ground that has floor above it.
+- before bonuses, the whole lot's limits on floor area and coverage are what the land earns at its
+  lowest ratios, rounded down. A permission goes no further than the table says, plus the bonuses.
+
+The floors that a finding lists, and the rules that a ratio or a use cites, are only tested.
 
 **The verdict.** It's proved that the answer is "allowed" just if every finding is within its limit or
 protected, and "prohibited" just if some unprotected excess is past what a special permission could
 allow.
 
-The geometry of lots, zones and boundaries, the reading of the files, the warnings and the reports
-are only tested. src/model.tests is a plain model that counts small triangles, and every number,
-floor and rule of every finding is compared with it. The comparison is on made-up rule tables, on
-lots with notches, cut corners and up to four streets, with overlays, bonuses, allowances,
-tolerances and older buildings. Its lines are square or at 45 degrees, and other slants are tested
-against exact sums. Streets that wander near a boundary or into the lot are tested against a walk
-along them, and a `grid` is tested to leave the land in the same districts.
+Reading the files, the warnings and the reports are only tested too.
+
+src/model.tests is a plain model that counts small triangles, and every number, floor and rule of
+every finding is compared with it. The comparison is on made-up rule tables, on lots with notches,
+cut corners and up to four streets, with overlays, bonuses, allowances, tolerances and older
+buildings. Its lines are square or at 45 degrees, and other slants are tested against exact sums.
+Streets that wander near a boundary or into the lot are tested against a walk along them, and a
+`grid` is tested to leave the land in the same districts.
 
 Adding, multiplying, dividing, comparing and rounding fractions are proved exact. It's checked at run
 time that reducing one leaves no remainder and that each piece of land has some area, and so are
