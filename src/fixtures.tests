@@ -58,6 +58,10 @@ pub fn site(regions: Str) -> Text {
 pub const sample: Str = embed "../examples/rules.json"
 pub const all_r3 = `"zones": [{"name": "住三"}]`
 
+// The other table there, which has 商二 alone, with a rear setback and allowances.
+pub const shop_rules: Str = embed "../examples/shophouse-rules.json"
+pub const all_c2 = `"zones": [{"name": "商二"}]`
+
 pub const overhang = `{"id": "overhang", "cite": "Sample §70", "uses": ["balcony"], `
   + `"limits": ["R3-front", "R3-rear", "R3-coverage"], "depth": 1.5, `
   + `"cap": {"percent": 12.5, "at_least": 8}}`

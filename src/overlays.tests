@@ -1,0 +1,77 @@
+// What overlays do to an older building's protection.
+import ./building { Plan, PublicSpace }
+import ./fixtures {
+  all_c2, excesses, floors, older_with, sample, sample_site, shop_rules, space, with_balcony,
+}
+import ./units { Length }
+
+fn overlay(name: Str, kind: Str, percent: Int) -> Text {
+  row = "\"id\": \"{name}\", \"kind\": \"{kind}\", \"value\": {percent}, \"cite\": \"§\""
+  "\{\"name\": \"{name}\", \"limits\": [\{{row}}]}"
+}
+
+// This goes after a site's zones.
+fn under(names: [Text]) -> Text {
+  ", \"overlays\": [{names.map(name => "\{\"name\": \"{name}\"}").join(", ")}]"
+}
+
+// The balconies' allowance names green's row, but not core's.
+const with_core_and_green = shop_rules
+  .replace(`["C2-rear", "C2-coverage"]`, `["C2-rear", "C2-coverage", "green"]`)
+  .replace(
+    `"allowances":`,
+    "\"overlays\": [{overlay("core", "coverage", 90)}, {overlay("green", "coverage", 55)}], \"allowances\":",
+  )
+
+fn older_house(depth: Length) -> Plan {
+  with_balcony(space("home", 0, 4, 5, depth), 0, 4 + depth, 5, 1)
+}
+
+fn walled_in(depth: Length) -> Plan {
+  Plan { floors: floors(4, [space("home", 0, 4, 5, depth + 1)]) }
+}
+
+fn on_deep_lot(overlays: Str, older: Plan, proposal: Plan) -> Text {
+  regions = all_c2 + overlays + older_with("coverage", older)
+  excesses(sample_site(regions, "[0, 0], [5, 0], [5, 25], [0, 25]"), proposal, with_core_and_green)
+}
+
+test "a lax overlay doesn't protect a balcony that's walled in" {
+  expect on_deep_lot(each(under([]), under(["core"])), older_house(16), walled_in(16))
+    == "prohibited coverage C2-coverage by 3.75"
+}
+
+test "a building may stay as it is under an overlay that counts its balcony" {
+  expect on_deep_lot(under(["core"]), older_house(16), older_house(16))
+    == "protected coverage C2-coverage by 3.75"
+}
+
+test "a lax overlay doesn't protect a walled-in balcony from a strict one" {
+  expect on_deep_lot(under([]), older_house(13), walled_in(13)) == ""
+  expect on_deep_lot(
+    each(under(["green"]), under(["green", "core"])),
+    older_house(13),
+    walled_in(13),
+  ) == "prohibited coverage green by 1.25"
+}
+
+const with_low =
+  sample.replace(`"overlays": [`, "\"overlays\": [{overlay("low", "floor_area", 300)}, ")
+
+const block = Plan { floors: floors(6, [space("home", 0, 5, 10, 13)]) }
+
+const with_plaza = Plan {
+  ..block,
+  public_spaces: [PublicSpace { bonus: "plaza", x: 0, y: 0, width: 10, depth: 5 }],
+}
+
+fn behind_plaza(overlays: Str, proposal: Plan, tables: Str = with_low) -> Text {
+  regions = all_c2 + overlays + older_with("floor_area", with_plaza)
+  excesses(sample_site(regions, "[0, 0], [10, 0], [10, 20], [0, 20]"), proposal, tables)
+}
+
+test "a strict overlay doesn't protect a building that gives up its plaza" {
+  expect behind_plaza(under([]), block) == "prohibited floor_area C2-area by 60"
+  expect behind_plaza(under(["low"]), with_plaza) == "protected floor_area low by 180"
+  expect behind_plaza(under(["low"]), block) == "prohibited floor_area low by 180"
+}
