@@ -1,9 +1,13 @@
 // What overlays do to an older building's protection.
 import ./building { Plan, PublicSpace }
+import ./findings { Finding }
 import ./fixtures {
   all_c2, excesses, floors, older_with, sample, sample_site, shop_rules, space, with_balcony,
 }
+import ./model
+import ./rules { Kind }
 import ./units { Length }
+import ./worlds { World }
 
 fn overlay(name: Str, kind: Str, percent: Int) -> Text {
   row = "\"id\": \"{name}\", \"kind\": \"{kind}\", \"value\": {percent}, \"cite\": \"§\""
@@ -74,4 +78,45 @@ test "a strict overlay doesn't protect a building that gives up its plaza" {
   expect behind_plaza(under([]), block) == "prohibited floor_area C2-area by 60"
   expect behind_plaza(under(["low"]), with_plaza) == "protected floor_area low by 180"
   expect behind_plaza(under(["low"]), block) == "prohibited floor_area low by 180"
+}
+
+// The findings for the whole lot's floor area and coverage, or none if the check is refused.
+fn totals(world: World) -> List<Finding>? {
+  assessment = world.assess() catch _ { return none }
+  assessment.findings.filter(finding => {
+    subject = finding.measurement.subject
+    subject.kind is :floor_area | :coverage and subject.district is none
+  })
+}
+
+test "an excess that's unprotected without overlays is never protected with them" {
+  set_time_limit(120s)
+  var checked = Set<Kind>()
+  for seed in 0..1500 {
+    world = World.converted(seed)
+    bare = totals(world.without_overlays()) else continue
+    for at, finding in totals(world) else [] {
+      if bare[at].status is :within | :protected { continue }
+      kind = finding.measurement.subject.kind
+      expect (seed, kind, finding.status is :protected) == (seed, kind, false)
+      checked.add(kind)
+    }
+  }
+
+  expect checked.size == 2
+}
+
+test "no overlay protects ground that would count for the first time without it" {
+  set_time_limit(120s)
+  var checked = 0
+  for seed in 0..1500 {
+    world = World.converted(seed)
+    coverage = totals(world)?.last() else continue
+    if coverage.status is not :protected { continue }
+    expect (seed, model.is_worse_anywhere(world.without_overlays(), coverage.measurement))
+      == (seed, false)
+    checked += 1
+  }
+
+  expect checked > 100
 }

@@ -331,3 +331,28 @@ pub fn World.astray(seed: i128, tolerance: Meters) -> World {
   if edit world.site.older is some(older) { older.building = moved(older.building, x, y) }
   world
 }
+
+// The seed's world under both overlays, with an older building that has every right. The proposal
+// is that building, with one use changed to another, and sometimes with no public space.
+pub fn World.converted(seed: i128) -> World {
+  var world = World(seed), rng = random.new(seed + 1)
+  protected = Kind.all.filter(kind => kind is not :lot_line)
+  world.site.older = OlderPlan { protected, building: world.proposal }
+  for name in ["O", "P"] {
+    if not world.site.overlays.any(overlay => overlay.name == name) {
+      world.site.overlays.push(Region { name, outline: none })
+    }
+  }
+
+  if rng.below(3) == 0 { world.proposal.public_spaces.clear() }
+  (from, to) = (uses[rng.below(uses.size)], uses[rng.below(uses.size)])
+  for edit floor in world.proposal.floors {
+    for edit space in floor.spaces {
+      if space.use == from { space.use = to }
+    }
+  }
+
+  world
+}
+
+pub fn World.without_overlays(self) -> World { World { ..self, site: Site { ..@site, overlays: [] } } }
