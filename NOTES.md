@@ -8,6 +8,9 @@ The spec is a short brief. These are the choices most likely to need a planner's
   thin wall could stand in the front setback, against rule 7, at any height and with any use.
 - **Does that floor count toward a district's own floor area or coverage?** Here it counts only
   toward the whole lot's, as floor outside the lot always has.
+- **Can an excess be protected where only an overlay gives some land its floor area or coverage limit?**
+  With no overlays that site is refused, so the limit is neither met nor broken. Here it can be, or an
+  older building there couldn't stay as it is. The other of the two limits is judged as usual.
 
 ## Rules that must always hold
 1. Every square meter of my floor is counted or exempted exactly once.
@@ -28,6 +31,8 @@ The spec is a short brief. These are the choices most likely to need a planner's
 11. Floor that's beyond the tolerance is always prohibited, however I cut it into spaces.
 12. The tolerance never raises a limit or a bonus.
 13. A site without a tolerance gets the same answers as before there were tolerances.
+14. An excess that's unprotected without overlays is never protected with them, for the whole lot's
+    floor area or coverage.
 
 ## Other rules
 ### Boundaries
@@ -153,11 +158,14 @@ The spec is a short brief. These are the choices most likely to need a planner's
   that had an exemption and changes its use is new.
 - An excess of coverage is protected only if it doesn't grow, and all new ground is taken by an
   allowance whose cap has room for all that it takes. Covered ground is new if no kept floor covers
-  it, or if an allowance took it and that one no longer does. Only ground that's still covered can
-  be new, so pulling down a balcony doesn't end the protection.
+  it, or if an allowance took it and that one no longer does. It's also new if, with no overlays, an
+  allowance would have taken it from the older building, and that one no longer would. Only ground
+  that's still covered can be new, so pulling down a balcony doesn't end the protection.
 - For a district's own floor area or coverage, those two rules look only at that district. New floor
   elsewhere can still make the excess grow, by using up an exemption's or an allowance's cap.
 - Giving up public space, so that a limit gets tighter, ends the protection for that limit.
+- An excess of the whole lot's floor area or coverage is protected only if, on the same site with no
+  overlays, that limit would be met or protected.
 
 ### Warnings
 - There's one for each zone or overlay that has an outline and none of the lot, even if it touches

@@ -6,7 +6,7 @@ import ./fitting
 import ./fraction { Fraction, Scale }
 import ./lot { Land, Lot }
 import ./rectangles { Rectangle, uncovered, without_overlaps }
-import ./rules { Allowance }
+import ./rules { Allowance, District }
 import ./units { Amount }
 
 part proofs/coverage
@@ -45,10 +45,10 @@ fn taken_of(land: Land, all: [Taking]) -> List<Rectangle> {
   )
 }
 
-fn names_every_row(lot: Lot, allowance: Allowance, land: Land) -> Bool {
-  claim if result { names_rows_on(land.districts, allowance, lot) }
+fn names_every_row(lot: Lot, districts: [District], allowance: Allowance, land: Land) -> Bool {
+  claim if result and districts == lot.districts { names_rows_on(land.districts, allowance, lot) }
 
-  lot.districts
+  districts
     .filter(district => land.districts.has(district.name))
     .all(district => district.rows(:coverage, lot.widest_street).all(row => allowance.names(row)))
 }
@@ -82,37 +82,47 @@ fn only_under(at: Size, pieces: [Part]) -> List<Rectangle> {
 // The ground that the allowance at `at` can take, and the `earlier` ones haven't.
 fn plots_for(
   lot: Lot,
+  districts: [District],
   allowance: Allowance,
   at: Size,
   pieces: [Part],
   earlier: [Taking],
 ) -> List<Plot> {
-  claim every plot in result {
-    names_rows_on(plot.land.districts, allowance, lot) and is_only_under(plot.rectangle, at, pieces)
+  claim every plot in result { is_only_under(plot.rectangle, at, pieces) }
+  claim if districts == lot.districts {
+    every plot in result { names_rows_on(plot.land.districts, allowance, lot) }
   }
 
-  lands = lot.lands.filter(land => names_every_row(lot, allowance, land))
+  lands = lot.lands.filter(land => names_every_row(lot, districts, allowance, land))
   if lands.is_empty() { return [] }
   ground = only_under(at, pieces)
   lands.flat_map(land => uncovered(ground, taken_of(land, earlier))
     .filter_map(rectangle => Plot { rectangle, land: try land.under(rectangle) }))
 }
 
-// Ground goes to the first allowance that can take it, even if its cap is spent. `pieces` is a
-// whole building's, from `fitting.pieces`.
-pub fn takings(lot: Lot, pieces: [Part]) -> List<Taking> {
-  claim are_takings(result, lot, pieces)
+// Ground goes to the first allowance that can take it, even if its cap is spent. Only the rows of
+// these districts stand in its way.
+fn takings_under(lot: Lot, districts: [District], pieces: [Part]) -> List<Taking> {
+  claim if districts == lot.districts { are_takings(result, lot, pieces) }
 
   var all = List<Taking>()
   for at, allowance in lot.rules.tables.allowances {
-    invariant are_takings(all, lot, pieces) and every taking in all { taking.allowance < at }
+    invariant if districts == lot.districts { are_takings(all, lot, pieces) }
+    invariant every taking in all { taking.allowance < at }
 
-    plots = plots_for(lot, allowance, at, pieces, all)
+    plots = plots_for(lot, districts, allowance, at, pieces, all)
     if plots.is_empty() { continue }
     all.push(Taking { allowance: at, cap: fitting.cap(allowance, at, pieces), plots })
   }
 
   all
+}
+
+// `pieces` is a whole building's, from `fitting.pieces`.
+pub fn takings(lot: Lot, pieces: [Part]) -> List<Taking> {
+  claim are_takings(result, lot, pieces)
+
+  takings_under(lot, lot.districts, pieces)
 }
 
 pub fn Taking.has_room(self) -> Bool {
@@ -184,17 +194,36 @@ pub fn is_taken(lot: Lot, all: [Taking], rectangle: Rectangle, district: Text?) 
   not area_in(taken, district).is_below(whole)
 }
 
-// The ground that an allowance took for an older building and no longer takes, though the
-// proposal's `pieces` still cover it. Ground that's now taken by one whose cap has room is left
-// out.
-pub fn lapsed(before: [Taking], now: [Taking], pieces: [Part]) -> List<Land> {
+// The ground that an allowance took `before` and doesn't take `now`, though the proposal's `pieces`
+// still cover it. The ground that's in `with_room` is left out.
+fn no_longer_taken(
+  before: [Taking],
+  now: [Taking],
+  with_room: [Taking],
+  pieces: [Part],
+) -> List<Land> {
   before.flat_map(was => {
     covered = Set.of(shadows(pieces)).keys()
-    excusing = now.filter(taking => taking.allowance == was.allowance or taking.has_room())
+    excusing = now.filter(taking => taking.allowance == was.allowance) + with_room
     was.plots.flat_map(
       plot => uncovered([plot.rectangle], taken_of(plot.land, excusing))
         .flat_map(rectangle => rectangle.split(covered).inside)
         .filter_map(rectangle => plot.land.under(rectangle))
     )
   })
+}
+
+// The covered ground that an allowance took for an older building and no longer takes, with the
+// lot's overlays or without them. Otherwise, a row that keeps the allowance from the older balcony
+// would let it be walled in. `now` is the proposal's takings, and what they take with room in their
+// caps is left out.
+pub fn lapsed(lot: Lot, older: [Part], pieces: [Part], now: [Taking]) -> List<Land> {
+  with_room = now.filter(taking => taking.has_room())
+  as_it_is = no_longer_taken(takings(lot, older), now, with_room, pieces)
+  limiting =
+    lot.districts.filter(district => not district.rows(:coverage, lot.widest_street).is_empty())
+  zones = limiting.filter(district => lot.rules.tables.zones.has(district))
+  if zones.size == limiting.size { return as_it_is }
+  (before, after) = (takings_under(lot, zones, older), takings_under(lot, zones, pieces))
+  as_it_is + no_longer_taken(before, after, with_room, pieces)
 }

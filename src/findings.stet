@@ -15,6 +15,9 @@ pub data Subject {
   is_off_lot: Bool = false,  // It's of the floor that's outside the lot, but within the tolerance.
 }
 
+// Whether it's the whole lot's floor area or coverage.
+pub fn Subject.is_total(self) -> Bool { @kind is :floor_area | :coverage and @district is none }
+
 pub data Citation { district: Text, limit: Text?, cite: Text }
 
 pub spec fn Citation.names(self, district: District, row: Limit) -> Bool {
@@ -97,14 +100,17 @@ spec fn is_kept_right(now: Measurement, before: Measurement?) -> Bool {
     and not breaks(now.subject.kind, earlier.limit, now.limit)
 }
 
-// `before` is the same measurement of the older building.
+// `before` is the same measurement of the older building. An excess is forfeit if only the overlays
+// would protect it.
 pub type Finding {
   pub readonly measurement: Measurement,
   pub readonly before: Measurement?,
+  pub readonly is_forfeit: Bool,
   pub readonly status: Status,
 }
   claim (@status is :within) == not @measurement.is_over()
-  claim (@status is :protected) == (@measurement.is_over() and is_kept_right(@measurement, @before))
+  claim (@status is :protected)
+    == (@measurement.is_over() and is_kept_right(@measurement, @before) and not @is_forfeit)
   claim if @status is :needs_special_permission { @measurement.can_be_permitted() }
   claim if @status is :prohibited { not @measurement.can_be_permitted() }
 
@@ -123,8 +129,13 @@ fn Measurement.is_protected_by(self, earlier: Measurement) -> Bool {
     and excess(@subject.kind, earlier.limit, @limit) == 0
 }
 
-pub fn judge(take measurement: Measurement, take before: Measurement? = none) -> Finding {
+pub fn judge(
+  take measurement: Measurement,
+  take before: Measurement? = none,
+  is_forfeit: Bool = false,
+) -> Finding {
   claim result.measurement == old measurement and result.before == old before
+  claim result.is_forfeit == is_forfeit
 
   can_be_permitted = match measurement.leeway {
     :nothing => false
@@ -134,7 +145,7 @@ pub fn judge(take measurement: Measurement, take before: Measurement? = none) ->
 
   status: Status = if measurement.excess() == 0 {
     :within
-  } else if before is some(earlier) and measurement.is_protected_by(earlier) {
+  } else if before is some(earlier) and measurement.is_protected_by(earlier) and not is_forfeit {
     :protected
   } else if can_be_permitted {
     :needs_special_permission
@@ -142,7 +153,7 @@ pub fn judge(take measurement: Measurement, take before: Measurement? = none) ->
     :prohibited
   }
 
-  Finding { measurement, before, status }
+  Finding { measurement, before, is_forfeit, status }
 }
 
 pub fn verdict(findings: [Finding]) -> Verdict {

@@ -66,6 +66,7 @@ pub fn Land.under(self, rectangle: Rectangle) -> Land? {
 
 pub type Lot {
   pub readonly rules: Rules,  // The table that it was read with.
+  site: Site,
   pub readonly boundaries: List<Boundary>,
   pub readonly streets: List<Street>,  // One may have no front, if a wider one has its boundary.
   pub readonly lands: List<Land>,
@@ -244,6 +245,7 @@ pub fn Lot.new(rules: Rules, site: Site) -> Lot fails Invalid {
   drawn = (site.zones + site.overlays).filter(region => region.outline is not none)
   Lot {
     rules,
+    site,
     boundaries: boundaries.identify(outline, streets),
     streets,
     districts: rules.districts()
@@ -263,6 +265,13 @@ pub fn Lot.new(rules: Rules, site: Site) -> Lot fails Invalid {
 
 pub fn Lot.read(rules: Rules, source: [u8]) -> Lot fails Invalid {
   Lot(rules, input.decode<Site>(source))
+}
+
+// Reads the site again, since on a grid an overlay's outline also moves the land a little. Returns
+// none if the site has no overlays.
+pub fn Lot.without_overlays(self) -> Lot? fails Invalid {
+  if @site.overlays.is_empty() { return none }
+  Lot(@rules, Site { ..@site, overlays: [] })
 }
 
 // A width that falls between a table's rows would get no limit at all.

@@ -415,11 +415,12 @@ fn Town.counted_in(self, district: District, cells: [Cell]) -> Amount? {
 }
 
 // The position of the allowance that takes each tile that's taken.
-fn Town.takers(self, cells: [Cell]) -> Map<Tile, Size> {
+fn Town.takers(self, cells: [Cell], has_overlays: Bool = true) -> Map<Tile, Size> {
   var all = Map<Tile, Size>()
   for tile, above in cells.filter(cell => cell.level > 0).group_by(cell => cell.tile) {
     if not @land.has(tile) { continue }
     in_force = @districts()
+      .filter(district => has_overlays or @world.tables.zones.has(district))
       .filter(district => @is_in(tile, district))
       .flat_map(district => rows(district, :coverage, @widest()))
     all[tile] = @world.tables.allowances.find_where(
@@ -657,12 +658,19 @@ fn Town.placed(self, offers: [Offer], cells: [Cell]) -> List<Measurement> {
   [lot_line] + on_lot + worse
 }
 
+// The whole lot's floor area or coverage.
+fn Town.total(self, kind: Kind, offers: [Offer], cells: [Cell]) -> Measurement? {
+  if kind is :floor_area { return @ratio(kind, offers, try @counted(cells, cells)) }
+  (covered, excuse) = @covered(cells, none)
+  Measurement { ..try @ratio(kind, offers, covered), excuse }
+}
+
 fn Town.measure(self, plan: Plan) -> List<Measurement>? {
   (cells, offers) = (@cells(plan), @offers(plan))
-  floor_area = try @ratio(:floor_area, offers, try @counted(cells, cells))
-  (covered, excuse) = @covered(cells, none)
-  coverage = Measurement { ..try @ratio(:coverage, offers, covered), excuse }
-  var found: List<Measurement> = [floor_area, coverage]
+  var found: List<Measurement> = [
+    try @total(:floor_area, offers, cells),
+    try @total(:coverage, offers, cells),
+  ]
   for district in @districts() {
     if @land.any((tile, _) => not @is_in(tile, district)) {
       found += try @quotas(district, offers, cells)
@@ -685,8 +693,11 @@ fn Town.stops_fitting_for_setback(self, was: Cell, cell: Cell) -> Bool {
 // The new ground that ends protection.
 fn Town.new_ground(self, older: [Cell], kept: [Cell], cells: [Cell]) -> List<Tile> {
   (took, takes, under_kept) = (@takers(older), @takers(cells), shadow(kept))
+  (would_have, would) = (@takers(older, has_overlays: false), @takers(cells, has_overlays: false))
   shadow(cells).keys().filter(tile => {
-    is_new = not under_kept.has(tile) or (took.has(tile) and took.get(tile) != takes.get(tile))
+    is_new = not under_kept.has(tile)
+      or (took.has(tile) and took.get(tile) != takes.get(tile))
+      or (would_have.has(tile) and would_have.get(tile) != would.get(tile))
     at = takes.get(tile) else return is_new
     cap = @cap(@world.tables.allowances[at], cells) else return false
     is_new and @quarters(takes.count((_, taker) => taker == at)) > 4 * cap
@@ -758,6 +769,29 @@ fn judged(now: Measurement, earlier: [Measurement]) -> Judged {
   }
 
   Judged { measurement: now, before, status, excess }
+}
+
+// How the whole lot's floor area or coverage would stand with no overlays, if it would have a
+// limit.
+fn status_without_overlays(world: World, kind: Kind) -> Status? {
+  town = Town(World { ..world, site: Site { ..world.site, overlays: [] } })
+  older = (try world.site.older).building
+  now = try town.total(kind, town.offers(world.proposal), town.cells(world.proposal))
+  before = try town.total(kind, town.offers(older), town.cells(older))
+  judged(town.protect(kind, [now], town.cells(older))[0], [before]).status
+}
+
+fn judged_in(world: World, now: Measurement, earlier: [Measurement]) -> Judged {
+  usual = judged(now, earlier)
+  if usual.status is :protected
+      and now.subject.kind is :floor_area | :coverage
+      and now.subject.district is none
+      and status_without_overlays(world, now.subject.kind)
+        is some(:prohibited | :needs_special_permission) {
+    Judged { ..usual, status: judged(now, []).status }
+  } else {
+    usual
+  }
 }
 
 // How the proposal stands against each district's own ratios, even one that has the whole lot.
@@ -910,7 +944,7 @@ pub fn answer(world: World) -> Answer? {
   }
 
   Answer {
-    findings: found.map(each => judged(each, before)),
+    findings: found.map(each => judged_in(world, each, before)),
     spaces,
     offers: town.offers(world.proposal),
   }

@@ -59,6 +59,14 @@ test "a lax overlay doesn't protect a walled-in balcony from a strict one" {
   ) == "prohibited coverage green by 1.25"
 }
 
+test "a walled-in balcony ends an overlay's own protection just if it's in that overlay" {
+  (back, status) = each((17, "protected"), (25, "prohibited"))
+  strip = "\"name\": \"green\", \"outline\": [[0, 4], [5, 4], [5, {back}], [0, {back}]]"
+  overlays = under(["green", "core"]).replace(`"name": "green"`, strip)
+  expect on_deep_lot(overlays, older_house(13), walled_in(13))
+    .starts_with("{status} coverage green in green by")
+}
+
 const with_low =
   sample.replace(`"overlays": [`, "\"overlays\": [{overlay("low", "floor_area", 300)}, ")
 
@@ -80,13 +88,28 @@ test "a strict overlay doesn't protect a building that gives up its plaza" {
   expect behind_plaza(under(["low"]), block) == "prohibited floor_area low by 180"
 }
 
+test "a limit that only an overlay gives may be protected, and the other is still looked at" {
+  no_area = with_low.replace(`"value": 360,`, `"value": 360, "street_from": 12,`)
+  expect behind_plaza(under(["low"]), block, no_area) == "protected floor_area low by 180"
+  no_coverage = with_low
+    .replace(`"value": 65,`, `"value": 65, "street_from": 12,`)
+    .replace(`"overlays": [`, "\"overlays\": [{overlay("core", "coverage", 90)}, ")
+  expect behind_plaza(under(["low", "core"]), block, no_coverage)
+    == "prohibited floor_area low by 180"
+}
+
+test "an excess that's forfeit may still get a permission" {
+  tables = with_low
+    .replace(`"value": 300,`, `"value": 300, "with_permission": 390,`)
+    .replace(`"value": 360,`, `"value": 360, "with_permission": 400,`)
+  expect behind_plaza(under(["low"]), block, tables)
+    == "needs_special_permission floor_area low by 180"
+}
+
 // The findings for the whole lot's floor area and coverage, or none if the check is refused.
 fn totals(world: World) -> List<Finding>? {
   assessment = world.assess() catch _ { return none }
-  assessment.findings.filter(finding => {
-    subject = finding.measurement.subject
-    subject.kind is :floor_area | :coverage and subject.district is none
-  })
+  assessment.findings.filter(finding => finding.measurement.subject.is_total())
 }
 
 test "an excess that's unprotected without overlays is never protected with them" {

@@ -60,6 +60,17 @@ pub spec fn Survey.is_whole(self, lot: Lot) -> Bool {
     }
 }
 
+// The whole lot's coverage.
+fn ground_covered(lot: Lot, offers: [Offer], building: Building, takings: [Taking]) -> Measurement
+    fails Invalid {
+  covered = footprint(building.parts)
+  coverage.excuse(
+    ratios.entitlement(lot, offers, :coverage).against(covered),
+    Fraction(covered),
+    takings,
+  )
+}
+
 pub fn Survey.new(lot: Lot, building: Building) -> Survey fails Invalid {
   claim if succeeds { result.is_whole(lot) }
   claim if succeeds {
@@ -88,14 +99,9 @@ pub fn Survey.new(lot: Lot, building: Building) -> Survey fails Invalid {
   lines = ledger.tally(lot.rules.tables.exemptions, building.parts, base)
   pieces = fitting.pieces(lot.rules.tables.allowances, building.parts)
   takings = coverage.takings(lot, pieces)
-  covered = footprint(building.parts)
   measurements = [
     ratios.entitlement(lot, offers, :floor_area).against(ledger.counted(lines)),
-    coverage.excuse(
-      ratios.entitlement(lot, offers, :coverage).against(covered),
-      Fraction(covered),
-      takings,
-    ),
+    ground_covered(lot, offers, building, takings),
   ]
     + quotas.measure(lot, offers, lines, takings)
     + placement.measure(lot, offers, pieces)
@@ -104,21 +110,21 @@ pub fn Survey.new(lot: Lot, building: Building) -> Survey fails Invalid {
 
 // Where the new floor that's counted stands. Exempt floor that changes its use is new, or a garage
 // could become homes under the protection.
-fn Survey.new_counted_floor(self, lot: Lot, older: Older) -> List<Rectangle> {
+fn new_counted_floor(lot: Lot, older: Older, pieces: [Part], base: Amount) -> List<Rectangle> {
   claim every district: Text? {
-    if @base == pooling.pooled(lot, :floor_area, false)
+    if base == pooling.pooled(lot, :floor_area, false)
         and every addition in result { is_clear_of(lot, addition, district) } {
-      promises.counts_no_new_floor(lot, older, @pieces, district)
+      promises.counts_no_new_floor(lot, older, pieces, district)
     }
   }
 
   exemptions = lot.rules.tables.exemptions
   portions = older.divide(
-    @pieces,
+    pieces,
     (earlier, part) => earlier.use == part.use or ledger.exemption_for(exemptions, earlier) is none,
   )
-  prove divides(portions, lot, older, :floor_area, @pieces)
-  lines = ledger.tally(exemptions, portions.kept + portions.new, @base)
+  prove divides(portions, lot, older, :floor_area, pieces)
+  lines = ledger.tally(exemptions, portions.kept + portions.new, base)
   ledger.not_wholly_exempt(exemptions, lines, portions.new).map(part => part.rectangle)
 }
 
@@ -163,31 +169,37 @@ fn adds_ground(lot: Lot, with_room: [Taking], addition: Rectangle, district: Tex
 
 // New ground ends protection, unless an allowance takes it whose cap has room for all that it
 // takes.
-fn Survey.kept_coverage(self, lot: Lot, older: Older, portions: Portions) -> List<Measurement> {
-  proved require older.is_divided(@pieces, (_, _) => true, portions)
+fn kept_coverage(
+  whole: [Measurement],
+  lot: Lot,
+  older: Older,
+  pieces: [Part],
+  takings: [Taking],
+  portions: Portions,
+) -> List<Measurement> {
+  proved require older.is_divided(pieces, (_, _) => true, portions)
   claim result.map(found => Measurement { ..found, scope: :whole })
-    == of_kind(@measurements, :coverage).map(found => Measurement { ..found, scope: :whole })
-  claim if are_takings(@takings, lot, @pieces) {
+    == whole.map(found => Measurement { ..found, scope: :whole })
+  claim if are_takings(takings, lot, pieces) {
     every found in result {
-      @measurements.has(found)
-        or promises.covers_no_new_ground(lot, older, @pieces, found.subject.district)
+      whole.has(found) or promises.covers_no_new_ground(lot, older, pieces, found.subject.district)
     }
   }
 
   additions = new_ground(portions)
   prove every district: Text? {
-    if every addition in additions { promises.adds_no_ground(lot, @pieces, addition, district) } {
-      promises.covers_no_new_ground(lot, older, @pieces, district)
+    if every addition in additions { promises.adds_no_ground(lot, pieces, addition, district) } {
+      promises.covers_no_new_ground(lot, older, pieces, district)
     }
   } by {
-    promises.ground_was_covered(lot, older, @pieces, portions, additions, district)
+    promises.ground_was_covered(lot, older, pieces, portions, additions, district)
   }
 
-  lapsed = coverage.lapsed(coverage.takings(lot, older.pieces), @takings, @pieces)
-  with_room = @takings.filter(taking => taking.has_room())
-  prove if are_takings(@takings, lot, @pieces) { promises.have_room(with_room, lot, @pieces) }
+  lapsed = coverage.lapsed(lot, older.pieces, pieces, takings)
+  with_room = takings.filter(taking => taking.has_room())
+  prove if are_takings(takings, lot, pieces) { promises.have_room(with_room, lot, pieces) }
   kept_unless(
-    of_kind(@measurements, :coverage),
+    whole,
     district => lapsed.any(land => coverage.is_in(land, district))
       or additions.any(addition => adds_ground(lot, with_room, addition, district)),
   )
@@ -301,10 +313,10 @@ fn Survey.with_scopes(
   if not older.protected.has(kind) { return whole }
   match kind {
     :floor_area => {
-      additions = @new_counted_floor(lot, older)
+      additions = new_counted_floor(lot, older, @pieces, @base)
       kept_unless(whole, district => additions.any(addition => reaches(lot, addition, district)))
     }
-    :coverage => @kept_coverage(lot, older, shapes.portions)
+    :coverage => kept_coverage(whole, lot, older, @pieces, @takings, shapes.portions)
     :height => {
       prove divides(shapes.portions, lot, older, kind, @pieces)
       of_kind(shapes.measurements, kind)
@@ -442,10 +454,77 @@ pub spec fn has_its_before(finding: Finding, lot: Lot) -> Bool {
     }
 }
 
-pub fn Survey.findings(self, lot: Lot) -> List<Finding> fails Invalid {
+// Judges just the whole lot's floor area, for an older building that has that right.
+fn judge_floor_area(lot: Lot, older: Older, proposal: Building, pieces: [Part]) -> Finding
+    fails Invalid {
+  tables = lot.rules.tables
+  base = ratios.entitlement(lot, [], :floor_area).limit
+  [now, before] = [proposal, older.building].map(
+    building => ratios.entitlement(lot, bonuses.offers(tables.bonuses, lot, building), :floor_area)
+      .against(ledger.counted(ledger.tally(tables.exemptions, building.parts, base)))
+  ) else panic("there are two")
+  additions = new_counted_floor(lot, older, pieces, base)
+  judge(kept_unless([now], _ => not additions.is_empty())[0], before)
+}
+
+// The same, for coverage.
+fn judge_coverage(lot: Lot, older: Older, proposal: Building, pieces: [Part]) -> Finding
+    fails Invalid {
+  all = lot.rules.tables.bonuses
+  takings = coverage.takings(lot, pieces)
+  now = ground_covered(lot, bonuses.offers(all, lot, proposal), proposal, takings)
+  before = ground_covered(
+    lot,
+    bonuses.offers(all, lot, older.building),
+    older.building,
+    coverage.takings(lot, older.pieces),
+  )
+  portions = older.divide(pieces, (_, _) => true)
+  judge(kept_coverage([now], lot, older, pieces, takings, portions)[0], before)
+}
+
+// Whether the whole lot's floor area or coverage would have an unprotected excess, if the site had
+// no overlays. A strict row can hide that a bonus was given up, for one.
+fn is_unprotected_without_overlays(
+  lot: Lot,
+  proposal: Building,
+  pieces: [Part],
+  kind: Kind,
+) -> Bool {
+  finding = {
+    bare = lot.without_overlays() else return false
+    older = bare.older else panic("the site has an older building")
+    if kind is :floor_area {
+      judge_floor_area(bare, older, proposal, pieces)
+    } else {
+      judge_coverage(bare, older, proposal, pieces)
+    }
+  } catch Invalid(_) {
+    return false  // Some land has this limit only from an overlay, so there'd be none to break.
+  }
+
+  finding.status is not :within | :protected
+}
+
+// Whether the whole lot's floor area or coverage is forfeit or protected just as it would stand
+// with no overlays, and no other finding is forfeit.
+pub spec fn heeds_overlays(finding: Finding, lot: Lot, proposal: Building, pieces: [Part]) -> Bool {
+  subject = finding.measurement.subject
+  if not subject.is_total() { return not finding.is_forfeit }
+  if not (finding.is_forfeit or finding.status is :protected) { return true }
+  is_unprotected_without_overlays(lot, proposal, pieces, subject.kind) returns _
+    and finding.is_forfeit == is_unprotected_without_overlays(lot, proposal, pieces, subject.kind)
+}
+
+// The survey has to be the proposal's.
+pub fn Survey.findings(self, lot: Lot, proposal: Building) -> List<Finding> fails Invalid {
   claim if succeeds { result.map(finding => finding.measurement) == @to_judge(lot) }
   claim if succeeds {
     every finding in result { has_its_before(finding, lot) }
+  }
+
+  claim if succeeds {
+    every finding in result { heeds_overlays(finding, lot, proposal, @pieces) }
   }
 
   all = @to_judge(lot)
@@ -476,6 +555,10 @@ pub fn Survey.findings(self, lot: Lot) -> List<Finding> fails Invalid {
       to_lines[..]
     }
 
-    judge(found, before.first_where(earlier => earlier.subject == found.subject))
+    finding = judge(found, before.first_where(earlier => earlier.subject == found.subject))
+    is_forfeit = finding.status is :protected
+      and found.subject.is_total()
+      and is_unprotected_without_overlays(lot, proposal, @pieces, found.subject.kind)
+    if is_forfeit { judge(found, finding.before, is_forfeit) } else { finding }
   })
 }

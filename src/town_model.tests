@@ -273,6 +273,16 @@ fn worsen(edit worst: Map<Kind, Status>, kind: Kind, found: Status) {
   if Int(found) > Int(worst.get(kind) else :within) { worst[kind] = found }
 }
 
+// Whether the whole lot's floor area adds nothing to the kept floor, and is no worse than it was.
+fn World.keeps_area(self, kept: [Cell]) -> Bool {
+  (cells, older) = (@proposal().cells(), @older.cells())
+  counted = @counted(cells, cells)
+  @protects(:floor_area)
+    and counted == @counted(kept, cells)
+    and counted <= @counted(older, older)
+    and @area_limits(@proposal()).0 >= @area_limits(@older).0
+}
+
 // The worst status of each kind of limit, and the counted floor area in square millimeters.
 fn World.model(self) -> (Map<Kind, Status>, Int) {
   proposal = @proposal()
@@ -337,10 +347,10 @@ fn World.model(self) -> (Map<Kind, Status>, Int) {
 
   counted = @counted(cells, cells)
   (limit, ceiling) = @area_limits(proposal)
-  keeps_area = @protects(:floor_area)
-    and counted == @counted(kept_for_area, cells)
-    and counted <= @counted(older_cells, older_cells)
-    and limit >= @area_limits(@older).0
+  bare = World { ..self, slope: 20 }
+  keeps_area = @keeps_area(kept_for_area)
+    and (bare.keeps_area(kept_for_area)
+      or 10_000 * bare.counted(cells, cells) <= bare.area_limits(proposal).0)
   worsen(
     edit worst,
     :floor_area,

@@ -18,7 +18,7 @@ fn missed(lot: Lot, name: Str) -> Text {
 // In the whole lot's limit, a bonus is lost wherever another row is stricter than the one it names.
 fn lost_bonus(lot: Lot, found: Measurement) -> Text? fails Invalid {
   kind = found.subject.kind
-  if kind is not :floor_area | :coverage or found.subject.district is not none { return none }
+  if not found.subject.is_total() { return none }
   earned = bonuses.total(found.grants)
   raised = found.limit - ratios.entitlement(lot, [], kind).limit
   if raised == earned { return none }

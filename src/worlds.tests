@@ -355,4 +355,6 @@ pub fn World.converted(seed: i128) -> World {
   world
 }
 
-pub fn World.without_overlays(self) -> World { World { ..self, site: Site { ..@site, overlays: [] } } }
+pub fn World.without_overlays(self) -> World {
+  World { ..self, site: Site { ..@site, overlays: [] } }
+}

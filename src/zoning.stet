@@ -14,7 +14,7 @@ import ./promises {
   marks_only_older_floor, skips_no_rule,
 }
 import ./rules { Kind, Rules, Verdict }
-import ./survey { Survey, has_its_before }
+import ./survey { Survey, has_its_before, heeds_overlays }
 import ./warnings
 
 // There's a finding for every limit that was measured, whether or not it's met.
@@ -108,6 +108,12 @@ pub fn check(rules: Rules, lot: Lot, proposal: Building) -> Assessment fails Inv
     every finding in result.findings { has_its_before(finding, lot) }
   }
 
+  // The whole lot's floor area or coverage isn't protected if it would be unprotected with no
+  // overlays, and nothing else is forfeit.
+  claim if succeeds {
+    every finding in result.findings { heeds_overlays(finding, lot, proposal, result.pieces) }
+  }
+
   // It's allowed just if every excess is protected.
   claim if succeeds {
     (result.verdict is :allowed) == every finding in result.findings {
@@ -147,7 +153,7 @@ pub fn check(rules: Rules, lot: Lot, proposal: Building) -> Assessment fails Inv
   proposal.require_known_names(rules)
   lot.refuse_skipped_widths()
   survey = Survey(lot, proposal)
-  found = survey.findings(lot)
+  found = survey.findings(lot, proposal)
   prove every finding in found { keeps_bonus_caps(finding.measurement, lot) } by {
     promises.limit_keeps_caps(finding.measurement, lot, survey.offers, proposal)
   }

@@ -410,6 +410,19 @@ test "the model agrees on worlds that reach every status, and two bonuses, for e
   expect with_two_bonuses.size == Kind.all.size - 2
 }
 
+test "the model agrees on worlds where a protection is forfeit" {
+  set_time_limit(120s)
+  var kinds = Set<Kind>()
+  for seed in 0..1500 {
+    world = World.converted(seed)
+    forfeit = (findings_in(world) else []).filter(finding => finding.is_forfeit)
+    kinds.extend(forfeit.map(finding => finding.measurement.subject.kind))
+    if seed < 200 or not forfeit.is_empty() { _ = compare_in(world, seed) }
+  }
+
+  expect kinds.size == 2
+}
+
 test "the model agrees on worlds where floor that's within the tolerance breaks each kind of limit" {
   set_time_limit(120s)
   var kinds = Set<Kind>(), statuses = Set<Status>()
