@@ -1,5 +1,7 @@
-import ./building { Plan }
-import ./fixtures { all_r, c_then_r, excesses, floors, site, space, town, town_with }
+import ./building { Plan, PublicSpace }
+import ./fixtures {
+  all_r, assess, c_then_r, excesses, floors, sample, sample_site, site, space, town, town_with,
+}
 import ./rules { Rules }
 import ./units { Unit }
 
@@ -60,4 +62,39 @@ test "land with no ratio is refused" {
   expect entitlement(Lot.read(rules, site(c_then_r)), [], :floor_area) fails Invalid {
     message: "the rule table has no floor_area limit for C on this lot's street",
   }
+}
+
+const with_court = sample.replace(
+  `"bonuses": [`,
+  `"bonuses": [{"id": "court", "relaxes": "C2-coverage", "rate": 1, "cap": {"amount": 30}, "cite": "§"}, `,
+)
+
+// The verdict, the coverage and the warnings, for a house behind a court. 商二 is left of `x`.
+fn behind_court(x: Str, tables: Str = with_court) -> Text {
+  lap = "[[-20, 0], [{x}, 0], [{x}, 20], [-20, 20]]"
+  zones = `"zones": [{"name": "住三"}, {"name": "商二", "outline": ` + lap + "}]"
+  plan = Plan {
+    floors: floors(1, [space("home", 1.5, 3, 7, 14.5)]),
+    public_spaces: [PublicSpace { bonus: "court", x: 0, y: 0, width: 10, depth: 3 }],
+  }
+
+  assessment = assess(sample_site(zones, "[0, 0], [10, 0], [10, 20], [0, 20]"), plan, tables)
+  found = assessment.findings
+      .map(finding => finding.measurement)
+      .first_where(each => each.subject.kind is :coverage)
+    else panic("coverage is always measured")
+  covered = "{Unit.area.number(found.measured)} of {Unit.area.number(found.limit)}"
+  "{assessment.verdict.text}, {covered}. {assessment.warnings.join(" ")}"
+}
+
+test "a bonus raises a zone's coverage no further than all of its land" {
+  expect behind_court("0.001")
+    == "prohibited, 101.5 of 90.011. Bonuses earned 30 m² and raised the coverage limit by 0.007 m²."
+  expect behind_court("1.5")
+    == "allowed, 101.5 of 106.5. Bonuses earned 30 m² and raised the coverage limit by 10.5 m²."
+}
+
+test "a table's own coverage of over 100% stays, and a bonus adds nothing to it" {
+  expect behind_court("1.5", with_court.replace(`"value": 65`, `"value": 120`))
+    == "allowed, 101.5 of 112.5. Bonuses earned 30 m² and raised the coverage limit by 0 m²."
 }
