@@ -79,7 +79,25 @@ pub spec fn earned(lot: Lot, offers: [Offer], kind: Kind) -> Int {
   lot.districts.sum(district => earned_in(lot, offers, kind, district))
 }
 
-// Whether an area is what the table allows, raised by no more than the bonuses have earned.
+// The highest ratio that bonuses could give a piece of land for coverage, which is all of it. Land
+// whose districts have earned no bonus keeps the table's ratio, and so does land that's past 100%.
+pub spec fn fullest(lot: Lot, offers: [Offer], land: Land, is_permitted: Bool) -> Int {
+  has_bonus = any district in lot.districts {
+    land.districts.has(district.name) and earned_in(lot, offers, :coverage, district) > 0
+  }
+
+  max(lowest(lot, land, :coverage, is_permitted), if has_bonus { 100_000 } else { 0 })
+}
+
+// The coverage that the lot would have at those ratios, rounded down.
+pub spec fn most_covered(lot: Lot, offers: [Offer], is_permitted: Bool) -> Int {
+  lot.lands
+    .sum(land => lot.grains(land) * fullest(lot, offers, land, is_permitted))
+    .floor_div(100_000 * lot.grain())
+}
+
+// Whether an area is what the table allows, raised by no more than the bonuses have earned, and
+// with no land earning more coverage by them than its own area.
 pub spec fn is_allowed(
   area: Int,
   lot: Lot,
@@ -88,6 +106,7 @@ pub spec fn is_allowed(
   is_permitted: Bool,
 ) -> Bool {
   0 <= area - pooled(lot, kind, is_permitted) <= earned(lot, offers, kind)
+    and (kind is not :coverage or area <= most_covered(lot, offers, is_permitted))
 }
 
 // Where a permission gives nothing more, the limit is already as high as the table's ceiling.

@@ -64,7 +64,8 @@ pub fn check(rules: Rules, lot: Lot, proposal: Building) -> Assessment fails Inv
   // No street is left without a limit by falling between two rows.
   claim if succeeds { ordinance.has_no_gap(lot) }
 
-  // Each finding is judged by the table's limit and ceiling, with the bonuses that name it.
+  // Each finding is judged by the table's limit and ceiling, with the bonuses that name it. None
+  // of them lets land earn more coverage than its own area.
   claim if succeeds {
     every finding in result.findings { has_its_limit(finding.measurement, lot, result.offers) }
   }
