@@ -11,6 +11,9 @@ The spec is a short brief. These are the choices most likely to need a planner's
 - **Can an excess be protected where only an overlay gives some land its floor area or coverage limit?**
   With no overlays that site is refused, so the limit is neither met nor broken. Here it can be, or an
   older building there couldn't stay as it is. The other of the two limits is judged as usual.
+- **May a bonus take an overlay's own coverage limit past 100% of its land?** Here it may, since only
+  the whole lot's limit stops at 100%. That earns the lot nothing, and matters only for floor that's
+  within the tolerance, or for rounding.
 
 ## Rules that must always hold
 1. Every square meter of my floor is counted or exempted exactly once.
@@ -33,6 +36,7 @@ The spec is a short brief. These are the choices most likely to need a planner's
 13. A site without a tolerance gets the same answers as before there were tolerances.
 14. An excess that's unprotected without overlays is never protected with them, for the whole lot's
     floor area or coverage.
+15. No bonus lets land earn more coverage than its own area, toward the whole lot's limit.
 
 ## Other rules
 ### Boundaries
@@ -88,7 +92,8 @@ The spec is a short brief. These are the choices most likely to need a planner's
   with a warning.
 - Overlays only tighten. Every rule that covers a place holds there.
 - Any sliver of a zone counts. It brings its limits onto the floor that stands in it, and earns the
-  whole of a bonus whose cap is an `amount`, though only for its own floor.
+  whole of a bonus whose cap is an `amount`. It can spend floor area only on its own floor, and adds
+  no more coverage to the lot than its own area.
 - Outlines that share a line on the map still share it on a `grid`.
 - The check is refused if a district on the lot has rows of one kind for both narrower and wider
   streets, and none for a width that it follows. That holds even if nothing stands in the district,
@@ -99,7 +104,8 @@ The spec is a short brief. These are the choices most likely to need a planner's
 - A district that has only part of the lot also gets a finding for each of its floor area rows, even
   if nothing stands in it. The limit is the row's ratio of the district's land, plus the bonuses
   that name the row, and the row's `with_permission` sets the ceiling. An overlay's coverage rows
-  work the same way, but zones share their coverage. The measure is rounded up, and the limit down.
+  work the same way, but zones share their coverage, bonuses included. The measure is rounded up,
+  and the limit down.
 - A space takes the first exemption that fits it, and whatever is over that one's cap is counted.
   The spaces that are listed first get the cap in the table of spaces, with floors before basements.
   In a district's findings, all the floor that shares the cap counts in the same proportion.
@@ -115,7 +121,8 @@ The spec is a short brief. These are the choices most likely to need a planner's
 - A bonus and a permission don't add up within one row, whose ceiling stays where the table puts it.
   They may in the whole lot's ceiling, where each piece of land takes the better of the two.
 - In the whole lot's limit, a bonus to a ratio is spread evenly over its district's land, and is
-  lost where another ratio is stricter.
+  lost where another ratio is stricter. Bonuses raise no coverage ratio there past 100%, and the rest
+  is lost. A table's own ratio of over 100% stays as it is.
 
 ### Allowances
 - An allowance changes what's measured for the rows that it names, and never a limit. Floor area,

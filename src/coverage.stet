@@ -79,6 +79,14 @@ fn only_under(at: Size, pieces: [Part]) -> List<Rectangle> {
   uncovered(tiles, others)
 }
 
+fn plots_on(land: Land, all: [Rectangle]) -> List<Plot> {
+  claim every plot in result {
+    plot.land.districts == land.districts and all.has(plot.rectangle)
+  }
+
+  all.filter_map(rectangle => Plot { rectangle, land: try land.under(rectangle) })
+}
+
 // The ground that the allowance at `at` can take, and the `earlier` ones haven't.
 fn plots_for(
   lot: Lot,
@@ -88,16 +96,15 @@ fn plots_for(
   pieces: [Part],
   earlier: [Taking],
 ) -> List<Plot> {
-  claim every plot in result { is_only_under(plot.rectangle, at, pieces) }
-  claim if districts == lot.districts {
-    every plot in result { names_rows_on(plot.land.districts, allowance, lot) }
+  claim every plot in result {
+    (districts != lot.districts or names_rows_on(plot.land.districts, allowance, lot))
+      and is_only_under(plot.rectangle, at, pieces)
   }
 
   lands = lot.lands.filter(land => names_every_row(lot, districts, allowance, land))
   if lands.is_empty() { return [] }
   ground = only_under(at, pieces)
-  lands.flat_map(land => uncovered(ground, taken_of(land, earlier))
-    .filter_map(rectangle => Plot { rectangle, land: try land.under(rectangle) }))
+  lands.flat_map(land => plots_on(land, uncovered(ground, taken_of(land, earlier))))
 }
 
 // Ground goes to the first allowance that can take it, even if its cap is spent. Only the rows of

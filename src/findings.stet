@@ -41,7 +41,7 @@ pub data Measurement {
   measured: Amount,
   limit: Amount,
   leeway: Leeway = :nothing,
-  grants: List<Grant> = [],  // These are in `limit`, except what a ratio loses to a stricter row.
+  grants: List<Grant> = [],  // These are in `limit`, except what the whole lot's ratio loses.
   levels: List<Int> = [],    // The floors that break the limit, unless it's a ratio.
   excuse: Excuse? = none,
 }
@@ -145,7 +145,7 @@ pub fn judge(
 
   status: Status = if measurement.excess() == 0 {
     :within
-  } else if before is some(earlier) and measurement.is_protected_by(earlier) and not is_forfeit {
+  } else if not is_forfeit and before is some(earlier) and measurement.is_protected_by(earlier) {
     :protected
   } else if can_be_permitted {
     :needs_special_permission

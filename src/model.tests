@@ -338,7 +338,12 @@ fn Town.ratio(self, kind: Kind, offers: [Offer], measured: Amount) -> Measuremen
     for row in rows(district, kind, @widest()) {
       granted = earned(offers, row, @quarters(size) * row.value.units / 400_000)
       per_percent = @quarters(1) * unit / 400_000
-      outright = row.value.units * per_percent + granted.sum(grant => grant.amount) * unit / size
+      var outright =
+        row.value.units * per_percent + granted.sum(grant => grant.amount) * unit / size
+      if kind is :coverage {
+        outright = min(outright, max(row.value.units, 100_000) * per_percent)
+      }
+
       ceiling = max(outright, (row.with_permission else row.value).units * per_percent)
       rates.push((district, citation(district, row), outright, ceiling))
       grants.extend(granted)

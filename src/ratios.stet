@@ -5,7 +5,7 @@ import ./findings { Citation, Leeway, Measurement, Subject }
 import ./fraction { Fraction, Scale }
 import ./input { Invalid }
 import ./lot { Land, Lot, has_whole_grains }
-import ./pooling { base_of, earned, earned_in, is_allowed, lowest, rows_for, stated }
+import ./pooling { base_of, earned, earned_in, fullest, is_allowed, lowest, rows_for, stated }
 import ./rules { District, Kind, Limit }
 import ./units { Amount, Number }
 
@@ -51,7 +51,8 @@ pub fn area_at(lot: Lot, district: District, percent: Number) -> Amount {
 }
 
 // A bonus is spread over the land of the row that it names. So where another row is stricter, that
-// part of the bonus is lost, and the other row still holds.
+// part of the bonus is lost, and the other row still holds. So is the part that would take coverage
+// past all of that land.
 fn ratio_of(lot: Lot, district: District, row: Limit, offers: [Offer]) -> Ratio {
   claim if lot.districts.has(district) { result.is_for(lot, offers, district, row) }
   claim result.grants.sum(grant => grant.amount) == relief(offers, row, base_of(lot, district, row))
@@ -63,7 +64,9 @@ fn ratio_of(lot: Lot, district: District, row: Limit, offers: [Offer]) -> Ratio 
   grants = bonuses.grants(offers, row, base)
   bonus = bonuses.total(grants)
   extra = Fraction(bonus).over(land)
-  outright = bare.plus(extra)
+  raised = bare.plus(extra)
+  full = if bare.is_below(Fraction(1)) { Fraction(1) } else { copy bare }
+  outright = if row.kind is :coverage and full.is_below(raised) { full } else { raised }
   most = share(row.with_permission else row.value)
   proof if lot.districts.has(district) {
     has_common_scale(lot)
@@ -72,6 +75,9 @@ fn ratio_of(lot: Lot, district: District, row: Limit, offers: [Offer]) -> Ratio 
     fraction.rescaled(most, permitted, 100_000, permitted * common(lot), scale(lot))
     fraction.parts_divide(extra, bonus, land, lot.grain(), spread(lot, district), scale(lot))
     fraction.parts_add(bare, extra, scale(lot))
+    fraction.rescaled(Fraction(1), 1, 1, scale(lot), scale(lot))
+    fraction.parts_compare(bare, Fraction(1), scale(lot))
+    fraction.parts_compare(full, raised, scale(lot))
     fraction.parts_compare(outright, most, scale(lot))
     prove bonus * spread(lot, district) >= 0
   }

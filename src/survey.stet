@@ -510,10 +510,29 @@ fn is_unprotected_without_overlays(
 // with no overlays, and no other finding is forfeit.
 pub spec fn heeds_overlays(finding: Finding, lot: Lot, proposal: Building, pieces: [Part]) -> Bool {
   subject = finding.measurement.subject
-  if not subject.is_total() { return not finding.is_forfeit }
+  if subject.kind is not :floor_area | :coverage or subject.district is not none {
+    return not finding.is_forfeit
+  }
+
   if not (finding.is_forfeit or finding.status is :protected) { return true }
   is_unprotected_without_overlays(lot, proposal, pieces, subject.kind) returns _
     and finding.is_forfeit == is_unprotected_without_overlays(lot, proposal, pieces, subject.kind)
+}
+
+fn Survey.weigh(
+  self,
+  lot: Lot,
+  proposal: Building,
+  found: Measurement,
+  before: Measurement?,
+) -> Finding {
+  claim result.measurement == found and result.before == before
+  claim heeds_overlays(result, lot, proposal, @pieces)
+
+  is_forfeit = found.subject.is_total()
+    and judge(found, before).status is :protected
+    and is_unprotected_without_overlays(lot, proposal, @pieces, found.subject.kind)
+  judge(found, before, is_forfeit)
 }
 
 // The survey has to be the proposal's.
@@ -546,7 +565,12 @@ pub fn Survey.findings(self, lot: Lot, proposal: Building) -> List<Finding> fail
     []
   }
 
-  all.map(found => {
+  var judged = List<Finding>()
+  for at, found in all {
+    invariant judged.map(finding => finding.measurement) == all[..at]
+    invariant every finding in judged { has_its_before(finding, lot) }
+    invariant every finding in judged { heeds_overlays(finding, lot, proposal, @pieces) }
+
     before = if found.subject.is_off_lot {
       off_lot[..]
     } else if found.subject.street is none {
@@ -555,10 +579,10 @@ pub fn Survey.findings(self, lot: Lot, proposal: Building) -> List<Finding> fail
       to_lines[..]
     }
 
-    finding = judge(found, before.first_where(earlier => earlier.subject == found.subject))
-    is_forfeit = finding.status is :protected
-      and found.subject.is_total()
-      and is_unprotected_without_overlays(lot, proposal, @pieces, found.subject.kind)
-    if is_forfeit { judge(found, finding.before, is_forfeit) } else { finding }
-  })
+    judged.push(
+      @weigh(lot, proposal, found, before.first_where(earlier => earlier.subject == found.subject))
+    )
+  }
+
+  judged
 }

@@ -15,7 +15,8 @@ fn missed(lot: Lot, name: Str) -> Text {
   "The {kind} \"{name}\" is drawn outside the lot, so its rules weren't applied."
 }
 
-// In the whole lot's limit, a bonus is lost wherever another row is stricter than the one it names.
+// In the whole lot's limit, a bonus is lost wherever another row is stricter than the one it names,
+// or it would take coverage past 100%.
 fn lost_bonus(lot: Lot, found: Measurement) -> Text? fails Invalid {
   kind = found.subject.kind
   if not found.subject.is_total() { return none }

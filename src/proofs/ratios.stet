@@ -1,5 +1,6 @@
 // Why bonuses can't raise a ratio's limit by more than they've earned. A bonus is spread over its
-// district's land, so the shares of all the pieces in that district add up to just the bonus.
+// district's land, so the shares of all the pieces in that district add up to just the bonus. And
+// no piece's coverage passes that of its strictest row, which a bonus takes no further than 100%.
 part of ratios
 
 // A number that each district's grains divide.
@@ -44,6 +45,8 @@ spec fn Ratio.keeps_to(
   raised_by = rate.parts(scale(lot)) - stated(row, is_permitted) * common(lot)
   rate.fits(scale(lot))
     and 0 <= raised_by <= relief(offers, row, base_of(lot, district, row)) * spread(lot, district)
+    and (row.kind is not :coverage
+      or rate.parts(scale(lot)) <= max(stated(row, is_permitted), 100_000) * common(lot))
 }
 
 spec fn Ratio.is_for(self, lot: Lot, offers: [Offer], district: District, row: Limit) -> Bool {
@@ -83,6 +86,10 @@ spec fn unlifted(lot: Lot, kind: Kind, land: Land, is_permitted: Bool) -> Int {
   lot.grains(land) * lowest(lot, land, kind, is_permitted)
 }
 
+spec fn filled(lot: Lot, offers: [Offer], land: Land, is_permitted: Bool) -> Int {
+  lot.grains(land) * fullest(lot, offers, land, is_permitted)
+}
+
 // Whether `area` is what these pieces of land allow, with no more than their shares of the bonuses.
 spec fn is_sum_over(
   area: Fraction,
@@ -96,6 +103,9 @@ spec fn is_sum_over(
     - common(lot) * lands.sum(land => unlifted(lot, kind, land, is_permitted))
   area.fits(lot.grain() * scale(lot))
     and 0 <= raised_by <= lands.sum(land => lifted(lot, offers, kind, land))
+    and (kind is not :coverage
+      or area.parts(lot.grain() * scale(lot))
+        <= common(lot) * lands.sum(land => filled(lot, offers, land, is_permitted)))
 }
 
 spec fn is_strictest(
@@ -180,6 +190,38 @@ proof fn strictest_is_near_lowest(
   }
 }
 
+proof fn strictest_is_within_land(
+  chosen: Ratio,
+  all: [Ratio],
+  land: Land,
+  lot: Lot,
+  offers: [Offer],
+  is_permitted: Bool,
+) {
+  require are_ratios(all, lot, offers, :coverage),
+    is_strictest(chosen, all, land, scale(lot), is_permitted)
+
+  spec parts = chosen.rate(is_permitted).parts(scale(lot))
+  spec least = lowest(lot, land, :coverage, is_permitted)
+  claim parts <= fullest(lot, offers, land, is_permitted) * common(lot)
+
+  has_common_scale(lot)
+  if any district in lot.districts {
+    land.districts.has(district.name) and earned_in(lot, offers, :coverage, district) > 0
+  } {
+    prove any district in lot.districts {
+      land.districts.has(district.name)
+        and any row in rows_for(lot, district, :coverage) { stated(row, is_permitted) == least }
+    }
+
+    prove parts <= max(least, 100_000) * common(lot)
+  } else {
+    strictest_is_near_lowest(chosen, all, land, lot, offers, :coverage, is_permitted)
+    prove every district in lot.districts { lift(lot, offers, :coverage, land, district) <= 0 }
+    prove parts <= least * common(lot)
+  }
+}
+
 proof fn adds_land(
   before: Fraction,
   chosen: Ratio,
@@ -207,8 +249,21 @@ proof fn adds_land(
   prove 0
     <= parts - common(lot) * unlifted(lot, kind, land, is_permitted)
     <= lifted(lot, offers, kind, land)
+  if kind is :coverage {
+    strictest_is_within_land(chosen, all, land, lot, offers, is_permitted)
+    prove parts <= common(lot) * filled(lot, offers, land, is_permitted)
+  }
+
+  (done, next) = (lot.lands[..at], lot.lands[..at + 1])
+  prove common(lot) * next.sum(each => unlifted(lot, kind, each, is_permitted))
+    == common(lot) * done.sum(each => unlifted(lot, kind, each, is_permitted))
+      + common(lot) * unlifted(lot, kind, land, is_permitted)
+  prove common(lot) * next.sum(each => filled(lot, offers, each, is_permitted))
+    == common(lot) * done.sum(each => filled(lot, offers, each, is_permitted))
+      + common(lot) * filled(lot, offers, land, is_permitted)
   if land.area.times(chosen.rate(is_permitted)) returns more {
     fraction.parts_add(before, more, lot.grain() * scale(lot))
+    prove more.parts(lot.grain() * scale(lot)) == parts
   }
 }
 
@@ -255,6 +310,13 @@ proof fn rounds_within(parts: Int, exact: Int, factor: Int, unit: Int, most: Int
   prove factor * unit * whole <= factor * exact < factor * unit * (whole + 1)
 }
 
+proof fn rounds_below(parts: Int, exact: Int, factor: Int, unit: Int) {
+  require factor > 0, unit > 0, parts <= factor * exact
+  claim parts.floor_div(factor * unit) <= exact.floor_div(unit)
+
+  prove factor * exact < factor * unit * (exact.floor_div(unit) + 1)
+}
+
 proof fn total_is_allowed(
   area: Fraction,
   whole: Int,
@@ -276,6 +338,14 @@ proof fn total_is_allowed(
     earned(lot, offers, kind),
   )
   fraction.parts_round(area, lot.grain() * scale(lot), whole)
+  if kind is :coverage {
+    rounds_below(
+      area.parts(lot.grain() * scale(lot)),
+      lot.lands.sum(land => filled(lot, offers, land, is_permitted)),
+      common(lot),
+      100_000 * lot.grain(),
+    )
+  }
 }
 
 spec fn granted(all: [Ratio]) -> Int { all.sum(ratio => ratio.grants.sum(grant => grant.amount)) }
