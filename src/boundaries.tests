@@ -1,4 +1,6 @@
 import random
+import ./building { Plan }
+import ./fixtures { all_c2, excesses, floors, measures, sample_site, shop_rules, space }
 import ./geometry { Point, segments_through }
 
 // These tests are drawn in decimeters.
@@ -40,6 +42,32 @@ test "a cut corner is a front if a street's line follows it" {
   bent = street("south", 8, [(-50, 0), (30, 0), (70, 0), (100, 30)])
   east = street("east", 6, [(70, 0), (100, 30), (100, 900)])
   expect roles(cut, [east, bent]) == "south south east rear side"
+}
+
+// The same outline from another corner, and perhaps backward.
+fn relisted(corners: [(Int, Int)], first: Size, is_backward: Bool) -> List<(Int, Int)> {
+  turned = corners[first..] + corners[..first]
+  if is_backward { turned.reversed() } else { turned }
+}
+
+// The corners are in meters.
+fn on_cut_corner(corners: [(Int, Int)]) -> Text {
+  lane = `{"name": "巷", "width": 6, "line": [[8, -50], [8, 50]]}`
+  sample_site(all_c2, corners.map(((x, y)) => "[{x}, {y}]").join(", "))
+    .replace("[50, 0]]}", "[3, 0], [8, 5]]}, {lane}")
+}
+
+test "a long cut corner leaves the rear its setback, however the outline is listed" {
+  corners: List<(Int, Int)> = [(0, 0), (3, 0), (8, 5), (8, 20), (0, 22)]
+  touching = Plan { floors: floors(1, [space("home", 0, 8, 4, 13)]) }
+  expect excesses(on_cut_corner(corners), touching, shop_rules)
+    == "prohibited rear_setback C2-rear #4 by 4 1F"
+
+  plot = on_cut_corner(relisted(corners, each(0..5), each(false, true)))
+  expect measures(:rear_setback, plot, touching, shop_rules) == "0"
+  shorter = Plan { floors: floors(1, [space("home", 0, 8, 4, 8)]) }
+  expect excesses(plot, shorter, shop_rules) == ""
+  expect measures(:rear_setback, plot, shorter, shop_rules) == "4.85"
 }
 
 test "a boundary at 45 degrees is a side, and a flatter one is a rear" {
