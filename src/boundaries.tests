@@ -70,6 +70,36 @@ test "a long cut corner leaves the rear its setback, however the outline is list
   expect measures(:rear_setback, plot, shorter, shop_rules) == "4.85"
 }
 
+type Run = Int where 10 <= it <= 90
+type Tilt = Int where -150 <= it <= 150
+type Start = Int where 0 <= it <= 3
+
+fn rears(corners: [(Int, Int)], streets: [Street]) -> Set<Point> {
+  Set.of(
+    identify(Outline("the lot", points(corners)), streets)
+      .filter(boundary => boundary.role is :rear)
+      .flat_map(boundary => [boundary.segment.from, boundary.segment.to])
+  )
+}
+
+test "cutting the corner between two streets takes away no rear" (
+  across: Run,
+  along: Run,
+  tilt: Tilt,
+  first: Start,
+  is_backward: Bool,
+) {
+  back: List<(Int, Int)> = [(100, 300), (0, 300 + tilt), (0, 0)]
+  lane = street("lane", 6, [(100, -500), (100, 900)])
+  uncut = rears(back + [(100, 0)], [south, lane])
+
+  // A cut that draws away from the lane more slowly is partly on it, and is refused.
+  if 4 * across < along { return }
+  cut: List<(Int, Int)> = [(100 - across, 0), (100, along)]
+  bent = street("south", 8, [(-500, 0)] + cut)
+  expect rears(relisted(back + cut, first, is_backward), [bent, lane]).has_all(uncut)
+}
+
 test "a boundary at 45 degrees is a side, and a flatter one is a rear" {
   expect roles([(0, 0), (100, 0), (0, 100)], [south]) == "south side side"
   expect roles([(0, 0), (100, 0), (0, 99)], [south]) == "south rear side"
