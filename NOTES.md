@@ -47,8 +47,10 @@ The spec is a short brief. These are the choices most likely to need a planner's
 - A site is refused if a street's line passes inside the lot, over 10 cm from every boundary.
 - A boundary on two streets' lines, such as a cut corner, fronts the wider.
 - A rear faces away from the widest street, by less than 45 degrees. Of two as wide, the first listed
-  counts. Every other boundary is a side. A frontage that bends counts as running straight between
-  its ends.
+  counts. A frontage that bends counts as running straight between its ends.
+- A boundary is also a rear if it faces away, by less than 45 degrees, from what's left of that
+  frontage without each boundary that shares a corner with another street's front. What's left counts
+  as running straight too. Every other boundary is a side.
 - A lot may have no rear, as when one street bends around two sides of a square.
 - Where a district has no rear setback for the lot's street, its side setback holds at the rear.
   An older building needs `side_setback` protected for that.

@@ -107,6 +107,16 @@ Draw a street's line along a cut corner, or that boundary is taken for a side. F
 from the line as well as from the boundaries on it, and a site is refused if a line passes over 10
 cm inside the lot.
 
+A long cut would turn the frontage away from the back of the lot. So a boundary is a rear if it faces
+away, by less than 45 degrees, from either the whole frontage on the widest street, or what's left of
+it without each boundary that shares a corner with another street's front. The outline can't always
+show which boundary is a cut, so check the report's list of boundaries:
+- A cut can still make the rear a side if it's drawn as several boundaries, like a rounded corner, or
+  if it doesn't touch the other street's front. So can one whose frontage ends at a third street, since
+  the straight part is then left out too.
+- A boundary that's no cut is left out just the same. On a frontage that bends, that can make a side a
+  rear.
+
 No survey is exact, so give a `tolerance` for a house that's built up to the lot line. Floor is
 within it if moving at most that far along the building's x axis, and at most that far along its y
 axis, could put it on the lot. Such floor gets a warning, and only floor beyond it is prohibited as

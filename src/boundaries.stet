@@ -83,11 +83,31 @@ fn Street.runs_along(self, edge: Segment, number: Int) -> Bool fails Invalid {
   }
 }
 
-// Whether an edge runs back against a direction, to within 45 degrees.
-fn runs_against(edge: Segment, x: i128, y: i128) -> Bool {
+data Direction { x: i128, y: i128 }
+
+// A frontage that bends counts as running straight. With no frontage, this has no length.
+fn direction_of(frontage: [Boundary]) -> Direction {
+  Direction {
+    x: frontage.sum(front => i128(front.segment.to.x - front.segment.from.x)),
+    y: frontage.sum(front => i128(front.segment.to.y - front.segment.from.y)),
+  }
+}
+
+// Whether an edge runs back against a direction, to within 45 degrees. None runs against one that
+// has no length.
+fn runs_against(edge: Segment, direction: Direction) -> Bool {
+  Direction { x, y } = direction
   edge_x = edge.to.x - edge.from.x
   edge_y = edge.to.y - edge.from.y
   -(edge_x * x + edge_y * y) > (edge_x * y - edge_y * x).abs()
+}
+
+// Whether a boundary shares a corner with the front of any street but this one.
+fn meets_another_street(boundary: Boundary, all: [Boundary], street: Street) -> Bool {
+  at = boundary.number - 1
+  [at - 1, at + 1].any(
+    next => all[next.floor_mod(all.size)].role is :front(other) and other.name != street.name
+  )
 }
 
 // The widest street, or of several the first that's listed.
@@ -118,12 +138,17 @@ pub fn identify(outline: Outline, streets: [Street]) -> List<Boundary> fails Inv
   }
 
   main = main_street(streets)
-  frontage =
-    boundaries.filter(boundary => boundary.fronts(main.name)).map(boundary => boundary.segment)
-  x = frontage.sum(edge => i128(edge.to.x - edge.from.x))
-  y = frontage.sum(edge => i128(edge.to.y - edge.from.y))
+  frontage = boundaries.filter(boundary => boundary.fronts(main.name))
+
+  // A front that meets another street may be a cut corner, which would turn the frontage away from
+  // the rear. It may also be the frontage proper, so a rear may face away from either.
+  uncut = frontage.filter(front => not meets_another_street(front, boundaries, main))
+  directions = [direction_of(frontage), direction_of(uncut)]
   for edit boundary in boundaries {
-    if boundary.role is :side and runs_against(boundary.segment, x, y) { boundary.role = :rear }
+    if boundary.role is :side
+        and directions.any(direction => runs_against(boundary.segment, direction)) {
+      boundary.role = :rear
+    }
   }
 
   boundaries

@@ -70,6 +70,23 @@ test "a long cut corner leaves the rear its setback, however the outline is list
   expect measures(:rear_setback, plot, shorter, shop_rules) == "4.85"
 }
 
+test "a side that faces away from the frontage with its cut is still a rear" {
+  // Boundary 4 is 21 degrees off the whole frontage, and 63 off the part that isn't cut.
+  corners: List<(Int, Int)> = [(0, 0), (20, 0), (100, 90), (100, 300), (50, 200), (0, 200)]
+  bent = street("south", 8, [(-500, 0), (20, 0), (100, 90)])
+  lane = street("lane", 6, [(100, -500), (100, 900)])
+  expect roles(corners, [bent, lane]) == "south south lane rear rear side"
+}
+
+test "a cut at each end of the frontage is left out, but not one that meets no other street" {
+  corners: List<(Int, Int)> = [(0, 10), (10, 0), (30, 0), (100, 90), (100, 200), (0, 260)]
+  bent = street("south", 8, corners[..4])
+  (east, west) =
+    (street("east", 6, [(100, 90), (100, 900)]), street("west", 6, [(0, 10), (0, 900)]))
+  expect roles(corners, [bent, east, west]) == "south south south east rear west"
+  expect roles(corners, [bent, west]) == "south south south side side west"
+}
+
 type Run = Int where 10 <= it <= 90
 type Tilt = Int where -150 <= it <= 150
 type Start = Int where 0 <= it <= 3
