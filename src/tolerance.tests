@@ -1,12 +1,13 @@
 // What a survey tolerance does to the whole check.
 import ./building { Floor, Plan, PublicSpace, Space }
 import ./fixtures {
-  assess, c_then_r, excesses, floors, measures, narrow_site, older_with, overhang, sample_with,
-  row_site, sample, sample_site, shop_site, site, space, town, within,
+  all_c2, shop_rules, assess, c_then_r, excesses, floors, measures, narrow_site, older_with,
+  overhang, sample_with, row_site, sample, sample_site, shop_site, site, space, town, within,
 }
 import ./report
 import ./report_json
-import ./units { Coordinate, Length, Meters }
+import ./rules { Kind }
+import ./units { Coordinate, Length, Meters, Unit }
 
 fn homes(count: Size, x: Coordinate, y: Coordinate, width: Length, depth: Length) -> List<Floor> {
   floors(count, [space("home", x, y, width, depth)])
@@ -207,6 +208,65 @@ test "both reports say that a finding is for floor that's outside the lot" {
   compact = report_json.text(assessment).words().list().join("")
   expect compact.contains(`{"kind":"front_setback","boundary":1,"off_lot":true,"scope":"whole",`)
   expect compact.count("off_lot") == 1
+}
+
+// The measure and the limit of each finding of one kind.
+fn areas(kind: Kind, plot: Str, plan: Plan, tables: Str = sample) -> Text {
+  assess(plot, plan, tables).findings
+    .map(finding => finding.measurement)
+    .filter(found => found.subject.kind == kind)
+    .map(found => "{Unit.area.number(found.measured)} of {Unit.area.number(found.limit)}")
+    .join(", ")
+}
+
+test "floor that's within the tolerance counts toward the floor area of the zone beside it" {
+  zones =
+    `"zones": [{"name": "商二", "outline": [[0, 0], [5, 0], [5, 15], [0, 15]]}, {"name": "住三"}]`
+  plot = sample_site(zones + within("0.1"), "[0, 0], [5, 0], [5, 40], [0, 40]")
+  plan = Plan { floors: homes(5, -0.1, 4, 5.2, 10.8) }
+  expect excesses(plot, plan, sample) == "prohibited floor_area C2-area in 商二 by 10.8"
+  expect areas(:floor_area, plot, plan) == "280.8 of 551.25, 0 of 281.25, 280.8 of 270"
+}
+
+const with_river = sample.replace(
+  `"overlays": [`,
+  `"overlays": [{"name": "river", "limits": [{"id": "bank", "kind": "coverage", "value": 0, "cite": "W 1"}]}, `,
+)
+
+fn by_river(older: Str = "") -> Text {
+  river = `, "overlays": [{"name": "river", "outline": [[-9, 16], [9, 16], [9, 29], [-9, 29]]}]`
+  row_site("0.1").replace(`, "tolerance"`, river + older + `, "tolerance"`)
+}
+
+fn with_strip(y: Coordinate, depth: Length) -> Plan {
+  Plan { floors: floors(1, [space("home", 0, 4, 5, 8), space("home", -0.1, y, 0.1, depth)]) }
+}
+
+test "floor that's within the tolerance counts toward the coverage of the overlay beside it" {
+  expect excesses(by_river(), with_strip(16, 4), with_river)
+    == "prohibited coverage bank in river by 0.4"
+}
+
+test "floor that's within the tolerance is kept or new in the district beside it" {
+  plot = by_river(older_with("coverage", with_strip(16, 2)))
+  expect excesses(plot, with_strip(15, 3), with_river) == "protected coverage bank in river by 0.2"
+  expect excesses(plot, with_strip(18, 1), with_river) == "prohibited coverage bank in river by 0.1"
+}
+
+test "an allowance takes the ground that's within the tolerance, and none beyond it" {
+  shop = Floor { height: 3.6, spaces: [space("shop", -0.01, 0, 5.01, 15)] }
+  home = space("home", -0.01, 0, 5.01, 15)
+  older = older_with(`coverage", "front_setback`, Plan { floors: [shop] + floors(1, [home]) })
+  plot = sample_site(all_c2 + older + within("0.02"), "[0, 0], [5, 0], [5, 20], [0, 20]")
+  front = "protected front_setback C2-front #1 by 3.64 1F 2F"
+
+  near = Plan { floors: [shop] + floors(1, [home, space("balcony", -0.01, 15, 5.01, 1.2)]) }
+  expect excesses(plot, near, shop_rules) == "protected coverage C2-coverage by 10.15; {front}"
+  expect assess(plot, near, shop_rules).warnings == [warning("0.312")]
+
+  far = Plan { floors: [shop] + floors(1, [home, space("balcony", -0.021, 15, 5.021, 1.2)]) }
+  expect excesses(plot, far, shop_rules)
+    == "prohibited coverage C2-coverage by 10.1512; {front}; prohibited lot_line by 0.0012 2F"
 }
 
 type Offset = Meters where -0.15 <= it <= 0.15
