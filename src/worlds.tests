@@ -358,3 +358,30 @@ pub fn World.converted(seed: i128) -> World {
 pub fn World.without_overlays(self) -> World {
   World { ..self, site: Site { ..@site, overlays: [] } }
 }
+
+// The box around a region.
+fn squared(region: Region) -> Region {
+  corners = region.outline else return region
+  (xs, ys) = (corners.map(corner => corner.0).sorted(), corners.map(corner => corner.1).sorted())
+  (left, right, front, back) = (xs[0], xs[xs.size - 1], ys[0], ys[ys.size - 1])
+  Region { ..region, outline: [(left, front), (right, front), (right, back), (left, back)] }
+}
+
+// The world on a small, square lot. The lot is drawn short by the tolerance all around, so the
+// ground that's on it or within the tolerance is the same, whatever the tolerance.
+pub fn World.surveyed_short(self, tolerance: Meters) -> World {
+  (low, high) = (tolerance, Meters.units(4 * @step) - tolerance)
+  outline: List<Corner> = [(low, low), (high, low), (high, high), (low, high)]
+  site = Site {
+    ..@site,
+    outline,
+    streets: [MappedStreet { name: "street", width: 8, line: outline[..2] }],
+    zones: @site.zones.map(zone => squared(zone)),
+    overlays: @site.overlays.map(overlay => squared(overlay)),
+    tolerance,
+  }
+
+  // These caps follow the lot's area.
+  exemptions = @tables.exemptions.filter(exemption => exemption.cap is not some(:percent_of_base(_)))
+  World { ..self, site, tables: Table { ..@tables, exemptions } }
+}

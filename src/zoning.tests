@@ -1,6 +1,6 @@
 import ./building { Floor, Plan, Space }
 import ./fixtures { all_r, assess, floors, older_with, site, space, town }
-import ./findings { Measurement, Status }
+import ./findings { Excuse, Measurement, Scope, Status, Subject }
 import ./lot { Site }
 import ./model { Judged }
 import ./older { OlderPlan }
@@ -325,6 +325,22 @@ test "a tolerance changes no land, limit or bonus, and no finding for floor on t
   expect loose.findings.filter(each => is_of_lot(each))
     == exact.findings.filter(each => is_of_lot(each))
   expect exact.findings.count(each => not is_of_lot(each)) == 1
+}
+
+// What's measured for floor area and coverage, and whether that's kept.
+fn areas_in(world: World) -> List<(Subject, Scope, Amount, Excuse?)>? {
+  (try findings_in(world))
+    .map(finding => finding.measurement)
+    .filter(found => found.subject.kind is :floor_area | :coverage)
+    .map(found => (found.subject, found.scope, found.measured, found.excuse))
+}
+
+test "floor within the tolerance counts for floor area and coverage as if the lot reached it" (
+  seed: u64,
+  tolerance: Tolerance,
+) {
+  world = each(World(seed), World.converted(seed))
+  expect areas_in(world.surveyed_short(tolerance)) == areas_in(world.surveyed_short(0))
 }
 
 // The model doesn't say what order the findings or a ratio's rules come in.
