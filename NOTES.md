@@ -3,11 +3,6 @@
 ## Open questions about the spec
 The spec is a short brief. These are the choices most likely to need a planner's word.
 
-- **Which zoning rules hold for floor that's outside the lot, but within the tolerance?** It stands on
-  no district's land. Here it's held to the heights, setbacks and uses of the land beside it, or a
-  thin wall could stand in the front setback, against rule 7, at any height and with any use.
-- **Does that floor count toward a district's own floor area or coverage?** Here it counts only
-  toward the whole lot's, as floor outside the lot always has.
 - **Can an excess be protected where only an overlay gives some land its floor area or coverage limit?**
   With no overlays that site is refused, so the limit is neither met nor broken. Here it can be, or an
   older building there couldn't stay as it is. The other of the two limits is judged as usual.
@@ -33,10 +28,11 @@ The spec is a short brief. These are the choices most likely to need a planner's
 10. A table without allowances has all of its floor measured as it's drawn.
 11. Floor that's beyond the tolerance is always prohibited, however I cut it into spaces.
 12. The tolerance never raises a limit or a bonus.
-13. A site without a tolerance gets the same answers as before there were tolerances.
+13. The rules for a tolerance change no answer for a site that has none.
 14. An excess that's unprotected without overlays is never protected with them, for the whole lot's
     floor area or coverage.
 15. No bonus lets land earn more coverage than its own area, toward the whole lot's limit.
+16. Floor within the tolerance never escapes a district's own floor area or coverage.
 
 ## Other rules
 ### Boundaries
@@ -78,10 +74,13 @@ The spec is a short brief. These are the choices most likely to need a planner's
   building's x axis, and at most that far along its y axis, could put it on the lot.
 - The finding for floor outside the lot measures only what's beyond the tolerance, rounded up, and
   lists only the floors that have some. It has no `drawn`.
-- The lot's land, boundaries, limits and public space don't grow. No allowance takes ground that's
-  outside the lot, even within the tolerance.
-- Floor that's outside the lot but within the tolerance is measured apart, for the heights, setbacks
-  and uses of the land beside it. It gets a finding only where it's further over a limit than the
+- The lot's land, boundaries, limits and public space don't grow.
+- Floor that's within the tolerance counts toward the own floor area and coverage of each district
+  beside it, and is kept or new there like any other floor.
+- An allowance takes ground that's within the tolerance as it would on the land beside it, under the
+  same cap. It takes none beyond the tolerance.
+- Floor that's outside the lot but within the tolerance is held to the heights, setbacks and uses of
+  the land beside it, and is measured apart for them. It gets a finding only where it's further over a limit than the
   floor on the lot is. Older floor there is weighed against the older building's floor there.
 - The land beside a point is at the boundary that's straight across from it, within the tolerance:
   along x for a boundary that's nearer to the y axis or at 45 degrees, and otherwise along y. With
@@ -134,7 +133,7 @@ The spec is a short brief. These are the choices most likely to need a planner's
 - A cap is `percent` of the ground that's covered by floor that doesn't fit, rounded down, or
   `at_least` if that's more. Coverage and height each have the whole cap, and setbacks have none.
 - For a setback, floor that fits is measured as `depth` further from the boundary or the line.
-- For coverage, an allowance takes ground on the lot if all floor above it fits, and the allowance
+- For coverage, an allowance takes ground if all floor above it fits, and the allowance
   names every coverage row that's in force there. Taken ground is left out, up to the cap. An
   overlay's own finding leaves out the same proportion of its taken ground. Measures round up.
 - For height, the roof is the top of the whole building's highest floor that doesn't fit. The floor

@@ -120,10 +120,10 @@ show which boundary is a cut, so check the report's list of boundaries:
 No survey is exact, so give a `tolerance` for a house that's built up to the lot line. Floor is
 within it if moving at most that far along the building's x axis, and at most that far along its y
 axis, could put it on the lot. Such floor gets a warning, and only floor beyond it is prohibited as
-outside the lot. The lot doesn't grow, and no limit is relaxed. The floor counts toward the whole
-lot's floor area and coverage, and keeps to the heights, setbacks and uses of the land beside it. It
-gets a finding of its own, marked "outside the lot", if it's further over one than the floor on the
-lot is.
+outside the lot. The lot doesn't grow, and no limit is relaxed. The floor counts toward the floor
+area and coverage of the whole lot and of each district beside it, and an allowance takes its ground
+as it would on the lot. It keeps to the heights, setbacks and uses of the land beside it, and gets a
+finding of its own, marked "outside the lot", if it's further over one than the floor on the lot is.
 
 ### The proposal
 This is the whole building as it would stand, including whatever is kept of an older one.

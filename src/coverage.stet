@@ -11,7 +11,7 @@ import ./units { Amount }
 
 part proofs/coverage
 
-// `land` is what lies under the rectangle, of one piece of the lot's land.
+// `land` is what lies under the rectangle, of one piece of the lot's land or its fringe.
 pub data Plot { rectangle: Rectangle, land: Land }
 
 // The ground that one allowance takes. `allowance` is its position in the table.
@@ -36,7 +36,8 @@ fn area_in(lands: [Land], district: Text?) -> Fraction {
   fraction.total(lands.filter(land => is_in(land, district)).map(land => land.area))
 }
 
-// The rectangles in which these takings have one piece of the lot's land.
+// The rectangles in which these takings have the ground of one piece's districts. Land and the
+// fringe beside it have the same rows, so they go to the same allowance.
 fn taken_of(land: Land, all: [Taking]) -> List<Rectangle> {
   all.flat_map(
     taking => taking.plots
@@ -102,6 +103,7 @@ fn plots_for(
   }
 
   lands = lot.lands.filter(land => names_every_row(lot, districts, allowance, land))
+    + lot.fringe.filter(land => names_every_row(lot, districts, allowance, land))
   if lands.is_empty() { return [] }
   ground = only_under(at, pieces)
   lands.flat_map(land => plots_on(land, uncovered(ground, taken_of(land, earlier))))
@@ -186,7 +188,7 @@ pub fn excuse(take found: Measurement, covered: Fraction, all: [Taking]) -> Meas
 }
 
 // Whether these takings have all of a rectangle's ground that's in a district. With no district,
-// that's all of the rectangle, even what's off the lot.
+// that's all of the rectangle, even what's beyond the tolerance.
 pub fn is_taken(lot: Lot, all: [Taking], rectangle: Rectangle, district: Text?) -> Bool {
   claim if all.is_empty() { not result }
 
@@ -195,7 +197,7 @@ pub fn is_taken(lot: Lot, all: [Taking], rectangle: Rectangle, district: Text?) 
   whole = if district is none {
     Fraction(rectangle.area())
   } else {
-    area_in(lot.under(rectangle), district)
+    area_in(lot.ground_under(rectangle), district)
   }
 
   not area_in(taken, district).is_below(whole)

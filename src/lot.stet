@@ -64,6 +64,10 @@ pub fn Land.under(self, rectangle: Rectangle) -> Land? {
   if pieces.is_empty() { none } else { Land(@districts, pieces) }
 }
 
+fn Land.reaches(self, rectangle: Rectangle, district: Str) -> Bool {
+  @districts.has(district) and @patches.any(patch => patch.under(rectangle) is not none)
+}
+
 pub type Lot {
   pub readonly rules: Rules,  // The table that it was read with.
   site: Site,
@@ -341,6 +345,12 @@ pub fn Lot.fringe_under(self, rectangle: Rectangle) -> List<Land> {
   @fringe.filter_map(land => land.under(rectangle))
 }
 
+// The ground under a rectangle that counts for its districts' floor area and coverage, which is the
+// fringe as well as the land.
+pub fn Lot.ground_under(self, rectangle: Rectangle) -> List<Land> {
+  @under(rectangle) + @fringe_under(rectangle)
+}
+
 // How much of a rectangle is outside the lot, but within the tolerance.
 pub fn Lot.tolerated(self, rectangle: Rectangle) -> Fraction {
   claim result.top() >= 0
@@ -348,10 +358,8 @@ pub fn Lot.tolerated(self, rectangle: Rectangle) -> Fraction {
   area_of(@fringe_under(rectangle))
 }
 
-// Whether a rectangle lies over any of a district's land.
+// Whether a rectangle lies over any of a district's land, or the fringe beside it.
 pub fn Lot.reaches(self, rectangle: Rectangle, district: Str) -> Bool {
-  @lands.any(
-    land => land.districts.has(district)
-      and land.patches.any(patch => patch.under(rectangle) is not none)
-  )
+  @lands.any(land => land.reaches(rectangle, district))
+    or @fringe.any(land => land.reaches(rectangle, district))
 }

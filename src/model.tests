@@ -170,6 +170,27 @@ fn Town.tolerated(self, cells: [Cell]) -> List<Cell> {
   cells.flat_map(cell => (@fringe.get(cell.tile) else []).map(((tile, _)) => Cell { ..cell, tile }))
 }
 
+// The part of a tile that's in or beside just these districts. What's beyond the tolerance has
+// none.
+data Ground { tile: Tile, names: List<Name>, quarters: Amount }
+
+fn Town.ground_of(self, tile: Tile) -> List<Ground> {
+  if @land.get(tile) is some(names) { return [Ground { tile, names, quarters: @quarters(1) }] }
+  near = (@fringe.get(tile) else []).group_by(((_, names)) => names).map((names, fine) => Ground {
+    tile,
+    names,
+    quarters: fine.size * @world.site.tolerance.units.pow(2),
+  })
+
+  near + [Ground { tile, names: [], quarters: @quarters(1) - quarters_of(near) }]
+}
+
+fn Town.ground_under(self, cells: [Cell]) -> List<Ground> {
+  shadow(cells).keys().flat_map(tile => @ground_of(tile))
+}
+
+fn quarters_of(all: [Ground]) -> Amount { all.sum(ground => ground.quarters) }
+
 // Four times the area of some floor on fine tiles.
 fn Town.fine_quarters(self, cells: [Cell]) -> Amount {
   cells.size * @world.site.tolerance.units.pow(2)
@@ -412,49 +433,58 @@ fn Town.counted_in(self, district: District, cells: [Cell]) -> Amount? {
   for size in Set.of(groups.map(group => group.size)) { unit *= size }
   var total: Amount = 0
   for group in groups {
-    inside = group.count(cell => @is_in(cell.tile, district))
-    total += (try @counted(group, cells)) * inside * (unit / group.size)
+    inside = group
+      .flat_map(cell => @ground_of(cell.tile))
+      .filter(ground => ground.names.has(district.name))
+    total += (try @counted(group, cells)) * quarters_of(inside) * (unit / group.size)
   }
 
+  unit *= @quarters(1)
   (total + unit - 1) / unit
 }
 
-// The position of the allowance that takes each tile that's taken.
-fn Town.takers(self, cells: [Cell], has_overlays: Bool = true) -> Map<Tile, Size> {
-  var all = Map<Tile, Size>()
+// The position of the allowance that takes each piece of ground that's taken.
+fn Town.takers(self, cells: [Cell], has_overlays: Bool = true) -> Map<Ground, Size> {
+  var all = Map<Ground, Size>()
   for tile, above in cells.filter(cell => cell.level > 0).group_by(cell => cell.tile) {
-    if not @land.has(tile) { continue }
-    in_force = @districts()
-      .filter(district => has_overlays or @world.tables.zones.has(district))
-      .filter(district => @is_in(tile, district))
-      .flat_map(district => rows(district, :coverage, @widest()))
-    all[tile] = @world.tables.allowances.find_where(
-      allowance => above.all(cell => cell.fits.has(allowance.id))
-        and in_force.all(row => allowance.limits.has(row.id))
-    ) else continue
+    for ground in @ground_of(tile).filter(each => not each.names.is_empty()) {
+      in_force = @districts()
+        .filter(district => has_overlays or @world.tables.zones.has(district))
+        .filter(district => ground.names.has(district.name))
+        .flat_map(district => rows(district, :coverage, @widest()))
+      all[ground] = @world.tables.allowances.find_where(
+        allowance => above.all(cell => cell.fits.has(allowance.id))
+          and in_force.all(row => allowance.limits.has(row.id))
+      ) else continue
+    }
   }
 
   all
 }
 
-// The ground that's covered in a district, or anywhere. Each taken tile gets an equal share of its
-// allowance's cap.
+// Four times the area that the allowance at `at` takes.
+fn taken_by(takers: Map<Ground, Size>, at: Size) -> Amount {
+  quarters_of(takers.keys().filter(ground => takers[ground] == at))
+}
+
+// The ground that's covered in or beside a district, or anywhere. All taken ground gets an equal
+// share of its allowance's cap.
 fn Town.covered(self, cells: [Cell], district: District?) -> (Amount, Excuse?) {
-  tiles = shadow(cells).keys().filter(tile => district.map(own => @is_in(tile, own)) else true)
+  all = @ground_under(cells)
+    .filter(ground => district.map(own => ground.names.has(own.name)) else true)
   takers = @takers(cells)
   var unit: Amount = 1
-  for _, taken in takers.values().group_by(at => at) { unit *= taken.size }
-  var total = @quarters(tiles.size) * unit, applied = List<Size>()
+  for at in Set.of(takers.values()) { unit *= taken_by(takers, at) }
+  var total = quarters_of(all) * unit, applied = List<Size>()
   for at, allowance in @world.tables.allowances {
-    inside = tiles.count(tile => takers.get(tile) == at)
+    inside = quarters_of(all.filter(ground => takers.get(ground) == at))
     if inside == 0 { continue }
-    size = takers.count((_, taker) => taker == at)
-    cap = @cap(allowance, cells) else @quarters(size)
-    total -= min(@quarters(size), 4 * cap) * inside * (unit / size)
+    size = taken_by(takers, at)
+    total -= min(size, 4 * (@cap(allowance, cells) else size)) * inside * (unit / size)
     applied.push(at)
   }
 
-  (drawn, measured) = ((@quarters(tiles.size) + 3) / 4, (total + 4 * unit - 1) / (4 * unit))
+  (drawn, measured) = ((quarters_of(all) + 3) / 4, (total + 4 * unit - 1) / (4 * unit))
   (measured, if measured == drawn { none } else { Excuse { drawn, allowances: applied } })
 }
 
@@ -696,16 +726,16 @@ fn Town.stops_fitting_for_setback(self, was: Cell, cell: Cell) -> Bool {
 }
 
 // The new ground that ends protection.
-fn Town.new_ground(self, older: [Cell], kept: [Cell], cells: [Cell]) -> List<Tile> {
+fn Town.new_ground(self, older: [Cell], kept: [Cell], cells: [Cell]) -> List<Ground> {
   (took, takes, under_kept) = (@takers(older), @takers(cells), shadow(kept))
   (would_have, would) = (@takers(older, has_overlays: false), @takers(cells, has_overlays: false))
-  shadow(cells).keys().filter(tile => {
-    is_new = not under_kept.has(tile)
-      or (took.has(tile) and took.get(tile) != takes.get(tile))
-      or (would_have.has(tile) and would_have.get(tile) != would.get(tile))
-    at = takes.get(tile) else return is_new
+  @ground_under(cells).filter(ground => {
+    is_new = not under_kept.has(ground.tile)
+      or (took.has(ground) and took.get(ground) != takes.get(ground))
+      or (would_have.has(ground) and would_have.get(ground) != would.get(ground))
+    at = takes.get(ground) else return is_new
     cap = @cap(@world.tables.allowances[at], cells) else return false
-    is_new and @quarters(takes.count((_, taker) => taker == at)) > 4 * cap
+    is_new and taken_by(takes, at) > 4 * cap
   })
 }
 
@@ -729,7 +759,7 @@ fn Town.protect(self, kind: Kind, whole: [Measurement], older: [Cell]) -> List<M
       )
       (
         @counted(kept, cells) == @counted(cells, cells),
-        new.filter(cell => is_counted[@cap_key(cell)]).map(cell => cell.tile),
+        new.filter(cell => is_counted[@cap_key(cell)]).flat_map(cell => @ground_of(cell.tile)),
       )
     }
     :coverage => {
@@ -744,7 +774,7 @@ fn Town.protect(self, kind: Kind, whole: [Measurement], older: [Cell]) -> List<M
 
   whole.map(found => {
     is_kept = match found.subject.district {
-      some(name) => not added.any(tile => @land.get(tile) is some(names) and names.has(name))
+      some(name) => not added.any(ground => ground.names.has(name))
       none => adds_nothing
     }
 
@@ -834,7 +864,8 @@ pub fn is_worse_anywhere(world: World, found: Measurement) -> Bool {
   plans = [(world.site.older else return true).building, world.proposal]
   if found.subject.kind is :coverage {
     counted = plans.map(
-      plan => shadow(town.cells(plan)).difference(Set.of(town.takers(town.cells(plan)).keys()))
+      plan => Set.of(town.ground_under(town.cells(plan)))
+        .difference(Set.of(town.takers(town.cells(plan)).keys()))
     )
     return not counted[0].has_all(counted[1])
   }

@@ -142,8 +142,8 @@ pub spec fn is_of(
     }
 }
 
-// Whether a rectangle is wholly off a district's land. With no district, it's the whole lot that's
-// judged, and then everything counts, even off the lot.
+// Whether a rectangle is wholly off a district's land and the fringe beside it. With no district,
+// it's the whole lot that's judged, and then everything counts, even off the lot.
 pub spec fn is_clear_of(lot: Lot, rectangle: Rectangle, district: Text?) -> Bool {
   district is some(name)
     and lot.reaches(rectangle, name) returns _

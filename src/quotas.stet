@@ -15,20 +15,20 @@ import ./rectangles
 import ./rules { District, Kind, Limit }
 import ./units { Amount }
 
-// The land under a rectangle, and how many times its area counts.
+// The land and the fringe under a rectangle, and how many times its area counts.
 data Load { ground: List<Land>, weight: Fraction }
 
 fn counted_floor(lot: Lot, lines: [Line]) -> List<Load> {
   ledger.shares(lot.rules.tables.exemptions, lines)
     .flat_map(share => share.parts.group_by(part => part.rectangle).map((rectangle, alike) => Load {
-      ground: lot.under(rectangle),
+      ground: lot.ground_under(rectangle),
       weight: share.counted.times(Fraction(alike.size)),
     }))
 }
 
 fn covered_ground(lot: Lot, lines: [Line]) -> List<Load> {
   rectangles.without_overlaps(shadows(lines.map(line => line.part)))
-    .map(rectangle => Load { ground: lot.under(rectangle), weight: Fraction(1) })
+    .map(rectangle => Load { ground: lot.ground_under(rectangle), weight: Fraction(1) })
 }
 
 fn total_in(loads: [Load], district: District) -> Fraction {

@@ -382,6 +382,7 @@ pub fn World.surveyed_short(self, tolerance: Meters) -> World {
   }
 
   // These caps follow the lot's area.
-  exemptions = @tables.exemptions.filter(exemption => exemption.cap is not some(:percent_of_base(_)))
+  exemptions =
+    @tables.exemptions.filter(exemption => exemption.cap is not some(:percent_of_base(_)))
   World { ..self, site, tables: Table { ..@tables, exemptions } }
 }

@@ -314,6 +314,16 @@ fn is_of_lot(finding: Finding) -> Bool {
   not finding.measurement.subject.is_off_lot and finding.measurement.subject.kind is not :lot_line
 }
 
+// Floor within the tolerance is measured for a district's floor area, and for all coverage.
+fn measures_fringe(finding: Finding) -> Bool {
+  subject = finding.measurement.subject
+  subject.kind is :coverage or subject.district is not none
+}
+
+fn limit_of(found: Measurement) -> Measurement {
+  Measurement { ..found, scope: :whole, measured: 0, excuse: none }
+}
+
 test "a tolerance changes no land, limit or bonus, and no finding for floor on the lot" (
   seed: u64,
   tolerance: Tolerance,
@@ -322,8 +332,10 @@ test "a tolerance changes no land, limit or bonus, and no finding for floor on t
   loose = World.astray(seed, tolerance).assess()
   expect loose.lot.lands == exact.lot.lands and loose.lot.boundaries == exact.lot.boundaries
   expect loose.ledger == exact.ledger and loose.offers == exact.offers
-  expect loose.findings.filter(each => is_of_lot(each))
-    == exact.findings.filter(each => is_of_lot(each))
+  expect loose.findings.filter(each => is_of_lot(each) and not measures_fringe(each))
+    == exact.findings.filter(each => is_of_lot(each) and not measures_fringe(each))
+  expect loose.findings.filter(each => is_of_lot(each)).map(each => limit_of(each.measurement))
+    == exact.findings.filter(each => is_of_lot(each)).map(each => limit_of(each.measurement))
   expect exact.findings.count(each => not is_of_lot(each)) == 1
 }
 

@@ -33,5 +33,20 @@ tolerated = Decimal(loose["warnings"].pop().split()[0])
 gained = outside(loose) + tolerated - outside(strict)
 assert tolerated > 0 and 0 <= gained <= Decimal("0.000001"), (tolerated, gained)
 
+
+
+def in_zones(report):
+    """Takes the measures out of the zones' own findings for floor area, and adds them up."""
+    own = [each for each in report["findings"] if "district" in each]
+    assert [each["kind"] for each in own] == ["floor_area"] * 2, own
+    for each in own:
+        assert each.pop("excess") == max(each["measured"] - each["limit"], 0), each
+    return sum(each.pop("measured") for each in own)
+
+
+# The zones count that floor too, except that the balconies' cap exempts 40% of each balcony.
+added = in_zones(loose) - in_zones(strict)
+assert tolerated * Decimal("0.6") < added <= tolerated + Decimal("0.000002"), (added, tolerated)
+
 loose["findings"] = [each for each in loose["findings"] if "off_lot" not in each]
 assert loose == strict
