@@ -269,6 +269,23 @@ test "an allowance takes the ground that's within the tolerance, and none beyond
     == "prohibited coverage C2-coverage by 10.1512; {front}; prohibited lot_line by 0.0012 2F"
 }
 
+// A lot that widens away from its street, whose line is along this y.
+fn widening(line: Coordinate, tolerance: Str = "0.02") -> Text {
+  row_site(tolerance, "[0, 0], [10, 0], [10, 20], [-5, 20]")
+    .replace("[[-50, 0], [50, 0]]", "[[-50, {line}], [50, {line}]]")
+}
+
+test "a front corner that's just over the side line gets no finding for the street's line" {
+  expect outcome(widening(0.02), homes(1, -0.92, 3.64, 8, 10)) == warning("0.0002")
+  expect over(widening(0), homes(1, -0.885, 3.5, 8, 10))
+    == "prohibited front_setback C2-front #1 by 0.14 1F"
+}
+
+test "a wall that runs to the street outside the lot is still prohibited" {
+  expect over(row_site(), floors(1, [space("home", 0, 4, 5, 12), space("home", -0.02, 0, 0.02, 4)]))
+    == "prohibited front_setback C2-front #1 off the lot by 3.64 1F"
+}
+
 type Offset = Meters where -0.15 <= it <= 0.15
 type Setback = Meters where -0.15 <= it <= 4
 type Thickness = Meters where 0.001 <= it <= 0.1
