@@ -304,3 +304,23 @@ test "a post by the side line is allowed just if it's within the tolerance and o
     expect verdict == :allowed
   }
 }
+
+type Miss = Meters where -0.1 <= it <= 0.1
+type Front = Meters where 3.4 <= it <= 3.9
+
+test "sliding a house over the side line, within the tolerance, changes no excess" (
+  line: Miss,
+  y: Front,
+  slide: Thickness,
+) {
+  // The side line is at x = -y / 4, and the older house is either the same or none of it.
+  on_line = Meters.units(-(y.units / 4))
+  is_kept = each(false, true)
+  [on_lot, slid] = [on_line, on_line - slide].map(x => {
+    house = homes(1, x, y, 8, 10)
+    older = older_with("front_setback", Plan { floors: if is_kept { house } else { [] } })
+    over(widening(line, "0.1").replace(`, "tolerance"`, older + `, "tolerance"`), house)
+  }) else panic("there are two")
+
+  expect slid == on_lot
+}
