@@ -82,6 +82,9 @@ The spec is a short brief. These are the choices most likely to need a planner's
 - Floor that's outside the lot but within the tolerance is held to the heights, setbacks and uses of
   the land beside it, and is measured apart for them. It gets a finding only where it's further over a limit than the
   floor on the lot is. Older floor there is weighed against the older building's floor there.
+- For that floor, a street's line gets a finding only if it comes over 10 cm nearer to the line than
+  any of the district's floor, on the lot or within the tolerance, comes to that street's fronts.
+  Kept and new floor are judged separately.
 - The land beside a point is at the boundary that's straight across from it, within the tolerance:
   along x for a boundary that's nearer to the y axis or at 45 degrees, and otherwise along y. With
   none, as around a corner, it's at any boundary within the tolerance. Of several such places, it's

@@ -687,7 +687,17 @@ fn Town.placed(self, offers: [Offer], cells: [Cell]) -> List<Measurement> {
   on_lot = @by_district(offers, cells)
   worse = @off_lot(offers, cells, has_all: false).filter(found => {
     same = on_lot.first_where(each => Subject { ..each.subject, is_off_lot: true } == found.subject)
+    to_front = @roads
+      .filter(road => found.subject.street == road.name)
+      .flat_map(
+        road => on_lot.filter(
+          each => each.subject.source == found.subject.source
+            and each.subject.boundary is some(number)
+            and @edges[number - 1] == road.frontage
+        )
+      )
     judged(found, []).excess > (same.map(each => judged(each, []).excess) else 0)
+      and to_front.all(front => front.measured - found.measured > 100)
   })
 
   [lot_line] + on_lot + worse

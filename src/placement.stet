@@ -539,23 +539,24 @@ fn lines_in(lot: Lot, district: District, offers: [Offer], raised: [Stack]) -> L
 pub spec fn stands_in_for(found: Measurement, line: Measurement) -> Bool {
   found.subject.kind == line.subject.kind
     and found.limit == line.limit
-    and found.measured <= line.measured + 100
+    and found.measured <= line.measured + if found.subject.street is none { 100 } else { 0 }
 }
 
 // A street's line needs no finding of its own if a boundary on that street is about as near to the
 // floor, since the two are then one line that was surveyed twice. Each row has its own allowances,
 // so each decides for itself.
-fn is_repeated(lot: Lot, line: Measurement, to_boundaries: [Measurement]) -> Bool {
+fn is_repeated(lot: Lot, line: Measurement, others: [Measurement]) -> Bool {
   claim if result {
-    any found in to_boundaries { stands_in_for(found, line) }
+    line.subject.street is not none and any found in others { stands_in_for(found, line) }
   }
 
   street = line.subject.street else return false
-  to_boundaries.any(
+  others.any(
     found => found.subject.kind == line.subject.kind
       and found.subject.source == line.subject.source
       and found.limit == line.limit
       and found.measured <= line.measured + survey_tolerance
+      and found.subject.street is none
       and found.subject.boundary is some(number)
       and lot.boundaries[number - 1].fronts(street)
   )
@@ -717,7 +718,8 @@ fn is_worse(found: Measurement, others: [Measurement]) -> Bool {
 
 // Floor that's within the tolerance stands on no land, and could otherwise be at any height, of any
 // use or in a setback. It's mostly the edge of a house, so it needs no finding unless it's further
-// over a limit than the floor on the lot is.
+// over a limit than the floor on the lot is. The same house's fronts stand in for a street's line,
+// whether its floor is nearest to them on the lot or off it.
 fn worse_off_lot(
   lot: Lot,
   offers: [Offer],
@@ -733,13 +735,15 @@ fn worse_off_lot(
   }
 
   all = by_district(lot, offers, stack_on_fringe(lot, parts))
-  worse = all.filter(found => is_worse(found, on_lot)).map(found => off_lot(found))
+  worse = all
+    .filter(found => is_worse(found, on_lot) and not is_repeated(lot, found, on_lot))
+    .map(found => off_lot(found))
   prove every found in all {
     is_by_table(off_lot(found), lot, offers) and keeps_lengths(off_lot(found), lot)
   }
 
   prove every found in all {
-    if found.is_over() {
+    if is_clearly_over(found) {
       has_excess(on_lot, found.subject.kind) or has_excess(worse, found.subject.kind)
     }
   }
@@ -808,7 +812,9 @@ pub fn measure_to_lines(lot: Lot, offers: [Offer], parts: [Part]) -> List<Measur
 pub fn measure_off_lot(lot: Lot, offers: [Offer], parts: [Part]) -> List<Measurement> {
   claim every off in result {
     if is_clearly_over(off) {
-      has_excess(by_district(lot, offers, stack_on_fringe(lot, parts)), off.subject.kind)
+      any found in by_district(lot, offers, stack_on_fringe(lot, parts)) {
+        found.subject.kind == off.subject.kind and is_clearly_over(found)
+      }
     }
   }
 
