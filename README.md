@@ -75,7 +75,8 @@ percent of the land, and `height`, `front_setback`, `side_setback` and `rear_set
   a gap between a district's rows of one kind, so that none of them fits, the check is refused.
 
 A district that has only part of the lot is held to its own floor area, and such an overlay to its
-own coverage, beside the limits on the whole lot.
+own coverage, beside the limits on the whole lot. In the whole lot's limit, bonuses raise no coverage
+ratio past 100% of its district's land.
 
 A district's `uses` has a `cite`, and the lists `allowed?`, `with_permission?` and `prohibited?`. A
 use that's in none of them is prohibited if there's an `allowed` list, and allowed if there isn't.
@@ -162,9 +163,15 @@ site protects that kind of limit, the older building broke the same limit by at 
   its use, for uses, and floor that stops fitting a setback's allowance, for setbacks.
 - for floor area, all the new floor is exempt, and the caps have room for it.
 - for coverage, no new ground is covered, except what's taken by allowances whose caps have room.
-  Finding that ground is only tested, and so is that ground is new once its allowance stops taking it.
+  Finding that ground is only tested, and so is that ground is new once its allowance stops taking it,
+  or would stop with no overlays.
 
-For a district's own floor area or coverage, the last two look only inside that district.
+For a district's own floor area or coverage, the last two look only in and beside that district.
+
+**An overlay protects nothing that's unprotected without it.** It's proved that the whole lot's floor
+area or coverage is called protected only after that limit is judged again with no overlays, and isn't
+found to have an unprotected excess. That this second judgment is the one that the site would get with
+no overlays is only tested.
 
 **An allowance excuses only what it should.** It's proved that the program finds just which allowances
 each bit of floor fits, however the spaces are cut or listed. Comparing a finding's measure with the
@@ -187,13 +194,17 @@ district's own ratio is relaxed by just what those bonuses earn at their rates. 
 area and coverage are raised by no more than that, and just how much they get is only tested. So is
 refusing a table in which two bonuses or two limits have the same id.
 
+It's also proved that bonuses take the whole lot's coverage limit, and its ceiling, no higher than if
+all the land were covered in the districts that earned one, and the rest kept to the table. So a
+sliver's bonus adds no more than the sliver. A table's own ratio of over 100% is left as it is.
+
 **Each district has its own limit on floor area.** It's proved that a district with only part of the
 lot gets a finding for each floor area row that applies, and an overlay for each coverage row too. The
 limit is that row's ratio of the district's land, rounded down, plus the bonuses that name the row,
 and a permission goes only as far as the row says. That floor earned in one district is never spent
 in another rests on the measuring, so it's only tested. So is that the whole lot's limits hold a
-district that has all of the lot. Zones share their coverage, and floor within the tolerance counts
-in no district.
+district that has all of the lot, and that floor within the tolerance counts in the districts beside
+it. Zones share their coverage.
 
 **New floor keeps back from the street's line.** It's proved that each district's floor above ground
 is measured to every street's line, for each front setback row. The answer is "allowed" only if none
@@ -209,9 +220,9 @@ finding, and refusing a line that passes inside the lot, are only tested.
 - an accepted tolerance is from 0 to 0.1 m, one of 0 adds no ground, and floor area and coverage are
   earned by the lot's land alone.
 
-It's only tested that a tolerance changes no land, public space or other finding. Just when floor
-within it gets a finding, or is prohibited and can't get a permission, isn't proved either. It can be
-prohibited wrongly, as REVIEWS.md shows.
+It's only tested that a tolerance changes no land or public space, and that floor within it is
+measured for floor area and coverage as if the lot reached it. Just when that floor gets a finding of
+its own, or is prohibited and can't get a permission, isn't proved either.
 
 **No rule is skipped.** It's proved that:
 - all floor gets a finding for each height, setback and use that restricts it, in each district that
@@ -236,7 +247,8 @@ every finding is compared with it. The comparison is on made-up rule tables, on 
 cut corners and up to four streets, with overlays, bonuses, allowances, tolerances and older
 buildings. Its lines are square or at 45 degrees, and other slants are tested against exact sums.
 Streets that wander near a boundary or into the lot are tested against a walk along them, and a
-`grid` is tested to leave the land in the same districts.
+`grid` is tested to leave the land in the same districts. In the model each street has one boundary,
+so a corner that's cut along a street's line is tested against the uncut lot.
 
 Adding, multiplying, dividing, comparing and rounding fractions are proved exact. It's checked at run
 time that reducing one leaves no remainder and that each piece of land has some area, and so are
