@@ -6,9 +6,9 @@ The spec is a short brief. These are the choices most likely to need a planner's
 - **Can an excess be protected where only an overlay gives some land its floor area or coverage limit?**
   With no overlays that site is refused, so the limit is neither met nor broken. Here it can be, or an
   older building there couldn't stay as it is. The other of the two limits is judged as usual.
-- **May a bonus take an overlay's own coverage limit past 100% of its land?** Here it may, since only
-  the whole lot's limit stops at 100%. That earns the lot nothing, and matters only for floor that's
-  within the tolerance, or for rounding.
+- **May a bonus take an overlay's own coverage limit past 100% of its land?** Here it may, since rule
+  15 is taken to be about what land earns toward the whole lot's limit. The overlay's own limit earns
+  the lot nothing, so this matters only for floor that's within the tolerance, or for rounding.
 
 ## Rules that must always hold
 1. Every square meter of my floor is counted or exempted exactly once.
@@ -31,7 +31,7 @@ The spec is a short brief. These are the choices most likely to need a planner's
 13. The rules for a tolerance change no answer for a site that has none.
 14. An excess that's unprotected without overlays is never protected with them, for the whole lot's
     floor area or coverage.
-15. No bonus lets land earn more coverage than its own area, toward the whole lot's limit.
+15. No bonus lets land earn more coverage than its own area.
 16. Floor within the tolerance never escapes a district's own floor area or coverage.
 
 ## Other rules
