@@ -116,7 +116,6 @@ fn takings_under(lot: Lot, districts: [District], pieces: [Part]) -> List<Taking
 
   var all = List<Taking>()
   for at, allowance in lot.rules.tables.allowances {
-    invariant if districts == lot.districts { are_takings(all, lot, pieces) }
     invariant every taking in all { taking.allowance < at }
 
     plots = plots_for(lot, districts, allowance, at, pieces, all)

@@ -205,7 +205,6 @@ proof fn strictest_is_within_land(
   spec least = lowest(lot, land, :coverage, is_permitted)
   claim parts <= fullest(lot, offers, land, is_permitted) * common(lot)
 
-  has_common_scale(lot)
   if any district in lot.districts {
     land.districts.has(district.name) and earned_in(lot, offers, :coverage, district) > 0
   } {
@@ -217,6 +216,8 @@ proof fn strictest_is_within_land(
     prove parts <= max(least, 100_000) * common(lot)
   } else {
     strictest_is_near_lowest(chosen, all, land, lot, offers, :coverage, is_permitted)
+
+    // No bonus reaches this land, so it has just the table's ratio.
     prove every district in lot.districts { lift(lot, offers, :coverage, land, district) <= 0 }
     prove parts <= least * common(lot)
   }
@@ -263,7 +264,6 @@ proof fn adds_land(
       + common(lot) * filled(lot, offers, land, is_permitted)
   if land.area.times(chosen.rate(is_permitted)) returns more {
     fraction.parts_add(before, more, lot.grain() * scale(lot))
-    prove more.parts(lot.grain() * scale(lot)) == parts
   }
 }
 
@@ -313,8 +313,6 @@ proof fn rounds_within(parts: Int, exact: Int, factor: Int, unit: Int, most: Int
 proof fn rounds_below(parts: Int, exact: Int, factor: Int, unit: Int) {
   require factor > 0, unit > 0, parts <= factor * exact
   claim parts.floor_div(factor * unit) <= exact.floor_div(unit)
-
-  prove factor * exact < factor * unit * (exact.floor_div(unit) + 1)
 }
 
 proof fn total_is_allowed(
