@@ -9,6 +9,9 @@ The spec is a short brief. These are the choices most likely to need a planner's
 - **May a bonus take an overlay's own coverage limit past 100% of its land?** Here it may, since rule
   15 is taken to be about what land earns toward the whole lot's limit. The overlay's own limit earns
   the lot nothing, so this matters only for floor that's within the tolerance, or for rounding.
+- **May an overlay pass ground to a more generous allowance?** Here it may, though overlays are meant
+  only to tighten. If the first allowance for balconies doesn't name the overlay's coverage row and a
+  later one with a larger cap does, less ground counts, and a prohibited house can be within its limit.
 
 ## Rules that must always hold
 1. Every square meter of my floor is counted or exempted exactly once.
@@ -80,8 +83,9 @@ The spec is a short brief. These are the choices most likely to need a planner's
 - An allowance takes ground that's within the tolerance as it would on the land beside it, under the
   same cap. It takes none beyond the tolerance.
 - Floor that's outside the lot but within the tolerance is held to the heights, setbacks and uses of
-  the land beside it, and is measured apart for them. It gets a finding only where it's further over a limit than the
-  floor on the lot is. Older floor there is weighed against the older building's floor there.
+  the land beside it, and is measured apart for them. It gets a finding only where it's further over
+  a limit than the floor on the lot is. Older floor there is weighed against the older building's
+  floor there.
 - For that floor, a street's line gets a finding only if it comes over 10 cm nearer to the line than
   any of the district's floor, on the lot or within the tolerance, comes to that street's fronts.
   Kept and new floor are judged separately.

@@ -168,10 +168,10 @@ site protects that kind of limit, the older building broke the same limit by at 
 
 For a district's own floor area or coverage, the last two look only in and beside that district.
 
-**An overlay protects nothing that's unprotected without it.** It's proved that the whole lot's floor
-area or coverage is called protected only after that limit is judged again with no overlays, and isn't
-found to have an unprotected excess. That this second judgment is the one that the site would get with
-no overlays is only tested.
+**Overlays don't protect an excess of the whole lot's floor area or coverage.** It's proved that one is
+called protected only after that limit is judged again with no overlays, and isn't found to be
+unprotected. That this second judgment is the one that the site would get with no overlays is only
+tested.
 
 **An allowance excuses only what it should.** It's proved that the program finds just which allowances
 each bit of floor fits, however the spaces are cut or listed. Comparing a finding's measure with the
@@ -196,7 +196,8 @@ refusing a table in which two bonuses or two limits have the same id.
 
 It's also proved that bonuses take the whole lot's coverage limit, and its ceiling, no higher than if
 all the land were covered in the districts that earned one, and the rest kept to the table. So a
-sliver's bonus adds no more than the sliver. A table's own ratio of over 100% is left as it is.
+sliver that alone earns one adds no more than its own area. That it adds no more when other districts
+earn one too is only tested. A table may itself give a ratio of over 100%.
 
 **Each district has its own limit on floor area.** It's proved that a district with only part of the
 lot gets a finding for each floor area row that applies, and an overlay for each coverage row too. The
