@@ -7,6 +7,25 @@ import ./rules { Kind, Rules }
 import ./units { Coordinate, Length }
 import ./zoning { Assessment }
 
+// Use this in place of `replace`, which would quietly test the old text if it found nothing.
+pub fn edited(text: Str, from: Str, to: Str) -> Text {
+  if not text.contains(from) { panic("the text to replace isn't there") }
+  text.replace(from, to)
+}
+
+// A table with one more item at the front of one of its lists, such as "overlays".
+pub fn with_item(tables: Str, list: Str, item: Str) -> Text {
+  start = "\"{list}\": ["
+  if tables.contains(start) { return edited(tables, start, "{start}{item}, ") }
+  edited(tables, `"zones":`, "{start}{item}], \"zones\":")
+}
+
+// An overlay that has one ratio, whose id is the overlay's name.
+pub fn ratio_overlay(name: Str, kind: Kind, percent: Int) -> Text {
+  row = "\"id\": \"{name}\", \"kind\": \"{kind.name}\", \"value\": {percent}, \"cite\": \"§\""
+  "\{\"name\": \"{name}\", \"limits\": [\{{row}}]}"
+}
+
 pub const town = `
   {"uses": ["home", "shop", "factory", "parking", "balcony", "stairs"],
    "zones": [
@@ -148,6 +167,16 @@ pub fn measures(kind: Kind, site_json: Str, plan: Plan, tables: Str = lenient) -
       ids = excuse.allowances.map(at => assessment.lot.rules.tables.allowances[at].id)
       "{measured} (drawn {kind.unit.number(excuse.drawn)}, {ids.join(" and ")})"
     })
+    .join(", ")
+}
+
+// The measure and the limit of each finding for floor area or coverage. The whole lot's come first,
+// and then the districts' in the table's order.
+pub fn areas(kind: Kind, site_json: Str, plan: Plan, tables: Str = sample) -> Text {
+  assess(site_json, plan, tables).findings
+    .map(finding => finding.measurement)
+    .filter(found => found.subject.kind == kind)
+    .map(found => "{kind.unit.number(found.measured)} of {kind.unit.number(found.limit)}")
     .join(", ")
 }
 

@@ -1,6 +1,5 @@
 import ./building { Floor, Plan, PublicSpace, Space }
-import ./fixtures { assess, excesses, floors, older_with, sample, sample_site, space }
-import ./rules { Kind }
+import ./fixtures { areas, excesses, floors, older_with, sample, sample_site, space }
 import ./units { Meters, Unit }
 
 // A region that's as wide as the lot.
@@ -10,23 +9,14 @@ fn band(name: Str, front: Meters, back: Meters) -> Text {
 
 fn split_at(y: Meters) -> Text { `"zones": [` + band("商二", 0, y) + `, {"name": "住三"}]` }
 
-// The measure and the limit of each finding of one kind. The whole lot's come first, and then the
-// districts' in the table's order.
-fn areas(kind: Kind, regions: Str, plan: Plan, tables: Str = sample) -> Text {
-  assess(sample_site(regions), plan, tables).findings
-    .map(finding => finding.measurement)
-    .filter(found => found.subject.kind == kind)
-    .map(found => "{Unit.area.number(found.measured)} of {Unit.area.number(found.limit)}")
-    .join(", ")
-}
-
 const block = Plan { floors: floors(5, [space("home", 2, 15, 16, 12)]) }
 
 test "one zone's floor area can't be spent in another, though they share coverage" {
   expect excesses(sample_site(split_at(15)), block, sample)
     == "prohibited floor_area R3-area in 住三 by 285"
-  expect areas(:floor_area, split_at(15), block) == "960 of 1755, 960 of 675, 0 of 1080"
-  expect areas(:coverage, split_at(15), block) == "192 of 330"
+  expect areas(:floor_area, sample_site(split_at(15)), block)
+    == "960 of 1755, 960 of 675, 0 of 1080"
+  expect areas(:coverage, sample_site(split_at(15)), block) == "192 of 330"
 }
 
 fn extended(take addition: Space) -> Plan {
@@ -53,7 +43,7 @@ test "a bonus that a sliver of one zone earns can't be spent in another" {
 
   expect excesses(sample_site(split_at(0.001)), plan, tables)
     == "prohibited floor_area R3-area in 住三 by 186.045"
-  expect areas(:floor_area, split_at(0.001), plan, tables)
+  expect areas(:floor_area, sample_site(split_at(0.001)), plan, tables)
     == "1536 of 1620.027, 1536 of 1349.955, 0 of 270.072"
 }
 
@@ -65,7 +55,8 @@ test "a cap that runs out is shared by the zones in proportion, however the spac
   ]
   order = each([0, 1, 2], [0, 2, 1], [1, 0, 2], [1, 2, 0], [2, 0, 1], [2, 1, 0])
   plan = Plan { floors: floors(1, order.map(at => spaces[at])) }
-  expect areas(:floor_area, split_at(15), plan) == "130 of 1755, 72.5 of 675, 57.5 of 1080"
+  expect areas(:floor_area, sample_site(split_at(15)), plan)
+    == "130 of 1755, 72.5 of 675, 57.5 of 1080"
   expect excesses(sample_site(split_at(15)), plan, sample) == ""
 }
 
@@ -81,7 +72,7 @@ fn house_at(y: Meters) -> Plan { Plan { floors: floors(1, [space("home", 5, y, 1
 test "a house can't stand in an overlay whose coverage is 0%" {
   expect excesses(sample_site(by_river), house_at(16), with_river)
     == "prohibited coverage bank in river by 100"
-  expect areas(:coverage, by_river, house_at(16), with_river) == "100 of 135, 100 of 0"
+  expect areas(:coverage, sample_site(by_river), house_at(16), with_river) == "100 of 135, 100 of 0"
   expect excesses(sample_site(by_river), house_at(5), with_river) == ""
 }
 
@@ -124,6 +115,6 @@ test "a district's floor is rounded up, and its limit down" {
   // 商二 has half a square millimeter, which earns 1.8 mm².
   speck =
     `"zones": [{"name": "住三"}, {"name": "商二", "outline": [[5, 16], [5.001, 16], [5, 16.001]]}]`
-  expect areas(:floor_area, speck, house_at(16))
+  expect areas(:floor_area, sample_site(speck), house_at(16))
     == "100 of 1350, 100 of 1349.999998, 0.000001 of 0.000001"
 }

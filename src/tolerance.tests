@@ -1,13 +1,12 @@
 // What a survey tolerance does to the whole check.
 import ./building { Floor, Plan, PublicSpace, Space }
 import ./fixtures {
-  all_c2, shop_rules, assess, c_then_r, excesses, floors, measures, narrow_site, older_with,
+  all_c2, areas, shop_rules, assess, c_then_r, excesses, floors, measures, narrow_site, older_with,
   overhang, sample_with, row_site, sample, sample_site, shop_site, site, space, town, within,
 }
 import ./report
 import ./report_json
-import ./rules { Kind }
-import ./units { Coordinate, Length, Meters, Unit }
+import ./units { Coordinate, Length, Meters }
 
 fn homes(count: Size, x: Coordinate, y: Coordinate, width: Length, depth: Length) -> List<Floor> {
   floors(count, [space("home", x, y, width, depth)])
@@ -208,15 +207,6 @@ test "both reports say that a finding is for floor that's outside the lot" {
   compact = report_json.text(assessment).words().list().join("")
   expect compact.contains(`{"kind":"front_setback","boundary":1,"off_lot":true,"scope":"whole",`)
   expect compact.count("off_lot") == 1
-}
-
-// The measure and the limit of each finding of one kind.
-fn areas(kind: Kind, plot: Str, plan: Plan, tables: Str = sample) -> Text {
-  assess(plot, plan, tables).findings
-    .map(finding => finding.measurement)
-    .filter(found => found.subject.kind == kind)
-    .map(found => "{Unit.area.number(found.measured)} of {Unit.area.number(found.limit)}")
-    .join(", ")
 }
 
 test "floor that's within the tolerance counts toward the floor area of the zone beside it" {
