@@ -1,7 +1,10 @@
 import random
 import ./building { Plan }
-import ./fixtures { all_c2, excesses, floors, measures, sample_site, shop_rules, space }
+import ./fixtures { all_c2, excesses, floors, measures, shop_rules, space }
 import ./geometry { Point, segments_through }
+import ./lot { Corner, Site }
+import ./units { Coordinate }
+import ./sites { sample_site }
 
 // These tests are drawn in decimeters.
 fn points(corners: [(Int, Int)]) -> List<Point> {
@@ -18,23 +21,24 @@ fn roles(corners: [(Int, Int)], streets: [Street]) -> Text {
     .join(" ")
 }
 
-const lot = [(0, 0), (100, 0), (100, 200), (0, 200)]
+const plain_lot = [(0, 0), (100, 0), (100, 200), (0, 200)]
 const south = street("south", 8, [(-500, 0), (500, 0)])
 
 test "a lot on one street, drawn either way around" {
-  expect roles(lot, [south]) == "south side rear side"
-  expect roles(lot.reversed(), [south]) == "rear side south side"
+  expect roles(plain_lot, [south]) == "south side rear side"
+  expect roles(plain_lot.reversed(), [south]) == "rear side south side"
 }
 
 test "a corner lot's rear is across from its widest street, or the first of two as wide" {
   east = [(100, 300), (100, 0)]
-  expect roles(lot, [south, street("east", 6, east)]) == "south east rear side"
-  expect roles(lot, [south, street("east", 8, east)]) == "south east rear side"
-  expect roles(lot, [south, street("east", 12, east)]) == "south east side rear"
+  expect roles(plain_lot, [south, street("east", 6, east)]) == "south east rear side"
+  expect roles(plain_lot, [south, street("east", 8, east)]) == "south east rear side"
+  expect roles(plain_lot, [south, street("east", 12, east)]) == "south east side rear"
 }
 
 test "a lot between two streets has no rear" {
-  expect roles(lot, [south, street("north", 4, [(0, 200), (100, 200)])]) == "south side north side"
+  expect roles(plain_lot, [south, street("north", 4, [(0, 200), (100, 200)])])
+    == "south side north side"
 }
 
 test "a cut corner is a front if a street's line follows it" {
@@ -51,10 +55,14 @@ fn relisted(corners: [(Int, Int)], first: Size, is_backward: Bool) -> List<(Int,
 }
 
 // The corners are in meters.
-fn on_cut_corner(corners: [(Int, Int)]) -> Text {
-  lane = `{"name": "巷", "width": 6, "line": [[8, -50], [8, 50]]}`
-  sample_site(all_c2, corners.map(((x, y)) => "[{x}, {y}]").join(", "))
-    .replace("[50, 0]]}", "[3, 0], [8, 5]]}, {lane}")
+fn on_cut_corner(corners: [(Int, Int)]) -> Site {
+  outline: List<Corner> =
+    corners.map(((x, y)) => (Coordinate.units(1000 * x), Coordinate.units(1000 * y)))
+  streets = [
+    sites.street("路", 8, [(-50, 0), (3, 0), (8, 5)]),
+    sites.street("巷", 6, [(8, -50), (8, 50)]),
+  ]
+  Site { ..sample_site(all_c2, outline), streets }
 }
 
 test "a long cut corner leaves the rear its setback, however the outline is listed" {
@@ -123,15 +131,15 @@ test "a boundary at 45 degrees is a side, and a flatter one is a rear" {
 }
 
 test "a street may miss by 10 cm, and no more" {
-  expect roles(lot, [street("south", 8, [(0, -1), (100, -1)])]) == "south side rear side"
-  expect roles(lot, [street("south", 8, [(0, -2), (100, -2)])]) fails Invalid {
+  expect roles(plain_lot, [street("south", 8, [(0, -1), (100, -1)])]) == "south side rear side"
+  expect roles(plain_lot, [street("south", 8, [(0, -2), (100, -2)])]) fails Invalid {
     message: `the line of "south" doesn't run along any boundary of the lot`,
   }
 }
 
 test "a street that ends partway along a boundary needs a corner there" {
   lane = street("lane", 4, [(-500, 0), (40, 0)])
-  expect roles(lot, [lane]) fails Invalid {
+  expect roles(plain_lot, [lane]) fails Invalid {
     message: `only 4 m of boundary 1 is on "lane". `
       + "Correct the street's line, or add a corner to the outline where the street leaves it",
   }
@@ -141,7 +149,7 @@ test "a street that ends partway along a boundary needs a corner there" {
 }
 
 test "a lot with no street is refused" {
-  expect roles(lot, []) fails Invalid { message: "the lot needs a street" }
+  expect roles(plain_lot, []) fails Invalid { message: "the lot needs a street" }
 }
 
 // This is drawn in millimeters. A street of this length starts `gap` in front of the edge.
@@ -167,7 +175,7 @@ test "a boundary that drifts away from its street is refused, and isn't taken fo
 }
 
 test "a line that doubles back doesn't make a front of the half that it misses" {
-  expect roles(lot, [street("south", 8, [(0, 0), (50, 0), (0, 0)])]) fails Invalid { .. }
+  expect roles(plain_lot, [street("south", 8, [(0, 0), (50, 0), (0, 0)])]) fails Invalid { .. }
 }
 
 // Walks along a boundary on the x axis, and counts the millimeters that have the line within 10 cm

@@ -1,32 +1,33 @@
 import ./building { Plan }
 import ./fixtures {
-  all_r3, excesses, floors, lenient, measures, narrow_site, older_with, overhang, sample_site,
-  sample_with, shop_site, shophouse, space, with_balcony,
+  all_r3, excesses, floors, lenient, measures, narrow_site, overhang, sample_with, shop_site,
+  shophouse, space, with_balcony,
 }
+import ./sites { box, sample_site, with_older, with_overlay }
 
 const body = space("home", 2, 3, 6, 14.5)
 
 test "the ground under a balcony is left out, up to the cap" {
   shallow = with_balcony(body, 2, 1.5, 6, 1.5)
-  expect measures(:coverage, narrow_site(), shallow) == "87 (drawn 96, overhang)"
-  expect excesses(narrow_site(), shallow, lenient) == ""
-  expect measures(:coverage, narrow_site(), with_balcony(body, 2, 1, 6, 2))
+  expect measures(:coverage, narrow_site, shallow) == "87 (drawn 96, overhang)"
+  expect excesses(narrow_site, shallow, lenient) == ""
+  expect measures(:coverage, narrow_site, with_balcony(body, 2, 1, 6, 2))
     == "88.125 (drawn 99, overhang)"
 }
 
 test "a small house has the cap's least area, and a cap is rounded down" {
-  expect measures(:coverage, narrow_site(), with_balcony(space("home", 2, 3, 6, 5), 2, 1, 6, 2))
+  expect measures(:coverage, narrow_site, with_balcony(space("home", 2, 3, 6, 5), 2, 1, 6, 2))
     == "34 (drawn 42, overhang)"
   odd = space("home", 2, 3, 6.001, 14.501)
-  expect measures(:coverage, narrow_site(), with_balcony(odd, 2, 1, 6, 2))
+  expect measures(:coverage, narrow_site, with_balcony(odd, 2, 1, 6, 2))
     == "88.142939 (drawn 99.020501, overhang)"
 }
 
 test "ground isn't taken if it has a room above it, or is off the lot" {
   var plan = with_balcony(body, 2, 1.5, 6, 1.5)
   plan.floors += floors(1, [body, space("home", 2, 1.5, 6, 1.5)])
-  expect measures(:coverage, narrow_site(), plan) == "96"
-  expect measures(:coverage, narrow_site(), with_balcony(body, 8, 5, 3, 1))
+  expect measures(:coverage, narrow_site, plan) == "96"
+  expect measures(:coverage, narrow_site, with_balcony(body, 8, 5, 3, 1))
     == "88 (drawn 90, overhang)"
 }
 
@@ -44,9 +45,9 @@ test "an arcade's ground is left out, if it's high enough" {
 test "ground goes to the first allowance that can take it, even if its cap is spent" {
   mean = overhang.replace("overhang", "mean").replace(`12.5, "at_least": 8`, `1`)
   plan = with_balcony(body, 2, 1.5, 6, 1.5)
-  expect measures(:coverage, narrow_site(), plan, sample_with([mean, overhang]))
+  expect measures(:coverage, narrow_site, plan, sample_with([mean, overhang]))
     == "95.13 (drawn 96, mean)"
-  expect measures(:coverage, narrow_site(), plan, sample_with([overhang, mean]))
+  expect measures(:coverage, narrow_site, plan, sample_with([overhang, mean]))
     == "87 (drawn 96, overhang)"
 }
 
@@ -57,26 +58,22 @@ fn with_river(tables: Str) -> Text {
   )
 }
 
-const by_river =
-  all_r3 + `, "overlays": [{"name": "river", "outline": [[0, 15], [20, 15], [20, 30], [0, 30]]}]`
+const by_river = with_overlay(sample_site(all_r3), "river", box(0, 15, 20, 30))
 
 const over_bank = with_balcony(space("home", 5, 4, 10, 10), 5, 14, 10, 2)
 const with_bank = overhang.replace(`"R3-rear"`, `"R3-rear", "bank"`)
 
 test "ground isn't taken where there's a coverage row that the allowance doesn't name" {
   tables = with_river(lenient)
-  expect measures(:coverage, sample_site(by_river), over_bank, tables)
-    == "110 (drawn 120, overhang), 10"
-  expect excesses(sample_site(by_river), over_bank, tables)
-    == "prohibited coverage bank in river by 10"
+  expect measures(:coverage, by_river, over_bank, tables) == "110 (drawn 120, overhang), 10"
+  expect excesses(by_river, over_bank, tables) == "prohibited coverage bank in river by 10"
 }
 
 test "an overlay leaves out the same proportion of its taken ground" {
   tables = with_river(sample_with([with_bank]))
-  expect measures(:coverage, sample_site(by_river), over_bank, tables)
+  expect measures(:coverage, by_river, over_bank, tables)
     == "107.5 (drawn 120, overhang), 3.75 (drawn 10, overhang)"
-  expect excesses(sample_site(by_river), over_bank, tables)
-    == "prohibited coverage bank in river by 3.75"
+  expect excesses(by_river, over_bank, tables) == "prohibited coverage bank in river by 3.75"
 }
 
 // This covers 91 m², where 90 m² is allowed.
@@ -84,7 +81,7 @@ const too_wide = space("home", 1.5, 4.5, 7, 13)
 const older_balcony = with_balcony(too_wide, 2, 3, 6, 1.5)
 
 test "a building over its coverage may add a balcony, if the cap has room for all of it" {
-  plot = narrow_site(older_with("coverage", Plan { floors: floors(2, [too_wide]) }))
+  plot = with_older(narrow_site, [:coverage], Plan { floors: floors(2, [too_wide]) })
   expect measures(:coverage, plot, older_balcony) == "91 (drawn 100, overhang)"
   expect excesses(plot, older_balcony, lenient) == "protected coverage R3-coverage by 1"
 
@@ -96,13 +93,13 @@ test "a building over its coverage may add a balcony, if the cap has room for al
 test "ground that a balcony was excused for can't get a room, even if as much is pulled down" {
   var proposal = with_balcony(space("home", 1.5, 4.5, 7, 11.7), 2, 3, 6, 1.5)
   proposal.floors += floors(1, [space("home", 2, 3, 6, 1.5)])
-  plot = narrow_site(older_with("coverage", older_balcony))
+  plot = with_older(narrow_site, [:coverage], older_balcony)
   expect measures(:coverage, plot, proposal) == "90.9"
   expect excesses(plot, proposal, lenient) == "prohibited coverage R3-coverage by 0.9"
 }
 
 test "pulling down a balcony keeps the protection" {
-  plot = narrow_site(older_with("coverage", older_balcony))
+  plot = with_older(narrow_site, [:coverage], older_balcony)
   expect excesses(plot, Plan { floors: floors(2, [too_wide]) }, lenient)
     == "protected coverage R3-coverage by 1"
 }
@@ -115,14 +112,14 @@ test "ground may pass to another allowance, if that one's cap has room" {
     .replace("overhang", "steps")
     .replace("balcony", "stairs")
     .replace(`12.5, "at_least": 8`, "0, \"at_least\": {least}")
-  plot = narrow_site(older_with("coverage", older_balcony))
+  plot = with_older(narrow_site, [:coverage], older_balcony)
   expect excesses(plot, proposal, sample_with([overhang, steps]))
     == finding.replace(" by", " coverage R3-coverage by")
 }
 
 test "a new balcony ends an overlay's protection just if some of it isn't taken there" {
   older = Plan { floors: floors(2, [space("home", 5, 6, 10, 10)]) }
-  plot = sample_site(by_river + older_with("coverage", older))
+  plot = with_older(by_river, [:coverage], older)
   proposal = with_balcony(space("home", 5, 6, 10, 9.5), 15, 14, 1, 2)
   expect excesses(plot, proposal, with_river(sample_with([with_bank])))
     == "protected coverage bank in river by 5"

@@ -1,9 +1,10 @@
-// A small town for tests. Its lot is 20 m wide and 30 m deep, with an 8 m street along y = 0.
+// Rule tables, lots and buildings that several tests use, and ways to read an assessment.
 import json
 import ./building { Building, Floor, Plan, Space, level_name }
 import ./findings { Finding }
-import ./lot { Lot }
+import ./lot { Lot, Region, Site }
 import ./rules { Kind, Rules }
+import ./sites { box, region, sample_site }
 import ./units { Coordinate, Length }
 import ./zoning { Assessment }
 
@@ -26,6 +27,7 @@ pub fn ratio_overlay(name: Str, kind: Kind, percent: Int) -> Text {
   "\{\"name\": \"{name}\", \"limits\": [\{{row}}]}"
 }
 
+// The table of a small town.
 pub const town = `
   {"uses": ["home", "shop", "factory", "parking", "balcony", "stairs"],
    "zones": [
@@ -59,27 +61,19 @@ pub const town = `
      {"id": "path", "relaxes": "R-rear", "rate": 0.1, "cap": {"percent": 50}, "cite": "B 3"}]}
   `
 
-pub const all_r = `"zones": [{"name": "R"}]`
-pub const all_c = `"zones": [{"name": "C"}]`
+pub const all_r: List<Region> = [region("R")]
+pub const all_c: List<Region> = [region("C")]
 
 // C has the 10 m nearest the street, and R has the rest.
-pub const c_then_r =
-  `"zones": [{"name": "C", "outline": [[-9, -9], [99, -9], [99, 10], [-9, 10]]}, {"name": "R"}]`
+pub const c_then_r: List<Region> = [region("C", box(-9, -9, 99, 10)), region("R")]
 
-pub fn site(regions: Str) -> Text {
-  `{"outline": [[0, 0], [20, 0], [20, 30], [0, 30]], `
-    + `"streets": [{"name": "Main", "width": 8, "line": [[-9, 0], [99, 0]]}], `
-    + regions
-    + `}`
-}
-
-// The table in examples/, and the same lot with the names that go with it.
+// The table in examples/, and one of its zones.
 pub const sample: Str = embed "../examples/rules.json"
-pub const all_r3 = `"zones": [{"name": "住三"}]`
+pub const all_r3: List<Region> = [region("住三")]
 
 // The other table there, which has 商二 alone, with a rear setback and allowances.
 pub const shop_rules: Str = embed "../examples/shophouse-rules.json"
-pub const all_c2 = `"zones": [{"name": "商二"}]`
+pub const all_c2: List<Region> = [region("商二")]
 
 pub const overhang = `{"id": "overhang", "cite": "Sample §70", "uses": ["balcony"], `
   + `"limits": ["R3-front", "R3-rear", "R3-coverage"], "depth": 1.5, `
@@ -100,19 +94,6 @@ pub fn sample_with(allowances: [Text]) -> Text {
 
 pub const lenient = sample_with([overhang, walkway, rooftop])
 
-pub fn sample_site(regions: Str, outline: Str = "[0, 0], [20, 0], [20, 30], [0, 30]") -> Text {
-  `{"outline": [`
-    + outline
-    + `], "streets": [{"name": "路", "width": 8, "line": [[-50, 0], [50, 0]]}], `
-    + regions
-    + `}`
-}
-
-// This goes after a site's regions.
-pub fn older_with(right: Str, older: Plan) -> Text {
-  `, "older": {"protected": ["` + right + `"], "building": ` + json.encode(older) + "}"
-}
-
 pub fn space(use: Str, x: Coordinate, y: Coordinate, width: Length, depth: Length) -> Space {
   Space { use, x, y, width, depth }
 }
@@ -128,9 +109,9 @@ pub fn town_with(id: Str, items: Str) -> Text {
   town.replace(start, "{items}, {start}")
 }
 
-pub fn assess(site_json: Str, plan: Plan, tables: Str = town) -> Assessment {
+pub fn assess(plot: Site, plan: Plan, tables: Str = town) -> Assessment {
   rules = Rules.read(tables)
-  zoning.check(rules, Lot.read(rules, site_json), Building(plan))
+  zoning.check(rules, Lot.read(rules, json.encode(plot)), Building(plan))
 }
 
 fn brief(finding: Finding) -> Text {
@@ -148,16 +129,16 @@ fn brief(finding: Finding) -> Text {
 }
 
 // A line for each excess.
-pub fn excesses(site_json: Str, plan: Plan, tables: Str = town) -> Text {
-  assess(site_json, plan, tables).findings
+pub fn excesses(plot: Site, plan: Plan, tables: Str = town) -> Text {
+  assess(plot, plan, tables).findings
     .filter(finding => finding.status is not :within)
     .map(finding => brief(finding))
     .join("; ")
 }
 
 // What each finding of one kind measures, with what was drawn and the allowances that changed it.
-pub fn measures(kind: Kind, site_json: Str, plan: Plan, tables: Str = lenient) -> Text {
-  assessment = assess(site_json, plan, tables)
+pub fn measures(kind: Kind, plot: Site, plan: Plan, tables: Str = lenient) -> Text {
+  assessment = assess(plot, plan, tables)
   assessment.findings
     .map(finding => finding.measurement)
     .filter(found => found.subject.kind == kind)
@@ -172,8 +153,8 @@ pub fn measures(kind: Kind, site_json: Str, plan: Plan, tables: Str = lenient) -
 
 // The measure and the limit of each finding for floor area or coverage. The whole lot's come first,
 // and then the districts' in the table's order.
-pub fn areas(kind: Kind, site_json: Str, plan: Plan, tables: Str = sample) -> Text {
-  assess(site_json, plan, tables).findings
+pub fn areas(kind: Kind, plot: Site, plan: Plan, tables: Str = sample) -> Text {
+  assess(plot, plan, tables).findings
     .map(finding => finding.measurement)
     .filter(found => found.subject.kind == kind)
     .map(found => "{kind.unit.number(found.measured)} of {kind.unit.number(found.limit)}")
@@ -181,9 +162,7 @@ pub fn areas(kind: Kind, site_json: Str, plan: Plan, tables: Str = sample) -> Te
 }
 
 // A lot that's 10 m by 20 m in 住三, and a house for it that has a balcony on 2F.
-pub fn narrow_site(older: Str = "") -> Text {
-  sample_site(all_r3 + older, "[0, 0], [10, 0], [10, 20], [0, 20]")
-}
+pub const narrow_site = sample_site(all_r3, box(0, 0, 10, 20))
 
 pub fn with_balcony(
   body: Space,
@@ -204,7 +183,7 @@ pub fn with_stair_head(storeys: Size, height: Length, depth: Length = 5) -> Plan
 }
 
 // A lot that's 5 m by 20 m in 商二, and a shophouse that's built out to the street over its arcade.
-pub const shop_site = sample_site(`"zones": [{"name": "商二"}]`, "[0, 0], [5, 0], [5, 20], [0, 20]")
+pub const shop_site = sample_site(all_c2, box(0, 0, 5, 20))
 
 pub fn shophouse(height: Length = 3.6, depth: Length = 3.64) -> Plan {
   street_floor = [space("arcade", 0, 0, 5, depth), space("shop", 0, depth, 5, 15.64 - depth)]
@@ -213,15 +192,4 @@ pub fn shophouse(height: Length = 3.6, depth: Length = 3.64) -> Plan {
       + floors(3, [space("home", 0, 0, 5, 15.64)])
       + [Floor { height: 6, spaces: [space("stairs", 0, 10, 3, 4)] }],
   }
-}
-
-// This goes after a site's regions.
-pub fn within(tolerance: Str) -> Text { ", \"tolerance\": {tolerance}" }
-
-// The shophouse's lot, or another in 商二, with a tolerance.
-pub fn row_site(
-  tolerance: Str = "0.02",
-  outline: Str = "[0, 0], [5, 0], [5, 20], [0, 20]",
-) -> Text {
-  sample_site(`"zones": [{"name": "商二"}]` + within(tolerance), outline)
 }

@@ -2,7 +2,9 @@
 import json
 import server/scenarios { CommandResult, run_command, write_file }
 import ./building { Plan }
-import ./fixtures { all_r3, floors, overhang, row_site, sample, sample_site, sample_with, space }
+import ./fixtures { all_r3, floors, overhang, sample, sample_with, space }
+import ./lot { Corner, Site }
+import ./sites { sample_site, street }
 
 const sample_rules: [u8] = embed "../examples/rules.json"
 const corner: [u8] = embed "../examples/corner.json"
@@ -76,10 +78,8 @@ test "a refusal names its file, and prints no verdict" with scenarios {
 
 test "a house can't be put in the street" with scenarios {
   with_tool(() => {
-    write_file(
-      "site",
-      sample_site(all_r3, "[0, 0], [10, 0], [10, -8], [20, -8], [20, 20], [0, 20]"),
-    )
+    outline: List<Corner> = [(0, 0), (10, 0), (10, -8), (20, -8), (20, 20), (0, 20)]
+    write_file("site", json.encode(sample_site(all_r3, outline)))
     write_file("plan", json.encode(Plan { floors: floors(1, [space("home", 12, -6.5, 6, 3)]) }))
     result = run_command("rules site plan")
     expect result.exit_code == 2 and result.stdout == ""
@@ -90,7 +90,8 @@ test "a house can't be put in the street" with scenarios {
 test "a street that falls between a table's rows is refused, but not one beyond them"
     with scenarios {
   with_tool(() => {
-    write_file("site", sample_site(all_r3).replace(`"width": 8`, `"width": 7`))
+    streets = [street("路", 7, [(-50, 0), (50, 0)])]
+    write_file("site", json.encode(Site { ..sample_site(all_r3), streets }))
     write_file("plan", json.encode(Plan { floors: floors(1, [space("home", 2, 0, 10, 10)]) }))
     write_file("rules", sample.replace(`"street_under": 8`, `"street_under": 6`))
     expect run_command("rules site plan") == CommandResult {
@@ -119,13 +120,20 @@ test "a table with a mistake in an allowance is refused" with scenarios {
   })
 }
 
+// This is text, since some of the tolerances aren't numbers that a `Site` can hold.
+fn with_tolerance(value: Str) -> Text {
+  `{"outline": [[0, 0], [5, 0], [5, 20], [0, 20]], "zones": [{"name": "商二"}], `
+    + `"streets": [{"name": "路", "width": 8, "line": [[-50, 0], [50, 0]]}], `
+    + "\"tolerance\": {value}}"
+}
+
 test "a tolerance that's not from 0 to 0.1 m is refused" with scenarios {
   with_tool(() => {
     write_file("plan", json.encode(Plan { floors: floors(1, [space("home", -0.02, 4, 5.04, 12)]) }))
-    write_file("site", row_site("0.1"))
+    write_file("site", with_tolerance("0.1"))
     expect run_command("rules site plan").exit_code == 0
     for value in ["0.101", "-0.01", "-0.001", "99999999999"] {
-      write_file("site", row_site(value))
+      write_file("site", with_tolerance(value))
       expect run_command("rules site plan") == CommandResult {
         exit_code: 2,
         stderr: "can-build: site: the tolerance is {value} m, but has to be from 0 to 0.1 m\n",
@@ -133,7 +141,7 @@ test "a tolerance that's not from 0 to 0.1 m is refused" with scenarios {
     }
 
     for value in ["0.0001", "1e40", "true", "[]"] {
-      write_file("site", row_site(value))
+      write_file("site", with_tolerance(value))
       result = run_command("rules site plan")
       expect result.exit_code == 2 and result.stderr.starts_with("can-build: site: tolerance: ")
     }

@@ -2,29 +2,24 @@
 import ./building { Plan, PublicSpace }
 import ./findings { Finding }
 import ./fixtures {
-  all_c2, excesses, floors, older_with, sample, sample_site, shop_rules, space, with_balcony,
+  all_c2, excesses, floors, ratio_overlay, sample, shop_rules, space, with_balcony,
 }
+import ./lot { Region, Site }
 import ./model
 import ./rules { Kind }
-import ./units { Length }
+import ./sites { box, region, sample_site, with_older }
+import ./units { Length, Meters }
 import ./worlds { World }
 
-fn overlay(name: Str, kind: Str, percent: Int) -> Text {
-  row = "\"id\": \"{name}\", \"kind\": \"{kind}\", \"value\": {percent}, \"cite\": \"§\""
-  "\{\"name\": \"{name}\", \"limits\": [\{{row}}]}"
-}
-
-// This goes after a site's zones.
-fn under(names: [Text]) -> Text {
-  ", \"overlays\": [{names.map(name => "\{\"name\": \"{name}\"}").join(", ")}]"
-}
+// Overlays that cover the whole lot.
+fn under(names: [Text]) -> List<Region> { names.map(name => region(name)) }
 
 // The balconies' allowance names green's row, but not core's.
 const with_core_and_green = shop_rules
   .replace(`["C2-rear", "C2-coverage"]`, `["C2-rear", "C2-coverage", "green"]`)
   .replace(
     `"allowances":`,
-    "\"overlays\": [{overlay("core", "coverage", 90)}, {overlay("green", "coverage", 55)}], \"allowances\":",
+    "\"overlays\": [{ratio_overlay("core", :coverage, 90)}, {ratio_overlay("green", :coverage, 55)}], \"allowances\":",
   )
 
 fn older_house(depth: Length) -> Plan {
@@ -35,9 +30,9 @@ fn walled_in(depth: Length) -> Plan {
   Plan { floors: floors(4, [space("home", 0, 4, 5, depth + 1)]) }
 }
 
-fn on_deep_lot(overlays: Str, older: Plan, proposal: Plan) -> Text {
-  regions = all_c2 + overlays + older_with("coverage", older)
-  excesses(sample_site(regions, "[0, 0], [5, 0], [5, 25], [0, 25]"), proposal, with_core_and_green)
+fn on_deep_lot(overlays: List<Region>, older: Plan, proposal: Plan) -> Text {
+  plot = Site { ..sample_site(all_c2, box(0, 0, 5, 25)), overlays }
+  excesses(with_older(plot, [:coverage], older), proposal, with_core_and_green)
 }
 
 test "a lax overlay doesn't protect a balcony that's walled in" {
@@ -60,15 +55,14 @@ test "a lax overlay doesn't protect a walled-in balcony from a strict one" {
 }
 
 test "a walled-in balcony ends an overlay's own protection just if it's in that overlay" {
-  (back, status) = each((17, "protected"), (25, "prohibited"))
-  strip = "\"name\": \"green\", \"outline\": [[0, 4], [5, 4], [5, {back}], [0, {back}]]"
-  overlays = under(["green", "core"]).replace(`"name": "green"`, strip)
+  (back, status) = each((Meters.units(17_000), "protected"), (Meters.units(25_000), "prohibited"))
+  overlays = [region("green", box(0, 4, 5, back)), region("core")]
   expect on_deep_lot(overlays, older_house(13), walled_in(13))
     .starts_with("{status} coverage green in green by")
 }
 
 const with_low =
-  sample.replace(`"overlays": [`, "\"overlays\": [{overlay("low", "floor_area", 300)}, ")
+  sample.replace(`"overlays": [`, "\"overlays\": [{ratio_overlay("low", :floor_area, 300)}, ")
 
 const block = Plan { floors: floors(6, [space("home", 0, 5, 10, 13)]) }
 
@@ -77,9 +71,9 @@ const with_plaza = Plan {
   public_spaces: [PublicSpace { bonus: "plaza", x: 0, y: 0, width: 10, depth: 5 }],
 }
 
-fn behind_plaza(overlays: Str, proposal: Plan, tables: Str = with_low) -> Text {
-  regions = all_c2 + overlays + older_with("floor_area", with_plaza)
-  excesses(sample_site(regions, "[0, 0], [10, 0], [10, 20], [0, 20]"), proposal, tables)
+fn behind_plaza(overlays: List<Region>, proposal: Plan, tables: Str = with_low) -> Text {
+  plot = Site { ..sample_site(all_c2, box(0, 0, 10, 20)), overlays }
+  excesses(with_older(plot, [:floor_area], with_plaza), proposal, tables)
 }
 
 test "a strict overlay doesn't protect a building that gives up its plaza" {
@@ -93,7 +87,7 @@ test "a limit that only an overlay gives may be protected, and the other is stil
   expect behind_plaza(under(["low"]), block, no_area) == "protected floor_area low by 180"
   no_coverage = with_low
     .replace(`"value": 65,`, `"value": 65, "street_from": 12,`)
-    .replace(`"overlays": [`, "\"overlays\": [{overlay("core", "coverage", 90)}, ")
+    .replace(`"overlays": [`, "\"overlays\": [{ratio_overlay("core", :coverage, 90)}, ")
   expect behind_plaza(under(["low", "core"]), block, no_coverage)
     == "prohibited floor_area low by 180"
 }

@@ -1,15 +1,19 @@
 import ./building { Floor, Plan, Space }
 import ./fixtures {
   all_c, all_r, all_r3, assess, c_then_r, excesses, floors, lenient, measures, narrow_site,
-  older_with, overhang, sample, sample_site, sample_with, shop_site, shophouse, site, space, town,
-  town_with, with_balcony, with_stair_head, rooftop,
+  overhang, rooftop, sample, sample_with, shop_site, shophouse, space, town, town_with,
+  with_balcony, with_stair_head,
 }
 import ./input { Invalid }
+import ./lot { Corner, Region, Site }
 import ./rules { Rules }
+import ./sites {
+  region, road_at, sample_site, street, town_site, with_older, with_overlay, with_street,
+}
 import ./units { Meters, Unit }
 
-fn over(regions: Str, take stack: List<Floor>) -> Text {
-  excesses(site(regions), Plan { floors: stack })
+fn over(zones: List<Region>, take stack: List<Floor>) -> Text {
+  excesses(town_site(zones), Plan { floors: stack })
 }
 
 test "a building may stand exactly on its setbacks, and not a millimeter nearer" {
@@ -19,11 +23,9 @@ test "a building may stand exactly on its setbacks, and not a millimeter nearer"
       + "prohibited rear_setback R-rear #3 by 0.001 1F"
 }
 
+const corner = with_street(town_site(all_r), street("Lane", 4, [(20, 0), (20, 30)]))
+
 test "each front follows the width of its own street" {
-  corner = site(all_r).replace(
-    `"streets": [`,
-    `"streets": [{"name": "Lane", "width": 4, "line": [[20, 0], [20, 30]]}, `,
-  )
   expect excesses(corner, Plan { floors: floors(1, [space("home", 6, 3, 10, 10)]) })
     == "prohibited front_setback R-lane #2 by 1 1F"
 }
@@ -35,7 +37,7 @@ test "a district with no rear setback holds the rear to its side setback" {
 
 test "the side setback also stands in for a rear one that's for other streets" {
   narrowed = Rules.read(town.replace(`"cite": "R 8"`, `"cite": "R 8", "street_from": 20`))
-  plot = Lot.read(narrowed, site(all_r))
+  plot = Lot(narrowed, town_site(all_r))
   expect setback_bounds(plot, plot.districts[0], [], plot.boundaries[2]).map(bound => bound.row.id)
     == ["R-side"]
 }
@@ -48,7 +50,11 @@ test "every row that fits the street holds, and not only the first" {
       {"id": "near", "kind": "side_setback", "value": 0.1, "cite": "R 9"}
       `,
   )
-  expect excesses(site(all_r), Plan { floors: floors(6, [space("home", 0.5, 5, 5, 5)]) }, tables)
+  expect excesses(
+    town_site(all_r),
+    Plan { floors: floors(6, [space("home", 0.5, 5, 5, 5)]) },
+    tables,
+  )
     == "needs_special_permission height R-height by 3 6F; "
       + "prohibited side_setback R-side #4 by 0.5 1F 2F 3F 4F 5F 6F"
 }
@@ -63,10 +69,6 @@ test "heights and side and rear setbacks follow the widest street" {
       {"id": "lane", "kind": "side_setback", "value": 9, "street_under": 8, "cite": "R 9"}
       `,
   )
-  corner = site(all_r).replace(
-    `"streets": [`,
-    `"streets": [{"name": "Lane", "width": 4, "line": [[20, 0], [20, 30]]}, `,
-  )
   expect excesses(corner, Plan { floors: floors(1, [space("home", 3, 3, 5, 20)]) }, tables)
     == "prohibited height h by 1 1F; prohibited side_setback s #4 by 1 1F; "
       + "prohibited rear_setback r #3 by 2 1F"
@@ -74,10 +76,16 @@ test "heights and side and rear setbacks follow the widest street" {
 
 test "a setback can be permitted down to the table's ceiling, and no further" {
   tables = town.replace(`"cite": "R 8"`, `"cite": "R 8", "with_permission": 2.5`)
-  expect excesses(site(all_r), Plan { floors: floors(1, [space("home", 5, 22.5, 5, 5)]) }, tables)
-    == "needs_special_permission rear_setback R-rear #3 by 1.5 1F"
-  expect excesses(site(all_r), Plan { floors: floors(1, [space("home", 5, 22.501, 5, 5)]) }, tables)
-    == "prohibited rear_setback R-rear #3 by 1.501 1F"
+  expect excesses(
+    town_site(all_r),
+    Plan { floors: floors(1, [space("home", 5, 22.5, 5, 5)]) },
+    tables,
+  ) == "needs_special_permission rear_setback R-rear #3 by 1.5 1F"
+  expect excesses(
+    town_site(all_r),
+    Plan { floors: floors(1, [space("home", 5, 22.501, 5, 5)]) },
+    tables,
+  ) == "prohibited rear_setback R-rear #3 by 1.501 1F"
 }
 
 test "an overlay that has only a rule for uses still holds" {
@@ -85,16 +93,16 @@ test "an overlay that has only a rule for uses still holds" {
     `"overlays": [`,
     `"overlays": [{"name": "school", "uses": {"cite": "O 1", "prohibited": ["shop"]}}, `,
   )
-  near_school = site(all_c + `, "overlays": [{"name": "school"}]`)
+  near_school = with_overlay(town_site(all_c), "school")
   expect excesses(near_school, Plan { floors: floors(1, [space("shop", 5, 5, 5, 5)]) }, tables)
     == "prohibited use school shop by 25 1F"
 }
 
 test "half a square millimeter outside the lot, or in the wrong zone, is an excess" {
-  clipped = site(all_r).replace("[20, 30], [0, 30]", "[20, 29.999], [19.999, 30], [0, 30]")
+  clipped = town_site(all_r, [(0, 0), (20, 0), (20, 29.999), (19.999, 30), (0, 30)])
   expect excesses(clipped, Plan { floors: [], basements: floors(1, [space("home", 15, 25, 5, 5)]) })
     == "prohibited lot_line by 0.000001 B1"
-  tip = `"zones": [{"name": "C"}, {"name": "R", "outline": [[9.999, 10], [10, 9.999], [15, 15]]}]`
+  tip = [region("C"), region("R", [(9.999, 10), (10, 9.999), (15, 15)])]
   expect over(tip, floors(1, [space("shop", 5, 5, 5, 5)]))
     == "needs_special_permission use R shop by 0.000001 1F"
 }
@@ -103,7 +111,7 @@ test "height may need permission, and an overlay can only lower it" {
   tower = floors(6, [space("home", 5, 5, 5, 5)])
   expect over(all_r, tower) == "needs_special_permission height R-height by 3 6F"
   expect over(all_r, tower + tower[..1]) == "prohibited height R-height by 6 6F 7F"
-  expect over(all_r + `, "overlays": [{"name": "air"}]`, tower)
+  expect excesses(with_overlay(town_site(all_r), "air"), Plan { floors: tower })
     == "needs_special_permission height R-height by 3 6F; prohibited height air-height by 2 6F"
 }
 
@@ -118,19 +126,19 @@ test "on a split lot, each zone rules just the floor that stands in it" {
 }
 
 test "a slanted boundary is measured square to itself" {
-  slanted = site(all_r).replace("[20, 0], [20, 30]", "[42.5, 0], [20, 30]")
+  slanted = town_site(all_r, [(0, 0), (42.5, 0), (20, 30), (0, 30)])
   expect excesses(slanted, Plan { floors: floors(1, [space("home", 20, 5, 10, 10)]) }) == ""
   expect excesses(slanted, Plan { floors: floors(1, [space("home", 20, 5, 10.5, 10)]) })
     == "prohibited side_setback R-side #2 by 0.4 1F"
 }
 
 test "a basement has no setbacks, but keeps to the lot and its uses" {
-  expect excesses(site(all_r), Plan {
+  expect excesses(town_site(all_r), Plan {
     floors: [],
     basements: floors(1, [space("parking", 0, 0, 20, 30)]),
   }) == ""
 
-  expect excesses(site(all_r), Plan {
+  expect excesses(town_site(all_r), Plan {
     floors: [],
     basements: floors(1, [space("factory", 0, -1, 20, 2)]),
   }) == "prohibited use R factory by 20 B1; prohibited lot_line by 20 B1"
@@ -154,9 +162,9 @@ test "cutting a floor into more rectangles changes no finding, even across slant
   second: Span,
   depth: Span,
 ) {
-  regions = `"zones": [{"name": "R"}, {"name": "C", "outline": [[-9, -9], [37, -2], [-9, 23]]}], `
-    + `"overlays": [{"name": "air", "outline": [[3, -9], [99, 0], [14, 99]]}]`
-  slanted = site(regions).replace("[20, 30], [0, 30]", "[23.3, 27.1], [11, 19.7], [1.9, 31]")
+  zones = [region("R"), region("C", [(-9, -9), (37, -2), (-9, 23)])]
+  plot = town_site(zones, [(0, 0), (20, 0), (23.3, 27.1), (11, 19.7), (1.9, 31)])
+  slanted = with_overlay(plot, "air", [(3, -9), (99, 0), (14, 99)])
   whole = space(
     "shop",
     Meters.units(x),
@@ -171,20 +179,20 @@ test "cutting a floor into more rectangles changes no finding, even across slant
 }
 
 // Only the first 5 m of the frontage are on the street's line, and the rest is 20 cm behind it.
-const stepped = "[0, 0], [5, 0], [5, 0.2], [20, 0.2], [20, 20], [0, 20]"
+const stepped = sample_site(all_r3, [(0, 0), (5, 0), (5, 0.2), (20, 0.2), (20, 20), (0, 20)])
 
 fn house_at(y: Meters, storeys: Size = 1) -> Plan {
   Plan { floors: floors(storeys, [space("home", 9, y, 8, 10)]) }
 }
 
 test "a front setback holds from the street's line where the boundary leaves it" {
-  plot = sample_site(all_r3, stepped)
+  plot = stepped
   expect excesses(plot, house_at(1.7), sample) == "prohibited front_setback R3-front 路 by 1.3 1F"
   expect excesses(plot, house_at(3), sample) == ""
 }
 
 test "an older house may stay near the street's line, but can't get another floor there" {
-  plot = sample_site(all_r3 + older_with("front_setback", house_at(1.7)), stepped)
+  plot = with_older(stepped, [:front_setback], house_at(1.7))
   kept = "protected front_setback R3-front 路 by 1.3 1F"
   expect excesses(plot, house_at(1.7), sample) == kept
   expect excesses(plot, house_at(1.7, storeys: 2), sample)
@@ -192,8 +200,8 @@ test "an older house may stay near the street's line, but can't get another floo
 }
 
 // What each front setback is from, and what it measures.
-fn fronts(site_json: Str, plan: Plan) -> Text {
-  assess(site_json, plan, sample).findings
+fn fronts(plot: Site, plan: Plan) -> Text {
+  assess(plot, plan, sample).findings
     .map(finding => finding.measurement)
     .filter(found => found.subject.kind is :front_setback)
     .map(found => "{found.subject.street else "boundary"} {Unit.length.number(found.measured)}")
@@ -201,7 +209,7 @@ fn fronts(site_json: Str, plan: Plan) -> Text {
 }
 
 test "a line that's within 10 cm of the frontage gets no finding" {
-  plot = sample_site(all_r3).replace("[[-50, 0], [50, 0]]", "[[-50, 0.05], [50, 0.05]]")
+  plot = Site { ..sample_site(all_r3), streets: [road_at(0.05)] }
   house = Plan { floors: floors(1, [space("home", 2, 3, 10, 10)]) }
   expect excesses(plot, house, sample) == ""
   expect fronts(plot, house) == "boundary 3"
@@ -210,30 +218,26 @@ test "a line that's within 10 cm of the frontage gets no finding" {
 test "a street's line gets a finding once it's over 10 cm nearer than the frontage" {
   // The frontage ends at (5, 0).
   beside = Plan { floors: floors(1, [space("home", 5.9, 4, 8, 10)]) }
-  expect fronts(sample_site(all_r3, stepped), beside) == "boundary 4.1"
+  expect fronts(stepped, beside) == "boundary 4.1"
   further = Plan { floors: floors(1, [space("home", 5.905, 4, 8, 10)]) }
-  expect fronts(sample_site(all_r3, stepped), further) == "boundary 4.101, 路 4"
+  expect fronts(stepped, further) == "boundary 4.101, 路 4"
 }
 
 test "a street whose only boundary fronts a wider one still has its setback" {
-  plot = sample_site(all_r3)
-    .replace(`"streets": [`, `"streets": [{"name": "巷", "width": 1, "line": [[0, 0], [20, 0]]}, `)
+  plot = with_street(sample_site(all_r3), street("巷", 1, [(0, 0), (20, 0)]))
   expect excesses(plot, house_at(3), sample) == "prohibited front_setback R3-lane 巷 by 0.5 1F"
 }
 
 test "a wing near the street's line stays protected when the wing on the frontage is pulled down" {
   older = Plan { floors: floors(1, [space("home", 2, 1.7, 15, 10)]) }
-  plot = sample_site(all_r3 + older_with("front_setback", older), stepped)
+  plot = with_older(stepped, [:front_setback], older)
   expect fronts(plot, older) == "boundary 1.7"
   expect excesses(plot, house_at(1.7), sample) == "protected front_setback R3-front 路 by 1.3 1F"
 }
 
 test "a bent line is measured where it's nearest to each floor, whichever way it's drawn" {
-  line = each(
-    "[[-50, 0], [5, 0], [12, 0], [20, -9], [22, 20], [900, 20]]",
-    "[[900, 20], [22, 20], [20, -9], [12, 0], [5, 0], [-50, 0]]",
-  )
-  plot = sample_site(all_r3, stepped).replace("[[-50, 0], [50, 0]]", line)
+  line: List<Corner> = [(-50, 0), (5, 0), (12, 0), (20, -9), (22, 20), (900, 20)]
+  plot = Site { ..stepped, streets: [street("路", 8, each(line, line.reversed()))] }
   plan = Plan {
     floors: floors(1, [space("home", 9, 1.7, 2, 2)])
       + floors(1, [space("home", 9, 9, 2, 2)])
@@ -246,22 +250,22 @@ test "a bent line is measured where it's nearest to each floor, whichever way it
 const body = space("home", 2, 3, 6, 14.5)
 
 test "a balcony is measured further back, by no more than the depth, and only for its rows" {
-  expect measures(:front_setback, narrow_site(), with_balcony(body, 2, 1.5, 6, 1.5))
+  expect measures(:front_setback, narrow_site, with_balcony(body, 2, 1.5, 6, 1.5))
     == "3 (drawn 1.5, overhang)"
   deep = with_balcony(body, 2, 1, 6, 2)
-  expect measures(:front_setback, narrow_site(), deep) == "2.5 (drawn 1, overhang)"
-  expect excesses(narrow_site(), deep, lenient)
+  expect measures(:front_setback, narrow_site, deep) == "2.5 (drawn 1, overhang)"
+  expect excesses(narrow_site, deep, lenient)
     .ends_with("prohibited front_setback R3-front #1 by 0.5 2F")
   at_side = with_balcony(body, 1, 5, 1, 3)
-  expect measures(:side_setback, narrow_site(), at_side) == "2, 1"
-  expect excesses(narrow_site(), at_side, lenient) == "prohibited side_setback R3-side #4 by 0.5 2F"
+  expect measures(:side_setback, narrow_site, at_side) == "2, 1"
+  expect excesses(narrow_site, at_side, lenient) == "prohibited side_setback R3-side #4 by 0.5 2F"
 }
 
 test "a room over a balcony isn't excused with it" {
   var plan = with_balcony(body, 2, 1.5, 6, 1.5)
   plan.floors += floors(1, [body, space("home", 2, 1.5, 6, 1.5)])
-  expect measures(:front_setback, narrow_site(), plan) == "1.5"
-  expect excesses(narrow_site(), plan, lenient)
+  expect measures(:front_setback, narrow_site, plan) == "1.5"
+  expect excesses(narrow_site, plan, lenient)
     == "prohibited coverage R3-coverage by 6; prohibited front_setback R3-front #1 by 1.5 3F"
 }
 
@@ -274,7 +278,7 @@ test "an arcade excuses the floor over it, if it's high enough, and not the floo
 test "floor takes the best of two depths, in either order, and they don't add up" {
   ledge = overhang.replace("overhang", "ledge").replace("1.5", "0.5")
   tables = each(sample_with([overhang, ledge]), sample_with([ledge, overhang]))
-  expect measures(:front_setback, narrow_site(), with_balcony(body, 2, 1, 6, 2), tables)
+  expect measures(:front_setback, narrow_site, with_balcony(body, 2, 1, 6, 2), tables)
     == "2.5 (drawn 1, overhang)"
 }
 
@@ -282,7 +286,7 @@ const set_back = space("home", 9, 3, 8, 10)
 const with_sides = overhang.replace(`"R3-rear"`, `"R3-rear", "R3-side"`)
 
 test "a balcony is measured further from the street's line too" {
-  (plot, tables) = (sample_site(all_r3, stepped), sample_with([with_sides]))
+  (plot, tables) = (stepped, sample_with([with_sides]))
   shallow = with_balcony(set_back, 9, 1.5, 8, 1.5)
   expect measures(:front_setback, plot, shallow, tables)
     == "5 (drawn 4.272, overhang), 3 (drawn 1.5, overhang)"
@@ -297,7 +301,7 @@ test "each row's own measures decide whether the line gets a finding" {
 
   // The balcony is the nearest floor as it's drawn, and it's on the frontage.
   plan = with_balcony(space("home", 9, 2, 8, 10), 2, 1.5, 2, 1)
-  expect excesses(sample_site(all_r3, stepped), plan, tables)
+  expect excesses(stepped, plan, tables)
     == "prohibited front_setback twin #1 by 1.5 2F; prohibited front_setback R3-front 路 by 1 1F 2F"
 }
 
@@ -314,7 +318,7 @@ test "a stair head is measured at the roof, unless it's a millimeter too large o
 }
 
 test "a stair head counts in full for a row that its allowance doesn't name" {
-  plot = sample_site(all_r3 + `, "overlays": [{"name": "airport"}]`)
+  plot = with_overlay(wide_lot, "airport")
   tables = lenient.replace(`"value": 24`, `"value": 18`)
   expect measures(:height, plot, with_stair_head(5, 6), tables) == "15 (drawn 21, rooftop), 21"
   expect excesses(plot, with_stair_head(5, 6), tables) == "prohibited height airport-height by 3 6F"

@@ -1,8 +1,8 @@
-import json
 import ./building { Plan }
 import ./fixtures {
-  all_r, assess, c_then_r, floors, lenient, narrow_site, site, space, town, with_balcony,
+  all_r, assess, c_then_r, floors, lenient, narrow_site, space, town, with_balcony,
 }
+import ./sites { town_site, with_older }
 import ./worlds { World }
 
 // The lines under the heading "Excesses".
@@ -18,8 +18,7 @@ test "each excess has its size, its ceiling, its floors and every rule behind it
     basements: floors(1, [space("parking", -1, 0, 2, 2)]),
   }
 
-  plot =
-    site(c_then_r + `, "older": {"protected": ["height"], "building": ` + json.encode(older) + "}")
+  plot = with_older(town_site(c_then_r), [:height], older)
   expect excess_lines(text(assess(plot, proposal))).lines() == [
     "  Counted floor area: prohibited",
     "    342 m² over: measured 2142 m², maximum 1800 m²",
@@ -51,7 +50,7 @@ test "each excess has its size, its ceiling, its floors and every rule behind it
 }
 
 test "a setback from a street's line names the street" {
-  plot = site(all_r).replace("[20, 0]", "[5, 0], [5, 0.2], [20, 0.2]")
+  plot = town_site(all_r, [(0, 0), (5, 0), (5, 0.2), (20, 0.2), (20, 30), (0, 30)])
   house = Plan { floors: floors(1, [space("home", 9, 1.7, 8, 10)]) }
   expect excess_lines(text(assess(plot, house))).lines() == [
     "  Front setback from the line of Main: prohibited",
@@ -76,14 +75,14 @@ test "an exemption is cited from the table that the building was checked against
   amended = town.replace(`"id": "garage"`, `"id": "cellar"`).replace("E 1", "E 9")
   (tables, citation) = each((town, "E 1 (garage)"), (amended[..], "E 9 (cellar)"))
   garage = Plan { floors: [], basements: floors(1, [space("parking", 5, 5, 5, 5)]) }
-  page = text(assess(site(c_then_r), garage, tables))
+  page = text(assess(town_site(c_then_r), garage, tables))
   expect page.lines().filter(line => line.contains("parking"))
     == ["  B1     parking        0      25  {citation}"]
 }
 
 test "what was drawn and the allowance are given for an excess, and for a limit that's met" {
   plan = with_balcony(space("home", 2, 3, 6, 14.5), 2, 1, 6, 2)
-  page = text(assess(narrow_site(), plan, lenient))
+  page = text(assess(narrow_site, plan, lenient))
   expect excess_lines(page).lines() == [
     "  Front setback from boundary 1: prohibited",
     "    0.5 m short: measured 2.5 m, minimum 3 m",

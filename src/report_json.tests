@@ -101,7 +101,7 @@ test "the JSON has every finding, offer and space of the assessment" (seed: u64)
 
 test "a finding has what was drawn, and its allowances, only where they changed the measure" {
   plan = with_balcony(space("home", 2, 3, 6, 14.5), 2, 1, 6, 2)
-  compact = text(assess(narrow_site(), plan, lenient)).words().list().join("")
+  compact = text(assess(narrow_site, plan, lenient)).words().list().join("")
   expect compact.contains(
     `"measured":2.5,"drawn":1,"limit":3,"excess":0.5,"floors":["2F"],`
       + `"rules":[{"district":"住三","limit":"R3-front","cite":"Sample§14"}],"bonuses":[],`

@@ -1,19 +1,26 @@
-// What a survey tolerance does to the whole check.
+// What a site's tolerance does to the whole check.
 import ./building { Floor, Plan, PublicSpace, Space }
 import ./fixtures {
-  all_c2, areas, shop_rules, assess, c_then_r, excesses, floors, measures, narrow_site, older_with,
-  overhang, sample_with, row_site, sample, sample_site, shop_site, site, space, town, within,
+  all_c2, areas, assess, c_then_r, excesses, floors, measures, narrow_site, overhang, sample,
+  sample_with, shop_rules, shop_site, space, town,
 }
+import ./lot { Corner, Grid, Site }
 import ./report
 import ./report_json
+import ./sites { box, region, road_at, sample_site, street, town_site, with_older, with_overlay }
 import ./units { Coordinate, Length, Meters }
+
+// The shophouse's lot, or another in 商二, with a tolerance.
+fn row_site(tolerance: Meters = 0.02, take outline: List<Corner> = box(0, 0, 5, 20)) -> Site {
+  Site { ..sample_site(all_c2, outline), tolerance }
+}
 
 fn homes(count: Size, x: Coordinate, y: Coordinate, width: Length, depth: Length) -> List<Floor> {
   floors(count, [space("home", x, y, width, depth)])
 }
 
 // The excesses and then the warnings, under the sample table.
-fn outcome(plot: Str, take stack: List<Floor>, take basements: List<Floor> = []) -> Text {
+fn outcome(plot: Site, take stack: List<Floor>, take basements: List<Floor> = []) -> Text {
   plan = Plan { floors: stack, basements }
   ([excesses(plot, plan, sample)] + assess(plot, plan, sample).warnings)
     .filter(line => not line.is_empty())
@@ -37,8 +44,7 @@ test "a house may pass both side lines by just the tolerance, and all of its flo
 }
 
 test "with no tolerance, or one of 0, all floor outside the lot is prohibited" {
-  expect outcome(each(shop_site, row_site("0")), row_house)
-    == "prohibited lot_line by 1.44 1F 2F 3F"
+  expect outcome(each(shop_site, row_site(0)), row_house) == "prohibited lot_line by 1.44 1F 2F 3F"
 }
 
 test "only the floor that's beyond the tolerance is measured and listed" {
@@ -52,29 +58,30 @@ test "floor may pass a corner both ways" {
 }
 
 test "floor moves along both axes to reach a slanted boundary" {
-  tapered = row_site("0.05", "[0, 0], [5, 0], [4.9, 20], [0, 20]")
+  tapered = row_site(0.05, [(0, 0), (5, 0), (4.9, 20), (0, 20)])
   expect outcome(tapered, homes(1, 0, 4, 5, 12))
     == "prohibited lot_line by 0.088507 1F; " + warning("0.511494", "0.05")
 }
 
 // A lot on a national map, with its grid and its street along its first boundary.
-fn on_map(corners: [Text], tolerance: Str) -> Text {
-  "\{\"outline\": [{corners.join(", ")}], \"zones\": [\{\"name\": \"商二\"}], "
-    + "\"grid\": \{\"origin\": {corners[0]}, \"toward\": {corners[1]}}, "
-    + "\"streets\": [\{\"name\": \"路\", \"width\": 8, \"line\": [{corners[0]}, {corners[1]}]}]"
-    + "{tolerance}}"
+fn on_map(corners: List<Corner>, tolerance: Meters) -> Site {
+  Site {
+    ..row_site(tolerance, corners),
+    streets: [street("路", 8, corners[..2])],
+    grid: Grid { origin: corners[0], toward: corners[1] },
+  }
 }
 
 test "a tolerance covers what a map's rounding leaves outside" {
-  corners: List<Text> = [
-    "[302000, 2770000]",
-    "[302003.897, 2770002.25]",
-    "[301992.897, 2770021.303]",
-    "[301989, 2770019.053]",
+  corners: List<Corner> = [
+    (302000, 2770000),
+    (302003.897, 2770002.25),
+    (301992.897, 2770021.303),
+    (301989, 2770019.053),
   ]
   house = homes(3, 0, 4, 4.5, 13)
-  expect outcome(on_map(corners, ""), house) == "prohibited lot_line by 0.018614 1F 2F 3F"
-  expect outcome(on_map(corners, within("0.005")), house) == warning("0.018614", "0.005")
+  expect outcome(on_map(corners, 0), house) == "prohibited lot_line by 0.018614 1F 2F 3F"
+  expect outcome(on_map(corners, 0.005), house) == warning("0.018614", "0.005")
 }
 
 fn rounded(meters: F64) -> Meters {
@@ -83,17 +90,17 @@ fn rounded(meters: F64) -> Meters {
 
 test "a row house is allowed on its lot, however that's turned on the map" {
   angle = (3.6 * F64(each(0..100)) + 0.7).to_radians()
-  corners: List<Text> = [(0.0, 0.0), (4.5, 0.0), (4.5, 22.0), (0.0, 22.0)].map(((x, y)) => {
+  corners: List<Corner> = [(0.0, 0.0), (4.5, 0.0), (4.5, 22.0), (0.0, 22.0)].map(((x, y)) => {
     east = rounded(302_000.0 + x * angle.cos() - y * angle.sin())
-    "[{east}, {rounded(2_770_000.0 + x * angle.sin() + y * angle.cos())}]"
+    (east, rounded(2_770_000.0 + x * angle.sin() + y * angle.cos()))
   })
 
   plan = Plan { floors: homes(3, 0, 4, 4.5, 13) }
-  expect assess(on_map(corners, within("0.005")), plan, sample).verdict == :allowed
+  expect assess(on_map(corners, 0.005), plan, sample).verdict == :allowed
 }
 
 test "a basement has the tolerance too, but setbacks and coverage don't" {
-  plot = narrow_site(within("0.02"))
+  plot = Site { ..narrow_site, tolerance: 0.02 }
   garage = floors(1, [space("parking", -0.02, 0, 10.04, 20)])
   expect outcome(plot, homes(1, 2, 4, 6, 12), garage) == warning("0.8")
   expect outcome(plot, homes(1, 1.49, 4, 6, 12)) == "prohibited side_setback R3-side #4 by 0.01 1F"
@@ -102,21 +109,17 @@ test "a basement has the tolerance too, but setbacks and coverage don't" {
 
 test "older floor that's beyond the tolerance isn't protected" {
   house = homes(1, -0.03, 4, 5.03, 12)
-  older = older_with(`side_setback", "coverage`, Plan { floors: house })
-  plot = row_site().replace(`, "tolerance"`, older + `, "tolerance"`)
+  plot = with_older(row_site(), [:side_setback, :coverage], Plan { floors: house })
   expect outcome(plot, house) == "prohibited lot_line by 0.12 1F; " + warning("0.24")
 }
 
 test "older floor that's pulled down gets no warning" {
-  older = older_with("coverage", Plan { floors: row_house })
-  expect outcome(
-    row_site().replace(`, "tolerance"`, older + `, "tolerance"`),
-    homes(3, 0, 4, 5, 12),
-  ) == ""
+  plot = with_older(row_site(), [:coverage], Plan { floors: row_house })
+  expect outcome(plot, homes(3, 0, 4, 5, 12)) == ""
 }
 
 test "the largest tolerance is 0.1 m" {
-  expect outcome(row_site("0.1"), homes(1, -0.02, 4, 5.04, 12)) == warning("0.48", "0.1")
+  expect outcome(row_site(0.1), homes(1, -0.02, 4, 5.04, 12)) == warning("0.48", "0.1")
 }
 
 test "a space that's beyond the tolerance can't lean on one that's within it" {
@@ -127,7 +130,7 @@ test "a space that's beyond the tolerance can't lean on one that's within it" {
 
 test "public space that's within the tolerance earns nothing" {
   plaza = PublicSpace { bonus: "plaza", x: -0.1, y: -0.1, width: 5.2, depth: 8.099 }
-  assessment = assess(row_site("0.1"), Plan { floors: [], public_spaces: [plaza] }, sample)
+  assessment = assess(row_site(0.1), Plan { floors: [], public_spaces: [plaza] }, sample)
   expect assessment.offers[0].area == 39_995_000
   expect assessment.findings[0].measurement.limit == 360_000_000
 }
@@ -139,7 +142,7 @@ fn with_wall(stack: [Floor], use: Str, y: Coordinate) -> List<Floor> {
   stack.map(floor => Floor { ..floor, spaces: floor.spaces + [wall(use, y)] })
 }
 
-fn over(plot: Str, take stack: List<Floor>) -> Text {
+fn over(plot: Site, take stack: List<Floor>) -> Text {
   excesses(plot, Plan { floors: stack }, sample)
 }
 
@@ -157,7 +160,7 @@ test "floor that's within the tolerance keeps to setbacks, heights and uses" {
 }
 
 test "one space can't reach into the front setback along a slanted side" {
-  plot = row_site("0.02", "[0.02, 0], [5, 0], [5, 20], [-0.06, 20]")
+  plot = row_site(0.02, [(0.02, 0), (5, 0), (5, 20), (-0.06, 20)])
   expect over(plot, homes(1, 0, 0, 0.001, 9))
     == "prohibited front_setback C2-front #1 off the lot by 3.621 1F"
 }
@@ -169,20 +172,18 @@ test "the edge of a house gets no second finding for what the house breaks" {
 
 test "a shop that ends at a zone's line takes nothing from the next zone, beside or behind it" {
   // R would give it a side and a rear setback, and ask for a permission.
-  tilt = each("0", "0.001", "-0.001")
+  tilt = Meters.units(each(0, 1, -1))
   loose = town.replace(`"value": 0.5`, `"value": 0`)
-  split = site(c_then_r + within("0.05")).replace("[0, 30]", "[{tilt}, 30]")
+  split = Site { ..town_site(c_then_r, [(0, 0), (20, 0), (20, 30), (tilt, 30)]), tolerance: 0.05 }
   expect excesses(split, Plan { floors: floors(1, [space("shop", -0.02, 1, 9, 9)]) }, loose) == ""
-  beside = site(c_then_r + within("0.05"))
-    .replace("[[-9, -9], [99, -9], [99, 10], [-9, 10]]", "[[-9, -9], [10, -9], [10, 99], [-9, 99]]")
-    .replace("[20, 30], [0, 30]", "[20, 29.999], [0, 30.001]")
+  zones = [region("C", box(-9, -9, 10, 99)), region("R")]
+  beside = Site { ..split, zones, outline: [(0, 0), (20, 0), (20, 29.999), (0, 30.001)] }
   expect excesses(beside, Plan { floors: floors(1, [space("shop", 1, 21, 9, 9.02)]) }, loose) == ""
 }
 
 test "an older wall within the tolerance may stay, but shelters no new one" {
   older = with_wall(homes(1, 0, 0.5, 5, 12), "home", 1)
-  plot = row_site()
-    .replace(`, "tolerance"`, older_with("front_setback", Plan { floors: older }) + `, "tolerance"`)
+  plot = with_older(row_site(), [:front_setback], Plan { floors: older })
   expect over(plot, older) == "protected front_setback C2-front #1 by 3.14 1F"
   rebuilt = with_wall(homes(1, 0, 4, 5, 8), "home", 1)
   expect over(plot, rebuilt) == "protected front_setback C2-front #1 off the lot by 2.64 1F"
@@ -210,9 +211,8 @@ test "both reports say that a finding is for floor that's outside the lot" {
 }
 
 test "floor that's within the tolerance counts toward the floor area of the zone beside it" {
-  zones =
-    `"zones": [{"name": "商二", "outline": [[0, 0], [5, 0], [5, 15], [0, 15]]}, {"name": "住三"}]`
-  plot = sample_site(zones + within("0.1"), "[0, 0], [5, 0], [5, 40], [0, 40]")
+  zones = [region("商二", box(0, 0, 5, 15)), region("住三")]
+  plot = Site { ..row_site(0.1, box(0, 0, 5, 40)), zones }
   plan = Plan { floors: homes(5, -0.1, 4, 5.2, 10.8) }
   expect excesses(plot, plan, sample) == "prohibited floor_area C2-area in 商二 by 10.8"
   expect areas(:floor_area, plot, plan) == "280.8 of 551.25, 0 of 281.25, 280.8 of 270"
@@ -223,22 +223,19 @@ const with_river = sample.replace(
   `"overlays": [{"name": "river", "limits": [{"id": "bank", "kind": "coverage", "value": 0, "cite": "W 1"}]}, `,
 )
 
-fn by_river(older: Str = "") -> Text {
-  river = `, "overlays": [{"name": "river", "outline": [[-9, 16], [9, 16], [9, 29], [-9, 29]]}]`
-  row_site("0.1").replace(`, "tolerance"`, river + older + `, "tolerance"`)
-}
+const by_river = with_overlay(row_site(0.1), "river", box(-9, 16, 9, 29))
 
 fn with_strip(y: Coordinate, depth: Length) -> Plan {
   Plan { floors: floors(1, [space("home", 0, 4, 5, 8), space("home", -0.1, y, 0.1, depth)]) }
 }
 
 test "floor that's within the tolerance counts toward the coverage of the overlay beside it" {
-  expect excesses(by_river(), with_strip(16, 4), with_river)
+  expect excesses(by_river, with_strip(16, 4), with_river)
     == "prohibited coverage bank in river by 0.4"
 }
 
 test "floor that's within the tolerance is kept or new in the district beside it" {
-  plot = by_river(older_with("coverage", with_strip(16, 2)))
+  plot = with_older(by_river, [:coverage], with_strip(16, 2))
   expect excesses(plot, with_strip(15, 3), with_river) == "protected coverage bank in river by 0.2"
   expect excesses(plot, with_strip(18, 1), with_river) == "prohibited coverage bank in river by 0.1"
 }
@@ -246,8 +243,8 @@ test "floor that's within the tolerance is kept or new in the district beside it
 test "an allowance takes the ground that's within the tolerance, and none beyond it" {
   shop = Floor { height: 3.6, spaces: [space("shop", -0.01, 0, 5.01, 15)] }
   home = space("home", -0.01, 0, 5.01, 15)
-  older = older_with(`coverage", "front_setback`, Plan { floors: [shop] + floors(1, [home]) })
-  plot = sample_site(all_c2 + older + within("0.02"), "[0, 0], [5, 0], [5, 20], [0, 20]")
+  older = Plan { floors: [shop] + floors(1, [home]) }
+  plot = with_older(row_site(), [:coverage, :front_setback], older)
   front = "protected front_setback C2-front #1 by 3.64 1F 2F"
 
   near = Plan { floors: [shop] + floors(1, [home, space("balcony", -0.01, 15, 5.01, 1.2)]) }
@@ -260,9 +257,8 @@ test "an allowance takes the ground that's within the tolerance, and none beyond
 }
 
 // A lot that widens away from its street, whose line is along this y.
-fn widening(line: Coordinate, tolerance: Str = "0.02") -> Text {
-  row_site(tolerance, "[0, 0], [10, 0], [10, 20], [-5, 20]")
-    .replace("[[-50, 0], [50, 0]]", "[[-50, {line}], [50, {line}]]")
+fn widening(line: Coordinate, tolerance: Meters = 0.02) -> Site {
+  Site { ..row_site(tolerance, [(0, 0), (10, 0), (10, 20), (-5, 20)]), streets: [road_at(line)] }
 }
 
 test "a front corner that's just over the side line gets no finding for the street's line" {
@@ -287,7 +283,7 @@ test "a post by the side line is allowed just if it's within the tolerance and o
   tolerance: Thickness,
 ) {
   post = Plan { floors: homes(1, x, y, width, width) }
-  verdict = assess(row_site("{tolerance}"), post, sample).verdict
+  verdict = assess(row_site(tolerance), post, sample).verdict
   if x < -tolerance or y < 3.54 {
     expect verdict == :prohibited
   } else if y >= 3.64 {
@@ -308,8 +304,8 @@ test "sliding a house over the side line, within the tolerance, changes no exces
   is_kept = each(false, true)
   [on_lot, slid] = [on_line, on_line - slide].map(x => {
     house = homes(1, x, y, 8, 10)
-    older = older_with("front_setback", Plan { floors: if is_kept { house } else { [] } })
-    over(widening(line, "0.1").replace(`, "tolerance"`, older + `, "tolerance"`), house)
+    older = Plan { floors: if is_kept { house } else { [] } }
+    over(with_older(widening(line, 0.1), [:front_setback], older), house)
   }) else panic("there are two")
 
   expect slid == on_lot

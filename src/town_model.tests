@@ -1,9 +1,10 @@
 // Compares `check` with a model of the fixtures' town, which walks over square meters one by one.
-import json
 import ./building { Floor, Plan, PublicSpace, Space }
 import ./findings { Status }
-import ./fixtures { assess, site }
+import ./fixtures { assess }
+import ./lot { Site }
 import ./rules { Kind }
+import ./sites { box, town_site, with_older }
 import ./units { Meters }
 
 type Use = home | shop | factory | parking | balcony | stairs
@@ -106,25 +107,14 @@ fn Sketch.plan(self) -> Plan {
   }
 }
 
-fn region(name: Str, left: Int, right: Int, back: Int) -> Text {
-  "\{\"name\": \"{name}\", \"outline\": [[{left}, -9], [{right}, -9], [{right}, {back}], [{left}, {back}]]}"
-}
-
-fn World.site(self) -> Text {
-  kinds = Kind.all.filter(kind => @protects(kind)).map(kind => "\"{kind.name}\"").join(", ")
-  site(
-    `"zones": [{"name": "R"}, `
-      + region("C", -9, 99, @zone_line)
-      + `], "overlays": [`
-      + region("air", -9, @air, 99)
-      + ", "
-      + region("slope", @slope, 99, 99)
-      + `], "older": {"protected": [`
-      + kinds
-      + `], "building": `
-      + json.encode(@older.plan())
-      + "}"
-  )
+fn World.site(self) -> Site {
+  zones = [sites.region("R"), sites.region("C", box(-9, -9, 99, meters(@zone_line)))]
+  overlays = [
+    sites.region("air", box(-9, -9, meters(@air), 99)),
+    sites.region("slope", box(meters(@slope), -9, 99, 99)),
+  ]
+  protected = Kind.all.filter(kind => @protects(kind))
+  with_older(Site { ..town_site(zones), overlays }, protected, @older.plan())
 }
 
 // The model starts here. Areas are in hundredths of a square meter, and heights in decimeters.

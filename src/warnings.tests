@@ -1,19 +1,20 @@
 import json
 import ./building { Plan, PublicSpace }
 import ./fixtures {
-  all_r3, assess, floors, lenient, rooftop, sample, sample_site, sample_with, shop_site, shophouse,
+  all_c2, all_r3, assess, floors, lenient, rooftop, sample, sample_with, shop_site, shophouse,
   space, with_stair_head,
 }
 import ./model { Unmet }
 import ./report
 import ./report_json
 import ./rules { Kind }
+import ./sites { box, sample_site, with_overlay }
 import ./units { Unit }
 import ./worlds { World }
 import ./zoning { Assessment }
 
 const house = Plan { floors: floors(1, [space("home", 2, 4, 10, 10)]) }
-const far_off = `"outline": [[0, 100], [20, 100], [20, 200], [0, 200]]`
+const far_off = box(0, 100, 20, 200)
 
 // The sentences in the JSON report, or none if it has no such list.
 fn listed(assessment: Assessment) -> List<Text>? {
@@ -25,11 +26,7 @@ data Page { warnings: List<Text>? }
 Page is json.Json
 
 test "an overlay that misses the lot is warned of, just after the verdict" {
-  assessment = assess(
-    sample_site(all_r3 + `, "overlays": [{"name": "airport", ` + far_off + "}]"),
-    house,
-    sample,
-  )
+  assessment = assess(with_overlay(sample_site(all_r3), "airport", far_off), house, sample)
   warning = `The overlay "airport" is drawn outside the lot, so its rules weren't applied.`
   expect report.text(assessment)
     .starts_with("Verdict: allowed\n\nWarnings\n  {warning}\n\nLimits that are met\n")
@@ -38,7 +35,7 @@ test "an overlay that misses the lot is warned of, just after the verdict" {
 
 test "a bonus that an overlay cuts short is warned of, with both amounts" {
   tables = sample.replace(`"kind": "height", "value": 24`, `"kind": "floor_area", "value": 365`)
-  plot = sample_site(`"zones": [{"name": "商二"}], "overlays": [{"name": "airport"}]`)
+  plot = with_overlay(sample_site(all_c2), "airport")
   plaza = PublicSpace { bonus: "plaza", x: 0, y: 0, width: 20, depth: 3 }
   assessment = assess(plot, Plan { ..house, public_spaces: [plaza] }, tables)
   expect assessment.verdict == :allowed
@@ -47,11 +44,9 @@ test "a bonus that an overlay cuts short is warned of, with both amounts" {
 }
 
 test "a district that's drawn in two places gets one warning if both miss the lot, and else none" {
-  airport = `{"name": "airport", ` + far_off + "}"
-  twice = all_r3 + `, "overlays": [` + "{airport}, {airport}]"
-  expect assess(sample_site(twice), house, sample).warnings.size == 1
-  once = all_r3 + `, "overlays": [` + "{airport}, {airport.replace("100", "29")}]"
-  expect assess(sample_site(once), house, sample).warnings == []
+  plot = with_overlay(sample_site(all_r3), "airport", far_off)
+  expect assess(with_overlay(plot, "airport", far_off), house, sample).warnings.size == 1
+  expect assess(with_overlay(plot, "airport", box(0, 29, 20, 200)), house, sample).warnings == []
 }
 
 test "with nothing to warn of, the text has no such section, and the JSON has an empty list" {

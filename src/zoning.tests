@@ -1,24 +1,25 @@
 import ./building { Floor, Plan, Space }
-import ./fixtures { all_r, assess, floors, older_with, site, space, town }
+import ./fixtures { all_r, assess, floors, space, town }
 import ./findings { Excuse, Measurement, Scope, Status, Subject }
-import ./lot { Site }
+import ./lot { Corner, Site }
 import ./model { Judged }
 import ./older { OlderPlan }
 import ./placement
 import ./rules { Allowance, District, Kind, Limit, Table }
+import ./sites { region, street, town_site, with_older }
 import ./units { Amount, Meters, Number }
 import ./worlds { World }
 
 test "a lot that was read with another rule table is refused" {
   loose = town.replace(`"value": 15, "with_permission": 18`, `"value": 20`)
   strict = Rules.read(town.replace(`"value": 15, "with_permission": 18`, `"value": 10`))
-  plot = Lot.read(Rules.read(loose), site(all_r))
+  plot = Lot(Rules.read(loose), town_site(all_r))
   house = Building(Plan { floors: floors(4, [space("home", 5, 5, 5, 5)]) })
   expect check(strict, plot, house) fails Invalid {
     message: "the lot was read with a different rule table",
   }
 
-  expect check(strict, Lot.read(strict, site(all_r)), house).verdict == :prohibited
+  expect check(strict, Lot(strict, town_site(all_r)), house).verdict == :prohibited
 
   // A second reading of the same table is as good as the first.
   expect check(Rules.read(loose), plot, house).verdict == :allowed
@@ -34,7 +35,7 @@ fn findings_in(world: World) -> List<Finding>? {
   assessment.findings
 }
 
-fn with_older(world: World, take older: OlderPlan?) -> World {
+fn with_past(world: World, take older: OlderPlan?) -> World {
   World { ..world, site: Site { ..world.site, older } }
 }
 
@@ -42,7 +43,7 @@ test "a building with every right may stay just as it is" (seed: u64) {
   world = World(seed)
   protected = Kind.all.filter(kind => kind is not :lot_line)
   found =
-    findings_in(with_older(world, OlderPlan { protected, building: world.proposal })) else return
+    findings_in(with_past(world, OlderPlan { protected, building: world.proposal })) else return
   for finding in found.filter(finding => finding.measurement.subject.kind is not :lot_line) {
     expect finding.status is :within | :protected
   }
@@ -52,7 +53,7 @@ test "an older building excuses no excess that it didn't have, at least as large
   world = World(seed)
   older = world.site.older else return
   found = findings_in(world) else return
-  alone = with_older(world, none)
+  alone = with_past(world, none)
   now = findings_in(alone) else panic("the lot is the same")
   was = World { ..alone, proposal: older.building }.assess()
 
@@ -116,7 +117,7 @@ fn most_excused(allowance: Allowance, found: Measurement, covered: Amount) -> Am
 test "allowances change only the measures of their rows, for the better and within their bounds" (
   seed: u64,
 ) {
-  world = with_older(World(seed), none)
+  world = with_past(World(seed), none)
   strict = World { ..world, tables: Table { ..world.tables, allowances: [] } }.assess() catch _ {
     return
   }
@@ -168,7 +169,14 @@ test "no new floor is allowed over 10 cm into the setback from the street, and t
   fates: [Fate; 3],
 ) {
   back = Meters.units(recess)
-  frontage = "[6, 0], [{Meters.units(6000 + run)}, {back}], [20, {back}]"
+  outline: List<Corner> = [
+    (0, 0),
+    (6, 0),
+    (Meters.units(6000 + run), back),
+    (20, back),
+    (20, 30),
+    (0, 30),
+  ]
 
   // Each wing is clear of the side setbacks, and the street's line is y = 0.
   fronts = [clearances[0], recess + 1000 + clearances[1], recess + 1000 + clearances[2]]
@@ -183,7 +191,7 @@ test "no new floor is allowed over 10 cm into the setback from the street, and t
     floors: floors(1, wings.filter(wing => wing.0 == :kept or wing.0 == other).map(wing => wing.1)),
   }) else panic("there are two")
 
-  plot = site(all_r + older_with("front_setback", older)).replace("[20, 0]", frontage)
+  plot = with_older(town_site(all_r, outline), [:front_setback], older)
   nearest = wings.filter(wing => wing.0 is :new).map(wing => wing.1.y).min()
   verdict = assess(plot, proposal).verdict
   if nearest is some(y) and y < 3 {
@@ -194,7 +202,7 @@ test "no new floor is allowed over 10 cm into the setback from the street, and t
 }
 
 test "nothing that one district earns excuses an excess in another" (seed: u64) {
-  world = with_older(World(seed), none)
+  world = with_past(World(seed), none)
   found = findings_in(world) else return
   for own in model.own_ratios(world) {
     expect found.any(
@@ -227,12 +235,15 @@ test "a check is refused just if a width that it follows is in a gap between row
 
   overlay = District { name: "O", limits: rows, uses: none }
   rules = Rules(Table { ..Rules.read(town).tables, overlays: [overlay] })
-  corner = site(all_r + if is_on_lot { `, "overlays": [{"name": "O"}]` } else { "" })
-    .replace(`"width": 8`, "\"width\": {south}")
-    .replace(
-      `"streets": [`,
-      `"streets": [{"name": "East", "line": [[20, 0], [20, 30]], "width": ` + "{east}}, ",
-    )
+  corner = Site {
+    ..town_site(all_r),
+    streets: [
+      street("East", Meters.units(1000 * east), [(20, 0), (20, 30)]),
+      street("Main", Meters.units(1000 * south), [(-9, 0), (99, 0)]),
+    ],
+    overlays: if is_on_lot { [region("O")] } else { [] },
+  }
+
   followed: List<Int> = if kind is :front_setback { [east, south] } else { [max(east, south)] }
   gap = followed.first_where(
     width => not widths.has(width)
@@ -240,7 +251,7 @@ test "a check is refused just if a width that it follows is in a gap between row
       and widths.any(other => other > width)
   )
   refusal: Text = {
-    _ = check(rules, Lot.read(rules, corner), Building(Plan { floors: [] }))
+    _ = check(rules, Lot(rules, corner), Building(Plan { floors: [] }))
     ""
   } catch e {
     e.message
@@ -290,7 +301,7 @@ test "recutting and reordering the proposal and the older building changes no fi
 ) {
   world = World(seed)
   older = world.site.older.map(plan => OlderPlan { ..plan, building: recut(plan.building, first) })
-  redrawn = World { ..with_older(world, older), proposal: recut(world.proposal, second) }
+  redrawn = World { ..with_past(world, older), proposal: recut(world.proposal, second) }
 
   // Uses are listed in the order that their floor is met, which a cut may change.
   expect sorted_findings(redrawn) == sorted_findings(world)
