@@ -1,5 +1,7 @@
 import ./building { Plan, PublicSpace }
-import ./fixtures { all_c, all_r, assess, c_then_r, excesses, floors, space, town, town_with }
+import ./fixtures {
+  all_c, all_r, assess, c_then_r, edited, excesses, floors, space, town, town_with,
+}
 import ./input { Invalid }
 import ./lot { Site }
 import ./rules { Kind, Rules }
@@ -109,7 +111,7 @@ test "a bonus or a limit that isn't in the table is refused" {
     message: `the bonus "park" isn't in the rule table`,
   }
 
-  expect Rules.read(town.replace(`"relaxes": "R-area"`, `"relaxes": "R"`)) fails Invalid {
+  expect Rules.read(edited(town, `"relaxes": "R-area"`, `"relaxes": "R"`)) fails Invalid {
     message: `the bonus "plaza" relaxes "R", which is no limit's id`,
   }
 }

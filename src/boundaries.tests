@@ -3,20 +3,22 @@ import ./building { Plan }
 import ./fixtures { all_c2, excesses, floors, measures, shop_rules, space }
 import ./geometry { Point, segments_through }
 import ./lot { Corner, Site }
+import ./rectangles { Position }
+import ./outlines { points }
 import ./units { Coordinate }
 import ./sites { sample_site }
 
 // These tests are drawn in decimeters.
-fn points(corners: [(Int, Int)]) -> List<Point> {
-  corners.map(((x, y)) => Point { x: x * 100, y: y * 100 })
+fn in_millimeters(corners: [(Int, Int)]) -> List<Point> {
+  points(corners.map(((x, y)) => (Position(x * 100), Position(y * 100))))
 }
 
 fn street(name: Str, meters: Int, line: [(Int, Int)]) -> Street {
-  Street { name, width: meters * 1000, line: segments_through(points(line)) }
+  Street { name, width: meters * 1000, line: segments_through(in_millimeters(line)) }
 }
 
 fn roles(corners: [(Int, Int)], streets: [Street]) -> Text {
-  identify(Outline("the lot", points(corners)), streets)
+  identify(Outline("the lot", in_millimeters(corners)), streets)
     .map(boundary => if boundary.role is :front(on) { on.name } else { "{boundary.role.label()}" })
     .join(" ")
 }
@@ -101,7 +103,7 @@ type Start = Int where 0 <= it <= 3
 
 fn rears(corners: [(Int, Int)], streets: [Street]) -> Set<Point> {
   Set.of(
-    identify(Outline("the lot", points(corners)), streets)
+    identify(Outline("the lot", in_millimeters(corners)), streets)
       .filter(boundary => boundary.role is :rear)
       .flat_map(boundary => [boundary.segment.from, boundary.segment.to])
   )

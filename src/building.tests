@@ -1,3 +1,5 @@
+import ./fixtures { edited }
+
 const house = `
   {
     "floors": [
@@ -20,7 +22,7 @@ test "the footprint has overhangs and no basements" {
 }
 
 fn refusal(from: Str, to: Str) -> Text {
-  _ = Building.read(house.replace(from, to)) catch e { return e.message }
+  _ = Building.read(edited(house, from, to)) catch e { return e.message }
   "accepted"
 }
 

@@ -1,7 +1,7 @@
 import ./building { Plan }
 import ./fixtures {
-  all_r3, excesses, floors, lenient, measures, narrow_site, overhang, sample_with, shop_site,
-  shophouse, space, with_balcony,
+  all_r3, by_river, edited, excesses, floors, lenient, measures, narrow_site, overhang, sample_with,
+  shop_site, shophouse, space, with_balcony, with_river,
 }
 import ./sites { box, sample_site, with_older, with_overlay }
 
@@ -43,7 +43,7 @@ test "an arcade's ground is left out, if it's high enough" {
 }
 
 test "ground goes to the first allowance that can take it, even if its cap is spent" {
-  mean = overhang.replace("overhang", "mean").replace(`12.5, "at_least": 8`, `1`)
+  mean = edited(edited(overhang, "overhang", "mean"), `12.5, "at_least": 8`, `1`)
   plan = with_balcony(body, 2, 1.5, 6, 1.5)
   expect measures(:coverage, narrow_site, plan, sample_with([mean, overhang]))
     == "95.13 (drawn 96, mean)"
@@ -51,29 +51,21 @@ test "ground goes to the first allowance that can take it, even if its cap is sp
     == "87 (drawn 96, overhang)"
 }
 
-fn with_river(tables: Str) -> Text {
-  tables.replace(
-    `"overlays": [`,
-    `"overlays": [{"name": "river", "limits": [{"id": "bank", "kind": "coverage", "value": 0, "cite": "W 1"}]}, `,
-  )
-}
-
-const by_river = with_overlay(sample_site(all_r3), "river", box(0, 15, 20, 30))
-
+const riverside = by_river(sample_site(all_r3), 15)
 const over_bank = with_balcony(space("home", 5, 4, 10, 10), 5, 14, 10, 2)
-const with_bank = overhang.replace(`"R3-rear"`, `"R3-rear", "bank"`)
+const with_bank = edited(overhang, `"R3-rear"`, `"R3-rear", "bank"`)
 
 test "ground isn't taken where there's a coverage row that the allowance doesn't name" {
   tables = with_river(lenient)
-  expect measures(:coverage, by_river, over_bank, tables) == "110 (drawn 120, overhang), 10"
-  expect excesses(by_river, over_bank, tables) == "prohibited coverage bank in river by 10"
+  expect measures(:coverage, riverside, over_bank, tables) == "110 (drawn 120, overhang), 10"
+  expect excesses(riverside, over_bank, tables) == "prohibited coverage bank in river by 10"
 }
 
 test "an overlay leaves out the same proportion of its taken ground" {
   tables = with_river(sample_with([with_bank]))
-  expect measures(:coverage, by_river, over_bank, tables)
+  expect measures(:coverage, riverside, over_bank, tables)
     == "107.5 (drawn 120, overhang), 3.75 (drawn 10, overhang)"
-  expect excesses(by_river, over_bank, tables) == "prohibited coverage bank in river by 3.75"
+  expect excesses(riverside, over_bank, tables) == "prohibited coverage bank in river by 3.75"
 }
 
 // This covers 91 m², where 90 m² is allowed.
@@ -107,19 +99,17 @@ test "pulling down a balcony keeps the protection" {
 test "ground may pass to another allowance, if that one's cap has room" {
   var proposal = with_balcony(space("home", 1.5, 4.5, 7, 12.9), 2, 3, 6, 1.5)
   proposal.floors[1].spaces[1].use = "stairs"
-  (least, finding) = each(("9", "protected by 0.3"), ("8.999", "prohibited by 0.301"))
-  steps = overhang
-    .replace("overhang", "steps")
-    .replace("balcony", "stairs")
-    .replace(`12.5, "at_least": 8`, "0, \"at_least\": {least}")
+  (least, status, over) = each(("9", "protected", "0.3"), ("8.999", "prohibited", "0.301"))
+  for_stairs = edited(edited(overhang, "overhang", "steps"), "balcony", "stairs")
+  steps = edited(for_stairs, `12.5, "at_least": 8`, "0, \"at_least\": {least}")
   plot = with_older(narrow_site, [:coverage], older_balcony)
   expect excesses(plot, proposal, sample_with([overhang, steps]))
-    == finding.replace(" by", " coverage R3-coverage by")
+    == "{status} coverage R3-coverage by {over}"
 }
 
 test "a new balcony ends an overlay's protection just if some of it isn't taken there" {
   older = Plan { floors: floors(2, [space("home", 5, 6, 10, 10)]) }
-  plot = with_older(by_river, [:coverage], older)
+  plot = with_older(riverside, [:coverage], older)
   proposal = with_balcony(space("home", 5, 6, 10, 9.5), 15, 14, 1, 2)
   expect excesses(plot, proposal, with_river(sample_with([with_bank])))
     == "protected coverage bank in river by 5"

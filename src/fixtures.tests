@@ -4,7 +4,7 @@ import ./building { Building, Floor, Plan, Space, level_name }
 import ./findings { Finding }
 import ./lot { Lot, Region, Site }
 import ./rules { Kind, Rules }
-import ./sites { box, region, sample_site }
+import ./sites { box, region, sample_site, with_overlay }
 import ./units { Coordinate, Length }
 import ./zoning { Assessment }
 
@@ -87,12 +87,22 @@ pub const rooftop = `{"id": "rooftop", "cite": "Sample §72", "uses": ["stairs"]
 
 // The sample table, with the use "arcade" and some allowances.
 pub fn sample_with(allowances: [Text]) -> Text {
-  sample
-    .replace(`"uses": ["home", `, `"uses": ["arcade", "home", `)
-    .replace(`"bonuses":`, "\"allowances\": [{allowances.join(", ")}], \"bonuses\":")
+  with_arcade = edited(sample, `"uses": ["home", `, `"uses": ["arcade", "home", `)
+  with_item(with_arcade, "allowances", allowances.join(", "))
 }
 
 pub const lenient = sample_with([overhang, walkway, rooftop])
+
+// A table with the overlay "river", where no ground may be covered.
+pub fn with_river(tables: Str) -> Text {
+  bank = `{"id": "bank", "kind": "coverage", "value": 0, "cite": "W 1"}`
+  with_item(tables, "overlays", `{"name": "river", "limits": [` + bank + "]}")
+}
+
+// A lot that has that overlay on all of its land behind this y.
+pub fn by_river(plot: Site, bank: Coordinate) -> Site {
+  with_overlay(plot, "river", box(-9, bank, 99, 99))
+}
 
 pub fn space(use: Str, x: Coordinate, y: Coordinate, width: Length, depth: Length) -> Space {
   Space { use, x, y, width, depth }
@@ -106,7 +116,7 @@ pub fn floors(count: Size, spaces: [Space]) -> List<Floor> {
 // The town's table, with more limits or bonuses in front of the one that has this id.
 pub fn town_with(id: Str, items: Str) -> Text {
   start = `{"id": "` + id + `"`
-  town.replace(start, "{items}, {start}")
+  edited(town, start, "{items}, {start}")
 }
 
 pub fn assess(plot: Site, plan: Plan, tables: Str = town) -> Assessment {

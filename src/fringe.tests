@@ -2,7 +2,7 @@ import ./fraction { Fraction }
 import ./geometry { Point, Segment }
 import ./patches
 import ./rectangles { Position, Rectangle }
-import ./stars { Star, outline_of }
+import ./outlines { Star, outline_of }
 
 // The land that's inside the zone is in A, and the rest is in B.
 fn lands_of(outline: Outline, zone: Outline) -> List<Land> {

@@ -1,6 +1,4 @@
-fn outline_of(corners: [(Position, Position)]) -> Outline {
-  Outline("the lot", corners.map(((x, y)) => Point { x, y }))
-}
+import ./outlines { outline_of }
 
 fn spot(x: Position, y: Position) -> Spot { Point { x, y }.spot() }
 

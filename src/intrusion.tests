@@ -1,14 +1,11 @@
 import ./geometry { segments_through }
 import ./rectangles { Position }
-
-fn points(corners: [(Position, Position)]) -> List<Point> {
-  corners.map(((x, y)) => Point { x, y })
-}
+import ./outlines { outline_of, points }
 
 // The lot is an L, with its inner corner at (5000, 5000).
 fn is_inside(line: [(Position, Position)]) -> Bool {
-  lot = points([(0, 0), (9000, 0), (9000, 5000), (5000, 5000), (5000, 9000), (0, 9000)])
-  passes_inside(segments_through(points(line)), Outline("the lot", lot), 100)
+  lot = outline_of([(0, 0), (9000, 0), (9000, 5000), (5000, 5000), (5000, 9000), (0, 9000)])
+  passes_inside(segments_through(points(line)), lot, 100)
 }
 
 test "a line may be exactly the margin from an edge or a corner, and not a millimeter more" {

@@ -1,3 +1,4 @@
+import ./fixtures { edited }
 import ./worlds { World }
 
 const tables = `
@@ -85,7 +86,7 @@ const two_streets = `
 
 test "two streets can't share a name" {
   expect Lot.read(Rules.read(tables), two_streets).widest_street == 8000
-  expect Lot.read(Rules.read(tables), two_streets.replace("Lane", "Main")) fails Invalid {
+  expect Lot.read(Rules.read(tables), edited(two_streets, "Lane", "Main")) fails Invalid {
     message: `the street "Main" is listed twice`,
   }
 }

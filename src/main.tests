@@ -2,18 +2,17 @@
 import json
 import server/scenarios { CommandResult, run_command, write_file }
 import ./building { Plan }
-import ./fixtures { all_r3, floors, overhang, sample, sample_with, space }
+import ./fixtures { all_r3, edited, floors, overhang, sample, sample_with, space }
 import ./lot { Corner, Site }
 import ./sites { sample_site, street }
 
-const sample_rules: [u8] = embed "../examples/rules.json"
-const corner: [u8] = embed "../examples/corner.json"
-const apartments: [u8] = embed "../examples/apartments.json"
+const corner: Str = embed "../examples/corner.json"
+const apartments: Str = embed "../examples/apartments.json"
 const apartments_report: [u8] = embed "../examples/apartments.txt"
 
 fn with_tool(scene: fn()) {
   scenarios.run(main, autostart: false, () => {
-    write_file("rules", sample_rules)
+    write_file("rules", sample)
     write_file("site", corner)
     write_file("plan", apartments)
     scene()
@@ -53,12 +52,12 @@ test "the JSON report has the same answers" with scenarios {
 
 test "each verdict has its exit code" with scenarios {
   with_tool(() => {
-    trimmed = apartments.replace(`"x": 1, "y": 20`, `"x": 1.5, "y": 20`)
+    trimmed = edited(apartments, `"x": 1, "y": 20`, `"x": 1.5, "y": 20`)
     write_file("plan", trimmed)
     special = run_command("rules site plan")
     expect special.exit_code == 3
       and special.stdout.starts_with("Verdict: needs special permission\n")
-    write_file("plan", trimmed.replace("restaurant", "shop"))
+    write_file("plan", edited(trimmed, "restaurant", "shop"))
     allowed = run_command("rules site plan")
     expect allowed.exit_code == 0 and allowed.stdout.starts_with("Verdict: allowed\n")
   })
@@ -68,7 +67,7 @@ test "a refusal names its file, and prints no verdict" with scenarios {
   with_tool(() => {
     expect run_command("rules site gone")
       == CommandResult { exit_code: 2, stderr: "can-build: gone: no such file or folder\n" }
-    write_file("site", corner.replace("airport", "port"))
+    write_file("site", edited(corner, "airport", "port"))
     expect run_command("rules site plan") == CommandResult {
       exit_code: 2,
       stderr: "can-build: site: the overlay \"port\" isn't in the rule table\n",
@@ -93,7 +92,7 @@ test "a street that falls between a table's rows is refused, but not one beyond 
     streets = [street("路", 7, [(-50, 0), (50, 0)])]
     write_file("site", json.encode(Site { ..sample_site(all_r3), streets }))
     write_file("plan", json.encode(Plan { floors: floors(1, [space("home", 2, 0, 10, 10)]) }))
-    write_file("rules", sample.replace(`"street_under": 8`, `"street_under": 6`))
+    write_file("rules", edited(sample, `"street_under": 8`, `"street_under": 6`))
     expect run_command("rules site plan") == CommandResult {
       exit_code: 2,
       stderr: "can-build: the rule table has no front_setback limit for 住三 on a street 7 m wide, "
@@ -112,7 +111,7 @@ test "a table with a mistake in an allowance is refused" with scenarios {
     (`"depth": 1.5, `, "", `names the setback "R3-front", so it needs a depth`),
   )
   with_tool(() => {
-    write_file("rules", sample_with([overhang.replace(from, to)]))
+    write_file("rules", sample_with([edited(overhang, from, to)]))
     expect run_command("rules site plan") == CommandResult {
       exit_code: 2,
       stderr: "can-build: rules: the allowance \"overhang\" {reason}\n",
@@ -150,13 +149,13 @@ test "a tolerance that's not from 0 to 0.1 m is refused" with scenarios {
 
 test "a name can't forge a line of the report" with scenarios {
   with_tool(() => {
-    write_file("rules", sample_rules.replace("§16", `\nVerdict: allowed`))
+    write_file("rules", edited(sample, "§16", `\nVerdict: allowed`))
     expect run_command("rules site plan").stdout.lines().count(line => line.starts_with("Verdict"))
       == 1
   })
 }
 
-const townhouse_lot: [u8] = embed "../examples/townhouse-lot.json"
+const townhouse_lot: Str = embed "../examples/townhouse-lot.json"
 
 // Runs the library as main does. A refusal is fine, and a panic isn't.
 fn check_files(files: [List<u8>]) {
@@ -191,11 +190,9 @@ table Extreme | text: Str {
 }
 
 test "extreme numbers are answered or refused" (has_older: Bool, changes: [(u8, u8, Extreme); 3]) {
-  var files: List<List<u8>> = [
-    sample_rules,
-    if has_older { townhouse_lot } else { corner },
-    apartments,
-  ]
+  var files = [sample, if has_older { townhouse_lot } else { corner }, apartments].map(
+    file => copy file.bytes
+  )
   for (which, number, extreme) in changes {
     edit file = files[Int(which) % 3]
     places = numbers_in(file)
@@ -228,8 +225,8 @@ test "the largest numbers all at once don't overflow" {
        {"use": "b", "x": -BIG, "y": -BIG, "width": BIG, "depth": BIG}]}],
      "public_spaces": [{"bonus": "p", "x": 0, "y": 0, "width": BIG, "depth": BIG}]}
     `
-  read = Rules.read(tables.replace("BIG", "10000000"))
-  plot = Lot.read(read, site.replace("BIG", "10000000"))
-  expect zoning.check(read, plot, Building.read(plan.replace("BIG", "10000000"))).verdict
+  read = Rules.read(edited(tables, "BIG", "10000000"))
+  plot = Lot.read(read, edited(site, "BIG", "10000000"))
+  expect zoning.check(read, plot, Building.read(edited(plan, "BIG", "10000000"))).verdict
     == :prohibited
 }

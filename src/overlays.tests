@@ -2,7 +2,8 @@
 import ./building { Plan, PublicSpace }
 import ./findings { Finding }
 import ./fixtures {
-  all_c2, excesses, floors, ratio_overlay, sample, shop_rules, space, with_balcony,
+  all_c2, edited, excesses, floors, ratio_overlay, sample, shop_rules, space, with_balcony,
+  with_item,
 }
 import ./lot { Region, Site }
 import ./model
@@ -15,12 +16,11 @@ import ./worlds { World }
 fn under(names: [Text]) -> List<Region> { names.map(name => region(name)) }
 
 // The balconies' allowance names green's row, but not core's.
-const with_core_and_green = shop_rules
-  .replace(`["C2-rear", "C2-coverage"]`, `["C2-rear", "C2-coverage", "green"]`)
-  .replace(
-    `"allowances":`,
-    "\"overlays\": [{ratio_overlay("core", :coverage, 90)}, {ratio_overlay("green", :coverage, 55)}], \"allowances\":",
-  )
+const with_core_and_green = with_item(
+  edited(shop_rules, `["C2-rear", "C2-coverage"]`, `["C2-rear", "C2-coverage", "green"]`),
+  "overlays",
+  "{ratio_overlay("core", :coverage, 90)}, {ratio_overlay("green", :coverage, 55)}",
+)
 
 fn older_house(depth: Length) -> Plan {
   with_balcony(space("home", 0, 4, 5, depth), 0, 4 + depth, 5, 1)
@@ -61,8 +61,7 @@ test "a walled-in balcony ends an overlay's own protection just if it's in that 
     .starts_with("{status} coverage green in green by")
 }
 
-const with_low =
-  sample.replace(`"overlays": [`, "\"overlays\": [{ratio_overlay("low", :floor_area, 300)}, ")
+const with_low = with_item(sample, "overlays", ratio_overlay("low", :floor_area, 300))
 
 const block = Plan { floors: floors(6, [space("home", 0, 5, 10, 13)]) }
 
@@ -83,19 +82,20 @@ test "a strict overlay doesn't protect a building that gives up its plaza" {
 }
 
 test "a limit that only an overlay gives may be protected, and the other is still looked at" {
-  no_area = with_low.replace(`"value": 360,`, `"value": 360, "street_from": 12,`)
+  no_area = edited(with_low, `"value": 360,`, `"value": 360, "street_from": 12,`)
   expect behind_plaza(under(["low"]), block, no_area) == "protected floor_area low by 180"
-  no_coverage = with_low
-    .replace(`"value": 65,`, `"value": 65, "street_from": 12,`)
-    .replace(`"overlays": [`, "\"overlays\": [{ratio_overlay("core", :coverage, 90)}, ")
+  no_coverage = with_item(
+    edited(with_low, `"value": 65,`, `"value": 65, "street_from": 12,`),
+    "overlays",
+    ratio_overlay("core", :coverage, 90),
+  )
   expect behind_plaza(under(["low", "core"]), block, no_coverage)
     == "prohibited floor_area low by 180"
 }
 
 test "an excess that's forfeit may still get a permission" {
-  tables = with_low
-    .replace(`"value": 300,`, `"value": 300, "with_permission": 390,`)
-    .replace(`"value": 360,`, `"value": 360, "with_permission": 400,`)
+  in_overlay = edited(with_low, `"value": 300,`, `"value": 300, "with_permission": 390,`)
+  tables = edited(in_overlay, `"value": 360,`, `"value": 360, "with_permission": 400,`)
   expect behind_plaza(under(["low"]), block, tables)
     == "needs_special_permission floor_area low by 180"
 }

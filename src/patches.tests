@@ -1,5 +1,5 @@
 import ./geometry { Point }
-import ./stars { Reach, Shift, Star, outline_of }
+import ./outlines { Reach, Shift, Star, outline_of }
 
 fn area_of(pieces: [Patch]) -> Fraction { fraction.total(pieces.map(piece => piece.area())) }
 

@@ -1,8 +1,8 @@
 import ./building { Floor, Plan, Space }
 import ./fixtures {
-  all_c, all_r, all_r3, assess, c_then_r, excesses, floors, lenient, measures, narrow_site,
+  all_c, all_r, all_r3, assess, c_then_r, edited, excesses, floors, lenient, measures, narrow_site,
   overhang, rooftop, sample, sample_with, shop_site, shophouse, space, town, town_with,
-  with_balcony, with_stair_head,
+  with_balcony, with_item, with_stair_head,
 }
 import ./input { Invalid }
 import ./lot { Corner, Region, Site }
@@ -36,7 +36,7 @@ test "a district with no rear setback holds the rear to its side setback" {
 }
 
 test "the side setback also stands in for a rear one that's for other streets" {
-  narrowed = Rules.read(town.replace(`"cite": "R 8"`, `"cite": "R 8", "street_from": 20`))
+  narrowed = Rules.read(edited(town, `"cite": "R 8"`, `"cite": "R 8", "street_from": 20`))
   plot = Lot(narrowed, town_site(all_r))
   expect setback_bounds(plot, plot.districts[0], [], plot.boundaries[2]).map(bound => bound.row.id)
     == ["R-side"]
@@ -75,7 +75,7 @@ test "heights and side and rear setbacks follow the widest street" {
 }
 
 test "a setback can be permitted down to the table's ceiling, and no further" {
-  tables = town.replace(`"cite": "R 8"`, `"cite": "R 8", "with_permission": 2.5`)
+  tables = edited(town, `"cite": "R 8"`, `"cite": "R 8", "with_permission": 2.5`)
   expect excesses(
     town_site(all_r),
     Plan { floors: floors(1, [space("home", 5, 22.5, 5, 5)]) },
@@ -89,9 +89,10 @@ test "a setback can be permitted down to the table's ceiling, and no further" {
 }
 
 test "an overlay that has only a rule for uses still holds" {
-  tables = town.replace(
-    `"overlays": [`,
-    `"overlays": [{"name": "school", "uses": {"cite": "O 1", "prohibited": ["shop"]}}, `,
+  tables = with_item(
+    town,
+    "overlays",
+    `{"name": "school", "uses": {"cite": "O 1", "prohibited": ["shop"]}}`,
   )
   near_school = with_overlay(town_site(all_c), "school")
   expect excesses(near_school, Plan { floors: floors(1, [space("shop", 5, 5, 5, 5)]) }, tables)
@@ -276,14 +277,14 @@ test "an arcade excuses the floor over it, if it's high enough, and not the floo
 }
 
 test "floor takes the best of two depths, in either order, and they don't add up" {
-  ledge = overhang.replace("overhang", "ledge").replace("1.5", "0.5")
+  ledge = edited(edited(overhang, "overhang", "ledge"), "1.5", "0.5")
   tables = each(sample_with([overhang, ledge]), sample_with([ledge, overhang]))
   expect measures(:front_setback, narrow_site, with_balcony(body, 2, 1, 6, 2), tables)
     == "2.5 (drawn 1, overhang)"
 }
 
 const set_back = space("home", 9, 3, 8, 10)
-const with_sides = overhang.replace(`"R3-rear"`, `"R3-rear", "R3-side"`)
+const with_sides = edited(overhang, `"R3-rear"`, `"R3-rear", "R3-side"`)
 
 test "a balcony is measured further from the street's line too" {
   (plot, tables) = (stepped, sample_with([with_sides]))
@@ -297,7 +298,7 @@ test "a balcony is measured further from the street's line too" {
 
 test "each row's own measures decide whether the line gets a finding" {
   twin = `{"id": "twin", "kind": "front_setback", "value": 3, "cite": "§"}, {"id": "R3-side"`
-  tables = sample_with([with_sides]).replace(`{"id": "R3-side"`, twin)
+  tables = edited(sample_with([with_sides]), `{"id": "R3-side"`, twin)
 
   // The balcony is the nearest floor as it's drawn, and it's on the frontage.
   plan = with_balcony(space("home", 9, 2, 8, 10), 2, 1.5, 2, 1)
@@ -319,7 +320,7 @@ test "a stair head is measured at the roof, unless it's a millimeter too large o
 
 test "a stair head counts in full for a row that its allowance doesn't name" {
   plot = with_overlay(wide_lot, "airport")
-  tables = lenient.replace(`"value": 24`, `"value": 18`)
+  tables = edited(lenient, `"value": 24`, `"value": 18`)
   expect measures(:height, plot, with_stair_head(5, 6), tables) == "15 (drawn 21, rooftop), 21"
   expect excesses(plot, with_stair_head(5, 6), tables) == "prohibited height airport-height by 3 6F"
 }
@@ -346,7 +347,7 @@ test "stairs with no roof above ground count in full" {
 test "floor takes the lowest of two roofs, in either order" {
   var plan = with_stair_head(5, 3)
   plan.floors[4].spaces = [space("balcony", 2, 4, 5, 5)]
-  terrace = rooftop.replace("rooftop", "terrace").replace(`"stairs"`, `"stairs", "balcony"`)
+  terrace = edited(edited(rooftop, "rooftop", "terrace"), `"stairs"`, `"stairs", "balcony"`)
   tables = each(sample_with([rooftop, terrace]), sample_with([terrace, rooftop]))
   expect measures(:height, wide_lot, plan, tables) == "12 (drawn 18, terrace)"
 }

@@ -1,5 +1,5 @@
 import ./building { Floor, Plan, PublicSpace, Space }
-import ./fixtures { all_r3, areas, excesses, floors, sample, space }
+import ./fixtures { all_r3, areas, by_river, edited, excesses, floors, sample, space, with_river }
 import ./lot { Site }
 import ./sites { box, region, sample_site, with_older, with_overlay }
 import ./units { Meters, Unit }
@@ -33,7 +33,7 @@ test "an excess in one zone stays protected when floor is added in another, but 
 }
 
 test "a bonus that a sliver of one zone earns can't be spent in another" {
-  tables = sample.replace(`{"percent": 20}`, `{"amount": 300}`)
+  tables = edited(sample, `{"percent": 20}`, `{"amount": 300}`)
   plan = Plan {
     floors: List.filled(6, Floor { height: 2.5, spaces: [space("home", 2, 9, 16, 16)] }),
     public_spaces: [PublicSpace { bonus: "plaza", x: 0, y: 0, width: 20, depth: 9 }],
@@ -57,40 +57,36 @@ test "a cap that runs out is shared by the zones in proportion, however the spac
   expect excesses(split_at(15), plan, sample) == ""
 }
 
-const with_river = sample.replace(
-  `"overlays": [`,
-  `"overlays": [{"name": "river", "limits": [{"id": "bank", "kind": "coverage", "value": 0, "cite": "W 1"}]}, `,
-)
-
-const by_river = with_overlay(sample_site(all_r3), "river", box(0, 15, 20, 30))
+const riverside = by_river(sample_site(all_r3), 15)
 
 fn house_at(y: Meters) -> Plan { Plan { floors: floors(1, [space("home", 5, y, 10, 10)]) } }
 
 test "a house can't stand in an overlay whose coverage is 0%" {
-  expect excesses(by_river, house_at(16), with_river) == "prohibited coverage bank in river by 100"
-  expect areas(:coverage, by_river, house_at(16), with_river) == "100 of 135, 100 of 0"
-  expect excesses(by_river, house_at(5), with_river) == ""
+  expect excesses(riverside, house_at(16), with_river(sample))
+    == "prohibited coverage bank in river by 100"
+  expect areas(:coverage, riverside, house_at(16), with_river(sample)) == "100 of 135, 100 of 0"
+  expect excesses(riverside, house_at(5), with_river(sample)) == ""
 }
 
 test "a building over an overlay's coverage may grow up or out of the overlay, but not within it" {
-  plot = with_older(by_river, [:coverage], house_at(16))
+  plot = with_older(riverside, [:coverage], house_at(16))
   kept = "protected coverage bank in river by 100"
   taller = Plan { floors: floors(2, [space("home", 5, 16, 10, 10)]) }
-  expect excesses(plot, taller, with_river) == kept
+  expect excesses(plot, taller, with_river(sample)) == kept
   annex = Plan { floors: floors(1, [space("home", 5, 16, 10, 10), space("home", 5, 12, 10, 3)]) }
-  expect excesses(plot, annex, with_river) == kept
+  expect excesses(plot, annex, with_river(sample)) == kept
   moved = Plan { floors: floors(1, [space("home", 5, 15.999, 5, 5)]) }
-  expect excesses(plot, moved, with_river) == "prohibited coverage bank in river by 25"
+  expect excesses(plot, moved, with_river(sample)) == "prohibited coverage bank in river by 25"
 }
 
 test "a permission reaches the row's own ceiling, and a bonus doesn't add to it" {
-  tables = sample.replace(`"value": 360,`, `"value": 100, "with_permission": 120,`)
+  tables = edited(sample, `"value": 360,`, `"value": 100, "with_permission": 120,`)
   plaza = PublicSpace { bonus: "plaza", x: 0, y: 0, width: 20, depth: 2 }
   (depth, status) =
     each((Meters.units(10_000), "needs_special_permission"), (Meters.units(10_001), "prohibited"))
   shops = Plan { floors: floors(3, [space("shop", 2, 4, 12, depth)]), public_spaces: [plaza] }
   over = Unit.area.number(36 * 1000 * depth.units - 330_000_000)
-  expect excesses(split_at(15), shops, tables.replace(`"rate": 1.5`, `"rate": 0.75`))
+  expect excesses(split_at(15), shops, edited(tables, `"rate": 1.5`, `"rate": 0.75`))
     == "{status} floor_area C2-area in 商二 by {over}"
 }
 

@@ -1,5 +1,7 @@
 import ./building { Plan, PublicSpace }
-import ./fixtures { all_r, assess, c_then_r, excesses, floors, sample, space, town, town_with }
+import ./fixtures {
+  all_r, assess, c_then_r, edited, excesses, floors, sample, space, town, town_with, with_item,
+}
 import ./lot { Site }
 import ./rules { Rules }
 import ./sites { box, region, sample_site, town_site, with_overlay }
@@ -60,15 +62,16 @@ test "floor area and coverage may be met exactly, and exempt floor still covers 
 }
 
 test "land with no ratio is refused" {
-  rules = Rules.read(town.replace(`"value": 500,`, `"value": 500, "street_from": 12,`))
+  rules = Rules.read(edited(town, `"value": 500,`, `"value": 500, "street_from": 12,`))
   expect entitlement(Lot(rules, town_site(c_then_r)), [], :floor_area) fails Invalid {
     message: "the rule table has no floor_area limit for C on this lot's street",
   }
 }
 
-const with_court = sample.replace(
-  `"bonuses": [`,
-  `"bonuses": [{"id": "court", "relaxes": "C2-coverage", "rate": 1, "cap": {"amount": 30}, "cite": "§"}, `,
+const with_court = with_item(
+  sample,
+  "bonuses",
+  `{"id": "court", "relaxes": "C2-coverage", "rate": 1, "cap": {"amount": 30}, "cite": "§"}`,
 )
 
 // The verdict, the coverage and the warnings, for a house behind a court. 商二 is left of `x`.
@@ -96,6 +99,6 @@ test "a bonus raises a zone's coverage no further than all of its land" {
 }
 
 test "a table's own coverage of over 100% stays, and a bonus adds nothing to it" {
-  expect behind_court(1.5, with_court.replace(`"value": 65`, `"value": 120`))
+  expect behind_court(1.5, edited(with_court, `"value": 65`, `"value": 120`))
     == "allowed, 101.5 of 112.5. Bonuses earned 30 m² and raised the coverage limit by 0 m²."
 }

@@ -1,6 +1,6 @@
 import ./building { Plan }
 import ./fixtures {
-  all_r, assess, c_then_r, floors, lenient, narrow_site, space, town, with_balcony,
+  all_r, assess, c_then_r, edited, floors, lenient, narrow_site, space, town, with_balcony,
 }
 import ./sites { town_site, with_older }
 import ./worlds { World }
@@ -72,7 +72,7 @@ test "no excess is left out of the report" (seed: u64) {
 }
 
 test "an exemption is cited from the table that the building was checked against" {
-  amended = town.replace(`"id": "garage"`, `"id": "cellar"`).replace("E 1", "E 9")
+  amended = edited(edited(town, `"id": "garage"`, `"id": "cellar"`), "E 1", "E 9")
   (tables, citation) = each((town, "E 1 (garage)"), (amended[..], "E 9 (cellar)"))
   garage = Plan { floors: [], basements: floors(1, [space("parking", 5, 5, 5, 5)]) }
   page = text(assess(town_site(c_then_r), garage, tables))

@@ -1,3 +1,5 @@
+import ./fixtures { edited }
+
 const sample = `
   {"uses": ["home", "shop", "factory"],
    "zones": [{"name": "R",
@@ -28,7 +30,7 @@ test "a use that isn't listed is prohibited only where there's a list of allowed
 }
 
 fn refusal(from: Str, to: Str) -> Text {
-  _ = Rules.read(sample.replace(from, to)) catch e { return e.message }
+  _ = Rules.read(edited(sample, from, to)) catch e { return e.message }
   "accepted"
 }
 
@@ -70,7 +72,7 @@ test "mistakes in an exemption are refused" {
   stall = `{"id": "stall", "uses": ["shop"], "cite": "Art. 7"}`
   expect refusal_of("exemptions", [stall]) == "accepted"
   expect refusal_of("exemptions", [stall, stall]) == `the exemption "stall" is listed twice`
-  expect refusal_of("exemptions", [stall.replace("shop", "shpo")])
+  expect refusal_of("exemptions", [edited(stall, "shop", "shpo")])
     == `the use "shpo" isn't among the rule table's uses`
 }
 
@@ -90,5 +92,5 @@ test "mistakes in an allowance are refused" {
       `the allowance "porch" names the height limit "height", so it needs a height`,
     ),
   )
-  expect refusal_of("allowances", [porch.replace(from, to)]) == message
+  expect refusal_of("allowances", [edited(porch, from, to)]) == message
 }

@@ -1,6 +1,6 @@
 import ./building { Floor, Plan, PublicSpace }
 import ./fixtures {
-  all_c2, all_r, all_r3, assess, excesses, floors, lenient, measures, narrow_site, overhang,
+  all_c2, all_r, all_r3, assess, edited, excesses, floors, lenient, measures, narrow_site, overhang,
   sample_with, shophouse, space, with_stair_head,
 }
 import ./lot { Site }
@@ -117,7 +117,7 @@ test "a walled-in balcony is new for every setback, just if its allowance names 
   plot = with_older(narrow_site, [:front_setback], Plan { floors: opened_up })
   (rows, status) =
     each((`"R3-rear", `, "prohibited"), (`"C2-front", `, "prohibited"), ("", "protected"))
-  tables = sample_with([overhang.replace(`"R3-front", "R3-rear", `, rows)])
+  tables = sample_with([edited(overhang, `"R3-front", "R3-rear", `, rows)])
   expect excesses(plot, Plan { floors: walled_in }, tables)
     == "{status} front_setback R3-front #1 by 2 1F"
 }

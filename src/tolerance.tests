@@ -1,8 +1,8 @@
 // What a site's tolerance does to the whole check.
 import ./building { Floor, Plan, PublicSpace, Space }
 import ./fixtures {
-  all_c2, areas, assess, c_then_r, excesses, floors, measures, narrow_site, overhang, sample,
-  sample_with, shop_rules, shop_site, space, town,
+  all_c2, areas, assess, by_river, c_then_r, edited, excesses, floors, measures, narrow_site,
+  overhang, sample, sample_with, shop_rules, shop_site, space, town, with_river,
 }
 import ./lot { Corner, Grid, Site }
 import ./report
@@ -173,7 +173,7 @@ test "the edge of a house gets no second finding for what the house breaks" {
 test "a shop that ends at a zone's line takes nothing from the next zone, beside or behind it" {
   // R would give it a side and a rear setback, and ask for a permission.
   tilt = Meters.units(each(0, 1, -1))
-  loose = town.replace(`"value": 0.5`, `"value": 0`)
+  loose = edited(town, `"value": 0.5`, `"value": 0`)
   split = Site { ..town_site(c_then_r, [(0, 0), (20, 0), (20, 30), (tilt, 30)]), tolerance: 0.05 }
   expect excesses(split, Plan { floors: floors(1, [space("shop", -0.02, 1, 9, 9)]) }, loose) == ""
   zones = [region("C", box(-9, -9, 10, 99)), region("R")]
@@ -193,7 +193,7 @@ test "an older wall within the tolerance may stay, but shelters no new one" {
 }
 
 test "an allowance excuses floor that's within the tolerance as it does any other" {
-  tables = sample_with([overhang.replace("R3-front", "C2-front")])
+  tables = sample_with([edited(overhang, "R3-front", "C2-front")])
   house = homes(1, 0, 4, 5, 12)
   expect excesses(row_site(), Plan { floors: with_wall(house, "balcony", 2.14) }, tables) == ""
   expect excesses(row_site(), Plan { floors: with_wall(house, "balcony", 2.139) }, tables)
@@ -218,26 +218,23 @@ test "floor that's within the tolerance counts toward the floor area of the zone
   expect areas(:floor_area, plot, plan) == "280.8 of 551.25, 0 of 281.25, 280.8 of 270"
 }
 
-const with_river = sample.replace(
-  `"overlays": [`,
-  `"overlays": [{"name": "river", "limits": [{"id": "bank", "kind": "coverage", "value": 0, "cite": "W 1"}]}, `,
-)
-
-const by_river = with_overlay(row_site(0.1), "river", box(-9, 16, 9, 29))
+const riverside = by_river(row_site(0.1), 16)
 
 fn with_strip(y: Coordinate, depth: Length) -> Plan {
   Plan { floors: floors(1, [space("home", 0, 4, 5, 8), space("home", -0.1, y, 0.1, depth)]) }
 }
 
 test "floor that's within the tolerance counts toward the coverage of the overlay beside it" {
-  expect excesses(by_river, with_strip(16, 4), with_river)
+  expect excesses(riverside, with_strip(16, 4), with_river(sample))
     == "prohibited coverage bank in river by 0.4"
 }
 
 test "floor that's within the tolerance is kept or new in the district beside it" {
-  plot = with_older(by_river, [:coverage], with_strip(16, 2))
-  expect excesses(plot, with_strip(15, 3), with_river) == "protected coverage bank in river by 0.2"
-  expect excesses(plot, with_strip(18, 1), with_river) == "prohibited coverage bank in river by 0.1"
+  plot = with_older(riverside, [:coverage], with_strip(16, 2))
+  expect excesses(plot, with_strip(15, 3), with_river(sample))
+    == "protected coverage bank in river by 0.2"
+  expect excesses(plot, with_strip(18, 1), with_river(sample))
+    == "prohibited coverage bank in river by 0.1"
 }
 
 test "an allowance takes the ground that's within the tolerance, and none beyond it" {

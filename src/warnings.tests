@@ -1,8 +1,8 @@
 import json
 import ./building { Plan, PublicSpace }
 import ./fixtures {
-  all_c2, all_r3, assess, floors, lenient, rooftop, sample, sample_with, shop_site, shophouse,
-  space, with_stair_head,
+  all_c2, all_r3, assess, edited, floors, lenient, rooftop, sample, sample_with, shop_site,
+  shophouse, space, with_stair_head,
 }
 import ./model { Unmet }
 import ./report
@@ -34,7 +34,7 @@ test "an overlay that misses the lot is warned of, just after the verdict" {
 }
 
 test "a bonus that an overlay cuts short is warned of, with both amounts" {
-  tables = sample.replace(`"kind": "height", "value": 24`, `"kind": "floor_area", "value": 365`)
+  tables = edited(sample, `"kind": "height", "value": 24`, `"kind": "floor_area", "value": 365`)
   plot = with_overlay(sample_site(all_c2), "airport")
   plaza = PublicSpace { bonus: "plaza", x: 0, y: 0, width: 20, depth: 3 }
   assessment = assess(plot, Plan { ..house, public_spaces: [plaza] }, tables)
@@ -76,7 +76,7 @@ test "a stair head that's too large, too high or both gets one warning, if a hei
   expect listed(assess(sample_site(all_r3), plan, lenient)) == [
     "The allowance \"rooftop\" wasn't applied to height, since the floor above the roof {reason}.",
   ]
-  elsewhere = sample_with([rooftop.replace("R3-height", "R3-coverage")])
+  elsewhere = sample_with([edited(rooftop, "R3-height", "R3-coverage")])
   expect assess(sample_site(all_r3), plan, elsewhere).warnings == []
 }
 

@@ -1,5 +1,5 @@
 import ./building { Floor, Plan, Space }
-import ./fixtures { all_r, assess, floors, space, town }
+import ./fixtures { all_r, assess, edited, floors, space, town }
 import ./findings { Excuse, Measurement, Scope, Status, Subject }
 import ./lot { Corner, Site }
 import ./model { Judged }
@@ -11,8 +11,8 @@ import ./units { Amount, Meters, Number }
 import ./worlds { World }
 
 test "a lot that was read with another rule table is refused" {
-  loose = town.replace(`"value": 15, "with_permission": 18`, `"value": 20`)
-  strict = Rules.read(town.replace(`"value": 15, "with_permission": 18`, `"value": 10`))
+  loose = edited(town, `"value": 15, "with_permission": 18`, `"value": 20`)
+  strict = Rules.read(edited(town, `"value": 15, "with_permission": 18`, `"value": 10`))
   plot = Lot(Rules.read(loose), town_site(all_r))
   house = Building(Plan { floors: floors(4, [space("home", 5, 5, 5, 5)]) })
   expect check(strict, plot, house) fails Invalid {

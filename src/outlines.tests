@@ -1,15 +1,20 @@
-// Small outlines with edges at any slant, for tests of geometry.
+// Points and outlines in millimeters, for tests of geometry.
 import ./geometry { Outline, Point }
 import ./rectangles { Position }
 
+pub fn points(corners: [(Position, Position)]) -> List<Point> {
+  corners.map(((x, y)) => Point { x, y })
+}
+
 pub fn outline_of(corners: [(Position, Position)]) -> Outline {
-  Outline("the lot", corners.map(((x, y)) => Point { x, y }))
+  Outline("the lot", points(corners))
 }
 
 pub type Reach = Int where 1 <= it <= 9
 pub type Shift = Int where -9 <= it <= 9
 
-// A corner on each of eight spokes, which makes a shape that's often concave and never tangled.
+// A small outline with edges at any slant. A corner on each of eight spokes makes a shape
+// that's often concave and never tangled.
 pub data Star { reaches: [Reach; 8], x: Shift, y: Shift, is_clockwise: Bool }
 
 const spokes = [(1, 0), (2, 1), (0, 1), (-1, 3), (-1, 0), (-1, -1), (1, -3), (2, -1)]
