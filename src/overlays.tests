@@ -120,7 +120,7 @@ test "an excess that's unprotected without overlays is never protected with them
     }
   }
 
-  expect checked.size == 2
+  expect checked == Set.of<Kind>([:floor_area, :coverage])
 }
 
 test "no overlay protects ground that would count for the first time without it" {

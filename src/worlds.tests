@@ -2,6 +2,7 @@
 // lines that are square to it or at 45 degrees, so that model.tests can measure it by counting.
 import random { Rng }
 import ./building { Building, Floor, Plan, PublicSpace, Space }
+import ./findings { Finding, Measurement }
 import ./lot { Corner, Lot, MappedStreet, Region, Site }
 import ./older { OlderPlan }
 import ./rules {
@@ -9,7 +10,7 @@ import ./rules {
   Rules, Table, UseRule,
 }
 import ./units { Length, Meters, Number }
-import ./input { Name }
+import ./input { Invalid, Name }
 import ./zoning { Assessment }
 
 // `step` is the lattice's, in millimeters. An odd one leaves parts of a square millimeter to round.
@@ -19,6 +20,19 @@ pub fn World.assess(self) -> Assessment {
   rules = Rules(@tables)
   zoning.check(rules, Lot(rules, @site), Building(@proposal))
 }
+
+// Returns none for the few worlds that have land with no ratio, or a street between two rows.
+pub fn World.findings(self) -> List<Finding>? {
+  assessment = @assess() catch Invalid(e) {
+    expect e.message.starts_with("the rule table has no")
+    return none
+  }
+
+  assessment.findings
+}
+
+// A key that no two findings share.
+pub fn place_of(found: Measurement) -> Text { "{found.subject} {found.scope}" }
 
 const uses: List<Name> = ["home", "shop", "mill", "garage"]
 
@@ -353,6 +367,10 @@ pub fn World.converted(seed: i128) -> World {
   }
 
   world
+}
+
+pub fn World.with_older(self, take older: OlderPlan?) -> World {
+  World { ..self, site: Site { ..@site, older } }
 }
 
 pub fn World.without_overlays(self) -> World {

@@ -1,14 +1,15 @@
+// Properties of the whole check. Its numbers are compared with a model's in model_agreement.tests.
 import ./building { Floor, Plan, Space }
 import ./fixtures { all_r, assess, edited, floors, space, town }
-import ./findings { Excuse, Measurement, Scope, Status, Subject }
+import ./findings { Excuse, Measurement, Scope, Subject }
 import ./lot { Corner, Site }
-import ./model { Judged }
+import ./model
 import ./older { OlderPlan }
 import ./placement
 import ./rules { Allowance, District, Kind, Limit, Table }
 import ./sites { region, street, town_site, with_older }
 import ./units { Amount, Meters, Number }
-import ./worlds { World }
+import ./worlds { World, place_of }
 
 test "a lot that was read with another rule table is refused" {
   loose = edited(town, `"value": 15, "with_permission": 18`, `"value": 20`)
@@ -25,25 +26,10 @@ test "a lot that was read with another rule table is refused" {
   expect check(Rules.read(loose), plot, house).verdict == :allowed
 }
 
-// Returns none for the few worlds that have land with no ratio, or a street between two rows.
-fn findings_in(world: World) -> List<Finding>? {
-  assessment = world.assess() catch Invalid(e) {
-    expect e.message.starts_with("the rule table has no")
-    return none
-  }
-
-  assessment.findings
-}
-
-fn with_past(world: World, take older: OlderPlan?) -> World {
-  World { ..world, site: Site { ..world.site, older } }
-}
-
 test "a building with every right may stay just as it is" (seed: u64) {
   world = World(seed)
   protected = Kind.all.filter(kind => kind is not :lot_line)
-  found =
-    findings_in(with_past(world, OlderPlan { protected, building: world.proposal })) else return
+  found = world.with_older(OlderPlan { protected, building: world.proposal }).findings() else return
   for finding in found.filter(finding => finding.measurement.subject.kind is not :lot_line) {
     expect finding.status is :within | :protected
   }
@@ -52,9 +38,9 @@ test "a building with every right may stay just as it is" (seed: u64) {
 test "an older building excuses no excess that it didn't have, at least as large" (seed: u64) {
   world = World(seed)
   older = world.site.older else return
-  found = findings_in(world) else return
-  alone = with_past(world, none)
-  now = findings_in(alone) else panic("the lot is the same")
+  found = world.findings() else return
+  alone = world.with_older(none)
+  now = alone.findings() else panic("the lot is the same")
   was = World { ..alone, proposal: older.building }.assess()
 
   // A building can be too near a street's line with no finding for it, if its frontage has one.
@@ -79,7 +65,7 @@ test "protection hides no floor or ground that's worse than it was, whatever the
   var checked = Set<Kind>()
   for seed in 400..2000 {
     world = World(seed)
-    found = findings_in(world) else continue
+    found = world.findings() else continue
     for finding in found.filter(each => each.status is :protected) {
       subject = finding.measurement.subject
       is_reported = found.any(
@@ -101,7 +87,7 @@ test "protection hides no floor or ground that's worse than it was, whatever the
     }
   }
 
-  expect checked.size == 5
+  expect checked == Set.of<Kind>([:coverage, :height, :front_setback, :side_setback, :rear_setback])
 }
 
 // The most that one of the table's allowances could take off a measure.
@@ -117,7 +103,7 @@ fn most_excused(allowance: Allowance, found: Measurement, covered: Amount) -> Am
 test "allowances change only the measures of their rows, for the better and within their bounds" (
   seed: u64,
 ) {
-  world = with_past(World(seed), none)
+  world = World(seed).with_older(none)
   strict = World { ..world, tables: Table { ..world.tables, allowances: [] } }.assess() catch _ {
     return
   }
@@ -202,8 +188,8 @@ test "no new floor is allowed over 10 cm into the setback from the street, and t
 }
 
 test "nothing that one district earns excuses an excess in another" (seed: u64) {
-  world = with_past(World(seed), none)
-  found = findings_in(world) else return
+  world = World(seed).with_older(none)
+  found = world.findings() else return
   for own in model.own_ratios(world) {
     expect found.any(
       finding => finding.measurement.subject.kind == own.measurement.subject.kind
@@ -264,9 +250,6 @@ test "a check is refused just if a width that it follows is in a gap between row
   }
 }
 
-// A key that no two findings share.
-fn place_of(found: Measurement) -> Text { "{found.subject} {found.scope}" }
-
 // Cuts every space in two, off the lattice, and lists them in the opposite order.
 fn recut(plan: Plan, first: Int) -> Plan {
   Plan {
@@ -289,7 +272,7 @@ fn recut_floor(floor: Floor, first: Int) -> Floor {
 }
 
 fn sorted_findings(world: World) -> List<Finding>? {
-  (try findings_in(world)).sorted_by(finding => place_of(finding.measurement))
+  (try world.findings()).sorted_by(finding => place_of(finding.measurement))
 }
 
 type Sliver = Int where 1 <= it <= 1776
@@ -301,7 +284,7 @@ test "recutting and reordering the proposal and the older building changes no fi
 ) {
   world = World(seed)
   older = world.site.older.map(plan => OlderPlan { ..plan, building: recut(plan.building, first) })
-  redrawn = World { ..with_past(world, older), proposal: recut(world.proposal, second) }
+  redrawn = World { ..world.with_older(older), proposal: recut(world.proposal, second) }
 
   // Uses are listed in the order that their floor is met, which a cut may change.
   expect sorted_findings(redrawn) == sorted_findings(world)
@@ -352,7 +335,7 @@ test "a tolerance changes no land, limit or bonus, and no finding for floor on t
 
 // What's measured for floor area and coverage, and whether that's kept.
 fn areas_in(world: World) -> List<(Subject, Scope, Amount, Excuse?)>? {
-  (try findings_in(world))
+  (try world.findings())
     .map(finding => finding.measurement)
     .filter(found => found.subject.kind is :floor_area | :coverage)
     .map(found => (found.subject, found.scope, found.measured, found.excuse))
@@ -364,138 +347,4 @@ test "floor within the tolerance counts for floor area and coverage as if the lo
 ) {
   world = each(World(seed), World.converted(seed))
   expect areas_in(world.surveyed_short(tolerance)) == areas_in(world.surveyed_short(0))
-}
-
-// The model doesn't say what order the findings or a ratio's rules come in.
-fn in_order(all: [Judged]) -> List<Judged> {
-  all
-    .map(each => Judged {
-      ..each,
-      measurement: with_sorted_rules(each.measurement),
-      before: each.before.map(earlier => with_sorted_rules(earlier)),
-    })
-    .sorted_by(each => place_of(each.measurement))
-}
-
-fn with_sorted_rules(found: Measurement) -> Measurement {
-  Measurement { ..found, rules: found.rules.sorted_by(rule => rule.cite) }
-}
-
-// Returns the findings, on which the two agree.
-fn compare_with_model(seed: i128) -> List<Judged> { compare_in(World(seed), seed) }
-
-fn compare_in(world: World, seed: i128) -> List<Judged> {
-  some(expected) = model.answer(world) else {
-    expect findings_in(world) is none
-    return []
-  }
-
-  assessment = world.assess()
-  found = in_order(assessment.findings.map(finding => Judged {
-    measurement: finding.measurement,
-    before: finding.before,
-    status: finding.status,
-    excess: finding.measurement.excess(),
-  }))
-
-  // The seed is there for a failure to print.
-  expect (seed, found.size) == (seed, expected.findings.size)
-  for at, finding in in_order(expected.findings) { expect (seed, found[at]) == (seed, finding) }
-  expect assessment.ledger.map(line => (line.counted, line.exempt)) == expected.spaces
-  expect assessment.offers == expected.offers
-  statuses = found.map(finding => finding.status)
-  expect assessment.verdict
-    == if statuses.has(:prohibited) {
-      :prohibited
-    } else if statuses.has(:needs_special_permission) {
-      :needs_special_permission
-    } else {
-      :allowed
-    }
-
-  found
-}
-
-test "every number of every finding agrees with the model" (seed: u64) {
-  _ = compare_with_model(seed)
-}
-
-test "the model agrees on worlds that reach every status, and two bonuses, for every limit" {
-  set_time_limit(120s)
-  var statuses = Set<(Kind, Status)>(), with_two_bonuses = Set<Kind>()
-  var from_lines = Set<Status>(), in_districts = Set<(Kind, Status)>()
-  for seed in 0..400 {
-    for finding in compare_with_model(seed) {
-      kind = finding.measurement.subject.kind
-      statuses.add((kind, finding.status))
-      if finding.measurement.subject.street is not none { from_lines.add(finding.status) }
-      if finding.measurement.subject.district is not none {
-        in_districts.add((kind, finding.status))
-      }
-
-      if finding.measurement.grants.count(grant => grant.amount > 0) > 1 {
-        with_two_bonuses.add(kind)
-      }
-    }
-  }
-
-  // Floor outside the lot is never protected or permitted, and an allowed use has no finding.
-  expect statuses.size == Kind.all.size * Status.all.size - 3
-
-  expect from_lines.size == Status.all.size
-  expect in_districts.size == 2 * Status.all.size
-
-  // No bonus is for either of those.
-  expect with_two_bonuses.size == Kind.all.size - 2
-}
-
-test "the model agrees on worlds where a protection is forfeit" {
-  set_time_limit(120s)
-  var kinds = Set<Kind>()
-  for seed in 0..1500 {
-    world = World.converted(seed)
-    forfeit = (findings_in(world) else []).filter(finding => finding.is_forfeit)
-    kinds.extend(forfeit.map(finding => finding.measurement.subject.kind))
-    if seed < 200 or not forfeit.is_empty() { _ = compare_in(world, seed) }
-  }
-
-  expect kinds.size == 2
-}
-
-test "the model agrees on worlds where floor that's within the tolerance breaks each kind of limit" {
-  set_time_limit(120s)
-  var kinds = Set<Kind>(), statuses = Set<Status>()
-  for seed in 0..200 {
-    world = World.astray(seed, 0.1)
-    if world.step != 2000 { continue }
-    for finding in compare_in(world, seed).filter(each => each.measurement.subject.is_off_lot) {
-      kinds.add(finding.measurement.subject.kind)
-      statuses.add(finding.status)
-    }
-  }
-
-  expect kinds.size == 5 and statuses.size == Status.all.size - 1
-}
-
-test "the model agrees on worlds where allowances reach every status, for every limit they can" {
-  set_time_limit(120s)
-  var statuses = Set<(Kind, Status)>(), with_two = Set<Kind>()
-  var from_lines = Set<Status>(), in_overlays = Set<Status>()
-  for seed in 400..2500 {
-    if World(seed).tables.allowances.size < 2 { continue }
-    for finding in compare_with_model(seed) {
-      subject = finding.measurement.subject
-      excuse = finding.measurement.excuse else continue
-      statuses.add((subject.kind, finding.status))
-      if excuse.allowances.size > 1 { with_two.add(subject.kind) }
-      if subject.street is not none { from_lines.add(finding.status) }
-      if subject.district is not none { in_overlays.add(finding.status) }
-    }
-  }
-
-  expect statuses.size == 5 * Status.all.size
-  expect from_lines.size == Status.all.size and in_overlays.size == Status.all.size
-
-  // All the floor that's excused from a height takes the same roof.
-  expect with_two.size == 4 and not with_two.has(:height)
 }
