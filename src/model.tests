@@ -1,6 +1,10 @@
-// A slow, plain model of the whole check, written from NOTES.md. It cuts each square of a world's
-// lattice along both diagonals, and counts the triangles. It shares the library's data types, and
-// mustn't call any of its functions, or one slip would change both.
+// The larger of two models: a slow, plain version of the whole check, written from the rules in
+// NOTES.md and README.md. It takes any `World`, cuts each square of its lattice along both
+// diagonals, and counts the triangles. model_agreement.tests compares every number with it, and
+// town_model.tests has the other model.
+//
+// It shares the library's data types, and mustn't call any of its functions, or one slip would
+// change both.
 import ./bonuses { Grant, Offer }
 import ./building { Floor, Plan }
 import ./findings { Citation, Excuse, Leeway, Measurement, Scope, Status, Subject }
@@ -71,7 +75,7 @@ data Road { name: Name, width: Int, line: Edge, frontage: Edge }
 // `land` has the districts of each tile of the lot, and `main` is the edge on the widest street.
 // `fringe` has the fine tiles that are within the tolerance, by the tile that they're in, and with
 // their districts. A fine tile's step is the tolerance.
-data Town {
+data TiledLot {
   world: World,
   land: Map<Tile, List<Name>>,
   edges: List<Edge>,
@@ -90,7 +94,7 @@ fn undrawn(regions: [Region]) -> List<Name> {
   regions.filter(region => region.outline is none).map(region => region.name)
 }
 
-fn Town.new(world: World) -> Town {
+fn TiledLot.new(world: World) -> TiledLot {
   (site, step) = (world.site, world.step)
   var edges = edges_of(site.outline, step), main = Edge { from: (0, 0), to: (0, 0), street: 0 }
   var roads = List<Road>()
@@ -109,12 +113,12 @@ fn Town.new(world: World) -> Town {
     (tile, overlays + if zones.is_empty() { undrawn(site.zones) } else { zones })
   })
 
-  town = Town { world, land, edges, main, roads }
-  if site.tolerance == 0 { town } else { Town { ..town, fringe: town.find_fringe() } }
+  tiled = TiledLot { world, land, edges, main, roads }
+  if site.tolerance == 0 { tiled } else { TiledLot { ..tiled, fringe: tiled.find_fringe() } }
 }
 
 // The tile that a place on the fine lattice is in. The place mustn't be on a tile's edge.
-fn Town.tile_at(self, place: Place) -> Tile {
+fn TiledLot.tile_at(self, place: Place) -> Tile {
   size = 6 * @world.step / @world.site.tolerance.units
   (x, y) = (place.0.floor_mod(size), place.1.floor_mod(size))
   side = if x + y < size {
@@ -130,7 +134,7 @@ fn Town.tile_at(self, place: Place) -> Tile {
 
 // Walks around the lot twice, and takes the ground that could be moved onto the outline: first
 // straight across it, and then along both axes.
-fn Town.find_fringe(self) -> Map<Tile, List<(Tile, List<Name>)>> {
+fn TiledLot.find_fringe(self) -> Map<Tile, List<(Tile, List<Name>)>> {
   var found = Map<Tile, List<Name>>()
   for is_straight in [true, false] {
     for edge in edges_of(@world.site.outline, @world.site.tolerance.units) {
@@ -166,7 +170,7 @@ fn Town.find_fringe(self) -> Map<Tile, List<(Tile, List<Name>)>> {
 }
 
 // The floor that's within the tolerance, on fine tiles.
-fn Town.tolerated(self, cells: [Cell]) -> List<Cell> {
+fn TiledLot.tolerated(self, cells: [Cell]) -> List<Cell> {
   cells.flat_map(cell => (@fringe.get(cell.tile) else []).map(((tile, _)) => Cell { ..cell, tile }))
 }
 
@@ -174,7 +178,7 @@ fn Town.tolerated(self, cells: [Cell]) -> List<Cell> {
 // none.
 data Ground { tile: Tile, names: List<Name>, quarters: Amount }
 
-fn Town.ground_of(self, tile: Tile) -> List<Ground> {
+fn TiledLot.ground_of(self, tile: Tile) -> List<Ground> {
   if @land.get(tile) is some(names) { return [Ground { tile, names, quarters: @quarters(1) }] }
   near = (@fringe.get(tile) else []).group_by(((_, names)) => names).map((names, fine) => Ground {
     tile,
@@ -185,29 +189,29 @@ fn Town.ground_of(self, tile: Tile) -> List<Ground> {
   near + [Ground { tile, names: [], quarters: @quarters(1) - quarters_of(near) }]
 }
 
-fn Town.ground_under(self, cells: [Cell]) -> List<Ground> {
+fn TiledLot.ground_under(self, cells: [Cell]) -> List<Ground> {
   shadow(cells).keys().flat_map(tile => @ground_of(tile))
 }
 
 fn quarters_of(all: [Ground]) -> Amount { all.sum(ground => ground.quarters) }
 
 // Four times the area of some floor on fine tiles.
-fn Town.fine_quarters(self, cells: [Cell]) -> Amount {
+fn TiledLot.fine_quarters(self, cells: [Cell]) -> Amount {
   cells.size * @world.site.tolerance.units.pow(2)
 }
 
-fn Town.widest(self) -> Int { @main.street else panic("the main edge is on a street") }
+fn TiledLot.widest(self) -> Int { @main.street else panic("the main edge is on a street") }
 
-fn Town.districts(self) -> List<District> { @world.tables.zones + @world.tables.overlays }
+fn TiledLot.districts(self) -> List<District> { @world.tables.zones + @world.tables.overlays }
 
-fn Town.is_in(self, tile: Tile, district: District) -> Bool {
+fn TiledLot.is_in(self, tile: Tile, district: District) -> Bool {
   @land.get(tile) is some(names) and names.has(district.name)
 }
 
 // Four times the area of some tiles, which is a whole number of square millimeters.
-fn Town.quarters(self, count: Int) -> Amount { i128(count) * @world.step * @world.step }
+fn TiledLot.quarters(self, count: Int) -> Amount { i128(count) * @world.step * @world.step }
 
-fn Town.tiles_of(self, x: Meters, y: Meters, width: Meters, depth: Meters) -> List<Tile> {
+fn TiledLot.tiles_of(self, x: Meters, y: Meters, width: Meters, depth: Meters) -> List<Tile> {
   step = @world.step
   tiles_in(x.units / step, y.units / step, width.units / step, depth.units / step)
 }
@@ -232,7 +236,7 @@ fn fits(allowance: Allowance, cell: Cell, building: [Cell]) -> Bool {
   allowance.uses.has(below.use) and below.top >= least.units
 }
 
-fn Town.cells(self, plan: Plan) -> List<Cell> {
+fn TiledLot.cells(self, plan: Plan) -> List<Cell> {
   var storeys = List<(Floor, Int, Int)>()
   for at, floor in plan.floors {
     storeys.push((floor, at + 1, plan.floors[..at].sum(lower => lower.height.units)))
@@ -272,14 +276,14 @@ fn Town.cells(self, plan: Plan) -> List<Cell> {
   marked
 }
 
-fn Town.cap(self, allowance: Allowance, cells: [Cell]) -> Amount? {
+fn TiledLot.cap(self, allowance: Allowance, cells: [Cell]) -> Amount? {
   cap = try allowance.cap
   others = shadow(cells.filter(cell => not cell.fits.has(allowance.id)))
   max(@quarters(others.size) * cap.percent.units / 400_000, 1000 * cap.at_least.units)
 }
 
 // An allowance's roof, and the rise and the area of the floor above it, if there's any.
-fn Town.above_roof(self, allowance: Allowance, cells: [Cell]) -> (Int, Int, Amount)? {
+fn TiledLot.above_roof(self, allowance: Allowance, cells: [Cell]) -> (Int, Int, Amount)? {
   highest = try cells.filter(cell => not cell.fits.has(allowance.id)).max_by(cell => cell.level)
   if highest.level < 0 { return none }
   above = cells.filter(cell => cell.level > highest.level)
@@ -293,7 +297,7 @@ fn shadow(cells: [Cell]) -> Set<Tile> {
 
 fn levels(cells: [Cell]) -> List<Int> { cells.group_by(cell => cell.level).keys().sorted() }
 
-fn Town.offers(self, plan: Plan) -> List<Offer> {
+fn TiledLot.offers(self, plan: Plan) -> List<Offer> {
   roofed = shadow(@cells(plan))
   @world.tables.bonuses.filter_map(bonus => {
     tiles = plan.public_spaces
@@ -331,7 +335,7 @@ fn rows(district: District, kind: Kind, street: Int) -> List<Limit> {
   )
 }
 
-fn Town.has_gap(self, district: District, kind: Kind) -> Bool {
+fn TiledLot.has_gap(self, district: District, kind: Kind) -> Bool {
   own = district.limits.filter(row => row.kind == kind)
   @land.any((tile, _) => @is_in(tile, district))
     and @roads.any(
@@ -347,7 +351,7 @@ fn citation(district: District, row: Limit) -> Citation {
 }
 
 // Returns none if some land has no ratio. Rates are area for each tile, in `1 / unit` mm².
-fn Town.ratio(self, kind: Kind, offers: [Offer], measured: Amount) -> Measurement? {
+fn TiledLot.ratio(self, kind: Kind, offers: [Offer], measured: Amount) -> Measurement? {
   present = @districts()
     .map(district => (district, @land.count((tile, _) => @is_in(tile, district))))
     .filter(((_, size)) => size > 0)
@@ -393,7 +397,7 @@ fn Town.ratio(self, kind: Kind, offers: [Offer], measured: Amount) -> Measuremen
   }
 }
 
-fn Town.exemption(self, cell: Cell) -> Exemption? {
+fn TiledLot.exemption(self, cell: Cell) -> Exemption? {
   @world.tables.exemptions.first_where(
     exemption => exemption.uses.has(cell.use)
       and exemption.levels != if cell.level > 0 { :below_ground } else { :above_ground }
@@ -401,7 +405,7 @@ fn Town.exemption(self, cell: Cell) -> Exemption? {
 }
 
 // The counted area of some of a building's cells, if they're the first to get the caps.
-fn Town.counted(self, cells: [Cell], building: [Cell]) -> Amount? {
+fn TiledLot.counted(self, cells: [Cell], building: [Cell]) -> Amount? {
   base = (try @ratio(:floor_area, [], 0)).limit
   var total = @quarters(cells.size) / 4
   for exemption in @world.tables.exemptions {
@@ -421,13 +425,13 @@ fn Town.counted(self, cells: [Cell], building: [Cell]) -> Amount? {
 }
 
 // The cells that share a cap have the same key, and so do those that have no exemption.
-fn Town.cap_key(self, cell: Cell) -> (Name?, Int) {
+fn TiledLot.cap_key(self, cell: Cell) -> (Name?, Int) {
   exemption = @exemption(cell)
   (exemption?.id, if exemption?.cap is some(:percent_of_floor(_)) { cell.level } else { 0 })
 }
 
 // Each cell takes an equal share of what's counted under its cap. The total is rounded up.
-fn Town.counted_in(self, district: District, cells: [Cell]) -> Amount? {
+fn TiledLot.counted_in(self, district: District, cells: [Cell]) -> Amount? {
   groups = cells.group_by(cell => @cap_key(cell)).values()
   var unit: Amount = 1
   for size in Set.of(groups.map(group => group.size)) { unit *= size }
@@ -444,7 +448,7 @@ fn Town.counted_in(self, district: District, cells: [Cell]) -> Amount? {
 }
 
 // The position of the allowance that takes each piece of ground that's taken.
-fn Town.takers(self, cells: [Cell], has_overlays: Bool = true) -> Map<Ground, Size> {
+fn TiledLot.takers(self, cells: [Cell], has_overlays: Bool = true) -> Map<Ground, Size> {
   var all = Map<Ground, Size>()
   for tile, above in cells.filter(cell => cell.level > 0).group_by(cell => cell.tile) {
     for ground in @ground_of(tile).filter(each => not each.names.is_empty()) {
@@ -469,7 +473,7 @@ fn taken_by(takers: Map<Ground, Size>, at: Size) -> Amount {
 
 // The ground that's covered in or beside a district, or anywhere. All taken ground gets an equal
 // share of its allowance's cap.
-fn Town.covered(self, cells: [Cell], district: District?) -> (Amount, Excuse?) {
+fn TiledLot.covered(self, cells: [Cell], district: District?) -> (Amount, Excuse?) {
   all = @ground_under(cells)
     .filter(ground => district.map(own => ground.names.has(own.name)) else true)
   takers = @takers(cells)
@@ -489,7 +493,7 @@ fn Town.covered(self, cells: [Cell], district: District?) -> (Amount, Excuse?) {
 }
 
 // A district's floor area rows, and an overlay's coverage rows, on its own land.
-fn Town.quotas(self, district: District, offers: [Offer], cells: [Cell]) -> List<Measurement>? {
+fn TiledLot.quotas(self, district: District, offers: [Offer], cells: [Cell]) -> List<Measurement>? {
   land = @quarters(@land.count((tile, _) => @is_in(tile, district)))
   if land == 0 { return [] }
   counted = try @counted_in(district, cells)
@@ -514,7 +518,7 @@ fn Town.quotas(self, district: District, offers: [Offer], cells: [Cell]) -> List
 }
 
 // The allowance that a cell takes for one row, if any, and how far that moves its measure.
-fn Town.relief(self, row: Limit, cell: Cell) -> (Size?, Int) {
+fn TiledLot.relief(self, row: Limit, cell: Cell) -> (Size?, Int) {
   var best: (Size?, Int) = (none, 0)
   for at, allowance in @world.tables.allowances {
     if not (cell.fits.has(allowance.id) and allowance.limits.has(row.id)) { continue }
@@ -531,7 +535,7 @@ fn Town.relief(self, row: Limit, cell: Cell) -> (Size?, Int) {
 }
 
 // `drawn` has each cell's height, or its distance from the boundary.
-fn Town.length(
+fn TiledLot.length(
   self,
   district: District,
   row: Limit,
@@ -565,7 +569,12 @@ fn Town.length(
   }
 }
 
-fn Town.lengths(self, district: District, offers: [Offer], raised: [Cell]) -> List<Measurement> {
+fn TiledLot.lengths(
+  self,
+  district: District,
+  offers: [Offer],
+  raised: [Cell],
+) -> List<Measurement> {
   if raised.is_empty() { return [] }
   tops = raised.map(cell => (cell, cell.top))
   var found = rows(district, :height, @widest())
@@ -593,7 +602,7 @@ fn Town.lengths(self, district: District, offers: [Offer], raised: [Cell]) -> Li
 
 // The front setbacks from streets' lines. Unless `has_all`, that's just where the floor is over
 // 10 cm nearer to the line than to the frontage.
-fn Town.from_lines(self, offers: [Offer], cells: [Cell], has_all: Bool) -> List<Measurement> {
+fn TiledLot.from_lines(self, offers: [Offer], cells: [Cell], has_all: Bool) -> List<Measurement> {
   var found = List<Measurement>()
   for district in @districts() {
     raised = cells.filter(cell => cell.level > 0 and @is_in(cell.tile, district))
@@ -614,7 +623,7 @@ fn Town.from_lines(self, offers: [Offer], cells: [Cell], has_all: Bool) -> List<
 }
 
 // Floor where none is allowed.
-fn Town.trespass(
+fn TiledLot.trespass(
   self,
   subject: Subject,
   rules: List<Citation>,
@@ -631,7 +640,7 @@ fn Town.trespass(
   }
 }
 
-fn Town.by_district(self, offers: [Offer], cells: [Cell]) -> List<Measurement> {
+fn TiledLot.by_district(self, offers: [Offer], cells: [Cell]) -> List<Measurement> {
   var found = List<Measurement>()
   for district in @districts() {
     standing = cells.filter(cell => @is_in(cell.tile, district))
@@ -660,12 +669,12 @@ fn Town.by_district(self, offers: [Offer], cells: [Cell]) -> List<Measurement> {
 }
 
 // Measures the floor that's within the tolerance, as if the fringe were the land.
-fn Town.off_lot(self, offers: [Offer], cells: [Cell], has_all: Bool) -> List<Measurement> {
+fn TiledLot.off_lot(self, offers: [Offer], cells: [Cell], has_all: Bool) -> List<Measurement> {
   tolerated = @tolerated(cells)
   if tolerated.is_empty() { return [] }
   site = Site { ..@world.site, tolerance: 0 }
-  fine = Town {
-    ..Town(World { ..@world, site, step: @world.site.tolerance.units }),
+  fine = TiledLot {
+    ..TiledLot(World { ..@world, site, step: @world.site.tolerance.units }),
     land: Map.of_pairs(@fringe.values().flatten()),
   }
 
@@ -676,7 +685,7 @@ fn Town.off_lot(self, offers: [Offer], cells: [Cell], has_all: Bool) -> List<Mea
   })
 }
 
-fn Town.placed(self, offers: [Offer], cells: [Cell]) -> List<Measurement> {
+fn TiledLot.placed(self, offers: [Offer], cells: [Cell]) -> List<Measurement> {
   // The tolerance is too small to cover a whole tile.
   outside = cells.filter(cell => not @land.has(cell.tile))
   lot_line = Measurement {
@@ -704,13 +713,13 @@ fn Town.placed(self, offers: [Offer], cells: [Cell]) -> List<Measurement> {
 }
 
 // The whole lot's floor area or coverage.
-fn Town.total(self, kind: Kind, offers: [Offer], cells: [Cell]) -> Measurement? {
+fn TiledLot.total(self, kind: Kind, offers: [Offer], cells: [Cell]) -> Measurement? {
   if kind is :floor_area { return @ratio(kind, offers, try @counted(cells, cells)) }
   (covered, excuse) = @covered(cells, none)
   Measurement { ..try @ratio(kind, offers, covered), excuse }
 }
 
-fn Town.measure(self, plan: Plan) -> List<Measurement>? {
+fn TiledLot.measure(self, plan: Plan) -> List<Measurement>? {
   (cells, offers) = (@cells(plan), @offers(plan))
   var found: List<Measurement> = [
     try @total(:floor_area, offers, cells),
@@ -725,7 +734,7 @@ fn Town.measure(self, plan: Plan) -> List<Measurement>? {
   found + @placed(offers, cells)
 }
 
-fn Town.stops_fitting_for_setback(self, was: Cell, cell: Cell) -> Bool {
+fn TiledLot.stops_fitting_for_setback(self, was: Cell, cell: Cell) -> Bool {
   @world.tables.allowances.any(
     allowance => was.fits.has(allowance.id)
       and not cell.fits.has(allowance.id)
@@ -736,7 +745,7 @@ fn Town.stops_fitting_for_setback(self, was: Cell, cell: Cell) -> Bool {
 }
 
 // The new ground that ends protection.
-fn Town.new_ground(self, older: [Cell], kept: [Cell], cells: [Cell]) -> List<Ground> {
+fn TiledLot.new_ground(self, older: [Cell], kept: [Cell], cells: [Cell]) -> List<Ground> {
   (took, takes, under_kept) = (@takers(older), @takers(cells), shadow(kept))
   (would_have, would) = (@takers(older, has_overlays: false), @takers(cells, has_overlays: false))
   @ground_under(cells).filter(ground => {
@@ -750,7 +759,7 @@ fn Town.new_ground(self, older: [Cell], kept: [Cell], cells: [Cell]) -> List<Gro
 }
 
 // Measures a protected kind of limit, with kept floor apart from new floor.
-fn Town.protect(self, kind: Kind, whole: [Measurement], older: [Cell]) -> List<Measurement> {
+fn TiledLot.protect(self, kind: Kind, whole: [Measurement], older: [Cell]) -> List<Measurement> {
   cells = @cells(@world.proposal)
   before = Map.of(older, cell => ((cell.tile, cell.base), cell))
   by_age = cells.group_by(
@@ -819,11 +828,11 @@ fn judged(now: Measurement, earlier: [Measurement]) -> Judged {
 // How the whole lot's floor area or coverage would stand with no overlays, if it would have a
 // limit.
 fn status_without_overlays(world: World, kind: Kind) -> Status? {
-  town = Town(World { ..world, site: Site { ..world.site, overlays: [] } })
+  tiled = TiledLot(World { ..world, site: Site { ..world.site, overlays: [] } })
   older = (try world.site.older).building
-  now = try town.total(kind, town.offers(world.proposal), town.cells(world.proposal))
-  before = try town.total(kind, town.offers(older), town.cells(older))
-  judged(town.protect(kind, [now], town.cells(older))[0], [before]).status
+  now = try tiled.total(kind, tiled.offers(world.proposal), tiled.cells(world.proposal))
+  before = try tiled.total(kind, tiled.offers(older), tiled.cells(older))
+  judged(tiled.protect(kind, [now], tiled.cells(older))[0], [before]).status
 }
 
 fn judged_in(world: World, now: Measurement, earlier: [Measurement]) -> Judged {
@@ -841,15 +850,15 @@ fn judged_in(world: World, now: Measurement, earlier: [Measurement]) -> Judged {
 
 // How the proposal stands against each district's own ratios, even one that has the whole lot.
 pub fn own_ratios(world: World) -> List<Judged> {
-  town = Town(world)
-  (cells, offers) = (town.cells(world.proposal), town.offers(world.proposal))
-  town.districts()
-    .flat_map(district => town.quotas(district, offers, cells) else panic("all land has a ratio"))
+  tiled = TiledLot(world)
+  (cells, offers) = (tiled.cells(world.proposal), tiled.offers(world.proposal))
+  tiled.districts()
+    .flat_map(district => tiled.quotas(district, offers, cells) else panic("all land has a ratio"))
     .map(found => judged(found, []))
 }
 
 // How far each cell of a plan breaks the height or setback that a measurement is of.
-fn Town.violations(self, found: Measurement, plan: Plan) -> Map<(Tile, Int), Int> {
+fn TiledLot.violations(self, found: Measurement, plan: Plan) -> Map<(Tile, Int), Int> {
   district =
     @districts().first_where(each => each.name == found.rules[0].district) else panic("it's cited")
   row = district.limits.first_where(each => found.subject.source == each.id)
@@ -870,57 +879,57 @@ fn Town.violations(self, found: Measurement, plan: Plan) -> Map<(Tile, Int), Int
 // the whole lot's coverage counts ground in full that it didn't count so. This knows nothing of the
 // rules for protection.
 pub fn is_worse_anywhere(world: World, found: Measurement) -> Bool {
-  town = Town(world)
+  tiled = TiledLot(world)
   plans = [(world.site.older else return true).building, world.proposal]
   if found.subject.kind is :coverage {
     counted = plans.map(
-      plan => Set.of(town.ground_under(town.cells(plan)))
-        .difference(Set.of(town.takers(town.cells(plan)).keys()))
+      plan => Set.of(tiled.ground_under(tiled.cells(plan)))
+        .difference(Set.of(tiled.takers(tiled.cells(plan)).keys()))
     )
     return not counted[0].has_all(counted[1])
   }
 
-  all = plans.map(plan => town.violations(found, plan))
+  all = plans.map(plan => tiled.violations(found, plan))
   all[1].any((place, over) => over > (all[0].get(place) else 0))
 }
 
 // The zones and overlays that have an outline, and none of the land.
 pub fn missed(world: World) -> Set<Name> {
-  town = Town(world)
+  tiled = TiledLot(world)
   Set.of(
     (world.site.zones + world.site.overlays)
       .filter(region => region.outline is not none)
       .map(region => region.name)
-      .filter(name => not town.land.any((_, names) => names.has(name)))
+      .filter(name => not tiled.land.any((_, names) => names.has(name)))
   )
 }
 
 // What the bonuses on a ratio earned, and how far they raised the whole lot's limit.
 pub fn bonus_effect(world: World, kind: Kind) -> (Amount, Amount)? {
-  town = Town(world)
-  raised = try town.ratio(kind, town.offers(world.proposal), 0)
-  (raised.grants.sum(grant => grant.amount), raised.limit - (try town.ratio(kind, [], 0)).limit)
+  tiled = TiledLot(world)
+  raised = try tiled.ratio(kind, tiled.offers(world.proposal), 0)
+  (raised.grants.sum(grant => grant.amount), raised.limit - (try tiled.ratio(kind, [], 0)).limit)
 }
 
 // The area of the proposal's floor that's outside the lot, but within the tolerance.
 pub fn tolerated_area(world: World) -> Amount {
-  town = Town(world)
-  (town.fine_quarters(town.tolerated(town.cells(world.proposal))) + 3) / 4
+  tiled = TiledLot(world)
+  (tiled.fine_quarters(tiled.tolerated(tiled.cells(world.proposal))) + 3) / 4
 }
 
 // Why an allowance did nothing, with the building's number and then its own.
 pub type Unmet = low(Int, Int) | rooftop(rise: (Int, Int)?, area: (Amount, Amount)?)
 
 pub fn unmet_allowances(world: World) -> List<(Name, Unmet)> {
-  town = Town(world)
-  cells = town.cells(world.proposal)
+  tiled = TiledLot(world)
+  cells = tiled.cells(world.proposal)
   var all = List<(Name, Unmet)>()
   for allowance in world.tables.allowances {
     kinds = Kind.all.filter(
-      kind => town.districts().any(
-        district => town.land.any((tile, _) => town.is_in(tile, district))
-          and town.roads.any(
-            road => (kind is :front_setback or road.width == town.widest())
+      kind => tiled.districts().any(
+        district => tiled.land.any((tile, _) => tiled.is_in(tile, district))
+          and tiled.roads.any(
+            road => (kind is :front_setback or road.width == tiled.widest())
               and rows(district, kind, road.width).any(row => allowance.limits.has(row.id))
           )
       )
@@ -934,8 +943,8 @@ pub fn unmet_allowances(world: World) -> List<(Name, Unmet)> {
     }
 
     if not kinds.has(:height) { continue }
-    (_, rise, area) = town.above_roof(allowance, cells) else continue
-    (most, cap) = (allowance.height?.units else 0, town.cap(allowance, cells) else area)
+    (_, rise, area) = tiled.above_roof(allowance, cells) else continue
+    (most, cap) = (allowance.height?.units else 0, tiled.cap(allowance, cells) else area)
     if rise <= most and area <= cap { continue }
     all.push(
       (
@@ -956,23 +965,27 @@ pub data Answer { findings: List<Judged>, spaces: List<(Amount, Amount)>, offers
 
 // Returns none if the check has to be refused.
 pub fn answer(world: World) -> Answer? {
-  town = Town(world)
-  if town.districts().any(district => Kind.all.any(kind => town.has_gap(district, kind))) {
+  tiled = TiledLot(world)
+  if tiled.districts().any(district => Kind.all.any(kind => tiled.has_gap(district, kind))) {
     return none
   }
 
-  var found = try town.measure(world.proposal), before = List<Measurement>()
+  var found = try tiled.measure(world.proposal), before = List<Measurement>()
   if world.site.older is some(older) {
-    before = try town.measure(older.building)
-    before += town.from_lines(
-      town.offers(older.building),
-      town.cells(older.building),
+    before = try tiled.measure(older.building)
+    before += tiled.from_lines(
+      tiled.offers(older.building),
+      tiled.cells(older.building),
       has_all: true,
     )
-    before += town.off_lot(town.offers(older.building), town.cells(older.building), has_all: true)
+    before += tiled.off_lot(
+      tiled.offers(older.building),
+      tiled.cells(older.building),
+      has_all: true,
+    )
     found = Kind.all.flat_map(kind => {
       measured = if older.protected.has(kind) {
-        town.protect(kind, found, town.cells(older.building))
+        tiled.protect(kind, found, tiled.cells(older.building))
       } else {
         found
       }
@@ -981,17 +994,17 @@ pub fn answer(world: World) -> Answer? {
     })
   }
 
-  cells = town.cells(world.proposal)
+  cells = tiled.cells(world.proposal)
   var spaces = List<(Amount, Amount)>()
   for space, own in cells.group_by(cell => cell.space) {
-    so_far = try town.counted(cells.filter(cell => cell.space <= space), cells)
+    so_far = try tiled.counted(cells.filter(cell => cell.space <= space), cells)
     counted = so_far - spaces.sum(earlier => earlier.0)
-    spaces.push((counted, town.quarters(own.size) / 4 - counted))
+    spaces.push((counted, tiled.quarters(own.size) / 4 - counted))
   }
 
   Answer {
     findings: found.map(each => judged_in(world, each, before)),
     spaces,
-    offers: town.offers(world.proposal),
+    offers: tiled.offers(world.proposal),
   }
 }

@@ -1,4 +1,7 @@
-// Compares `check` with a model of the fixtures' town, which walks over square meters one by one.
+// The smaller of two models. It knows just the fixtures' town, with that table's numbers written
+// in, and walks over square meters to find the worst status of each kind of limit. So unlike
+// model.tests, it can't misread a table as the library does, and its failures shrink to a small
+// building.
 import ./building { Floor, Plan, PublicSpace, Space }
 import ./findings { Status }
 import ./fixtures { assess }
@@ -43,8 +46,9 @@ type Change =
   | plaza(Small)
   | garden(Small)
 
-// C is nearer the street than `zone_line`. The overlays are left of `air` and right of `slope`.
-data World {
+// One lot in the town, with its older building and a change to that. C is nearer the street than
+// `zone_line`. The overlays are left of `air` and right of `slope`.
+data Town {
   zone_line: Along,
   air: Across,
   slope: Across,
@@ -53,7 +57,7 @@ data World {
   change: Change,
 }
 
-fn World.proposal(self) -> Sketch {
+fn Town.proposal(self) -> Sketch {
   match @change {
     :same => @older
     :lower(lower) => Sketch { ..@older, lower }
@@ -65,7 +69,7 @@ fn World.proposal(self) -> Sketch {
   }
 }
 
-fn World.protects(self, kind: Kind) -> Bool { kind is not :lot_line and @protected[Int(kind)] }
+fn Town.protects(self, kind: Kind) -> Bool { kind is not :lot_line and @protected[Int(kind)] }
 
 fn Sketch.storeys(self) -> List<Storey> {
   var all = List.filled(@lower_count, @lower)
@@ -107,7 +111,7 @@ fn Sketch.plan(self) -> Plan {
   }
 }
 
-fn World.site(self) -> Site {
+fn Town.site(self) -> Site {
   zones = [sites.region("R"), sites.region("C", box(-9, -9, 99, meters(@zone_line)))]
   overlays = [
     sites.region("air", box(-9, -9, meters(@air), 99)),
@@ -152,7 +156,7 @@ fn open_area(cells: [Cell], from: Int, to: Int) -> Int {
 }
 
 // Adds up a figure for each square meter of the lot.
-fn World.over_land(self, figure: fn(Bool, Bool) -> Int) -> Int {
+fn Town.over_land(self, figure: fn(Bool, Bool) -> Int) -> Int {
   var total = 0
   for x in 0..20 {
     for y in 0..30 { total += figure(y < @zone_line, x >= @slope) }
@@ -161,17 +165,17 @@ fn World.over_land(self, figure: fn(Bool, Bool) -> Int) -> Int {
   total
 }
 
-fn World.base_area(self) -> Int {
+fn Town.base_area(self) -> Int {
   @over_land((is_c, is_slope) => if is_slope { 100 } else if is_c { 500 } else { 200 })
 }
 
-fn World.plaza_bonus(self, sketch: Sketch) -> Int {
+fn Town.plaza_bonus(self, sketch: Sketch) -> Int {
   plaza = open_area(sketch.cells(), 0, sketch.plaza)
   if plaza < 20 { 0 } else { min(200 * plaza, 20 * 20 * (30 - @zone_line)) }
 }
 
 // The limit on floor area and the ceiling for permission, in square millimeters.
-fn World.area_limits(self, sketch: Sketch) -> (Int, Int) {
+fn Town.area_limits(self, sketch: Sketch) -> (Int, Int) {
   in_r = 20 * (30 - @zone_line)
   bonus = @plaza_bonus(sketch)
   off_slope = @slope * (30 - @zone_line)
@@ -180,7 +184,7 @@ fn World.area_limits(self, sketch: Sketch) -> (Int, Int) {
   (base + usable, base + max(usable, 100_000 * off_slope))
 }
 
-fn World.counted(self, cells: [Cell], everything: [Cell]) -> Int {
+fn Town.counted(self, cells: [Cell], everything: [Cell]) -> Int {
   services = cells.count(cell => cell.use is :stairs or (cell.use is :parking and cell.base >= 0))
   var total = max(100 * services - @base_area() / 20, 0)
   total += 100 * cells.count(cell => cell.use is :home | :shop | :factory)
@@ -199,7 +203,7 @@ table Region | percent: Int | with_permission: Int {
   slope      | 100          | 100
 }
 
-fn World.has(self, region: Region, x: Int, y: Int) -> Bool {
+fn Town.has(self, region: Region, x: Int, y: Int) -> Bool {
   x < 20 and y < 30 and match region {
     :r => y >= @zone_line
     :c => y < @zone_line
@@ -218,7 +222,7 @@ fn Cell.cap_key(self) -> (Use, Int) {
 }
 
 // In square millimeters, rounded up. Each cell takes an equal share of what its cap leaves counted.
-fn World.counted_in(self, region: Region, cells: [Cell], everything: [Cell]) -> i128 {
+fn Town.counted_in(self, region: Region, cells: [Cell], everything: [Cell]) -> i128 {
   groups = everything.group_by(cell => cell.cap_key())
   var unit: i128 = 1
   for size in Set.of(groups.values().map(group => group.size)) { unit *= size }
@@ -231,7 +235,7 @@ fn World.counted_in(self, region: Region, cells: [Cell], everything: [Cell]) -> 
   (total + unit - 1) / unit
 }
 
-fn World.status_in(self, region: Region, new: [Cell]) -> Status {
+fn Town.status_in(self, region: Region, new: [Cell]) -> Status {
   land = @over_land((is_c, is_slope) => if [not is_c, is_c, is_slope][Int(region)] { 1 } else { 0 })
   if land == 600 { return :within }
   [limit, older_limit] = [@proposal(), @older].map(
@@ -264,7 +268,7 @@ fn worsen(edit worst: Map<Kind, Status>, kind: Kind, found: Status) {
 }
 
 // Whether the whole lot's floor area adds nothing to the kept floor, and is no worse than it was.
-fn World.keeps_area(self, kept: [Cell]) -> Bool {
+fn Town.keeps_area(self, kept: [Cell]) -> Bool {
   (cells, older) = (@proposal().cells(), @older.cells())
   counted = @counted(cells, cells)
   @protects(:floor_area)
@@ -274,7 +278,7 @@ fn World.keeps_area(self, kept: [Cell]) -> Bool {
 }
 
 // The worst status of each kind of limit, and the counted floor area in square millimeters.
-fn World.model(self) -> (Map<Kind, Status>, Int) {
+fn Town.model(self) -> (Map<Kind, Status>, Int) {
   proposal = @proposal()
   cells = proposal.cells()
   older_cells = @older.cells()
@@ -337,7 +341,7 @@ fn World.model(self) -> (Map<Kind, Status>, Int) {
 
   counted = @counted(cells, cells)
   (limit, ceiling) = @area_limits(proposal)
-  bare = World { ..self, slope: 20 }
+  bare = Town { ..self, slope: 20 }
   keeps_area = @keeps_area(kept_for_area)
     and (bare.keeps_area(kept_for_area)
       or 10_000 * bare.counted(cells, cells) <= bare.area_limits(proposal).0)
@@ -353,14 +357,14 @@ fn World.model(self) -> (Map<Kind, Status>, Int) {
   (worst, 10_000 * counted)
 }
 
-test "check agrees with a model that walks over square meters" (world: World) {
-  assessment = assess(world.site(), world.proposal().plan())
+test "check agrees with a model that walks over square meters" (town: Town) {
+  assessment = assess(town.site(), town.proposal().plan())
   var worst = Map<Kind, Status>()
   for finding in assessment.findings {
     worsen(edit worst, finding.measurement.subject.kind, finding.status)
   }
 
-  (expected, counted) = world.model()
+  (expected, counted) = town.model()
   expect worst == expected
   expect assessment.ledger.sum(line => line.counted) == counted
 }
