@@ -14,12 +14,13 @@ pub data Boundary { number: Int, segment: Segment, role: Role }
 
 pub fn Boundary.fronts(self, street: Str) -> Bool { @role is :front(own) and own.name == street }
 
-// Lots and streets come from different surveys, so they may miss each other by this much.
-pub const survey_tolerance = 100
+// A street's line may miss the boundary that's on it by this much, since they're mapped separately.
+// It has nothing to do with a site's tolerance, which is for floor.
+pub const street_margin = 100
 
-// A side boundary is within the tolerance of a street for a short way, and a line may be drawn a
+// A side boundary is within the margin of a street for a short way, and a line may be drawn a
 // little short. So this much of a boundary doesn't decide whether it's a front.
-const end_tolerance = 500
+const end_margin = 500
 
 // A point as it's seen from a boundary: how far along it, and how far to its left.
 data Offset { along: Amount, across: Amount }
@@ -30,15 +31,15 @@ fn offset_from(edge: Segment, length: Amount, point: Point) -> Offset {
   Offset { along: edge.dot(ray) / length, across: edge.cross(ray) / length }
 }
 
-// From where to where a piece of a street's line is within the tolerance of an edge's endless line.
+// From where to where a piece of a street's line is within the margin of an edge's endless line.
 fn stretch_beside(edge: Segment, length: Amount, piece: Segment) -> (Amount, Amount)? {
   (from, to) = (offset_from(edge, length, piece.from), offset_from(edge, length, piece.to))
-  if min(from.across, to.across) > survey_tolerance { return none }
-  if max(from.across, to.across) < -survey_tolerance { return none }
+  if min(from.across, to.across) > street_margin { return none }
+  if max(from.across, to.across) < -street_margin { return none }
 
   // An end that's too far away slides along the piece until it's near enough.
   ends = [from, to].map(end => {
-    slide = end.across.clamp(-survey_tolerance, survey_tolerance) - end.across
+    slide = end.across.clamp(-street_margin, street_margin) - end.across
     if slide == 0 { return end.along }
     end.along + slide * (to.along - from.along) / (to.across - from.across)
   })
@@ -46,15 +47,13 @@ fn stretch_beside(edge: Segment, length: Amount, piece: Segment) -> (Amount, Amo
   (min(ends[0], ends[1]), max(ends[0], ends[1]))
 }
 
-// How much of an edge has the street's line within the tolerance, to its left or its right.
+// How much of an edge has the street's line within the margin, to its left or its right.
 fn Street.length_beside(self, edge: Segment, length: Amount) -> Amount {
-  near = @line.filter(piece => edge.bounds().gap(piece.bounds()) <= survey_tolerance)
+  near = @line.filter(piece => edge.bounds().gap(piece.bounds()) <= street_margin)
 
   // A small step in the frontage is on the street, though it's square to the line.
-  is_small_step = length <= end_tolerance
-    and near.any(
-      piece => [edge.from, edge.to].all(end => piece.distance_to(end) <= survey_tolerance)
-    )
+  is_small_step = length <= end_margin
+    and near.any(piece => [edge.from, edge.to].all(end => piece.distance_to(end) <= street_margin))
   if is_small_step { return length }
 
   var total: Amount = 0
@@ -73,8 +72,8 @@ fn Street.length_beside(self, edge: Segment, length: Amount) -> Amount {
 fn Street.runs_along(self, edge: Segment, number: Int) -> Bool fails Invalid {
   length = edge.from.distance_to(edge.to)
   along = @length_beside(edge, length)
-  if length - along <= end_tolerance { return 2 * along > length }
-  if along <= end_tolerance { return false }
+  if length - along <= end_margin { return 2 * along > length }
+  if along <= end_margin { return false }
 
   // Either answer would drop a setback from part of this boundary.
   fail Invalid {
@@ -129,7 +128,7 @@ pub fn identify(outline: Outline, streets: [Street]) -> List<Boundary> fails Inv
   }
 
   for street in streets {
-    if intrusion.passes_inside(street.line, outline, survey_tolerance) {
+    if intrusion.passes_inside(street.line, outline, street_margin) {
       fail Invalid {
         message: "the line of \"{street.name}\" passes inside the lot, over 10 cm from every boundary. "
           + "Correct the street's line, or leave the land that's in the street out of the outline",

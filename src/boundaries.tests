@@ -161,7 +161,7 @@ fn is_front(gap: Int, length: Int, edge_length: Int = 10_000) -> Bool {
   Street { name: "south", width: 8000, line }.runs_along(edge, 1)
 }
 
-test "the tolerances hold to the millimeter" {
+test "the margins hold to the millimeter" {
   expect is_front(100, 10_000) and not is_front(101, 10_000)
   expect is_front(0, 9500) and not is_front(0, 500)
   expect is_front(0, each(501, 9499)) fails Invalid { .. }

@@ -1,30 +1,31 @@
-// A lot's fringe: the ground that's outside it, but within its survey tolerance. It's no part of
+// A lot's fringe: the ground that's outside it, but within its site's tolerance. It's no part of
 // the lot and earns nothing, but each piece has the districts of the land beside it.
-import ./geometry { Outline }
+import ./geometry { Outline, Segment, Stretch }
 import ./lot { Land }
-import ./patches { Patch, Stretch }
+import ./patches { Patch, swept }
 import ./units { Amount }
 
 // Some of the lot's outline, and the districts of the land that's just inside it.
-data Rim { districts: List<Text>, stretch: Stretch }
+data Rim { districts: List<Text>, edge: Segment, stretch: Stretch }
 
 // The rims cover the outline once, in its order.
 fn rims_of(outline: Outline, lands: [Land]) -> List<Rim> {
   outline.edges.flat_map(edge => {
     var rims = lands.flat_map(land => land.patches.filter_map(patch => Rim {
       districts: land.districts,
+      edge,
       stretch: try patch.stretch_of(edge),
     }))
 
-    rims.sort_with((a, b) => a.stretch.start.is_below(b.stretch.start))
+    rims.sort_with((a, b) => a.stretch.from.is_below(b.stretch.from))
     rims
   })
 }
 
-fn straight_across(stretch: Stretch, tolerance: Amount) -> Patch {
-  box = stretch.edge.bounds()
+fn Rim.straight_across(self, tolerance: Amount) -> Patch {
+  box = @edge.bounds()
   is_steep = box.back - box.front >= box.right - box.left
-  if is_steep { stretch.swept(tolerance, 0) } else { stretch.swept(0, tolerance) }
+  if is_steep { swept(@edge, @stretch, tolerance, 0) } else { swept(@edge, @stretch, 0, tolerance) }
 }
 
 // `lands` has to be all the ground inside the outline. Each rim first gets the ground that's
@@ -36,13 +37,13 @@ pub fn around(outline: Outline, lands: [Land], tolerance: Amount) -> List<Land> 
   if tolerance == 0 { return [] }
 
   rims = rims_of(outline, lands)
-  reaches = rims.map(rim => (rim.districts, straight_across(rim.stretch, tolerance)))
-    + rims.map(rim => (rim.districts, rim.stretch.swept(tolerance, tolerance)))
+  bands = rims.map(rim => (rim.districts, rim.straight_across(tolerance)))
+    + rims.map(rim => (rim.districts, swept(rim.edge, rim.stretch, tolerance, tolerance)))
   var groups = Map<List<Text>, List<Patch>>()
-  for at, (districts, reach) in reaches {
-    var pieces = reach.outside(outline)
-    for (_, earlier) in reaches[..at] {
-      if earlier.bounds.gap(reach.bounds) >= 0 { continue }
+  for at, (districts, band) in bands {
+    var pieces = band.outside(outline)
+    for (_, earlier) in bands[..at] {
+      if earlier.bounds.gap(band.bounds) >= 0 { continue }
       pieces = pieces.flat_map(piece => piece.without(earlier))
     }
 

@@ -7,6 +7,30 @@ import ./units { Amount }
 pub data Point { x: Position, y: Position }
 pub data Segment { from: Point, to: Point } where from != to
 
+// A part of a segment, from one share of the way along it to another.
+pub data Stretch { from: Fraction, to: Fraction }
+
+pub fn all_the_way() -> Stretch { Stretch { from: Fraction(0), to: Fraction(1) } }
+
+// The part of the stretch in which `start + share * slope` is from `low` to `high`.
+pub fn Stretch.between(
+  self,
+  start: Fraction,
+  slope: Fraction,
+  low: Fraction,
+  high: Fraction,
+) -> Stretch? {
+  if slope.sign() == 0 {
+    return if start.is_below(low) or high.is_below(start) { none } else { self }
+  }
+
+  var first = low.minus(start).over(slope), last = high.minus(start).over(slope)
+  if slope.sign() < 0 { swap(edit first, edit last) }
+  from = if first.is_below(@from) { @from } else { first }
+  to = if @to.is_below(last) { @to } else { last }
+  if to.is_below(from) { none } else { Stretch { from, to } }
+}
+
 // An exact place, which may be between millimeters.
 pub data Spot { x: Fraction, y: Fraction }
 

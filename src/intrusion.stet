@@ -1,31 +1,7 @@
 // Whether a line gets inside an outline by more than a margin.
 import ./fraction { Fraction }
-import ./geometry { Outline, Point, Segment }
+import ./geometry { Outline, Point, Segment, Stretch, all_the_way }
 import ./units { Amount }
-
-// A part of a segment, from one share of the way along it to another.
-data Stretch { from: Fraction, to: Fraction }
-
-fn all_the_way() -> Stretch { Stretch { from: Fraction(0), to: Fraction(1) } }
-
-// The part of the stretch in which `start + share * slope` is from `low` to `high`.
-fn Stretch.between(
-  self,
-  start: Fraction,
-  slope: Fraction,
-  low: Fraction,
-  high: Fraction,
-) -> Stretch? {
-  if slope.sign() == 0 {
-    return if start.is_below(low) or high.is_below(start) { none } else { self }
-  }
-
-  var first = low.minus(start).over(slope), last = high.minus(start).over(slope)
-  if slope.sign() < 0 { swap(edit first, edit last) }
-  from = if first.is_below(@from) { @from } else { first }
-  to = if @to.is_below(last) { @to } else { last }
-  if to.is_below(from) { none } else { Stretch { from, to } }
-}
 
 // A square root and its negative, each moved outward by up to a millionth. That widens the margin
 // by a nanometer at most, and a line that's exactly on the margin is never taken to be past it.

@@ -64,7 +64,7 @@ pub fn Land.under(self, rectangle: Rectangle) -> Land? {
   if pieces.is_empty() { none } else { Land(@districts, pieces) }
 }
 
-fn Land.reaches(self, rectangle: Rectangle, district: Str) -> Bool {
+fn Land.is_under(self, rectangle: Rectangle, district: Str) -> Bool {
   @districts.has(district) and @patches.any(patch => patch.under(rectangle) is not none)
 }
 
@@ -359,7 +359,7 @@ pub fn Lot.tolerated(self, rectangle: Rectangle) -> Fraction {
 }
 
 // Whether a rectangle lies over any of a district's land, or the fringe beside it.
-pub fn Lot.reaches(self, rectangle: Rectangle, district: Str) -> Bool {
-  @lands.any(land => land.reaches(rectangle, district))
-    or @fringe.any(land => land.reaches(rectangle, district))
+pub fn Lot.has_ground_under(self, rectangle: Rectangle, district: Str) -> Bool {
+  @lands.any(land => land.is_under(rectangle, district))
+    or @fringe.any(land => land.is_under(rectangle, district))
 }

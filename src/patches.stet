@@ -1,7 +1,7 @@
 // Convex patches of ground. Any outline can be cut into them, and they are easy to clip and
 // measure.
 import ./fraction { Fraction }
-import ./geometry { Bounds, Outline, Segment, Spot }
+import ./geometry { Bounds, Outline, Segment, Spot, Stretch }
 import ./rectangles { Rectangle }
 import ./units { Amount }
 
@@ -160,9 +160,6 @@ pub fn Patch.outside(self, outline: Outline) -> List<Patch> {
   cut_along([self], outline).filter(piece => not piece.is_inside(outline))
 }
 
-// Part of an edge. `start` and `end` are shares of the way along it.
-pub data Stretch { edge: Segment, start: Fraction, end: Fraction } where start.is_below(end)
-
 // The part of an edge that one of the patch's own sides lies along.
 pub fn Patch.stretch_of(self, edge: Segment) -> Stretch? {
   if @bounds.gap(edge.bounds()) > 0 { return none }
@@ -176,7 +173,7 @@ pub fn Patch.stretch_of(self, edge: Segment) -> Stretch? {
   (first, last) = (try shares.first(), try shares.last())
   start = if first.sign() < 0 { Fraction(0) } else { first }
   end = if last.is_below(Fraction(1)) { last } else { Fraction(1) }
-  if start.is_below(end) { Stretch { edge, start, end } } else { none }
+  if start.is_below(end) { Stretch { from: start, to: end } } else { none }
 }
 
 // From a margin below the lower of two numbers to as far above the higher.
@@ -185,20 +182,23 @@ fn span(a: Fraction, b: Fraction, margin: Amount) -> (Fraction, Fraction) {
   (low.minus(Fraction(margin)), high.plus(Fraction(margin)))
 }
 
-// The ground that the stretch passes over, if it's moved by up to `across` along x and up to
-// `along` along y. That's the box around it, less the two corners that are too far from its line.
-pub fn Stretch.swept(self, across: Amount, along: Amount) -> Patch {
-  (from, to) = (@edge.from.spot(), @edge.to.spot())
-  reach = across * (@edge.to.y - @edge.from.y).abs() + along * (@edge.to.x - @edge.from.x).abs()
-  if reach <= 0 { panic("a stretch is moved off its own line") }
+// The ground that a stretch of an edge passes over, if it's moved by up to `across` along x and up
+// to `along` along y. That's the box around it, less the two corners that are too far from its
+// line.
+pub fn swept(edge: Segment, stretch: Stretch, across: Amount, along: Amount) -> Patch {
+  require stretch.from.is_below(stretch.to)
 
-  (start, end) = (from.toward(to, @start), from.toward(to, @end))
+  (from, to) = (edge.from.spot(), edge.to.spot())
+  shift = across * (edge.to.y - edge.from.y).abs() + along * (edge.to.x - edge.from.x).abs()
+  if shift <= 0 { panic("a stretch is moved off its own line") }
+
+  (start, end) = (from.toward(to, stretch.from), from.toward(to, stretch.to))
   ((left, right), (front, back)) = (span(start.x, end.x, across), span(start.y, end.y, along))
   var piece = Patch(
     [(left, front), (right, front), (right, back), (left, back)].map(((x, y)) => Spot { x, y })
   )
   for (one, other) in [(from, to), (to, from)] {
-    sides = piece.sides(one, other).map(side => side.plus(Fraction(reach)))
+    sides = piece.sides(one, other).map(side => side.plus(Fraction(shift)))
     if piece.halves(sides) is some(halves) { piece = halves.left }
   }
 

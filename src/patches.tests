@@ -1,5 +1,5 @@
 import ./geometry { Point }
-import ./outlines { Reach, Shift, Star, outline_of }
+import ./outlines { Length, Shift, Star, outline_of }
 
 fn area_of(pieces: [Patch]) -> Fraction { fraction.total(pieces.map(piece => piece.area())) }
 
@@ -24,8 +24,8 @@ test "clipping by a rectangle agrees with cutting along it" (
   lot: Star,
   x: Shift,
   y: Shift,
-  width: Reach,
-  depth: Reach,
+  width: Length,
+  depth: Length,
 ) {
   rectangle = Rectangle { left: x, front: y, right: x + width, back: y + depth }
   outline = outline_of([(x, y), (x + width, y), (x + width, y + depth), (x, y + depth)])

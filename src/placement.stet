@@ -2,7 +2,7 @@
 // line. A district's rule reaches just the floor that's over or under that district's land,
 // and apart from that, the floor in the lot's fringe beside it.
 import ./bonuses { Grant, Offer }
-import ./boundaries { Boundary, Street, survey_tolerance }
+import ./boundaries { Boundary, Street, street_margin }
 import ./building { Part }
 import ./excuses { keeps_lengths }
 import ./findings { Citation, Leeway, Measurement, Subject, excess }
@@ -555,7 +555,7 @@ fn is_repeated(lot: Lot, line: Measurement, others: [Measurement]) -> Bool {
     found => found.subject.kind == line.subject.kind
       and found.subject.source == line.subject.source
       and found.limit == line.limit
-      and found.measured <= line.measured + survey_tolerance
+      and found.measured <= line.measured + street_margin
       and found.subject.street is none
       and found.subject.boundary is some(number)
       and lot.boundaries[number - 1].fronts(street)
@@ -643,7 +643,7 @@ fn lines_for(lot: Lot, offers: [Offer], stacks: [Stack]) -> List<Measurement> {
   all
 }
 
-spec fn reaches(stacks: [Stack], lot: Lot, part: Part, duty: Duty) -> Bool {
+spec fn is_owed(stacks: [Stack], lot: Lot, part: Part, duty: Duty) -> Bool {
   has_patches(stacks)
     and lot.districts.has(duty.district())
     and stands_in(stacks, part, duty.district())
@@ -654,7 +654,7 @@ fn by_district(lot: Lot, offers: [Offer], stacks: [Stack]) -> List<Measurement> 
   claim every found in result { found.scope is :whole and is_by_table(found, lot, offers) }
   claim every found in result { keeps_lengths(found, lot) }
   claim every part: Part, duty: Duty {
-    if reaches(stacks, lot, part, duty) {
+    if is_owed(stacks, lot, part, duty) {
       any found in result { duty.is_checked_by(found, lot, offers, part) }
     }
   }
@@ -665,7 +665,7 @@ fn by_district(lot: Lot, offers: [Offer], stacks: [Stack]) -> List<Measurement> 
 
   all = lot.districts.flat_map(district => measure_in(lot, district, offers, stacks))
   prove every part: Part, duty: Duty {
-    if reaches(stacks, lot, part, duty) {
+    if is_owed(stacks, lot, part, duty) {
       any found in all { duty.is_checked_by(found, lot, offers, part) }
     }
   } by {
@@ -848,7 +848,7 @@ pub fn measure_off_lot(lot: Lot, offers: [Offer], parts: [Part]) -> List<Measure
 
   prove every part in parts {
     every duty: Duty {
-      if duty.falls_beside(lot, part) { reaches(stacks, lot, part, duty) }
+      if duty.falls_beside(lot, part) { is_owed(stacks, lot, part, duty) }
     }
   }
 

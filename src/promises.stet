@@ -146,8 +146,8 @@ pub spec fn is_of(
 // it's the whole lot that's judged, and then everything counts, even off the lot.
 pub spec fn is_clear_of(lot: Lot, rectangle: Rectangle, district: Text?) -> Bool {
   district is some(name)
-    and lot.reaches(rectangle, name) returns _
-    and not lot.reaches(rectangle, name)
+    and lot.has_ground_under(rectangle, name) returns _
+    and not lot.has_ground_under(rectangle, name)
 }
 
 // Each piece of new floor that's in the district has an exemption, whose cap has room for all of

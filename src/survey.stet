@@ -136,11 +136,11 @@ fn new_ground(portions: Portions) -> List<Rectangle> {
 }
 
 // With no district, it's the whole lot that's judged, and then everything counts, even off the lot.
-fn reaches(lot: Lot, rectangle: Rectangle, district: Text?) -> Bool {
+fn lies_over(lot: Lot, rectangle: Rectangle, district: Text?) -> Bool {
   claim result or is_clear_of(lot, rectangle, district)
 
   name = district else return true
-  lot.reaches(rectangle, name)
+  lot.has_ground_under(rectangle, name)
 }
 
 // A ratio can't be taken apart, so it counts as kept only if nothing is added where it's measured.
@@ -164,7 +164,7 @@ fn adds_ground(lot: Lot, with_room: [Taking], addition: Rectangle, district: Tex
     }
   }
 
-  reaches(lot, addition, district) and not coverage.is_taken(lot, with_room, addition, district)
+  lies_over(lot, addition, district) and not coverage.is_taken(lot, with_room, addition, district)
 }
 
 // New ground ends protection, unless an allowance takes it whose cap has room for all that it
@@ -314,7 +314,7 @@ fn Survey.with_scopes(
   match kind {
     :floor_area => {
       additions = new_counted_floor(lot, older, @pieces, @base)
-      kept_unless(whole, district => additions.any(addition => reaches(lot, addition, district)))
+      kept_unless(whole, district => additions.any(addition => lies_over(lot, addition, district)))
     }
     :coverage => kept_coverage(whole, lot, older, @pieces, @takings, shapes.portions)
     :height => {
