@@ -15,7 +15,7 @@ fn open_area(lot: Lot, building: Building, bonus: Bonus) -> Area {
   areas = building.public_spaces
     .filter(space => space.bonus == bonus.id)
     .flat_map(space => space.rectangle().split(roofs).outside)
-    .flat_map(piece => lot.under(piece).map(land => land.area))
+    .flat_map(piece => lot.land_under(piece).map(land => land.area))
   fraction.total(areas).floor()
 }
 

@@ -4,53 +4,55 @@ import ./excuses { are_takings, is_only_under, keeps_caps, names_rows_on }
 import ./findings { Measurement }
 import ./fitting
 import ./fraction { Fraction, Scale }
-import ./lot { Land, Lot }
+import ./lot { Lot }
 import ./rectangles { Rectangle, uncovered, without_overlaps }
 import ./rules { Allowance, District }
+import ./tracts { Tract }
 import ./units { Amount }
 
 part proofs/coverage
 
-// `land` is what lies under the rectangle, of one piece of the lot's land or its fringe.
-pub data Plot { rectangle: Rectangle, land: Land }
+// `tract` is what lies under the rectangle, of one tract of the lot's land or its fringe.
+pub data Plot { rectangle: Rectangle, tract: Tract }
 
 // The ground that one allowance takes. `allowance` is its position in the table.
 pub data Taking { allowance: Size, cap: Amount?, plots: List<Plot> }
   where not plots.is_empty() and (cap else 0) >= 0
 
 // With no district, it's the whole lot that's meant.
-pub fn is_in(land: Land, district: Text?) -> Bool {
+pub fn is_in(tract: Tract, district: Text?) -> Bool {
   name = district else return true
-  land.districts.has(name)
+  tract.districts.has(name)
 }
 
-fn area_in(lands: [Land], district: Text?) -> Fraction {
+fn area_in(ground: [Tract], district: Text?) -> Fraction {
   claim every scale: Scale {
-    if scale.parts > 0 and lands.all(land => land.area.fits(scale.parts)) {
+    if scale.parts > 0 and ground.all(tract => tract.area.fits(scale.parts)) {
       result.fits(scale.parts)
-        and result.parts(scale.parts)
-          == lands.filter(land => is_in(land, district)).sum(land => land.area.parts(scale.parts))
+        and result.parts(scale.parts) == ground
+          .filter(tract => is_in(tract, district))
+          .sum(tract => tract.area.parts(scale.parts))
     }
   }
 
-  fraction.total(lands.filter(land => is_in(land, district)).map(land => land.area))
+  fraction.total(ground.filter(tract => is_in(tract, district)).map(tract => tract.area))
 }
 
-// The rectangles in which these takings have the ground of one piece's districts. Land and the
+// The rectangles in which these takings have the ground of one tract's districts. Land and the
 // fringe beside it have the same rows, so they go to the same allowance.
-fn taken_of(land: Land, all: [Taking]) -> List<Rectangle> {
+fn taken_of(tract: Tract, all: [Taking]) -> List<Rectangle> {
   all.flat_map(
     taking => taking.plots
-      .filter(plot => plot.land.districts == land.districts)
+      .filter(plot => plot.tract.districts == tract.districts)
       .map(plot => plot.rectangle)
   )
 }
 
-fn names_every_row(lot: Lot, districts: [District], allowance: Allowance, land: Land) -> Bool {
-  claim if result and districts == lot.districts { names_rows_on(land.districts, allowance, lot) }
+fn names_every_row(lot: Lot, districts: [District], allowance: Allowance, tract: Tract) -> Bool {
+  claim if result and districts == lot.districts { names_rows_on(tract.districts, allowance, lot) }
 
   districts
-    .filter(district => land.districts.has(district.name))
+    .filter(district => tract.districts.has(district.name))
     .all(district => district.rows(:coverage, lot.widest_street).all(row => allowance.names(row)))
 }
 
@@ -80,12 +82,12 @@ fn only_under(at: Size, pieces: [Part]) -> List<Rectangle> {
   uncovered(tiles, others)
 }
 
-fn plots_on(land: Land, all: [Rectangle]) -> List<Plot> {
+fn plots_on(tract: Tract, all: [Rectangle]) -> List<Plot> {
   claim every plot in result {
-    plot.land.districts == land.districts and all.has(plot.rectangle)
+    plot.tract.districts == tract.districts and all.has(plot.rectangle)
   }
 
-  all.filter_map(rectangle => Plot { rectangle, land: try land.under(rectangle) })
+  all.filter_map(rectangle => Plot { rectangle, tract: try tract.under(rectangle) })
 }
 
 // The ground that the allowance at `at` can take, and the `earlier` ones haven't.
@@ -98,15 +100,15 @@ fn plots_for(
   earlier: [Taking],
 ) -> List<Plot> {
   claim every plot in result {
-    (districts != lot.districts or names_rows_on(plot.land.districts, allowance, lot))
+    (districts != lot.districts or names_rows_on(plot.tract.districts, allowance, lot))
       and is_only_under(plot.rectangle, at, pieces)
   }
 
-  lands = lot.lands.filter(land => names_every_row(lot, districts, allowance, land))
-    + lot.fringe.filter(land => names_every_row(lot, districts, allowance, land))
-  if lands.is_empty() { return [] }
-  ground = only_under(at, pieces)
-  lands.flat_map(land => plots_on(land, uncovered(ground, taken_of(land, earlier))))
+  ground = lot.lands.filter(tract => names_every_row(lot, districts, allowance, tract))
+    + lot.fringe.filter(tract => names_every_row(lot, districts, allowance, tract))
+  if ground.is_empty() { return [] }
+  free = only_under(at, pieces)
+  ground.flat_map(tract => plots_on(tract, uncovered(free, taken_of(tract, earlier))))
 }
 
 // Ground goes to the first allowance that can take it, even if its cap is spent. Only the rows of
@@ -134,16 +136,17 @@ pub fn takings(lot: Lot, pieces: [Part]) -> List<Taking> {
 }
 
 pub fn Taking.has_room(self) -> Bool {
-  not (@cap is some(most) and Fraction(most).is_below(area_in(@plots.map(plot => plot.land), none)))
+  not (@cap is some(most)
+    and Fraction(most).is_below(area_in(@plots.map(plot => plot.tract), none)))
 }
 
 // Where the cap runs out, every district has the same proportion of its taken ground left out.
 fn Taking.left_out(self, district: Text?) -> Fraction {
   claim if @cap is some(most) { result.top() <= most * result.bottom() }
 
-  lands = @plots.map(plot => plot.land)
-  (own, all) = (area_in(lands, district), area_in(lands, none))
-  proof part_is_no_larger(lands, district, own, all)
+  ground = @plots.map(plot => plot.tract)
+  (own, all) = (area_in(ground, district), area_in(ground, none))
+  proof part_is_no_larger(ground, district, own, all)
   most = @cap else return own
   if not Fraction(most).is_below(all) { return own }
   scaled = own.times(Fraction(most))
@@ -162,7 +165,7 @@ pub fn excuse(take found: Measurement, covered: Fraction, all: [Taking]) -> Meas
   }
 
   district = copy found.subject.district
-  here = all.filter(taking => taking.plots.any(plot => is_in(plot.land, district)))
+  here = all.filter(taking => taking.plots.any(plot => is_in(plot.tract, district)))
   var counted = copy covered
   for at, taking in here {
     invariant at > 0 or counted == covered
@@ -191,7 +194,7 @@ pub fn excuse(take found: Measurement, covered: Fraction, all: [Taking]) -> Meas
 pub fn is_taken(lot: Lot, all: [Taking], rectangle: Rectangle, district: Text?) -> Bool {
   claim if all.is_empty() { not result }
 
-  taken = all.flat_map(taking => taking.plots.filter_map(plot => plot.land.under(rectangle)))
+  taken = all.flat_map(taking => taking.plots.filter_map(plot => plot.tract.under(rectangle)))
   if taken.is_empty() { return false }
   whole = if district is none {
     Fraction(rectangle.area())
@@ -209,14 +212,14 @@ fn no_longer_taken(
   now: [Taking],
   with_room: [Taking],
   pieces: [Part],
-) -> List<Land> {
+) -> List<Tract> {
   before.flat_map(was => {
     covered = Set.of(shadows(pieces)).keys()
     excusing = now.filter(taking => taking.allowance == was.allowance) + with_room
     was.plots.flat_map(
-      plot => uncovered([plot.rectangle], taken_of(plot.land, excusing))
+      plot => uncovered([plot.rectangle], taken_of(plot.tract, excusing))
         .flat_map(rectangle => rectangle.split(covered).inside)
-        .filter_map(rectangle => plot.land.under(rectangle))
+        .filter_map(rectangle => plot.tract.under(rectangle))
     )
   })
 }
@@ -225,7 +228,7 @@ fn no_longer_taken(
 // lot's overlays or without them. Otherwise, a row that keeps the allowance from the older balcony
 // would let it be walled in. `now` is the proposal's takings, and what they take with room in their
 // caps is left out.
-pub fn lapsed(lot: Lot, older: [Part], pieces: [Part], now: [Taking]) -> List<Land> {
+pub fn lapsed(lot: Lot, older: [Part], pieces: [Part], now: [Taking]) -> List<Tract> {
   with_room = now.filter(taking => taking.has_room())
   as_it_is = no_longer_taken(takings(lot, older), now, with_room, pieces)
   limiting =

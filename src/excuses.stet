@@ -131,7 +131,7 @@ pub spec fn is_taking(taking: Taking, lot: Lot, pieces: [Part]) -> Bool {
   lot.rules.tables.allowances.get(taking.allowance) is some(allowance)
     and is_cap(taking.cap, allowance, taking.allowance, pieces)
     and every plot in taking.plots {
-      names_rows_on(plot.land.districts, allowance, lot)
+      names_rows_on(plot.tract.districts, allowance, lot)
         and is_only_under(plot.rectangle, taking.allowance, pieces)
     }
 }
@@ -164,7 +164,7 @@ pub spec fn keeps_lengths(found: Measurement, lot: Lot) -> Bool {
 }
 
 spec fn is_in(plot: Plot, district: Text?) -> Bool {
-  district is none or plot.land.districts.any(name => district == name)
+  district is none or plot.tract.districts.any(name => district == name)
 }
 
 // Whether coverage leaves out only for allowances that take ground, and no more than their caps.

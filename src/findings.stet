@@ -12,7 +12,8 @@ pub data Subject {
   street: Text? = none,    // or from this street's line.
   district: Text? = none,  // A ratio is for this district's land, or else for the whole lot.
   use: Text? = none,
-  is_off_lot: Bool = false,  // It's of the floor that's outside the lot, but within the tolerance.
+  // It's of the floor that's outside the lot but within the tolerance.
+  is_on_fringe: Bool = false,
 }
 
 // Whether it's the whole lot's floor area or coverage.

@@ -132,7 +132,7 @@ fn brief(finding: Finding) -> Text {
   if found.subject.street is some(street) { words.push(street) }
   if found.subject.district is some(district) { words.push("in {district}") }
   if found.subject.use is some(use) { words.push(use) }
-  if found.subject.is_off_lot { words.push("off the lot") }
+  if found.subject.is_on_fringe { words.push("off the lot") }
   words.push("by {found.subject.kind.unit.number(found.excess())}")
   words.extend(found.levels.map(level => level_name(level)))
   words.join(" ")

@@ -1,15 +1,16 @@
 // A lot's fringe: the ground that's outside it, but within its site's tolerance. It's no part of
 // the lot and earns nothing, but each piece has the districts of the land beside it.
 import ./geometry { Outline, Segment, Stretch }
-import ./lot { Land }
+import ./lot
 import ./patches { Patch, swept }
+import ./tracts { Tract }
 import ./units { Amount }
 
 // Some of the lot's outline, and the districts of the land that's just inside it.
 data Rim { districts: List<Text>, edge: Segment, stretch: Stretch }
 
 // The rims cover the outline once, in its order.
-fn rims_of(outline: Outline, lands: [Land]) -> List<Rim> {
+fn rims_of(outline: Outline, lands: [Tract]) -> List<Rim> {
   outline.edges.flat_map(edge => {
     var rims = lands.flat_map(land => land.patches.filter_map(patch => Rim {
       districts: land.districts,
@@ -31,7 +32,7 @@ fn Rim.straight_across(self, tolerance: Amount) -> Patch {
 // `lands` has to be all the ground inside the outline. Each rim first gets the ground that's
 // straight across from it, so that a house which ends at a zone's line takes nothing from the next
 // zone.
-pub fn around(outline: Outline, lands: [Land], tolerance: Amount) -> List<Land> {
+pub fn around(outline: Outline, lands: [Tract], tolerance: Amount) -> List<Tract> {
   claim tolerance != 0 or result.is_empty()
 
   if tolerance == 0 { return [] }
@@ -50,5 +51,5 @@ pub fn around(outline: Outline, lands: [Land], tolerance: Amount) -> List<Land> 
     if not pieces.is_empty() { groups.get_or_insert(districts, []).append(pieces) }
   }
 
-  groups.map((districts, pieces) => Land(districts, pieces))
+  groups.map((districts, pieces) => Tract(districts, pieces))
 }

@@ -3,15 +3,16 @@ import ./geometry { Point, Segment }
 import ./patches
 import ./rectangles { Position, Rectangle }
 import ./outlines { Star, outline_of }
+import ./tracts { Tract }
 
 // The land that's inside the zone is in A, and the rest is in B.
-fn lands_of(outline: Outline, zone: Outline) -> List<Land> {
+fn lands_of(outline: Outline, zone: Outline) -> List<Tract> {
   patches.cut_up(outline, [zone])
     .group_by(patch => patch.is_inside(zone))
-    .map((is_inside, pieces) => Land([if is_inside { "A" } else { "B" }], pieces))
+    .map((is_inside, pieces) => Tract([if is_inside { "A" } else { "B" }], pieces))
 }
 
-fn area_under(lands: [Land], rectangle: Rectangle) -> Fraction {
+fn area_under(lands: [Tract], rectangle: Rectangle) -> Fraction {
   fraction.total(lands.filter_map(land => land.under(rectangle)?.area))
 }
 

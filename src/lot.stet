@@ -12,6 +12,7 @@ import ./ordinance
 import ./patches { Patch }
 import ./rectangles { Position, Rectangle }
 import ./rules { District, Kind, Limit, Rules }
+import ./tracts { Tract, area_of, has_tract_in }
 import ./units { Amount, Coordinate, Length, Meters, Unit }
 
 pub type Corner = (Coordinate, Coordinate)
@@ -41,54 +42,24 @@ pub Site is Json
 
 const most_tolerance: Meters = 0.1
 
-// All the land that is in just these zones and overlays.
-pub data Land { districts: List<Text>, area: Fraction, patches: List<Patch> } where area.sign() > 0
-
-pub fn Land.new(take districts: List<Text>, take pieces: List<Patch>) -> Land {
-  Land { districts, area: fraction.total(pieces.map(piece => piece.area())), patches: pieces }
-}
-
-pub fn area_of(lands: [Land]) -> Fraction {
-  claim result.top() >= 0 and (lands.is_empty() or result.top() > 0)
-
-  fraction.total(lands.map(land => land.area))
-}
-
-// What lies under a rectangle, if any of it does.
-pub fn Land.under(self, rectangle: Rectangle) -> Land? {
-  claim if result is some(piece) {
-    not piece.patches.is_empty() and piece.districts == @districts
-  }
-
-  pieces = @patches.filter_map(patch => patch.under(rectangle))
-  if pieces.is_empty() { none } else { Land(@districts, pieces) }
-}
-
-fn Land.is_under(self, rectangle: Rectangle, district: Str) -> Bool {
-  @districts.has(district) and @patches.any(patch => patch.under(rectangle) is not none)
-}
-
 pub type Lot {
   pub readonly rules: Rules,  // The table that it was read with.
   site: Site,
   pub readonly boundaries: List<Boundary>,
   pub readonly streets: List<Street>,  // One may have no front, if a wider one has its boundary.
-  pub readonly lands: List<Land>,
+  pub readonly lands: List<Tract>,
   pub readonly tolerance: Amount,
-  pub readonly fringe: List<Land>,  // The ground that's outside the lot, but within the tolerance.
+  // The ground that's outside the lot, but within the tolerance.
+  pub readonly fringe: List<Tract>,
   pub readonly districts: List<District>,  // Only those that have some of the land.
   pub readonly missed: List<Name>,  // The districts that have an outline, and none of the land.
   pub readonly widest_street: Amount,
   pub readonly older: Older?,
 }
   claim @districts == (@rules.tables.zones + @rules.tables.overlays).filter(
-    district => has_land_in(@lands, district)
+    district => has_tract_in(@lands, district)
   )
   claim 0 <= @tolerance <= 100 and (@tolerance > 0 or @fringe.is_empty())
-
-pub spec fn has_land_in(lands: [Land], district: District) -> Bool {
-  lands.any(land => land.districts.has(district.name))
-}
 
 fn Grid.place(self, point: Point) -> Point fails Invalid {
   offset = (F64(point.x - @origin.0.units), F64(point.y - @origin.1.units))
@@ -154,7 +125,7 @@ fn undrawn(shapes: [Shape]) -> List<Text> {
   shapes.filter(shape => shape.outline is none).map(shape => shape.name)
 }
 
-fn divide(outline: Outline, zones: [Shape], overlays: [Shape]) -> List<Land> fails Invalid {
+fn divide(outline: Outline, zones: [Shape], overlays: [Shape]) -> List<Tract> fails Invalid {
   if undrawn(zones).size > 1 {
     fail Invalid { message: "only one zone may leave out its outline" }
   }
@@ -176,10 +147,10 @@ fn divide(outline: Outline, zones: [Shape], overlays: [Shape]) -> List<Land> fai
     }
   }
 
-  groups.map((districts, pieces) => Land(districts, pieces)).sorted_by(land => land.districts)
+  groups.map((districts, pieces) => Tract(districts, pieces)).sorted_by(land => land.districts)
 }
 
-data Ground { lands: List<Land>, fringe: List<Land> }
+data Ground { lands: List<Tract>, fringe: List<Tract> }
 
 // A grid rounds every corner, which would pull apart two outlines that share a line but not its
 // ends, and leave a sliver in the wrong zone or in none. So each first gets a corner wherever
@@ -309,7 +280,7 @@ pub spec fn Lot.grain(self) -> Int {
   fraction.product(@lands.map(land => land.area.bottom()))
 }
 
-pub spec fn Lot.grains(self, land: Land) -> Int { land.area.parts(@grain()) }
+pub spec fn Lot.grains(self, land: Tract) -> Int { land.area.parts(@grain()) }
 
 pub spec fn Lot.grains_in(self, district: Str) -> Int {
   @lands.filter(land => land.districts.has(district)).sum(land => @grains(land))
@@ -330,7 +301,7 @@ pub fn Lot.area_in(self, district: Str) -> Fraction {
 }
 
 // The lot's land that lies under a rectangle.
-pub fn Lot.under(self, rectangle: Rectangle) -> List<Land> {
+pub fn Lot.land_under(self, rectangle: Rectangle) -> List<Tract> {
   claim every piece in result {
     not piece.patches.is_empty() and any land in @lands { land.districts == piece.districts }
   }
@@ -339,20 +310,19 @@ pub fn Lot.under(self, rectangle: Rectangle) -> List<Land> {
 }
 
 // The lot's fringe that lies under a rectangle.
-pub fn Lot.fringe_under(self, rectangle: Rectangle) -> List<Land> {
+pub fn Lot.fringe_under(self, rectangle: Rectangle) -> List<Tract> {
   claim every piece in result { not piece.patches.is_empty() }
 
-  @fringe.filter_map(land => land.under(rectangle))
+  @fringe.filter_map(tract => tract.under(rectangle))
 }
 
 // The ground under a rectangle that counts for its districts' floor area and coverage, which is the
 // fringe as well as the land.
-pub fn Lot.ground_under(self, rectangle: Rectangle) -> List<Land> {
-  @under(rectangle) + @fringe_under(rectangle)
+pub fn Lot.ground_under(self, rectangle: Rectangle) -> List<Tract> {
+  @land_under(rectangle) + @fringe_under(rectangle)
 }
 
-// How much of a rectangle is outside the lot, but within the tolerance.
-pub fn Lot.tolerated(self, rectangle: Rectangle) -> Fraction {
+pub fn Lot.fringe_area_under(self, rectangle: Rectangle) -> Fraction {
   claim result.top() >= 0
 
   area_of(@fringe_under(rectangle))
@@ -361,5 +331,5 @@ pub fn Lot.tolerated(self, rectangle: Rectangle) -> Fraction {
 // Whether a rectangle lies over any of a district's land, or the fringe beside it.
 pub fn Lot.has_ground_under(self, rectangle: Rectangle, district: Str) -> Bool {
   @lands.any(land => land.is_under(rectangle, district))
-    or @fringe.any(land => land.is_under(rectangle, district))
+    or @fringe.any(tract => tract.is_under(rectangle, district))
 }

@@ -170,7 +170,7 @@ fn TiledLot.find_fringe(self) -> Map<Tile, List<(Tile, List<Name>)>> {
 }
 
 // The floor that's within the tolerance, on fine tiles.
-fn TiledLot.tolerated(self, cells: [Cell]) -> List<Cell> {
+fn TiledLot.fringe_cells(self, cells: [Cell]) -> List<Cell> {
   cells.flat_map(cell => (@fringe.get(cell.tile) else []).map(((tile, _)) => Cell { ..cell, tile }))
 }
 
@@ -669,19 +669,19 @@ fn TiledLot.by_district(self, offers: [Offer], cells: [Cell]) -> List<Measuremen
 }
 
 // Measures the floor that's within the tolerance, as if the fringe were the land.
-fn TiledLot.off_lot(self, offers: [Offer], cells: [Cell], has_all: Bool) -> List<Measurement> {
-  tolerated = @tolerated(cells)
-  if tolerated.is_empty() { return [] }
+fn TiledLot.on_fringe(self, offers: [Offer], cells: [Cell], has_all: Bool) -> List<Measurement> {
+  fine_cells = @fringe_cells(cells)
+  if fine_cells.is_empty() { return [] }
   site = Site { ..@world.site, tolerance: 0 }
   fine = TiledLot {
     ..TiledLot(World { ..@world, site, step: @world.site.tolerance.units }),
     land: Map.of_pairs(@fringe.values().flatten()),
   }
 
-  lines = if has_all { fine.from_lines(offers, tolerated, has_all) } else { [] }
-  (fine.by_district(offers, tolerated) + lines).map(found => Measurement {
+  lines = if has_all { fine.from_lines(offers, fine_cells, has_all) } else { [] }
+  (fine.by_district(offers, fine_cells) + lines).map(found => Measurement {
     ..found,
-    subject: Subject { ..found.subject, is_off_lot: true },
+    subject: Subject { ..found.subject, is_on_fringe: true },
   })
 }
 
@@ -690,12 +690,13 @@ fn TiledLot.placed(self, offers: [Offer], cells: [Cell]) -> List<Measurement> {
   outside = cells.filter(cell => not @land.has(cell.tile))
   lot_line = Measurement {
     ..@trespass(Subject { kind: :lot_line }, [], :nothing, outside),
-    measured: (@quarters(outside.size) - @fine_quarters(@tolerated(cells)) + 3) / 4,
+    measured: (@quarters(outside.size) - @fine_quarters(@fringe_cells(cells)) + 3) / 4,
   }
 
   on_lot = @by_district(offers, cells)
-  worse = @off_lot(offers, cells, has_all: false).filter(found => {
-    same = on_lot.first_where(each => Subject { ..each.subject, is_off_lot: true } == found.subject)
+  worse = @on_fringe(offers, cells, has_all: false).filter(found => {
+    same =
+      on_lot.first_where(each => Subject { ..each.subject, is_on_fringe: true } == found.subject)
     to_front = @roads
       .filter(road => found.subject.street == road.name)
       .flat_map(
@@ -912,9 +913,9 @@ pub fn bonus_effect(world: World, kind: Kind) -> (Amount, Amount)? {
 }
 
 // The area of the proposal's floor that's outside the lot, but within the tolerance.
-pub fn tolerated_area(world: World) -> Amount {
+pub fn fringe_area(world: World) -> Amount {
   tiled = TiledLot(world)
-  (tiled.fine_quarters(tiled.tolerated(tiled.cells(world.proposal))) + 3) / 4
+  (tiled.fine_quarters(tiled.fringe_cells(tiled.cells(world.proposal))) + 3) / 4
 }
 
 // Why an allowance did nothing, with the building's number and then its own.
@@ -978,7 +979,7 @@ pub fn answer(world: World) -> Answer? {
       tiled.cells(older.building),
       has_all: true,
     )
-    before += tiled.off_lot(
+    before += tiled.on_fringe(
       tiled.offers(older.building),
       tiled.cells(older.building),
       has_all: true,

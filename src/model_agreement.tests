@@ -120,7 +120,7 @@ test "the model agrees on worlds where floor that's within the tolerance breaks 
   for seed in 0..200 {
     world = World.astray(seed, 0.1)
     if world.step != 2000 { continue }
-    for finding in compare_in(world, seed).filter(each => each.measurement.subject.is_off_lot) {
+    for finding in compare_in(world, seed).filter(each => each.measurement.subject.is_on_fringe) {
       kinds.add(finding.measurement.subject.kind)
       statuses.add(finding.status)
     }

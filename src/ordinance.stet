@@ -4,9 +4,10 @@ import ./bonuses { Offer, relief }
 import ./boundaries { Boundary, Street }
 import ./excuses
 import ./findings { Leeway, Measurement, breaks }
-import ./lot { Lot, area_of, has_land_in }
+import ./lot { Lot }
 import ./building { Part }
 import ./rules { District, Kind, Limit, UseRule }
+import ./tracts { area_of, has_tract_in }
 
 // A front follows its own street. Other boundaries follow the widest, and so does a height, which
 // has no boundary.
@@ -165,8 +166,8 @@ pub spec fn Duty.is_for(self, lot: Lot, part: Part) -> Bool {
 
 pub spec fn Duty.falls_on(self, lot: Lot, part: Part) -> Bool {
   (lot.rules.tables.zones + lot.rules.tables.overlays).has(@district())
-    and lot.under(part.rectangle) returns _
-    and has_land_in(lot.under(part.rectangle), @district())
+    and lot.land_under(part.rectangle) returns _
+    and has_tract_in(lot.land_under(part.rectangle), @district())
     and @is_for(lot, part)
 }
 
@@ -174,18 +175,18 @@ pub spec fn Duty.falls_on(self, lot: Lot, part: Part) -> Bool {
 pub spec fn Duty.falls_beside(self, lot: Lot, part: Part) -> Bool {
   lot.districts.has(@district())
     and lot.fringe_under(part.rectangle) returns _
-    and has_land_in(lot.fringe_under(part.rectangle), @district())
+    and has_tract_in(lot.fringe_under(part.rectangle), @district())
     and @is_for(lot, part)
 }
 
 // Whether a part is larger than the land and the fringe that are under it.
 pub spec fn passes_tolerance(lot: Lot, part: Part) -> Bool {
-  if not (area_of(lot.under(part.rectangle)) returns _
-      and lot.tolerated(part.rectangle) returns _) {
+  if not (area_of(lot.land_under(part.rectangle)) returns _
+      and lot.fringe_area_under(part.rectangle) returns _) {
     return false
   }
 
-  (land, within) = (area_of(lot.under(part.rectangle)), lot.tolerated(part.rectangle))
+  (land, within) = (area_of(lot.land_under(part.rectangle)), lot.fringe_area_under(part.rectangle))
   within.top() * land.bottom()
     < (part.rectangle.area() * land.bottom() - land.top()) * within.bottom()
 }

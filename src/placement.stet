@@ -10,21 +10,22 @@ import ./fitting { Depth, best_depth, best_roof }
 import ./fraction { Fraction }
 import ./geometry { Bounds, Segment }
 import ./input { Name }
-import ./lot { Land, Lot, area_of, has_land_in }
+import ./lot { Lot }
 import ./ordinance {
   Duty, governs, has_lines, is_by_district, is_by_row, is_by_table, is_by_use_rule, is_from_line,
   is_clearly_over, kind_for, passes_tolerance, reaches_top, street_for,
 }
 import ./patches { Patch }
 import ./rules { District, Kind, Limit, UseRule }
+import ./tracts { Tract, area_of, has_tract_in }
 import ./units { Amount }
 
 // Parts that have the same rectangle, and the land under it. A tower has many parts and few stacks.
-data Stack { parts: List<Part>, ground: List<Land> }
+data Stack { parts: List<Part>, ground: List<Tract> }
 
 spec fn has_patches(stacks: [Stack]) -> Bool {
   every stack in stacks {
-    every land in stack.ground { not land.patches.is_empty() }
+    every tract in stack.ground { not tract.patches.is_empty() }
   }
 }
 
@@ -35,7 +36,7 @@ spec fn is_among(stacks: [Stack], part: Part) -> Bool {
 
 spec fn stands_in(stacks: [Stack], part: Part, district: District) -> Bool {
   any stack in stacks {
-    stack.parts.has(part) and has_land_in(stack.ground, district)
+    stack.parts.has(part) and has_tract_in(stack.ground, district)
   }
 }
 
@@ -44,14 +45,14 @@ fn stack_up(lot: Lot, parts: [Part]) -> List<Stack> {
   claim every part in parts {
     any stack in result {
       stack.parts.has(part)
-        and lot.under(part.rectangle) returns _
-        and stack.ground == lot.under(part.rectangle)
+        and lot.land_under(part.rectangle) returns _
+        and stack.ground == lot.land_under(part.rectangle)
     }
   }
 
   parts
     .group_by(part => part.rectangle)
-    .map((rectangle, alike) => Stack { parts: alike, ground: lot.under(rectangle) })
+    .map((rectangle, alike) => Stack { parts: alike, ground: lot.land_under(rectangle) })
 }
 
 // Keeps the land that's in a district, and the stacks that have some.
@@ -62,7 +63,7 @@ fn standing_in(stacks: [Stack], district: District) -> List<Stack> {
   }
 
   stacks.filter_map(stack => {
-    ground = stack.ground.filter(land => land.districts.has(district.name))
+    ground = stack.ground.filter(tract => tract.districts.has(district.name))
     if ground.is_empty() { none } else { Stack { parts: stack.parts, ground } }
   })
 }
@@ -197,8 +198,8 @@ fn candidates_for(stacks: [Stack], segment: Segment) -> List<Candidate> {
       every done in stacks[..at] { done.ground.is_empty() }
     }
 
-    for land in stack.ground {
-      for patch in land.patches {
+    for tract in stack.ground {
+      for patch in tract.patches {
         candidates.push(Candidate { at_least: patch.bounds.least_distance(box), stack: at, patch })
       }
     }
@@ -212,8 +213,8 @@ fn candidates_for(stacks: [Stack], segment: Segment) -> List<Candidate> {
 fn extent(stacks: [Stack]) -> Bounds? {
   var all: Bounds? = none
   for stack in stacks {
-    for land in stack.ground {
-      for patch in land.patches {
+    for tract in stack.ground {
+      for patch in tract.patches {
         all = geometry.enclose([all else patch.bounds, patch.bounds])
       }
     }
@@ -388,16 +389,18 @@ fn restricted_uses(stacks: [Stack], district: Text, rule: UseRule) -> List<Measu
 }
 
 fn Stack.beyond_tolerance(self, lot: Lot, part: Part) -> Fraction {
-  claim if passes_tolerance(lot, part) and @ground == lot.under(part.rectangle) { result.top() > 0 }
+  claim if passes_tolerance(lot, part) and @ground == lot.land_under(part.rectangle) {
+    result.top() > 0
+  }
 
   land = @area()
   outside = Fraction(part.rectangle.area()).minus(land)
   if outside.sign() == 0 { return outside }
-  within = lot.tolerated(part.rectangle)
+  within = lot.fringe_area_under(part.rectangle)
   beyond = outside.minus(within)
   proof fraction.some_is_left(part.rectangle.area(), land, within, outside, beyond)
-  prove if passes_tolerance(lot, part) and @ground == lot.under(part.rectangle) {
-    land == area_of(lot.under(part.rectangle))
+  prove if passes_tolerance(lot, part) and @ground == lot.land_under(part.rectangle) {
+    land == area_of(lot.land_under(part.rectangle))
   }
 
   beyond
@@ -406,8 +409,8 @@ fn Stack.beyond_tolerance(self, lot: Lot, part: Part) -> Fraction {
 spec fn keep_to_tolerance(parts: [Part], stack: Stack, lot: Lot) -> Bool {
   every part in parts {
     not (passes_tolerance(lot, part)
-      and lot.under(part.rectangle) returns _
-      and stack.ground == lot.under(part.rectangle))
+      and lot.land_under(part.rectangle) returns _
+      and stack.ground == lot.land_under(part.rectangle))
   }
 }
 
@@ -689,7 +692,7 @@ fn stack_on_fringe(lot: Lot, parts: [Part]) -> List<Stack> {
   claim has_patches(result)
   claim every part in parts {
     every district: District {
-      if has_land_in(lot.fringe_under(part.rectangle), district) {
+      if has_tract_in(lot.fringe_under(part.rectangle), district) {
         stands_in(result, part, district)
       }
     }
@@ -705,8 +708,8 @@ pub spec fn has_excess(all: [Measurement], kind: Kind) -> Bool {
   any found in all { found.subject.kind == kind and found.is_over() }
 }
 
-fn off_lot(found: Measurement) -> Measurement {
-  Measurement { ..found, subject: Subject { ..found.subject, is_off_lot: true } }
+fn on_fringe(found: Measurement) -> Measurement {
+  Measurement { ..found, subject: Subject { ..found.subject, is_on_fringe: true } }
 }
 
 fn is_worse(found: Measurement, others: [Measurement]) -> Bool {
@@ -720,7 +723,7 @@ fn is_worse(found: Measurement, others: [Measurement]) -> Bool {
 // use or in a setback. It's mostly the edge of a house, so it needs no finding unless it's further
 // over a limit than the floor on the lot is. The same house's fronts stand in for a street's line,
 // whether its floor is nearest to them on the lot or off it.
-fn worse_off_lot(
+fn worse_on_fringe(
   lot: Lot,
   offers: [Offer],
   parts: [Part],
@@ -728,7 +731,7 @@ fn worse_off_lot(
 ) -> List<Measurement> {
   claim every found in result { found.scope is :whole and is_by_table(found, lot, offers) }
   claim every found in result { keeps_lengths(found, lot) }
-  claim every off in measure_off_lot(lot, offers, parts) {
+  claim every off in measure_on_fringe(lot, offers, parts) {
     if is_clearly_over(off) {
       has_excess(on_lot, off.subject.kind) or has_excess(result, off.subject.kind)
     }
@@ -737,9 +740,9 @@ fn worse_off_lot(
   all = by_district(lot, offers, stack_on_fringe(lot, parts))
   worse = all
     .filter(found => is_worse(found, on_lot) and not is_repeated(lot, found, on_lot))
-    .map(found => off_lot(found))
+    .map(found => on_fringe(found))
   prove every found in all {
-    is_by_table(off_lot(found), lot, offers) and keeps_lengths(off_lot(found), lot)
+    is_by_table(on_fringe(found), lot, offers) and keeps_lengths(on_fringe(found), lot)
   }
 
   prove every found in all {
@@ -775,13 +778,13 @@ pub fn measure(lot: Lot, offers: [Offer], parts: [Part]) -> List<Measurement> {
     if passes_tolerance(lot, part) { has_excess(result, :lot_line) }
   }
 
-  claim every off in measure_off_lot(lot, offers, parts) {
+  claim every off in measure_on_fringe(lot, offers, parts) {
     if is_clearly_over(off) { has_excess(result, off.subject.kind) }
   }
 
   stacks = stack_up(lot, parts)
   on_lot = by_district(lot, offers, stacks)
-  worse = worse_off_lot(lot, offers, parts, on_lot)
+  worse = worse_on_fringe(lot, offers, parts, on_lot)
   [beyond_lot_line(lot, stacks)] + on_lot + worse
 }
 
@@ -798,7 +801,7 @@ pub fn measure_to_lines(lot: Lot, offers: [Offer], parts: [Part]) -> List<Measur
   // No street or row is skipped, in any district that has floor above the ground.
   claim every part in parts {
     every district in lot.districts {
-      if part.level > 0 and has_land_in(lot.under(part.rectangle), district) {
+      if part.level > 0 and has_tract_in(lot.land_under(part.rectangle), district) {
         has_lines(result, lot, offers, district)
       }
     }
@@ -809,7 +812,7 @@ pub fn measure_to_lines(lot: Lot, offers: [Offer], parts: [Part]) -> List<Measur
 
 // The measurements of the floor that's within the tolerance, including those that `measure` leaves
 // out.
-pub fn measure_off_lot(lot: Lot, offers: [Offer], parts: [Part]) -> List<Measurement> {
+pub fn measure_on_fringe(lot: Lot, offers: [Offer], parts: [Part]) -> List<Measurement> {
   claim every off in result {
     if is_clearly_over(off) {
       any found in by_district(lot, offers, stack_on_fringe(lot, parts)) {
@@ -829,7 +832,7 @@ pub fn measure_off_lot(lot: Lot, offers: [Offer], parts: [Part]) -> List<Measure
 
   claim every part in parts {
     every district in lot.districts {
-      if part.level > 0 and has_land_in(lot.fringe_under(part.rectangle), district) {
+      if part.level > 0 and has_tract_in(lot.fringe_under(part.rectangle), district) {
         has_lines(result, lot, offers, district)
       }
     }
@@ -837,11 +840,11 @@ pub fn measure_off_lot(lot: Lot, offers: [Offer], parts: [Part]) -> List<Measure
 
   stacks = stack_on_fringe(lot, parts)
   (found, lines) = (by_district(lot, offers, stacks), lines_for(lot, offers, stacks))
-  all = found.map(each => off_lot(each)) + lines.map(line => off_lot(line))
+  all = found.map(each => on_fringe(each)) + lines.map(line => on_fringe(line))
   prove every part: Part, duty: Duty {
     every each in found {
       if duty.is_checked_by(each, lot, offers, part) {
-        all.has(off_lot(each)) and duty.is_checked_by(off_lot(each), lot, offers, part)
+        all.has(on_fringe(each)) and duty.is_checked_by(on_fringe(each), lot, offers, part)
       }
     }
   }

@@ -2,8 +2,9 @@
 // built, and it mustn't share code with ratios.stet or quotas.stet, which it judges.
 import ./bonuses { Offer, relief }
 import ./findings { Leeway, Measurement }
-import ./lot { Land, Lot }
+import ./lot { Lot }
 import ./rules { District, Kind, Limit }
+import ./tracts { Tract }
 
 // A row's ratio in thousandths of a percent, without or with a special permission.
 pub spec fn stated(row: Limit, is_permitted: Bool) -> Int {
@@ -27,7 +28,7 @@ spec fn least(numbers: [Int]) -> Int {
 }
 
 // The lowest ratio of all the rows that cover a piece of land.
-pub spec fn lowest(lot: Lot, land: Land, kind: Kind, is_permitted: Bool) -> Int {
+pub spec fn lowest(lot: Lot, land: Tract, kind: Kind, is_permitted: Bool) -> Int {
   claim every district in lot.districts {
     every row in rows_for(lot, district, kind) {
       if land.districts.has(district.name) { result <= stated(row, is_permitted) }
@@ -81,7 +82,7 @@ pub spec fn earned(lot: Lot, offers: [Offer], kind: Kind) -> Int {
 
 // The highest ratio that bonuses could give a piece of land for coverage, which is all of it. Land
 // whose districts have earned no bonus keeps the table's ratio, and so does land that's past 100%.
-pub spec fn fullest(lot: Lot, offers: [Offer], land: Land, is_permitted: Bool) -> Int {
+pub spec fn fullest(lot: Lot, offers: [Offer], land: Tract, is_permitted: Bool) -> Int {
   has_bonus = any district in lot.districts {
     land.districts.has(district.name) and earned_in(lot, offers, :coverage, district) > 0
   }

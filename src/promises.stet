@@ -303,21 +303,21 @@ pub spec fn keeps_off_streets(lot: Lot, offers: [Offer], parts: [Part]) -> Bool 
 }
 
 // Whether none of these pieces breaks a limit of one kind where it's within the tolerance.
-spec fn are_within_off_lot(lot: Lot, offers: [Offer], kind: Kind, pieces: [Part]) -> Bool {
-  if not (placement.measure_off_lot(lot, offers, pieces) returns _) { return true }
-  every off in placement.measure_off_lot(lot, offers, pieces) {
+spec fn are_within_on_fringe(lot: Lot, offers: [Offer], kind: Kind, pieces: [Part]) -> Bool {
+  if not (placement.measure_on_fringe(lot, offers, pieces) returns _) { return true }
+  every off in placement.measure_on_fringe(lot, offers, pieces) {
     off.subject.kind != kind or not ordinance.is_clearly_over(off)
   }
 }
 
 // The same, for all the floor that has no older right against that kind.
-pub spec fn keeps_rules_off_lot(lot: Lot, offers: [Offer], kind: Kind, parts: [Part]) -> Bool {
+pub spec fn keeps_rules_on_fringe(lot: Lot, offers: [Offer], kind: Kind, parts: [Part]) -> Bool {
   if lot.older is some(older) and older.protected.has(kind) {
     any portions: Portions {
       divides(portions, lot, older, kind, parts)
-        and are_within_off_lot(lot, offers, kind, portions.new)
+        and are_within_on_fringe(lot, offers, kind, portions.new)
     }
   } else {
-    are_within_off_lot(lot, offers, kind, parts)
+    are_within_on_fringe(lot, offers, kind, parts)
   }
 }

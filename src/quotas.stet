@@ -8,15 +8,16 @@ import ./excuses { keeps_allowances }
 import ./findings { Citation, Measurement, Subject }
 import ./fraction { Fraction }
 import ./ledger { Line }
-import ./lot { Land, Lot }
+import ./lot { Lot }
 import ./pooling { has_quotas, is_a_quota, is_about, is_quota, needs_quota }
 import ./ratios
 import ./rectangles
 import ./rules { District, Kind, Limit }
+import ./tracts { Tract }
 import ./units { Amount }
 
 // The land and the fringe under a rectangle, and how many times its area counts.
-data Load { ground: List<Land>, weight: Fraction }
+data Load { ground: List<Tract>, weight: Fraction }
 
 fn counted_floor(lot: Lot, lines: [Line]) -> List<Load> {
   ledger.shares(lot.rules.tables.exemptions, lines)
@@ -34,8 +35,8 @@ fn covered_ground(lot: Lot, lines: [Line]) -> List<Load> {
 fn total_in(loads: [Load], district: District) -> Fraction {
   areas = loads.flat_map(
     load => load.ground
-      .filter(land => land.districts.has(district.name))
-      .map(land => land.area.times(load.weight))
+      .filter(tract => tract.districts.has(district.name))
+      .map(tract => tract.area.times(load.weight))
   )
   fraction.total(areas)
 }

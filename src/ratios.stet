@@ -4,9 +4,10 @@ import ./bonuses { Grant, Offer, relief }
 import ./findings { Citation, Leeway, Measurement, Subject }
 import ./fraction { Fraction, Scale }
 import ./input { Invalid }
-import ./lot { Land, Lot, has_whole_grains }
+import ./lot { Lot, has_whole_grains }
 import ./pooling { base_of, earned, earned_in, fullest, is_allowed, lowest, rows_for, stated }
 import ./rules { District, Kind, Limit }
+import ./tracts { Tract }
 import ./units { Amount, Number }
 
 part proofs/ratios
@@ -116,7 +117,7 @@ fn Ratio.rate(self, is_permitted: Bool) -> read Fraction {
   if is_permitted { @with_permission } else { @outright }
 }
 
-fn strictest(all: [Ratio], land: Land, kind: Kind, is_permitted: Bool) -> Ratio fails Invalid {
+fn strictest(all: [Ratio], land: Tract, kind: Kind, is_permitted: Bool) -> Ratio fails Invalid {
   claim fails == not all.any(ratio => land.districts.has(ratio.citation.district))
   claim every unit: Scale {
     if succeeds and all.all(ratio => ratio.rate(is_permitted).fits(unit.parts)) {

@@ -18,7 +18,7 @@ fn title(measurement: Measurement) -> Text {
   if subject.street is some(street) { words += " from the line of {street}" }
   if subject.district is some(district) { words += " in {district}" }
   if subject.use is some(use) { words += " as {use}" }
-  if subject.is_off_lot { words += ", outside the lot" }
+  if subject.is_on_fringe { words += ", outside the lot" }
   match measurement.scope {
     :whole => words
     :kept => "{words} (older floor)"

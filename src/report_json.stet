@@ -77,7 +77,7 @@ fn finding_entry(rules: Rules, finding: Finding) -> FindingEntry {
     street: found.subject.street,
     district: found.subject.district,
     use: found.subject.use,
-    off_lot: if found.subject.is_off_lot { true } else { none },
+    off_lot: if found.subject.is_on_fringe { true } else { none },
     scope: found.scope,
     status: finding.status,
     unit: unit.symbol,

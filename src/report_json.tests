@@ -48,7 +48,7 @@ fn row_for(finding: Finding) -> Row {
     street: found.subject.street,
     district: found.subject.district,
     use: found.subject.use,
-    off_lot: found.subject.is_off_lot,
+    off_lot: found.subject.is_on_fringe,
     scope: found.scope.name,
     status: finding.status.name,
     measured: exact(unit, found.measured),

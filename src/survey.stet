@@ -441,9 +441,9 @@ pub spec fn has_its_before(finding: Finding, lot: Lot) -> Bool {
   some(older) = lot.older else return finding.before is none
   subject = finding.measurement.subject
   Survey(lot, older.building) returns was
-    and if subject.is_off_lot {
-      placement.measure_off_lot(lot, was.offers, was.pieces) returns _
-        and finding.before == placement.measure_off_lot(lot, was.offers, was.pieces)
+    and if subject.is_on_fringe {
+      placement.measure_on_fringe(lot, was.offers, was.pieces) returns _
+        and finding.before == placement.measure_on_fringe(lot, was.offers, was.pieces)
           .first_where(earlier => earlier.subject == subject)
     } else if subject.street is none {
       finding.before == was.measurements.first_where(earlier => earlier.subject == subject)
@@ -559,8 +559,8 @@ pub fn Survey.findings(self, lot: Lot, proposal: Building) -> List<Finding> fail
   }
 
   // The same goes for its floor that's within the tolerance.
-  off_lot = if all.any(found => found.subject.is_off_lot) {
-    placement.measure_off_lot(lot, was.offers, was.pieces)
+  on_fringe = if all.any(found => found.subject.is_on_fringe) {
+    placement.measure_on_fringe(lot, was.offers, was.pieces)
   } else {
     []
   }
@@ -571,8 +571,8 @@ pub fn Survey.findings(self, lot: Lot, proposal: Building) -> List<Finding> fail
     invariant every finding in judged { has_its_before(finding, lot) }
     invariant every finding in judged { heeds_overlays(finding, lot, proposal, @pieces) }
 
-    before = if found.subject.is_off_lot {
-      off_lot[..]
+    before = if found.subject.is_on_fringe {
+      on_fringe[..]
     } else if found.subject.street is none {
       was.measurements[..]
     } else {

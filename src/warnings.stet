@@ -66,8 +66,8 @@ fn unmet_allowances(lot: Lot, pieces: [Part]) -> List<Text> {
   all
 }
 
-fn tolerated_floor(lot: Lot, pieces: [Part]) -> List<Text> {
-  area = fraction.total(pieces.map(piece => lot.tolerated(piece.rectangle))).ceil()
+fn floor_on_fringe(lot: Lot, pieces: [Part]) -> List<Text> {
+  area = fraction.total(pieces.map(piece => lot.fringe_area_under(piece.rectangle))).ceil()
   if area == 0 { return [] }
   tolerance = Unit.length.show(lot.tolerance)
   ["{Unit.area.show(area)} of floor is outside the lot, but within the tolerance of {tolerance}."]
@@ -78,5 +78,5 @@ pub fn about(lot: Lot, pieces: [Part], findings: [Finding]) -> List<Text> fails 
   lot.missed.map(name => missed(lot, name))
     + findings.filter_map(finding => lost_bonus(lot, finding.measurement))
     + unmet_allowances(lot, pieces)
-    + tolerated_floor(lot, pieces)
+    + floor_on_fringe(lot, pieces)
 }

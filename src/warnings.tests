@@ -114,7 +114,7 @@ fn compare_with_model(seed: i128) -> List<Text> {
     expected.push("The allowance \"{id}\" wasn't applied{reason_for(unmet)}.")
   }
 
-  area = model.tolerated_area(world)
+  area = model.fringe_area(world)
   if area > 0 {
     expected.push(
       "{Unit.area.show(area)} of floor is outside the lot, but within the tolerance of 0.1 m."

@@ -132,7 +132,7 @@ pub fn check(rules: Rules, lot: Lot, proposal: Building) -> Assessment fails Inv
   claim if succeeds and result.verdict is :allowed {
     every kind: Kind {
       kind is :floor_area | :coverage
-        or promises.keeps_rules_off_lot(lot, result.offers, kind, result.pieces)
+        or promises.keeps_rules_on_fringe(lot, result.offers, kind, result.pieces)
     }
   }
 
@@ -184,10 +184,10 @@ pub fn check(rules: Rules, lot: Lot, proposal: Building) -> Assessment fails Inv
   spec measured = found.map(finding => finding.measurement)
   prove every kind: Kind {
     if verdict is :allowed and kind is not :floor_area | :coverage {
-      promises.keeps_rules_off_lot(lot, survey.offers, kind, survey.pieces)
+      promises.keeps_rules_on_fringe(lot, survey.offers, kind, survey.pieces)
     }
   } by {
-    promises.rules_are_kept_off_lot(measured, lot, survey.offers, kind, survey.pieces)
+    promises.rules_are_kept_on_fringe(measured, lot, survey.offers, kind, survey.pieces)
   }
 
   proof if any piece in survey.pieces { ordinance.passes_tolerance(lot, piece) } {

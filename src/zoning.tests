@@ -47,7 +47,7 @@ test "an older building excuses no excess that it didn't have, at least as large
   pieces = world.assess().lot.older?.pieces else panic("there's an older building")
   before = was.findings.map(finding => finding.measurement)
     + placement.measure_to_lines(was.lot, was.offers, pieces)
-    + placement.measure_off_lot(was.lot, was.offers, pieces)
+    + placement.measure_on_fringe(was.lot, was.offers, pieces)
   for excess in now.map(finding => finding.measurement).filter(each => each.excess() > 0) {
     is_reported = found.any(
       finding => finding.measurement.subject == excess.subject
@@ -117,8 +117,8 @@ test "allowances change only the measures of their rows, for the better and with
     each => (
       each.findings
           .map(finding => finding.measurement)
-          .filter(found => not found.subject.is_off_lot)
-        + placement.measure_off_lot(each.lot, each.offers, each.pieces)
+          .filter(found => not found.subject.is_on_fringe)
+        + placement.measure_on_fringe(each.lot, each.offers, each.pieces)
     )
       .filter(found => found.subject.street is none)
       .sorted_by(found => place_of(found))
@@ -304,8 +304,8 @@ test "however it's cut, floor that's within the tolerance or beyond it gets the 
   expect sorted_findings(redrawn) == sorted_findings(world)
 }
 
-fn is_of_lot(finding: Finding) -> Bool {
-  not finding.measurement.subject.is_off_lot and finding.measurement.subject.kind is not :lot_line
+fn is_of_land(finding: Finding) -> Bool {
+  not finding.measurement.subject.is_on_fringe and finding.measurement.subject.kind is not :lot_line
 }
 
 // Floor within the tolerance is measured for a district's floor area, and for all coverage.
@@ -326,11 +326,11 @@ test "a tolerance changes no land, limit or bonus, and no finding for floor on t
   loose = World.astray(seed, tolerance).assess()
   expect loose.lot.lands == exact.lot.lands and loose.lot.boundaries == exact.lot.boundaries
   expect loose.ledger == exact.ledger and loose.offers == exact.offers
-  expect loose.findings.filter(each => is_of_lot(each) and not measures_fringe(each))
-    == exact.findings.filter(each => is_of_lot(each) and not measures_fringe(each))
-  expect loose.findings.filter(each => is_of_lot(each)).map(each => limit_of(each.measurement))
-    == exact.findings.filter(each => is_of_lot(each)).map(each => limit_of(each.measurement))
-  expect exact.findings.count(each => not is_of_lot(each)) == 1
+  expect loose.findings.filter(each => is_of_land(each) and not measures_fringe(each))
+    == exact.findings.filter(each => is_of_land(each) and not measures_fringe(each))
+  expect loose.findings.filter(each => is_of_land(each)).map(each => limit_of(each.measurement))
+    == exact.findings.filter(each => is_of_land(each)).map(each => limit_of(each.measurement))
+  expect exact.findings.count(each => not is_of_land(each)) == 1
 }
 
 // What's measured for floor area and coverage, and whether that's kept.

@@ -1,18 +1,20 @@
 // Why the ground that's left out, in fractions of a square millimeter, never passes a cap.
 part of coverage
 
-proof fn part_is_no_larger(lands: [Land], district: Text?, own: Fraction, all: Fraction) {
-  require lands.size <= Size.max_items()
-  require area_in(lands, district) returns _, own == area_in(lands, district)
-  require area_in(lands, none) returns _, all == area_in(lands, none)
+import ../tracts
+
+proof fn part_is_no_larger(ground: [Tract], district: Text?, own: Fraction, all: Fraction) {
+  require ground.size <= Size.max_items()
+  require area_in(ground, district) returns _, own == area_in(ground, district)
+  require area_in(ground, none) returns _, all == area_in(ground, none)
   claim own.top() * all.bottom() <= all.top() * own.bottom()
 
-  bottoms = lands.map(land => land.area.bottom())
+  bottoms = ground.map(tract => tract.area.bottom())
   scale = Scale { parts: fraction.product(bottoms) }
-  prove every land in lands {
-    land.area.fits(scale.parts) and land.area.parts(scale.parts) > 0
+  prove every tract in ground {
+    tract.area.fits(scale.parts) and tract.area.parts(scale.parts) > 0
   } by {
-    fraction.divides_product(bottoms, land.area.bottom())
+    fraction.divides_product(bottoms, tract.area.bottom())
   }
 
   fraction.parts_compare(all, own, scale.parts)

@@ -297,7 +297,7 @@ pub proof fn streets_are_kept_clear(all: [Measurement], lot: Lot, offers: [Offer
   }
 }
 
-pub proof fn rules_are_kept_off_lot(
+pub proof fn rules_are_kept_on_fringe(
   all: [Measurement],
   lot: Lot,
   offers: [Offer],
@@ -306,14 +306,14 @@ pub proof fn rules_are_kept_off_lot(
 ) {
   require marks_only_older_floor(all, lot, offers, parts), kind is not :floor_area | :coverage
   require every found in all { found.scope is :kept or not found.is_over() }
-  claim keeps_rules_off_lot(lot, offers, kind, parts)
+  claim keeps_rules_on_fringe(lot, offers, kind, parts)
 
   own = all.filter(found => found.subject.kind == kind)
   prove has_true_scopes(own, lot, offers, kind, parts)
   if lot.older is some(older) and older.protected.has(kind) {
     prove every portions: Portions {
       if is_of(own, :new, lot, offers, kind, portions.new) {
-        are_within_off_lot(lot, offers, kind, portions.new)
+        are_within_on_fringe(lot, offers, kind, portions.new)
       }
     }
   }

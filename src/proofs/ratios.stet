@@ -3,6 +3,8 @@
 // no piece's coverage passes that of its strictest row, which a bonus takes no further than 100%.
 part of ratios
 
+import ../tracts
+
 // A number that each district's grains divide.
 spec fn common(lot: Lot) -> Int {
   fraction.product(lot.districts.map(district => lot.grains_in(district.name)))
@@ -70,7 +72,7 @@ spec fn are_ratios(all: [Ratio], lot: Lot, offers: [Offer], kind: Kind) -> Bool 
 }
 
 // The most that a district's bonuses add to the ratio on a piece of land.
-spec fn lift(lot: Lot, offers: [Offer], kind: Kind, land: Land, district: District) -> Int {
+spec fn lift(lot: Lot, offers: [Offer], kind: Kind, land: Tract, district: District) -> Int {
   if land.districts.has(district.name) {
     earned_in(lot, offers, kind, district) * spread(lot, district)
   } else {
@@ -78,22 +80,22 @@ spec fn lift(lot: Lot, offers: [Offer], kind: Kind, land: Land, district: Distri
   }
 }
 
-spec fn lifted(lot: Lot, offers: [Offer], kind: Kind, land: Land) -> Int {
+spec fn lifted(lot: Lot, offers: [Offer], kind: Kind, land: Tract) -> Int {
   lot.grains(land) * lot.districts.sum(district => lift(lot, offers, kind, land, district))
 }
 
-spec fn unlifted(lot: Lot, kind: Kind, land: Land, is_permitted: Bool) -> Int {
+spec fn unlifted(lot: Lot, kind: Kind, land: Tract, is_permitted: Bool) -> Int {
   lot.grains(land) * lowest(lot, land, kind, is_permitted)
 }
 
-spec fn filled(lot: Lot, offers: [Offer], land: Land, is_permitted: Bool) -> Int {
+spec fn filled(lot: Lot, offers: [Offer], land: Tract, is_permitted: Bool) -> Int {
   lot.grains(land) * fullest(lot, offers, land, is_permitted)
 }
 
 // Whether `area` is what these pieces of land allow, with no more than their shares of the bonuses.
 spec fn is_sum_over(
   area: Fraction,
-  lands: [Land],
+  lands: [Tract],
   lot: Lot,
   offers: [Offer],
   kind: Kind,
@@ -111,7 +113,7 @@ spec fn is_sum_over(
 spec fn is_strictest(
   chosen: Ratio,
   all: [Ratio],
-  land: Land,
+  land: Tract,
   unit: Int,
   is_permitted: Bool,
 ) -> Bool {
@@ -126,7 +128,7 @@ proof fn row_is_within_lift(
   lot: Lot,
   offers: [Offer],
   kind: Kind,
-  land: Land,
+  land: Tract,
   district: District,
   row: Limit,
 ) {
@@ -147,7 +149,7 @@ proof fn row_is_within_lift(
 proof fn strictest_is_near_lowest(
   chosen: Ratio,
   all: [Ratio],
-  land: Land,
+  land: Tract,
   lot: Lot,
   offers: [Offer],
   kind: Kind,
@@ -193,7 +195,7 @@ proof fn strictest_is_near_lowest(
 proof fn strictest_is_within_land(
   chosen: Ratio,
   all: [Ratio],
-  land: Land,
+  land: Tract,
   lot: Lot,
   offers: [Offer],
   is_permitted: Bool,
