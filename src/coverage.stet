@@ -7,7 +7,7 @@ import ./fraction { Fraction, Scale }
 import ./lot { Lot }
 import ./rectangles { Rectangle, uncovered, without_overlaps }
 import ./rules { Allowance, District }
-import ./tracts { Tract }
+import ./tracts { Extent, Tract }
 import ./units { Amount }
 
 part proofs/coverage
@@ -19,23 +19,16 @@ pub data Plot { rectangle: Rectangle, tract: Tract }
 pub data Taking { allowance: Size, cap: Amount?, plots: List<Plot> }
   where not plots.is_empty() and (cap else 0) >= 0
 
-// With no district, it's the whole lot that's meant.
-pub fn is_in(tract: Tract, district: Text?) -> Bool {
-  name = district else return true
-  tract.districts.has(name)
-}
-
-fn area_in(ground: [Tract], district: Text?) -> Fraction {
+fn area_in(ground: [Tract], extent: Extent) -> Fraction {
   claim every scale: Scale {
     if scale.parts > 0 and ground.all(tract => tract.area.fits(scale.parts)) {
       result.fits(scale.parts)
-        and result.parts(scale.parts) == ground
-          .filter(tract => is_in(tract, district))
-          .sum(tract => tract.area.parts(scale.parts))
+        and result.parts(scale.parts)
+          == ground.filter(tract => extent.has(tract)).sum(tract => tract.area.parts(scale.parts))
     }
   }
 
-  fraction.total(ground.filter(tract => is_in(tract, district)).map(tract => tract.area))
+  fraction.total(ground.filter(tract => extent.has(tract)).map(tract => tract.area))
 }
 
 // The rectangles in which these takings have the ground of one tract's districts. Land and the
@@ -137,16 +130,16 @@ pub fn takings(lot: Lot, pieces: [Part]) -> List<Taking> {
 
 pub fn Taking.has_room(self) -> Bool {
   not (@cap is some(most)
-    and Fraction(most).is_below(area_in(@plots.map(plot => plot.tract), none)))
+    and Fraction(most).is_below(area_in(@plots.map(plot => plot.tract), :whole_lot)))
 }
 
 // Where the cap runs out, every district has the same proportion of its taken ground left out.
-fn Taking.left_out(self, district: Text?) -> Fraction {
+fn Taking.left_out(self, extent: Extent) -> Fraction {
   claim if @cap is some(most) { result.top() <= most * result.bottom() }
 
   ground = @plots.map(plot => plot.tract)
-  (own, all) = (area_in(ground, district), area_in(ground, none))
-  proof part_is_no_larger(ground, district, own, all)
+  (own, all) = (area_in(ground, extent), area_in(ground, :whole_lot))
+  proof part_is_no_larger(ground, extent, own, all)
   most = @cap else return own
   if not Fraction(most).is_below(all) { return own }
   scaled = own.times(Fraction(most))
@@ -164,8 +157,8 @@ pub fn excuse(take found: Measurement, covered: Fraction, all: [Taking]) -> Meas
     keeps_caps(result, all)
   }
 
-  district = copy found.subject.district
-  here = all.filter(taking => taking.plots.any(plot => is_in(plot.tract, district)))
+  extent = found.subject.extent()
+  here = all.filter(taking => taking.plots.any(plot => extent.has(plot.tract)))
   var counted = copy covered
   for at, taking in here {
     invariant at > 0 or counted == covered
@@ -174,7 +167,7 @@ pub fn excuse(take found: Measurement, covered: Fraction, all: [Taking]) -> Meas
         < counted.top()
     }
 
-    left_out = taking.left_out(district)
+    left_out = taking.left_out(extent)
     rest = counted.minus(left_out)
     proof stays_above(
       counted,
@@ -189,20 +182,19 @@ pub fn excuse(take found: Measurement, covered: Fraction, all: [Taking]) -> Meas
   found.excused(counted.ceil(), here.map(taking => taking.allowance))
 }
 
-// Whether these takings have all of a rectangle's ground that's in a district. With no district,
-// that's all of the rectangle, even what's beyond the tolerance.
-pub fn is_taken(lot: Lot, all: [Taking], rectangle: Rectangle, district: Text?) -> Bool {
+// Whether these takings have all of a rectangle's ground that counts in an extent.
+pub fn is_taken(lot: Lot, all: [Taking], rectangle: Rectangle, extent: Extent) -> Bool {
   claim if all.is_empty() { not result }
 
   taken = all.flat_map(taking => taking.plots.filter_map(plot => plot.tract.under(rectangle)))
   if taken.is_empty() { return false }
-  whole = if district is none {
+  whole = if extent is :whole_lot {
     Fraction(rectangle.area())
   } else {
-    area_in(lot.ground_under(rectangle), district)
+    area_in(lot.ground_under(rectangle), extent)
   }
 
-  not area_in(taken, district).is_below(whole)
+  not area_in(taken, extent).is_below(whole)
 }
 
 // The ground that an allowance took `before` and doesn't take `now`, though the proposal's `pieces`

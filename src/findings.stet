@@ -1,6 +1,7 @@
 // What was measured, how it compares with its limit, and the verdict on the whole.
 import ./bonuses { Grant }
 import ./rules { District, Kind, Limit, Verdict }
+import ./tracts { Extent }
 import ./units { Amount }
 
 // What a measurement is of. `source` is a limit's id, or the district of a use rule. The whole
@@ -10,10 +11,17 @@ pub data Subject {
   source: Text? = none,
   boundary: Int? = none,   // A setback is from a boundary,
   street: Text? = none,    // or from this street's line.
-  district: Text? = none,  // A ratio is for this district's land, or else for the whole lot.
+  district: Text? = none,  // A ratio may be this district's own. Read it by `extent`.
   use: Text? = none,
   // It's of the floor that's outside the lot but within the tolerance.
   is_on_fringe: Bool = false,
+}
+
+// Where a floor area or a coverage is measured.
+pub fn Subject.extent(self) -> Extent {
+  claim if result is :district(name) { @district == name } else { @district is none }
+
+  if @district is some(name) { :district(name) } else { :whole_lot }
 }
 
 // Whether it's the whole lot's floor area or coverage.

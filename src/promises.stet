@@ -13,6 +13,7 @@ import ./placement
 import ./pooling
 import ./rectangles { Rectangle }
 import ./rules { District, Kind, Limit }
+import ./tracts { Extent }
 
 part proofs/promises
 
@@ -142,22 +143,21 @@ pub spec fn is_of(
     }
 }
 
-// Whether a rectangle is wholly off a district's land and the fringe beside it. With no district,
-// it's the whole lot that's judged, and then everything counts, even off the lot.
-pub spec fn is_clear_of(lot: Lot, rectangle: Rectangle, district: Text?) -> Bool {
-  district is some(name)
+// Whether none of a rectangle counts in an extent.
+pub spec fn is_clear_of(lot: Lot, rectangle: Rectangle, extent: Extent) -> Bool {
+  extent is :district(name)
     and lot.has_ground_under(rectangle, name) returns _
     and not lot.has_ground_under(rectangle, name)
 }
 
-// Each piece of new floor that's in the district has an exemption, whose cap has room for all of
+// Each piece of new floor that's in the extent has an exemption, whose cap has room for all of
 // the floor that's under it.
-pub spec fn counts_no_new_floor(lot: Lot, older: Older, parts: [Part], district: Text?) -> Bool {
+pub spec fn counts_no_new_floor(lot: Lot, older: Older, parts: [Part], extent: Extent) -> Bool {
   any portions: Portions, lines: List<Line> {
     divides(portions, lot, older, :floor_area, parts)
       and is_ledger_of(lines, lot, portions.kept + portions.new)
       and every piece in portions.new {
-        is_clear_of(lot, piece.rectangle, district)
+        is_clear_of(lot, piece.rectangle, extent)
           or ledger.has_room_for(lot.rules.tables.exemptions, lines, piece)
       }
   }
@@ -169,25 +169,25 @@ pub spec fn have_room(all: [Taking], lot: Lot, parts: [Part]) -> Bool {
   }
 }
 
-// Whether a rectangle's ground in a district is found to be taken by allowances whose caps have
+// Whether a rectangle's ground in an extent is found to be taken by allowances whose caps have
 // room.
-pub spec fn is_left_out(lot: Lot, parts: [Part], rectangle: Rectangle, district: Text?) -> Bool {
+pub spec fn is_left_out(lot: Lot, parts: [Part], rectangle: Rectangle, extent: Extent) -> Bool {
   opaque
   any all: List<Taking> {
     not all.is_empty()
       and have_room(all, lot, parts)
-      and coverage.is_taken(lot, all, rectangle, district) returns _
-      and coverage.is_taken(lot, all, rectangle, district)
+      and coverage.is_taken(lot, all, rectangle, extent) returns _
+      and coverage.is_taken(lot, all, rectangle, extent)
   }
 }
 
-pub spec fn adds_no_ground(lot: Lot, parts: [Part], rectangle: Rectangle, district: Text?) -> Bool {
-  is_clear_of(lot, rectangle, district) or is_left_out(lot, parts, rectangle, district)
+pub spec fn adds_no_ground(lot: Lot, parts: [Part], rectangle: Rectangle, extent: Extent) -> Bool {
+  is_clear_of(lot, rectangle, extent) or is_left_out(lot, parts, rectangle, extent)
 }
 
-// Wherever there's floor above the district's ground, some floor above that ground is the older
+// Wherever there's floor above the extent's ground, some floor above that ground is the older
 // building's, or allowances leave the ground out.
-pub spec fn covers_no_new_ground(lot: Lot, older: Older, parts: [Part], district: Text?) -> Bool {
+pub spec fn covers_no_new_ground(lot: Lot, older: Older, parts: [Part], extent: Extent) -> Bool {
   every part in parts {
     every x: Int, y: Int {
       if part.level > 0 and part.rectangle.covers(x, y) {
@@ -195,7 +195,7 @@ pub spec fn covers_no_new_ground(lot: Lot, older: Older, parts: [Part], district
           kept.level > 0 and kept.rectangle.covers(x, y) and older.had(kept, x, y, (_, _) => true)
         }
           or any around: Rectangle {
-            around.covers(x, y) and adds_no_ground(lot, parts, around, district)
+            around.covers(x, y) and adds_no_ground(lot, parts, around, extent)
           }
       }
     }
@@ -213,10 +213,10 @@ pub spec fn has_true_scopes(
   if lot.older is some(older) and older.protected.has(kind) {
     match kind {
       :floor_area => every found in own {
-        found.scope is :whole or counts_no_new_floor(lot, older, parts, found.subject.district)
+        found.scope is :whole or counts_no_new_floor(lot, older, parts, found.subject.extent())
       }
       :coverage => every found in own {
-        found.scope is :whole or covers_no_new_ground(lot, older, parts, found.subject.district)
+        found.scope is :whole or covers_no_new_ground(lot, older, parts, found.subject.extent())
       }
       else => any portions: Portions {
         divides(portions, lot, older, kind, parts)

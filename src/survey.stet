@@ -20,6 +20,7 @@ import ./quotas
 import ./ratios
 import ./rectangles { Rectangle }
 import ./rules { Kind }
+import ./tracts { Extent }
 import ./units { Amount }
 
 // `base` is the floor area limit before any bonus, and `pieces` is the building's floor, marked
@@ -111,10 +112,10 @@ pub fn Survey.new(lot: Lot, building: Building) -> Survey fails Invalid {
 // Where the new floor that's counted stands. Exempt floor that changes its use is new, or a garage
 // could become homes under the protection.
 fn new_counted_floor(lot: Lot, older: Older, pieces: [Part], base: Amount) -> List<Rectangle> {
-  claim every district: Text? {
+  claim every extent: Extent {
     if base == pooling.pooled(lot, :floor_area, false)
-        and every addition in result { is_clear_of(lot, addition, district) } {
-      promises.counts_no_new_floor(lot, older, pieces, district)
+        and every addition in result { is_clear_of(lot, addition, extent) } {
+      promises.counts_no_new_floor(lot, older, pieces, extent)
     }
   }
 
@@ -135,36 +136,37 @@ fn new_ground(portions: Portions) -> List<Rectangle> {
   rectangles.uncovered(shadows(portions.new), shadows(portions.kept))
 }
 
-// With no district, it's the whole lot that's judged, and then everything counts, even off the lot.
-fn lies_over(lot: Lot, rectangle: Rectangle, district: Text?) -> Bool {
-  claim result or is_clear_of(lot, rectangle, district)
+fn counts_in(lot: Lot, rectangle: Rectangle, extent: Extent) -> Bool {
+  claim result or is_clear_of(lot, rectangle, extent)
 
-  name = district else return true
-  lot.has_ground_under(rectangle, name)
+  match extent {
+    :whole_lot => true
+    :district(name) => lot.has_ground_under(rectangle, name)
+  }
 }
 
 // A ratio can't be taken apart, so it counts as kept only if nothing is added where it's measured.
-fn kept_unless(whole: [Measurement], is_added_to: pure fn(Text?) -> Bool) -> List<Measurement> {
+fn kept_unless(whole: [Measurement], is_added_to: pure fn(Extent) -> Bool) -> List<Measurement> {
   claim result.map(found => Measurement { ..found, scope: :whole })
     == whole.map(found => Measurement { ..found, scope: :whole })
-  claim every found in result { whole.has(found) or not is_added_to(found.subject.district) }
+  claim every found in result { whole.has(found) or not is_added_to(found.subject.extent()) }
 
-  whole.map(found => if is_added_to(found.subject.district) {
+  whole.map(found => if is_added_to(found.subject.extent()) {
     found
   } else {
     Measurement { ..found, scope: :kept }
   })
 }
 
-// Whether new ground is in a district, and isn't all taken there by these allowances.
-fn adds_ground(lot: Lot, with_room: [Taking], addition: Rectangle, district: Text?) -> Bool {
+// Whether new ground is in an extent, and isn't all taken there by these allowances.
+fn adds_ground(lot: Lot, with_room: [Taking], addition: Rectangle, extent: Extent) -> Bool {
   claim every pieces: List<Part> {
     if not result and promises.have_room(with_room, lot, pieces) {
-      promises.adds_no_ground(lot, pieces, addition, district)
+      promises.adds_no_ground(lot, pieces, addition, extent)
     }
   }
 
-  lies_over(lot, addition, district) and not coverage.is_taken(lot, with_room, addition, district)
+  counts_in(lot, addition, extent) and not coverage.is_taken(lot, with_room, addition, extent)
 }
 
 // New ground ends protection, unless an allowance takes it whose cap has room for all that it
@@ -182,17 +184,17 @@ fn kept_coverage(
     == whole.map(found => Measurement { ..found, scope: :whole })
   claim if are_takings(takings, lot, pieces) {
     every found in result {
-      whole.has(found) or promises.covers_no_new_ground(lot, older, pieces, found.subject.district)
+      whole.has(found) or promises.covers_no_new_ground(lot, older, pieces, found.subject.extent())
     }
   }
 
   additions = new_ground(portions)
-  prove every district: Text? {
-    if every addition in additions { promises.adds_no_ground(lot, pieces, addition, district) } {
-      promises.covers_no_new_ground(lot, older, pieces, district)
+  prove every extent: Extent {
+    if every addition in additions { promises.adds_no_ground(lot, pieces, addition, extent) } {
+      promises.covers_no_new_ground(lot, older, pieces, extent)
     }
   } by {
-    promises.ground_was_covered(lot, older, pieces, portions, additions, district)
+    promises.ground_was_covered(lot, older, pieces, portions, additions, extent)
   }
 
   lapsed = coverage.lapsed(lot, older.pieces, pieces, takings)
@@ -200,8 +202,8 @@ fn kept_coverage(
   prove if are_takings(takings, lot, pieces) { promises.have_room(with_room, lot, pieces) }
   kept_unless(
     whole,
-    district => lapsed.any(land => coverage.is_in(land, district))
-      or additions.any(addition => adds_ground(lot, with_room, addition, district)),
+    extent => lapsed.any(tract => extent.has(tract))
+      or additions.any(addition => adds_ground(lot, with_room, addition, extent)),
   )
 }
 
@@ -314,7 +316,7 @@ fn Survey.with_scopes(
   match kind {
     :floor_area => {
       additions = new_counted_floor(lot, older, @pieces, @base)
-      kept_unless(whole, district => additions.any(addition => lies_over(lot, addition, district)))
+      kept_unless(whole, extent => additions.any(addition => counts_in(lot, addition, extent)))
     }
     :coverage => kept_coverage(whole, lot, older, @pieces, @takings, shapes.portions)
     :height => {

@@ -36,3 +36,14 @@ pub fn Tract.is_under(self, rectangle: Rectangle, district: Str) -> Bool {
 pub spec fn has_tract_in(ground: [Tract], district: District) -> Bool {
   ground.any(tract => tract.districts.has(district.name))
 }
+
+// Where a limit on floor area or coverage holds. A district's own counts its land and the fringe
+// beside that. The whole lot's counts everything, even what's beyond the tolerance.
+pub type Extent = whole_lot | district(Text)
+
+pub fn Extent.has(self, tract: Tract) -> Bool {
+  match self {
+    :whole_lot => true
+    :district(name) => tract.districts.has(name)
+  }
+}

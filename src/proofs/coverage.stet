@@ -3,10 +3,10 @@ part of coverage
 
 import ../tracts
 
-proof fn part_is_no_larger(ground: [Tract], district: Text?, own: Fraction, all: Fraction) {
+proof fn part_is_no_larger(ground: [Tract], extent: Extent, own: Fraction, all: Fraction) {
   require ground.size <= Size.max_items()
-  require area_in(ground, district) returns _, own == area_in(ground, district)
-  require area_in(ground, none) returns _, all == area_in(ground, none)
+  require area_in(ground, extent) returns _, own == area_in(ground, extent)
+  require area_in(ground, :whole_lot) returns _, all == area_in(ground, :whole_lot)
   claim own.top() * all.bottom() <= all.top() * own.bottom()
 
   bottoms = ground.map(tract => tract.area.bottom())

@@ -100,11 +100,11 @@ pub proof fn ground_was_covered(
   parts: [Part],
   portions: Portions,
   additions: [Rectangle],
-  district: Text?,
+  extent: Extent,
 ) {
   require older.is_divided(parts, (_, _) => true, portions), has_new_ground(additions, portions)
-  require every addition in additions { adds_no_ground(lot, parts, addition, district) }
-  claim covers_no_new_ground(lot, older, parts, district)
+  require every addition in additions { adds_no_ground(lot, parts, addition, extent) }
+  claim covers_no_new_ground(lot, older, parts, extent)
 
   prove every part in parts {
     every x: Int, y: Int {
