@@ -135,12 +135,6 @@ pub fn Rectangle.split(self, masks: [Rectangle]) -> Split {
 
 fn Rectangle.outside(self, masks: [Rectangle]) -> List<Rectangle> {
   claim every x: Int, y: Int {
-    if @covers(x, y) {
-      any mask in masks { mask.covers(x, y) } or any piece in result { piece.covers(x, y) }
-    }
-  }
-
-  claim every x: Int, y: Int {
     times_covered(result, x, y)
       == if @covers(x, y) and times_covered(masks, x, y) == 0 { 1 } else { 0 }
   }
@@ -206,6 +200,17 @@ pub fn uncovered(rectangles: [Rectangle], masks: [Rectangle]) -> List<Rectangle>
     every piece in rectangle.outside(distinct) { pieces.has(piece) }
   } by {
     prove Set.of(rectangles).keys().has(rectangle)
+  }
+
+  prove every rectangle in rectangles {
+    every x: Int, y: Int {
+      if rectangle.covers(x, y) and not any mask in masks { mask.covers(x, y) } {
+        any piece in rectangle.outside(distinct) { piece.covers(x, y) }
+      }
+    }
+  } by {
+    prove times_covered(distinct, x, y) == 0
+    prove times_covered(rectangle.outside(distinct), x, y) > 0
   }
 
   pieces
