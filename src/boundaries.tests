@@ -3,10 +3,10 @@ import ./building { Plan }
 import ./fixtures { all_c2, excesses, floors, measures, shop_rules, space }
 import ./geometry { Point, segments_through }
 import ./lot { Corner, Site }
-import ./rectangles { Position }
 import ./outlines { points }
-import ./units { Coordinate }
+import ./rectangles { Position }
 import ./sites { sample_site }
+import ./units { Coordinate }
 
 // These tests are drawn in decimeters.
 fn in_millimeters(corners: [(Int, Int)]) -> List<Point> {

@@ -1,6 +1,6 @@
 // The ground that allowances take, and how much of it they leave out of coverage.
+import ./allowance_claims { are_takings, is_only_under, keeps_caps, names_rows_on }
 import ./building { Part, is_roofed, shadows }
-import ./excuses { are_takings, is_only_under, keeps_caps, names_rows_on }
 import ./findings { Measurement }
 import ./fitting
 import ./fraction { Fraction, Scale }
@@ -67,7 +67,7 @@ fn only_under(at: Size, pieces: [Part]) -> List<Rectangle> {
   }
 
   prove every x: Int, y: Int {
-    if is_roofed(excuses.unfitted(pieces, at), x, y) {
+    if is_roofed(allowance_claims.unfitted(pieces, at), x, y) {
       any other in others { other.covers(x, y) }
     }
   }

@@ -1,8 +1,8 @@
 // Works out which floor fits each allowance.
-import ./building { Part, Roof, footprint, is_footprint, is_roofed }
-import ./excuses {
+import ./allowance_claims {
   are_pieces_of, is_alike, is_cap, is_marked, is_over_arcade, is_roof, is_same_floor,
 }
+import ./building { Part, Roof, footprint, is_footprint, is_roofed }
 import ./rectangles { Rectangle }
 import ./rules { Allowance, Limit, percent_of }
 import ./units { Amount, Unit }
@@ -111,7 +111,7 @@ pub fn rooftop(allowance: Allowance, at: Size, marked: [Part]) -> Rooftop? {
     allowance.height is some(most)
       and found.most_rise == most.units
       and is_cap(found.cap, allowance, at, marked)
-      and is_footprint(found.area, excuses.higher_than(marked, found.roof))
+      and is_footprint(found.area, allowance_claims.higher_than(marked, found.roof))
       and any piece in marked {
         piece.level > 0 and piece.top == found.roof and not piece.fits.has(at)
       }

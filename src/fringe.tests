@@ -1,8 +1,8 @@
 import ./fraction { Fraction }
 import ./geometry { Point, Segment }
+import ./outlines { Star, outline_of }
 import ./patches
 import ./rectangles { Position, Rectangle }
-import ./outlines { Star, outline_of }
 import ./tracts { Tract }
 
 // The land that's inside the zone is in A, and the rest is in B.

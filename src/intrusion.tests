@@ -1,6 +1,6 @@
 import ./geometry { segments_through }
-import ./rectangles { Position }
 import ./outlines { outline_of, points }
+import ./rectangles { Position }
 
 // The lot is an L, with its inner corner at (5000, 5000).
 fn is_inside(line: [(Position, Position)]) -> Bool {

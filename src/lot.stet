@@ -1,15 +1,15 @@
 // A lot: its boundaries, and the zones and overlays on each piece of its land.
 import json { Json }
+import ./allowance_claims
 import ./boundaries { Boundary, Street }
 import ./building { Building }
-import ./excuses
 import ./fraction { Fraction }
 import ./fringe
 import ./geometry { Outline, Point, segments_through }
 import ./input { Invalid, Name }
 import ./older { Older, OlderPlan }
-import ./ordinance
 import ./patches { Patch }
+import ./placement_claims
 import ./rectangles { Position, Rectangle }
 import ./rules { District, Kind, Limit, Rules }
 import ./tracts { Tract, area_of, has_tract_in }
@@ -194,7 +194,9 @@ pub fn Lot.new(rules: Rules, site: Site) -> Lot fails Invalid {
       some(plan) => result.older is some(older)
         and older.protected == plan.protected
         and older.building == Building(plan.building)
-        and excuses.are_pieces_of(older.pieces, rules.tables.allowances, older.building.parts)
+        and allowance_claims.are_pieces_of(
+          older.pieces, rules.tables.allowances, older.building.parts,
+        )
       none => result.older is none
     }
   }
@@ -251,7 +253,7 @@ pub fn Lot.without_overlays(self) -> Lot? fails Invalid {
 
 // A width that falls between a table's rows would get no limit at all.
 pub fn Lot.refuse_skipped_widths(self) fails Invalid {
-  claim if succeeds { ordinance.has_no_gap(self) }
+  claim if succeeds { placement_claims.has_no_gap(self) }
 
   for district in @districts {
     for street in @streets { district.refuse_skipped(:front_setback, street.width) }

@@ -1,6 +1,6 @@
 // An older building on the lot, and which floor of a proposal was already there.
+import ./allowance_claims
 import ./building { Building, Part, Plan }
-import ./excuses
 import ./fitting
 import ./input { Invalid }
 import ./rectangles { Rectangle, times_covered }
@@ -21,7 +21,9 @@ pub fn Older.new(rules: Rules, plan: OlderPlan) -> Older fails Invalid {
   claim if succeeds {
     result.protected == plan.protected
       and result.building == Building(plan.building)
-      and excuses.are_pieces_of(result.pieces, rules.tables.allowances, result.building.parts)
+      and allowance_claims.are_pieces_of(
+        result.pieces, rules.tables.allowances, result.building.parts,
+      )
   }
 
   if plan.protected.has(:lot_line) {

@@ -1,21 +1,21 @@
 // Measures what depends on where each part of a building stands: height, setbacks, uses and the lot
 // line. A district's rule reaches just the floor that's over or under that district's land,
 // and apart from that, the floor in the lot's fringe beside it.
+import ./allowance_claims { keeps_lengths }
 import ./bonuses { Grant, Offer }
 import ./boundaries { Boundary, Street, street_margin }
 import ./building { Part }
-import ./excuses { keeps_lengths }
 import ./findings { Citation, Leeway, Measurement, Subject, excess }
 import ./fitting { Depth, best_depth, best_roof }
 import ./fraction { Fraction }
 import ./geometry { Bounds, Segment }
 import ./input { Name }
 import ./lot { Lot }
-import ./ordinance {
+import ./patches { Patch }
+import ./placement_claims {
   Duty, governs, has_lines, is_by_district, is_by_row, is_by_table, is_by_use_rule, is_from_line,
   is_clearly_over, kind_for, passes_tolerance, reaches_top, street_for,
 }
-import ./patches { Patch }
 import ./rules { District, Kind, Limit, UseRule }
 import ./tracts { Tract, area_of, has_tract_in }
 import ./units { Amount }
@@ -92,7 +92,8 @@ fn levels_of(parts: [Part]) -> List<Int> { Set.of(parts.map(part => part.level))
 data Bound { row: Limit, citation: Citation, limit: Amount, leeway: Leeway, grants: List<Grant> }
 
 spec fn Bound.is_for(self, district: District, street_width: Int, offers: [Offer]) -> Bool {
-  @citation.names(district, @row) and ordinance.sets(@row, street_width, offers, @limit, @leeway)
+  @citation.names(district, @row)
+    and placement_claims.sets(@row, street_width, offers, @limit, @leeway)
 }
 
 fn Bound.new(district: District, row: Limit, street_width: Amount, offers: [Offer]) -> Bound {
@@ -158,7 +159,7 @@ fn Bound.measurement(self, subject: Subject, measured: Amount, breaking: [Part])
 // Where a part is measured as ending, for a height row.
 fn top_for(lot: Lot, row: Limit, part: Part) -> Amount {
   claim result == part.top or any roof in part.roofs {
-    excuses.names(lot, roof.allowance, row.id) and result == roof.top
+    allowance_claims.names(lot, roof.allowance, row.id) and result == roof.top
   }
 
   best_roof(lot.rules.tables.allowances, row, part)?.top else part.top

@@ -1,15 +1,15 @@
 // Holds each district that has only part of the lot to its own floor area, and each such overlay to
 // its own coverage. A district that has all of it is held by the whole lot's limits, in
 // ratios.stet.
+import ./allowance_claims { keeps_allowances }
 import ./bonuses { Offer }
 import ./building { shadows }
 import ./coverage { Taking }
-import ./excuses { keeps_allowances }
 import ./findings { Citation, Measurement, Subject }
 import ./fraction { Fraction }
 import ./ledger { Line }
 import ./lot { Lot }
-import ./pooling { has_quotas, is_a_quota, is_about, is_quota, needs_quota }
+import ./ratio_claims { has_quotas, is_a_quota, is_about, is_quota, needs_quota }
 import ./ratios
 import ./rectangles
 import ./rules { District, Kind, Limit }

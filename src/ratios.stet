@@ -5,7 +5,7 @@ import ./findings { Citation, Leeway, Measurement, Subject }
 import ./fraction { Fraction, Scale }
 import ./input { Invalid }
 import ./lot { Lot, has_whole_grains }
-import ./pooling { base_of, earned, earned_in, fullest, is_allowed, lowest, rows_for, stated }
+import ./ratio_claims { base_of, earned, earned_in, fullest, is_allowed, lowest, rows_for, stated }
 import ./rules { District, Kind, Limit }
 import ./tracts { Tract }
 import ./units { Amount, Number }
@@ -36,7 +36,7 @@ fn share(percent: Number) -> Fraction {
 
 // A percent of a district's land, rounded down.
 pub fn area_at(lot: Lot, district: District, percent: Number) -> Amount {
-  claim result == pooling.area_at(lot, district, percent.units)
+  claim result == ratio_claims.area_at(lot, district, percent.units)
 
   land = lot.area_in(district.name)
   ratio = share(percent)
@@ -150,7 +150,7 @@ fn strictest(all: [Ratio], land: Tract, kind: Kind, is_permitted: Bool) -> Ratio
 
 pub fn entitlement(lot: Lot, offers: [Offer], kind: Kind) -> Entitlement fails Invalid {
   claim if succeeds {
-    result.kind == kind and pooling.sets(lot, offers, kind, result.limit, result.leeway)
+    result.kind == kind and ratio_claims.sets(lot, offers, kind, result.limit, result.leeway)
   }
 
   claim if succeeds {

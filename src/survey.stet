@@ -1,8 +1,8 @@
 // Measures a whole building, and weighs it against the older one on its lot.
+import ./allowance_claims { are_pieces_of, are_takings, keeps_allowances }
 import ./bonuses { Offer }
 import ./building { Building, Part, footprint, shadows }
 import ./coverage { Taking }
-import ./excuses { are_pieces_of, are_takings, keeps_allowances }
 import ./findings { Finding, Measurement, judge }
 import ./fitting
 import ./fraction { Fraction }
@@ -11,17 +11,17 @@ import ./ledger { Line }
 import ./lot { Lot }
 import ./older { Older, Portions }
 import ./placement
-import ./pooling { has_quotas }
-import ./promises {
-  divides, has_true_scopes, is_of, marks_only_older_floor, has_its_limit, has_its_total, has_totals,
-  is_ledger_of, is_clear_of,
-}
 import ./quotas
+import ./ratio_claims { has_quotas }
 import ./ratios
 import ./rectangles { Rectangle }
 import ./rules { Kind }
 import ./tracts { Extent }
 import ./units { Amount }
+import ./zoning_claims {
+  divides, has_true_scopes, is_of, marks_only_older_floor, has_its_limit, has_its_total, has_totals,
+  is_ledger_of, is_clear_of,
+}
 
 // `base` is the floor area limit before any bonus, and `pieces` is the building's floor, marked
 // with the allowances that it fits.
@@ -45,7 +45,7 @@ pub spec fn Survey.are_sound(self, all: [Measurement], lot: Lot, covered: Int) -
 
 // Whether it measures all of its pieces, with none marked as kept.
 pub spec fn Survey.is_whole(self, lot: Lot) -> Bool {
-  @base == pooling.pooled(lot, :floor_area, false)
+  @base == ratio_claims.pooled(lot, :floor_area, false)
     and are_takings(@takings, lot, @pieces)
     and @measurements.all(found => found.scope is :whole)
     and every kind: Kind {
@@ -95,8 +95,8 @@ pub fn Survey.new(lot: Lot, building: Building) -> Survey fails Invalid {
 
   // No offers are passed, or a floor area bonus would raise the exemptions' caps too.
   base = ratios.entitlement(lot, [], :floor_area).limit
-  prove pooling.earned(lot, [], :floor_area) == 0
-  prove base == pooling.pooled(lot, :floor_area, false)
+  prove ratio_claims.earned(lot, [], :floor_area) == 0
+  prove base == ratio_claims.pooled(lot, :floor_area, false)
   lines = ledger.tally(lot.rules.tables.exemptions, building.parts, base)
   pieces = fitting.pieces(lot.rules.tables.allowances, building.parts)
   takings = coverage.takings(lot, pieces)
@@ -113,9 +113,9 @@ pub fn Survey.new(lot: Lot, building: Building) -> Survey fails Invalid {
 // could become homes under the protection.
 fn new_counted_floor(lot: Lot, older: Older, pieces: [Part], base: Amount) -> List<Rectangle> {
   claim every extent: Extent {
-    if base == pooling.pooled(lot, :floor_area, false)
+    if base == ratio_claims.pooled(lot, :floor_area, false)
         and every addition in result { is_clear_of(lot, addition, extent) } {
-      promises.counts_no_new_floor(lot, older, pieces, extent)
+      zoning_claims.counts_no_new_floor(lot, older, pieces, extent)
     }
   }
 
@@ -131,7 +131,7 @@ fn new_counted_floor(lot: Lot, older: Older, pieces: [Part], base: Amount) -> Li
 
 // The ground that new floor stands over, and no kept floor does.
 fn new_ground(portions: Portions) -> List<Rectangle> {
-  claim promises.has_new_ground(result, portions)
+  claim zoning_claims.has_new_ground(result, portions)
 
   rectangles.uncovered(shadows(portions.new), shadows(portions.kept))
 }
@@ -161,8 +161,8 @@ fn kept_unless(whole: [Measurement], is_added_to: pure fn(Extent) -> Bool) -> Li
 // Whether new ground is in an extent, and isn't all taken there by these allowances.
 fn adds_ground(lot: Lot, with_room: [Taking], addition: Rectangle, extent: Extent) -> Bool {
   claim every pieces: List<Part> {
-    if not result and promises.have_room(with_room, lot, pieces) {
-      promises.adds_no_ground(lot, pieces, addition, extent)
+    if not result and zoning_claims.have_room(with_room, lot, pieces) {
+      zoning_claims.adds_no_ground(lot, pieces, addition, extent)
     }
   }
 
@@ -184,22 +184,23 @@ fn kept_coverage(
     == whole.map(found => Measurement { ..found, scope: :whole })
   claim if are_takings(takings, lot, pieces) {
     every found in result {
-      whole.has(found) or promises.covers_no_new_ground(lot, older, pieces, found.subject.extent())
+      whole.has(found)
+        or zoning_claims.covers_no_new_ground(lot, older, pieces, found.subject.extent())
     }
   }
 
   additions = new_ground(portions)
   prove every extent: Extent {
-    if every addition in additions { promises.adds_no_ground(lot, pieces, addition, extent) } {
-      promises.covers_no_new_ground(lot, older, pieces, extent)
+    if every addition in additions { zoning_claims.adds_no_ground(lot, pieces, addition, extent) } {
+      zoning_claims.covers_no_new_ground(lot, older, pieces, extent)
     }
   } by {
-    promises.ground_was_covered(lot, older, pieces, portions, additions, extent)
+    zoning_claims.ground_was_covered(lot, older, pieces, portions, additions, extent)
   }
 
   lapsed = coverage.lapsed(lot, older.pieces, pieces, takings)
   with_room = takings.filter(taking => taking.has_room())
-  prove if are_takings(takings, lot, pieces) { promises.have_room(with_room, lot, pieces) }
+  prove if are_takings(takings, lot, pieces) { zoning_claims.have_room(with_room, lot, pieces) }
   kept_unless(
     whole,
     extent => lapsed.any(tract => extent.has(tract))
@@ -261,13 +262,13 @@ fn Survey.for_setbacks(self, lot: Lot, older: Older, shapes: Shapes) -> Shapes {
   portions = older.divide(@pieces, (earlier, part) => still_fits(for_setbacks, earlier, part))
 
   prove every earlier: Part, part: Part {
-    still_fits(for_setbacks, earlier, part) == promises.still_fits(lot, earlier, part)
+    still_fits(for_setbacks, earlier, part) == zoning_claims.still_fits(lot, earlier, part)
   }
 
   prove every kind: Kind {
     if kind.is_setback() { divides(portions, lot, older, kind, @pieces) }
   } by {
-    promises.divides_by(
+    zoning_claims.divides_by(
       (earlier, part) => still_fits(for_setbacks, earlier, part),
       portions,
       lot,
@@ -326,7 +327,7 @@ fn Survey.with_scopes(
     :front_setback | :side_setback | :rear_setback => of_kind(setbacks.measurements, kind)
     :use => {
       portions = older.divide(@pieces, (earlier, part) => earlier.use == part.use)
-      proof promises.divides_by(
+      proof zoning_claims.divides_by(
         (earlier, part) => earlier.use == part.use,
         portions,
         lot,

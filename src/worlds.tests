@@ -3,6 +3,7 @@
 import random { Rng }
 import ./building { Building, Floor, Plan, PublicSpace, Space }
 import ./findings { Finding, Measurement }
+import ./input { Invalid, Name }
 import ./lot { Corner, Lot, MappedStreet, Region, Site }
 import ./older { OlderPlan }
 import ./rules {
@@ -10,7 +11,6 @@ import ./rules {
   Rules, Table, UseRule,
 }
 import ./units { Length, Meters, Number }
-import ./input { Invalid, Name }
 import ./zoning { Assessment }
 
 // `step` is the lattice's, in millimeters. An odd one leaves parts of a square millimeter to round.

@@ -1,21 +1,21 @@
 // The library's front door. Read a `Rules`, a `Lot` and a `Building`, and then call `check`.
+import ./allowance_claims
 import ./bonuses { Offer }
 import ./building { Building, Part, footprint, total_area }
 import ./coverage { Taking }
-import ./excuses
 import ./findings { Finding, Measurement }
 import ./input { Invalid }
 import ./ledger { Line }
 import ./lot { Lot }
-import ./ordinance
-import ./pooling
-import ./promises {
-  has_its_limit, has_its_total, has_totals, is_ledger_of, keeps_bonus_caps, keeps_off_streets,
-  marks_only_older_floor, skips_no_rule,
-}
+import ./placement_claims
+import ./ratio_claims
 import ./rules { Kind, Rules, Verdict }
 import ./survey { Survey, has_its_before, heeds_overlays }
 import ./warnings
+import ./zoning_claims {
+  has_its_limit, has_its_total, has_totals, is_ledger_of, keeps_bonus_caps, keeps_off_streets,
+  marks_only_older_floor, skips_no_rule,
+}
 
 // There's a finding for every limit that was measured, whether or not it's met.
 pub type Assessment {
@@ -59,10 +59,10 @@ pub fn check(rules: Rules, lot: Lot, proposal: Building) -> Assessment fails Inv
   }
 
   // So is each row that holds a district to its own floor area or coverage.
-  claim if succeeds { pooling.has_quotas(result.measurements(), lot) }
+  claim if succeeds { ratio_claims.has_quotas(result.measurements(), lot) }
 
   // No street is left without a limit by falling between two rows.
-  claim if succeeds { ordinance.has_no_gap(lot) }
+  claim if succeeds { placement_claims.has_no_gap(lot) }
 
   // Each finding is judged by the table's limit and ceiling, with the bonuses that name it. None
   // of them lets land earn more coverage than its own area.
@@ -78,14 +78,14 @@ pub fn check(rules: Rules, lot: Lot, proposal: Building) -> Assessment fails Inv
   // The pieces are just the proposal's floor. Only what fits an allowance is marked with it,
   // lowered to its roof, or has its ground taken.
   claim if succeeds {
-    excuses.are_pieces_of(result.pieces, rules.tables.allowances, proposal.parts)
-      and excuses.are_takings(result.takings, lot, result.pieces)
+    allowance_claims.are_pieces_of(result.pieces, rules.tables.allowances, proposal.parts)
+      and allowance_claims.are_takings(result.takings, lot, result.pieces)
   }
 
   // An allowance changes only the rows that it names, by no more than its depth or its cap.
   claim if succeeds {
     every finding in result.findings {
-      excuses.keeps_allowances(finding.measurement, lot, result.takings)
+      allowance_claims.keeps_allowances(finding.measurement, lot, result.takings)
     }
   }
 
@@ -132,12 +132,13 @@ pub fn check(rules: Rules, lot: Lot, proposal: Building) -> Assessment fails Inv
   claim if succeeds and result.verdict is :allowed {
     every kind: Kind {
       kind is :floor_area | :coverage
-        or promises.keeps_rules_on_fringe(lot, result.offers, kind, result.pieces)
+        or zoning_claims.keeps_rules_on_fringe(lot, result.offers, kind, result.pieces)
     }
   }
 
   // Floor that's beyond the tolerance is prohibited.
-  claim if succeeds and any piece in result.pieces { ordinance.passes_tolerance(lot, piece) } {
+  claim if succeeds
+      and any piece in result.pieces { placement_claims.passes_tolerance(lot, piece) } {
     result.verdict is :prohibited
   }
 
@@ -156,10 +157,10 @@ pub fn check(rules: Rules, lot: Lot, proposal: Building) -> Assessment fails Inv
   survey = Survey(lot, proposal)
   found = survey.findings(lot, proposal)
   prove every finding in found { keeps_bonus_caps(finding.measurement, lot) } by {
-    promises.limit_keeps_caps(finding.measurement, lot, survey.offers, proposal)
+    zoning_claims.limit_keeps_caps(finding.measurement, lot, survey.offers, proposal)
   }
 
-  proof promises.no_rule_is_skipped(
+  proof zoning_claims.no_rule_is_skipped(
     found.map(finding => finding.measurement),
     lot,
     survey.offers,
@@ -168,12 +169,12 @@ pub fn check(rules: Rules, lot: Lot, proposal: Building) -> Assessment fails Inv
   prove every finding in found {
     if rules.tables.allowances.is_empty() { finding.measurement.excuse is none }
   } by {
-    promises.nothing_is_excused(finding.measurement, lot, survey.takings, survey.pieces)
+    zoning_claims.nothing_is_excused(finding.measurement, lot, survey.takings, survey.pieces)
   }
 
   verdict = findings.verdict(found)
   proof if verdict is :allowed {
-    promises.streets_are_kept_clear(
+    zoning_claims.streets_are_kept_clear(
       found.map(finding => finding.measurement),
       lot,
       survey.offers,
@@ -184,14 +185,14 @@ pub fn check(rules: Rules, lot: Lot, proposal: Building) -> Assessment fails Inv
   spec measured = found.map(finding => finding.measurement)
   prove every kind: Kind {
     if verdict is :allowed and kind is not :floor_area | :coverage {
-      promises.keeps_rules_on_fringe(lot, survey.offers, kind, survey.pieces)
+      zoning_claims.keeps_rules_on_fringe(lot, survey.offers, kind, survey.pieces)
     }
   } by {
-    promises.rules_are_kept_on_fringe(measured, lot, survey.offers, kind, survey.pieces)
+    zoning_claims.rules_are_kept_on_fringe(measured, lot, survey.offers, kind, survey.pieces)
   }
 
-  proof if any piece in survey.pieces { ordinance.passes_tolerance(lot, piece) } {
-    promises.trespass_is_found(measured, lot, survey.offers, survey.pieces)
+  proof if any piece in survey.pieces { placement_claims.passes_tolerance(lot, piece) } {
+    zoning_claims.trespass_is_found(measured, lot, survey.offers, survey.pieces)
   }
 
   prove every finding in found {

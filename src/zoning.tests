@@ -1,7 +1,7 @@
 // Properties of the whole check. Its numbers are compared with a model's in model_agreement.tests.
 import ./building { Floor, Plan, Space }
-import ./fixtures { all_r, assess, edited, floors, space, town }
 import ./findings { Excuse, Measurement, Scope, Subject }
+import ./fixtures { all_r, assess, edited, floors, space, town }
 import ./lot { Corner, Site }
 import ./model
 import ./older { OlderPlan }

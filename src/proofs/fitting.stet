@@ -17,6 +17,12 @@ proof fn roof_holds(roof: Roof, allowances: [Allowance], marked: [Part], roofed:
   require differ_only_in_roofs(marked, roofed), is_roof(roof, allowances, marked)
   claim is_roof(roof, allowances, roofed)
 
-  same_footprint(excuses.unfitted(marked, roof.allowance), excuses.unfitted(roofed, roof.allowance))
-  same_footprint(excuses.higher_than(marked, roof.top), excuses.higher_than(roofed, roof.top))
+  same_footprint(
+    allowance_claims.unfitted(marked, roof.allowance),
+    allowance_claims.unfitted(roofed, roof.allowance),
+  )
+  same_footprint(
+    allowance_claims.higher_than(marked, roof.top),
+    allowance_claims.higher_than(roofed, roof.top),
+  )
 }

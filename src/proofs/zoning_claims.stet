@@ -1,5 +1,5 @@
 // How the harms that `zoning.check` rules out follow from what each module claims.
-part of promises
+part of zoning_claims
 
 proof fn district_keeps_caps(
   lot: Lot,
@@ -9,19 +9,19 @@ proof fn district_keeps_caps(
   kind: Kind,
 ) {
   require bonuses.are_offers(offers, lot.rules.tables.bonuses, building)
-  claim pooling.earned_in(lot, offers, kind, district) <= area_caps(lot, district, kind)
+  claim ratio_claims.earned_in(lot, offers, kind, district) <= area_caps(lot, district, kind)
 
   has_whole_grains(lot)
-  prove every row in pooling.rows_for(lot, district, kind) {
-    bonuses.relief(offers, row, pooling.base_of(lot, district, row))
-      <= caps(lot.rules.tables.bonuses, row, pooling.base_of(lot, district, row))
+  prove every row in ratio_claims.rows_for(lot, district, kind) {
+    bonuses.relief(offers, row, ratio_claims.base_of(lot, district, row))
+      <= caps(lot.rules.tables.bonuses, row, ratio_claims.base_of(lot, district, row))
   } by {
     bonuses.relief_is_capped(
       offers,
       lot.rules.tables.bonuses,
       building,
       row,
-      pooling.base_of(lot, district, row),
+      ratio_claims.base_of(lot, district, row),
     )
   }
 }
@@ -33,13 +33,13 @@ pub proof fn limit_keeps_caps(found: Measurement, lot: Lot, offers: [Offer], bui
 
   kind = found.subject.kind
   prove every district in lot.districts {
-    pooling.earned_in(lot, offers, kind, district) <= area_caps(lot, district, kind)
+    ratio_claims.earned_in(lot, offers, kind, district) <= area_caps(lot, district, kind)
   } by {
     district_keeps_caps(lot, offers, building, district, kind)
   }
 
   prove every district: District, row: Limit, boundary: Boundary? {
-    if ordinance.is_by_row(found, lot, offers, district, row, boundary) {
+    if placement_claims.is_by_row(found, lot, offers, district, row, boundary) {
       is_near_row(found, lot, row, boundary)
     }
   } by {
@@ -48,12 +48,12 @@ pub proof fn limit_keeps_caps(found: Measurement, lot: Lot, offers: [Offer], bui
       lot.rules.tables.bonuses,
       building,
       row,
-      row.millimeters(row.value, ordinance.street_for(lot, boundary)),
+      row.millimeters(row.value, placement_claims.street_for(lot, boundary)),
     )
   }
 
   prove every district: District, row: Limit, street: Street {
-    if ordinance.is_from_line(found, offers, district, row, street) {
+    if placement_claims.is_from_line(found, offers, district, row, street) {
       is_near_line(found, lot, row, street)
     }
   } by {
@@ -67,7 +67,7 @@ pub proof fn limit_keeps_caps(found: Measurement, lot: Lot, offers: [Offer], bui
   }
 
   prove every district: District, row: Limit {
-    if pooling.is_quota(found, lot, offers, district, row) {
+    if ratio_claims.is_quota(found, lot, offers, district, row) {
       is_near_quota(found, lot, district, row)
     }
   } by {
@@ -77,7 +77,7 @@ pub proof fn limit_keeps_caps(found: Measurement, lot: Lot, offers: [Offer], bui
       lot.rules.tables.bonuses,
       building,
       row,
-      pooling.base_of(lot, district, row),
+      ratio_claims.base_of(lot, district, row),
     )
   }
 }
@@ -321,7 +321,7 @@ pub proof fn rules_are_kept_on_fringe(
 
 pub proof fn trespass_is_found(all: [Measurement], lot: Lot, offers: [Offer], parts: [Part]) {
   require marks_only_older_floor(all, lot, offers, parts)
-  require any part in parts { ordinance.passes_tolerance(lot, part) }
+  require any part in parts { placement_claims.passes_tolerance(lot, part) }
   claim any found in all {
     found.subject.kind is :lot_line and found.scope is :whole and found.is_over()
   }
@@ -332,8 +332,9 @@ pub proof fn trespass_is_found(all: [Measurement], lot: Lot, offers: [Offer], pa
 
 pub proof fn nothing_is_excused(found: Measurement, lot: Lot, all: [Taking], pieces: [Part]) {
   require lot.rules.tables.allowances.is_empty()
-  require excuses.are_takings(all, lot, pieces), excuses.keeps_allowances(found, lot, all)
+  require allowance_claims.are_takings(all, lot, pieces),
+    allowance_claims.keeps_allowances(found, lot, all)
   claim found.excuse is none
 
-  prove all.is_empty() or excuses.is_taking(all[0], lot, pieces)
+  prove all.is_empty() or allowance_claims.is_taking(all[0], lot, pieces)
 }

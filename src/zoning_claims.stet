@@ -1,28 +1,29 @@
-// The brief's rules, as `zoning.check` claims them of its findings. None of this is built.
+// The brief's rules, for the claims of `zoning.check` to name. None of this is built. Where a rule
+// needs what another module found, such as the ground under a rectangle, it takes that as given.
+import ./allowance_claims
 import ./bonuses { Offer, caps }
 import ./boundaries { Boundary, Street }
 import ./building { Building, Part }
 import ./coverage { Taking }
-import ./excuses
 import ./findings { Measurement, Scope }
 import ./ledger { Line }
 import ./lot { Lot, has_whole_grains }
 import ./older { Older, Portions, is_at }
-import ./ordinance { Duty }
 import ./placement
-import ./pooling
+import ./placement_claims { Duty }
+import ./ratio_claims
 import ./rectangles { Rectangle }
 import ./rules { District, Kind, Limit }
 import ./tracts { Extent }
 
-part proofs/promises
+part proofs/zoning_claims
 
 // Each part has a line, and each exemption takes off its floor up to a cap that no bonus raises.
 pub spec fn is_ledger_of(lines: [Line], lot: Lot, parts: [Part]) -> Bool {
   exemptions = lot.rules.tables.exemptions
   lines.map(line => line.part) == parts
     and every line in lines { ledger.is_balanced(exemptions, line) }
-    and ledger.keeps_caps(exemptions, parts, pooling.pooled(lot, :floor_area, false), lines)
+    and ledger.keeps_caps(exemptions, parts, ratio_claims.pooled(lot, :floor_area, false), lines)
 }
 
 // Whether the limit and the ceiling for a permission are the table's, with the offers' bonuses. The
@@ -30,15 +31,15 @@ pub spec fn is_ledger_of(lines: [Line], lot: Lot, parts: [Part]) -> Bool {
 // bounds.
 pub spec fn has_its_limit(found: Measurement, lot: Lot, offers: [Offer]) -> Bool {
   kind = found.subject.kind
-  if kind is not :floor_area | :coverage { return ordinance.is_by_table(found, lot, offers) }
-  if found.subject.district is not none { return pooling.is_a_quota(found, lot, offers) }
-  pooling.sets(lot, offers, kind, found.limit, found.leeway)
-    and found.grants.sum(grant => grant.amount) == pooling.earned(lot, offers, kind)
+  if kind is not :floor_area | :coverage { return placement_claims.is_by_table(found, lot, offers) }
+  if found.subject.district is not none { return ratio_claims.is_a_quota(found, lot, offers) }
+  ratio_claims.sets(lot, offers, kind, found.limit, found.leeway)
+    and found.grants.sum(grant => grant.amount) == ratio_claims.earned(lot, offers, kind)
 }
 
 spec fn area_caps(lot: Lot, district: District, kind: Kind) -> Int {
-  pooling.rows_for(lot, district, kind)
-    .sum(row => caps(lot.rules.tables.bonuses, row, pooling.base_of(lot, district, row)))
+  ratio_claims.rows_for(lot, district, kind)
+    .sum(row => caps(lot.rules.tables.bonuses, row, ratio_claims.base_of(lot, district, row)))
 }
 
 spec fn is_near_length(found: Measurement, lot: Lot, row: Limit, street_width: Int) -> Bool {
@@ -50,7 +51,7 @@ spec fn is_near_length(found: Measurement, lot: Lot, row: Limit, street_width: I
 spec fn is_near_row(found: Measurement, lot: Lot, row: Limit, boundary: Boundary?) -> Bool {
   found.subject.boundary == boundary?.number
     and found.subject.street is none
-    and is_near_length(found, lot, row, ordinance.street_for(lot, boundary))
+    and is_near_length(found, lot, row, placement_claims.street_for(lot, boundary))
 }
 
 spec fn is_near_line(found: Measurement, lot: Lot, row: Limit, street: Street) -> Bool {
@@ -58,8 +59,8 @@ spec fn is_near_line(found: Measurement, lot: Lot, row: Limit, street: Street) -
 }
 
 spec fn is_near_quota(found: Measurement, lot: Lot, district: District, row: Limit) -> Bool {
-  base = pooling.base_of(lot, district, row)
-  pooling.is_about(found, district, row)
+  base = ratio_claims.base_of(lot, district, row)
+  ratio_claims.is_about(found, district, row)
     and found.limit <= base + caps(lot.rules.tables.bonuses, row, base)
 }
 
@@ -72,7 +73,7 @@ pub spec fn keeps_bonus_caps(found: Measurement, lot: Lot) -> Bool {
       any row in district.limits { is_near_quota(found, lot, district, row) }
     }
     :floor_area | :coverage => found.limit
-      <= pooling.pooled(lot, kind, false)
+      <= ratio_claims.pooled(lot, kind, false)
         + lot.districts.sum(district => area_caps(lot, district, kind))
     :use | :lot_line => found.limit == 0
     else => any district in lot.districts {
@@ -165,7 +166,9 @@ pub spec fn counts_no_new_floor(lot: Lot, older: Older, parts: [Part], extent: E
 
 pub spec fn have_room(all: [Taking], lot: Lot, parts: [Part]) -> Bool {
   every taking in all {
-    excuses.is_taking(taking, lot, parts) and taking.has_room() returns _ and taking.has_room()
+    allowance_claims.is_taking(taking, lot, parts)
+      and taking.has_room() returns _
+      and taking.has_room()
   }
 }
 
@@ -306,7 +309,7 @@ pub spec fn keeps_off_streets(lot: Lot, offers: [Offer], parts: [Part]) -> Bool 
 spec fn are_within_on_fringe(lot: Lot, offers: [Offer], kind: Kind, pieces: [Part]) -> Bool {
   if not (placement.measure_on_fringe(lot, offers, pieces) returns _) { return true }
   every off in placement.measure_on_fringe(lot, offers, pieces) {
-    off.subject.kind != kind or not ordinance.is_clearly_over(off)
+    off.subject.kind != kind or not placement_claims.is_clearly_over(off)
   }
 }
 

@@ -1,11 +1,11 @@
 // What a lot's rule table asks of heights, setbacks and uses, for claims to name. None of this is
 // built, and it mustn't share code with placement.stet, which it judges.
+import ./allowance_claims
 import ./bonuses { Offer, relief }
 import ./boundaries { Boundary, Street }
-import ./excuses
+import ./building { Part }
 import ./findings { Leeway, Measurement, breaks }
 import ./lot { Lot }
-import ./building { Part }
 import ./rules { District, Kind, Limit, UseRule }
 import ./tracts { area_of, has_tract_in }
 
@@ -200,7 +200,7 @@ pub spec fn is_clearly_over(found: Measurement) -> Bool {
 pub spec fn reaches_top(found: Measurement, lot: Lot, row: Limit, part: Part) -> Bool {
   found.drawn() >= part.top
     and (found.measured >= part.top or any roof in part.roofs {
-      excuses.names(lot, roof.allowance, row.id) and found.measured >= roof.top
+      allowance_claims.names(lot, roof.allowance, row.id) and found.measured >= roof.top
     })
 }
 
