@@ -302,20 +302,10 @@ pub fn Lot.area_in(self, district: Str) -> Fraction {
   fraction.total(@lands.filter(land => land.districts.has(district)).map(land => land.area))
 }
 
-// The lot's land that lies under a rectangle.
-pub fn Lot.land_under(self, rectangle: Rectangle) -> List<Tract> {
-  claim every piece in result {
-    not piece.patches.is_empty() and any land in @lands { land.districts == piece.districts }
-  }
+pub fn Lot.land_under(self, rectangle: Rectangle) -> List<Tract> { tracts.under(@lands, rectangle) }
 
-  @lands.filter_map(land => land.under(rectangle))
-}
-
-// The lot's fringe that lies under a rectangle.
 pub fn Lot.fringe_under(self, rectangle: Rectangle) -> List<Tract> {
-  claim every piece in result { not piece.patches.is_empty() }
-
-  @fringe.filter_map(tract => tract.under(rectangle))
+  tracts.under(@fringe, rectangle)
 }
 
 // The ground under a rectangle that counts for its districts' floor area and coverage, which is the

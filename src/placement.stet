@@ -13,8 +13,9 @@ import ./input { Name }
 import ./lot { Lot }
 import ./patches { Patch }
 import ./placement_claims {
-  Duty, governs, has_lines, is_by_district, is_by_row, is_by_table, is_by_use_rule, is_from_line,
-  is_clearly_over, kind_for, passes_tolerance, reaches_top, street_for,
+  Duty, governs, has_excess, has_lines, has_lines_on_land, holds_on_fringe, holds_on_land,
+  is_about_as_near, is_by_district, is_by_row, is_by_table, is_by_use_rule, is_clearly_over,
+  is_from_line, kind_for, passes_tolerance, reaches_top, street_for,
 }
 import ./rules { District, Kind, Limit, UseRule }
 import ./tracts { Tract, area_of, has_tract_in }
@@ -40,19 +41,20 @@ spec fn stands_in(stacks: [Stack], part: Part, district: District) -> Bool {
   }
 }
 
-fn stack_up(lot: Lot, parts: [Part]) -> List<Stack> {
+// `ground` is the lot's land, or else its fringe.
+fn stack_up(ground: [Tract], parts: [Part]) -> List<Stack> {
   claim has_patches(result)
   claim every part in parts {
     any stack in result {
       stack.parts.has(part)
-        and lot.land_under(part.rectangle) returns _
-        and stack.ground == lot.land_under(part.rectangle)
+        and tracts.under(ground, part.rectangle) returns _
+        and stack.ground == tracts.under(ground, part.rectangle)
     }
   }
 
   parts
     .group_by(part => part.rectangle)
-    .map((rectangle, alike) => Stack { parts: alike, ground: lot.land_under(rectangle) })
+    .map((rectangle, alike) => Stack { parts: alike, ground: tracts.under(ground, rectangle) })
 }
 
 // Keeps the land that's in a district, and the stacks that have some.
@@ -416,7 +418,7 @@ spec fn keep_to_tolerance(parts: [Part], stack: Stack, lot: Lot) -> Bool {
 }
 
 fn beyond_lot_line(lot: Lot, stacks: [Stack]) -> Measurement {
-  claim result.subject.kind is :lot_line and result.scope is :whole
+  claim result.subject == Subject { kind: :lot_line } and result.scope is :whole
   claim result.limit == 0 and result.leeway is :nothing and result.excuse is none
   claim result.measured > 0 or every stack in stacks { keep_to_tolerance(stack.parts, stack, lot) }
 
@@ -539,32 +541,68 @@ fn lines_in(lot: Lot, district: District, offers: [Offer], raised: [Stack]) -> L
   lot.streets.flat_map(street => line_setbacks(lot, district, offers, raised, street))
 }
 
-// Whether a finding breaks its limit whenever the setback from a line is over 10 cm short of it.
-pub spec fn stands_in_for(found: Measurement, line: Measurement) -> Bool {
-  found.subject.kind == line.subject.kind
-    and found.limit == line.limit
-    and found.measured <= line.measured + if found.subject.street is none { 100 } else { 0 }
+// Whether a setback from a boundary makes the same row's setback from a street's line a repeat. The
+// boundary fronts that street and is about as near to the floor, so the two are one line that was
+// mapped twice. Each row has its own allowances, so each decides for itself.
+fn stands_in_for(lot: Lot, front: Measurement, line: Measurement) -> Bool {
+  claim if result { is_about_as_near(front, line) }
+
+  front.subject.kind == line.subject.kind
+    and front.subject.source == line.subject.source
+    and front.limit == line.limit
+    and front.measured <= line.measured + street_margin
+    and front.subject.street is none
+    and front.subject.boundary is some(number)
+    and line.subject.street is some(street)
+    and lot.boundaries[number - 1].fronts(street)
 }
 
-// A street's line needs no finding of its own if a boundary on that street is about as near to the
-// floor, since the two are then one line that was surveyed twice. Each row has its own allowances,
-// so each decides for itself.
-fn is_repeated(lot: Lot, line: Measurement, others: [Measurement]) -> Bool {
+fn has_stand_in(lot: Lot, found: Measurement, others: [Measurement]) -> Bool {
   claim if result {
-    line.subject.street is not none and any found in others { stands_in_for(found, line) }
+    any front in others { is_about_as_near(front, found) }
   }
 
-  street = line.subject.street else return false
-  others.any(
-    found => found.subject.kind == line.subject.kind
-      and found.subject.source == line.subject.source
-      and found.limit == line.limit
-      and found.measured <= line.measured + street_margin
-      and found.subject.street is none
-      and found.subject.boundary is some(number)
-      and lot.boundaries[number - 1].fronts(street)
+  found.subject.street is not none and others.any(front => stands_in_for(lot, front, found))
+}
+
+// On the lot, every measurement gets a finding, except a street's line that a front stands in for.
+fn needed_on_lot(lot: Lot, all: [Measurement]) -> List<Measurement> {
+  claim every found in result { all.has(found) }
+  claim every found in all {
+    result.has(found) or any front in result { is_about_as_near(front, found) }
+  }
+
+  all.filter(found => not has_stand_in(lot, found, all))
+}
+
+fn is_worse(found: Measurement, on_lot: [Measurement]) -> Bool {
+  claim if found.is_over() { result or has_excess(on_lot, found.subject.kind) }
+
+  found.excess() > 0
+    and not on_lot.any(
+      other => marked_on_fringe(other.subject) == found.subject and other.excess() >= found.excess()
+    )
+}
+
+// Floor on the fringe is mostly the edge of a house, so it needs no finding unless it's further
+// over a limit than the floor on the lot is. The house's fronts stand in for a street's line,
+// whether its floor is nearest to them on the lot or on the fringe.
+fn needed_on_fringe(lot: Lot, all: [Measurement], on_lot: [Measurement]) -> List<Measurement> {
+  claim every found in result { all.has(found) }
+  claim every found in all {
+    if is_clearly_over(found) {
+      has_excess(on_lot, found.subject.kind) or has_excess(result, found.subject.kind)
+    }
+  }
+
+  all.filter(
+    found => is_worse(found, on_lot)
+      and not has_stand_in(lot, found, all)
+      and not has_stand_in(lot, found, on_lot)
   )
 }
+
+fn marked_on_fringe(subject: Subject) -> Subject { Subject { ..subject, is_on_fringe: true } }
 
 fn measure_in(lot: Lot, district: District, offers: [Offer], stacks: [Stack]) -> List<Measurement> {
   claim every found in result { keeps_lengths(found, lot) }
@@ -581,8 +619,10 @@ fn measure_in(lot: Lot, district: District, offers: [Offer], stacks: [Stack]) ->
     }
   }
 
-  claim every line in lines_in(lot, district, offers, above_ground(standing_in(stacks, district))) {
-    any found in result { stands_in_for(found, line) }
+  claim every part: Part {
+    if has_patches(stacks) and stands_in(stacks, part, district) and part.level > 0 {
+      has_lines(result, lot, offers, district)
+    }
   }
 
   standing = standing_in(stacks, district)
@@ -590,8 +630,7 @@ fn measure_in(lot: Lot, district: District, offers: [Offer], stacks: [Stack]) ->
   by_height = heights(lot, district, offers, raised)
   by_setback =
     lot.boundaries.flat_map(boundary => setbacks(lot, district, offers, raised, boundary))
-  by_line =
-    lines_in(lot, district, offers, raised).filter(line => not is_repeated(lot, line, by_setback))
+  by_line = lines_in(lot, district, offers, raised)
   by_use = district.uses.map(rule => restricted_uses(standing, district.name, rule)) else []
   prove every part: Part, row: Limit, boundary: Boundary {
     if has_patches(raised)
@@ -604,47 +643,6 @@ fn measure_in(lot: Lot, district: District, offers: [Offer], stacks: [Stack]) ->
   }
 
   by_height + by_setback + by_line + by_use
-}
-
-// The setbacks from every street's line, in every district.
-fn lines_for(lot: Lot, offers: [Offer], stacks: [Stack]) -> List<Measurement> {
-  claim every line in result {
-    line.subject.kind is :front_setback and line.subject.street is not none
-  }
-
-  claim every line in result {
-    any district in lot.districts {
-      lines_in(lot, district, offers, above_ground(standing_in(stacks, district))).has(line)
-    }
-  }
-
-  claim every part: Part, district: District {
-    if has_patches(stacks)
-        and lot.districts.has(district)
-        and part.level > 0
-        and stands_in(stacks, part, district) {
-      has_lines(result, lot, offers, district)
-    }
-  }
-
-  all = lot.districts.flat_map(
-    district => lines_in(lot, district, offers, above_ground(standing_in(stacks, district)))
-  )
-  prove every part: Part, district: District {
-    if has_patches(stacks)
-        and lot.districts.has(district)
-        and part.level > 0
-        and stands_in(stacks, part, district) {
-      has_lines(all, lot, offers, district)
-    }
-  } by {
-    // The district's own measurements have every line,
-    spec own = lines_in(lot, district, offers, above_ground(standing_in(stacks, district)))
-    prove has_lines(own, lot, offers, district)  // since the part stands in it,
-    prove every line in own { all.has(line) }    // and they're all in the result.
-  }
-
-  all
 }
 
 spec fn is_owed(stacks: [Stack], lot: Lot, part: Part, duty: Duty) -> Bool {
@@ -663,8 +661,13 @@ fn by_district(lot: Lot, offers: [Offer], stacks: [Stack]) -> List<Measurement> 
     }
   }
 
-  claim every line in lines_for(lot, offers, stacks) {
-    any found in result { stands_in_for(found, line) }
+  claim every part: Part, district: District {
+    if has_patches(stacks)
+        and lot.districts.has(district)
+        and part.level > 0
+        and stands_in(stacks, part, district) {
+      has_lines(result, lot, offers, district)
+    }
   }
 
   all = lot.districts.flat_map(district => measure_in(lot, district, offers, stacks))
@@ -678,187 +681,83 @@ fn by_district(lot: Lot, offers: [Offer], stacks: [Stack]) -> List<Measurement> 
     }
   }
 
-  prove every district in lot.districts {
-    every line in lines_in(lot, district, offers, above_ground(standing_in(stacks, district))) {
-      any found in all { stands_in_for(found, line) }
+  prove every part: Part, district: District {
+    if has_patches(stacks)
+        and lot.districts.has(district)
+        and part.level > 0
+        and stands_in(stacks, part, district) {
+      has_lines(all, lot, offers, district)
     }
   } by {
-    prove any found in measure_in(lot, district, offers, stacks) { stands_in_for(found, line) }
+    // The district's own measurements have every line,
+    spec own = measure_in(lot, district, offers, stacks)
+    prove has_lines(own, lot, offers, district)  // since the part stands in it,
+    prove every line in own { all.has(line) }    // and they're all in the result.
   }
 
   all
 }
 
-fn stack_on_fringe(lot: Lot, parts: [Part]) -> List<Stack> {
-  claim has_patches(result)
-  claim every part in parts {
-    every district: District {
-      if has_tract_in(lot.fringe_under(part.rectangle), district) {
-        stands_in(result, part, district)
-      }
-    }
-  }
-
-  parts.group_by(part => part.rectangle).filter_map((rectangle, alike) => {
-    ground = lot.fringe_under(rectangle)
-    if ground.is_empty() { none } else { Stack { parts: alike, ground } }
-  })
-}
-
-pub spec fn has_excess(all: [Measurement], kind: Kind) -> Bool {
-  any found in all { found.subject.kind == kind and found.is_over() }
-}
-
-fn on_fringe(found: Measurement) -> Measurement {
-  Measurement { ..found, subject: Subject { ..found.subject, is_on_fringe: true } }
-}
-
-fn is_worse(found: Measurement, others: [Measurement]) -> Bool {
-  claim if found.is_over() { result or has_excess(others, found.subject.kind) }
-
-  found.excess() > 0
-    and not others.any(other => other.subject == found.subject and other.excess() >= found.excess())
-}
-
-// Floor that's within the tolerance stands on no land, and could otherwise be at any height, of any
-// use or in a setback. It's mostly the edge of a house, so it needs no finding unless it's further
-// over a limit than the floor on the lot is. The same house's fronts stand in for a street's line,
-// whether its floor is nearest to them on the lot or off it.
-fn worse_on_fringe(
-  lot: Lot,
-  offers: [Offer],
-  parts: [Part],
-  on_lot: [Measurement],
-) -> List<Measurement> {
+fn measure_on_lot(lot: Lot, offers: [Offer], parts: [Part]) -> List<Measurement> {
   claim every found in result { found.scope is :whole and is_by_table(found, lot, offers) }
   claim every found in result { keeps_lengths(found, lot) }
-  claim every off in measure_on_fringe(lot, offers, parts) {
-    if is_clearly_over(off) {
-      has_excess(on_lot, off.subject.kind) or has_excess(result, off.subject.kind)
-    }
+  claim holds_on_land(result, lot, offers, parts)
+  claim has_lines_on_land(result, lot, offers, parts)
+  claim any found in result {
+    found.subject == Subject { kind: :lot_line }
+      and (found.is_over() or not any part in parts { passes_tolerance(lot, part) })
   }
 
-  all = by_district(lot, offers, stack_on_fringe(lot, parts))
-  worse = all
-    .filter(found => is_worse(found, on_lot) and not is_repeated(lot, found, on_lot))
-    .map(found => on_fringe(found))
-  prove every found in all {
-    is_by_table(on_fringe(found), lot, offers) and keeps_lengths(on_fringe(found), lot)
-  }
-
-  prove every found in all {
-    if is_clearly_over(found) {
-      has_excess(on_lot, found.subject.kind) or has_excess(worse, found.subject.kind)
-    }
-  }
-
-  worse
+  stacks = stack_up(lot.lands, parts)
+  [beyond_lot_line(lot, stacks)] + by_district(lot, offers, stacks)
 }
 
-// The parts have to come from `fitting.pieces`, or no allowance reaches them.
-pub fn measure(lot: Lot, offers: [Offer], parts: [Part]) -> List<Measurement> {
+// Floor on the fringe stands on no land, and could otherwise be at any height, of any use or in a
+// setback. So it's measured as if the fringe were the land.
+fn measure_on_fringe(lot: Lot, offers: [Offer], parts: [Part]) -> List<Measurement> {
   claim every found in result { found.scope is :whole and is_by_table(found, lot, offers) }
   claim every found in result { keeps_lengths(found, lot) }
+  claim holds_on_fringe(result, lot, offers, parts)
 
-  claim any found in result { found.subject.kind is :lot_line }
-
-  // No rule is skipped, in any district that a part stands in.
-  claim every part in parts {
-    every duty: Duty {
-      if duty.falls_on(lot, part) {
-        any found in result { duty.is_checked_by(found, lot, offers, part) }
-      }
-    }
-  }
-
-  claim every line in measure_to_lines(lot, offers, parts) {
-    any found in result { stands_in_for(found, line) }
-  }
-
-  claim every part in parts {
-    if passes_tolerance(lot, part) { has_excess(result, :lot_line) }
-  }
-
-  claim every off in measure_on_fringe(lot, offers, parts) {
-    if is_clearly_over(off) { has_excess(result, off.subject.kind) }
-  }
-
-  stacks = stack_up(lot, parts)
-  on_lot = by_district(lot, offers, stacks)
-  worse = worse_on_fringe(lot, offers, parts, on_lot)
-  [beyond_lot_line(lot, stacks)] + on_lot + worse
+  by_district(lot, offers, stack_up(lot.fringe, parts))
+    .map(found => Measurement { ..found, subject: marked_on_fringe(found.subject) })
 }
 
-// The setbacks from every street's line, including those that `measure` leaves out.
-pub fn measure_to_lines(lot: Lot, offers: [Offer], parts: [Part]) -> List<Measurement> {
-  claim every line in result { line.subject.kind is :front_setback }
-  claim every line in result {
-    any district in lot.districts {
-      lines_in(lot, district, offers, above_ground(standing_in(stack_up(lot, parts), district)))
-        .has(line)
-    }
-  }
-
-  // No street or row is skipped, in any district that has floor above the ground.
-  claim every part in parts {
-    every district in lot.districts {
-      if part.level > 0 and has_tract_in(lot.land_under(part.rectangle), district) {
-        has_lines(result, lot, offers, district)
-      }
-    }
-  }
-
-  lines_for(lot, offers, stack_up(lot, parts))
+// `on_lot` and `on_fringe` have every measurement. Some of them only repeat what another says, and
+// `to_judge` has the rest, which get a finding.
+pub data Readings {
+  on_lot: List<Measurement>,
+  on_fringe: List<Measurement>,
+  to_judge: List<Measurement>,
 }
 
-// The measurements of the floor that's within the tolerance, including those that `measure` leaves
-// out.
-pub fn measure_on_fringe(lot: Lot, offers: [Offer], parts: [Part]) -> List<Measurement> {
-  claim every off in result {
-    if is_clearly_over(off) {
-      any found in by_district(lot, offers, stack_on_fringe(lot, parts)) {
-        found.subject.kind == off.subject.kind and is_clearly_over(found)
-      }
-    }
-  }
+// The parts have to come from `fitting.pieces`, or no allowance applies to them.
+pub fn measure(lot: Lot, offers: [Offer], parts: [Part]) -> Readings {
+  claim every found in result.to_judge { found.scope is :whole and is_by_table(found, lot, offers) }
+  claim every found in result.to_judge { keeps_lengths(found, lot) }
 
-  // No rule or street is skipped, in any district that a part is beside.
+  // The lot line is always judged, and floor that's beyond the tolerance breaks it.
+  claim any found in result.to_judge { found.subject.kind is :lot_line }
   claim every part in parts {
-    every duty: Duty {
-      if duty.falls_beside(lot, part) {
-        any found in result { duty.is_checked_by(found, lot, offers, part) }
-      }
-    }
+    if passes_tolerance(lot, part) { has_excess(result.to_judge, :lot_line) }
   }
 
-  claim every part in parts {
-    every district in lot.districts {
-      if part.level > 0 and has_tract_in(lot.fringe_under(part.rectangle), district) {
-        has_lines(result, lot, offers, district)
-      }
-    }
+  // No rule or street is skipped, in any district that a part stands in or beside.
+  claim holds_on_land(result.to_judge, lot, offers, parts)
+  claim has_lines_on_land(result.on_lot, lot, offers, parts)
+  claim holds_on_fringe(result.on_fringe, lot, offers, parts)
+
+  // Leaving out the repeats hides no excess, except for up to 10 cm from a street's line.
+  claim every found in result.on_lot {
+    result.to_judge.has(found) or any front in result.to_judge { is_about_as_near(front, found) }
   }
 
-  stacks = stack_on_fringe(lot, parts)
-  (found, lines) = (by_district(lot, offers, stacks), lines_for(lot, offers, stacks))
-  all = found.map(each => on_fringe(each)) + lines.map(line => on_fringe(line))
-  prove every part: Part, duty: Duty {
-    every each in found {
-      if duty.is_checked_by(each, lot, offers, part) {
-        all.has(on_fringe(each)) and duty.is_checked_by(on_fringe(each), lot, offers, part)
-      }
-    }
+  claim every found in result.on_fringe {
+    if is_clearly_over(found) { has_excess(result.to_judge, found.subject.kind) }
   }
 
-  prove every part in parts {
-    every duty: Duty {
-      if duty.falls_beside(lot, part) { is_owed(stacks, lot, part, duty) }
-    }
-  }
-
-  prove every district in lot.districts {
-    if has_lines(lines, lot, offers, district) { has_lines(all, lot, offers, district) }
-  }
-
-  all
+  on_lot = measure_on_lot(lot, offers, parts)
+  on_fringe = measure_on_fringe(lot, offers, parts)
+  needed = needed_on_lot(lot, on_lot)
+  Readings { to_judge: needed + needed_on_fringe(lot, on_fringe, needed), on_lot, on_fringe }
 }

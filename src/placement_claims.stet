@@ -100,6 +100,7 @@ pub spec fn is_by_use_rule(found: Measurement, district: Str, rule: UseRule) -> 
   some(use) = found.subject.use else return false
   found.subject.kind is :use
     and found.subject.source == district
+    and found.subject.street is none
     and found.limit == 0
     and if rule.prohibits(use) {
       found.leeway is :nothing
@@ -191,6 +192,20 @@ pub spec fn passes_tolerance(lot: Lot, part: Part) -> Bool {
     < (part.rectangle.area() * land.bottom() - land.top()) * within.bottom()
 }
 
+pub spec fn has_excess(all: [Measurement], kind: Kind) -> Bool {
+  any found in all { found.subject.kind == kind and found.is_over() }
+}
+
+// Whether a setback from a boundary breaks its limit whenever one from a street's line is over 10
+// cm short of it.
+pub spec fn is_about_as_near(front: Measurement, line: Measurement) -> Bool {
+  front.subject.street is none
+    and line.subject.street is not none
+    and front.subject.kind == line.subject.kind
+    and front.limit == line.limit
+    and front.measured <= line.measured + 100
+}
+
 // Whether a measurement breaks its limit. A setback from a street's line may be 10 cm short.
 pub spec fn is_clearly_over(found: Measurement) -> Bool {
   found.is_over() and (found.subject.street is none or found.measured < found.limit - 100)
@@ -220,5 +235,48 @@ pub spec fn Duty.is_checked_by(
       and found.subject.use is some(use)
       and use == part.use
       and found.measured > 0
+  }
+}
+
+// Whether each duty that falls on a part, by way of the land under it, has a measurement.
+pub spec fn holds_on_land(all: [Measurement], lot: Lot, offers: [Offer], parts: [Part]) -> Bool {
+  every part in parts {
+    every duty: Duty {
+      if duty.falls_on(lot, part) {
+        any found in all { duty.is_checked_by(found, lot, offers, part) }
+      }
+    }
+  }
+}
+
+// Whether each district that has floor above its land is measured to the streets' lines.
+pub spec fn has_lines_on_land(
+  all: [Measurement],
+  lot: Lot,
+  offers: [Offer],
+  parts: [Part],
+) -> Bool {
+  every part in parts {
+    every district in lot.districts {
+      if part.level > 0 and has_tract_in(lot.land_under(part.rectangle), district) {
+        has_lines(all, lot, offers, district)
+      }
+    }
+  }
+}
+
+// Both of those, for the fringe.
+pub spec fn holds_on_fringe(all: [Measurement], lot: Lot, offers: [Offer], parts: [Part]) -> Bool {
+  every part in parts {
+    every duty: Duty {
+      if duty.falls_beside(lot, part) {
+        any found in all { duty.is_checked_by(found, lot, offers, part) }
+      }
+    }
+      and every district in lot.districts {
+        if part.level > 0 and has_tract_in(lot.fringe_under(part.rectangle), district) {
+          has_lines(all, lot, offers, district)
+        }
+      }
   }
 }

@@ -10,7 +10,7 @@ import ./input { Invalid }
 import ./ledger { Line }
 import ./lot { Lot }
 import ./older { Older, Portions }
-import ./placement
+import ./placement { Readings }
 import ./quotas
 import ./ratio_claims { has_quotas }
 import ./ratios
@@ -31,6 +31,7 @@ pub data Survey {
   ledger: List<Line>,
   pieces: List<Part>,
   takings: List<Taking>,
+  readings: Readings,
   measurements: List<Measurement>,
 }
 
@@ -82,6 +83,10 @@ pub fn Survey.new(lot: Lot, building: Building) -> Survey fails Invalid {
     bonuses.are_offers(result.offers, lot.rules.tables.bonuses, building)
   }
 
+  claim if succeeds {
+    result.readings == placement.measure(lot, result.offers, result.pieces)
+  }
+
   claim if succeeds { is_ledger_of(result.ledger, lot, building.parts) }
   claim if succeeds {
     has_totals(result.measurements) and has_quotas(result.measurements, lot)
@@ -100,13 +105,14 @@ pub fn Survey.new(lot: Lot, building: Building) -> Survey fails Invalid {
   lines = ledger.tally(lot.rules.tables.exemptions, building.parts, base)
   pieces = fitting.pieces(lot.rules.tables.allowances, building.parts)
   takings = coverage.takings(lot, pieces)
+  readings = placement.measure(lot, offers, pieces)
   measurements = [
     ratios.entitlement(lot, offers, :floor_area).against(ledger.counted(lines)),
     ground_covered(lot, offers, building, takings),
   ]
     + quotas.measure(lot, offers, lines, takings)
-    + placement.measure(lot, offers, pieces)
-  Survey { offers, base, ledger: lines, pieces, takings, measurements }
+    + readings.to_judge
+  Survey { offers, base, ledger: lines, pieces, takings, readings, measurements }
 }
 
 // Where the new floor that's counted stands. Exempt floor that changes its use is new, or a garage
@@ -221,8 +227,9 @@ fn Survey.measure_apart(self, lot: Lot, portions: Portions) -> List<Measurement>
   claim every covered: Amount { @are_sound(result, lot, covered) }
   claim @is_apart(result, lot, portions)
 
-  placement.measure(lot, @offers, portions.kept).map(found => Measurement { ..found, scope: :kept })
-    + placement.measure(lot, @offers, portions.new)
+  placement.measure(lot, @offers, portions.kept).to_judge
+      .map(found => Measurement { ..found, scope: :kept })
+    + placement.measure(lot, @offers, portions.new).to_judge
       .map(found => Measurement { ..found, scope: :new })
 }
 
@@ -442,19 +449,11 @@ fn of_kind(measurements: [Measurement], kind: Kind) -> List<Measurement> {
 // there's one.
 pub spec fn has_its_before(finding: Finding, lot: Lot) -> Bool {
   some(older) = lot.older else return finding.before is none
-  subject = finding.measurement.subject
   Survey(lot, older.building) returns was
-    and if subject.is_on_fringe {
-      placement.measure_on_fringe(lot, was.offers, was.pieces) returns _
-        and finding.before == placement.measure_on_fringe(lot, was.offers, was.pieces)
-          .first_where(earlier => earlier.subject == subject)
-    } else if subject.street is none {
-      finding.before == was.measurements.first_where(earlier => earlier.subject == subject)
-    } else {
-      placement.measure_to_lines(lot, was.offers, was.pieces) returns _
-        and finding.before == placement.measure_to_lines(lot, was.offers, was.pieces)
-          .first_where(earlier => earlier.subject == subject)
-    }
+    and finding.before
+      == (was.measurements + was.readings.on_lot + was.readings.on_fringe).first_where(
+        earlier => earlier.subject == finding.measurement.subject
+      )
 }
 
 // Judges just the whole lot's floor area, for an older building that has that right.
@@ -553,37 +552,17 @@ pub fn Survey.findings(self, lot: Lot, proposal: Building) -> List<Finding> fail
   some(older) = lot.older else return all.map(found => judge(found))
   was = Survey(lot, older.building)
 
-  // Kept floor may be nearer to a street's line than to the frontage only because another wing is
-  // pulled down. So the older building is measured to the line even if it had no finding for it.
-  to_lines = if all.any(found => found.subject.street is not none) {
-    placement.measure_to_lines(lot, was.offers, was.pieces)
-  } else {
-    []
-  }
-
-  // The same goes for its floor that's within the tolerance.
-  on_fringe = if all.any(found => found.subject.is_on_fringe) {
-    placement.measure_on_fringe(lot, was.offers, was.pieces)
-  } else {
-    []
-  }
-
+  // Kept floor may need a finding for a street's line, or on the fringe, only because another wing
+  // is pulled down. So it's weighed against the older building even where that had no finding.
+  earlier = was.measurements + was.readings.on_lot + was.readings.on_fringe
   var judged = List<Finding>()
   for at, found in all {
     invariant judged.map(finding => finding.measurement) == all[..at]
     invariant every finding in judged { has_its_before(finding, lot) }
     invariant every finding in judged { heeds_overlays(finding, lot, proposal, @pieces) }
 
-    before = if found.subject.is_on_fringe {
-      on_fringe[..]
-    } else if found.subject.street is none {
-      was.measurements[..]
-    } else {
-      to_lines[..]
-    }
-
     judged.push(
-      @weigh(lot, proposal, found, before.first_where(earlier => earlier.subject == found.subject))
+      @weigh(lot, proposal, found, earlier.first_where(each => each.subject == found.subject))
     )
   }
 

@@ -29,6 +29,14 @@ pub fn Tract.under(self, rectangle: Rectangle) -> Tract? {
   if pieces.is_empty() { none } else { Tract(@districts, pieces) }
 }
 
+pub fn under(ground: [Tract], rectangle: Rectangle) -> List<Tract> {
+  claim every piece in result {
+    not piece.patches.is_empty() and any tract in ground { tract.districts == piece.districts }
+  }
+
+  ground.filter_map(tract => tract.under(rectangle))
+}
+
 pub fn Tract.is_under(self, rectangle: Rectangle, district: Str) -> Bool {
   @districts.has(district) and @patches.any(patch => patch.under(rectangle) is not none)
 }

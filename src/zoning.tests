@@ -45,9 +45,8 @@ test "an older building excuses no excess that it didn't have, at least as large
 
   // A building can be too near a street's line with no finding for it, if its frontage has one.
   pieces = world.assess().lot.older?.pieces else panic("there's an older building")
-  before = was.findings.map(finding => finding.measurement)
-    + placement.measure_to_lines(was.lot, was.offers, pieces)
-    + placement.measure_on_fringe(was.lot, was.offers, pieces)
+  readings = placement.measure(was.lot, was.offers, pieces)
+  before = was.findings.map(finding => finding.measurement) + readings.on_lot + readings.on_fringe
   for excess in now.map(finding => finding.measurement).filter(each => each.excess() > 0) {
     is_reported = found.any(
       finding => finding.measurement.subject == excess.subject
@@ -118,7 +117,7 @@ test "allowances change only the measures of their rows, for the better and with
       each.findings
           .map(finding => finding.measurement)
           .filter(found => not found.subject.is_on_fringe)
-        + placement.measure_on_fringe(each.lot, each.offers, each.pieces)
+        + placement.measure(each.lot, each.offers, each.pieces).on_fringe
     )
       .filter(found => found.subject.street is none)
       .sorted_by(found => place_of(found))

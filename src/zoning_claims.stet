@@ -135,7 +135,7 @@ pub spec fn is_of(
   pieces: [Part],
 ) -> Bool {
   if not (placement.measure(lot, offers, pieces) returns _) { return false }
-  measured = placement.measure(lot, offers, pieces)
+  measured = placement.measure(lot, offers, pieces).to_judge
   every found in all {
     if found.scope == scope { measured.has(Measurement { ..found, scope: :whole }) }
   }
@@ -285,12 +285,13 @@ pub spec fn skips_no_rule(all: [Measurement], lot: Lot, offers: [Offer], parts: 
   }
 }
 
-// Whether none of these pieces is over 10 cm into a front setback, measured from a street's line.
+// Whether none of these pieces is over 10 cm into a front setback, measured from a boundary or from
+// a street's line.
 spec fn are_clear_of_lines(lot: Lot, offers: [Offer], pieces: [Part]) -> Bool {
-  if not (placement.measure_to_lines(lot, offers, pieces) returns _) { return true }
-  every line in placement.measure_to_lines(lot, offers, pieces) {
-    line.measured >= line.limit - 100
-  }
+  placement.measure(lot, offers, pieces) returns _
+    and every found in placement.measure(lot, offers, pieces).on_lot {
+      found.subject.kind is not :front_setback or found.measured >= found.limit - 100
+    }
 }
 
 // The same, for all the floor that has no older right against a front setback.
@@ -307,10 +308,10 @@ pub spec fn keeps_off_streets(lot: Lot, offers: [Offer], parts: [Part]) -> Bool 
 
 // Whether none of these pieces breaks a limit of one kind where it's within the tolerance.
 spec fn are_within_on_fringe(lot: Lot, offers: [Offer], kind: Kind, pieces: [Part]) -> Bool {
-  if not (placement.measure_on_fringe(lot, offers, pieces) returns _) { return true }
-  every off in placement.measure_on_fringe(lot, offers, pieces) {
-    off.subject.kind != kind or not placement_claims.is_clearly_over(off)
-  }
+  placement.measure(lot, offers, pieces) returns _
+    and every found in placement.measure(lot, offers, pieces).on_fringe {
+      found.subject.kind != kind or not placement_claims.is_clearly_over(found)
+    }
 }
 
 // The same, for all the floor that has no older right against that kind.

@@ -161,7 +161,7 @@ proof fn pieces_are_held(
   require is_of(all.filter(found => found.subject.kind == kind), scope, lot, offers, kind, pieces)
   claim every piece in pieces { is_held(piece, scope is :kept, all, lot, offers, kind) }
 
-  measured = placement.measure(lot, offers, pieces)
+  measured = placement.measure(lot, offers, pieces).to_judge
   prove every piece in pieces {
     every duty: Duty {
       every found in measured {
