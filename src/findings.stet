@@ -17,6 +17,9 @@ pub data Subject {
   is_on_fringe: Bool = false,
 }
 
+// The same thing, for the floor on the fringe.
+pub fn Subject.on_fringe(self) -> Subject { Subject { ..self, is_on_fringe: true } }
+
 // Where a floor area or a coverage is measured.
 pub fn Subject.extent(self) -> Extent {
   claim if result is :district(name) { @district == name } else { @district is none }

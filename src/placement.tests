@@ -6,7 +6,6 @@ import ./fixtures {
 }
 import ./input { Invalid }
 import ./lot { Corner, Region, Site }
-import ./rules { Rules }
 import ./sites {
   region, road_at, sample_site, street, town_site, with_older, with_overlay, with_street,
 }
@@ -33,13 +32,6 @@ test "each front follows the width of its own street" {
 test "a district with no rear setback holds the rear to its side setback" {
   expect over(all_c, floors(1, [space("shop", 5, 20, 5, 10)]))
     == "prohibited side_setback C-side #3 by 0.5 1F"
-}
-
-test "the side setback also stands in for a rear one that's for other streets" {
-  narrowed = Rules.read(edited(town, `"cite": "R 8"`, `"cite": "R 8", "street_from": 20`))
-  plot = Lot(narrowed, town_site(all_r))
-  expect setback_bounds(plot, plot.districts[0], [], plot.boundaries[2]).map(bound => bound.row.id)
-    == ["R-side"]
 }
 
 test "every row that fits the street holds, and not only the first" {

@@ -1,5 +1,5 @@
 // What a lot's rule table asks of heights, setbacks and uses, for claims to name. None of this is
-// built, and it mustn't share code with placement.stet, which it judges.
+// built, and it mustn't share code with placement.stet or placement/, which it judges.
 import ./allowance_claims
 import ./bonuses { Offer, relief }
 import ./boundaries { Boundary, Street }
