@@ -6,7 +6,7 @@ import ./fitting
 import ./fraction { Fraction, Scale }
 import ./lot { Lot }
 import ./rectangles { Rectangle, uncovered, without_overlaps }
-import ./rules { Allowance, District }
+import ./rules { Allowance }
 import ./tracts { Extent, Tract }
 import ./units { Amount }
 
@@ -41,10 +41,10 @@ fn taken_of(tract: Tract, all: [Taking]) -> List<Rectangle> {
   )
 }
 
-fn names_every_row(lot: Lot, districts: [District], allowance: Allowance, tract: Tract) -> Bool {
-  claim if result and districts == lot.districts { names_rows_on(tract.districts, allowance, lot) }
+fn names_every_row(lot: Lot, allowance: Allowance, tract: Tract) -> Bool {
+  claim if result { names_rows_on(tract.districts, allowance, lot) }
 
-  districts
+  lot.districts
     .filter(district => tract.districts.has(district.name))
     .all(district => district.rows(:coverage, lot.widest_street).all(row => allowance.names(row)))
 }
@@ -86,46 +86,38 @@ fn plots_on(tract: Tract, all: [Rectangle]) -> List<Plot> {
 // The ground that the allowance at `at` can take, and the `earlier` ones haven't.
 fn plots_for(
   lot: Lot,
-  districts: [District],
   allowance: Allowance,
   at: Size,
   pieces: [Part],
   earlier: [Taking],
 ) -> List<Plot> {
   claim every plot in result {
-    (districts != lot.districts or names_rows_on(plot.tract.districts, allowance, lot))
+    names_rows_on(plot.tract.districts, allowance, lot)
       and is_only_under(plot.rectangle, at, pieces)
   }
 
-  ground = lot.lands.filter(tract => names_every_row(lot, districts, allowance, tract))
-    + lot.fringe.filter(tract => names_every_row(lot, districts, allowance, tract))
+  ground = lot.lands.filter(tract => names_every_row(lot, allowance, tract))
+    + lot.fringe.filter(tract => names_every_row(lot, allowance, tract))
   if ground.is_empty() { return [] }
   free = only_under(at, pieces)
   ground.flat_map(tract => plots_on(tract, uncovered(free, taken_of(tract, earlier))))
 }
 
-// Ground goes to the first allowance that can take it, even if its cap is spent. Only the rows of
-// these districts stand in its way.
-fn takings_under(lot: Lot, districts: [District], pieces: [Part]) -> List<Taking> {
-  claim if districts == lot.districts { are_takings(result, lot, pieces) }
+// Ground goes to the first allowance that can take it, even if its cap is spent. `pieces` is a
+// whole building's, from `fitting.pieces`.
+pub fn takings(lot: Lot, pieces: [Part]) -> List<Taking> {
+  claim are_takings(result, lot, pieces)
 
   var all = List<Taking>()
   for at, allowance in lot.rules.tables.allowances {
     invariant every taking in all { taking.allowance < at }
 
-    plots = plots_for(lot, districts, allowance, at, pieces, all)
+    plots = plots_for(lot, allowance, at, pieces, all)
     if plots.is_empty() { continue }
     all.push(Taking { allowance: at, cap: fitting.cap(allowance, at, pieces), plots })
   }
 
   all
-}
-
-// `pieces` is a whole building's, from `fitting.pieces`.
-pub fn takings(lot: Lot, pieces: [Part]) -> List<Taking> {
-  claim are_takings(result, lot, pieces)
-
-  takings_under(lot, lot.districts, pieces)
 }
 
 pub fn Taking.has_room(self) -> Bool {
@@ -223,10 +215,11 @@ fn no_longer_taken(
 pub fn lapsed(lot: Lot, older: [Part], pieces: [Part], now: [Taking]) -> List<Tract> {
   with_room = now.filter(taking => taking.has_room())
   as_it_is = no_longer_taken(takings(lot, older), now, with_room, pieces)
-  limiting =
-    lot.districts.filter(district => not district.rows(:coverage, lot.widest_street).is_empty())
-  zones = limiting.filter(district => lot.rules.tables.zones.has(district))
-  if zones.size == limiting.size { return as_it_is }
-  (before, after) = (takings_under(lot, zones, older), takings_under(lot, zones, pieces))
-  as_it_is + no_longer_taken(before, after, with_room, pieces)
+  has_overlay_row = lot.districts.any(
+    district => lot.rules.tables.overlays.has(district)
+      and not district.rows(:coverage, lot.widest_street).is_empty()
+  )
+  if not has_overlay_row { return as_it_is }
+  zoned = lot.ignoring_overlays()
+  as_it_is + no_longer_taken(takings(zoned, older), takings(zoned, pieces), with_room, pieces)
 }

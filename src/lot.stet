@@ -244,11 +244,21 @@ pub fn Lot.read(rules: Rules, source: [u8]) -> Lot fails Invalid {
   Lot(rules, input.decode<Site>(source))
 }
 
-// Reads the site again, since on a grid an overlay's outline also moves the land a little. Returns
-// none if the site has no overlays.
+// The lot as it would be if its site had no overlays, or none if it has none. This reads the site
+// again, since on a grid an overlay's outline also moves the land a little.
 pub fn Lot.without_overlays(self) -> Lot? fails Invalid {
   if @site.overlays.is_empty() { return none }
   Lot(@rules, Site { ..@site, overlays: [] })
+}
+
+// The same tracts, under just the zones' rules. `without_overlays` can't do this job, since its
+// tracts no longer say which overlays they're in, or match this lot's. Nor can this do that one's,
+// since its land is still as the overlays' outlines left it.
+pub fn Lot.ignoring_overlays(self) -> Lot {
+  rules = @rules.without_overlays()
+  districts =
+    rules.districts().filter(district => @lands.any(land => land.districts.has(district.name)))
+  Lot { ..self, rules, districts }
 }
 
 // A width that falls between a table's rows would get no limit at all.

@@ -153,6 +153,22 @@ pub fn Rules.districts(self) -> List<District> { @tables.zones + @tables.overlay
 
 fn Rules.limits(self) -> List<Limit> { @districts().flat_map(district => district.limits) }
 
+// The table with nothing left of its overlays. Its allowances keep their positions.
+pub fn Rules.without_overlays(self) -> Rules {
+  ids = @tables.zones.flat_map(zone => zone.limits.map(row => row.id))
+  Rules {
+    tables: Table {
+      ..@tables,
+      overlays: [],
+      bonuses: @tables.bonuses.filter(bonus => ids.has(bonus.relaxes)),
+      allowances: @tables.allowances.map(allowance => Allowance {
+        ..allowance,
+        limits: allowance.limits.filter(id => ids.has(id)),
+      }),
+    },
+  }
+}
+
 pub spec fn Rules.names_setback(self, allowance: Allowance) -> Bool {
   any district in @tables.zones + @tables.overlays {
     any row in district.limits {
