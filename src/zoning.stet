@@ -3,15 +3,17 @@ import ./allowance_claims
 import ./bonuses { Offer }
 import ./building { Building, Part, footprint, total_area }
 import ./coverage { Taking }
+import ./figures { Figures }
 import ./findings { Finding, Measurement }
 import ./input { Invalid }
 import ./ledger { Line }
 import ./lot { Lot }
+import ./overlays { heeds_overlays }
 import ./placement_claims
 import ./ratio_claims
 import ./rules { Kind, Rules, Verdict }
-import ./survey { Survey, has_its_before, heeds_overlays }
 import ./warnings
+import ./weighing { has_its_before }
 import ./zoning_claims {
   has_its_limit, has_its_total, has_totals, is_ledger_of, keeps_bonus_caps, keeps_off_streets,
   marks_only_older_floor, skips_no_rule,
@@ -154,22 +156,22 @@ pub fn check(rules: Rules, lot: Lot, proposal: Building) -> Assessment fails Inv
 
   proposal.require_known_names(rules)
   lot.refuse_skipped_widths()
-  survey = Survey(lot, proposal)
-  found = survey.findings(lot, proposal)
+  proposed = Figures(lot, proposal)
+  found = weighing.weigh(lot, proposed)
   prove every finding in found { keeps_bonus_caps(finding.measurement, lot) } by {
-    zoning_claims.limit_keeps_caps(finding.measurement, lot, survey.offers, proposal)
+    zoning_claims.limit_keeps_caps(finding.measurement, lot, proposed.offers, proposal)
   }
 
   proof zoning_claims.no_rule_is_skipped(
     found.map(finding => finding.measurement),
     lot,
-    survey.offers,
-    survey.pieces,
+    proposed.offers,
+    proposed.pieces,
   )
   prove every finding in found {
     if rules.tables.allowances.is_empty() { finding.measurement.excuse is none }
   } by {
-    zoning_claims.nothing_is_excused(finding.measurement, lot, survey.takings, survey.pieces)
+    zoning_claims.nothing_is_excused(finding.measurement, lot, proposed.takings, proposed.pieces)
   }
 
   verdict = findings.verdict(found)
@@ -177,22 +179,22 @@ pub fn check(rules: Rules, lot: Lot, proposal: Building) -> Assessment fails Inv
     zoning_claims.streets_are_kept_clear(
       found.map(finding => finding.measurement),
       lot,
-      survey.offers,
-      survey.pieces,
+      proposed.offers,
+      proposed.pieces,
     )
   }
 
   spec measured = found.map(finding => finding.measurement)
   prove every kind: Kind {
     if verdict is :allowed and kind is not :floor_area | :coverage {
-      zoning_claims.keeps_rules_on_fringe(lot, survey.offers, kind, survey.pieces)
+      zoning_claims.keeps_rules_on_fringe(lot, proposed.offers, kind, proposed.pieces)
     }
   } by {
-    zoning_claims.rules_are_kept_on_fringe(measured, lot, survey.offers, kind, survey.pieces)
+    zoning_claims.rules_are_kept_on_fringe(measured, lot, proposed.offers, kind, proposed.pieces)
   }
 
-  proof if any piece in survey.pieces { placement_claims.passes_tolerance(lot, piece) } {
-    zoning_claims.trespass_is_found(measured, lot, survey.offers, survey.pieces)
+  proof if any piece in proposed.pieces { placement_claims.passes_tolerance(lot, piece) } {
+    zoning_claims.trespass_is_found(measured, lot, proposed.offers, proposed.pieces)
   }
 
   prove every finding in found {
@@ -206,11 +208,11 @@ pub fn check(rules: Rules, lot: Lot, proposal: Building) -> Assessment fails Inv
   Assessment {
     lot,
     verdict,
-    warnings: warnings.about(lot, survey.pieces, found),
+    warnings: warnings.about(lot, proposed.pieces, found),
     findings: found,
-    ledger: survey.ledger,
-    offers: survey.offers,
-    pieces: survey.pieces,
-    takings: survey.takings,
+    ledger: proposed.ledger,
+    offers: proposed.offers,
+    pieces: proposed.pieces,
+    takings: proposed.takings,
   }
 }

@@ -4,6 +4,7 @@ import ./fixtures {
   sample_with, shophouse, space, with_stair_head,
 }
 import ./lot { Site }
+import ./rules { Kind }
 import ./sites { sample_site, town_site, with_older }
 
 fn site_with(older: Plan, protected: Kind) -> Site {
