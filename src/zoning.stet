@@ -9,15 +9,17 @@ import ./input { Invalid }
 import ./ledger { Line }
 import ./lot { Lot }
 import ./overlays { heeds_overlays }
-import ./placement_claims
+import ./placement_claims { passes_tolerance }
 import ./ratio_claims
 import ./rules { Kind, Rules, Verdict }
 import ./warnings
 import ./weighing { has_its_before }
 import ./zoning_claims {
   has_its_limit, has_its_total, has_totals, is_ledger_of, keeps_bonus_caps, keeps_off_streets,
-  marks_only_older_floor, skips_no_rule,
+  keeps_rules_on_fringe, marks_only_older_floor, skips_no_rule,
 }
+
+part proofs/zoning
 
 // There's a finding for every limit that was measured, whether or not it's met.
 pub type Assessment {
@@ -36,12 +38,22 @@ spec fn Assessment.measurements(self) -> [Measurement] {
   @findings.map(finding => finding.measurement)
 }
 
+// Its claims are grouped by rule, in the order of README.md's account of what's proved.
 pub fn check(rules: Rules, lot: Lot, proposal: Building) -> Assessment fails Invalid {
-  // The lot's limits come from the table that it was read with, so no other table gets an answer.
-  claim if lot.rules != rules { fails }
-  claim if succeeds { result.lot == lot and result.lot.rules == rules }
+  // THE VERDICT. It's allowed just if every excess is protected.
+  claim if succeeds {
+    (result.verdict is :allowed) == every finding in result.findings {
+      not finding.measurement.is_over() or finding.status is :protected
+    }
+  }
 
-  // The ledger accounts for all of the proposal's floor, once.
+  // An excess that no permission covers makes the whole answer "prohibited".
+  claim if succeeds {
+    (result.verdict is :prohibited)
+      == any finding in result.findings { finding.status is :prohibited }
+  }
+
+  // FLOOR IS COUNTED OR EXEMPTED ONCE. The ledger accounts for all of the proposal's floor.
   claim if succeeds {
     result.ledger.map(line => line.part) == proposal.parts
       and result.ledger.sum(line => line.counted) + result.ledger.sum(line => line.exempt)
@@ -51,23 +63,33 @@ pub fn check(rules: Rules, lot: Lot, proposal: Building) -> Assessment fails Inv
   // No exemption passes its cap.
   claim if succeeds { is_ledger_of(result.ledger, lot, proposal.parts) }
 
-  // The ledger's counted total is what's judged, and so are coverage and the lot line.
-  claim if succeeds { has_totals(result.measurements()) }
-
+  // The ledger's counted total is what's judged, and so is the footprint.
   claim if succeeds {
     every finding in result.findings {
       has_its_total(finding.measurement, result.ledger, footprint(proposal.parts))
     }
   }
 
-  // So is each row that holds a district to its own floor area or coverage.
-  claim if succeeds { ratio_claims.has_quotas(result.measurements(), lot) }
+  // PROTECTION IS NEVER NEW OR LARGER. Floor that's marked as kept, which is all that can be
+  // protected, was the older building's. The claims on `Finding` have the rest.
+  claim if succeeds {
+    marks_only_older_floor(result.measurements(), lot, result.offers, result.pieces)
+  }
 
-  // No street is left without a limit by falling between two rows.
-  claim if succeeds { placement_claims.has_no_gap(lot) }
+  // What a finding is weighed against is a measurement of the older building.
+  claim if succeeds {
+    every finding in result.findings { has_its_before(finding, lot) }
+  }
 
-  // Each finding is judged by the table's limit and ceiling, with the bonuses that name it. None
-  // of them lets land earn more coverage than its own area.
+  // The whole lot's floor area or coverage isn't protected if it would be unprotected with no
+  // overlays, and nothing else is forfeit.
+  claim if succeeds {
+    every finding in result.findings { heeds_overlays(finding, lot, proposal, result.pieces) }
+  }
+
+  // A BONUS KEEPS TO ITS LIMIT AND ITS CAP. Each finding is judged by the table's limit and
+  // ceiling, with the bonuses that name it. None of them lets land earn more coverage than its own
+  // area.
   claim if succeeds {
     every finding in result.findings { has_its_limit(finding.measurement, lot, result.offers) }
   }
@@ -77,8 +99,19 @@ pub fn check(rules: Rules, lot: Lot, proposal: Building) -> Assessment fails Inv
     every finding in result.findings { keeps_bonus_caps(finding.measurement, lot) }
   }
 
-  // The pieces are just the proposal's floor. Only what fits an allowance is marked with it,
-  // lowered to its roof, or has its ground taken.
+  // NO RULE IS SKIPPED. Floor area, coverage and the lot line are always judged.
+  claim if succeeds { has_totals(result.measurements()) }
+
+  // So is each row that holds a district to its own floor area or coverage.
+  claim if succeeds { ratio_claims.has_quotas(result.measurements(), lot) }
+
+  // So is every height, setback and use, for all of the floor. Protection shelters no new floor.
+  claim if succeeds {
+    skips_no_rule(result.measurements(), lot, result.offers, result.pieces)
+  }
+
+  // AN ALLOWANCE EXCUSES ONLY WHAT FITS IT. The pieces are just the proposal's floor. Only what
+  // fits an allowance is marked with it, lowered to its roof, or has its ground taken.
   claim if succeeds {
     allowance_claims.are_pieces_of(result.pieces, rules.tables.allowances, proposal.parts)
       and allowance_claims.are_takings(result.takings, lot, result.pieces)
@@ -96,59 +129,32 @@ pub fn check(rules: Rules, lot: Lot, proposal: Building) -> Assessment fails Inv
     every finding in result.findings { finding.measurement.excuse is none }
   }
 
-  // Floor that's marked as kept, which is all that can be protected, was the older building's.
-  claim if succeeds {
-    marks_only_older_floor(result.measurements(), lot, result.offers, result.pieces)
-  }
-
-  // So protection shelters no new floor, and no rule is skipped for any of the floor.
-  claim if succeeds {
-    skips_no_rule(result.measurements(), lot, result.offers, result.pieces)
-  }
-
-  // What a finding is weighed against is a measurement of the older building.
-  claim if succeeds {
-    every finding in result.findings { has_its_before(finding, lot) }
-  }
-
-  // The whole lot's floor area or coverage isn't protected if it would be unprotected with no
-  // overlays, and nothing else is forfeit.
-  claim if succeeds {
-    every finding in result.findings { heeds_overlays(finding, lot, proposal, result.pieces) }
-  }
-
-  // It's allowed just if every excess is protected.
-  claim if succeeds {
-    (result.verdict is :allowed) == every finding in result.findings {
-      not finding.measurement.is_over() or finding.status is :protected
-    }
-  }
-
-  // No new floor is allowed over 10 cm into a front setback, measured from the street's line and
-  // after allowances.
+  // NEW FLOOR KEEPS BACK FROM THE STREET. None is allowed over 10 cm into a front setback, measured
+  // from the street's line and after allowances.
   claim if succeeds and result.verdict is :allowed {
     keeps_off_streets(lot, result.offers, result.pieces)
   }
 
-  // Nor does floor that's within the tolerance escape a height, a setback or a use.
-  claim if succeeds and result.verdict is :allowed {
-    every kind: Kind {
-      kind is :floor_area | :coverage
-        or zoning_claims.keeps_rules_on_fringe(lot, result.offers, kind, result.pieces)
-    }
-  }
-
-  // Floor that's beyond the tolerance is prohibited.
-  claim if succeeds
-      and any piece in result.pieces { placement_claims.passes_tolerance(lot, piece) } {
+  // THE TOLERANCE LETS ONLY THE LOT LINE PASS. Floor that's beyond it is prohibited.
+  claim if succeeds and any piece in result.pieces { passes_tolerance(lot, piece) } {
     result.verdict is :prohibited
   }
 
-  // An excess that no permission covers makes the whole answer "prohibited".
-  claim if succeeds {
-    (result.verdict is :prohibited)
-      == any finding in result.findings { finding.status is :prohibited }
+  // Floor that's within it escapes no height, setback or use.
+  claim if succeeds and result.verdict is :allowed {
+    every kind: Kind {
+      kind is :floor_area | :coverage
+        or keeps_rules_on_fringe(lot, result.offers, kind, result.pieces)
+    }
   }
+
+  // TWO MISTAKES ARE REFUSED. The lot's limits come from the table that it was read with, so no
+  // other table gets an answer.
+  claim if lot.rules != rules { fails }
+  claim if succeeds { result.lot == lot and result.lot.rules == rules }
+
+  // No street is left without a limit by falling between two rows.
+  claim if succeeds { placement_claims.has_no_gap(lot) }
 
   if lot.rules != rules {
     fail Invalid { message: "the lot was read with a different rule table" }
@@ -158,53 +164,8 @@ pub fn check(rules: Rules, lot: Lot, proposal: Building) -> Assessment fails Inv
   lot.refuse_skipped_widths()
   proposed = Figures(lot, proposal)
   found = weighing.weigh(lot, proposed)
-  prove every finding in found { keeps_bonus_caps(finding.measurement, lot) } by {
-    zoning_claims.limit_keeps_caps(finding.measurement, lot, proposed.offers, proposal)
-  }
-
-  proof zoning_claims.no_rule_is_skipped(
-    found.map(finding => finding.measurement),
-    lot,
-    proposed.offers,
-    proposed.pieces,
-  )
-  prove every finding in found {
-    if rules.tables.allowances.is_empty() { finding.measurement.excuse is none }
-  } by {
-    zoning_claims.nothing_is_excused(finding.measurement, lot, proposed.takings, proposed.pieces)
-  }
-
   verdict = findings.verdict(found)
-  proof if verdict is :allowed {
-    zoning_claims.streets_are_kept_clear(
-      found.map(finding => finding.measurement),
-      lot,
-      proposed.offers,
-      proposed.pieces,
-    )
-  }
-
-  spec measured = found.map(finding => finding.measurement)
-  prove every kind: Kind {
-    if verdict is :allowed and kind is not :floor_area | :coverage {
-      zoning_claims.keeps_rules_on_fringe(lot, proposed.offers, kind, proposed.pieces)
-    }
-  } by {
-    zoning_claims.rules_are_kept_on_fringe(measured, lot, proposed.offers, kind, proposed.pieces)
-  }
-
-  proof if any piece in proposed.pieces { placement_claims.passes_tolerance(lot, piece) } {
-    zoning_claims.trespass_is_found(measured, lot, proposed.offers, proposed.pieces)
-  }
-
-  prove every finding in found {
-    if finding.measurement.subject.kind is :lot_line
-        and finding.measurement.scope is :whole
-        and finding.measurement.is_over() {
-      finding.status is :prohibited
-    }
-  }
-
+  proof harms_are_ruled_out(found, verdict, lot, proposed)
   Assessment {
     lot,
     verdict,

@@ -1,4 +1,4 @@
-// How the harms that `zoning.check` rules out follow from what each module claims.
+// Lemmas about the brief's rules, which proofs/zoning.stet puts together for `zoning.check`.
 part of zoning_claims
 
 proof fn district_keeps_caps(
