@@ -6,7 +6,6 @@ import ./findings { Measurement }
 import ./lot { Lot }
 import ./rectangles { Rectangle }
 import ./rules { Allowance, AllowanceCap }
-import ./tracts { Extent }
 import ./units { Amount }
 
 pub spec fn is_over_arcade(allowance: Allowance, parts: [Part], x: Int, y: Int) -> Bool {
@@ -164,14 +163,14 @@ pub spec fn keeps_lengths(found: Measurement, lot: Lot) -> Bool {
     }
 }
 
-spec fn is_in(plot: Plot, extent: Extent) -> Bool {
-  extent is :whole_lot or (extent is :district(name) and plot.tract.districts.has(name))
+pub spec fn is_in(plot: Plot, district: Text?) -> Bool {
+  district is none or plot.tract.districts.any(name => district == name)
 }
 
 // Whether coverage leaves out only for allowances that take ground, and no more than their caps.
 pub spec fn keeps_caps(found: Measurement, all: [Taking]) -> Bool {
   excuse = found.excuse else return true
-  own = all.filter(taking => taking.plots.any(plot => is_in(plot, found.subject.extent())))
+  own = all.filter(taking => taking.plots.any(plot => is_in(plot, found.subject.district)))
   not own.is_empty()
     and excuse.allowances == own.map(taking => taking.allowance)
     and (own.any(taking => taking.cap is none)

@@ -151,6 +151,13 @@ pub fn excuse(take found: Measurement, covered: Fraction, all: [Taking]) -> Meas
 
   extent = found.subject.extent()
   here = all.filter(taking => taking.plots.any(plot => extent.has(plot.tract)))
+  prove every plot: Plot {
+    allowance_claims.is_in(plot, found.subject.district) == extent.has(plot.tract)
+  }
+
+  prove here == all.filter(
+    taking => taking.plots.any(plot => allowance_claims.is_in(plot, found.subject.district))
+  )
   var counted = copy covered
   for at, taking in here {
     invariant at > 0 or counted == covered

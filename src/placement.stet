@@ -20,6 +20,7 @@ import ./placement_claims {
   is_about_as_near, is_by_district, is_by_row, is_by_table, is_clearly_over, passes_tolerance,
 }
 import ./rules { District, Limit }
+import ./tracts { has_tract_in }
 
 fn measure_in(lot: Lot, district: District, offers: [Offer], stacks: [Stack]) -> List<Measurement> {
   claim every found in result { keeps_lengths(found, lot) }
@@ -137,8 +138,27 @@ fn measure_on_fringe(lot: Lot, offers: [Offer], parts: [Part]) -> List<Measureme
   claim every found in result { keeps_lengths(found, lot) }
   claim holds_on_fringe(result, lot, offers, parts)
 
-  by_district(lot, offers, stack_up(lot.fringe, parts))
-    .map(found => Measurement { ..found, subject: found.subject.on_fringe() })
+  stacks = stack_up(lot.fringe, parts)
+  unmarked = by_district(lot, offers, stacks)
+  all = unmarked.map(found => marked(found))
+  prove every found in unmarked { all.has(marked(found)) }
+  prove every district in lot.districts {
+    if has_lines(unmarked, lot, offers, district) { has_lines(all, lot, offers, district) }
+  }
+
+  prove every part in parts {
+    every district: District {
+      if has_tract_in(lot.fringe_under(part.rectangle), district) {
+        stands_in(stacks, part, district)
+      }
+    }
+  }
+
+  all
+}
+
+fn marked(found: Measurement) -> Measurement {
+  Measurement { ..found, subject: found.subject.on_fringe() }
 }
 
 // `on_lot` and `on_fringe` have every measurement. Some of them only repeat what another says, and

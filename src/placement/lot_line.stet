@@ -13,15 +13,16 @@ fn beyond_tolerance(stack: Stack, lot: Lot, part: Part) -> Fraction {
   }
 
   land = stack.area()
-  outside = Fraction(part.rectangle.area()).minus(land)
-  if outside.sign() == 0 { return outside }
-  within = lot.fringe_area_under(part.rectangle)
-  beyond = outside.minus(within)
-  proof fraction.some_is_left(part.rectangle.area(), land, within, outside, beyond)
   prove if passes_tolerance(lot, part) and stack.ground == lot.land_under(part.rectangle) {
     land == area_of(lot.land_under(part.rectangle))
   }
 
+  outside = Fraction(part.rectangle.area()).minus(land)
+  prove if outside.top() == 0 { part.rectangle.area() * land.bottom() == land.top() }
+  if outside.sign() == 0 { return outside }
+  within = lot.fringe_area_under(part.rectangle)
+  beyond = outside.minus(within)
+  proof fraction.some_is_left(part.rectangle.area(), land, within, outside, beyond)
   beyond
 }
 
