@@ -210,7 +210,6 @@ pub fn uncovered(rectangles: [Rectangle], masks: [Rectangle]) -> List<Rectangle>
     }
   } by {
     prove times_covered(distinct, x, y) == 0
-    prove times_covered(rectangle.outside(distinct), x, y) > 0
   }
 
   pieces

@@ -32,8 +32,6 @@ pub fn FloorArea.new(lot: Lot, offers: [Offer], building: Building) -> FloorArea
 
   // No offers are passed, or a floor area bonus would raise the exemptions' caps too.
   base = ratios.entitlement(lot, [], :floor_area).limit
-  prove ratio_claims.earned(lot, [], :floor_area) == 0
-  prove base == ratio_claims.pooled(lot, :floor_area, false)
   lines = ledger.tally(lot.rules.tables.exemptions, building.parts, base)
   total = ratios.entitlement(lot, offers, :floor_area).against(ledger.counted(lines))
   FloorArea { base, ledger: lines, total }

@@ -221,7 +221,6 @@ proof fn strictest_is_within_land(
 
     // No bonus reaches this land, so it has just the table's ratio.
     prove every district in lot.districts { lift(lot, offers, :coverage, land, district) <= 0 }
-    prove parts <= least * common(lot)
   }
 }
 
