@@ -34,7 +34,7 @@ fn candidates_for(stacks: [Stack], segment: Segment) -> List<Candidate> {
 }
 
 // A box around all the ground that's under the stacks.
-fn extent(stacks: [Stack]) -> Bounds? {
+fn box_around(stacks: [Stack]) -> Bounds? {
   var all: Bounds? = none
   for stack in stacks {
     for tract in stack.ground {
@@ -92,7 +92,7 @@ pub fn search(
   shallowest = try least_depths.min()
   var nearest: Nearest? = none
   var breaking = List<Part>()
-  box = if line.size > 1 { extent(stacks) } else { none }  // One segment has nothing to skip.
+  box = if line.size > 1 { box_around(stacks) } else { none }  // One segment has nothing to skip.
   gaps = line.map(segment => (box?.least_distance(segment.bounds()) else 0, segment))
   for (gap, segment) in gaps.sorted_by(pair => pair.0) {
     invariant is_moved_by_one(nearest, depths, stacks)
