@@ -87,7 +87,7 @@ These are the ones that neither SPEC.md nor README.md gives.
 - A district that has only part of the lot also gets a finding for each of its floor area rows, even
   if nothing stands in it. The limit is the row's ratio of the district's land, plus the bonuses
   that name the row, and the row's `with_permission` sets the ceiling. An overlay's coverage rows
-  work the same way, but zones share their coverage, bonuses included.
+  work the same way. Zones have no coverage findings of their own, and share their bonuses for it.
 - A space takes the first exemption that fits it, and whatever is over that one's cap is counted.
   The spaces that are listed first get the cap in the table of spaces, with floors before basements.
   In a district's findings, all the floor that shares the cap counts in the same proportion.
@@ -105,7 +105,7 @@ These are the ones that neither SPEC.md nor README.md gives.
 - In the whole lot's limit, a bonus to a ratio is spread evenly over its district's land, and is
   lost where another ratio is stricter. Bonuses raise no coverage ratio there past 100%, and the rest
   is lost. A table may itself give a ratio of over 100%.
-- A bonus may take an overlay's own coverage limit past 100% of its land.
+- An overlay's own coverage limit earns the lot nothing, so a bonus may take it past 100% of its land.
 
 ### Allowances
 - A cap is `percent` of the ground that's covered by floor that doesn't fit, rounded down, or
