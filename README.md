@@ -184,8 +184,9 @@ The compiler proves these of every answer that the library gives:
 - **No rule is skipped.** All floor is judged by each height, setback and use of the districts that it
   stands in, with the table's limit for the right street. A district with only part of the lot is
   judged by its own floor area too, and such an overlay by its own coverage.
-- **An allowance changes only the rows that it names,** and by no more than its depth, height or cap.
-  Only floor that fits it is lowered to a roof or left out of coverage.
+- **An allowance changes only the rows that it names.** A setback grows by one allowance's depth at
+  most. Only floor that fits is left out of coverage, and no more in all than the allowances' caps.
+  Floor is lowered to a roof only if it fits, and keeps to the allowance's height and cap.
 - **New floor keeps back from the street.** None is allowed if it measures over 10 cm short of a front
   setback from a street's line, after allowances.
 - **The tolerance lets only the lot line pass.** Floor beyond it is prohibited. Floor within it keeps to
